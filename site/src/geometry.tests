@@ -1,0 +1,62 @@
+fn at(x: Cm, y: Cm) -> Point { Point { x, y } }
+
+const eye = Point { x: 100, y: 500 }
+const screen = Span { from: Point { x: 500, y: 300 }, to: Point { x: 500, y: 700 } }
+
+test "a disc hides a point only if it's on the way there" {
+  face = Span.at(at(500, 500))
+  expect not is_clear(eye, face, Disc { center: at(300, 500), radius: 20 })
+  expect not is_clear(eye, face, Disc { center: at(300, 519), radius: 20 })
+  expect is_clear(eye, face, Disc { center: at(300, 520), radius: 20 })
+  expect is_clear(eye, face, Disc { center: at(560, 500), radius: 20 })
+  expect is_clear(eye, face, Disc { center: at(40, 500), radius: 20 })
+}
+
+test "a thin pillar hides a screen even when both ends and the middle can be seen" {
+  expect not is_clear(eye, screen, Disc { center: at(400, 570), radius: 5 })
+  expect is_clear(eye, screen, Disc { center: at(200, 600), radius: 5 })
+}
+
+type Small = Int where 0 <= it <= 40
+data Spot { x: Small, y: Small }
+
+fn distance_to_segment(p: Spot, a: Spot, b: Spot) -> F64 {
+  (dx, dy) = (F64(b.x - a.x), F64(b.y - a.y))
+  (px, py) = (F64(p.x - a.x), F64(p.y - a.y))
+  along = if a == b { 0.0 } else { ((px * dx + py * dy) / (dx * dx + dy * dy)).clamp(0.0, 1.0) }
+  (px - along * dx).hypot(py - along * dy)
+}
+
+fn distance_to_triangle(p: Spot, a: Spot, b: Spot, c: Spot) -> F64 {
+  sides = [(a, b), (b, c), (c, a)]
+  turns = sides.map(((u, v)) => (v.x - u.x) * (p.y - u.y) - (v.y - u.y) * (p.x - u.x))
+  if turns.all(turn => turn > 0) or turns.all(turn => turn < 0) { return 0.0 }
+  sides.map(((u, v)) => distance_to_segment(p, u, v)).min() else panic("a triangle has sides")
+}
+
+test "a view is clear just when the disc is its radius away" (a: Spot, b: Spot, c: Spot, p: Spot) {
+  distance = distance_to_triangle(p, a, b, c)
+  target = Span { from: at(b.x, b.y), to: at(c.x, c.y) }
+  for radius in 1..=30 {
+    disc = Disc { center: at(p.x, p.y), radius }
+    expect is_clear(at(a.x, a.y), target, disc) == (distance >= F64(radius) - 1e-9)
+  }
+}
+
+test "each angle is as wide as its name, or a hundredth of a degree less" {
+  for angle in Angle.all {
+    actual = F64(angle.sin).atan2(F64(angle.cos)).to_degrees()
+    expect F64(angle.degrees) - 0.01 < actual <= F64(angle.degrees)
+  }
+}
+
+test "an angle covers what trigonometry says it does" (a: Arrow, b: Arrow, angle: Angle) {
+  if dot(a, a) == 0 or dot(b, b) == 0 { return }
+  turn = (F64(a.y).atan2(F64(a.x)) - F64(b.y).atan2(F64(b.x))).to_degrees().abs()
+  apart = min(turn, 360.0 - turn)
+  if apart > F64(angle.degrees) + 1e-9 { expect not angle.covers(a, b) }
+  if apart < F64(angle.degrees) - 0.01 { expect angle.covers(a, b) }
+}
+
+expect at(0, 0).is_near(at(300, 400), 500)
+expect not at(0, 0).is_near(at(300, 401), 500)
