@@ -1,0 +1,21 @@
+fn january(day: Int) -> Date { Date.of(2027, 1, day) else panic("January has no such day") }
+
+const review = Booking { title: "Review", days: [:monday], period: Period { start: 600, end: 660 } }
+
+test "a meeting may touch a booking, but not share a minute with it" {
+  expect clash([review], :monday, Period { start: 540, end: 600 }) is none
+  expect clash([review], :monday, Period { start: 660, end: 720 }) is none
+  expect clash([review], :monday, Period { start: 540, end: 601 }) == review
+  expect clash([review], :monday, Period { start: 659, end: 720 }) == review
+  expect clash([review], :monday, Period { start: 540, end: 720 }) == review
+  expect clash([review], :tuesday, review.period) is none
+  expect clash([], :monday, review.period) is none
+}
+
+test "the next working day skips the weekend" {
+  expect weekday_of(january(10)) == :sunday and weekday_of(january(11)) == :monday
+  expect next_working_day(january(7)) == january(8)
+  for day in 8..=10 { expect next_working_day(january(day)) == january(11) }
+}
+
+expect Period { start: 545, end: 810 }.label() == "9:05–13:30"
