@@ -1,0 +1,48 @@
+// Small pieces for the tests of the rules to build on.
+import ./geometry { Arrow, Cm, Disc, Point, Span }
+import ./meeting { HeadCount, Meeting, Needs }
+import ./room { Chair, Room, Window }
+import ./schedule { Period }
+
+pub fn at(x: Cm, y: Cm) -> Point { Point { x, y } }
+
+pub fn disc(x: Cm, y: Cm, radius: Cm) -> Disc { Disc { center: at(x, y), radius } }
+
+pub fn facing_north(x: Cm, y: Cm) -> Chair {
+  Chair { number: 0, at: at(x, y), facing: Arrow { x: 0, y: -100 } }
+}
+
+pub fn facing_south(x: Cm, y: Cm) -> Chair {
+  Chair { number: 0, at: at(x, y), facing: Arrow { x: 0, y: 100 } }
+}
+
+// Eight meters square, with a two-meter screen in the middle of the north wall.
+pub fn hall(chairs: [Chair]) -> Room {
+  Room {
+    name: "Hall",
+    place: "",
+    layout: "",
+    width: 800,
+    depth: 800,
+    chairs: List.filled_by(chairs.size, i => Chair { ..chairs[i], number: i + 1 }),
+    screen: Span { from: at(300, 0), to: at(500, 0) },
+  }
+}
+
+pub fn east_window(has_blind: Bool) -> Window {
+  Window { wall: :east, span: Span { from: at(800, 100), to: at(800, 400) }, has_blind }
+}
+
+pub const signing = Needs { has_interpreter: true, has_captions: false, angle: :deg_60, reach: 500 }
+
+// A Monday meeting from 9 to 10, with a presentation, at which everyone speaks.
+pub fn discussion(head_count: HeadCount, needs: Needs = signing) -> Meeting {
+  Meeting {
+    head_count,
+    speakers: head_count - 1,
+    has_presentation: true,
+    day: :monday,
+    period: Period { start: 540, end: 600 },
+    needs,
+  }
+}

@@ -1,0 +1,131 @@
+// What can spoil the view of one face or one screen, from one chair.
+import ./geometry { Angle, Disc, Point, Span, dot, is_clear }
+import ./meeting { Meeting }
+import ./room { Chair, Room, Wall, Window }
+
+// A seated person is 40 cm across the shoulders, and a face is 16 cm wide.
+pub const body_radius = 20
+pub const face_radius = 8
+
+// An interpreter who's nearer than this can't be taken in, hands and face, at a glance.
+pub const signing_distance = 120
+
+// A screen can be read from up to this many times its own width.
+const readable_widths = 5
+
+// How far round from the way their chair faces someone can look, or be seen from.
+const widest_turn = Angle.deg_110
+
+// How far from straight on a screen can be read.
+const widest_slant = Angle.deg_60
+
+// A meeting, set in a room.
+pub data Scene { room: Room, meeting: Meeting, closed_blinds: List<Wall> = [] }
+
+pub type Trouble =
+  | behind_pillar
+  | behind_person
+  | behind_viewer
+  | turned_away
+  | too_far
+  | too_close
+  | side_on
+  | backlit(Wall)
+  | in_shadow
+
+pub fn Scene.is_shaded(self, window: Window) -> Bool {
+  window.has_blind and @closed_blinds.has(window.wall)
+}
+
+pub fn Scene.is_glaring(self, window: Window) -> Bool {
+  window.is_sunny(@meeting.period) and not @is_shaded(window)
+}
+
+pub fn body(chair: Chair) -> Disc { Disc { center: chair.at, radius: body_radius } }
+
+pub fn face(chair: Chair) -> Span { Span.at(chair.at) }
+
+// Obstacles are widened by half a face, so that a line to the middle of a face stands for all of
+// it.
+pub fn blocks(obstacle: Disc, eye: Point, target: Span) -> Bool {
+  not is_clear(eye, target, Disc { center: obstacle.center, radius: obstacle.radius + face_radius })
+}
+
+// Someone is in front of a window if they would hide any part of it.
+pub fn is_in_front_of(window: Window, eye: Point, chair: Chair) -> Bool {
+  blocks(body(chair), eye, window.span)
+}
+
+fn can_turn_to(chair: Chair, point: Point) -> Bool {
+  widest_turn.covers(chair.facing, chair.at.toward(point))
+}
+
+// The next three functions find what's wrong whoever else is seated, so none gives :behind_person.
+
+pub fn Scene.speaker_trouble(self, viewer: Chair, speaker: Chair) -> Trouble? {
+  if not can_turn_to(speaker, viewer.at) { return :turned_away }
+  @face_trouble(viewer, speaker)
+}
+
+// An interpreter turns their chair to face her, so it doesn't matter which way it stood.
+pub fn Scene.interpreter_trouble(self, viewer: Chair, interpreter: Chair) -> Trouble? {
+  if viewer.at.is_near(interpreter.at, signing_distance) { return :too_close }
+  @face_trouble(viewer, interpreter)
+}
+
+pub fn Scene.screen_trouble(self, viewer: Chair, screen: Span) -> Trouble? {
+  across = screen.from.toward(screen.to)
+  gap = screen.middle().toward(viewer.at)
+
+  if @is_behind_pillar(viewer.at, screen) { return :behind_pillar }
+  if not (can_turn_to(viewer, screen.from) and can_turn_to(viewer, screen.to)) {
+    return :behind_viewer
+  }
+
+  if not widest_slant.covers(across.turned(), gap) { return :side_on }
+  if dot(gap, gap) > readable_widths * readable_widths * dot(across, across) { return :too_far }
+  none
+}
+
+fn Scene.face_trouble(self, viewer: Chair, other: Chair) -> Trouble? {
+  if @is_behind_pillar(viewer.at, face(other)) { return :behind_pillar }
+  if not can_turn_to(viewer, other.at) { return :behind_viewer }
+  if not viewer.at.is_near(other.at, @meeting.needs.reach) { return :too_far }
+  if @room.shadows.any(shadow => shadow.center.is_near(other.at, shadow.radius)) {
+    return :in_shadow
+  }
+
+  @glare_behind(viewer.at, other).map(wall => Trouble.backlit(wall))
+}
+
+fn Scene.is_behind_pillar(self, eye: Point, target: Span) -> Bool {
+  @room.pillars.any(pillar => blocks(pillar, eye, target))
+}
+
+// The wall whose bright window would turn this face into a silhouette.
+pub fn Scene.glare_behind(self, eye: Point, chair: Chair) -> Wall? {
+  for window in @room.windows {
+    if @is_glaring(window) and is_in_front_of(window, eye, chair) { return window.wall }
+  }
+
+  none
+}
+
+// What she has to take in together, without turning her head: the interpreter's face, and both
+// edges of each screen that's in use.
+pub fn Scene.focal_points(self, interpreter: Chair?) -> List<Point> {
+  var points = List<Point>()
+  if interpreter is some(chair) { points.push(chair.at) }
+  if @meeting.has_presentation { points += [@room.screen.from, @room.screen.to] }
+  if @meeting.needs.has_captions {
+    points += [@room.caption_screen().from, @room.caption_screen().to]
+  }
+
+  points
+}
+
+// No Angle reaches a third of a circle, so if every two points fit in one, they all fit together.
+pub fn Scene.fits_angle(self, eye: Point, interpreter: Chair?) -> Bool {
+  points = @focal_points(interpreter)
+  points.all(a => points.all(b => @meeting.needs.angle.covers(eye.toward(a), eye.toward(b))))
+}
