@@ -5,11 +5,12 @@
 pub const longest_wall = 2000
 
 pub type Cm = Int where 0 <= it <= longest_wall
+pub type Radius = Int where 0 <= it <= longest_wall / 2
 pub type Offset = Int where -longest_wall <= it <= longest_wall
 
 pub data Point { x: Cm, y: Cm }
 pub data Arrow { x: Offset, y: Offset }
-pub data Disc { center: Point, radius: Cm }
+pub data Disc { center: Point, radius: Radius }
 
 // Something flat to look at, such as a screen. A Span whose ends meet is a single point.
 pub data Span { from: Point, to: Point }
@@ -32,20 +33,20 @@ pub fn Arrow.turned(self) -> Arrow { Arrow { x: -@y, y: @x } }
 
 fn Arrow.reversed(self) -> Arrow { Arrow { x: -@x, y: -@y } }
 
-// Whether all of `target` can be seen from `eye` past the disc. The view is a triangle, and a disc
+// Whether all of `target` can be seen from `eye` past a disc. The view is a triangle, and a disc
 // is outside a triangle just when a line can be drawn between them. If there's such a line, there's
 // one that runs along a side or squarely across a corner, so those are the only ones to try.
-pub fn is_clear(eye: Point, target: Span, disc: Disc) -> Bool {
-  a = disc.center.toward(eye)
-  b = disc.center.toward(target.from)
-  c = disc.center.toward(target.to)
+pub fn is_clear(eye: Point, target: Span, center: Point, radius: Cm) -> Bool {
+  a = center.toward(eye)
+  b = center.toward(target.from)
+  c = center.toward(target.to)
 
-  is_beyond(a, b, c, a, disc.radius)
-    or is_beyond(a, b, c, b, disc.radius)
-    or is_beyond(a, b, c, c, disc.radius)
-    or is_beside(a, b, c, eye.toward(target.from), disc.radius)
-    or is_beside(a, b, c, eye.toward(target.to), disc.radius)
-    or is_beside(a, b, c, target.from.toward(target.to), disc.radius)
+  is_beyond(a, b, c, a, radius)
+    or is_beyond(a, b, c, b, radius)
+    or is_beyond(a, b, c, c, radius)
+    or is_beside(a, b, c, eye.toward(target.from), radius)
+    or is_beside(a, b, c, eye.toward(target.to), radius)
+    or is_beside(a, b, c, target.from.toward(target.to), radius)
 }
 
 fn is_beside(a: Arrow, b: Arrow, c: Arrow, side: Arrow, radius: Cm) -> Bool {
@@ -82,28 +83,27 @@ pub fn Angle.covers(self, a: Arrow, b: Arrow) -> Bool {
 pub proof fn a_clear_view_misses_the_disc(
   eye: Point,
   target: Span,
-  disc: Disc,
+  center: Point,
+  radius: Cm,
   i: Int,
   j: Int,
   k: Int,
 ) {
-  require is_clear(eye, target, disc), i >= 0, j >= 0, k >= 0
+  require is_clear(eye, target, center, radius), i >= 0, j >= 0, k >= 0
 
   spec total = i + j + k
-  spec x = i * eye.x + j * target.from.x + k * target.to.x - total * disc.center.x
-  spec y = i * eye.y + j * target.from.y + k * target.to.y - total * disc.center.y
-  claim x * x + y * y >= (total * disc.radius) * (total * disc.radius)
+  spec x = i * eye.x + j * target.from.x + k * target.to.x - total * center.x
+  spec y = i * eye.y + j * target.from.y + k * target.to.y - total * center.y
+  claim x * x + y * y >= (total * radius) * (total * radius)
 
-  spec a = disc.center.toward(eye)
-  spec b = disc.center.toward(target.from)
-  spec c = disc.center.toward(target.to)
+  spec a = center.toward(eye)
+  spec b = center.toward(target.from)
+  spec c = center.toward(target.to)
   prove x == i * a.x + j * b.x + k * c.x and y == i * a.y + j * b.y + k * c.y
   prove every axis: Arrow {
-    if is_beyond(a, b, c, axis, disc.radius) {
-      x * x + y * y >= (total * disc.radius) * (total * disc.radius)
-    }
+    if is_beyond(a, b, c, axis, radius) { x * x + y * y >= (total * radius) * (total * radius) }
   } by {
-    averages_stay_beyond(a, b, c, axis, disc.radius, i, j, k)
+    averages_stay_beyond(a, b, c, axis, radius, i, j, k)
   }
 }
 

@@ -5,16 +5,16 @@ const screen = Span { from: Point { x: 500, y: 300 }, to: Point { x: 500, y: 700
 
 test "a disc hides a point only if it's on the way there" {
   face = Span.at(at(500, 500))
-  expect not is_clear(eye, face, Disc { center: at(300, 500), radius: 20 })
-  expect not is_clear(eye, face, Disc { center: at(300, 519), radius: 20 })
-  expect is_clear(eye, face, Disc { center: at(300, 520), radius: 20 })
-  expect is_clear(eye, face, Disc { center: at(560, 500), radius: 20 })
-  expect is_clear(eye, face, Disc { center: at(40, 500), radius: 20 })
+  expect not is_clear(eye, face, at(300, 500), 20)
+  expect not is_clear(eye, face, at(300, 519), 20)
+  expect is_clear(eye, face, at(300, 520), 20)
+  expect is_clear(eye, face, at(560, 500), 20)
+  expect is_clear(eye, face, at(40, 500), 20)
 }
 
 test "a thin pillar hides a screen even when both ends and the middle can be seen" {
-  expect not is_clear(eye, screen, Disc { center: at(400, 570), radius: 5 })
-  expect is_clear(eye, screen, Disc { center: at(200, 600), radius: 5 })
+  expect not is_clear(eye, screen, at(400, 570), 5)
+  expect is_clear(eye, screen, at(200, 600), 5)
 }
 
 type Small = Int where 0 <= it <= 40
@@ -38,8 +38,7 @@ test "a view is clear just when the disc is its radius away" (a: Spot, b: Spot, 
   distance = distance_to_triangle(p, a, b, c)
   target = Span { from: at(b.x, b.y), to: at(c.x, c.y) }
   for radius in 1..=30 {
-    disc = Disc { center: at(p.x, p.y), radius }
-    expect is_clear(at(a.x, a.y), target, disc) == (distance >= F64(radius) - 1e-9)
+    expect is_clear(at(a.x, a.y), target, at(p.x, p.y), radius) == (distance >= F64(radius) - 1e-9)
   }
 }
 

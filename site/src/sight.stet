@@ -48,7 +48,7 @@ pub fn face(chair: Chair) -> Span { Span.at(chair.at) }
 // Obstacles are widened by half a face, so that a line to the middle of a face stands for all of
 // it.
 pub fn blocks(obstacle: Disc, eye: Point, target: Span) -> Bool {
-  not is_clear(eye, target, Disc { center: obstacle.center, radius: obstacle.radius + face_radius })
+  not is_clear(eye, target, obstacle.center, obstacle.radius + face_radius)
 }
 
 // Someone is in front of a window if they would hide any part of it.
@@ -104,6 +104,10 @@ fn Scene.is_behind_pillar(self, eye: Point, target: Span) -> Bool {
 
 // The wall whose bright window would turn this face into a silhouette.
 pub fn Scene.glare_behind(self, eye: Point, chair: Chair) -> Wall? {
+  claim (result is none) == every window in @room.windows {
+    not (@is_glaring(window) and is_in_front_of(window, eye, chair))
+  }
+
   for window in @room.windows {
     if @is_glaring(window) and is_in_front_of(window, eye, chair) { return window.wall }
   }

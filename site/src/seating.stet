@@ -1,0 +1,99 @@
+// Who sits where, and what's wrong with that.
+import ./geometry { Span }
+import ./room { Chair }
+import ./sight { Scene, Trouble, blocks, body, face }
+
+pub data Seating {
+  viewer: Chair,
+  interpreter: Chair?,
+  speakers: List<Chair>,
+  listeners: List<Chair>,
+}
+
+pub type Role = viewer | interpreter | speaker | listener
+
+// Something that she has to see.
+pub type Subject = interpreter(Chair) | speaker(Chair) | presentation | captions
+
+pub data Fault { subject: Subject, trouble: Trouble }
+
+// A chair for each attendee but the viewer.
+pub fn Seating.others(self) -> List<Chair> {
+  var chairs = @speakers + @listeners
+  if @interpreter is some(chair) { chairs.push(chair) }
+  chairs
+}
+
+pub fn Seating.role_in(self, chair: Chair) -> Role? {
+  if chair == @viewer { return :viewer }
+  if @interpreter == chair { return :interpreter }
+  if @speakers.has(chair) { return :speaker }
+  if @listeners.has(chair) { return :listener }
+  none
+}
+
+pub fn Seating.subjects(self, scene: Scene) -> List<Subject> {
+  var subjects = @speakers.map(chair => Subject.speaker(chair))
+  if @interpreter is some(chair) { subjects.push(:interpreter(chair)) }
+  if scene.meeting.has_presentation { subjects.push(:presentation) }
+  if scene.meeting.needs.has_captions { subjects.push(:captions) }
+  subjects
+}
+
+pub fn Subject.span(self, scene: Scene) -> Span {
+  match self {
+    :interpreter(chair) | :speaker(chair) => face(chair)
+    :presentation => scene.room.screen
+    :captions => scene.room.caption_screen()
+  }
+}
+
+pub fn Subject.chair(self) -> Chair? {
+  match self {
+    :interpreter(chair) | :speaker(chair) => chair
+    :presentation | :captions => none
+  }
+}
+
+pub fn Seating.trouble_with(self, scene: Scene, subject: Subject) -> Trouble? {
+  target = subject.span(scene)
+  is_hidden =
+    @others().any(other => subject.chair() != other and blocks(body(other), @viewer.at, target))
+  if is_hidden { return :behind_person }
+
+  match subject {
+    :interpreter(chair) => scene.interpreter_trouble(@viewer, chair)
+    :speaker(chair) => scene.speaker_trouble(@viewer, chair)
+    :presentation | :captions => scene.screen_trouble(@viewer, target)
+  }
+}
+
+pub fn Seating.faults(self, scene: Scene) -> List<Fault> {
+  @subjects(scene)
+    .filter_map(subject => @trouble_with(scene, subject).map(trouble => Fault { subject, trouble }))
+}
+
+pub fn Seating.fits_angle(self, scene: Scene) -> Bool { scene.fits_angle(@viewer.at, @interpreter) }
+
+// Whether there's one of the room's chairs for each attendee, and none is shared.
+pub fn Seating.seats_everyone(self, scene: Scene) -> Bool {
+  chairs = [@viewer] + @others()
+
+  @speakers.size == scene.meeting.speakers
+    and @listeners.size == scene.meeting.listeners()
+    and (@interpreter is not none) == scene.meeting.needs.has_interpreter
+    and chairs.all(chair => scene.room.chairs.has(chair))
+    and are_apart(chairs)
+}
+
+fn are_apart(chairs: [Chair]) -> Bool {
+  claim result == every i in 0..chairs.size {
+    every j in 0..i { chairs[i].at != chairs[j].at }
+  }
+
+  for i, chair in chairs {
+    if chairs[..i].any(earlier => earlier.at == chair.at) { return false }
+  }
+
+  true
+}

@@ -1,0 +1,70 @@
+import ./meeting { Meeting }
+import ./room { Room }
+import ./samples { disc, discussion, facing_north, facing_south, hall }
+import ./schedule { Booking }
+import ./seating { Fault }
+
+const six_chairs = hall([
+  facing_north(400, 500),
+  facing_south(550, 250),
+  facing_south(200, 300),
+  facing_south(300, 400),  // This is between the first chair and the third.
+  facing_south(400, 200),  // This is in front of the screen.
+  facing_south(700, 450),
+])
+
+const scene = Scene { room: six_chairs, meeting: Meeting { ..discussion(3), speakers: 1 } }
+
+fn chair(number: Int) -> Chair { six_chairs.chairs[number - 1] }
+
+const sound = Seating {
+  viewer: chair(1),
+  interpreter: chair(2),
+  speakers: [chair(3)],
+  listeners: [chair(6)],
+}
+
+test "empty chairs are in nobody's way" {
+  expect sound.faults(scene).is_empty()
+  expect Suggestion.of(scene, sound) is not none
+}
+
+test "someone who only listens can still hide a speaker or the screen" {
+  for (number, subject) in [(4, seating.Subject.speaker(chair(3))), (5, :presentation)] {
+    crowded = Seating { ..sound, listeners: [chair(number)] }
+    expect crowded.faults(scene) == [Fault { subject, trouble: :behind_person }]
+    expect Suggestion.of(scene, crowded) is none
+  }
+}
+
+test "a listener needn't be seen" {
+  pillared = Scene { ..scene, room: Room { ..six_chairs, pillars: [disc(550, 475, 25)] } }
+  expect Suggestion.of(pillared, sound) is not none
+  expect Suggestion.of(pillared, Seating { ..sound, speakers: [chair(6)], listeners: [chair(3)] })
+    is none
+}
+
+test "an interpreter who's in plain view, but far from the screen, isn't enough" {
+  wide = Seating { ..sound, interpreter: chair(6), listeners: [chair(2)] }
+  expect wide.faults(scene).is_empty()
+  expect Suggestion.of(scene, wide) is none
+}
+
+test "nobody is left standing, shares a chair or brings their own" {
+  for broken in [
+    Seating { ..sound, interpreter: none },
+    Seating { ..sound, listeners: [] },
+    Seating { ..sound, listeners: [chair(3)] },
+    Seating { ..sound, listeners: [chair(2)] },
+    Seating { ..sound, listeners: [facing_north(100, 700)] },
+  ] {
+    expect not broken.seats_everyone(scene)
+    expect Suggestion.of(scene, broken) is none
+  }
+}
+
+test "a booked room is never suggested" {
+  booking = Booking { title: "Review", days: [:monday], period: scene.meeting.period }
+  expect Suggestion.of(Scene { ..scene, room: Room { ..six_chairs, diary: [booking] } }, sound)
+    is none
+}
