@@ -17,6 +17,11 @@ pub type Subject = interpreter(Chair) | speaker(Chair) | presentation | captions
 
 pub data Fault { subject: Subject, trouble: Trouble }
 
+// The chairs of the people whose faces she has to see.
+pub fn Seating.faces(self) -> List<Chair> {
+  if @interpreter is some(chair) { @speakers + [chair] } else { @speakers }
+}
+
 // A chair for each attendee but the viewer.
 pub fn Seating.others(self) -> List<Chair> {
   var chairs = @speakers + @listeners

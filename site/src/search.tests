@@ -1,0 +1,97 @@
+import random
+import ./geometry { Angle }
+import ./meeting { Meeting, Needs }
+import ./room { Room }
+import ./samples { disc, discussion, east_window, facing_north, facing_south, hall, signing }
+import ./suggestion { Suggestion }
+
+fn numbers(chairs: [Chair]) -> List<Int> { chairs.map(chair => chair.number) }
+
+test "the nearest chair is left empty if it would hide two others" {
+  layout = hall([
+    facing_north(400, 500),
+    facing_south(400, 420),
+    facing_south(350, 200),
+    facing_south(450, 200),
+  ])
+  meeting = Meeting {
+    ..discussion(3, needs: Needs { ..signing, has_interpreter: false }),
+    has_presentation: false,
+  }
+
+  found = seating_from(Scene { room: layout, meeting }, layout.chairs[0]) else panic("there is one")
+  expect numbers(found.speakers) == [3, 4]
+}
+
+test "the interpreter gets the chair that's closest to the screen without hiding it" {
+  layout = hall([
+    facing_north(400, 500),
+    facing_south(400, 200),
+    facing_south(600, 250),
+    facing_south(250, 200),
+  ])
+  found = seating_from(Scene { room: layout, meeting: discussion(2) }, layout.chairs[0])
+    else panic("there is one")
+  expect found.interpreter?.number == 4 and numbers(found.speakers) == [3]
+}
+
+// Tries every way to give out the chairs from `next` on.
+fn can_be_completed(scene: Scene, partial: Seating, next: Int) -> Bool {
+  chair = scene.room.chairs.get(next) else return Suggestion.of(scene, partial) is not none
+  var ways: List<Seating> = [partial]
+  if partial.speakers.size < scene.meeting.speakers {
+    ways.push(Seating { ..partial, speakers: partial.speakers + [chair] })
+  }
+
+  if partial.listeners.size < scene.meeting.listeners() {
+    ways.push(Seating { ..partial, listeners: partial.listeners + [chair] })
+  }
+
+  if partial.interpreter is none { ways.push(Seating { ..partial, interpreter: chair }) }
+  ways.any(way => can_be_completed(scene, way, next + 1))
+}
+
+// Seven chairs face her from a small grid, so they're often in each other's way.
+fn crowded_scene(edit dice: random.Rng) -> Scene {
+  var cells = List.filled_by(28, i => i)
+  dice.shuffle(edit cells)
+  chairs = cells[..7].map(cell => facing_south(190 + cell % 7 * 70, 200 + cell / 7 * 70))
+  speakers = 1 + dice.below(4)
+  needs = Needs {
+    has_interpreter: dice.below(2) == 0,
+    has_captions: dice.below(4) == 0,
+    angle: Angle.all[dice.below(Angle.all.size)],
+    reach: 300 + dice.below(200),
+  }
+
+  Scene {
+    room: Room {
+      ..hall([facing_north(400, 500)] + chairs),
+      pillars: [disc(100 + dice.below(600), 150 + dice.below(300), 15)],
+      windows: if dice.below(3) == 0 { [east_window(true)] } else { [] },
+    },
+    meeting: Meeting {
+      ..discussion(1 + speakers + dice.below(3), needs: needs),
+      speakers,
+      has_presentation: dice.below(2) == 0,
+    },
+  }
+}
+
+test "the search finds a seating just when trying everything does" {
+  var dice = random.new(1), successes = 0
+  for _ in 0..400 {
+    scene = crowded_scene(edit dice)
+    viewer = scene.room.chairs[0]
+    found = seating_from(scene, viewer)
+    empty = Seating { viewer, interpreter: none, speakers: [], listeners: [] }
+    expect (found is not none) == can_be_completed(scene, empty, 1)
+    if found is some(answer) {
+      expect Suggestion.of(scene, answer) is not none
+      successes += 1
+    }
+  }
+
+  // Both answers have to be common for the comparison to mean much.
+  expect 80 < successes < 320
+}

@@ -1,0 +1,52 @@
+// Everything that the search asks about one viewer's chair, worked out once.
+import ./geometry { Span }
+import ./measures { distance, turn }
+import ./room { Chair }
+import ./sight { Scene, blocks, body, face }
+
+// Another chair, as she would see it.
+pub data Spot {
+  chair: Chair,
+  // Where it comes in the survey.
+  index: Size,
+  suits_speaker: Bool,
+  suits_interpreter: Bool,
+  hides_screen: Bool,
+  // Whether someone in each spot of the survey would hide this one.
+  hidden_by: List<Bool>,
+}
+
+pub fn Spot.hides(self, other: Spot) -> Bool { other.hidden_by[@index] }
+
+pub fn screens_in_use(scene: Scene) -> List<Span> {
+  var screens = List<Span>()
+  if scene.meeting.has_presentation { screens.push(scene.room.screen) }
+  if scene.meeting.needs.has_captions { screens.push(scene.room.caption_screen()) }
+  screens
+}
+
+// All the other chairs, nearest first.
+pub fn spots_around(scene: Scene, viewer: Chair) -> List<Spot> {
+  eye = viewer.at
+  screens = screens_in_use(scene)
+  chairs = scene.room.chairs.filter(it => it != viewer).sorted_by(it => distance(eye, it.at))
+
+  List.filled_by(chairs.size, index => {
+    chair = chairs[index]
+    Spot {
+      chair,
+      index,
+      suits_speaker: scene.speaker_trouble(viewer, chair) is none,
+      suits_interpreter: scene.interpreter_trouble(viewer, chair) is none
+        and scene.fits_angle(eye, chair),
+      hides_screen: screens.any(screen => blocks(body(chair), eye, screen)),
+      hidden_by: chairs.map(other => other != chair and blocks(body(other), eye, face(chair))),
+    }
+  })
+}
+
+// An interpreter is best placed beside the screen, or straight ahead if there's none in use.
+pub fn glance(scene: Scene, viewer: Chair, interpreter: Chair) -> F64 {
+  ahead = screens_in_use(scene).first().map(it => viewer.at.toward(it.middle())) else viewer.facing
+  turn(ahead, viewer.at.toward(interpreter.at)).abs()
+}
