@@ -1,0 +1,126 @@
+import ./building { rooms }
+import ./geometry { Angle, Point, Span }
+import ./meeting { HeadCount, Needs, Reach }
+import ./room { Window }
+import ./samples { at, discussion, east_window, facing_north, facing_south, hall, signing }
+import ./schedule { Period, Weekday }
+
+fn names(findings: [Finding]) -> List<Text> { findings.map(it => it.room.name) }
+
+fn blinds_for(plan: Room, asked: Meeting) -> List<Wall>? {
+  if judge(plan, asked) is :works(offer) { offer.blinds() } else { none }
+}
+
+// The only speaker she can have sits in front of the east window.
+const sunlit = Room {
+  ..hall([facing_north(400, 500), facing_south(600, 400)]),
+  windows: [east_window(true)],
+}
+
+const pair = discussion(2, needs: Needs { ..signing, has_interpreter: false })
+
+test "a blind is closed only when that's what makes the room work" {
+  expect blinds_for(sunlit, pair) == [Wall.east]
+  expect blinds_for(sunlit, Meeting { ..pair, period: Period { start: 660, end: 720 } }) == []
+  expect judge(Room { ..sunlit, windows: [east_window(false)] }, pair) == :no_clear_seat
+}
+
+test "a sunny window behind her stays open" {
+  south = Window {
+    wall: :south,
+    span: Span { from: at(700, 800), to: at(100, 800) },
+    has_blind: true,
+  }
+
+  both = Room { ..sunlit, windows: [south, east_window(true)] }
+  late_morning = Meeting { ..pair, period: Period { start: 600, end: 720 } }
+  expect useful_blinds(both, late_morning) == [Wall.east, :south]
+  expect blinds_for(both, late_morning) == [Wall.east]
+}
+
+test "the interpreter needs a chair too" { expect judge(sunlit, discussion(2)) == :too_small }
+
+test "each room lands in one part of the shortlist" {
+  needs = Needs { ..signing, has_captions: true }
+  list = shortlist(rooms, Meeting {
+    ..discussion(7, needs: needs),
+    period: Period { start: 570, end: 630 },
+  })
+
+  expect names(list.ready).sorted() == ["Fern", "Hazel"]
+  expect names(list.with_blinds) == ["Birch"]
+  expect names(list.ruled_out) == ["Alder", "Cedar", "Damson", "Elder", "Gorse"]
+  expect rank(list.ready[0]) < rank(list.ready[1])
+}
+
+// The rest checks suggestions in the real rooms by walking along each line of sight, with none of
+// the page's own geometry.
+
+fn between(a: Point, b: Point, share: F64) -> (F64, F64) {
+  (F64(a.x) + F64(b.x - a.x) * share, F64(a.y) + F64(b.y - a.y) * share)
+}
+
+fn passes(eye: Point, target: Span, center: Point, radius: Int) -> Bool {
+  for across in 0..=(if target.from == target.to { 0 } else { 10 }) {
+    (to_x, to_y) = between(target.from, target.to, F64(across) / 10.0)
+    for along in 0..=50 {
+      x = F64(eye.x) + (to_x - F64(eye.x)) * F64(along) / 50.0
+      y = F64(eye.y) + (to_y - F64(eye.y)) * F64(along) / 50.0
+      if (x - F64(center.x)).hypot(y - F64(center.y)) < F64(radius) { return false }
+    }
+  }
+
+  true
+}
+
+// The narrowest fan that holds all the points, which is a whole circle less the largest gap.
+fn narrowest_fan(eye: Point, points: [Point]) -> F64 {
+  bearings = points.map(it => F64(it.y - eye.y).atan2(F64(it.x - eye.x)).to_degrees()).sorted()
+  [first, ..] = bearings else return 0.0
+  var gap = first + 360.0 - bearings[bearings.size - 1]
+  for i in 1..bearings.size { gap = max(gap, bearings[i] - bearings[i - 1]) }
+  360.0 - gap
+}
+
+fn expect_sound(it: Suggestion) {
+  (plan, asked, eye) = (it.scene.room, it.scene.meeting, it.seating.viewer.at)
+  var targets = it.seating.faces().map(chair => Span.at(chair.at))
+  var focal = List<Point>()
+  if it.seating.interpreter is some(chair) { focal.push(chair.at) }
+  for (is_used, screen) in [
+    (asked.has_presentation, plan.screen),
+    (asked.needs.has_captions, plan.caption_screen()),
+  ] {
+    if not is_used { continue }
+    targets.push(screen)
+    focal += [screen.from, screen.to]
+  }
+
+  for target in targets {
+    expect plan.pillars.all(pillar => passes(eye, target, pillar.center, pillar.radius))
+    expect it.seating.others()
+      .all(other => other.at == target.from or passes(eye, target, other.at, 20))
+  }
+
+  expect narrowest_fan(eye, focal) <= F64(asked.needs.angle.degrees) + 1e-9
+  expect plan.chairs.count(chair => it.seating.role_in(chair) is not none) == asked.chairs_needed()
+}
+
+type HalfHour = Int where 16 <= it <= 35
+
+test "suggestions stand up to a walk along their sightlines" (
+  head_count: HeadCount,
+  quiet: u8,
+  has_presentation: Bool,
+  day: Weekday,
+  start: HalfHour,
+  needs: Needs,
+) {
+  set_time_limit(120s)
+  speakers = head_count - 1 - Int(quiet) % (head_count - 1)
+  period = Period { start: start * 30, end: start * 30 + 90 }
+  asked = Meeting { head_count, speakers, has_presentation, day, period, needs }
+  for finding in shortlist(rooms, asked).all() {
+    if finding.offer() is some(offer) { expect_sound(offer.best) }
+  }
+}
