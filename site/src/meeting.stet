@@ -1,4 +1,5 @@
 // What she asks for. Throughout the code, the *viewer* is the deaf employee who uses the page.
+import json { Json }
 import ./geometry { Angle }
 import ./schedule { Period, Weekday }
 
@@ -12,6 +13,7 @@ pub type Reach = Int where 200 <= it <= 800
 
 // How she follows a meeting, which changes little from one to the next.
 pub data Needs { has_interpreter: Bool, has_captions: Bool, angle: Angle, reach: Reach }
+pub Needs is Json
 
 pub data Meeting {
   head_count: HeadCount,

@@ -1,0 +1,24 @@
+fieldset {
+  display: grid;
+  gap: 0.6rem 0.75rem;
+  align-content: start;
+  min-width: 0;
+  margin: 0;
+  padding: 0;
+  border: 0;
+}
+
+legend {
+  margin-bottom: 0.5rem;
+  padding: 0;
+  font: 600 1.05rem var(--font-heading);
+}
+
+.meeting { grid-template-columns: repeat(auto-fit, minmax(8.25rem, 1fr)); }
+.needs { grid-template-columns: 1fr 1fr; column-gap: 1.25rem; }
+.meeting .tick { grid-column: 1 / -1; }
+
+label { font-weight: 400; }
+label b { color: var(--primary-text); font-variant-numeric: tabular-nums; }
+select, input[type="date"], input[type="range"] { width: 100%; min-width: 0; }
+input[type="range"] { height: 2.25rem; margin: 0; }

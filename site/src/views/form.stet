@@ -1,0 +1,103 @@
+// The questions. Every answer takes effect at once, so there's nothing to submit.
+import ../geometry { Angle }
+import ../meeting { Needs, Reach, most_people }
+import ../request { Request, lengths, starts }
+import ../schedule { clock_time }
+import ../words
+
+pub view MeetingFields(edit asked: Request) {
+  <fieldset class="meeting">
+    <legend>"The meeting"</legend>
+    <label>
+      "People, with you"
+      <select value={edit @asked.head_count}>
+        for count in 2..=most_people { <option value={count}>"{count}"</option> }
+      </select>
+    </label>
+    <label>
+      "Who speaks"
+      <select value={@asked.few_speakers()} on.change={@asked.speakers = value}>
+        <option value="">"Everyone"</option>
+        for count in 1..@asked.head_count - 1 {
+          <option value={count}>{count.with_noun("other", "others")}</option>
+        }
+      </select>
+    </label>
+    <label class="day">
+      "Day" <input type="date" value={@asked.day} on.input={@asked.day = value}/>
+    </label>
+    <label>
+      "Start"
+      <select value={edit @asked.start}>
+        for start in starts { <option value={start}>{clock_time(start)}</option> }
+      </select>
+    </label>
+    <label>
+      "Length"
+      <select value={edit @asked.length}>
+        for length in lengths { <option value={length}>{words.duration(length)}</option> }
+      </select>
+    </label>
+    <label class="tick">
+      <input type="checkbox" role="switch" checked={edit @asked.has_presentation}/>
+      "There's a presentation"
+    </label>
+  </fieldset>
+}
+
+pub view NeedsFields(needs: Needs, on.change: Needs) {
+  fn set_angle(degrees: Int) {
+    angle = Angle.all.first_where(it => it.degrees == degrees) else return
+    on.change(Needs { ..needs, angle })
+  }
+
+  fn set_reach(reach: Reach) { on.change(Needs { ..needs, reach }) }
+
+  <fieldset class="needs">
+    <legend>"How you follow it"</legend>
+    <label>
+      <span>"Viewing angle " <b>"{needs.angle.degrees}°"</b></span>
+      <input
+        type="range"
+        aria-label="Viewing angle"
+        aria-valuetext="{needs.angle.degrees} degrees"
+        min="30"
+        max="110"
+        step="10"
+        value={needs.angle.degrees}
+        on.input={set_angle(value)}
+      />
+    </label>
+    <label>
+      <span>"Faces within " <b>{words.meters(F64(needs.reach))}</b></span>
+      <input
+        type="range"
+        aria-label="Faces within"
+        aria-valuetext={words.meters(F64(needs.reach))}
+        min="200"
+        max="800"
+        step="50"
+        value={needs.reach}
+        on.input={set_reach(value)}
+      />
+    </label>
+    <label class="tick">
+      <input
+        type="checkbox"
+        role="switch"
+        checked={needs.has_interpreter}
+        on.change={on.change(Needs { ..needs, has_interpreter: checked })}
+      />
+      "Interpreter"
+    </label>
+    <label class="tick">
+      <input
+        type="checkbox"
+        role="switch"
+        checked={needs.has_captions}
+        on.change={on.change(Needs { ..needs, has_captions: checked })}
+      />
+      "Captions"
+    </label>
+  </fieldset>
+}
