@@ -6,6 +6,22 @@
   --radius: 0.6rem;
   --font-heading: "Iowan Old Style", "Palatino Linotype", Palatino, Charter, Georgia, serif;
   --paper: light-dark(#f6f2ea, #171615);
+
+  /* The drawings' colors. */
+  --floor: light-dark(#fbf8f1, #232220);
+  --masonry: light-dark(#3b3a40, #a5a2a0);
+  --wood: light-dark(#ead9bd, #4a4032);
+  --wood-edge: light-dark(#cdb48b, #6b5c45);
+  --empty: light-dark(#b9b3a8, #69655f);
+  --glass: light-dark(#b5d8ee, #5b89a8);
+  --sun: #ffbe1a;
+  --blind: light-dark(#9a6a22, #b98a42);
+  --screen: light-dark(#2f7fd6, #6cb0f5);
+  --captions: light-dark(#1f9d63, #5fd39b);
+  --viewer: light-dark(#0b6e75, #5fd0d0);
+  --interpreter: light-dark(#8a3ab9, #d3a0f2);
+  --speaker: light-dark(#434a5e, #c7cddd);
+  --listener: light-dark(#d3cdc1, #55524d);
 }
 
 body { background: var(--paper); }

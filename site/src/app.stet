@@ -7,10 +7,14 @@ import ./building
 import ./finder { shortlist }
 import ./request { Request, usual_needs }
 import ./schedule { next_working_day }
+import ./views/detail { Detail }
 import ./views/form { MeetingFields, NeedsFields }
 import ./views/rooms { Rooms }
 
 var asked = Request { day: next_working_day(today()) }
+
+// Until she chooses a room, the page shows whichever is best.
+var chosen_room: Text? = none
 
 // Her needs are remembered from one visit to the next, but the meeting isn't.
 live needs = storage.slot("needs", usual_needs)
@@ -19,6 +23,16 @@ live meeting = @asked.meeting(@needs.value)
 live list = shortlist(building.rooms, @meeting)
 
 fn today() -> time.Date { locale.local_date(Clock.now()) else time.date(Clock.now()) }
+
+fn choose(name: Text) {
+  @chosen_room = name
+
+  // On a narrow screen the room is below the list, where she wouldn't see it change.
+  if Window.matches_media("(max-width: 56rem)") {
+    Window.focus("detail")
+    Window.scroll_to("detail")
+  }
+}
 
 view Page() {
   <div class="page">
@@ -33,7 +47,10 @@ view Page() {
       <NeedsFields needs={@needs.value} on.change={@needs.set(value)}/>
     </div>
     <main class="results">
-      <Rooms list={@list} asked={@meeting}/>
+      if @list.pick(@chosen_room) is some(finding) {
+        <Rooms list={@list} asked={@meeting} shown={finding.room.name} on.choose={choose(value)}/>
+        <Detail key={finding.room.name} finding={finding} asked={@meeting}/>
+      }
     </main>
     <footer class="colophon">
       "The floor plans, the bookings and the sun's hours are all made up."

@@ -22,6 +22,11 @@ pub fn Finding.offer(self) -> Offer? {
   if @verdict is :works(offer) { offer } else { none }
 }
 
+// The room as it would be for the meeting, with any blinds that it needs closed.
+pub fn Finding.scene(self, meeting: Meeting) -> Scene {
+  @offer()?.best.scene else Scene { room: @room, meeting }
+}
+
 pub fn judge(room: Room, meeting: Meeting) -> Verdict {
   // A Suggestion keeps its promises for its own scene, so that has to be the one that was asked
   // about.
@@ -90,3 +95,9 @@ fn rank(finding: Finding) -> F64 {
 }
 
 pub fn Shortlist.all(self) -> List<Finding> { @ready + @with_blinds + @ruled_out }
+
+// The room with this name, or else the best one.
+pub fn Shortlist.pick(self, name: Text?) -> Finding? {
+  findings = @all()
+  findings.first_where(it => name == it.room.name) else try findings.first()
+}

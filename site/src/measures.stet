@@ -26,3 +26,14 @@ pub fn farthest_face(seating: Seating) -> F64 {
 pub fn effort(scene: Scene, seating: Seating) -> F64 {
   farthest_face(seating) / 10.0 + spread(scene, seating)
 }
+
+// Degrees clockwise from north.
+pub fn bearing(arrow: Arrow) -> F64 { turn(Arrow { x: 0, y: -1 }, arrow) }
+
+// The bearing to look along, so as to have the interpreter and the screens evenly on either side.
+pub fn gaze(scene: Scene, seating: Seating) -> F64? {
+  arrows = scene.focal_points(seating.interpreter).map(point => seating.viewer.at.toward(point))
+  first = try arrows.first()
+  turns = arrows.map(arrow => turn(first, arrow))
+  bearing(first) + ((try turns.min()) + (try turns.max())) / 2.0
+}

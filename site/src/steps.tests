@@ -9,3 +9,10 @@ pub fn open_finder() -> BrowserTab {
 }
 
 pub fn names_in(tab: BrowserTab, group: Str) -> List<Text> { tab.texts(css(".{group} strong")) }
+
+pub fn choose_room(tab: BrowserTab, name: Str) { tab.click(css("nav strong", text: name)) }
+
+// The numbers on the large sketch's chairs that have this role.
+pub fn drawn_as(tab: BrowserTab, role: Str) -> List<Text> {
+  tab.texts(css("article .seat[data-role={role}] text"))
+}

@@ -3,8 +3,9 @@ import icons { Icon }
 import ../finder { Finding, Shortlist }
 import ../meeting { Meeting }
 import ../words
+import ./sketch { Sketch }
 
-pub view Rooms(list: Shortlist, asked: Meeting) {
+pub view Rooms(list: Shortlist, asked: Meeting, shown: Str, on.choose: Text) {
   <nav aria-label="Rooms">
     <section class="ready">
       <h2 aria-live="polite"><Icon name={icons.eye}/>{headline(list.ready.size)}</h2>
@@ -13,18 +14,23 @@ pub view Rooms(list: Shortlist, asked: Meeting) {
           "Try another time, fewer speakers, a wider angle or a longer distance."
         </p>
       }
-      <Cards findings={list.ready} asked={asked}/>
+      <Cards findings={list.ready} asked={asked} shown={shown} on.choose={on.choose(value)}/>
     </section>
     if not list.with_blinds.is_empty() {
       <section class="with-blinds">
         <h2><Icon name={icons.blinds}/>"{list.with_blinds.size} with a blind closed"</h2>
-        <Cards findings={list.with_blinds} asked={asked}/>
+        <Cards
+          findings={list.with_blinds}
+          asked={asked}
+          shown={shown}
+          on.choose={on.choose(value)}
+        />
       </section>
     }
     if not list.ruled_out.is_empty() {
       <section class="ruled-out">
         <h2><Icon name={icons.eye_off}/>"{list.ruled_out.size} ruled out"</h2>
-        <Cards findings={list.ruled_out} asked={asked}/>
+        <Cards findings={list.ruled_out} asked={asked} shown={shown} on.choose={on.choose(value)}/>
       </section>
     }
   </nav>
@@ -36,13 +42,33 @@ table headline(ready: Int) -> Text {
   else => "{ready} rooms work"
 }
 
-view Cards(findings: List<Finding>, asked: Meeting) {
+view Cards(findings: List<Finding>, asked: Meeting, shown: Str, on.choose: Text) {
   <ul>
     for finding in findings key finding.room.name {
-      <li class="room">
-        <strong>{finding.room.name}</strong>
-        <span class="summary">{words.summary(finding, asked)}</span>
+      name = finding.room.name
+      <li>
+        <Card
+          finding={finding}
+          asked={asked}
+          aria-current={name == shown}
+          on.click={on.choose(name)}
+        />
       </li>
     }
   </ul>
+}
+
+view Card(finding: Finding, asked: Meeting, ...button) {
+  <button class="plain room" ...>
+    <Sketch
+      class="thumbnail"
+      aria-hidden="true"
+      scene={finding.scene(asked)}
+      seated={finding.offer()?.best.seating}
+    ></Sketch>
+    <span>
+      <strong>{finding.room.name}</strong>
+      <span class="summary">{words.summary(finding, asked)}</span>
+    </span>
+  </button>
 }

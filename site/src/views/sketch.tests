@@ -1,0 +1,42 @@
+import test_tabs { css }
+import ../steps { choose_room, drawn_as, open_finder }
+
+with test_tabs
+
+test "the sketch seats everyone, and draws a line to all that she has to see" {
+  tab = open_finder()
+  choose_room(tab, "Birch")
+  expect drawn_as(tab, "viewer") == ["6"]
+  expect drawn_as(tab, "interpreter") == ["1"]
+  expect drawn_as(tab, "speaker") == ["3", "4", "5", "7", "8", "9"]
+  expect drawn_as(tab, "empty") == ["2", "10", "11"]
+  expect tab.count(css("article [data-to=speaker]")) == 6
+  expect tab.attribute(css("article [data-to=interpreter]"), "points") == "360,530 560,180 560,180"
+  expect tab.attribute(css("article [data-to=presentation]"), "points") == "360,530 260,0 460,0"
+  expect tab.attribute(css("article [data-to=captions]"), "points") == "360,530 475,0 595,0"
+}
+
+test "the wedge is as wide as her angle, and is centered on the screen and the interpreter" {
+  tab = open_finder()
+  choose_room(tab, "Birch")
+
+  // The screen's west edge bears -10.7°, and the interpreter 29.7°.
+  expect tab.attribute(css("article .wedge"), "transform") == "translate(360 530) rotate(9.5)"
+  expect tab.attribute(css("article .wedge"), "points") == "0,0 -1155,-2000 1155,-2000"
+}
+
+test "each window is labeled as it will be during the meeting" {
+  tab = open_finder()
+  expect tab.texts(css("article .fitting text"))
+    == ["Bright window", "Window", "Window", "Screen and captions"]
+  choose_room(tab, "Birch")
+  expect tab.texts(css("article .fitting text")) == ["Blind closed", "Screen", "Captions"]
+}
+
+test "a room that she has chosen stays open, with nobody in it, once it's booked" {
+  tab = open_finder()
+  choose_room(tab, "Birch")
+  tab.type("Start", "14:00")
+  expect tab.texts(css("article h2")) == ["Birch"]
+  expect drawn_as(tab, "empty").size == 11
+}
