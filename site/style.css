@@ -24,7 +24,14 @@
   --listener: light-dark(#d3cdc1, #55524d);
 }
 
+[data-role="viewer"] { --role: var(--viewer); }
+[data-role="interpreter"] { --role: var(--interpreter); }
+[data-role="speaker"] { --role: var(--speaker); }
+[data-role="listener"] { --role: var(--listener); }
+
 body { background: var(--paper); }
+h1, h2, h3 { font-family: var(--font-heading); }
+h3 { margin: 0 0 0.5rem; font-size: 1.05rem; }
 
 .page {
   display: grid;

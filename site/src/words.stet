@@ -4,7 +4,14 @@ import ./measures { farthest_face }
 import ./meeting { Meeting }
 import ./room { Wall }
 
-pub fn meters(centimeters: F64) -> Text { "{(centimeters / 100.0).to_fixed(1)} m" }
+// Figures are rounded up, so that nothing sounds easier to see than it is.
+fn rounded_up(figure: F64) -> F64 { figure.round_to(6).ceil() }
+
+pub fn meters(centimeters: F64) -> Text {
+  "{(rounded_up(centimeters / 10.0) / 10.0).to_fixed(1)} m"
+}
+
+pub fn degrees(angle: F64) -> Text { "{rounded_up(angle).to_fixed(0)}°" }
 
 pub fn duration(minutes: Int) -> Text {
   if minutes < 60 { return "{minutes} minutes" }
@@ -43,5 +50,6 @@ pub fn summary(finding: Finding, meeting: Meeting) -> Text {
 }
 
 expect [30, 60, 90, 120].map(duration) == ["30 minutes", "1 hour", "1½ hours", "2 hours"]
+expect [380.0, 380.5].map(meters) == ["3.8 m", "3.9 m"]
 expect blinds([:east]) == "the east blind"
 expect blinds([:east, :south, :west]) == "the east, south and west blinds"

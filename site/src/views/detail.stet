@@ -3,6 +3,7 @@ import extra/zoomable { Zoomable }
 import ../finder { Finding }
 import ../meeting { Meeting }
 import ../words
+import ./notes { WhoSitsWhere, WhyItWorks }
 import ./sketch { Sketch }
 
 pub view Detail(finding: Finding, asked: Meeting) {
@@ -14,8 +15,20 @@ pub view Detail(finding: Finding, asked: Meeting) {
       <p class="muted">"{plan.layout} · {plan.place} · {plan.chairs.size} chairs"</p>
     </header>
     <p class="verdict">{words.summary(finding, asked)}</p>
-    <Zoomable label="Seating sketch">
-      <Sketch scene={finding.scene(asked)} seated={finding.offer()?.best.seating}></Sketch>
-    </Zoomable>
+    <div class="layout">
+      <Zoomable label="Seating sketch">
+        <Sketch
+          class="large"
+          scene={finding.scene(asked)}
+          seated={finding.offer()?.best.seating}
+        ></Sketch>
+      </Zoomable>
+      <div class="notes">
+        if finding.offer() is some(offer) {
+          <WhoSitsWhere scene={offer.best.scene} seated={offer.best.seating}/>
+          <WhyItWorks offered={offer.best}/>
+        }
+      </div>
+    </div>
   </article>
 }

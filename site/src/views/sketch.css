@@ -7,11 +7,6 @@
 .sightline[data-to="presentation"] { fill: var(--screen); fill-opacity: 0.2; stroke: none; }
 .sightline[data-to="captions"] { fill: var(--captions); fill-opacity: 0.16; stroke: none; }
 
-[data-role="viewer"] { --role: var(--viewer); }
-[data-role="interpreter"] { --role: var(--interpreter); }
-[data-role="speaker"] { --role: var(--speaker); }
-[data-role="listener"] { --role: var(--listener); }
-
 .back { fill: none; stroke: var(--empty); stroke-width: 5; stroke-linecap: round; }
 .seat circle { fill: var(--role); transition: fill 0.2s; }
 .seat text { fill: var(--floor); font-size: 22px; font-weight: 700; text-anchor: middle; }

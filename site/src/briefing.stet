@@ -1,0 +1,82 @@
+// A seating in words: who sits where, and why it works.
+import ./measures { farthest_face, spread }
+import ./room { Chair }
+import ./seating { Role, Seating }
+import ./sight { Scene }
+import ./suggestion { Suggestion }
+import ./words { listed, meters }
+
+// The chairs that go to one role, where none means that they stay empty.
+pub data Allocation { role: Role?, who: Text, chairs: Text }
+
+pub type Topic = sightlines | angle | distance | light
+pub data Assurance { topic: Topic, text: Text }
+
+pub fn allocations(scene: Scene, seated: Seating) -> List<Allocation> {
+  roles: List<(Role?, Text)> = [
+    (:viewer, "You"),
+    (:interpreter, "Interpreter"),
+    (:speaker, "Speakers"),
+    (:listener, "Listeners"),
+    (none, "Leave empty"),
+  ]
+
+  roles.filter_map(((role, who)) => {
+    chairs = scene.room.chairs.filter(chair => seated.role_in(chair) == role)
+    if chairs.is_empty() { none } else { Allocation { role, who, chairs: numbers(chairs) } }
+  })
+}
+
+// As in "chairs 1, 2 and 5".
+pub fn numbers(chairs: [Chair]) -> Text {
+  noun = if chairs.size == 1 { "chair" } else { "chairs" }
+  "{noun} {listed(chairs.map(chair => chair.number).sorted().map(number => "{number}"))}"
+}
+
+// The things that have to fit in her viewing angle.
+pub fn focal_things(scene: Scene) -> List<Text> {
+  var things = List<Text>()
+  if scene.meeting.needs.has_interpreter { things.push("the interpreter") }
+  if scene.meeting.has_presentation { things.push("the presentation") }
+  if scene.meeting.needs.has_captions { things.push("the captions") }
+  things
+}
+
+// This takes a Suggestion, so it can't be said of a seating that hasn't been checked.
+pub fn assurances(it: Suggestion) -> List<Assurance> {
+  needs = it.scene.meeting.needs
+  focal = focal_things(it.scene)
+  speakers = if it.seating.speakers.size == 1 {
+    "the speaker"
+  } else {
+    "all {it.seating.speakers.size} speakers"
+  }
+
+  angle = words.degrees(spread(it.scene, it.seating))
+  farthest = meters(farthest_face(it.seating))
+
+  var lines = List<Assurance>()
+  lines.push(Assurance {
+    topic: :sightlines,
+    text: "You have a clear view of {listed([speakers] + focal)}.",
+  })
+
+  if it.scene.focal_points(it.seating.interpreter).size > 1 {
+    lines.push(Assurance {
+      topic: :angle,
+      text: "It takes {angle} of your {needs.angle.degrees}° to see {listed(focal)}.",
+    })
+  }
+
+  lines.push(Assurance {
+    topic: :distance,
+    text: "The farthest face is {farthest} away, and your limit is {meters(F64(needs.reach))}.",
+  })
+
+  lines.push(Assurance {
+    topic: :light,
+    text: "No face that you need is in shadow or against a bright window.",
+  })
+
+  lines
+}

@@ -1,0 +1,39 @@
+// The words beside the sketch, which say all that it shows.
+import icons { Icon }
+import ../briefing { Topic, allocations, assurances }
+import ../seating { Seating }
+import ../sight { Scene }
+import ../suggestion { Suggestion }
+
+pub view WhoSitsWhere(scene: Scene, seated: Seating) {
+  <section>
+    <h3>"Who sits where"</h3>
+    <dl class="allocations">
+      for line in allocations(scene, seated) key line.who {
+        <div data-role={line.role?.name else "empty"}>
+          <dt>{line.who}</dt><dd>{line.chairs}</dd>
+        </div>
+      }
+    </dl>
+  </section>
+}
+
+pub view WhyItWorks(offered: Suggestion) {
+  <section>
+    <h3>"Why it works"</h3>
+    <ul class="assurances">
+      for line in assurances(offered) key line.topic.name {
+        <li><Icon name={icon_for(line.topic)}/><span>{line.text}</span></li>
+      }
+    </ul>
+  </section>
+}
+
+fn icon_for(topic: Topic) -> icons.Drawing {
+  match topic {
+    :sightlines => icons.eye
+    :angle => icons.drafting_compass
+    :distance => icons.ruler
+    :light => icons.sun
+  }
+}
