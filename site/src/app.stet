@@ -48,8 +48,8 @@ view Page() {
     </div>
     <main class="results">
       if @list.pick(@chosen_room) is some(finding) {
-        <Rooms list={@list} asked={@meeting} shown={finding.room.name} on.choose={choose(value)}/>
-        <Detail key={finding.room.name} finding={finding} asked={@meeting}/>
+        <Rooms list={@list} shown={finding.name()} on.choose={choose(value)}/>
+        <Detail key={finding.name()} finding={finding}/>
       }
     </main>
     <footer class="colophon">

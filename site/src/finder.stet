@@ -1,58 +1,53 @@
 // Decides whether a room will do for a meeting, and draws up the shortlist.
 import ./measures { effort }
 import ./meeting { Meeting }
+import ./near_miss { near_miss }
 import ./room { Room, Wall }
 import ./schedule { Booking, clash }
 import ./search { seating_from }
+import ./seating { Seating }
 import ./sight { Scene }
 import ./suggestion { Suggestion }
 
-// The easiest seating in a room, and one for each other chair that she could take instead.
-pub data Offer { best: Suggestion, alternatives: List<Suggestion> }
+pub type Verdict =
+  | works(Suggestion)
+  | too_small
+  | booked(Booking)
+  | no_clear_seat(near_miss: Seating)
 
-pub type Verdict = works(Offer) | too_small | booked(Booking) | no_clear_seat
-
-pub data Finding { room: Room, verdict: Verdict }
+// The scene has the blinds closed that the verdict counts on.
+pub data Finding { scene: Scene, verdict: Verdict }
 
 pub data Shortlist { ready: List<Finding>, with_blinds: List<Finding>, ruled_out: List<Finding> }
 
-pub fn Offer.blinds(self) -> List<Wall> { @best.scene.closed_blinds }
+pub fn Finding.name(self) -> Text { @scene.room.name }
 
-pub fn Finding.offer(self) -> Offer? {
-  if @verdict is :works(offer) { offer } else { none }
+pub fn Finding.suggestion(self) -> Suggestion? {
+  if @verdict is :works(found) { found } else { none }
 }
 
-// The room as it would be for the meeting, with any blinds that it needs closed.
-pub fn Finding.scene(self, meeting: Meeting) -> Scene {
-  @offer()?.best.scene else Scene { room: @room, meeting }
-}
+pub fn judge(room: Room, meeting: Meeting) -> Finding {
+  // A Suggestion keeps its promises for its own scene, so that has to be the one she asked about.
+  claim result.scene.room == room and result.scene.meeting == meeting
+  claim if result.verdict is :works(found) { found.scene == result.scene }
 
-pub fn judge(room: Room, meeting: Meeting) -> Verdict {
-  // A Suggestion keeps its promises for its own scene, so that has to be the one that was asked
-  // about.
-  claim if result is :works(offer) {
-    every it in [offer.best] + offer.alternatives {
-      it.scene.room == room and it.scene.meeting == meeting
+  var scene = Scene { room, meeting }
+  if room.chairs.size < meeting.chairs_needed() { return Finding { scene, verdict: :too_small } }
+  if clash(room.diary, meeting.day, meeting.period) is some(booking) {
+    return Finding { scene, verdict: :booked(booking) }
+  }
+
+  for blinds in take ways_to_close(scene.useful_blinds()) {
+    scene.closed_blinds = blinds
+    if easiest_seating(scene) is some(found) {
+      verdict = Verdict.works(checked(scene, found))
+      return Finding { scene, verdict }
     }
   }
 
-  if room.chairs.size < meeting.chairs_needed() { return :too_small }
-  if clash(room.diary, meeting.day, meeting.period) is some(booking) { return :booked(booking) }
-
-  var scene = Scene { room, meeting }
-  for blinds in take ways_to_close(useful_blinds(room, meeting)) {
-    scene.closed_blinds = blinds
-    if offer_in(scene) is some(offer) { return :works(offer) }
-  }
-
-  :no_clear_seat
-}
-
-// The walls that have the sun on a window with a blind.
-pub fn useful_blinds(room: Room, meeting: Meeting) -> List<Wall> {
-  Wall.all.filter(
-    wall => room.windows.any(it => it.wall == wall and it.has_blind and it.is_sunny(meeting.period))
-  )
+  // Every useful blind is closed by now, so the near miss isn't blamed on one that could be.
+  verdict = Verdict.no_clear_seat(near_miss(scene))
+  Finding { scene, verdict }
 }
 
 // Every choice of blinds, with the fewest first, so that none is closed for nothing.
@@ -62,26 +57,23 @@ fn ways_to_close(walls: [Wall]) -> List<List<Wall>> {
   ways.sorted_by(way => way.size)
 }
 
-fn offer_in(scene: Scene) -> Offer? {
-  seatings = scene.room.chairs.filter_map(viewer => seating_from(scene, viewer))
-  var suggestions = seatings
-    .sorted_by(it => effort(scene, it))
-    .map(
-      it => Suggestion.of(scene, it) else panic("the search proposed a seating that breaks a rule")
-    )
-  if suggestions.is_empty() { return none }
+fn easiest_seating(scene: Scene) -> Seating? {
+  scene.room.chairs
+    .filter_map(viewer => seating_from(scene, viewer))
+    .min_by(it => effort(scene, it))
+}
 
-  best = suggestions.remove(0)
-  Offer { best, alternatives: suggestions }
+// The search isn't proved, so each of its answers is checked before anyone sees it.
+pub fn checked(scene: Scene, found: Seating) -> Suggestion {
+  Suggestion.of(scene, found) else panic("the search proposed a seating that breaks a rule")
 }
 
 // The rooms that work come with the least tiring first.
 pub fn shortlist(rooms: [Room], meeting: Meeting) -> Shortlist {
   var list = Shortlist { ready: [], with_blinds: [], ruled_out: [] }
-  findings = rooms.map(room => Finding { room, verdict: judge(room, meeting) })
-  for finding in findings.sorted_by(rank) {
+  for finding in take rooms.map(room => judge(room, meeting)).sorted_by(rank) {
     match finding.verdict {
-      :works(offer) if offer.blinds().is_empty() => list.ready.push(finding)
+      :works(_) if finding.scene.closed_blinds.is_empty() => list.ready.push(finding)
       :works(_) => list.with_blinds.push(finding)
       else => list.ruled_out.push(finding)
     }
@@ -91,7 +83,7 @@ pub fn shortlist(rooms: [Room], meeting: Meeting) -> Shortlist {
 }
 
 fn rank(finding: Finding) -> F64 {
-  finding.offer().map(offer => effort(offer.best.scene, offer.best.seating)) else 0.0
+  finding.suggestion().map(found => effort(found.scene, found.seating)) else 0.0
 }
 
 pub fn Shortlist.all(self) -> List<Finding> { @ready + @with_blinds + @ruled_out }
@@ -99,5 +91,5 @@ pub fn Shortlist.all(self) -> List<Finding> { @ready + @with_blinds + @ruled_out
 // The room with this name, or else the best one.
 pub fn Shortlist.pick(self, name: Text?) -> Finding? {
   findings = @all()
-  findings.first_where(it => name == it.room.name) else try findings.first()
+  findings.first_where(it => name == it.name()) else try findings.first()
 }

@@ -5,10 +5,10 @@ import ./room { Window }
 import ./samples { at, discussion, east_window, facing_north, facing_south, hall, signing }
 import ./schedule { Period, Weekday }
 
-fn names(findings: [Finding]) -> List<Text> { findings.map(it => it.room.name) }
+fn names(findings: [Finding]) -> List<Text> { findings.map(it => it.name()) }
 
 fn blinds_for(plan: Room, asked: Meeting) -> List<Wall>? {
-  if judge(plan, asked) is :works(offer) { offer.blinds() } else { none }
+  judge(plan, asked).suggestion()?.scene.closed_blinds
 }
 
 // The only speaker she can have sits in front of the east window.
@@ -22,7 +22,7 @@ const pair = discussion(2, needs: Needs { ..signing, has_interpreter: false })
 test "a blind is closed only when that's what makes the room work" {
   expect blinds_for(sunlit, pair) == [Wall.east]
   expect blinds_for(sunlit, Meeting { ..pair, period: Period { start: 660, end: 720 } }) == []
-  expect judge(Room { ..sunlit, windows: [east_window(false)] }, pair) == :no_clear_seat
+  expect judge(Room { ..sunlit, windows: [east_window(false)] }, pair).verdict is :no_clear_seat(_)
 }
 
 test "a sunny window behind her stays open" {
@@ -34,11 +34,13 @@ test "a sunny window behind her stays open" {
 
   both = Room { ..sunlit, windows: [south, east_window(true)] }
   late_morning = Meeting { ..pair, period: Period { start: 600, end: 720 } }
-  expect useful_blinds(both, late_morning) == [Wall.east, :south]
+  expect Scene { room: both, meeting: late_morning }.useful_blinds() == [Wall.east, :south]
   expect blinds_for(both, late_morning) == [Wall.east]
 }
 
-test "the interpreter needs a chair too" { expect judge(sunlit, discussion(2)) == :too_small }
+test "the interpreter needs a chair too" {
+  expect judge(sunlit, discussion(2)).verdict == :too_small
+}
 
 test "each room lands in one part of the shortlist" {
   needs = Needs { ..signing, has_captions: true }
@@ -121,6 +123,6 @@ test "suggestions stand up to a walk along their sightlines" (
   period = Period { start: start * 30, end: start * 30 + 90 }
   asked = Meeting { head_count, speakers, has_presentation, day, period, needs }
   for finding in shortlist(rooms, asked).all() {
-    if finding.offer() is some(offer) { expect_sound(offer.best) }
+    if finding.suggestion() is some(found) { expect_sound(found) }
   }
 }

@@ -40,10 +40,6 @@ pub data Room {
 
 pub fn Room.caption_screen(self) -> Span { @caption_display else @screen }
 
-pub fn Room.has_blind(self, wall: Wall) -> Bool {
-  @windows.any(window => window.wall == wall and window.has_blind)
-}
-
 // A window counts as bright if the sun is on it for any part of the period.
 pub fn Window.is_sunny(self, period: Period) -> Bool {
   hours = @wall.sunny_hours() else return false

@@ -45,6 +45,13 @@ pub fn Seating.subjects(self, scene: Scene) -> List<Subject> {
   subjects
 }
 
+pub table Subject.kind(self) -> Str {
+  :interpreter(_) => "interpreter"
+  :speaker(_)     => "speaker"
+  :presentation   => "presentation"
+  :captions       => "captions"
+}
+
 pub fn Subject.span(self, scene: Scene) -> Span {
   match self {
     :interpreter(chair) | :speaker(chair) => face(chair)

@@ -41,6 +41,12 @@ pub fn Scene.is_glaring(self, window: Window) -> Bool {
   window.is_sunny(@meeting.period) and not @is_shaded(window)
 }
 
+// The walls that have the sun on a window with a blind.
+pub fn Scene.useful_blinds(self) -> List<Wall> {
+  sunny = @room.windows.filter(window => window.has_blind and window.is_sunny(@meeting.period))
+  Wall.all.filter(wall => sunny.any(window => window.wall == wall))
+}
+
 pub fn body(chair: Chair) -> Disc { Disc { center: chair.at, radius: body_radius } }
 
 pub fn face(chair: Chair) -> Span { Span.at(chair.at) }

@@ -1,7 +1,7 @@
 // The page's sentences about rooms and seatings.
 import ./finder { Finding }
 import ./measures { farthest_face }
-import ./meeting { Meeting }
+import ./problems { main_obstacle }
 import ./room { Wall }
 
 // Figures are rounded up, so that nothing sounds easier to see than it is.
@@ -34,18 +34,16 @@ pub fn blinds(walls: [Wall]) -> Text {
 }
 
 // What the shortlist says under a room's name.
-pub fn summary(finding: Finding, meeting: Meeting) -> Text {
+pub fn summary(finding: Finding) -> Text {
+  scene = finding.scene
   match finding.verdict {
-    :works(offer) if offer.blinds().is_empty() => {
-      best = offer.best.seating
-      "Take chair {best.viewer.number}. Every face is within {meters(farthest_face(best))}."
-    }
-    :works(offer) =>
-      "Close {blinds(offer.blinds())}, then take chair {offer.best.seating.viewer.number}."
+    :works(found) if scene.closed_blinds.is_empty() => "Take chair {found.seating.viewer.number}. Every face is within {meters(farthest_face(found.seating))}."
+    :works(found) =>
+      "Close {blinds(scene.closed_blinds)}, then take chair {found.seating.viewer.number}."
     :too_small =>
-      "It has {finding.room.chairs.size} chairs, and you need {meeting.chairs_needed()}."
+      "It has {scene.room.chairs.size} chairs, and you need {scene.meeting.chairs_needed()}."
     :booked(booking) => "Booked {booking.period.label()}: {booking.title}."
-    :no_clear_seat => "It's free, but no chair has a clear view."
+    :no_clear_seat(tried) => "It's free, but {main_obstacle(scene, tried)}."
   }
 }
 

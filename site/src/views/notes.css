@@ -2,6 +2,7 @@ ul, dl { display: grid; gap: 0.5rem; margin: 0; padding: 0; list-style: none; }
 li { display: grid; grid-template-columns: auto 1fr; gap: 0.6rem; line-height: 1.35; }
 li :global(svg) { margin-top: 0.1rem; }
 .assurances :global(svg) { color: var(--success); }
+.problems :global(svg) { color: var(--destructive); }
 
 .allocations { grid-template-columns: auto 1fr; gap: 0.3rem 0.9rem; }
 .allocations div { display: contents; }

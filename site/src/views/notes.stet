@@ -1,6 +1,7 @@
 // The words beside the sketch, which say all that it shows.
 import icons { Icon }
 import ../briefing { Topic, allocations, assurances }
+import ../problems { problems }
 import ../seating { Seating }
 import ../sight { Scene }
 import ../suggestion { Suggestion }
@@ -24,6 +25,19 @@ pub view WhyItWorks(offered: Suggestion) {
     <ul class="assurances">
       for line in assurances(offered) key line.topic.name {
         <li><Icon name={icon_for(line.topic)}/><span>{line.text}</span></li>
+      }
+    </ul>
+  </section>
+}
+
+pub view WhatGoesWrong(scene: Scene, seated: Seating) {
+  <section>
+    <h3>"What goes wrong in this attempt"</h3>
+    <ul class="problems">
+      for problem in problems(scene, seated) key problem.heading {
+        <li>
+          <Icon name={icons.eye_off}/><span><b>"{problem.heading}: "</b>"{problem.detail}."</span>
+        </li>
       }
     </ul>
   </section>

@@ -29,3 +29,23 @@ test "the notes leave out what she isn't using" {
   expect lines.size == 3 and lines[0] == "You have a clear view of the speaker."
   expect tab.count(css("article .wedge")) == 0
 }
+
+test "a room that's ruled out shows an attempt, and what's wrong with it" {
+  tab = open_finder()
+  choose_room(tab, "Damson")
+  expect tab.texts(css("[aria-current=true] .summary"))
+    == ["It's free, but a pillar gets in the way."]
+  expect tab.texts(css(".problems li")) == ["Behind a pillar: the presentation and the captions."]
+  expect tab.count(css("article .sightline.spoiled")) == 2
+  expect tab.count(css(".assurances")) == 0
+}
+
+test "an angle that's too narrow is named as the obstacle" {
+  tab = open_finder()
+  tab.type("People, with you", "2")
+  tab.type("Viewing angle", "30")
+  choose_room(tab, "Elder")
+  expect tab.texts(css("[aria-current=true] .summary"))
+    == ["It's free, but your viewing angle is too narrow."]
+  expect tab.count(css("article .wedge.spoiled")) == 1
+}

@@ -1,11 +1,10 @@
 // The shortlist, and the rooms that didn't make it.
 import icons { Icon }
 import ../finder { Finding, Shortlist }
-import ../meeting { Meeting }
 import ../words
 import ./sketch { Sketch }
 
-pub view Rooms(list: Shortlist, asked: Meeting, shown: Str, on.choose: Text) {
+pub view Rooms(list: Shortlist, shown: Str, on.choose: Text) {
   <nav aria-label="Rooms">
     <section class="ready">
       <h2 aria-live="polite"><Icon name={icons.eye}/>{headline(list.ready.size)}</h2>
@@ -14,23 +13,18 @@ pub view Rooms(list: Shortlist, asked: Meeting, shown: Str, on.choose: Text) {
           "Try another time, fewer speakers, a wider angle or a longer distance."
         </p>
       }
-      <Cards findings={list.ready} asked={asked} shown={shown} on.choose={on.choose(value)}/>
+      <Cards findings={list.ready} shown={shown} on.choose={on.choose(value)}/>
     </section>
     if not list.with_blinds.is_empty() {
       <section class="with-blinds">
         <h2><Icon name={icons.blinds}/>"{list.with_blinds.size} with a blind closed"</h2>
-        <Cards
-          findings={list.with_blinds}
-          asked={asked}
-          shown={shown}
-          on.choose={on.choose(value)}
-        />
+        <Cards findings={list.with_blinds} shown={shown} on.choose={on.choose(value)}/>
       </section>
     }
     if not list.ruled_out.is_empty() {
       <section class="ruled-out">
         <h2><Icon name={icons.eye_off}/>"{list.ruled_out.size} ruled out"</h2>
-        <Cards findings={list.ruled_out} asked={asked} shown={shown} on.choose={on.choose(value)}/>
+        <Cards findings={list.ruled_out} shown={shown} on.choose={on.choose(value)}/>
       </section>
     }
   </nav>
@@ -42,33 +36,28 @@ table headline(ready: Int) -> Text {
   else => "{ready} rooms work"
 }
 
-view Cards(findings: List<Finding>, asked: Meeting, shown: Str, on.choose: Text) {
+view Cards(findings: List<Finding>, shown: Str, on.choose: Text) {
   <ul>
-    for finding in findings key finding.room.name {
-      name = finding.room.name
+    for finding in findings key finding.name() {
+      name = finding.name()
       <li>
-        <Card
-          finding={finding}
-          asked={asked}
-          aria-current={name == shown}
-          on.click={on.choose(name)}
-        />
+        <Card finding={finding} aria-current={name == shown} on.click={on.choose(name)}/>
       </li>
     }
   </ul>
 }
 
-view Card(finding: Finding, asked: Meeting, ...button) {
+view Card(finding: Finding, ...button) {
   <button class="plain room" ...>
     <Sketch
       class="thumbnail"
       aria-hidden="true"
-      scene={finding.scene(asked)}
-      seated={finding.offer()?.best.seating}
+      scene={finding.scene}
+      seated={finding.suggestion()?.seating}
     ></Sketch>
     <span>
-      <strong>{finding.room.name}</strong>
-      <span class="summary">{words.summary(finding, asked)}</span>
+      <strong>{finding.name()}</strong>
+      <span class="summary">{words.summary(finding)}</span>
     </span>
   </button>
 }

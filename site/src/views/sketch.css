@@ -6,6 +6,8 @@
 .sightline[data-to="interpreter"] { stroke: var(--interpreter); stroke-width: 4; stroke-opacity: 0.9; }
 .sightline[data-to="presentation"] { fill: var(--screen); fill-opacity: 0.2; stroke: none; }
 .sightline[data-to="captions"] { fill: var(--captions); fill-opacity: 0.16; stroke: none; }
+.sightline.spoiled { fill: var(--destructive); fill-opacity: 0.1; stroke: var(--destructive); stroke-opacity: 1; stroke-width: 3; stroke-dasharray: 3 9; stroke-linecap: round; }
+.wedge.spoiled { fill: var(--destructive); fill-opacity: 0.05; stroke: var(--destructive); }
 
 .back { fill: none; stroke: var(--empty); stroke-width: 5; stroke-linecap: round; }
 .seat circle { fill: var(--role); transition: fill 0.2s; }

@@ -45,6 +45,7 @@ view Wedge(scene: Scene, seated: Seating) {
 
   <polygon
     class="wedge"
+    class.spoiled={not seated.fits_angle(scene)}
     transform={placed(seated.viewer.at, direction)}
     points="0,0 -{side},-{reach} {side},-{reach}"
   />
@@ -56,16 +57,10 @@ view Sightline(scene: Scene, seated: Seating, subject: Subject) {
 
   <polygon
     class="sightline"
-    data-to={kind_of(subject)}
+    data-to={subject.kind()}
+    class.spoiled={seated.trouble_with(scene, subject) is not none}
     points="{eye.x},{eye.y} {from.x},{from.y} {to.x},{to.y}"
   />
-}
-
-table kind_of(subject: Subject) -> Str {
-  :interpreter(_) => "interpreter"
-  :speaker(_)     => "speaker"
-  :presentation   => "presentation"
-  :captions       => "captions"
 }
 
 view Seat(chair: Chair, role: Role?) {

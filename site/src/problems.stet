@@ -1,0 +1,76 @@
+// What's wrong with a seating, in words.
+import ./briefing { focal_things, numbers }
+import ./measures { spread }
+import ./seating { Fault, Seating, Subject }
+import ./sight { Scene, Trouble }
+import ./words { listed }
+
+pub data Problem { heading: Text, detail: Text }
+
+// There's one for each kind of trouble, and the one that spoils the most comes first.
+pub fn problems(scene: Scene, seated: Seating) -> List<Problem> {
+  faults = seated.faults(scene)
+  var found = troubles(faults).map(trouble => {
+    subjects = faults.filter(fault => fault.trouble == trouble).map(fault => fault.subject)
+    Problem { heading: heading(trouble), detail: named(subjects) }
+  })
+
+  if not seated.fits_angle(scene) {
+    found.push(Problem {
+      heading: "Wider than your {scene.meeting.needs.angle.degrees}°",
+      detail: "it takes {words.degrees(spread(scene, seated))} to see {listed(focal_things(scene))}",
+    })
+  }
+
+  found
+}
+
+// The chief problem with a near miss, briefly enough for the shortlist.
+pub fn main_obstacle(scene: Scene, seated: Seating) -> Text {
+  troubles(seated.faults(scene)).first().map(obstacle) else "your viewing angle is too narrow"
+}
+
+fn troubles(faults: [Fault]) -> List<Trouble> {
+  var kinds = List<Trouble>()
+  for fault in faults {
+    if not kinds.has(fault.trouble) { kinds.push(fault.trouble) }
+  }
+
+  kinds.sorted_by(kind => -faults.count(fault => fault.trouble == kind))
+}
+
+fn named(subjects: [Subject]) -> Text {
+  var names = subjects.filter(it => it is not :speaker(_)).map(it => "the {it.kind()}")
+  speakers = subjects.filter(it => it is :speaker(_)).filter_map(it => it.chair())
+  if not speakers.is_empty() {
+    names.push(
+      "the {if speakers.size == 1 { "speaker" } else { "speakers" }} in {numbers(speakers)}"
+    )
+  }
+
+  listed(names)
+}
+
+table heading(trouble: Trouble) -> Text {
+  :behind_pillar => "Behind a pillar"
+  :behind_person => "Behind someone"
+  :behind_viewer => "Behind you"
+  :turned_away   => "Facing away from you"
+  :too_far       => "Too far away"
+  :too_close     => "Too close for signing"
+  :side_on       => "Too side-on to read"
+  :backlit(wall) => "Against the bright {wall.name} window"
+  :in_shadow     => "In shadow"
+}
+
+table obstacle(trouble: Trouble) -> Text {
+  :behind_pillar => "a pillar gets in the way"
+  :behind_person => "people get in the way"
+  :behind_viewer => "you'd have to look behind you"
+  :turned_away   => "speakers face away from you"
+  :too_far       => "the distances are too long"
+  :too_close     => "the interpreter is too close"
+  :side_on       => "a screen is too side-on"
+  :backlit(wall) => "the {wall.name} window has no blind"
+  :in_shadow     => "a corner is too dark"
+}
