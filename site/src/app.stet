@@ -13,7 +13,7 @@ import ./views/rooms { Rooms }
 
 var asked = Request { day: next_working_day(today()) }
 
-// Until she chooses a room, the page shows whichever is best.
+// Until she chooses a room or tries something in one, the page shows whichever is best.
 var chosen_room: Text? = none
 
 // Her needs are remembered from one visit to the next, but the meeting isn't.
@@ -49,7 +49,7 @@ view Page() {
     <main class="results">
       if @list.pick(@chosen_room) is some(finding) {
         <Rooms list={@list} shown={finding.name()} on.choose={choose(value)}/>
-        <Detail key={finding.name()} finding={finding}/>
+        <Detail key={finding.name()} finding={finding} on.use={@chosen_room = finding.name()}/>
       }
     </main>
     <footer class="colophon">

@@ -3,6 +3,7 @@ import ./finder { Finding }
 import ./measures { farthest_face }
 import ./problems { main_obstacle }
 import ./room { Wall }
+import ./trial { Showing }
 
 // Figures are rounded up, so that nothing sounds easier to see than it is.
 fn rounded_up(figure: F64) -> F64 { figure.round_to(6).ceil() }
@@ -44,6 +45,16 @@ pub fn summary(finding: Finding) -> Text {
       "It has {scene.room.chairs.size} chairs, and you need {scene.meeting.chairs_needed()}."
     :booked(booking) => "Booked {booking.period.label()}: {booking.title}."
     :no_clear_seat(tried) => "It's free, but {main_obstacle(scene, tried)}."
+  }
+}
+
+pub fn trial_verdict(shown: Showing) -> Text {
+  closed = shown.scene.closed_blinds
+  condition = if closed.is_empty() { "" } else { ", with {blinds(closed)} closed" }
+  match shown.outcome {
+    :clear(found) => "Chair {found.seating.viewer.number} works{condition}."
+    :flawed(tried) => "Chair {tried.viewer.number} doesn't work, however the others sit."
+    :unused => ""
   }
 }
 

@@ -13,8 +13,33 @@ header { display: flex; flex-wrap: wrap; gap: 0 1rem; align-items: baseline; }
 h2 { font-size: 1.9rem; }
 h2, p { margin: 0; }
 
+.banner {
+  display: flex;
+  flex-wrap: wrap;
+  gap: 0.4rem 0.6rem;
+  align-items: center;
+  min-height: 2.9rem;
+  padding: 0.4rem 0.5rem 0.4rem 0.9rem;
+  border-radius: var(--radius);
+  background: var(--secondary);
+  font-size: 1.05rem;
+  font-weight: 600;
+}
+
+.banner[data-tone="clear"] { background: var(--selected); color: var(--primary-text); }
+.banner[data-tone="blinds"] { background: var(--warning-soft); color: var(--warning); }
+.banner[data-tone="flawed"] { background: var(--destructive-soft); color: var(--destructive); }
+.verdict { flex: 1 1 14rem; }
+
+.chair { fill: transparent; stroke-width: 3; outline: none; cursor: pointer; }
+.chair.clear { stroke: var(--viewer); }
+.chair:hover { fill: var(--viewer); fill-opacity: 0.18; }
+.chair:focus-visible { stroke: var(--foreground); stroke-width: 6; }
+.hint { color: var(--muted-foreground); font-size: 0.85rem; text-align: center; }
+
 .layout { display: grid; grid-template-columns: minmax(0, 1fr) 19rem; gap: 1.25rem; align-items: start; }
-.large { max-height: 28rem; }
+/* The padding keeps the room clear of the zoom buttons. */
+.large { max-height: 29rem; padding-bottom: 1.25rem; }
 .notes { display: grid; gap: 1.25rem; }
 
 @media (max-width: 72rem) {

@@ -1,38 +1,123 @@
-// One room, in full.
+// One room, in full. She can try any of its chairs, and open and close its blinds.
+import icons { Icon }
 import extra/zoomable { Zoomable }
 import ../finder { Finding }
+import ../room { Chair }
+import ../trial { Showing, Trial, show }
 import ../words
 import ./notes { WhatGoesWrong, WhoSitsWhere, WhyItWorks }
 import ./sketch { Sketch }
 
-pub view Detail(finding: Finding) {
-  plan = finding.scene.room
-  seated = match finding.verdict {
-    :works(found) => some(found.seating)
-    :no_clear_seat(tried) => some(tried)
-    else => none
+pub view Detail(finding: Finding, on.use) {
+  var tried: Trial? = none
+  live shown = show(finding, @tried)
+  live clear = @shown.clear_chairs()
+  live plan = finding.scene.room
+
+  fn try_out(take choice: Trial?) {
+    @tried = choice
+    on.use()
   }
 
-  <article id="detail" tabindex="-1" aria-label={plan.name}>
+  <article id="detail" tabindex="-1" aria-label={@plan.name}>
     <header>
-      <h2>{plan.name}</h2>
-      <p class="muted">"{plan.layout} · {plan.place} · {plan.chairs.size} chairs"</p>
+      <h2>{@plan.name}</h2>
+      <p class="muted">"{@plan.layout} · {@plan.place} · {@plan.chairs.size} chairs"</p>
     </header>
-    <p class="verdict">{words.summary(finding)}</p>
+    <Banner finding={finding} shown={@shown} on.undo={@tried = none}/>
     <div class="layout">
-      <Zoomable label="Seating sketch">
-        <Sketch class="large" scene={finding.scene} seated={seated}></Sketch>
-      </Zoomable>
+      <div class="drawing">
+        <Zoomable label="Seating sketch">
+          <Sketch class="large" scene={@shown.scene} seated={@shown.seating()}>
+            <ChairButtons
+              shown={@shown}
+              clear={@clear}
+              on.choose={try_out(@shown.moved_to(value))}
+            />
+          </Sketch>
+        </Zoomable>
+        if @shown.outcome is not :unused {
+          <p class="hint">
+            "Choose any chair to try it. "
+            if @clear.is_empty() { "None works as things are." } else { "The ringed ones work." }
+          </p>
+        }
+      </div>
       <div class="notes">
-        match finding.verdict {
-          :works(found) => {
+        <Blinds shown={@shown} on.change={try_out(value)}/>
+        match @shown.outcome {
+          :clear(found) => {
             <WhoSitsWhere scene={found.scene} seated={found.seating}/>
             <WhyItWorks offered={found}/>
           }
-          :no_clear_seat(tried) => <WhatGoesWrong scene={finding.scene} seated={tried}/>
-          else => {}
+          :flawed(attempt) => <WhatGoesWrong scene={@shown.scene} seated={attempt}/>
+          :unused => {}
         }
       </div>
     </div>
   </article>
+}
+
+view Banner(finding: Finding, shown: Showing, on.undo) {
+  (tone, icon) = match shown.outcome {
+    :clear(_) if shown.scene.closed_blinds.is_empty() => ("clear", icons.eye)
+    :clear(_) => ("blinds", icons.blinds)
+    :flawed(_) => ("flawed", icons.eye_off)
+    :unused => ("unused", icons.ban)
+  }
+
+  <div class="banner" data-tone={tone}>
+    <Icon name={icon}/>
+    <p class="verdict" role="status">
+      {if shown.is_trial { words.trial_verdict(shown) } else { words.summary(finding) }}
+    </p>
+    if shown.is_trial {
+      <button class="small" on.click={on.undo()}>
+        if finding.verdict is :works(_) { "Back to the suggestion" } else { "Start over" }
+      </button>
+    }
+  </div>
+}
+
+view ChairButtons(shown: Showing, clear: List<Chair>, on.choose: Chair) {
+  seated = shown.seating() else return
+
+  for chair in shown.scene.room.chairs key chair.number {
+    <circle
+      class="chair"
+      class.clear={clear.has(chair)}
+      cx={chair.at.x}
+      cy={chair.at.y}
+      r="34"
+      role="button"
+      tabindex="0"
+      aria-label="Try chair {chair.number}"
+      aria-description={if clear.has(chair) { "It would work." } else { "It wouldn't work." }}
+      aria-pressed={chair == seated.viewer}
+      on.click={on.choose(chair)}
+      on.keydown.enter.prevent={on.choose(chair)}
+      on.keydown.space.prevent={on.choose(chair)}
+    />
+  }
+}
+
+view Blinds(shown: Showing, on.change: Trial?) {
+  walls = shown.scene.useful_blinds()
+
+  if walls.is_empty() or shown.outcome is :unused { return }
+
+  <section>
+    <h3>"Blinds"</h3>
+    for wall in walls {
+      <label>
+        <input
+          type="checkbox"
+          role="switch"
+          checked={shown.scene.closed_blinds.has(wall)}
+          on.change={on.change(shown.with_blind(wall, checked))}
+        />
+        "Close {words.blinds([wall])}"
+      </label>
+    }
+  </section>
 }

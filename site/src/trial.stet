@@ -1,0 +1,68 @@
+// What a room looks like as it's suggested, or with a chair and blinds of her own choosing.
+import ./finder { Finding, checked }
+import ./near_miss { near_miss_from }
+import ./room { Chair, Wall }
+import ./search { seating_from }
+import ./seating { Seating }
+import ./sight { Scene }
+import ./suggestion { Suggestion }
+
+pub data Trial { viewer: Chair, closed_blinds: List<Wall> }
+
+// A room that's booked or too small is shown with nobody in it.
+pub type Outcome = clear(Suggestion) | flawed(Seating) | unused
+
+pub data Showing { scene: Scene, outcome: Outcome, is_trial: Bool = false }
+
+pub fn Showing.seating(self) -> Seating? {
+  match @outcome {
+    :clear(found) => found.seating
+    :flawed(tried) => tried
+    :unused => none
+  }
+}
+
+// A trial outlasts changes to the meeting, so that she can watch their effect on one chair.
+pub fn show(finding: Finding, trial: Trial?) -> Showing {
+  usual = Showing { scene: finding.scene, outcome: usual_outcome(finding) }
+  wanted = trial else return usual
+  seated = usual.seating() else return usual
+
+  closed_blinds = finding.scene.useful_blinds().filter(wall => wanted.closed_blinds.has(wall))
+  if wanted.viewer == seated.viewer and closed_blinds == finding.scene.closed_blinds {
+    return usual
+  }
+
+  scene = Scene { ..finding.scene, closed_blinds }
+  outcome = if seating_from(scene, wanted.viewer) is some(found) {
+    Outcome.clear(checked(scene, found))
+  } else {
+    Outcome.flawed(near_miss_from(scene, wanted.viewer))
+  }
+
+  Showing { scene, outcome, is_trial: true }
+}
+
+fn usual_outcome(finding: Finding) -> Outcome {
+  match finding.verdict {
+    :works(found) => :clear(found)
+    :no_clear_seat(tried) => :flawed(tried)
+    :too_small | :booked(_) => :unused
+  }
+}
+
+pub fn Showing.moved_to(self, viewer: Chair) -> Trial {
+  Trial { viewer, closed_blinds: @scene.closed_blinds }
+}
+
+pub fn Showing.with_blind(self, wall: Wall, is_closed: Bool) -> Trial? {
+  var closed_blinds = @scene.closed_blinds.filter(other => other != wall)
+  if is_closed { closed_blinds.push(wall) }
+  Trial { viewer: (try @seating()).viewer, closed_blinds }
+}
+
+// The chairs that would work for her, with the blinds as they are.
+pub fn Showing.clear_chairs(self) -> List<Chair> {
+  if @outcome is :unused { return [] }
+  @scene.room.chairs.filter(chair => seating_from(@scene, chair) is not none)
+}

@@ -1,0 +1,69 @@
+import test_tabs { BrowserTab, css }
+import ../steps { choose_room, drawn_as, open_finder }
+
+with test_tabs
+
+fn verdict(tab: BrowserTab) -> Text { tab.texts(css(".verdict")).join("") }
+
+fn open_birch() -> BrowserTab {
+  tab = open_finder()
+  choose_room(tab, "Birch")
+  tab
+}
+
+test "opening the blind shows who would be backlit, and closing it again is the suggestion" {
+  tab = open_birch()
+  expect verdict(tab) == "Close the east blind, then take chair 6."
+  tab.click("Close the east blind")
+  expect verdict(tab) == "Chair 6 doesn't work, however the others sit."
+  expect tab.texts(css(".problems li"))
+    == ["Against the bright east window: the speakers in chairs 3, 4 and 5."]
+  tab.click("Close the east blind")
+  expect verdict(tab) == "Close the east blind, then take chair 6."
+}
+
+test "she can try a chair by pointer or by keys, and go back" {
+  tab = open_birch()
+  tab.click("Try chair 7")
+  expect verdict(tab) == "Chair 7 works, with the east blind closed."
+  expect drawn_as(tab, "viewer") == ["7"]
+  tab.press_in("Try chair 1", "enter")
+  expect verdict(tab) == "Chair 1 doesn't work, however the others sit."
+  expect tab.count(css(".assurances")) == 0
+  tab.click("Back to the suggestion")
+  expect drawn_as(tab, "viewer") == ["6"] and tab.count(css(".assurances")) == 1
+}
+
+test "a chair is ringed just if trying it works" {
+  tab = open_finder()
+  for number in 1..=11 {
+    is_ringed = tab.count(css(".chair.clear[aria-label=\"Try chair {number}\"]")) == 1
+    tab.click("Try chair {number}")
+    expect is_ringed == (tab.count(css(".assurances")) == 1)
+  }
+
+  expect 0 < tab.count(css(".chair.clear")) < 11
+}
+
+test "a trial follows changes to the meeting, but not to another room" {
+  tab = open_birch()
+  tab.click("Try chair 7")
+  tab.type("Start", "12:00")
+  expect verdict(tab) == "Chair 7 works."
+  tab.type("Start", "14:00")
+  expect verdict(tab) == "Booked 14:00–16:00: Sprint planning."
+  expect tab.count(css(".chair")) == 0
+  tab.type("Start", "12:00")
+  tab.type("People, with you", "16")
+  expect verdict(tab) == "It has 11 chairs, and you need 17."
+  tab.type("People, with you", "7")
+  choose_room(tab, "Cedar")
+  expect verdict(tab).starts_with("Take chair")
+}
+
+test "the best room stays open once she has tried a chair in it" {
+  tab = open_finder()
+  tab.click("Try chair 5")
+  tab.type("People, with you", "3")
+  expect tab.texts(css("article h2")) == ["Fern"] and drawn_as(tab, "viewer") == ["5"]
+}
