@@ -62,7 +62,7 @@ pub fn is_in_front_of(window: Window, eye: Point, chair: Chair) -> Bool {
   blocks(body(chair), eye, window.span)
 }
 
-fn can_turn_to(chair: Chair, point: Point) -> Bool {
+pub fn can_turn_to(chair: Chair, point: Point) -> Bool {
   widest_turn.covers(chair.facing, chair.at.toward(point))
 }
 
@@ -97,15 +97,16 @@ fn Scene.face_trouble(self, viewer: Chair, other: Chair) -> Trouble? {
   if @is_behind_pillar(viewer.at, face(other)) { return :behind_pillar }
   if not can_turn_to(viewer, other.at) { return :behind_viewer }
   if not viewer.at.is_near(other.at, @meeting.needs.reach) { return :too_far }
-  if @room.shadows.any(shadow => shadow.center.is_near(other.at, shadow.radius)) {
-    return :in_shadow
-  }
-
+  if @is_in_shadow(other) { return :in_shadow }
   @glare_behind(viewer.at, other).map(wall => Trouble.backlit(wall))
 }
 
 fn Scene.is_behind_pillar(self, eye: Point, target: Span) -> Bool {
   @room.pillars.any(pillar => blocks(pillar, eye, target))
+}
+
+pub fn Scene.is_in_shadow(self, chair: Chair) -> Bool {
+  @room.shadows.any(shadow => shadow.center.is_near(chair.at, shadow.radius))
 }
 
 // The wall whose bright window would turn this face into a silhouette.

@@ -6,6 +6,7 @@ import ../room { Chair }
 import ../trial { Showing, Trial, show }
 import ../words
 import ./notes { WhatGoesWrong, WhoSitsWhere, WhyItWorks }
+import ./panorama { Panorama }
 import ./sketch { Sketch }
 
 pub view Detail(finding: Finding, on.use) {
@@ -25,6 +26,7 @@ pub view Detail(finding: Finding, on.use) {
       <p class="muted">"{@plan.layout} · {@plan.place} · {@plan.chairs.size} chairs"</p>
     </header>
     <Banner finding={finding} shown={@shown} on.undo={@tried = none}/>
+    if @shown.seating() is some(seated) { <Panorama scene={@shown.scene} seated={seated}/> }
     <div class="layout">
       <div class="drawing">
         <Zoomable label="Seating sketch">

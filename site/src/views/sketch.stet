@@ -90,8 +90,8 @@ view Tag(chair: Chair, role: Role, text: Str) {
     class="tag"
     data-role={role.name}
     text-anchor={anchor}
-    x={(F64(chair.at.x) - 36.0 * facing.sin()).round()}
-    y={(F64(chair.at.y) + 48.0 * facing.cos()).round()}
+    x={(F64(chair.at.x) - 44.0 * facing.sin()).round()}
+    y={(F64(chair.at.y) + 52.0 * facing.cos()).round()}
   >
     {text}
   </text>
