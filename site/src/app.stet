@@ -49,7 +49,12 @@ view Page() {
     <main class="results">
       if @list.pick(@chosen_room) is some(finding) {
         <Rooms list={@list} shown={finding.name()} on.choose={choose(value)}/>
-        <Detail key={finding.name()} finding={finding} on.use={@chosen_room = finding.name()}/>
+        <Detail
+          key={finding.name()}
+          finding={finding}
+          on.use={@chosen_room = finding.name()}
+          on.move={@asked.start = value}
+        />
       }
     </main>
     <footer class="colophon">

@@ -2,14 +2,16 @@
 import icons { Icon }
 import extra/zoomable { Zoomable }
 import ../finder { Finding }
+import ../request { Start }
 import ../room { Chair }
 import ../trial { Showing, Trial, show }
 import ../words
+import ./day { Day }
 import ./notes { WhatGoesWrong, WhoSitsWhere, WhyItWorks }
 import ./panorama { Panorama }
 import ./sketch { Sketch }
 
-pub view Detail(finding: Finding, on.use) {
+pub view Detail(finding: Finding, on.use, on.move: Start) {
   var tried: Trial? = none
   live shown = show(finding, @tried)
   live clear = @shown.clear_chairs()
@@ -18,6 +20,12 @@ pub view Detail(finding: Finding, on.use) {
   fn try_out(take choice: Trial?) {
     @tried = choice
     on.use()
+  }
+
+  // The strip speaks of the room's best chair, so that's the one to show afterward.
+  fn move_to(start: Start) {
+    try_out(none)
+    on.move(start)
   }
 
   <article id="detail" tabindex="-1" aria-label={@plan.name}>
@@ -57,6 +65,7 @@ pub view Detail(finding: Finding, on.use) {
         }
       </div>
     </div>
+    <Day finding={finding} on.move={move_to(value)}/>
   </article>
 }
 
