@@ -1,5 +1,5 @@
 import test_tabs { css, open_tab }
-import ./steps { names_in, open_finder }
+import ./steps { choose_room, names_in, open_finder }
 
 with test_tabs
 
@@ -98,4 +98,19 @@ test "saved needs that make no sense are set aside" {
   )
   tab.reload()
   expect tab.texts(css(".needs b")) == ["60°", "5.0 m"]
+}
+
+test "the largest room can be searched for the largest meetings" {
+  tab = open_finder()
+  choose_room(tab, "Hazel")
+  tab.type("Viewing angle", "110")
+  expect names_in(tab, "ready").has("Hazel")
+  tab.type("Faces within", "800")
+  expect names_in(tab, "ready").has("Hazel")
+  tab.type("People, with you", "12")
+  expect names_in(tab, "with-blinds") == ["Hazel"]
+  tab.type("People, with you", "16")
+  expect names_in(tab, "ruled-out").size == 8
+  tab.type("Who speaks", "9 others")
+  expect names_in(tab, "ruled-out").size == 7
 }

@@ -160,8 +160,8 @@ fn hazel() -> Room {
         + row(3, at(580, 600), at(400, 600), :north)
         + arc(7, at(490, 520), 400, 268, 334)
     ),
-    screen: span(at(380, 0), at(600, 0)),
-    caption_display: span(at(615, 0), at(745, 0)),
+    screen: span(at(325, 0), at(520, 0)),
+    caption_display: span(at(530, 0), at(665, 0)),
     tables: [desk(at(360, 505), 260, 60)],
     pillars: [disc(at(90, 90), 24), disc(at(890, 90), 24)],
     windows: [
