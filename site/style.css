@@ -69,3 +69,10 @@ h3 { margin: 0 0 0.5rem; font-size: 1.05rem; }
 @media (max-width: 56rem) {
   .questions, .results { grid-template-columns: minmax(0, 1fr); }
 }
+
+/* A printout is just the open room, to hand over or to leave on its table. */
+@media print {
+  body { background: none; }
+  .masthead, .questions, .results nav, .zoomable button { display: none; }
+  .results { display: block; }
+}

@@ -3,6 +3,7 @@ import icons { Icon }
 import locale
 import storage
 import time
+import widgets/toasts
 import ./building
 import ./finder { shortlist }
 import ./request { Request, usual_needs }
@@ -52,6 +53,7 @@ view Page() {
         <Detail
           key={finding.name()}
           finding={finding}
+          day={locale.date(@asked.day, :full)}
           on.use={@chosen_room = finding.name()}
           on.move={@asked.start = value}
         />
@@ -60,5 +62,6 @@ view Page() {
     <footer class="colophon">
       "The floor plans, the bookings and the sun's hours are all made up."
     </footer>
+    <toasts.ToastList/>
   </div>
 }

@@ -29,8 +29,14 @@ pub fn allocations(scene: Scene, seated: Seating) -> List<Allocation> {
 
 // As in "chairs 1, 2 and 5".
 pub fn numbers(chairs: [Chair]) -> Text {
-  noun = if chairs.size == 1 { "chair" } else { "chairs" }
-  "{noun} {listed(chairs.map(chair => chair.number).sorted().map(number => "{number}"))}"
+  "{if chairs.size == 1 { "chair" } else { "chairs" }} {listed(in_order(chairs))}"
+}
+
+// As in "chair 1, 2 or 5".
+pub fn any_of(chairs: [Chair]) -> Text { "chair {listed(in_order(chairs), joiner: "or")}" }
+
+fn in_order(chairs: [Chair]) -> List<Text> {
+  chairs.map(chair => chair.number).sorted().map(number => "{number}")
 }
 
 // The things that have to fit in her viewing angle.

@@ -24,9 +24,9 @@ pub fn duration(minutes: Int) -> Text {
 }
 
 // As in "1, 2 and 5".
-pub fn listed(items: [Text]) -> Text {
+pub fn listed(items: [Text], joiner: Str = "and") -> Text {
   last = items.last() else return ""
-  if items.size == 1 { last } else { "{items[..items.size - 1].join(", ")} and {last}" }
+  if items.size == 1 { last } else { "{items[..items.size - 1].join(", ")} {joiner} {last}" }
 }
 
 // As in "the east and south blinds".

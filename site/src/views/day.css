@@ -35,3 +35,7 @@ ol, ul { margin: 0; padding: 0; list-style: none; }
 @media (max-width: 30rem) {
   .slots { grid-template-columns: repeat(5, minmax(0, 1fr)); }
 }
+
+@media print {
+  section { display: none; }
+}

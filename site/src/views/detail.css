@@ -9,7 +9,8 @@ article {
   background: var(--card);
 }
 
-header { display: flex; flex-wrap: wrap; gap: 0 1rem; align-items: baseline; }
+header { display: flex; flex-wrap: wrap; gap: 0.5rem 1rem; align-items: center; }
+header p { font-size: 0.875rem; line-height: 1.35; }
 h2 { font-size: 1.9rem; }
 h2, p { margin: 0; }
 
@@ -42,6 +43,12 @@ h2, p { margin: 0; }
 .large { max-height: 29rem; padding-bottom: 1.25rem; }
 .notes { display: grid; gap: 1.25rem; }
 
-@media (max-width: 72rem) {
+@media screen and (max-width: 72rem) {
   .layout { grid-template-columns: minmax(0, 1fr); }
+}
+
+@media print {
+  article { padding: 0; border: 0; }
+  .layout { grid-template-columns: 3fr 2fr; }
+  .chair, .hint, .banner button { display: none; }
 }

@@ -9,9 +9,10 @@ import ../words
 import ./day { Day }
 import ./notes { WhatGoesWrong, WhoSitsWhere, WhyItWorks }
 import ./panorama { Panorama }
+import ./share { Share }
 import ./sketch { Sketch }
 
-pub view Detail(finding: Finding, on.use, on.move: Start) {
+pub view Detail(finding: Finding, day: Str, on.use, on.move: Start) {
   var tried: Trial? = none
   live shown = show(finding, @tried)
   live clear = @shown.clear_chairs()
@@ -31,7 +32,11 @@ pub view Detail(finding: Finding, on.use, on.move: Start) {
   <article id="detail" tabindex="-1" aria-label={@plan.name}>
     <header>
       <h2>{@plan.name}</h2>
-      <p class="muted">"{@plan.layout} · {@plan.place} · {@plan.chairs.size} chairs"</p>
+      <div class="muted">
+        <p>"{@plan.layout} · {@plan.place} · {@plan.chairs.size} chairs"</p>
+        <p class="when">"{day}, {finding.scene.meeting.period.label()}"</p>
+      </div>
+      if @shown.outcome is :clear(found) { <Share offered={found} day={day}/> }
     </header>
     <Banner finding={finding} shown={@shown} on.undo={@tried = none}/>
     if @shown.seating() is some(seated) { <Panorama scene={@shown.scene} seated={seated}/> }

@@ -1,0 +1,32 @@
+// A message for whoever organizes the meeting, so that she needn't explain it all again.
+import ./briefing { any_of, numbers }
+import ./suggestion { Suggestion }
+import ./words
+
+pub fn message(it: Suggestion, day: Str) -> Text {
+  (plan, seated) = (it.scene.room, it.seating)
+  empty = plan.chairs.filter(chair => seated.role_in(chair) is none)
+
+  var points: List<Text> = ["I'll sit in {numbers([seated.viewer])}."]
+  if seated.interpreter is some(chair) { points.push("The interpreter needs {numbers([chair])}.") }
+  points.push("Anyone who will speak should take {any_of(seated.speakers)}.")
+  if not seated.listeners.is_empty() {
+    points.push("Anyone else should take {any_of(seated.listeners)}.")
+  }
+
+  if not empty.is_empty() { points.push("Please leave {numbers(empty)} empty.") }
+  if not it.scene.closed_blinds.is_empty() {
+    points.push("Please close {words.blinds(it.scene.closed_blinds)}.")
+  }
+
+  if it.scene.meeting.needs.has_captions {
+    screen = if plan.caption_display is none { "main screen" } else { "caption display" }
+    points.push("Please show captions on the {screen}.")
+  }
+
+  """
+    Could we meet in {plan.name} on {day}, {it.scene.meeting.period.label()}? I follow meetings by sight, and this seating lets me see everyone who speaks.
+
+    {points.map(point => "- {point}").join("\n")}
+    """
+}

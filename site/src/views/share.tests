@@ -1,0 +1,49 @@
+import test_tabs { css }
+import ../steps { choose_room, open_finder }
+
+with test_tabs
+
+test "the message that's copied has the whole arrangement" {
+  tab = open_finder()
+  choose_room(tab, "Birch")
+  tab.click("Ask for this room")
+  tab.click("Copy the message")
+  expect tab.copied() == """
+    Could we meet in Birch on Monday, January 11, 2027, 9:30–10:30? I follow meetings by sight, and this seating lets me see everyone who speaks.
+
+    - I'll sit in chair 6.
+    - The interpreter needs chair 1.
+    - Anyone who will speak should take chair 3, 4, 5, 7, 8 or 9.
+    - Please leave chairs 2, 10 and 11 empty.
+    - Please close the east blind.
+    - Please show captions on the caption display.
+    """
+  expect tab.is_visible("The message is copied.") and tab.count(css(".message")) == 0
+}
+
+test "the message is for the chair that she tried, and there's none for one that doesn't work" {
+  tab = open_finder()
+  choose_room(tab, "Birch")
+  tab.click("Try chair 7")
+  tab.click("Ask for this room")
+  expect tab.has_text(css(".message"), "I'll sit in chair 7.")
+  tab.click("Close")
+  tab.click("Try chair 1")
+  expect not tab.is_visible("Ask for this room")
+}
+
+test "the message places listeners, and leaves out what she isn't using" {
+  tab = open_finder()
+  for switch in ["Interpreter", "Captions"] { tab.click(switch) }
+  tab.type("People, with you", "5")
+  tab.type("Who speaks", "2 others")
+  choose_room(tab, "Elder")
+  tab.click("Try chair 3")
+  tab.click("Ask for this room")
+  tab.click("Copy the message")
+  expect (tab.copied() else "").lines()[2..] == [
+    "- I'll sit in chair 3.",
+    "- Anyone who will speak should take chair 2 or 4.",
+    "- Anyone else should take chair 1 or 5.",
+  ]
+}
