@@ -88,7 +88,14 @@ fn expect_sound(it: Suggestion) {
   (plan, asked, eye) = (it.scene.room, it.scene.meeting, it.seating.viewer.at)
   var targets = it.seating.faces().map(chair => Span.at(chair.at))
   var focal = List<Point>()
-  if it.seating.interpreter is some(chair) { focal.push(chair.at) }
+  if it.seating.interpreter is some(chair) {
+    for (dx, dy) in [
+      (20, 0), (14, 14), (0, 20), (-14, 14), (-20, 0), (-14, -14), (0, -20), (14, -14),
+    ] {
+      focal.push(at(chair.at.x + dx, chair.at.y + dy))
+    }
+  }
+
   for (is_used, screen) in [
     (asked.has_presentation, plan.screen),
     (asked.needs.has_captions, plan.caption_screen()),

@@ -18,12 +18,12 @@ test "problems are grouped by kind, with the commonest first" {
     listeners: [],
   }
 
-  // The interpreter is 71.6° to her right, and the screen reaches 11.3° to her left.
+  // The interpreter reaches 76.0° to her right, and the screen reaches 11.3° to her left.
   expect problems(scene, seated).map(it => "{it.heading}: {it.detail}") == [
     "Behind someone: the speakers in chairs 4 and 5",
     "Against the bright east window: the interpreter",
     "Behind a pillar: the presentation",
-    "Wider than your 60°: it takes 83° to see the interpreter and the presentation",
+    "Wider than your 60°: it takes 88° to see the interpreter and the presentation",
   ]
   expect main_obstacle(scene, seated) == "people get in the way"
 }

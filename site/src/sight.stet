@@ -1,5 +1,5 @@
 // What can spoil the view of one face or one screen, from one chair.
-import ./geometry { Angle, Disc, Point, Span, dot, is_clear }
+import ./geometry { Angle, Disc, Point, Span, dot, is_clear, longest_wall }
 import ./meeting { Meeting }
 import ./room { Chair, Room, Wall, Window }
 
@@ -122,17 +122,30 @@ pub fn Scene.glare_behind(self, eye: Point, chair: Chair) -> Wall? {
   none
 }
 
-// What she has to take in together, without turning her head: the interpreter's face, and both
+// What she has to take in together, without turning her head: all of the interpreter, and both
 // edges of each screen that's in use.
 pub fn Scene.focal_points(self, interpreter: Chair?) -> List<Point> {
   var points = List<Point>()
-  if interpreter is some(chair) { points.push(chair.at) }
+  if interpreter is some(chair) { points += corners_around(chair.at) }
   if @meeting.has_presentation { points += [@room.screen.from, @room.screen.to] }
   if @meeting.needs.has_captions {
     points += [@room.caption_screen().from, @room.caption_screen().to]
   }
 
   points
+}
+
+// Signing takes hands as well as a face, so this is a square that holds the whole person. It stops
+// at the edge of the plan, as they would.
+fn corners_around(center: Point) -> List<Point> {
+  (left, right) = (max(center.x - body_radius, 0), min(center.x + body_radius, longest_wall))
+  (top, bottom) = (max(center.y - body_radius, 0), min(center.y + body_radius, longest_wall))
+  [
+    Point { x: left, y: top },
+    Point { x: right, y: top },
+    Point { x: left, y: bottom },
+    Point { x: right, y: bottom },
+  ]
 }
 
 // No Angle reaches a third of a circle, so if every two points fit in one, they all fit together.

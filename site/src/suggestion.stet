@@ -72,7 +72,8 @@ spec fn is_in_plain_view(scene: Scene, seating: Seating, target: Span, owner: Ch
     }
 }
 
-// The interpreter and both edges of each screen all fall within her chosen viewing angle.
+// The corners of a 40 cm square round the interpreter, and both edges of each screen, all fall
+// within her chosen viewing angle.
 spec fn is_within_her_angle(scene: Scene, seating: Seating) -> Bool {
   eye = seating.viewer.at
 
@@ -86,8 +87,9 @@ spec fn is_within_her_angle(scene: Scene, seating: Seating) -> Bool {
 }
 
 spec fn is_focal(scene: Scene, seating: Seating, point: Point) -> Bool {
-  (any chair in interpreters(seating) { chair.at == point })
-    or any screen in screens(scene) { screen.from == point or screen.to == point }
+  (any chair in interpreters(seating) {
+    (point.x - chair.at.x).abs() == 20 and (point.y - chair.at.y).abs() == 20
+  }) or any screen in screens(scene) { screen.from == point or screen.to == point }
 }
 
 // No required face is too far away, in the dark, or in front of a sunny window that isn't shaded.

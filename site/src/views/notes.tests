@@ -10,11 +10,11 @@ test "the notes give each chair's part, and the figures behind the verdict" {
   expect tab.texts(css("dd"))
     == ["chair 6", "chair 1", "chairs 3, 4, 5, 7, 8 and 9", "chairs 2, 10 and 11"]
 
-  // The interpreter is 200 cm across and 350 cm ahead, which is 403 cm, and 40.4° from the
-  // screen's far edge. Both figures are rounded up.
+  // The interpreter is 200 cm across and 350 cm ahead, which is 403 cm, and reaches 44.4° from
+  // the screen's far edge. Both figures are rounded up.
   expect tab.texts(css(".assurances li")) == [
     "You have a clear view of all 6 speakers, the interpreter, the presentation and the captions.",
-    "It takes 41° of your 60° to see the interpreter, the presentation and the captions.",
+    "It takes 45° of your 60° to see the interpreter, the presentation and the captions.",
     "The farthest face is 4.1 m away, and your limit is 5.0 m.",
     "No face that you need is in shadow or against a bright window.",
   ]

@@ -20,8 +20,8 @@ test "the wedge is as wide as her angle, and is centered on the screen and the i
   tab = open_finder()
   choose_room(tab, "Birch")
 
-  // The screen's west edge bears -10.7°, and the interpreter 29.7°.
-  expect tab.attribute(css("article .wedge"), "transform") == "translate(360 530) rotate(9.5)"
+  // The screen's west edge bears -10.7°, and the interpreter's far shoulder 33.7°.
+  expect tab.attribute(css("article .wedge"), "transform") == "translate(360 530) rotate(11.5)"
   expect tab.attribute(css("article .wedge"), "points") == "0,0 -1155,-2000 1155,-2000"
 }
 
