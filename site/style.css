@@ -49,7 +49,7 @@ h3 { margin: 0 0 0.5rem; font-size: 1.05rem; }
 
 .questions {
   display: grid;
-  grid-template-columns: minmax(0, 1fr) 21rem;
+  grid-template-columns: minmax(0, 1fr) 23rem;
   gap: 1rem 2.5rem;
   padding: 1rem 1.25rem;
   border: 1px solid var(--border);

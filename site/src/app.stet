@@ -10,6 +10,7 @@ import ./request { Request, usual_needs }
 import ./schedule { next_working_day }
 import ./views/detail { Detail }
 import ./views/form { MeetingFields, NeedsFields }
+import ./views/method { Method }
 import ./views/rooms { Rooms }
 
 var asked = Request { day: next_working_day(today()) }
@@ -60,6 +61,7 @@ view Page() {
       }
     </main>
     <footer class="colophon">
+      <Method/>
       "The floor plans, the bookings and the sun's hours are all made up."
     </footer>
     <toasts.ToastList/>

@@ -1,4 +1,4 @@
-import test_tabs { css, open_tab }
+import test_tabs { css, open_blank_tab, open_tab }
 import ./steps { choose_room, names_in, open_finder }
 
 with test_tabs
@@ -113,4 +113,32 @@ test "the largest room can be searched for the largest meetings" {
   expect names_in(tab, "ruled-out").size == 8
   tab.type("Who speaks", "9 others")
   expect names_in(tab, "ruled-out").size == 7
+}
+
+test "the page says when each side has the sun" {
+  tab = open_finder()
+  tab.click("How the seats are tested")
+  hours =
+    "7:00–11:00 on the east side, 10:30–15:00 on the south side and 14:00–19:00 on the west side"
+  expect tab.has_text(css(".sun"), hours)
+}
+
+test "on a phone, it fits the screen, and goes from the list to a room and back" {
+  tab = open_blank_tab()
+  tab.add_touch_screen()
+  tab.resize(360, 740)
+  tab.visit("/")
+  tab.type("Day", "2027-01-11")
+  choose_room(tab, "Birch")
+  expect tab.is_focused(css("article"))
+  expect not tab.overflows_horizontally(css("html"))
+  tab.tap("Try chair 7")
+  expect tab.is_visible("Chair 7 works, with the east blind closed.")
+  tab.click("All rooms")
+  expect tab.is_focused(css("nav"))
+}
+
+test "nothing that she clicks or types makes it panic" {
+  set_time_limit(120s)
+  open_finder().run_random_steps(60)
 }

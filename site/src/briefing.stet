@@ -76,7 +76,7 @@ pub fn assurances(it: Suggestion) -> List<Assurance> {
 
   lines.push(Assurance {
     topic: :distance,
-    text: "The farthest face is {farthest} away, and your limit is {meters(F64(needs.reach))}.",
+    text: "The farthest face that you need is {farthest} away, and your limit is {meters(F64(needs.reach))}.",
   })
 
   lines.push(Assurance {

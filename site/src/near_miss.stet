@@ -27,14 +27,14 @@ fn attempt(scene: Scene, viewer: Chair) -> Seating {
   var draft = Draft { free: spots_around(scene, viewer) }
   var seated = Seating { viewer, interpreter: none, speakers: [], listeners: [] }
   if scene.meeting.needs.has_interpreter {
-    spot = draft.free.min_by(
+    spot = copy draft.free.min_by(
       it => (draft.harm_to_face(it, it.suits_interpreter), glance(scene, viewer, it.chair))
     )
     seated.interpreter = draft.seat(spot, is_watched: true)
   }
 
   for _ in 0..scene.meeting.speakers {
-    spot = draft.free.min_by(
+    spot = copy draft.free.min_by(
       it => (draft.harm_to_face(it, it.suits_speaker), draft.free.count(other => it.hides(other)))
     )
     seated.speakers.push(draft.seat(spot, is_watched: true))

@@ -38,7 +38,7 @@ pub fn blinds(walls: [Wall]) -> Text {
 pub fn summary(finding: Finding) -> Text {
   scene = finding.scene
   match finding.verdict {
-    :works(found) if scene.closed_blinds.is_empty() => "Take chair {found.seating.viewer.number}. Every face is within {meters(farthest_face(found.seating))}."
+    :works(found) if scene.closed_blinds.is_empty() => "Take chair {found.seating.viewer.number}. Every speaker is within {meters(farthest_face(found.seating))}."
     :works(found) =>
       "Close {blinds(scene.closed_blinds)}, then take chair {found.seating.viewer.number}."
     :too_small =>

@@ -1,8 +1,10 @@
 article {
+  --card-padding: clamp(0.75rem, 2.5vw, 1.25rem);
+
   display: grid;
   grid-template-columns: minmax(0, 1fr);
   gap: 1rem;
-  padding: 1.25rem;
+  padding: var(--card-padding);
   border: 1px solid var(--border);
   border-radius: 1rem;
   outline: none;
@@ -40,15 +42,24 @@ h2, p { margin: 0; }
 
 .layout { display: grid; grid-template-columns: minmax(0, 1fr) 19rem; gap: 1.25rem; align-items: start; }
 /* The padding keeps the room clear of the zoom buttons. */
-.large { max-height: 29rem; padding-bottom: 1.25rem; }
-.notes { display: grid; gap: 1.25rem; }
+.large { max-height: 29.75rem; padding-bottom: 2rem; }
+.notes { display: grid; grid-template-columns: repeat(auto-fit, minmax(16rem, 1fr)); gap: 1.25rem; }
+.layout.unused { display: block; }
 
 @media screen and (max-width: 72rem) {
   .layout { grid-template-columns: minmax(0, 1fr); }
 }
 
+/* The list is out of sight only when it's above the room. */
+.back { justify-self: start; }
+
+@media (width > 56rem) {
+  .back { display: none; }
+}
+
 @media print {
   article { padding: 0; border: 0; }
   .layout { grid-template-columns: 3fr 2fr; }
-  .chair, .hint, .banner button { display: none; }
+  .notes { grid-template-columns: 1fr; }
+  .back, .chair, .hint, .banner button { display: none; }
 }

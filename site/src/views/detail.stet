@@ -30,6 +30,9 @@ pub view Detail(finding: Finding, day: Str, on.use, on.move: Start) {
   }
 
   <article id="detail" tabindex="-1" aria-label={@plan.name}>
+    <button class="ghost small back" on.click={back_to_list()}>
+      <Icon name={icons.arrow_up}/>"All rooms"
+    </button>
     <header>
       <h2>{@plan.name}</h2>
       <div class="muted">
@@ -40,7 +43,7 @@ pub view Detail(finding: Finding, day: Str, on.use, on.move: Start) {
     </header>
     <Banner finding={finding} shown={@shown} on.undo={@tried = none}/>
     if @shown.seating() is some(seated) { <Panorama scene={@shown.scene} seated={seated}/> }
-    <div class="layout">
+    <div class="layout" class.unused={@shown.outcome is :unused}>
       <div class="drawing">
         <Zoomable label="Seating sketch">
           <Sketch class="large" scene={@shown.scene} seated={@shown.seating()}>
@@ -72,6 +75,11 @@ pub view Detail(finding: Finding, day: Str, on.use, on.move: Start) {
     </div>
     <Day finding={finding} on.move={move_to(value)}/>
   </article>
+}
+
+fn back_to_list() {
+  Window.focus("rooms")
+  Window.scroll_to("rooms")
 }
 
 view Banner(finding: Finding, shown: Showing, on.undo) {

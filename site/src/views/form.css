@@ -1,7 +1,7 @@
 fieldset {
   display: grid;
   gap: 0.6rem 0.75rem;
-  align-content: start;
+  align-content: space-between;
   min-width: 0;
   margin: 0;
   padding: 0;
@@ -21,4 +21,10 @@ legend {
 label { font-weight: 400; }
 label b { color: var(--primary-text); font-variant-numeric: tabular-nums; }
 select, input[type="date"], input[type="range"] { width: 100%; min-width: 0; }
-input[type="range"] { height: 2.25rem; margin: 0; }
+input[type="range"] { height: 1.25rem; margin: 0; }
+.tick { align-self: end; }
+small { font-size: 0.78rem; line-height: 1.1; }
+
+@media (min-width: 76rem) {
+  .meeting { grid-template-columns: repeat(5, 1fr); }
+}

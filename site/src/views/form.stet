@@ -67,6 +67,7 @@ pub view NeedsFields(needs: Needs, on.change: Needs) {
         value={needs.angle.degrees}
         on.input={set_angle(value)}
       />
+      <small>"What you see without turning"</small>
     </label>
     <label>
       <span>"Faces within " <b>{words.meters(F64(needs.reach))}</b></span>
@@ -80,6 +81,7 @@ pub view NeedsFields(needs: Needs, on.change: Needs) {
         value={needs.reach}
         on.input={set_reach(value)}
       />
+      <small>"How far off you can read one"</small>
     </label>
     <label class="tick">
       <input

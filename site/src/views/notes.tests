@@ -15,7 +15,7 @@ test "the notes give each chair's part, and the figures behind the verdict" {
   expect tab.texts(css(".assurances li")) == [
     "You have a clear view of all 6 speakers, the interpreter, the presentation and the captions.",
     "It takes 45° of your 60° to see the interpreter, the presentation and the captions.",
-    "The farthest face is 4.1 m away, and your limit is 5.0 m.",
+    "The farthest face that you need is 4.1 m away, and your limit is 5.0 m.",
     "No face that you need is in shadow or against a bright window.",
   ]
 }

@@ -1,15 +1,8 @@
 figure { margin: 0; }
 figcaption { margin-top: 0.35rem; color: var(--muted-foreground); font-size: 0.85rem; text-align: center; }
-.frame { overflow-x: auto; border-radius: var(--radius); }
-.sideways { display: none; }
-
-@media screen and (max-width: 40rem) {
-  .panorama { min-width: 36rem; }
-  .sideways { display: inline; }
-}
 
 /* This is a picture of a lit room, so it keeps its colors in dark mode. */
-.panorama { display: block; width: 100%; color-scheme: light; }
+.panorama { display: block; width: 100%; border-radius: var(--radius); color-scheme: light; }
 
 .ceiling { fill: #f4f1ea; }
 .ground { fill: #b9b4ab; }
@@ -30,3 +23,9 @@ figcaption { margin-top: 0.35rem; color: var(--muted-foreground); font-size: 0.8
 .angle path { fill: none; stroke: #0b6e75; stroke-width: 1.25; stroke-dasharray: 5 5; }
 .angle rect { fill: #0b6e75; }
 .angle text { fill: #fff; font-size: 12.5px; font-weight: 700; text-anchor: middle; }
+
+/* On a phone, it runs to the edges of the card. */
+@media screen and (max-width: 40rem) {
+  figure { margin-inline: calc(-1 * var(--card-padding)); }
+  .panorama { border-radius: 0; }
+}

@@ -12,11 +12,8 @@ type Upright = person(Chair) | pillar(Disc)
 
 pub view Panorama(scene: Scene, seated: Seating) {
   <figure>
-    <div class="frame"><Picture scene={scene} seated={seated}/></div>
-    <figcaption>
-      "The view from chair {seated.viewer.number}"
-      <span class="sideways">". Scroll sideways to look round."</span>
-    </figcaption>
+    <Picture scene={scene} seated={seated}/>
+    <figcaption>"The view from chair {seated.viewer.number}"</figcaption>
   </figure>
 }
 

@@ -2,7 +2,7 @@
 .walls { fill: none; stroke: var(--masonry); stroke-width: 10; }
 .pillar { fill: var(--masonry); }
 .table { fill: var(--wood); stroke: var(--wood-edge); stroke-width: 2; }
-.shadow { fill: #141232; opacity: 0.3; }
+.shadow { fill: #141232; opacity: 0.16; filter: blur(6px); }
 .sunlight rect { fill: var(--sun); opacity: 0.11; }
 
 .fitting rect { fill: var(--glass); stroke: var(--floor); stroke-width: 2; }
@@ -12,7 +12,7 @@
 .fitting[data-kind="captions"] rect { fill: var(--captions); }
 .fitting[data-kind="off"] rect { fill: var(--empty); }
 
-.fitting text {
+text {
   display: var(--labels);
   fill: var(--muted-foreground);
   font-size: var(--label-size);

@@ -1,5 +1,5 @@
 // The fixed parts of a room, seen from above. A unit of the drawing is a centimeter.
-import ../geometry { Point, Span }
+import ../geometry { Disc, Point, Span }
 import ../measures
 import ../room { Window }
 import ../sight { Scene }
@@ -14,6 +14,7 @@ pub view Floor(scene: Scene) {
   }
   for i, shadow in scene.room.shadows key i {
     <circle class="shadow" cx={shadow.center.x} cy={shadow.center.y} r={shadow.radius}/>
+    <Caption disc={shadow} text="Poorly lit"/>
   }
   for i, desk in scene.room.tables key i {
     <rect
@@ -65,7 +66,12 @@ pub view Fixtures(scene: Scene) {
   }
   for i, pillar in plan.pillars key i {
     <circle class="pillar" cx={pillar.center.x} cy={pillar.center.y} r={pillar.radius}/>
+    <Caption disc={pillar} text="Pillar"/>
   }
+}
+
+view Caption(disc: Disc, text: Str) {
+  <text x={disc.center.x} y={disc.center.y + disc.radius + 16}>{text}</text>
 }
 
 pub table Light | label: Str {

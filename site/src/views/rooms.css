@@ -1,4 +1,4 @@
-nav { display: grid; gap: 1.25rem; align-content: start; }
+nav { display: grid; gap: 1.25rem; align-content: start; outline: none; }
 
 h2 {
   display: flex;

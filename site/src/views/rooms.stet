@@ -5,7 +5,7 @@ import ../words
 import ./sketch { Sketch }
 
 pub view Rooms(list: Shortlist, shown: Str, on.choose: Text) {
-  <nav aria-label="Rooms">
+  <nav id="rooms" tabindex="-1" aria-label="Rooms">
     <section class="ready">
       <h2 aria-live="polite"><Icon name={icons.eye}/>{headline(list.ready.size)}</h2>
       if list.ready.is_empty() and list.with_blinds.is_empty() {
