@@ -48,16 +48,17 @@ pub fn focal_things(scene: Scene) -> List<Text> {
   things
 }
 
+table every_speaker(count: Int) -> Text {
+  1    => "the speaker"
+  2    => "both speakers"
+  else => "all {count} speakers"
+}
+
 // This takes a Suggestion, so it can't be said of a seating that hasn't been checked.
 pub fn assurances(it: Suggestion) -> List<Assurance> {
   needs = it.scene.meeting.needs
   focal = focal_things(it.scene)
-  speakers = if it.seating.speakers.size == 1 {
-    "the speaker"
-  } else {
-    "all {it.seating.speakers.size} speakers"
-  }
-
+  speakers = every_speaker(it.seating.speakers.size)
   angle = words.degrees(spread(it.scene, it.seating))
   farthest = meters(farthest_face(it.seating))
 

@@ -1,5 +1,6 @@
 // Looks for a seating in which she can see everything. It backtracks through every possibility, so
 // if it finds none, there is none.
+import ./measures { distance }
 import ./room { Chair }
 import ./seating { Seating }
 import ./sight { Scene }
@@ -28,6 +29,11 @@ fn seat_others(scene: Scene, viewer: Chair, interpreter: Spot?, usable: List<Spo
     free = still_free(free, taken)
     candidates = still_visible(candidates, taken)
   }
+
+  // The first seating that works is kept, so the easiest chairs to watch are tried first.
+  candidates.sort_by(
+    spot => glance(scene, viewer, spot.chair) + distance(viewer.at, spot.chair.at) / 10.0
+  )
 
   meeting = scene.meeting
   (speakers, listeners) = try choose(candidates, free, meeting.speakers, meeting.listeners())

@@ -35,6 +35,13 @@ test "the interpreter gets the chair that's closest to the screen without hiding
   expect found.interpreter?.number == 4 and numbers(found.speakers) == [3]
 }
 
+test "a lone speaker sits ahead of her, and not at her elbow" {
+  layout = hall([facing_north(400, 500), facing_north(480, 500), facing_south(250, 200)])
+  meeting = discussion(2, needs: Needs { ..signing, has_interpreter: false })
+  found = seating_from(Scene { room: layout, meeting }, layout.chairs[0]) else panic("there is one")
+  expect numbers(found.speakers) == [3]
+}
+
 // Tries every way to give out the chairs from `next` on.
 fn can_be_completed(scene: Scene, partial: Seating, next: Int) -> Bool {
   chair = scene.room.chairs.get(next) else return Suggestion.of(scene, partial) is not none

@@ -45,8 +45,8 @@ pub fn spots_around(scene: Scene, viewer: Chair) -> List<Spot> {
   })
 }
 
-// An interpreter is best placed beside the screen, or straight ahead if there's none in use.
-pub fn glance(scene: Scene, viewer: Chair, interpreter: Chair) -> F64 {
+// How far she turns to look at a chair from the screen, or from straight ahead if there's none.
+pub fn glance(scene: Scene, viewer: Chair, other: Chair) -> F64 {
   ahead = screens_in_use(scene).first().map(it => viewer.at.toward(it.middle())) else viewer.facing
-  turn(ahead, viewer.at.toward(interpreter.at)).abs()
+  turn(ahead, viewer.at.toward(other.at)).abs()
 }

@@ -17,7 +17,7 @@ test "opening the blind shows who would be backlit, and closing it again is the 
   tab.click("Close the east blind")
   expect verdict(tab) == "Chair 6 doesn't work, however the others sit."
   expect tab.texts(css(".problems li"))
-    == ["Against the bright east window: the speakers in chairs 3, 4 and 5."]
+    == ["Against the bright east window: the speakers in chairs 2, 3 and 4."]
   tab.click("Close the east blind")
   expect verdict(tab) == "Close the east blind, then take chair 6."
 }

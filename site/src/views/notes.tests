@@ -8,7 +8,7 @@ test "the notes give each chair's part, and the figures behind the verdict" {
   choose_room(tab, "Birch")
   expect tab.texts(css("dt")) == ["You", "Interpreter", "Speakers", "Leave empty"]
   expect tab.texts(css("dd"))
-    == ["chair 6", "chair 1", "chairs 3, 4, 5, 7, 8 and 9", "chairs 2, 10 and 11"]
+    == ["chair 6", "chair 1", "chairs 2, 3, 4, 9, 10 and 11", "chairs 5, 7 and 8"]
 
   // The interpreter is 200 cm across and 350 cm ahead, which is 403 cm, and reaches 44.4° from
   // the screen's far edge. Both figures are rounded up.

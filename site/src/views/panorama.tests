@@ -4,25 +4,25 @@ import ../steps { choose_room, open_finder }
 with test_tabs
 
 fn drawn(tab: BrowserTab, aspect: Str) -> List<Text> {
-  tab.texts(css(".figure[data-aspect={aspect}]")).sorted()
+  tab.texts(css(".figure[data-aspect={aspect}]")).sorted_by(number => number.to_int() else 0)
 }
 
 test "the faces against a bright window are silhouettes until its blind is closed" {
   tab = open_finder()
   choose_room(tab, "Birch")
-  expect drawn(tab, "lit") == ["1", "3", "4", "5", "7", "8", "9"]
+  expect drawn(tab, "lit") == ["1", "2", "3", "4", "9", "10", "11"]
   tab.click("Close the east blind")
-  expect drawn(tab, "silhouette") == ["3", "4", "5"]
+  expect drawn(tab, "silhouette") == ["2", "3", "4"]
 }
 
 test "each person is where the plan puts them, and the nearest are drawn last" {
   tab = open_finder()
   choose_room(tab, "Birch")
 
-  // Her neighbors are 90° to each side, so the picture spans 224°. The interpreter is 29.7° to her
-  // right, and 403 cm away.
+  // The speakers reach from 46.5° on her left to 61.2° on her right, so the picture spans 151.7°.
+  // The interpreter is 29.7° to her right, and 403 cm away.
   expect tab.attribute(css(".figure[data-role=interpreter]"), "transform")
-    == "translate(569.5 115) scale(0.571)"
+    == "translate(582.8 115) scale(0.843)"
   order = tab.texts(css(".figure"))
-  expect order[0] == "1" and order[5..].sorted() == ["5", "7"]
+  expect order[..2].sorted() == ["1", "11"] and order[6] == "4"
 }

@@ -13,8 +13,8 @@ test "the message that's copied has the whole arrangement" {
 
     - I'll sit in chair 6.
     - The interpreter needs chair 1.
-    - Anyone who will speak should take chair 3, 4, 5, 7, 8 or 9.
-    - Please leave chairs 2, 10 and 11 empty.
+    - Anyone who will speak should take chair 2, 3, 4, 9, 10 or 11.
+    - Please leave chairs 5, 7 and 8 empty.
     - Please close the east blind.
     - Please show captions on the caption display.
     """
@@ -43,7 +43,7 @@ test "the message places listeners, and leaves out what she isn't using" {
   tab.click("Copy the message")
   expect (tab.copied() else "").lines()[2..] == [
     "- I'll sit in chair 3.",
-    "- Anyone who will speak should take chair 2 or 4.",
-    "- Anyone else should take chair 1 or 5.",
+    "- Anyone who will speak should take chair 1 or 5.",
+    "- Anyone else should take chair 2 or 4.",
   ]
 }

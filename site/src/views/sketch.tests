@@ -8,8 +8,8 @@ test "the sketch seats everyone, and draws a line to all that she has to see" {
   choose_room(tab, "Birch")
   expect drawn_as(tab, "viewer") == ["6"]
   expect drawn_as(tab, "interpreter") == ["1"]
-  expect drawn_as(tab, "speaker") == ["3", "4", "5", "7", "8", "9"]
-  expect drawn_as(tab, "empty") == ["2", "10", "11"]
+  expect drawn_as(tab, "speaker") == ["2", "3", "4", "9", "10", "11"]
+  expect drawn_as(tab, "empty") == ["5", "7", "8"]
   expect tab.count(css("article [data-to=speaker]")) == 6
   expect tab.attribute(css("article [data-to=interpreter]"), "points") == "360,530 560,180 560,180"
   expect tab.attribute(css("article [data-to=presentation]"), "points") == "360,530 260,0 460,0"
