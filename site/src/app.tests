@@ -142,3 +142,19 @@ test "nothing that she clicks or types makes it panic" {
   set_time_limit(120s)
   open_finder().run_random_steps(60)
 }
+
+test "a room that works has its chair, its distance and its sketch on the shortlist" {
+  tab = open_finder()
+
+  // Chairs 4 and 10 are opposite each other, 330 cm across and 190 cm along, which is 381 cm.
+  expect tab.texts(css(".ready .summary"))[0] == "Take chair 4. Every speaker is within 3.9 m."
+  expect tab.count(css("nav .seat[data-role=viewer]")) == 3
+  expect tab.count(css("nav .seat[data-role=speaker]")) == 3 * 6
+}
+
+test "the page opens on the next working day" {
+  tab = open_blank_tab()
+  tab.set_time_zone("UTC")
+  tab.visit("/")
+  expect tab.value("Day") == "{next_working_day(time.date(Clock.now()))}"
+}

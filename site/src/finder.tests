@@ -131,5 +131,10 @@ test "suggestions stand up to a walk along their sightlines" (
   asked = Meeting { head_count, speakers, has_presentation, day, period, needs }
   for finding in shortlist(rooms, asked).all() {
     if finding.suggestion() is some(found) { expect_sound(found) }
+
+    // An attempt that had nothing wrong with it would be a seating that the search had missed.
+    if finding.verdict is :no_clear_seat(tried) {
+      expect Suggestion.of(finding.scene, tried) is none
+    }
   }
 }

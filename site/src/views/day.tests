@@ -43,3 +43,11 @@ test "a room that never works says so" {
   choose_room(tab, "Elder")
   expect tab.is_visible("It doesn't work at any time that day.")
 }
+
+test "a time that works opens on a chair that works, and not on one that she was trying" {
+  tab = open_finder()
+  choose_room(tab, "Birch")
+  tab.click("Try chair 1")
+  tab.click("12:00, works")
+  expect tab.texts(css(".verdict"))[0].starts_with("Take chair")
+}

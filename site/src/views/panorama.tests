@@ -26,3 +26,24 @@ test "each person is where the plan puts them, and the nearest are drawn last" {
   order = tab.texts(css(".figure"))
   expect order[..2].sorted() == ["1", "11"] and order[6] == "4"
 }
+
+test "the marks are her viewing angle apart, on either side of her gaze" {
+  tab = open_finder()
+  choose_room(tab, "Birch")
+
+  // A degree is 5.93 units, and she looks 4.1° to the right of the picture's middle.
+  expect tab.attribute(css(".angle"), "transform") == "translate(475 0)"
+  expect tab.attribute(css(".angle path"), "d") == "M-178 250V14H178V250"
+}
+
+test "from the back of a full classroom, she sees the backs of the front row" {
+  tab = open_finder()
+  tab.type("People, with you", "15")
+  choose_room(tab, "Gorse")
+  tab.click("Try chair 13")
+
+  // Only the interpreter turns round.
+  expect tab.texts(css(".figure[data-role=interpreter]")) == ["8"]
+  expect drawn(tab, "back") == ["5", "6", "7", "9", "10"]
+  expect drawn(tab, "silhouette") == ["4"]
+}

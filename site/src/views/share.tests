@@ -32,6 +32,12 @@ test "the message is for the chair that she tried, and there's none for one that
   expect not tab.is_visible("Ask for this room")
 }
 
+test "a room with no caption display is asked for captions on its screen" {
+  tab = open_finder()
+  tab.click("Ask for this room")
+  expect tab.has_text(css(".message"), "Please show captions on the main screen.")
+}
+
 test "the message places listeners, and leaves out what she isn't using" {
   tab = open_finder()
   for switch in ["Interpreter", "Captions"] { tab.click(switch) }
