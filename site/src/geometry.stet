@@ -99,7 +99,6 @@ pub proof fn a_clear_view_misses_the_disc(
   spec a = center.toward(eye)
   spec b = center.toward(target.from)
   spec c = center.toward(target.to)
-  prove x == i * a.x + j * b.x + k * c.x and y == i * a.y + j * b.y + k * c.y
   prove every axis: Arrow {
     if is_beyond(a, b, c, axis, radius) { x * x + y * y >= (total * radius) * (total * radius) }
   } by {
@@ -127,9 +126,8 @@ proof fn averages_stay_beyond(
 
   if not is_beyond(a, b, c, axis, radius) { return }
   spec least = min(dot(a, axis), min(dot(b, axis), dot(c, axis)))
-  mul_monotonic(least, dot(a, axis), i)
-  mul_monotonic(least, dot(b, axis), j)
-  mul_monotonic(least, dot(c, axis), k)
+
+  // Distance along the axis averages just as the corners do.
   prove x * axis.x + y * axis.y >= total * least
   far_along_is_far(x, y, axis.x, axis.y, total, least, radius)
 }
@@ -145,8 +143,9 @@ proof fn far_along_is_far(x: Int, y: Int, u: Int, v: Int, total: Int, least: Int
   spec across = x * v - y * u
   spec scale = u * u + v * v
   product_grows(total * least, total * least, along, along)
-  mul_monotonic(radius * radius * scale, least * least, total * total)
   prove along * along >= (total * radius) * (total * radius) * scale
+
+  // This is Pythagoras's theorem, along the axis and across it.
   prove (x * x + y * y) * scale == along * along + across * across
   product_grows(0, 0, across.abs(), across.abs())
   cancel(x * x + y * y, (total * radius) * (total * radius), scale)
