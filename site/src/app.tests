@@ -23,6 +23,38 @@ test "the day, the start and the length all decide whether a room is free" {
   expect names_in(tab, "ready").has("Cedar")
 }
 
+test "each length on the form is judged to its last minute" {
+  tab = open_finder()
+  choose_room(tab, "Birch")
+
+  // Birch is booked from 14:00. Each meeting ends just then, and is moved half an hour later.
+  for (length, start, later) in [
+    ("30 minutes", "13:30", "14:00"),
+    ("1 hour", "13:00", "13:30"),
+    ("1½ hours", "12:30", "13:00"),
+    ("2 hours", "12:00", "12:30"),
+    ("3 hours", "11:00", "11:30"),
+  ] {
+    tab.type("Length", length)
+    tab.type("Start", start)
+    expect tab.texts(css(".when")) == ["Monday, January 11, 2027, {start}–14:00"]
+    expect names_in(tab, "ready").has("Birch")
+    tab.type("Start", later)
+    expect tab.texts(css(".verdict")) == ["Booked 14:00–16:00: Sprint planning."]
+  }
+}
+
+test "the rooms are judged by the angle and the distance that she has set" {
+  tab = open_finder()
+  for (angle, reach, limit) in [("110", "800", "8.0"), ("70", "450", "4.5")] {
+    tab.type("Viewing angle", angle)
+    tab.type("Faces within", reach)
+    lines = tab.texts(css(".assurances li"))
+    expect lines[1].contains("of your {angle}° to see")
+    expect lines[2].ends_with("your limit is {limit} m.")
+  }
+}
+
 test "a blind isn't needed once the sun has moved on" {
   tab = open_finder()
   tab.type("Start", "11:00")

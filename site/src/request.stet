@@ -37,6 +37,12 @@ pub fn Request.few_speakers(self) -> SpeakerCount? {
 }
 
 pub fn Request.meeting(self, needs: Needs) -> Meeting {
+  // The meeting that's judged is the one on the form, in every part.
+  claim result.period.start == @start and result.period.end == @start + @length
+  claim result.day == weekday_of(@day)
+  claim result.head_count == @head_count and result.has_presentation == @has_presentation
+  claim result.speakers == min(@speakers else @head_count, @head_count - 1)
+  claim result.needs == needs
   claim never panics
 
   Meeting {

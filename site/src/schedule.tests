@@ -12,6 +12,11 @@ test "a meeting may touch a booking, but not share a minute with it" {
   expect clash([], :monday, review.period) is none
 }
 
+test "each date falls on its own day of the week" {
+  days = [11, 12, 13, 14, 15, 16, 17].map(day => weekday_of(january(day)).name)
+  expect days.join(" ") == "monday tuesday wednesday thursday friday saturday sunday"
+}
+
 test "the next working day skips the weekend" {
   expect weekday_of(january(10)) == :sunday and weekday_of(january(11)) == :monday
   expect next_working_day(january(7)) == january(8)
