@@ -16,7 +16,9 @@ pub type Verdict =
   | no_clear_seat(near_miss: Seating)
 
 // The scene has the blinds closed that the verdict counts on.
-pub data Finding { scene: Scene, verdict: Verdict }
+pub type Finding { pub readonly scene: Scene, pub readonly verdict: Verdict }
+  // A Suggestion keeps its promises for its own scene, so that has to be the one it's shown in.
+  claim if @verdict is :works(found) { found.scene == @scene }
 
 pub data Shortlist { ready: List<Finding>, with_blinds: List<Finding>, ruled_out: List<Finding> }
 
@@ -27,9 +29,7 @@ pub fn Finding.suggestion(self) -> Suggestion? {
 }
 
 pub fn judge(room: Room, meeting: Meeting) -> Finding {
-  // A Suggestion keeps its promises for its own scene, so that has to be the one she asked about.
   claim result.scene.room == room and result.scene.meeting == meeting
-  claim if result.verdict is :works(found) { found.scene == result.scene }
 
   var scene = Scene { room, meeting }
   if room.chairs.size < meeting.chairs_needed() { return Finding { scene, verdict: :too_small } }

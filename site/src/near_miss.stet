@@ -15,6 +15,8 @@ pub fn near_miss(scene: Scene) -> Seating {
 
 // An attempt from one chair. If only an open blind spoils that chair, nothing else will be wrong.
 pub fn near_miss_from(scene: Scene, viewer: Chair) -> Seating {
+  claim result.viewer == viewer
+
   shaded = Scene { ..scene, closed_blinds: scene.useful_blinds() }
   seating_from(shaded, viewer) else attempt(scene, viewer)
 }

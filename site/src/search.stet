@@ -7,6 +7,8 @@ import ./sight { Scene }
 import ./survey { Spot, glance, screens_in_use, spots_around }
 
 pub fn seating_from(scene: Scene, viewer: Chair) -> Seating? {
+  claim if result is some(found) { found.viewer == viewer }
+
   if screens_in_use(scene).any(it => scene.screen_trouble(viewer, it) is not none) { return none }
   if not scene.fits_angle(viewer.at, none) { return none }
 

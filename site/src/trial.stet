@@ -12,7 +12,12 @@ pub data Trial { viewer: Chair, closed_blinds: List<Wall> }
 // A room that's booked or too small is shown with nobody in it.
 pub type Outcome = clear(Suggestion) | flawed(Seating) | unused
 
-pub data Showing { scene: Scene, outcome: Outcome, is_trial: Bool = false }
+pub type Showing {
+  pub readonly scene: Scene,
+  pub readonly outcome: Outcome,
+  pub readonly is_trial: Bool = false,
+}
+  claim if @outcome is :clear(found) { found.scene == @scene }
 
 pub fn Showing.seating(self) -> Seating? {
   match @outcome {
@@ -24,6 +29,18 @@ pub fn Showing.seating(self) -> Seating? {
 
 // A trial outlasts changes to the meeting, so that she can watch their effect on one chair.
 pub fn show(finding: Finding, trial: Trial?) -> Showing {
+  // Whatever she tries, it's in the room and for the meeting that she asked about.
+  claim result.scene.room == finding.scene.room and result.scene.meeting == finding.scene.meeting
+  claim (result.outcome is :unused) == (finding.verdict is :too_small | :booked(_))
+  claim if not result.is_trial { result.scene == finding.scene }
+
+  // She's shown the chair that she chose, and of the blinds that matter, just hers are closed.
+  claim if trial is some(wanted) and result.seating() is some(seated) {
+    seated.viewer == wanted.viewer and every wall in finding.scene.useful_blinds() {
+      result.scene.closed_blinds.has(wall) == wanted.closed_blinds.has(wall)
+    }
+  }
+
   usual = Showing { scene: finding.scene, outcome: usual_outcome(finding) }
   wanted = trial else return usual
   seated = usual.seating() else return usual

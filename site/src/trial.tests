@@ -1,0 +1,43 @@
+import ./finder { judge }
+import ./meeting { Meeting, Needs }
+import ./room { Room }
+import ./samples { discussion, east_window, facing_north, facing_south, hall, signing }
+
+const unaided = discussion(2, needs: Needs { ..signing, has_interpreter: false })
+
+fn trying(finding: Finding, number: Int, closed_blinds: List<Wall> = []) -> Showing {
+  show(finding, Trial { viewer: finding.scene.room.chairs[number - 1], closed_blinds })
+}
+
+test "a chair with its back to the screen works just when the screen isn't in use" {
+  plan = hall([facing_north(400, 500), facing_south(250, 200)])
+  for (has_presentation, has_captions) in [(false, false), (true, false), (false, true)] {
+    asked = Meeting { ..unaided, has_presentation, needs: Needs { ..unaided.needs, has_captions } }
+    shown = trying(judge(plan, asked), 2)
+    works = not has_presentation and not has_captions
+    expect shown.is_trial and shown.scene.meeting == asked
+    expect (shown.outcome is :clear(_)) == works
+    expect shown.clear_chairs().map(chair => chair.number) == if works { [1, 2] } else { [1] }
+  }
+}
+
+test "a blind that she closed is left open once the sun is off it" {
+  plan = Room {
+    ..hall([facing_north(400, 500), facing_south(600, 400)]),
+    windows: [east_window(true)],
+  }
+
+  finding = judge(plan, unaided)
+  expect trying(finding, 1, closed_blinds: [:west, :east]).scene.closed_blinds == [Wall.east]
+  expect trying(finding, 1, closed_blinds: [:west]).outcome is :flawed(_)
+}
+
+test "moving one blind leaves her chair and the other blinds as they were" {
+  plan = hall([facing_north(400, 500), facing_south(250, 200)])
+  viewer = plan.chairs[0]
+  scene = Scene { room: plan, meeting: unaided, closed_blinds: [:east] }
+  shown = Showing { scene, outcome: :flawed(near_miss_from(scene, viewer)) }
+  expect shown.with_blind(:south, true) == Trial { viewer, closed_blinds: [:east, :south] }
+  expect shown.with_blind(:south, false) == Trial { viewer, closed_blinds: [:east] }
+  expect shown.with_blind(:east, false) == Trial { viewer, closed_blinds: [] }
+}
