@@ -18,6 +18,10 @@ pub data Span { from: Point, to: Point }
 pub fn Point.toward(self, other: Point) -> Arrow { Arrow { x: other.x - @x, y: other.y - @y } }
 
 pub fn Point.is_near(self, other: Point, distance: Cm) -> Bool {
+  spec east = other.x - @x
+  spec south = other.y - @y
+  claim result == (east * east + south * south <= distance * distance)
+
   gap = @toward(other)
   dot(gap, gap) <= distance * distance
 }

@@ -25,6 +25,28 @@ test "a face has to be within reach, in front of her and turned her way" {
   expect scene.speaker_trouble(viewer, facing_north(470, 500)) is none
 }
 
+test "she turns up to 110° to see a speaker, and a speaker's chair may face 110° from her" {
+  // At 200 cm to one side, 110° is 72.8 cm back.
+  scene = scene_in(hall([]))
+  for x in [200, 600] {
+    expect scene.speaker_trouble(viewer, facing_north(x, 572)) is none
+    expect scene.speaker_trouble(viewer, facing_north(x, 573)) == :behind_viewer
+    expect scene.interpreter_trouble(viewer, facing_north(x, 572)) is none
+    expect scene.interpreter_trouble(viewer, facing_north(x, 573)) == :behind_viewer
+    expect scene.speaker_trouble(viewer, facing_north(x, 428)) is none
+    expect scene.speaker_trouble(viewer, facing_north(x, 427)) == :turned_away
+  }
+}
+
+test "both edges of a screen have to be within 110° of the way she faces" {
+  // These hang on the side walls, 400 cm away, where 110° is 145.6 cm back.
+  scene = scene_in(hall([]))
+  for (back, trouble) in [(645, none), (646, some(Trouble.behind_viewer))] {
+    expect scene.screen_trouble(viewer, Span { from: at(800, 400), to: at(800, back) }) == trouble
+    expect scene.screen_trouble(viewer, Span { from: at(0, back), to: at(0, 400) }) == trouble
+  }
+}
+
 test "an interpreter may take any chair that leaves room to sign" {
   scene = scene_in(hall([]))
   expect scene.interpreter_trouble(viewer, facing_north(400, 379)) is none

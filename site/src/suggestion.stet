@@ -1,10 +1,12 @@
 // The page's promises. Only this file can make a Suggestion, and it's proved that each one keeps
 // them, however the search came by its seating.
-import ./geometry { Point, Span, is_clear }
-import ./room { Chair }
+import ./geometry { Angle, Arrow, Point, Span, is_clear, longest_wall }
+import ./room { Chair, Wall, Window }
 import ./schedule { clash, is_free }
-import ./seating { Seating }
+import ./seating { Seating, Subject }
 import ./sight { Scene }
+
+part proofs/suggestion
 
 pub type Suggestion { pub readonly scene: Scene, pub readonly seating: Seating }
   claim is_free(@scene.room.diary, @scene.meeting.day, @scene.meeting.period)
@@ -12,23 +14,34 @@ pub type Suggestion { pub readonly scene: Scene, pub readonly seating: Seating }
   claim has_clear_sightlines(@scene, @seating)
   claim is_within_her_angle(@scene, @seating)
   claim has_readable_faces(@scene, @seating)
+  claim is_usable(@scene, @seating)
 
 pub fn Suggestion.of(scene: Scene, seating: Seating) -> Suggestion? {
+  // The checks ask for no more than the rules do.
+  claim (result is not none) == keeps_every_rule(scene, seating)
   claim if result is some(made) { made.scene == scene and made.seating == seating }
 
+  proof the_checks_pass(scene, seating)
   if clash(scene.room.diary, scene.meeting.day, scene.meeting.period) is not none { return none }
   if not seating.seats_everyone(scene) or not seating.fits_angle(scene) { return none }
   if seating.subjects(scene).any(it => seating.trouble_with(scene, it) is not none) { return none }
 
-  prove every chair in faces(seating) { scene.glare_behind(seating.viewer.at, chair) is none }
-  prove every point: Point {
-    if is_focal(scene, seating, point) { scene.focal_points(seating.interpreter).has(point) }
-  }
-
+  proof seats_are_checked(scene, seating)
+  proof the_angle_is_checked(scene, seating)
+  proof each_subject_is_checked(scene, seating)
   Suggestion { scene, seating }
 }
 
 // The promises are spelled out afresh below, so that a slip in the checks can't also change them.
+
+pub spec fn keeps_every_rule(scene: Scene, seating: Seating) -> Bool {
+  is_free(scene.room.diary, scene.meeting.day, scene.meeting.period)
+    and has_one_seat_each(scene, seating)
+    and has_clear_sightlines(scene, seating)
+    and is_within_her_angle(scene, seating)
+    and has_readable_faces(scene, seating)
+    and is_usable(scene, seating)
+}
 
 spec fn interpreters(seating: Seating) -> [Chair] {
   if seating.interpreter is some(chair) { [chair] } else { [] }
@@ -36,7 +49,7 @@ spec fn interpreters(seating: Seating) -> [Chair] {
 
 spec fn faces(seating: Seating) -> [Chair] { seating.speakers + interpreters(seating) }
 
-spec fn screens(scene: Scene) -> [Span] {
+pub spec fn screens(scene: Scene) -> [Span] {
   slides = if scene.meeting.has_presentation { [scene.room.screen] } else { [] }
   captions = scene.room.caption_display else scene.room.screen
   if scene.meeting.needs.has_captions { slides + [captions] } else { slides }
@@ -73,7 +86,7 @@ spec fn is_in_plain_view(scene: Scene, seating: Seating, target: Span, owner: Ch
 }
 
 // The corners of a 40 cm square round the interpreter, and both edges of each screen, all fall
-// within her chosen viewing angle.
+// within her chosen viewing angle. The square stops at the edge of the plan.
 spec fn is_within_her_angle(scene: Scene, seating: Seating) -> Bool {
   eye = seating.viewer.at
 
@@ -88,8 +101,12 @@ spec fn is_within_her_angle(scene: Scene, seating: Seating) -> Bool {
 
 spec fn is_focal(scene: Scene, seating: Seating, point: Point) -> Bool {
   (any chair in interpreters(seating) {
-    (point.x - chair.at.x).abs() == 20 and (point.y - chair.at.y).abs() == 20
+    is_at_a_side(point.x, chair.at.x) and is_at_a_side(point.y, chair.at.y)
   }) or any screen in screens(scene) { screen.from == point or screen.to == point }
+}
+
+spec fn is_at_a_side(place: Int, middle: Int) -> Bool {
+  place == max(middle - 20, 0) or place == min(middle + 20, longest_wall)
 }
 
 // No required face is too far away, in the dark, or in front of a sunny window that isn't shaded.
@@ -102,9 +119,49 @@ spec fn has_readable_faces(scene: Scene, seating: Seating) -> Bool {
         not shadow.center.is_near(chair.at, shadow.radius)
       })
       and every window in scene.room.windows {
-        not window.is_sunny(scene.meeting.period)
+        not gets_sun(scene, window)
           or (window.has_blind and scene.closed_blinds.has(window.wall))
           or is_clear(eye, window.span, chair.at, 28)
       }
   }
+}
+
+spec fn gets_sun(scene: Scene, window: Window) -> Bool {
+  (start, end) = (scene.meeting.period.start, scene.meeting.period.end)
+
+  match window.wall {
+    :north => false
+    :east => start < 11 * 60 and end > 7 * 60
+    :south => start < 15 * 60 and end > 10 * 60 + 30
+    :west => start < 19 * 60 and end > 14 * 60
+  }
+}
+
+// She needn't look behind her, no speaker has their back to her, the interpreter has room to sign,
+// and each screen can be read.
+spec fn is_usable(scene: Scene, seating: Seating) -> Bool {
+  viewer = seating.viewer
+
+  (every chair in faces(seating) { is_ahead_of(viewer, chair.at) })
+    and (every chair in seating.speakers { is_ahead_of(chair, viewer.at) })
+    and (every chair in interpreters(seating) { not viewer.at.is_near(chair.at, 120) })
+    and every screen in screens(scene) {
+      is_ahead_of(viewer, screen.from)
+        and is_ahead_of(viewer, screen.to)
+        and is_legible(screen, viewer.at)
+    }
+}
+
+spec fn is_ahead_of(chair: Chair, point: Point) -> Bool {
+  Angle.deg_110.covers(chair.facing, Arrow { x: point.x - chair.at.x, y: point.y - chair.at.y })
+}
+
+// From the screen's middle, she's within five times its width and 60° of square on.
+spec fn is_legible(screen: Span, eye: Point) -> Bool {
+  (from, to) = (screen.from, screen.to)
+  front = Arrow { x: from.y - to.y, y: to.x - from.x }
+  gap = Arrow { x: eye.x - (from.x + to.x) / 2, y: eye.y - (from.y + to.y) / 2 }
+
+  gap.x * gap.x + gap.y * gap.y <= 5 * 5 * (front.x * front.x + front.y * front.y)
+    and Angle.deg_60.covers(front, gap)
 }

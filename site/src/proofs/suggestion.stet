@@ -1,0 +1,89 @@
+// The checks in sight.stet and seating.stet ask for just what the rules do.
+part of suggestion
+
+// First, whatever passes the checks keeps the rules.
+
+proof fn seats_are_checked(scene: Scene, seating: Seating) {
+  require seating.seats_everyone(scene)
+  claim has_one_seat_each(scene, seating)
+}
+
+proof fn the_angle_is_checked(scene: Scene, seating: Seating) {
+  require seating.fits_angle(scene)
+  claim is_within_her_angle(scene, seating)
+
+  prove every point: Point {
+    if is_focal(scene, seating, point) { scene.focal_points(seating.interpreter).has(point) }
+  }
+}
+
+spec fn is_unspoiled(scene: Scene, seating: Seating, subject: Subject) -> Bool {
+  seating.trouble_with(scene, subject) returns _ and seating.trouble_with(scene, subject) is none
+}
+
+proof fn each_subject_is_checked(scene: Scene, seating: Seating) {
+  require seating.subjects(scene) returns _
+  require every subject in seating.subjects(scene) { is_unspoiled(scene, seating, subject) }
+
+  claim has_clear_sightlines(scene, seating)
+  claim has_readable_faces(scene, seating)
+  claim is_usable(scene, seating)
+
+  prove every chair in seating.speakers { is_unspoiled(scene, seating, :speaker(chair)) }
+
+  prove every chair in interpreters(seating) { is_unspoiled(scene, seating, :interpreter(chair)) }
+
+  prove if scene.meeting.has_presentation { is_unspoiled(scene, seating, :presentation) }
+
+  prove if scene.meeting.needs.has_captions { is_unspoiled(scene, seating, :captions) }
+  prove every chair in faces(seating) { scene.glare_behind(seating.viewer.at, chair) is none }
+}
+
+// Second, whatever keeps the rules passes the checks.
+
+pub proof fn nothing_is_troubled(scene: Scene, seating: Seating) {
+  require keeps_every_rule(scene, seating)
+  claim every chair in seating.speakers { scene.speaker_trouble(seating.viewer, chair) is none }
+  claim if seating.interpreter is some(chair) {
+    scene.interpreter_trouble(seating.viewer, chair) is none
+  }
+
+  claim every screen in screens(scene) { scene.screen_trouble(seating.viewer, screen) is none }
+
+  prove every chair in faces(seating) { scene.glare_behind(seating.viewer.at, chair) is none }
+  prove every chair in faces(seating) { not scene.is_in_shadow(chair) }
+}
+
+pub proof fn the_angle_fits(scene: Scene, seating: Seating) {
+  require is_within_her_angle(scene, seating)
+  claim scene.fits_angle(seating.viewer.at, seating.interpreter)
+  claim scene.fits_angle(seating.viewer.at, none)
+
+  prove every point in scene.focal_points(seating.interpreter) { is_focal(scene, seating, point) }
+  prove every point in scene.focal_points(none) { is_focal(scene, seating, point) }
+}
+
+proof fn no_subject_is_spoiled(scene: Scene, seating: Seating, subject: Subject) {
+  require keeps_every_rule(scene, seating), seating.subjects(scene).has(subject)
+  claim seating.trouble_with(scene, subject) is none
+
+  nothing_is_troubled(scene, seating)
+  prove is_in_plain_view(scene, seating, subject.span(scene), subject.chair()) by { cases subject }
+  prove every other in seating.others() { (faces(seating) + seating.listeners).has(other) }
+}
+
+proof fn the_checks_pass(scene: Scene, seating: Seating) {
+  claim if keeps_every_rule(scene, seating) {
+    seating.seats_everyone(scene)
+      and seating.fits_angle(scene)
+      and every subject in seating.subjects(scene) { seating.trouble_with(scene, subject) is none }
+  }
+
+  if not keeps_every_rule(scene, seating) { return }
+  the_angle_fits(scene, seating)
+  prove every subject in seating.subjects(scene) {
+    seating.trouble_with(scene, subject) is none
+  } by {
+    no_subject_is_spoiled(scene, seating, subject)
+  }
+}
