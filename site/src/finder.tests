@@ -42,6 +42,16 @@ test "the interpreter needs a chair too" {
   expect judge(sunlit, discussion(2)).verdict == :too_small
 }
 
+test "Gorse works for six, though the interpreter can't have the two chairs nearest the screen" {
+  asked = Meeting {
+    ..discussion(6, needs: Needs { ..signing, angle: :deg_100, reach: 650 }),
+    day: :tuesday,
+    period: Period { start: 960, end: 990 },
+  }
+
+  expect names(shortlist(rooms, asked).ready).has("Gorse")
+}
+
 test "each room lands in one part of the shortlist" {
   needs = Needs { ..signing, has_captions: true }
   list = shortlist(rooms, Meeting {

@@ -1,30 +1,71 @@
 // Looks for a seating in which she can see everything. It backtracks through every possibility, so
 // if it finds none, there is none.
 import ./measures { distance }
+import ./meeting { Meeting }
 import ./room { Chair }
 import ./seating { Seating }
 import ./sight { Scene }
-import ./survey { Spot, glance, screens_in_use, spots_around }
+import ./suggestion {
+  faces, interpreters, keeps_every_rule, nothing_is_troubled, screens, the_angle_fits,
+}
+import ./survey {
+  Spot, glance, is_in_the_way, is_surveyed_from, is_true_to, screens_in_use, spots_around,
+}
+
+part proofs/search
+
+// Some seating with her in this chair keeps every rule.
+pub spec fn works_from(scene: Scene, viewer: Chair) -> Bool {
+  any seating: Seating {
+    seating.viewer == viewer and keeps_every_rule(scene, seating)
+  }
+}
 
 pub fn seating_from(scene: Scene, viewer: Chair) -> Seating? {
   claim if result is some(found) { found.viewer == viewer }
+  claim if result is none { not works_from(scene, viewer) }
 
+  proof her_chair_suits(scene, viewer)
   if screens_in_use(scene).any(it => scene.screen_trouble(viewer, it) is not none) { return none }
   if not scene.fits_angle(viewer.at, none) { return none }
 
   spots = spots_around(scene, viewer)
   usable = spots.filter(spot => not spot.hides_screen)
+  prove every goal: Seating {
+    if goal.viewer == viewer and keeps_every_rule(scene, goal) {
+      has_a_start(goal, scene.meeting, usable)
+    }
+  } by {
+    the_survey_has_the_goal(scene, goal, spots, usable)
+  }
+
   if not scene.meeting.needs.has_interpreter { return seat_others(scene, viewer, none, usable) }
 
-  choices = usable.filter(spot => spot.suits_interpreter)
-  for choice in choices.sorted_by(spot => glance(scene, viewer, spot.chair)) {
+  choices = usable
+    .filter(spot => spot.suits_interpreter)
+    .sorted_by(spot => glance(scene, viewer, spot.chair))
+  prove every spot in usable {
+    if spot.suits_interpreter { choices.has(spot) }
+  }
+
+  for i, choice in choices {
+    invariant every goal: Seating {
+      every tried in choices[..i] { not can_complete(goal, scene.meeting, tried, usable) }
+    }
+
     if seat_others(scene, viewer, choice, usable) is some(found) { return found }
   }
 
+  prove every goal: Seating { not has_a_start(goal, scene.meeting, usable) }
   none
 }
 
 fn seat_others(scene: Scene, viewer: Chair, interpreter: Spot?, usable: List<Spot>) -> Seating? {
+  claim if result is some(found) { found.viewer == viewer }
+  claim if result is none {
+    every goal: Seating { not can_complete(goal, scene.meeting, interpreter, usable) }
+  }
+
   var free = usable
   var candidates = usable.filter(spot => spot.suits_speaker)
   if interpreter is some(taken) {
@@ -32,12 +73,23 @@ fn seat_others(scene: Scene, viewer: Chair, interpreter: Spot?, usable: List<Spo
     candidates = still_visible(candidates, taken)
   }
 
+  spec unsorted = candidates
+
   // The first seating that works is kept, so the easiest chairs to watch are tried first.
   candidates.sort_by(
     spot => glance(scene, viewer, spot.chair) + distance(viewer.at, spot.chair.at) / 10.0
   )
 
   meeting = scene.meeting
+  prove every goal: Seating {
+    if can_complete(goal, meeting, interpreter, usable) {
+      can_reach(goal, candidates, free, meeting.speakers, meeting.listeners())
+    }
+  } by {
+    the_goal_is_left(goal, meeting, interpreter, usable, unsorted, free)
+    order_is_ignored(goal, unsorted, candidates, free, meeting.speakers, meeting.listeners())
+  }
+
   (speakers, listeners) = try choose(candidates, free, meeting.speakers, meeting.listeners())
   Seating { viewer, interpreter: interpreter?.chair, speakers, listeners }
 }
@@ -49,13 +101,33 @@ fn choose(
   speakers: Int,
   listeners: Int,
 ) -> (List<Chair>, List<Chair>)? {
+  claim if result is none {
+    every goal: Seating { not can_reach(goal, candidates, free, speakers, listeners) }
+  }
+
   if free.size < speakers + listeners { return none }
   if speakers == 0 { return ([], free[..listeners].map(spot => spot.chair)) }
 
   for i, spot in candidates {
+    invariant every goal: Seating {
+      if can_reach(goal, candidates, free, speakers, listeners) {
+        can_reach(goal, candidates[i..], free, speakers, listeners)
+      }
+    }
+
     if candidates.size - i < speakers { break }
     rest = still_visible(candidates[i + 1..], spot)
-    if choose(rest, still_free(free, spot), speakers - 1, listeners) is some((chosen, listening)) {
+    left = still_free(free, spot)
+    prove every goal: Seating {
+      if can_reach(goal, candidates[i..], free, speakers, listeners) {
+        can_reach(goal, rest, left, speakers - 1, listeners)
+          or can_reach(goal, candidates[i + 1..], free, speakers, listeners)
+      }
+    } by {
+      take_or_skip(goal, candidates[i..], free, speakers, listeners, rest, left)
+    }
+
+    if choose(rest, left, speakers - 1, listeners) is some((chosen, listening)) {
       return ([spot.chair] + chosen, listening)
     }
   }
@@ -65,10 +137,14 @@ fn choose(
 
 // Where anyone can still sit, once there's a face that she needs in `taken`.
 fn still_free(spots: [Spot], taken: Spot) -> List<Spot> {
+  claim is_still_free(result, spots, taken)
+
   spots.filter(spot => spot.index != taken.index and not spot.hides(taken))
 }
 
 // Where a speaker can still sit. They mustn't be hidden, either.
 fn still_visible(spots: [Spot], taken: Spot) -> List<Spot> {
+  claim is_still_visible(result, spots, taken)
+
   still_free(spots, taken).filter(spot => not taken.hides(spot))
 }

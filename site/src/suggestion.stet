@@ -43,11 +43,11 @@ pub spec fn keeps_every_rule(scene: Scene, seating: Seating) -> Bool {
     and is_usable(scene, seating)
 }
 
-spec fn interpreters(seating: Seating) -> [Chair] {
+pub spec fn interpreters(seating: Seating) -> [Chair] {
   if seating.interpreter is some(chair) { [chair] } else { [] }
 }
 
-spec fn faces(seating: Seating) -> [Chair] { seating.speakers + interpreters(seating) }
+pub spec fn faces(seating: Seating) -> [Chair] { seating.speakers + interpreters(seating) }
 
 pub spec fn screens(scene: Scene) -> [Span] {
   slides = if scene.meeting.has_presentation { [scene.room.screen] } else { [] }

@@ -1,8 +1,9 @@
 // Everything that the search asks about one viewer's chair, worked out once.
-import ./geometry { Span }
+import ./geometry { Point, Span }
 import ./measures { distance, turn }
 import ./room { Chair }
 import ./sight { Scene, blocks, body, face }
+import ./suggestion
 
 // Another chair, as she would see it.
 pub data Spot {
@@ -19,14 +20,46 @@ pub data Spot {
 pub fn Spot.hides(self, other: Spot) -> Bool { other.hidden_by[@index] }
 
 pub fn screens_in_use(scene: Scene) -> List<Span> {
+  claim result == suggestion.screens(scene)
+
   var screens = List<Span>()
   if scene.meeting.has_presentation { screens.push(scene.room.screen) }
   if scene.meeting.needs.has_captions { screens.push(scene.room.caption_screen()) }
   screens
 }
 
+pub spec fn is_in_the_way(eye: Point, other: Chair, watched: Chair) -> Bool {
+  other != watched and blocks(body(other), eye, face(watched))
+}
+
+// The spots can be told apart by their indexes, and are right about which hides which.
+pub spec fn is_surveyed_from(eye: Point, spots: [Spot]) -> Bool {
+  every a in spots {
+    every b in spots {
+      (a.index != b.index or a.chair == b.chair)
+        and b.hidden_by.get(a.index) == is_in_the_way(eye, a.chair, b.chair)
+    }
+  }
+}
+
+pub spec fn is_true_to(scene: Scene, viewer: Chair, spot: Spot) -> Bool {
+  spot.suits_speaker == (scene.speaker_trouble(viewer, spot.chair) is none)
+    and spot.suits_interpreter
+      == (scene.interpreter_trouble(viewer, spot.chair) is none
+        and scene.fits_angle(viewer.at, spot.chair))
+    and spot.hides_screen
+      == any screen in suggestion.screens(scene) { blocks(body(spot.chair), viewer.at, screen) }
+}
+
 // All the other chairs, nearest first.
 pub fn spots_around(scene: Scene, viewer: Chair) -> List<Spot> {
+  claim every chair in scene.room.chairs {
+    chair == viewer or any spot in result { spot.chair == chair }
+  }
+
+  claim every spot in result { is_true_to(scene, viewer, spot) }
+  claim is_surveyed_from(viewer.at, result)
+
   eye = viewer.at
   screens = screens_in_use(scene)
   chairs = scene.room.chairs.filter(it => it != viewer).sorted_by(it => distance(eye, it.at))
