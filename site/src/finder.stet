@@ -3,11 +3,13 @@ import ./measures { effort }
 import ./meeting { Meeting }
 import ./near_miss { near_miss }
 import ./room { Room, Wall }
-import ./schedule { Booking, clash }
-import ./search { seating_from }
+import ./schedule { Booking, clash, is_free }
+import ./search { seating_from, works_from }
 import ./seating { Seating }
 import ./sight { Scene }
-import ./suggestion { Suggestion }
+import ./suggestion { Suggestion, has_enough_chairs, keeps_every_rule, only_sunny_blinds_matter }
+
+part proofs/finder
 
 pub type Verdict =
   | works(Suggestion)
@@ -19,6 +21,13 @@ pub type Verdict =
 pub type Finding { pub readonly scene: Scene, pub readonly verdict: Verdict }
   // A Suggestion keeps its promises for its own scene, so that has to be the one it's shown in.
   claim if @verdict is :works(found) { found.scene == @scene }
+  // A room is ruled out only if no seating would do with any blinds, and no fewer blinds would do.
+  claim every blinds: List<Wall> {
+    if works_with(@scene.room, @scene.meeting, blinds) {
+      @verdict is :works(_) and @scene.closed_blinds.size <= blinds.size
+    }
+  }
+  claim is_a_true_reason(@verdict, @scene.room, @scene.meeting)
 
 pub data Shortlist { ready: List<Finding>, with_blinds: List<Finding>, ruled_out: List<Finding> }
 
@@ -28,16 +37,55 @@ pub fn Finding.suggestion(self) -> Suggestion? {
   if @verdict is :works(found) { found } else { none }
 }
 
+// Some seating keeps every rule, with just these blinds closed.
+pub spec fn works_with(room: Room, meeting: Meeting, closed_blinds: List<Wall>) -> Bool {
+  any seating: Seating {
+    keeps_every_rule(Scene { room, meeting, closed_blinds }, seating)
+  }
+}
+
+spec fn is_a_true_reason(verdict: Verdict, room: Room, meeting: Meeting) -> Bool {
+  attendees = meeting.head_count + if meeting.needs.has_interpreter { 1 } else { 0 }
+
+  match verdict {
+    :works(_) => true
+    :too_small => room.chairs.size < attendees
+    :booked(booking) =>
+      room.diary.has(booking) and not is_free([booking], meeting.day, meeting.period)
+    :no_clear_seat(_) =>
+      room.chairs.size >= attendees and is_free(room.diary, meeting.day, meeting.period)
+  }
+}
+
 pub fn judge(room: Room, meeting: Meeting) -> Finding {
   claim result.scene.room == room and result.scene.meeting == meeting
 
   var scene = Scene { room, meeting }
+  prove every blinds: List<Wall> {
+    if works_with(room, meeting, blinds) { room.chairs.size >= meeting.chairs_needed() }
+  } by {
+    it_is_large_enough(room, meeting, blinds)
+  }
+
   if room.chairs.size < meeting.chairs_needed() { return Finding { scene, verdict: :too_small } }
   if clash(room.diary, meeting.day, meeting.period) is some(booking) {
     return Finding { scene, verdict: :booked(booking) }
   }
 
-  for blinds in take ways_to_close(scene.useful_blinds()) {
+  useful = scene.useful_blinds()
+  ways = ways_to_close(useful)
+  prove every blinds: List<Wall> {
+    if works_with(room, meeting, blinds) {
+      any way in ways { way.size <= blinds.size and works_with(room, meeting, way) }
+    }
+  } by {
+    some_way_will_do(room, meeting, blinds, useful, ways)
+  }
+
+  for i, blinds in ways {
+    invariant scene.room == room and scene.meeting == meeting
+    invariant every tried in ways[..i] { not works_with(room, meeting, tried) }
+
     scene.closed_blinds = blinds
     if easiest_seating(scene) is some(found) {
       verdict = Verdict.works(checked(scene, found))
@@ -52,12 +100,31 @@ pub fn judge(room: Room, meeting: Meeting) -> Finding {
 
 // Every choice of blinds, with the fewest first, so that none is closed for nothing.
 fn ways_to_close(walls: [Wall]) -> List<List<Wall>> {
+  claim every wanted: List<Wall> {
+    any way in result { way == walls.filter(wall => wanted.has(wall)) }
+  }
+
+  claim every later in 0..result.size {
+    every earlier in 0..later { result[earlier].size <= result[later].size }
+  }
+
   var ways: List<List<Wall>> = [[]]
-  for wall in walls { ways += ways.map(way => way + [wall]) }
+  for i, wall in walls {
+    invariant every wanted: List<Wall> {
+      any way in ways { way == walls[..i].filter(it => wanted.has(it)) }
+    }
+
+    ways += ways.map(way => way + [wall])
+  }
+
   ways.sorted_by(way => way.size)
 }
 
 fn easiest_seating(scene: Scene) -> Seating? {
+  claim if result is none {
+    every seating: Seating { not keeps_every_rule(scene, seating) }
+  }
+
   scene.room.chairs
     .filter_map(viewer => seating_from(scene, viewer))
     .min_by(it => effort(scene, it))

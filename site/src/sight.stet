@@ -43,6 +43,13 @@ pub fn Scene.is_glaring(self, window: Window) -> Bool {
 
 // The walls that have the sun on a window with a blind.
 pub fn Scene.useful_blinds(self) -> List<Wall> {
+  claim result.all_distinct(wall => wall)
+  claim every wall: Wall {
+    result.has(wall) == any window in @room.windows {
+      window.wall == wall and window.has_blind and window.is_sunny(@meeting.period)
+    }
+  }
+
   sunny = @room.windows.filter(window => window.has_blind and window.is_sunny(@meeting.period))
   Wall.all.filter(wall => sunny.any(window => window.wall == wall))
 }

@@ -87,3 +87,28 @@ proof fn the_checks_pass(scene: Scene, seating: Seating) {
     no_subject_is_spoiled(scene, seating, subject)
   }
 }
+
+// The finder relies on these two consequences of the rules.
+
+pub proof fn has_enough_chairs(scene: Scene, seating: Seating) {
+  require keeps_every_rule(scene, seating)
+  claim scene.room.chairs.size >= scene.meeting.chairs_needed()
+
+  spec chairs = [seating.viewer] + seating.speakers + seating.listeners + interpreters(seating)
+  pigeonhole(chairs, chair => chair, scene.room.chairs)
+}
+
+pub proof fn only_sunny_blinds_matter(scene: Scene, other: Scene, seating: Seating) {
+  require keeps_every_rule(scene, seating), other.room == scene.room, other.meeting == scene.meeting
+  require every window in scene.room.windows {
+    if window.is_sunny(scene.meeting.period) and scene.is_shaded(window) { other.is_shaded(window) }
+  }
+
+  claim keeps_every_rule(other, seating)
+
+  prove has_one_seat_each(other, seating)
+  prove has_clear_sightlines(other, seating)
+  prove is_within_her_angle(other, seating)
+  prove has_readable_faces(other, seating)
+  prove is_usable(other, seating)
+}
