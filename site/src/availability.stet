@@ -1,9 +1,11 @@
 // How one room would suit the same meeting at each other time of the day.
-import ./finder { judge }
+import ./finder { judge, works_with }
 import ./meeting { Meeting }
 import ./request { Start, starts }
-import ./room { Room }
-import ./schedule { Period }
+import ./room { Room, Wall }
+import ./schedule { Period, is_free }
+import ./sight { Scene }
+import ./suggestion { keeps_every_rule }
 
 pub table Standing | label: Str {
   ready            | "works"
@@ -14,19 +16,55 @@ pub table Standing | label: Str {
 
 pub data Slot { start: Start, standing: Standing }
 
+spec fn is_true_of(standing: Standing, room: Room, meeting: Meeting) -> Bool {
+  opaque
+
+  can_work = any blinds: List<Wall> { works_with(room, meeting, blinds) }
+
+  match standing {
+    :ready => works_with(room, meeting, [])
+    :with_blinds => can_work and not works_with(room, meeting, [])
+    :unsuitable => not can_work
+    :booked => not is_free(room.diary, meeting.day, meeting.period)
+  }
+}
+
 pub fn day_in(room: Room, meeting: Meeting) -> List<Slot> {
+  // Each mark is true of the same meeting, moved to that time.
+  claim result.map(slot => slot.start) == starts
+  claim every slot in result {
+    every period: Period {
+      if period.start == slot.start
+          and period.end - period.start == meeting.period.end - meeting.period.start {
+        is_true_of(slot.standing, room, Meeting { ..meeting, period })
+      }
+    }
+  }
+
   length = meeting.period.end - meeting.period.start
   starts.map(start => {
-    finding = judge(room, Meeting { ..meeting, period: Period { start, end: start + length } })
-    standing: Standing = match finding.verdict {
-      :works(_) if finding.scene.closed_blinds.is_empty() => :ready
-      :works(_) => :with_blinds
-      :booked(_) => :booked
-      :too_small | :no_clear_seat(_) => :unsuitable
-    }
-
-    Slot { start, standing }
+    period = Period { start, end: start + length }
+    Slot { start, standing: standing_of(room, Meeting { ..meeting, period }) }
   })
+}
+
+fn standing_of(room: Room, meeting: Meeting) -> Standing {
+  claim is_true_of(result, room, meeting)
+
+  finding = judge(room, meeting)
+  prove if finding.verdict is :works(found) {
+    keeps_every_rule(
+      Scene { room, meeting, closed_blinds: finding.scene.closed_blinds },
+      found.seating,
+    ) and works_with(room, meeting, finding.scene.closed_blinds)
+  }
+
+  match finding.verdict {
+    :works(_) if finding.scene.closed_blinds.is_empty() => :ready
+    :works(_) => :with_blinds
+    :booked(_) => :booked
+    :too_small | :no_clear_seat(_) => :unsuitable
+  }
 }
 
 // The closest start at which the room works. Of two that are as close, it's the later.

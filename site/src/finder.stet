@@ -137,8 +137,28 @@ pub fn checked(scene: Scene, found: Seating) -> Suggestion {
 
 // The rooms that work come with the least tiring first.
 pub fn shortlist(rooms: [Room], meeting: Meeting) -> Shortlist {
+  // Each room is listed once, as it was judged for this meeting, and under the right heading.
+  spec listed = result.ready + result.with_blinds + result.ruled_out
+  claim is_permutation(listed.map(finding => finding.scene.room), rooms)
+  claim every finding in listed { finding.scene.meeting == meeting }
+  claim every it in result.ready {
+    it.verdict is :works(_) and it.scene.closed_blinds.is_empty()
+  }
+
+  claim every it in result.with_blinds {
+    it.verdict is :works(_) and not it.scene.closed_blinds.is_empty()
+  }
+
+  claim every it in result.ruled_out { it.verdict is not :works(_) }
+
   var list = Shortlist { ready: [], with_blinds: [], ruled_out: [] }
-  for finding in take rooms.map(room => judge(room, meeting)).sorted_by(rank) {
+  findings = rooms.map(room => judge(room, meeting))
+  prove findings.map(finding => finding.scene.room) == rooms
+  ranked = findings.sorted_by(rank)
+  spec all = ranked
+  for i, finding in take ranked {
+    invariant is_permutation(list.ready + list.with_blinds + list.ruled_out, all[..i])
+
     match finding.verdict {
       :works(_) if finding.scene.closed_blinds.is_empty() => list.ready.push(finding)
       :works(_) => list.with_blinds.push(finding)

@@ -2,10 +2,10 @@
 import ./finder { Finding, checked }
 import ./near_miss { near_miss_from }
 import ./room { Chair, Wall }
-import ./search { seating_from }
+import ./search { seating_from, works_from }
 import ./seating { Seating }
 import ./sight { Scene }
-import ./suggestion { Suggestion }
+import ./suggestion { Suggestion, keeps_every_rule }
 
 pub data Trial { viewer: Chair, closed_blinds: List<Wall> }
 
@@ -18,6 +18,11 @@ pub type Showing {
   pub readonly is_trial: Bool = false,
 }
   claim if @outcome is :clear(found) { found.scene == @scene }
+  // The page says that such a chair doesn't work, however the others sit.
+  claim if @outcome is :flawed(tried) { not works_from(@scene, tried.viewer) }
+  claim if @outcome is :unused {
+    every seating: Seating { not keeps_every_rule(@scene, seating) }
+  }
 
 pub fn Showing.seating(self) -> Seating? {
   match @outcome {
@@ -51,8 +56,8 @@ pub fn show(finding: Finding, trial: Trial?) -> Showing {
   }
 
   scene = Scene { ..finding.scene, closed_blinds }
-  outcome = if seating_from(scene, wanted.viewer) is some(found) {
-    Outcome.clear(checked(scene, found))
+  outcome = if suggest_from(scene, wanted.viewer) is some(found) {
+    Outcome.clear(found)
   } else {
     Outcome.flawed(near_miss_from(scene, wanted.viewer))
   }
@@ -80,6 +85,15 @@ pub fn Showing.with_blind(self, wall: Wall, is_closed: Bool) -> Trial? {
 
 // The chairs that would work for her, with the blinds as they are.
 pub fn Showing.clear_chairs(self) -> List<Chair> {
+  claim every chair in @scene.room.chairs { result.has(chair) == works_from(@scene, chair) }
+
   if @outcome is :unused { return [] }
-  @scene.room.chairs.filter(chair => seating_from(@scene, chair) is not none)
+  @scene.room.chairs.filter(chair => suggest_from(@scene, chair) is not none)
+}
+
+fn suggest_from(scene: Scene, viewer: Chair) -> Suggestion? {
+  claim (result is not none) == works_from(scene, viewer)
+  claim if result is some(found) { found.scene == scene and found.seating.viewer == viewer }
+
+  checked(scene, try seating_from(scene, viewer))
 }

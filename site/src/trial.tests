@@ -5,6 +5,12 @@ import ./samples { discussion, east_window, facing_north, facing_south, hall, si
 
 const unaided = discussion(2, needs: Needs { ..signing, has_interpreter: false })
 
+// This works from the first chair, with the east blind closed.
+const sunlit = Room {
+  ..hall([facing_north(400, 500), facing_south(600, 400)]),
+  windows: [east_window(true)],
+}
+
 fn trying(finding: Finding, number: Int, closed_blinds: List<Wall> = []) -> Showing {
   show(finding, Trial { viewer: finding.scene.room.chairs[number - 1], closed_blinds })
 }
@@ -22,21 +28,14 @@ test "a chair with its back to the screen works just when the screen isn't in us
 }
 
 test "a blind that she closed is left open once the sun is off it" {
-  plan = Room {
-    ..hall([facing_north(400, 500), facing_south(600, 400)]),
-    windows: [east_window(true)],
-  }
-
-  finding = judge(plan, unaided)
+  finding = judge(sunlit, unaided)
   expect trying(finding, 1, closed_blinds: [:west, :east]).scene.closed_blinds == [Wall.east]
   expect trying(finding, 1, closed_blinds: [:west]).outcome is :flawed(_)
 }
 
 test "moving one blind leaves her chair and the other blinds as they were" {
-  plan = hall([facing_north(400, 500), facing_south(250, 200)])
-  viewer = plan.chairs[0]
-  scene = Scene { room: plan, meeting: unaided, closed_blinds: [:east] }
-  shown = Showing { scene, outcome: :flawed(near_miss_from(scene, viewer)) }
+  viewer = sunlit.chairs[0]
+  shown = show(judge(sunlit, unaided), none)
   expect shown.with_blind(:south, true) == Trial { viewer, closed_blinds: [:east, :south] }
   expect shown.with_blind(:south, false) == Trial { viewer, closed_blinds: [:east] }
   expect shown.with_blind(:east, false) == Trial { viewer, closed_blinds: [] }
