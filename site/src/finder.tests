@@ -102,6 +102,39 @@ test "each room lands in one part of the shortlist" {
   expect rank(list.ready[0]) < rank(list.ready[1])
 }
 
+// She sits 5 m from the screen, and the speaker is level with her.
+fn booth(name: Str, screen_width: Int, to_speaker: Int) -> Room {
+  Room {
+    ..hall([facing_north(400, 500), facing_south(400 + to_speaker, 500)]),
+    name,
+    screen: Span { from: at(400 - screen_width / 2, 0), to: at(400 + screen_width / 2, 0) },
+  }
+}
+
+test "rooms are ranked with 10 cm of distance weighing as much as a degree" {
+  // A 3 m screen takes 33.4° and a 2 m one 22.6°, and the difference is worth 108 cm.
+  booths = [booth("Far", 200, 309), booth("Wide", 300, 200), booth("Near", 200, 307)]
+  expect names(shortlist(booths, pair).ready) == ["Near", "Wide", "Far"]
+
+  glare = Window {
+    wall: :east,
+    span: Span { from: at(800, 400), to: at(800, 600) },
+    has_blind: true,
+  }
+
+  glazed = booths.map(plan => Room { ..plan, windows: [glare] })
+  expect names(shortlist(glazed, pair).with_blinds) == ["Near", "Wide", "Far"]
+}
+
+test "a room's chairs are ranked in the same way" {
+  // The screen takes 28.1° from the front chair and 22.6° from the back one, which is worth 55 cm.
+  // The speaker is 57 cm nearer the front chair from the first place, and 53 cm from the second.
+  for (speaker, best) in [(facing_south(600, 308), 1), (facing_south(620, 308), 2)] {
+    plan = hall([facing_north(400, 400), facing_north(400, 500), speaker])
+    expect judge(plan, pair).suggestion()?.seating.viewer.number == best
+  }
+}
+
 // The rest checks suggestions in the real rooms by walking along each line of sight, with none of
 // the page's own geometry.
 
