@@ -1,8 +1,10 @@
 import ./building { rooms }
-import ./geometry { Angle, Arrow, Point, Span }
+import ./geometry { Angle, Point, Span }
 import ./meeting { HeadCount, Needs, Reach }
-import ./room { Chair, Window }
-import ./samples { at, disc, discussion, east_window, facing_north, facing_south, hall, signing }
+import ./room { Window }
+import ./samples {
+  all_day, at, corner_room, discussion, east_window, facing_north, facing_south, hall, signing,
+}
 import ./schedule { Period, Weekday }
 
 fn names(findings: [Finding]) -> List<Text> { findings.map(it => it.name()) }
@@ -36,33 +38,6 @@ test "a sunny window behind her stays open" {
   late_morning = Meeting { ..pair, period: Period { start: 600, end: 720 } }
   expect Scene { room: both, meeting: late_morning }.useful_blinds() == [Wall.east, :south]
   expect blinds_for(both, late_morning) == [Wall.east]
-}
-
-// A pillar between the other two chairs leaves her just the first. From there, one speaker is in
-// front of the east window, the other in front of the south one, and nobody in front of the west.
-fn corner_room(south_has_blind: Bool) -> Room {
-  viewer = Chair { number: 0, at: at(400, 400), facing: Arrow { x: 100, y: 100 } }
-  Room {
-    ..hall([viewer, facing_south(600, 330), facing_north(400, 600)]),
-    pillars: [disc(500, 465, 10)],
-    windows: [
-      east_window(true),
-      Window {
-        wall: :south,
-        span: Span { from: at(500, 800), to: at(300, 800) },
-        has_blind: south_has_blind,
-      },
-      Window { wall: :west, span: Span { from: at(0, 100), to: at(0, 50) }, has_blind: true },
-    ],
-  }
-}
-
-const all_day = Meeting {
-  ..pair,
-  head_count: 3,
-  speakers: 2,
-  has_presentation: false,
-  period: Period { start: 600, end: 900 },
 }
 
 test "two blinds are closed if it takes two, and the third stays open" {

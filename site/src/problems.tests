@@ -1,5 +1,6 @@
+import ./meeting { Needs }
 import ./room { Room }
-import ./samples { disc, discussion, east_window, facing_north, facing_south, hall }
+import ./samples { disc, discussion, east_window, facing_north, facing_south, hall, signing }
 
 test "problems are grouped by kind, with the commonest first" {
   chairs = [
@@ -26,4 +27,40 @@ test "problems are grouped by kind, with the commonest first" {
     "Wider than your 60°: it takes 88° to see the interpreter and the presentation",
   ]
   expect main_obstacle(scene, seated) == "people get in the way"
+}
+
+test "each kind of trouble has its own heading, and its own reason on the shortlist" {
+  viewer = facing_north(400, 500)
+  unaided = discussion(2, needs: Needs { ..signing, has_interpreter: false })
+  plan = Room { ..hall([]), windows: [east_window(false)], shadows: [disc(100, 300, 50)] }
+  scene = Scene { room: plan, meeting: unaided }
+  for (speaker, title, reason) in [
+    (facing_south(20, 20), "Too far away", "the distances are too long"),
+    (facing_north(400, 700), "Behind you", "you'd have to look behind you"),
+    (facing_north(200, 300), "Facing away from you", "speakers face away from you"),
+    (facing_south(100, 300), "In shadow", "a corner is too dark"),
+    (facing_south(600, 400), "Against the bright east window", "the east window has no blind"),
+  ] {
+    seated = Seating { viewer, interpreter: none, speakers: [speaker], listeners: [] }
+    expect problems(scene, seated).map(it => it.heading) == [title]
+    expect main_obstacle(scene, seated) == reason
+  }
+}
+
+test "so do an interpreter who's too close, and a screen that's too side-on" {
+  wide = Needs { ..signing, angle: :deg_110 }
+  scene = Scene { room: hall([]), meeting: discussion(2, needs: wide) }
+  close = Seating {
+    viewer: facing_north(400, 500),
+    interpreter: facing_south(470, 430),
+    speakers: [],
+    listeners: [],
+  }
+
+  expect problems(scene, close).map(it => it.heading) == ["Too close for signing"]
+  expect main_obstacle(scene, close) == "the interpreter is too close"
+
+  aside = Seating { ..close, viewer: facing_north(700, 100), interpreter: none }
+  expect problems(scene, aside).map(it => it.heading) == ["Too side-on to read"]
+  expect main_obstacle(scene, aside) == "a screen is too side-on"
 }

@@ -46,3 +46,29 @@ pub fn discussion(head_count: HeadCount, needs: Needs = signing) -> Meeting {
     needs,
   }
 }
+
+// A pillar between the other two chairs leaves her just the first. From there, one speaker is in
+// front of the east window, the other in front of the south one, and nobody in front of the west.
+pub fn corner_room(south_has_blind: Bool) -> Room {
+  viewer = Chair { number: 0, at: at(400, 400), facing: Arrow { x: 100, y: 100 } }
+  Room {
+    ..hall([viewer, facing_south(600, 330), facing_north(400, 600)]),
+    pillars: [disc(500, 465, 10)],
+    windows: [
+      east_window(true),
+      Window {
+        wall: :south,
+        span: Span { from: at(500, 800), to: at(300, 800) },
+        has_blind: south_has_blind,
+      },
+      Window { wall: :west, span: Span { from: at(0, 100), to: at(0, 50) }, has_blind: true },
+    ],
+  }
+}
+
+// Three people talk for long enough that every window gets the sun.
+pub const all_day = Meeting {
+  ..discussion(3, needs: Needs { ..signing, has_interpreter: false }),
+  has_presentation: false,
+  period: Period { start: 600, end: 900 },
+}
