@@ -37,3 +37,4 @@ test "screens hang on a wall and face in, and each window is in the wall that it
 
 expect Set.of(rooms.map(plan => plan.name)).size == rooms.size
 expect booking("Tea", [], 930, 1100).period == Period { start: 570, end: 660 }
+expect working_days == Weekday.all.filter(day => day is not :saturday | :sunday)

@@ -1,7 +1,7 @@
 import ./building { rooms }
 import ./geometry { Angle, Point, Span }
 import ./meeting { HeadCount, Needs, Reach }
-import ./room { Window }
+import ./room { Chair, Window }
 import ./samples {
   all_day, at, corner_room, discussion, east_window, facing_north, facing_south, hall, signing,
 }
@@ -52,6 +52,12 @@ test "a room that's ruled out is shown with every blind closed that could have h
 
 test "the interpreter needs a chair too" {
   expect judge(sunlit, discussion(2)).verdict == :too_small
+}
+
+test "until she chooses, a room that needs a blind is opened before one that's ruled out" {
+  list = shortlist([Room { ..sunlit, name: "Bare", windows: [east_window(false)] }, sunlit], pair)
+  expect list.pick(none)?.name() == "Hall"
+  expect list.pick("Bare")?.name() == "Bare"
 }
 
 test "Gorse works for six, though the interpreter can't have the two chairs nearest the screen" {
@@ -139,6 +145,12 @@ fn narrowest_fan(eye: Point, points: [Point]) -> F64 {
   360.0 - gap
 }
 
+fn is_within_a_turn(chair: Chair, point: (F64, F64)) -> Bool {
+  (x, y) = (point.0 - F64(chair.at.x), point.1 - F64(chair.at.y))
+  apart = (y.atan2(x) - F64(chair.facing.y).atan2(F64(chair.facing.x))).to_degrees().abs()
+  min(apart, 360.0 - apart) <= 110.0
+}
+
 fn expect_sound(it: Suggestion) {
   (plan, asked, eye) = (it.scene.room, it.scene.meeting, it.seating.viewer.at)
   var targets = it.seating.faces().map(chair => Span.at(chair.at))
@@ -164,6 +176,14 @@ fn expect_sound(it: Suggestion) {
     expect plan.pillars.all(pillar => passes(eye, target, pillar.center, pillar.radius))
     expect it.seating.others()
       .all(other => other.at == target.from or passes(eye, target, other.at, 20))
+
+    // The claims speak of a screen's edges, and this takes in what's between them.
+    for across in 0..=10 {
+      expect is_within_a_turn(
+        it.seating.viewer,
+        between(target.from, target.to, F64(across) / 10.0),
+      )
+    }
   }
 
   expect narrowest_fan(eye, focal) <= F64(asked.needs.angle.degrees) + 1e-9

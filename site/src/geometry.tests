@@ -57,5 +57,32 @@ test "an angle covers what trigonometry says it does" (a: Arrow, b: Arrow, angle
   if apart < F64(angle.degrees) - 0.01 { expect angle.covers(a, b) }
 }
 
+test "a right angle covers exactly a quarter turn, and no angle covers a half turn" {
+  ahead = Arrow { x: 300, y: 400 }
+  expect Angle.deg_90.covers(ahead, ahead.turned()) and Angle.deg_90.covers(ahead.turned(), ahead)
+  expect Angle.all.all(
+    angle => angle.covers(ahead, ahead) and not angle.covers(ahead, ahead.reversed())
+  )
+}
+
+// Generated arrows seldom land near an angle's edge, so this tries a tenth of a degree from it.
+test "each angle ends at its edge, on either side of any direction" {
+  for angle in Angle.all {
+    expect angle.name == "deg_{angle.degrees}"
+    for heading in 0..360 by 7 {
+      for side in [-1.0, 1.0] {
+        ahead = pointing(F64(heading))
+        expect angle.covers(ahead, pointing(F64(heading) + side * (F64(angle.degrees) - 0.1)))
+        expect not angle.covers(ahead, pointing(F64(heading) + side * (F64(angle.degrees) + 0.1)))
+      }
+    }
+  }
+}
+
+fn pointing(degrees: F64) -> Arrow {
+  (x, y) = (2000.0 * degrees.to_radians().cos(), 2000.0 * degrees.to_radians().sin())
+  Arrow { x: x.round().to_int_clamped(), y: y.round().to_int_clamped() }
+}
+
 expect at(0, 0).is_near(at(300, 400), 500)
 expect not at(0, 0).is_near(at(300, 401), 500)

@@ -38,11 +38,31 @@ test "a chair is ringed just if trying it works" {
   tab = open_finder()
   for number in 1..=11 {
     is_ringed = tab.count(css(".chair.clear[aria-label=\"Try chair {number}\"]")) == 1
+    description = tab.attribute("Try chair {number}", "aria-description")
+    expect description == if is_ringed { "It would work." } else { "It wouldn't work." }
     tab.click("Try chair {number}")
     expect is_ringed == (tab.count(css(".assurances")) == 1)
   }
 
   expect 0 < tab.count(css(".chair.clear")) < 11
+}
+
+test "a blind that she has opened stays open as she tries other chairs" {
+  tab = open_birch()
+  expect tab.is_checked("Close the east blind")
+  tab.click("Close the east blind")
+  tab.click("Try chair 7")
+  expect not tab.is_checked("Close the east blind")
+  expect verdict(tab) == "Chair 7 doesn't work, however the others sit."
+  expect tab.texts(css("article .fitting text"))[0] == "Bright window"
+}
+
+test "the hint says whether any chair works" {
+  tab = open_birch()
+  expect tab.texts(css("article .hint")) == ["Choose any chair to try it. The ringed ones work."]
+  choose_room(tab, "Damson")
+  expect tab.texts(css("article .hint"))
+    == ["Choose any chair to try it. None works as things are."]
 }
 
 test "a trial follows changes to the meeting, but not to another room" {

@@ -25,6 +25,19 @@ test "the wedge is as wide as her angle, and is centered on the screen and the i
   expect tab.attribute(css("article .wedge"), "points") == "0,0 -1155,-2000 1155,-2000"
 }
 
+test "chairs and pillars are drawn where the plan has them" {
+  tab = open_finder()
+  choose_room(tab, "Birch")
+  interpreter = css("article .seat[data-role=interpreter]")
+  expect tab.attribute(interpreter, "transform") == "translate(560 180) rotate(0.0)"
+  expect tab.attribute("Try chair 1", "cx") == "560" and tab.attribute("Try chair 1", "cy") == "180"
+
+  choose_room(tab, "Damson")
+  for x in [285, 415] {
+    expect tab.count(css("article circle.pillar[cx='{x}'][cy='150'][r='24']")) == 1
+  }
+}
+
 test "each window is labeled as it will be during the meeting" {
   tab = open_finder()
   expect tab.texts(css("article .fitting text"))
