@@ -47,7 +47,7 @@ pub fn clash(diary: [Booking], day: Weekday, period: Period) -> Booking? {
 pub spec fn is_free(diary: [Booking], day: Weekday, period: Period) -> Bool {
   every booking in diary {
     every minute in period.start..period.end {
-      not (booking.days.has(day) and booking.period.has(minute))
+      not (booking.days.has(day) and booking.period.start <= minute < booking.period.end)
     }
   }
 }
