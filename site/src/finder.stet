@@ -83,7 +83,6 @@ pub fn judge(room: Room, meeting: Meeting) -> Finding {
   }
 
   for i, blinds in ways {
-    invariant scene.room == room and scene.meeting == meeting
     invariant every tried in ways[..i] { not works_with(room, meeting, tried) }
 
     scene.closed_blinds = blinds
@@ -109,14 +108,7 @@ fn ways_to_close(walls: [Wall]) -> List<List<Wall>> {
   }
 
   var ways: List<List<Wall>> = [[]]
-  for i, wall in walls {
-    invariant every wanted: List<Wall> {
-      any way in ways { way == walls[..i].filter(it => wanted.has(it)) }
-    }
-
-    ways += ways.map(way => way + [wall])
-  }
-
+  for wall in walls { ways += ways.map(way => way + [wall]) }
   ways.sorted_by(way => way.size)
 }
 

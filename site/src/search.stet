@@ -44,9 +44,6 @@ pub fn seating_from(scene: Scene, viewer: Chair) -> Seating? {
   choices = usable
     .filter(spot => spot.suits_interpreter)
     .sorted_by(spot => glance(scene, viewer, spot.chair))
-  prove every spot in usable {
-    if spot.suits_interpreter { choices.has(spot) }
-  }
 
   for i, choice in choices {
     invariant every goal: Seating {

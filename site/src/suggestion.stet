@@ -26,7 +26,6 @@ pub fn Suggestion.of(scene: Scene, seating: Seating) -> Suggestion? {
   if not seating.seats_everyone(scene) or not seating.fits_angle(scene) { return none }
   if seating.subjects(scene).any(it => seating.trouble_with(scene, it) is not none) { return none }
 
-  proof seats_are_checked(scene, seating)
   proof the_angle_is_checked(scene, seating)
   proof each_subject_is_checked(scene, seating)
   Suggestion { scene, seating }

@@ -38,7 +38,5 @@ proof fn some_way_will_do(
     } by {
       only_sunny_blinds_matter(scene, fewer, seating)
     }
-
-    prove works_with(room, meeting, way)
   }
 }

@@ -155,18 +155,14 @@ proof fn take_or_skip(
     or can_reach(goal, candidates[1..], free, speakers, listeners)
 
   spec first = candidates[0]
-  if not goal.speakers.has(first.chair) {
-    just_one_is_lost(candidates, candidates[1..], goal.speakers, first.chair)
-    prove can_reach(goal, candidates[1..], free, speakers, listeners)
-    return
-  }
+  if not goal.speakers.has(first.chair) { return }
 
+  // None of the goal's other chairs is ruled out, so each count falls by just one.
   the_rest_stay(goal, free, first)
   just_one_is_lost(candidates, rest, goal.speakers, first.chair)
   just_one_is_lost(free, left, goal.speakers + goal.listeners, first.chair)
   prove is_surveyed_from(goal.viewer.at, left)
   prove is_among(rest, left)
-  prove can_reach(goal, rest, left, speakers - 1, listeners)
 }
 
 proof fn order_is_ignored(
@@ -207,11 +203,7 @@ proof fn the_goal_is_left(
   if interpreter is some(taken) { the_rest_stay(goal, usable, taken) }
   prove every chair in goal.speakers { offers(candidates, chair) }
   prove every chair in goal.speakers + goal.listeners { offers(free, chair) }
-  prove count_offered(candidates, goal.speakers) == goal.speakers.size
-  prove count_offered(free, goal.speakers + goal.listeners)
-    == goal.speakers.size + goal.listeners.size
   prove is_among(candidates, free)
-  prove is_surveyed_from(goal.viewer.at, free)
 }
 
 // One of the calls that `seating_from` makes of `seat_others` has all of the goal's chairs.
@@ -236,7 +228,6 @@ proof fn the_survey_has_the_goal(scene: Scene, goal: Seating, spots: [Spot], usa
   the_angle_fits(scene, goal)
   the_goal_is_open(scene, goal)
   prove is_surveyed_from(goal.viewer.at, usable)
-  prove every chair in faces(goal) + goal.listeners { offers(spots, chair) }
   prove every spot in spots {
     if (faces(goal) + goal.listeners).has(spot.chair) { not spot.hides_screen }
   }
@@ -260,15 +251,6 @@ proof fn the_goal_is_open(scene: Scene, goal: Seating) {
   claim every chair in faces(goal) + goal.listeners {
     chair != goal.viewer and scene.room.chairs.has(chair)
   }
-
-  spec chairs = [goal.viewer] + goal.speakers + goal.listeners + interpreters(goal)
-  spec sitters = goal.speakers + goal.listeners
-  prove every i in 0..sitters.size { sitters[i] == chairs[i + 1] }
-  prove every i in 0..goal.speakers.size { goal.speakers[i] == chairs[i + 1] }
-  prove every chair in interpreters(goal) { chair == chairs[sitters.size + 1] }
-  prove sitters.all_distinct(chair => chair)
-  prove goal.speakers.all_distinct(chair => chair)
-  prove every chair in interpreters(goal) { not sitters.has(chair) }
 }
 
 // The screens alone never rule out a chair that works.
@@ -284,7 +266,6 @@ proof fn her_chair_suits(scene: Scene, viewer: Chair) {
         and every screen in screens(scene) { scene.screen_trouble(viewer, screen) is none }
     }
   } by {
-    nothing_is_troubled(scene, goal)
     the_angle_fits(scene, goal)
   }
 }

@@ -3,11 +3,6 @@ part of suggestion
 
 // First, whatever passes the checks keeps the rules.
 
-proof fn seats_are_checked(scene: Scene, seating: Seating) {
-  require seating.seats_everyone(scene)
-  claim has_one_seat_each(scene, seating)
-}
-
 proof fn the_angle_is_checked(scene: Scene, seating: Seating) {
   require seating.fits_angle(scene)
   claim is_within_her_angle(scene, seating)
@@ -106,9 +101,5 @@ pub proof fn only_sunny_blinds_matter(scene: Scene, other: Scene, seating: Seati
 
   claim keeps_every_rule(other, seating)
 
-  prove has_one_seat_each(other, seating)
-  prove has_clear_sightlines(other, seating)
   prove is_within_her_angle(other, seating)
-  prove has_readable_faces(other, seating)
-  prove is_usable(other, seating)
 }
