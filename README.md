@@ -25,7 +25,7 @@ In every suggested seating:
 3. **Each attendee has exactly one seat,** including the interpreter.
 4. **Faces can be read.** None that she needs is beyond her distance, in a dark patch, or in front of a sunny window whose blind is open or missing.
 5. **The room is free** for every minute of the meeting.
-6. **The seating is usable.** Nothing that she needs is more than 110° from the way her chair faces, and no speaker's chair faces more than 110° away from her. A screen is within five times its width and 60° of square on. The interpreter is more than 1.2 m away.
+6. **The seating is usable.** Nothing that she needs is more than 110° from the way her chair faces, and no speaker's chair faces more than 110° away from her. A screen is within five times its width and 60° of square on, measured from its middle. The interpreter is more than 1.2 m away.
 
 Where the brief is silent, the page decides as follows.
 
@@ -33,21 +33,32 @@ Where the brief is silent, the page decides as follows.
 - Plans are flat, so nobody is seen over. A person is 40 cm wide, and every line of sight passes an obstacle by 8 cm, which is half a face. Tables and empty chairs hide nothing.
 - A window is bright if the sun is on it for any of the meeting. That's 7:00–11:00 in the east, 10:30–15:00 in the south and 14:00–19:00 in the west, all year. Bookings repeat weekly.
 - A room with no caption display shows the captions on its main screen.
-- As few blinds are closed as will do. Chairs and rooms are ranked by how near the farthest face is, and how close together the interpreter and the screens are.
+- As few blinds are closed as will do. Chairs and rooms are ranked by how near the farthest face is, and how close together the interpreter and the screens are. Ten centimeters count the same as a degree.
 
 ## What's proved, and what's only tested
 
-**Proved.** Rules 1 to 5 are claims on the `Suggestion` type, in [suggestion.stet](site/src/suggestion.stet), so no code can make one that breaks them. A room's verdict can only say that it works by holding a Suggestion for that room and that meeting. For rule 1, it's also proved that a view which counts as clear has no point inside the obstacle ([geometry.stet](site/src/geometry.stet)).
+**Proved.**
 
-The search itself isn't proved. Its answer is checked against the rules on every call, and the page would report an error sooner than show one that failed.
+- **What's suggested keeps all six rules.** They're claims on the `Suggestion` type, in [suggestion.stet](site/src/suggestion.stet), so no code can make one that breaks them. The claims spell out the measurements and the sun's hours for themselves. For rule 1, it's also proved that a view which counts as clear has no point inside the obstacle ([geometry.stet](site/src/geometry.stet)).
+- **No room is turned down wrongly.** A room is ruled out only if no seating keeps the rules, whichever blinds are closed. One that's called too small or booked really is, and one that's called free really is ([finder.stet](site/src/finder.stet), [search.stet](site/src/search.stet)).
+- **As few blinds are closed as will do.**
+- **The meeting that's judged is the one in the form's answers,** with its whole length ([request.stet](site/src/request.stet)). The shortlist has each room once, judged for that meeting, and in the right group.
+- **A chair that she tries is judged for the same room and meeting,** with the blinds that she chose. It's said to work, and is ringed, just if some seating from it keeps the rules ([trial.stet](site/src/trial.stet)).
+- **Each mark on the strip of other times** is true of the same meeting, moved to that time ([availability.stet](site/src/availability.stet)).
+
+These hold for any floor plan, and not just the eight. They're about the values that the page draws from, and about calls that finish without an error.
+
+**Checked on every call.** It isn't proved that a seating which the search finds is a good one. Each is checked against the rules before it's said to work, and the page would report an error sooner than suggest one that failed. Tests also compare the search with trying every seating, in 400 small random rooms.
 
 **Only tested.**
 
-- Three small helpers that the claims share with the code: whether two directions fit in an angle, whether two points are within a distance, and whether the sun is on a window. Rule 2 is proved for each pair of points, and that they then all fit in one fan is tested.
-- Rule 6.
-- That a room isn't turned down wrongly. The search is compared with trying every seating, in 400 small random rooms.
-- The choice of blinds, the ranking, the reasons for ruling a room out, and the strip of other times.
-- The floor plans, reading the form, and the page's words and drawings. Suggestions in the eight rooms are also checked by walking along their sightlines, with none of the page's own geometry.
+- Whether two directions fit in an angle. The claims for rules 2 and 6 share that helper with the code, and it's compared with trigonometry.
+- Rule 2 is proved for each pair among the screens' edges and the corners of a square round the interpreter. That they then all fit in one fan is tested. Rule 6's 110° is proved for a screen's edges, and tested for what's between them.
+- That a view counts as blocked only if the obstacle really reaches it. The proof that no room is turned down wrongly takes the page's own test of a clear view as given.
+- Which day of the week a date falls on.
+- The ranking, which room opens first, and the nearest time that works.
+- The attempt that's shown when no seating works, and what it's blamed on.
+- The floor plans, the form's controls, the passing of values between the views, and the page's words and drawings. The message and the notes are read back and compared with the seating. Suggestions in the eight rooms are also checked by walking along their sightlines, with none of the page's own geometry.
 
 The printed layout has no test, and the page hasn't been tried with a screen reader. The measurements are plausible guesses, and aren't from an accessibility standard.
 
@@ -61,6 +72,7 @@ The files in site/src have no vars or views, apart from app.stet and those in vi
 | sight, seating, suggestion | The rules |
 | survey, search, near_miss, measures, finder | Finding and ranking seatings |
 | request, trial, availability | What she has asked for, and what she's trying out |
+| proofs/ | The lemmas behind the claims in suggestion, search and finder |
 | building, furniture | The eight rooms |
 | words, briefing, problems, message, camera | Sentences, and the projection for the view from her chair |
 

@@ -122,7 +122,8 @@ fn easiest_seating(scene: Scene) -> Seating? {
     .min_by(it => effort(scene, it))
 }
 
-// The search isn't proved, so each of its answers is checked before anyone sees it.
+// It's proved that the search misses nothing, but not that what it finds is right. So each of its
+// answers is checked before it's said to work.
 pub fn checked(scene: Scene, found: Seating) -> Suggestion {
   Suggestion.of(scene, found) else panic("the search proposed a seating that breaks a rule")
 }
