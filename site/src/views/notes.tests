@@ -49,3 +49,24 @@ test "an angle that's too narrow is named as the obstacle" {
     == ["It's free, but your viewing angle is too narrow."]
   expect tab.count(css("article .wedge.spoiled")) == 1
 }
+
+test "Damson's pillars aren't blamed on the people, who could all stay" {
+  tab = open_finder()
+  tab.type("Who speaks", "5 others")
+  choose_room(tab, "Damson")
+  expect tab.texts(css(".verdict")) == ["It's free, but a pillar gets in the way."]
+  expect tab.texts(css(".problems li")) == ["Behind a pillar: the presentation and the captions."]
+}
+
+test "the distances aren't blamed where only a wider angle would help" {
+  tab = open_finder()
+  tab.type("Start", "11:00")
+  tab.type("Viewing angle", "40")
+  tab.type("Faces within", "800")
+  choose_room(tab, "Birch")
+  expect tab.texts(css(".verdict")) == ["It's free, but your viewing angle is too narrow."]
+  tab.type("Faces within", "350")
+  expect tab.texts(css(".verdict")) == ["It's free, but your viewing angle is too narrow."]
+  tab.type("Viewing angle", "110")
+  expect tab.texts(css(".verdict"))[0].starts_with("Take chair")
+}
