@@ -1,5 +1,11 @@
+import random
+import ./building { rooms }
 import ./finder { judge }
+import ./geometry { Angle }
+import ./meeting { Meeting, Needs }
+import ./room { Room, Window }
 import ./samples { all_day, corner_room }
+import ./schedule { Period }
 import ./trial { Trial, show }
 
 test "the verdicts name the blinds that are closed, and not all that have the sun" {
@@ -14,4 +20,70 @@ test "the verdicts name the blinds that are closed, and not all that have the su
       "Chair 1 works, with the east, south and west blinds closed.",
       "Chair 1 doesn't work, however the others sit.",
     ]
+}
+
+fn works(plan: Room, asked: Meeting) -> Bool { judge(plan, asked).verdict is :works(_) }
+
+fn with_blinds_fitted(plan: Room, walls: [Wall]) -> Room {
+  windows = plan.windows.map(it => Window { ..it, has_blind: it.has_blind or walls.has(it.wall) })
+  Room { ..plan, windows }
+}
+
+// The reasons that would each be enough to mend, for the room to work.
+fn reasons_worth_mending(plan: Room, asked: Meeting) -> List<Text> {
+  var reasons = List<Text>()
+  if works(plan, Meeting { ..asked, needs: Needs { ..asked.needs, angle: :deg_110 } }) {
+    reasons.push("your viewing angle is too narrow")
+  }
+
+  if works(plan, Meeting { ..asked, needs: Needs { ..asked.needs, reach: 800 } }) {
+    reasons.push("the distances are too long")
+  }
+
+  if works(Room { ..plan, pillars: [] }, asked) { reasons.push("a pillar gets in the way") }
+  if works(Room { ..plan, shadows: [] }, asked) { reasons.push("a corner is too dark") }
+
+  // Where it takes blinds on two walls, either may be named.
+  bare = plan.windows.filter(window => not window.has_blind).map(window => window.wall)
+  var walls = bare.filter(wall => works(with_blinds_fitted(plan, [wall]), asked))
+  if walls.is_empty() and works(with_blinds_fitted(plan, bare), asked) { walls = bare }
+  reasons + walls.map(wall => "the {wall.name} window has no blind")
+}
+
+// Nothing is booked on a Sunday.
+fn any_meeting(edit dice: random.Rng) -> Meeting {
+  head_count = 2 + dice.below(11)
+  start = 8 * 60 + 30 * dice.below(20)
+  Meeting {
+    head_count,
+    speakers: 1 + dice.below(head_count - 1),
+    has_presentation: dice.below(2) == 0,
+    day: :sunday,
+    period: Period { start, end: start + 120 },
+    needs: Needs {
+      has_interpreter: dice.below(2) == 0,
+      has_captions: dice.below(2) == 0,
+      angle: Angle.all[dice.below(Angle.all.size)],
+      reach: 200 + 50 * dice.below(9),
+    },
+  }
+}
+
+test "if mending one thing would make a room work, the reason that she's given is such a thing" {
+  set_time_limit(120s)
+  var dice = random.new(1), given = Set<Text>()
+  for _ in 0..300 {
+    asked = any_meeting(edit dice)
+    for plan in rooms {
+      finding = judge(plan, asked)
+      if finding.verdict is not :no_clear_seat(_) { continue }
+      fair = reasons_worth_mending(plan, asked).map(reason => "It's free, but {reason}.")
+      if fair.is_empty() { continue }
+      expect fair.has(summary(finding))
+      given.add(summary(finding))
+    }
+  }
+
+  // The angle, the distances, a pillar and each of Fern's three windows all come up.
+  expect given.size >= 6
 }
