@@ -10,6 +10,7 @@ pub type HeadCount = Int where 2 <= it <= most_people
 
 // The farthest that she can read a face or follow signing, in centimeters.
 pub type Reach = Int where 200 <= it <= 800
+pub const longest_reach: Reach = 800
 
 // How she follows a meeting, which changes little from one to the next.
 pub data Needs { has_interpreter: Bool, has_captions: Bool, angle: Angle, reach: Reach }

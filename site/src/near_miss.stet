@@ -1,28 +1,66 @@
-// When no seating works, a fair attempt shows why. It's made greedily, so it may not be the best
-// there is, and it's never offered as a suggestion.
-import ./room { Chair }
+// When no seating works, a fair attempt shows why. It may not be the best there is, and it's never
+// offered as a suggestion.
+import ./measures { effort }
+import ./meeting { Meeting, Needs, longest_reach }
+import ./room { Chair, Room }
 import ./search { seating_from }
 import ./seating { Seating }
 import ./sight { Scene }
 import ./survey { Spot, glance, spots_around }
 
-// The attempt that goes least wrong, from any chair.
+// An attempt from any chair. If taking one obstacle away would make the room work, nothing else
+// will be wrong, so she's told of something that's worth mending.
 pub fn near_miss(scene: Scene) -> Seating {
+  for easier in eased(scene) {
+    seatings = scene.room.chairs.filter_map(viewer => seating_from(easier, viewer))
+    if seatings.min_by(it => (flaws(scene, it), effort(scene, it))) is some(found) { return found }
+  }
+
   attempts = scene.room.chairs.map(viewer => attempt(scene, viewer))
-  attempts.min_by(it => it.faults(scene).size + if it.fits_angle(scene) { 0 } else { 1 })
-    else panic("a room has chairs")
+  attempts.min_by(it => flaws(scene, it)) else panic("a room has chairs")
 }
 
-// An attempt from one chair. If only an open blind spoils that chair, nothing else will be wrong.
+// The same from one chair, where the first obstacle to try without is an open blind.
 pub fn near_miss_from(scene: Scene, viewer: Chair) -> Seating {
   claim result.viewer == viewer
 
   shaded = Scene { ..scene, closed_blinds: scene.useful_blinds() }
-  seating_from(shaded, viewer) else attempt(scene, viewer)
+  for easier in [shaded] + eased(scene) {
+    if seating_from(easier, viewer) is some(found) { return found }
+  }
+
+  attempt(scene, viewer)
+}
+
+fn flaws(scene: Scene, seated: Seating) -> Int {
+  seated.faults(scene).size + if seated.fits_angle(scene) { 0 } else { 1 }
+}
+
+// The scene without each of its obstacles in turn, and then without any of them.
+fn eased(scene: Scene) -> List<Scene> {
+  (plan, needs) = (scene.room, scene.meeting.needs)
+  glaring = plan.windows.filter(window => scene.is_glaring(window))
+
+  var rooms = glaring.map(window => Room { ..plan, windows: glaring.filter(it => it != window) })
+  if glaring.size > 1 { rooms.push(Room { ..plan, windows: [] }) }
+  if not plan.pillars.is_empty() { rooms.push(Room { ..plan, pillars: [] }) }
+  if not plan.shadows.is_empty() { rooms.push(Room { ..plan, shadows: [] }) }
+  bare = Scene { ..scene, room: Room { ..plan, windows: [], pillars: [], shadows: [] } }
+
+  rooms.map(room => Scene { ..scene, room }) + [
+    with_needs(scene, Needs { ..needs, angle: :deg_110 }),
+    with_needs(scene, Needs { ..needs, reach: longest_reach }),
+    with_needs(bare, Needs { ..needs, angle: :deg_110, reach: longest_reach }),
+  ]
+}
+
+fn with_needs(scene: Scene, needs: Needs) -> Scene {
+  Scene { ..scene, meeting: Meeting { ..scene.meeting, needs } }
 }
 
 data Draft { free: List<Spot>, watched: List<Spot> = [] }
 
+// This seats people greedily, so some of its faults may be of its own making.
 fn attempt(scene: Scene, viewer: Chair) -> Seating {
   require scene.room.chairs.size >= scene.meeting.chairs_needed()
 

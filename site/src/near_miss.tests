@@ -1,6 +1,7 @@
 import ./building { rooms }
-import ./meeting { Meeting }
-import ./samples { discussion }
+import ./meeting { Meeting, Needs }
+import ./problems { problems }
+import ./samples { discussion, signing }
 
 test "an attempt seats everyone, even in a full room" {
   for plan in rooms {
@@ -21,4 +22,25 @@ test "a chair that only needs a blind is blamed for nothing but the window" {
   scene = Scene { room: birch, meeting: discussion(10) }
   faults = near_miss_from(scene, birch.chairs[5]).faults(scene)
   expect not faults.is_empty() and faults.all(fault => fault.trouble == :backlit(:east))
+}
+
+test "a chair that a wider angle or a longer distance would mend has just one thing wrong" {
+  var mended = 0
+  for plan in rooms {
+    for head_count in 2..min(plan.chairs.size, 9) {
+      tight = Needs { ..signing, angle: :deg_40, reach: 350 }
+      scene = Scene { room: plan, meeting: discussion(head_count, needs: tight) }
+      for needs in [Needs { ..tight, angle: :deg_110 }, Needs { ..tight, reach: 800 }] {
+        easier = Scene { room: plan, meeting: discussion(head_count, needs: needs) }
+        for viewer in plan.chairs {
+          if seating_from(scene, viewer) is not none { continue }
+          if seating_from(easier, viewer) is none { continue }
+          expect problems(scene, near_miss_from(scene, viewer)).size == 1
+          mended += 1
+        }
+      }
+    }
+  }
+
+  expect mended > 50
 }
