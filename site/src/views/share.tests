@@ -1,4 +1,4 @@
-import test_tabs { css }
+import test_tabs { css, wait }
 import ../steps { choose_room, open_finder }
 
 with test_tabs
@@ -52,4 +52,12 @@ test "the message places listeners, and leaves out what she isn't using" {
     "- Anyone who will speak should take chair 1 or 5.",
     "- Anyone else should take chair 2 or 4.",
   ]
+}
+
+test "the sketch is printed whole, though she has zoomed in on it" {
+  tab = open_finder()
+  tab.click("Zoom in")
+  wait(1s)
+  tab.set_printing(true)
+  expect tab.bounding_box(css("article .walls")).width <= tab.bounding_box(css(".drawing")).width
 }
