@@ -1,4 +1,5 @@
-import test_tabs { css, wait }
+import test_tabs { BrowserTab, css, role, wait }
+import ../building { rooms }
 import ../steps { choose_room, open_finder }
 
 with test_tabs
@@ -60,4 +61,53 @@ test "the sketch is printed whole, though she has zoomed in on it" {
   wait(1s)
   tab.set_printing(true)
   expect tab.bounding_box(css("article .walls")).width <= tab.bounding_box(css(".drawing")).width
+}
+
+// Where each chair is printed, from the corner of the room's part of the page.
+fn printed_chairs(tab: BrowserTab) -> List<(F64, F64)> {
+  tab.set_printing(true)
+  frame = tab.bounding_box(css(".drawing"))
+  chairs = tab.bounding_boxes(css("article .seat"))
+  tab.set_printing(false)
+  for it in chairs {
+    expect frame.x <= it.x and it.x + it.width <= frame.x + frame.width
+    expect frame.y <= it.y and it.y + it.height <= frame.y + frame.height
+  }
+
+  chairs.map(it => ((it.x - frame.x).round(), (it.y - frame.y).round()))
+}
+
+test "every room prints all of its chairs, however she has moved its sketch" {
+  set_time_limit(120s)
+  tab = open_finder()
+  tab.resize(720, 1000)
+  for plan in rooms {
+    choose_room(tab, plan.name)
+    untouched = printed_chairs(tab)
+    expect untouched.size == plan.chairs.size
+    for key in ["+", "left", "+", "down"] {
+      tab.press_in(role(:group, "Seating sketch"), key)
+      wait(300ms)
+      expect printed_chairs(tab) == untouched
+    }
+  }
+}
+
+test "the printout has what the organizer needs, and not the form, the list or the buttons" {
+  tab = open_finder()
+  choose_room(tab, "Birch")
+  left_out = [css(".questions"), css("nav"), css(".slots"), css(".hint"), css("button")]
+  expect left_out.all(target => tab.is_visible(target))
+
+  tab.set_printing(true)
+  expect not left_out.any(target => tab.is_visible(target))
+  expect tab.texts(css("article h2, .when, .verdict, dd")) == [
+    "Birch",
+    "Monday, January 11, 2027, 9:30–10:30",
+    "Close the east blind, then take chair 6.",
+    "chair 6",
+    "chair 1",
+    "chairs 2, 3, 4, 9, 10 and 11",
+    "chairs 5, 7 and 8",
+  ]
 }
