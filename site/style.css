@@ -75,4 +75,7 @@ h3 { margin: 0 0 0.5rem; font-size: 1.05rem; }
   body { background: none; }
   .masthead, .questions, .results nav, .zoomable button { display: none; }
   .results { display: block; }
+
+  /* The whole room is printed, though she may have zoomed in, which sets these inline. */
+  .zoomable-picture { scale: none !important; translate: none !important; transition: none !important; }
 }
