@@ -1,4 +1,6 @@
+import json
 import test_tabs { BrowserTab, css }
+import ../request { usual_needs }
 import ../steps { open_finder }
 
 with test_tabs
@@ -34,4 +36,19 @@ test "changing one of her needs leaves the other three as they were" {
   expect answers(tab) == (["50°", "3.0 m"], false, false)
   tab.click("Interpreter")
   expect answers(tab) == (["50°", "3.0 m"], true, false)
+}
+
+// A tab that's frozen, or in the back/forward cache, doesn't hear what the others save.
+fn save_unheard(tab: BrowserTab, needs: Needs) {
+  tab.hide()
+  tab.store(:local, "needs", json.encode(needs), is_heard: false)
+  tab.show()
+}
+
+test "a tab that has been asleep doesn't undo the angle and the distance that she set in another" {
+  tab = open_finder()
+  save_unheard(tab, Needs { ..usual_needs, angle: :deg_40, reach: 300 })
+  tab.click("Captions")
+  tab.reload()
+  expect answers(tab) == (["40°", "3.0 m"], true, false)
 }
