@@ -52,3 +52,27 @@ test "a tab that has been asleep doesn't undo the angle and the distance that sh
   tab.reload()
   expect answers(tab) == (["40°", "3.0 m"], true, false)
 }
+
+test "each control changes its own need alone, whatever another tab has saved" (theirs: Needs) {
+  tab = open_finder()
+  for (label, typed, expected) in [
+    ("Viewing angle", "40", Needs { ..theirs, angle: :deg_40 }),
+    ("Faces within", "350", Needs { ..theirs, reach: 350 }),
+    ("Interpreter", "", Needs { ..theirs, has_interpreter: false }),
+    ("Captions", "", Needs { ..theirs, has_captions: false }),
+  ] {
+    tab.store(:local, "needs", json.encode(usual_needs))
+    save_unheard(tab, theirs)
+    if typed.is_empty() { tab.click(label) } else { tab.type(label, typed) }
+    expect tab.stored(:local, "needs") == json.encode(expected)
+  }
+}
+
+test "her needs still add up when the browser can't save them" {
+  tab = open_finder()
+  tab.type("Faces within", "350")
+  tab.set_storage_full(true)
+  tab.type("Viewing angle", "40")
+  tab.click("Interpreter")
+  expect answers(tab) == (["40°", "3.5 m"], false, true)
+}
