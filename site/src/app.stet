@@ -46,7 +46,7 @@ view Page() {
     </header>
     <div class="questions">
       <MeetingFields asked={edit @asked}/>
-      <NeedsFields needs={@needs.value} on.change={@needs.set(value)}/>
+      <NeedsFields needs={@needs.value} on.adjust={@needs.change(it => it.adjust(value))}/>
     </div>
     <main class="results">
       if @list.pick(@chosen_room) is some(finding) {

@@ -16,6 +16,18 @@ pub const longest_reach: Reach = 800
 pub data Needs { has_interpreter: Bool, has_captions: Bool, angle: Angle, reach: Reach }
 pub Needs is Json
 
+// A change to one of her needs. It says nothing of the rest, which another tab may have changed.
+pub type Adjustment = interpreter(Bool) | captions(Bool) | angle(Angle) | reach(Reach)
+
+pub fn Needs.adjust(edit self, adjustment: Adjustment) {
+  match adjustment {
+    :interpreter(is_used) => @has_interpreter = is_used
+    :captions(is_used) => @has_captions = is_used
+    :angle(angle) => @angle = angle
+    :reach(reach) => @reach = reach
+  }
+}
+
 pub data Meeting {
   head_count: HeadCount,
   // How many of the others will speak. The rest only listen, but can still be in the way.

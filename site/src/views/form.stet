@@ -1,6 +1,6 @@
 // The questions. Every answer takes effect at once, so there's nothing to submit.
 import ../geometry { Angle }
-import ../meeting { Needs, Reach, most_people }
+import ../meeting { Adjustment, Needs, most_people }
 import ../request { Request, lengths, starts }
 import ../schedule { clock_time }
 import ../words
@@ -45,13 +45,11 @@ pub view MeetingFields(edit asked: Request) {
   </fieldset>
 }
 
-pub view NeedsFields(needs: Needs, on.change: Needs) {
+pub view NeedsFields(needs: Needs, on.adjust: Adjustment) {
   fn set_angle(degrees: Int) {
     angle = Angle.all.first_where(it => it.degrees == degrees) else return
-    on.change(Needs { ..needs, angle })
+    on.adjust(:angle(angle))
   }
-
-  fn set_reach(reach: Reach) { on.change(Needs { ..needs, reach }) }
 
   <fieldset class="needs">
     <legend>"How you follow it"</legend>
@@ -79,7 +77,7 @@ pub view NeedsFields(needs: Needs, on.change: Needs) {
         max="800"
         step="50"
         value={needs.reach}
-        on.input={set_reach(value)}
+        on.input={on.adjust(:reach(value))}
       />
       <small>"How far off you can read one"</small>
     </label>
@@ -88,7 +86,7 @@ pub view NeedsFields(needs: Needs, on.change: Needs) {
         type="checkbox"
         role="switch"
         checked={needs.has_interpreter}
-        on.change={on.change(Needs { ..needs, has_interpreter: checked })}
+        on.change={on.adjust(:interpreter(checked))}
       />
       "Interpreter"
     </label>
@@ -97,7 +95,7 @@ pub view NeedsFields(needs: Needs, on.change: Needs) {
         type="checkbox"
         role="switch"
         checked={needs.has_captions}
-        on.change={on.change(Needs { ..needs, has_captions: checked })}
+        on.change={on.adjust(:captions(checked))}
       />
       "Captions"
     </label>
