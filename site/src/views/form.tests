@@ -53,7 +53,9 @@ test "a tab that has been asleep doesn't undo the angle and the distance that sh
   expect answers(tab) == (["40°", "3.0 m"], true, false)
 }
 
-test "each control changes its own need alone, whatever another tab has saved" (theirs: Needs) {
+test "each control changes its own need alone, whatever another tab has saved" {
+  (has_interpreter, has_captions) = (each(false, true), each(false, true))
+  theirs = Needs { has_interpreter, has_captions, angle: :deg_90, reach: 650 }
   tab = open_finder()
   for (label, typed, expected) in [
     ("Viewing angle", "40", Needs { ..theirs, angle: :deg_40 }),
