@@ -53,3 +53,15 @@ test "a room that she has chosen stays open, with nobody in it, once it's booked
   expect tab.texts(css("article h2")) == ["Birch"]
   expect drawn_as(tab, "empty").size == 11
 }
+
+test "an interpreter in a classroom's front row is drawn facing her, and not the screen" {
+  tab = open_finder()
+  tab.type("People, with you", "6")
+  tab.click("Captions")
+  choose_room(tab, "Gorse")
+  expect drawn_as(tab, "viewer") == ["13"] and drawn_as(tab, "interpreter") == ["9"]
+
+  // She's 180 cm to the south of them, and as far to the west.
+  expect tab.attribute(css("article [data-role=interpreter] .back"), "transform")
+    == "rotate(-135.0)"
+}
