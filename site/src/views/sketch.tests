@@ -1,4 +1,6 @@
-import test_tabs { css }
+import test_tabs { BrowserTab, css }
+import ../building { rooms }
+import ../room { Room }
 import ../steps { choose_room, drawn_as, open_finder }
 
 with test_tabs
@@ -64,4 +66,41 @@ test "an interpreter in a classroom's front row is drawn facing her, and not the
   // She's 180 cm to the south of them, and as far to the west.
   expect tab.attribute(css("article [data-role=interpreter] .back"), "transform")
     == "rotate(-135.0)"
+}
+
+// Opens each room for a small meeting with no screens, and tries every chair that works there.
+fn try_every_chair(tab: BrowserTab, check: fn(Room, Chair)) {
+  tab.type("Day", "2027-01-10")
+  tab.type("People, with you", "3")
+  for switch in ["Captions", "There's a presentation"] { tab.click(switch) }
+  for plan in rooms {
+    choose_room(tab, plan.name)
+    expect tab.count(css(".chair.clear")) > 0
+    for chair in plan.chairs {
+      if tab.count(css(".chair.clear[aria-label=\"Try chair {chair.number}\"]")) == 0 { continue }
+      tab.press_in("Try chair {chair.number}", "enter")
+      check(plan, chair)
+    }
+  }
+}
+
+// The compass bearing that a chair is drawn facing.
+fn drawn_facing(tab: BrowserTab, chair: Chair) -> F64? {
+  back = css("article .seat[transform^='translate({chair.at.x} {chair.at.y})'] .back")
+  (try tab.attribute(back, "transform")).replace("rotate(", "").replace(")", "").to_float()
+}
+
+test "in a seating that works, nobody she has to see is drawn with their back to her" {
+  set_time_limit(120s)
+  tab = open_finder()
+  try_every_chair(tab, (plan, viewer) => {
+    watched = drawn_as(tab, "speaker") + drawn_as(tab, "interpreter")
+    expect watched.size == 3
+    for chair in plan.chairs.filter(it => watched.has("{it.number}")) {
+      to_her = F64(viewer.at.x - chair.at.x).atan2(F64(chair.at.y - viewer.at.y)).to_degrees()
+      facing = drawn_facing(tab, chair) else panic("each chair has a back")
+      apart = (facing - to_her).abs()
+      expect min(apart, 360.0 - apart) <= 110.1
+    }
+  })
 }
