@@ -3,7 +3,7 @@ import ../geometry { Span }
 import ../measures { bearing, gaze }
 import ../room { Chair }
 import ../seating { Role, Seating, Subject }
-import ../sight { Scene, body_radius }
+import ../sight { Scene, body_radius, can_turn_to }
 import ./plan { Fixtures, Floor, placed }
 
 // Room outside the walls, for the names of the windows and screens.
@@ -24,16 +24,27 @@ pub view Sketch(scene: Scene, seated: Seating?, children: view(), ...svg) {
     }
     <Fixtures scene={scene}/>
     for chair in scene.room.chairs key chair.number {
-      <Seat chair={chair} role={if seated is some(chosen) { chosen.role_in(chair) } else { none }}/>
+      if seated is some(chosen) {
+        <Seat chair={as_seated(chair, chosen)} role={chosen.role_in(chair)}/>
+      } else {
+        <Seat chair={chair} role={none}/>
+      }
     }
     if seated is some(chosen) {
       <Tag chair={chosen.viewer} role={:viewer} text="You"/>
       if chosen.interpreter is some(chair) {
-        <Tag chair={chair} role={:interpreter} text="Interpreter"/>
+        <Tag chair={as_seated(chair, chosen)} role={:interpreter} text="Interpreter"/>
       }
     }
     children()
   </svg>
+}
+
+// An interpreter whose chair has its back to her turns it round.
+fn as_seated(chair: Chair, seated: Seating) -> Chair {
+  eye = seated.viewer.at
+  if seated.interpreter != chair or can_turn_to(chair, eye) { return chair }
+  Chair { ..chair, facing: chair.at.toward(eye) }
 }
 
 // Her viewing angle.
