@@ -104,3 +104,23 @@ test "in a seating that works, nobody she has to see is drawn with their back to
     }
   })
 }
+
+fn expect_names_to_fit(tab: BrowserTab) {
+  frame = tab.bounding_box(css("article .sketch"))
+  for it in tab.bounding_boxes(css("article .sketch text")) {
+    expect frame.x <= it.x and it.x + it.width <= frame.x + frame.width
+    expect frame.y <= it.y and it.y + it.height <= frame.y + frame.height
+  }
+}
+
+test "the interpreter's name isn't cut off at the end of Hazel's crescent" {
+  tab = open_finder()
+  tab.resize(390, 800)
+  tab.type("People, with you", "3")
+  tab.type("Start", "11:00")
+  tab.type("Faces within", "400")
+  for switch in ["Captions", "There's a presentation"] { tab.click(switch) }
+  choose_room(tab, "Hazel")
+  expect drawn_as(tab, "interpreter") == ["7"]
+  expect_names_to_fit(tab)
+}
