@@ -124,3 +124,14 @@ test "the interpreter's name isn't cut off at the end of Hazel's crescent" {
   expect drawn_as(tab, "interpreter") == ["7"]
   expect_names_to_fit(tab)
 }
+
+test "on a phone, every name fits in the sketch, whichever chair she tries" {
+  set_time_limit(120s)
+  tab = open_finder()
+  tab.resize(390, 800)
+  tab.type("Start", "11:00")
+
+  // A short reach keeps the interpreter on her own side of a large room, and so by a wall.
+  tab.type("Faces within", each("300", "500"))
+  try_every_chair(tab, (_, _) => expect_names_to_fit(tab))
+}
