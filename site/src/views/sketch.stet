@@ -9,11 +9,16 @@ import ./plan { Fixtures, Floor, placed }
 // Room outside the walls, for the names of the windows and screens.
 const margin = 50
 
+// How far to one side of its chair the longest name ends, with some to spare for a wider font.
+const tag_reach = 175
+
 // `children` are drawn on top, in the room's own centimeters.
 pub view Sketch(scene: Scene, seated: Seating?, children: view(), ...svg) {
   (width, depth) = (scene.room.width, scene.room.depth)
+  to_wall = scene.room.chairs.map(chair => min(chair.at.x, width - chair.at.x)).min() else width
+  side = max(margin, tag_reach - to_wall)
 
-  <svg class="sketch" viewBox="{-margin} {-margin} {width + 2 * margin} {depth + 2 * margin}" ...>
+  <svg class="sketch" viewBox="{-side} {-margin} {width + 2 * side} {depth + 2 * margin}" ...>
     <Floor scene={scene}/>
     if seated is some(chosen) {
       // An inner <svg> cuts the wedge off at the walls.
