@@ -39,6 +39,12 @@ pub fn show(finding: Finding, trial: Trial?) -> Showing {
   claim (result.outcome is :unused) == (finding.verdict is :too_small | :booked(_))
   claim if not result.is_trial { result.scene == finding.scene }
 
+  // Until she tries something, the open room has the very seating that the shortlist speaks of.
+  claim if trial is none { not result.is_trial }
+  claim if not result.is_trial and finding.verdict is :works(found) {
+    result.outcome == Outcome.clear(found)
+  }
+
   // She's shown the chair that she chose, and of the blinds that matter, just hers are closed.
   claim if trial is some(wanted) and result.seating() is some(seated) {
     seated.viewer == wanted.viewer and every wall in finding.scene.useful_blinds() {
