@@ -3,7 +3,8 @@ import ./geometry { Angle, Point, Span }
 import ./meeting { HeadCount, Needs, Reach }
 import ./room { Chair, Window }
 import ./samples {
-  all_day, at, corner_room, discussion, east_window, facing_north, facing_south, hall, signing,
+  all_day, at, corner_room, discussion, east_window, facing_north, facing_south, hall,
+  sees_to_either_side, signing,
 }
 import ./schedule { Period, Weekday }
 
@@ -114,6 +115,12 @@ test "a room's chairs are ranked in the same way" {
     plan = hall([facing_north(400, 400), facing_north(400, 500), speaker])
     expect judge(plan, pair).suggestion()?.seating.viewer.number == best
   }
+}
+
+test "in Hazel, with chairs to spare, nobody is seated in front of the interpreter's hand" {
+  hazel = rooms.first_where(it => it.name == "Hazel") else panic("it's one of the rooms")
+  found = judge(hazel, discussion(5)).suggestion() else panic("the room works")
+  expect sees_to_either_side(hazel, found.seating, 19.5)
 }
 
 // The rest checks suggestions in the real rooms by walking along each line of sight, with none of

@@ -3,6 +3,7 @@ import ./geometry { Arrow, Cm, Disc, Point, Span }
 import ./meeting { HeadCount, Meeting, Needs }
 import ./room { Chair, Room, Window }
 import ./schedule { Period }
+import ./seating { Seating }
 
 pub fn at(x: Cm, y: Cm) -> Point { Point { x, y } }
 
@@ -71,4 +72,22 @@ pub const all_day = Meeting {
   ..discussion(3, needs: Needs { ..signing, has_interpreter: false }),
   has_presentation: false,
   period: Period { start: 600, end: 900 },
+}
+
+// Whether she can see the interpreter for `width` cm to either side of their face, which is where
+// their hands are. It uses none of the page's own geometry.
+pub fn sees_to_either_side(plan: Room, seated: Seating, width: F64) -> Bool {
+  signer = seated.interpreter else return true
+  eye = seated.viewer.at
+  (x, y) = (F64(signer.at.x - eye.x), F64(signer.at.y - eye.y))
+  people = (seated.speakers + seated.listeners).map(chair => disc(chair.at.x, chair.at.y, 20))
+
+  [width, -width].all(side => {
+    (to_x, to_y) = (x - side * y / x.hypot(y), y + side * x / x.hypot(y))
+    (people + plan.pillars).all(it => {
+      (at_x, at_y) = (F64(it.center.x - eye.x), F64(it.center.y - eye.y))
+      along = ((at_x * to_x + at_y * to_y) / (to_x * to_x + to_y * to_y)).clamp(0.0, 1.0)
+      (at_x - along * to_x).hypot(at_y - along * to_y) >= F64(it.radius)
+    })
+  })
 }
