@@ -1,5 +1,6 @@
 // Small pieces for the tests of the rules to build on.
-import ./geometry { Arrow, Cm, Disc, Point, Span }
+import random
+import ./geometry { Angle, Arrow, Cm, Disc, Point, Span }
 import ./meeting { HeadCount, Meeting, Needs }
 import ./room { Chair, Room, Window }
 import ./schedule { Period }
@@ -72,6 +73,25 @@ pub const all_day = Meeting {
   ..discussion(3, needs: Needs { ..signing, has_interpreter: false }),
   has_presentation: false,
   period: Period { start: 600, end: 900 },
+}
+
+// Nothing is booked on a Sunday.
+pub fn any_meeting(edit dice: random.Rng) -> Meeting {
+  head_count = 2 + dice.below(11)
+  start = 8 * 60 + 30 * dice.below(20)
+  Meeting {
+    head_count,
+    speakers: 1 + dice.below(head_count - 1),
+    has_presentation: dice.below(2) == 0,
+    day: :sunday,
+    period: Period { start, end: start + 120 },
+    needs: Needs {
+      has_interpreter: dice.below(2) == 0,
+      has_captions: dice.below(2) == 0,
+      angle: Angle.all[dice.below(Angle.all.size)],
+      reach: 200 + 50 * dice.below(9),
+    },
+  }
 }
 
 // Whether she can see the interpreter for `width` cm to either side of their face, which is where

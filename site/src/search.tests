@@ -2,7 +2,9 @@ import random
 import ./geometry { Angle }
 import ./meeting { Meeting, Needs }
 import ./room { Room }
-import ./samples { disc, discussion, east_window, facing_north, facing_south, hall, signing }
+import ./samples {
+  disc, discussion, east_window, facing_north, facing_south, hall, sees_to_either_side, signing,
+}
 import ./suggestion { Suggestion }
 
 fn numbers(chairs: [Chair]) -> List<Int> { chairs.map(chair => chair.number) }
@@ -42,9 +44,13 @@ test "a lone speaker sits ahead of her, and not at her elbow" {
   expect numbers(found.speakers) == [3]
 }
 
-// Tries every way to give out the chairs from `next` on.
-fn can_be_completed(scene: Scene, partial: Seating, next: Int) -> Bool {
-  chair = scene.room.chairs.get(next) else return Suggestion.of(scene, partial) is not none
+// Tries every way to give out the chairs from `next` on. `hands` is how far she has to see to
+// either side of the interpreter's face.
+fn can_be_completed(scene: Scene, partial: Seating, next: Int, hands: F64 = 0.0) -> Bool {
+  chair = scene.room.chairs.get(next)
+    else return Suggestion.of(scene, partial) is not none
+      and sees_to_either_side(scene.room, partial, hands)
+
   var ways: List<Seating> = [partial]
   if partial.speakers.size < scene.meeting.speakers {
     ways.push(Seating { ..partial, speakers: partial.speakers + [chair] })
@@ -55,7 +61,7 @@ fn can_be_completed(scene: Scene, partial: Seating, next: Int) -> Bool {
   }
 
   if partial.interpreter is none { ways.push(Seating { ..partial, interpreter: chair }) }
-  ways.any(way => can_be_completed(scene, way, next + 1))
+  ways.any(way => can_be_completed(scene, way, next + 1, hands: hands))
 }
 
 // Seven chairs face her from a small grid, so they're often in each other's way.
@@ -101,4 +107,22 @@ test "the search finds a seating just when trying everything does" {
 
   // Both answers have to be common for the comparison to mean much.
   expect 80 < successes < 320
+}
+
+test "an interpreter's hand is hidden only if every seating from that chair would hide one" {
+  set_time_limit(120s)
+  var dice = random.new(2), hidden = 0
+  for _ in 0..4000 {
+    scene = crowded_scene(edit dice)
+    viewer = scene.room.chairs[0]
+    found = seating_from(scene, viewer) else continue
+
+    // A person is 20 cm to either side, and a view that just grazes them may go either way.
+    if sees_to_either_side(scene.room, found, 19.5) { continue }
+    empty = Seating { viewer, interpreter: none, speakers: [], listeners: [] }
+    expect not can_be_completed(scene, empty, 1, hands: 21.0)
+    hidden += 1
+  }
+
+  expect hidden > 5
 }

@@ -1,11 +1,9 @@
 import random
 import ./building { rooms }
 import ./finder { judge }
-import ./geometry { Angle }
 import ./meeting { Meeting, Needs }
 import ./room { Room, Window }
-import ./samples { all_day, corner_room }
-import ./schedule { Period }
+import ./samples { all_day, any_meeting, corner_room }
 import ./trial { Trial, show }
 
 test "the verdicts name the blinds that are closed, and not all that have the sun" {
@@ -48,25 +46,6 @@ fn reasons_worth_mending(plan: Room, asked: Meeting) -> List<Text> {
   var walls = bare.filter(wall => works(with_blinds_fitted(plan, [wall]), asked))
   if walls.is_empty() and works(with_blinds_fitted(plan, bare), asked) { walls = bare }
   reasons + walls.map(wall => "the {wall.name} window has no blind")
-}
-
-// Nothing is booked on a Sunday.
-fn any_meeting(edit dice: random.Rng) -> Meeting {
-  head_count = 2 + dice.below(11)
-  start = 8 * 60 + 30 * dice.below(20)
-  Meeting {
-    head_count,
-    speakers: 1 + dice.below(head_count - 1),
-    has_presentation: dice.below(2) == 0,
-    day: :sunday,
-    period: Period { start, end: start + 120 },
-    needs: Needs {
-      has_interpreter: dice.below(2) == 0,
-      has_captions: dice.below(2) == 0,
-      angle: Angle.all[dice.below(Angle.all.size)],
-      reach: 200 + 50 * dice.below(9),
-    },
-  }
 }
 
 test "if mending one thing would make a room work, the reason that she's given is such a thing" {
