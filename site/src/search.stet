@@ -1,10 +1,10 @@
 // Looks for a seating in which she can see everything. It backtracks through every possibility, so
 // if it finds none, there is none.
-import ./measures { distance }
+import ./measures { covers_a_hand, distance, hides_a_hand }
 import ./meeting { Meeting }
 import ./room { Chair }
 import ./seating { Seating }
-import ./sight { Scene }
+import ./sight { Scene, body }
 import ./suggestion {
   faces, interpreters, keeps_every_rule, nothing_is_troubled, screens, the_angle_fits,
 }
@@ -50,14 +50,35 @@ pub fn seating_from(scene: Scene, viewer: Chair) -> Seating? {
       every tried in choices[..i] { not can_complete(goal, scene.meeting, tried, usable) }
     }
 
-    if seat_others(scene, viewer, choice, usable) is some(found) { return found }
+    if seat_others(scene, viewer, choice, usable) is some(found) {
+      if not hides_a_hand(scene, found) { return found }
+      return with_hands_in_view(scene, viewer, choices[i..], usable) else found
+    }
   }
 
   prove every goal: Seating { not has_a_start(goal, scene.meeting, usable) }
   none
 }
 
-fn seat_others(scene: Scene, viewer: Chair, interpreter: Spot?, usable: List<Spot>) -> Seating? {
+// The rules ask only for the interpreter's face, but signing takes both hands too.
+fn with_hands_in_view(scene: Scene, viewer: Chair, choices: [Spot], usable: [Spot]) -> Seating? {
+  claim if result is some(found) { found.viewer == viewer }
+
+  for choice in choices {
+    if scene.room.pillars.any(it => covers_a_hand(it, viewer.at, choice.chair)) { continue }
+    aside = usable.filter(it => not covers_a_hand(body(it.chair), viewer.at, choice.chair))
+    if seat_others(scene, viewer, choice, aside) is some(found) { return found }
+  }
+
+  none
+}
+
+fn seat_others(
+  scene: Scene,
+  viewer: Chair,
+  interpreter: read Spot?,
+  usable: List<Spot>,
+) -> Seating? {
   claim if result is some(found) { found.viewer == viewer }
   claim if result is none {
     every goal: Seating { not can_complete(goal, scene.meeting, interpreter, usable) }

@@ -112,7 +112,7 @@ test "the search finds a seating just when trying everything does" {
 test "an interpreter's hand is hidden only if every seating from that chair would hide one" {
   set_time_limit(120s)
   var dice = random.new(2), hidden = 0
-  for _ in 0..4000 {
+  for _ in 0..12000 {
     scene = crowded_scene(edit dice)
     viewer = scene.room.chairs[0]
     found = seating_from(scene, viewer) else continue

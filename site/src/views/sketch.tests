@@ -68,10 +68,9 @@ test "an interpreter in a classroom's front row is drawn facing her, and not the
     == "rotate(-135.0)"
 }
 
-// Opens each room for a small meeting with no screens, and tries every chair that works there.
+// Opens each room for a meeting with no screens, and tries every chair that works there.
 fn try_every_chair(tab: BrowserTab, check: fn(Room, Chair)) {
   tab.type("Day", "2027-01-10")
-  tab.type("People, with you", "3")
   for switch in ["Captions", "There's a presentation"] { tab.click(switch) }
   for plan in rooms {
     choose_room(tab, plan.name)
@@ -93,6 +92,7 @@ fn drawn_facing(tab: BrowserTab, chair: Chair) -> F64? {
 test "in a seating that works, nobody she has to see is drawn with their back to her" {
   set_time_limit(120s)
   tab = open_finder()
+  tab.type("People, with you", "3")
   try_every_chair(tab, (plan, viewer) => {
     watched = drawn_as(tab, "speaker") + drawn_as(tab, "interpreter")
     expect watched.size == 3
@@ -116,7 +116,7 @@ fn expect_names_to_fit(tab: BrowserTab) {
 test "the interpreter's name isn't cut off at the end of Hazel's crescent" {
   tab = open_finder()
   tab.resize(390, 800)
-  tab.type("People, with you", "3")
+  tab.type("People, with you", "2")
   tab.type("Start", "11:00")
   tab.type("Faces within", "400")
   for switch in ["Captions", "There's a presentation"] { tab.click(switch) }
@@ -129,6 +129,7 @@ test "on a phone, every name fits in the sketch, whichever chair she tries" {
   set_time_limit(120s)
   tab = open_finder()
   tab.resize(390, 800)
+  tab.type("People, with you", "2")
   tab.type("Start", "11:00")
 
   // A short reach keeps the interpreter on her own side of a large room, and so by a wall.
