@@ -9,6 +9,14 @@ It's written in Stet, whose pages are experimental and have been tried mostly in
     stet prove
     stet release        # writes the site to site/dist
 
+## Questions for the owner
+
+The rules below allow each of these, and the brief doesn't settle them.
+
+1. **Should a room be ruled out if one of the interpreter's hands has to be partly hidden?** The brief asks only for faces. The page prefers a seating with both hands in view, and otherwise suggests the room with a warning in its notes, but not on the shortlist. That's about 1 in 400 suggestions with an interpreter, such as Birch for seven, with a 50° angle and a 4 m reach.
+2. **Should her viewing angle be centered on the way her chair faces?** The page lets her aim it anywhere within rule 6, so she may sit turned 90° or more for a whole meeting, and the ranking takes no account of that. Centering it would rule out many chairs.
+3. **Is a speaker's profile enough?** Someone beside her, facing the same way, counts as readable, and the view from her chair draws them full-face. A limit under 90° would rule out neighbors in a row.
+
 ## Using it
 
 1. Give the head count, who speaks and the time. Say whether you use an interpreter or captions, how wide an angle you take in, and how far off you can read a face. Those four are remembered in the browser.
@@ -21,7 +29,7 @@ It's written in Stet, whose pages are experimental and have been tried mostly in
 In every suggested seating:
 
 1. **Nothing is in the way.** No pillar or occupied seat blocks her view of a speaker's face, the interpreter's face, or any part of a screen that's in use.
-2. **She needn't turn her head.** All of the interpreter, the presentation and the captions fall within her viewing angle together.
+2. **One look takes it in.** All of the interpreter, the presentation and the captions fall within her viewing angle together.
 3. **Each attendee has exactly one seat,** including the interpreter.
 4. **Faces can be read.** None that she needs is beyond her distance, in a dark patch, or in front of a sunny window whose blind is open or missing.
 5. **The room is free** for every minute of the meeting.
@@ -29,11 +37,14 @@ In every suggested seating:
 
 Where the brief is silent, the page decides as follows.
 
-- The head count includes her, but not the interpreter. Everyone else may speak, unless she says that fewer will. Listeners needn't be seen, but can be in the way.
+- The head count includes her, but not the interpreter. Everyone else may speak, unless she says that fewer will. If the head count shrinks to fit that number, the form shows "Everyone", and the number comes back if it grows again. Listeners needn't be seen, but can be in the way.
 - Plans are flat, so nobody is seen over. A person is 40 cm wide, and every line of sight passes an obstacle by 8 cm, which is half a face. Tables and empty chairs hide nothing.
 - A window is bright if the sun is on it for any of the meeting. That's 7:00–11:00 in the east, 10:30–15:00 in the south and 14:00–19:00 in the west, all year. Bookings repeat weekly.
+- An interpreter turns their chair to face her, so it doesn't matter which way it stood.
 - A room with no caption display shows the captions on its main screen.
-- As few blinds are closed as will do. Chairs and rooms are ranked by how near the farthest face is, and how close together the interpreter and the screens are. Ten centimeters count the same as a degree.
+- As few blinds are closed as will do. All those on one wall close together, and count as one.
+- Chairs and rooms are ranked by how near the farthest face is, and how close together the interpreter and the screens are. Ten centimeters count the same as a degree. Within a room, a chair with the interpreter's hands in view comes first.
+- If one change would make a free room work, that's the reason that's given: a bright window, the pillars, a dark patch, her angle or her distance, in that order. Otherwise it's the commonest fault in an attempt, and there may be others.
 
 ## What's proved, and what's only tested
 
@@ -41,9 +52,9 @@ Where the brief is silent, the page decides as follows.
 
 - **What's suggested keeps all six rules.** They're claims on the `Suggestion` type, in [suggestion.stet](site/src/suggestion.stet), so no code can make one that breaks them. The claims spell out the measurements and the sun's hours for themselves. For rule 1, it's also proved that a view which counts as clear has no point inside the obstacle ([geometry.stet](site/src/geometry.stet)).
 - **No room is turned down wrongly.** A room is ruled out only if no seating keeps the rules, whichever blinds are closed. One that's called too small or booked really is, and one that's called free really is ([finder.stet](site/src/finder.stet), [search.stet](site/src/search.stet)).
-- **As few blinds are closed as will do.**
+- **As few walls have their blinds closed as will do.**
 - **The meeting that's judged is the one in the form's answers,** with its whole length ([request.stet](site/src/request.stet)). The shortlist has each room once, judged for that meeting, and in the right group.
-- **A chair that she tries is judged for the same room and meeting,** with the blinds that she chose. It's said to work, and is ringed, just if some seating from it keeps the rules ([trial.stet](site/src/trial.stet)).
+- **A chair that she tries is judged for the same room and meeting,** with the blinds that she chose. It's said to work, and is ringed, just if some seating from it keeps the rules. Until she tries one, the open room has the seating that the shortlist speaks of ([trial.stet](site/src/trial.stet)).
 - **Each mark on the strip of other times** is true of the same meeting, moved to that time ([availability.stet](site/src/availability.stet)).
 
 These hold for any floor plan, and not just the eight. They're about the values that the page draws from, and about calls that finish without an error.
@@ -57,10 +68,12 @@ These hold for any floor plan, and not just the eight. They're about the values 
 - That a view counts as blocked only if the obstacle really reaches it. The proof that no room is turned down wrongly takes the page's own test of a clear view as given.
 - Which day of the week a date falls on.
 - The ranking, which room opens first, and the nearest time that works.
-- The attempt that's shown when no seating works, and what it's blamed on.
+- That the interpreter's hands are kept in view where they can be, and that she's warned where they aren't. Rule 1 is proved only for their face.
+- The attempt that's shown when no seating works, and what it's blamed on. For random meetings, the reason is compared with the changes that would make the room work.
+- That changing one of her needs leaves the others as they were last saved, by any tab.
 - The floor plans, the form's controls, the passing of values between the views, and the page's words and drawings. The message and the notes are read back and compared with the seating. Suggestions in the eight rooms are also checked by walking along their sightlines, with none of the page's own geometry.
 
-The printed layout has no test, and the page hasn't been tried with a screen reader. The measurements are plausible guesses, and aren't from an accessibility standard.
+The printout's words and chairs are tested, but not how it falls on sheets of paper. No page test has two blinds' switches, since no meeting gives one of the eight rooms two sunny blinds. The page hasn't been tried with a screen reader. The measurements are plausible guesses, and aren't from an accessibility standard.
 
 ## The code
 
