@@ -44,7 +44,7 @@ Where the brief is silent, the page decides as follows.
 - A room with no caption display shows the captions on its main screen.
 - As few blinds are closed as will do. All those on one wall close together, and count as one.
 - Chairs and rooms are ranked by how near the farthest face is, and how close together the interpreter and the screens are. Ten centimeters count the same as a degree. Within a room, a chair with the interpreter's hands in view comes first.
-- If one change would make a free room work, that's the reason that's given: a bright window, the pillars, a dark patch, her angle or her distance, in that order. Otherwise it's the commonest fault in an attempt, and there may be others.
+- A free room that's ruled out is blamed on the first of these that would be enough to mend: a bright window, the pillars, a dark patch, her angle or her distance. Otherwise it's the commonest fault in an attempt, and there may be others.
 
 ## What's proved, and what's only tested
 
