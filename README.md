@@ -9,14 +9,6 @@ It's written in Stet, whose pages are experimental and have been tried mostly in
     stet prove
     stet release        # writes the site to site/dist
 
-## Questions for the owner
-
-The rules below allow each of these, and the brief doesn't settle them.
-
-1. **Should a room be ruled out if one of the interpreter's hands has to be partly hidden?** The brief asks only for faces. The page prefers a seating with both hands in view, and otherwise suggests the room with a warning in its notes, but not on the shortlist. That's about 1 in 400 suggestions with an interpreter, such as Birch for seven, with a 50° angle and a 4 m reach.
-2. **Should her viewing angle be centered on the way her chair faces?** The page lets her aim it anywhere within rule 6, so she may sit turned 90° or more for a whole meeting, and the ranking takes no account of that. Centering it would rule out many chairs.
-3. **Is a speaker's profile enough?** Someone beside her, facing the same way, counts as readable, and the view from her chair draws them full-face. A limit under 90° would rule out neighbors in a row.
-
 ## Using it
 
 1. Give the head count, who speaks and the time. Say whether you use an interpreter or captions, how wide an angle you take in, and how far off you can read a face. Those four are remembered in the browser.
@@ -28,22 +20,30 @@ The rules below allow each of these, and the brief doesn't settle them.
 
 In every suggested seating:
 
-1. **Nothing is in the way.** No pillar or occupied seat blocks her view of a speaker's face, the interpreter's face, or any part of a screen that's in use.
+1. **Nothing is in the way.** No pillar or occupied seat blocks her view of a speaker's face, any of the interpreter's 40 cm, or any part of a screen that's in use. An attempt that covers the interpreter, but not their face, says that a hand is hidden.
 2. **One look takes it in.** All of the interpreter, the presentation and the captions fall within her viewing angle together.
 3. **Each attendee has exactly one seat,** including the interpreter.
 4. **Faces can be read.** None that she needs is beyond her distance, in a dark patch, or in front of a sunny window whose blind is open or missing.
 5. **The room is free** for every minute of the meeting.
 6. **The seating is usable.** Nothing that she needs is more than 110° from the way her chair faces, and no speaker's chair faces more than 110° away from her. A screen is within five times its width and 60° of square on, measured from its middle. The interpreter is more than 1.2 m away.
 
+She may have to turn, or to watch a speaker in profile. Neither rules a seating out, but she's told.
+
+- Her viewing angle needn't be centered on her chair. Her *turn* is the angle from the way her chair faces to the middle of the narrowest fan that holds the interpreter and the screens in use, as rule 2 measures them. With none of those, there's no turn. A turn is *long* if it's more than 60°.
+- A room's suggestion has a long turn only if every seating that works there, with the same blinds, has one. The same goes for a chair that she tries, among the seatings from that chair. Closing the fewest blinds comes first.
+- In each of the shortlist's two groups that work, rooms with a long turn come after those without.
+- With a long turn, the room's card, its banner and the verdict on a chair that she tries end with a sentence such as "You'd sit turned 77°." The figure is rounded up.
+- Where a speaker's chair faces more than 80° away from her, the notes of a seating that works add "You'd see the speaker in chair 5 from the side." That's never said of the interpreter or a listener.
+
 Where the brief is silent, the page decides as follows.
 
 - The head count includes her, but not the interpreter. Everyone else may speak, unless she says that fewer will. If the head count shrinks to fit that number, the form shows "Everyone", and the number comes back if it grows again. Listeners needn't be seen, but can be in the way.
-- Plans are flat, so nobody is seen over. A person is 40 cm wide, and every line of sight passes an obstacle by 8 cm, which is half a face. Tables and empty chairs hide nothing.
+- Plans are flat, so nobody is seen over. A person is 40 cm wide, and every line of sight to a face or a screen passes an obstacle by 8 cm, which is half a face. The rest of the interpreter has no such margin: an obstacle covers them if the two overlap as she sees them, and any of it is nearer than their middle. Tables and empty chairs hide nothing.
 - A window is bright if the sun is on it for any of the meeting. That's 7:00–11:00 in the east, 10:30–15:00 in the south and 14:00–19:00 in the west, all year. Bookings repeat weekly.
 - An interpreter turns their chair to face her, so it doesn't matter which way it stood.
 - A room with no caption display shows the captions on its main screen.
 - As few blinds are closed as will do. All those on one wall close together, and count as one.
-- Chairs and rooms are ranked by how near the farthest face is, and how close together the interpreter and the screens are. Ten centimeters count the same as a degree. Within a room, a chair with the interpreter's hands in view comes first.
+- Apart from long turns, chairs and rooms are ranked by how near the farthest face is, and how close together the interpreter and the screens are. Ten centimeters count the same as a degree.
 - A free room that's ruled out is blamed on the first of these that would be enough to mend: a bright window, the pillars, a dark patch, her angle or her distance. Otherwise it's the commonest fault in an attempt, and there may be others.
 
 ## What's proved, and what's only tested
