@@ -1,6 +1,8 @@
 // Sightlines on a floor plan. Everything is in whole centimeters, so that no answer depends on
 // rounding. x grows to the east and y to the south, as they do on the screen.
 
+part proofs/geometry
+
 // No room is longer than this.
 pub const longest_wall = 2000
 
@@ -61,6 +63,26 @@ fn is_beside(a: Arrow, b: Arrow, c: Arrow, side: Arrow, radius: Cm) -> Bool {
 fn is_beyond(a: Arrow, b: Arrow, c: Arrow, axis: Arrow, radius: Cm) -> Bool {
   least = min(dot(a, axis), min(dot(b, axis), dot(c, axis)))
   least > 0 and least * least >= radius * radius * dot(axis, axis)
+}
+
+// Whether all of a round target can be seen from `eye` past a disc, which is then either wholly
+// farther off than the target's middle, or wholly to one side. The square roots that would say so
+// are squared away.
+pub fn is_all_clear(eye: Point, target: Disc, obstacle: Disc) -> Bool {
+  (a, r) = (eye.toward(obstacle.center), obstacle.radius)
+  (b, s) = (eye.toward(target.center), target.radius)
+
+  // This is |a| >= |b| + r.
+  lead = dot(a, a) - dot(b, b) - r * r
+  is_farther = lead >= 0 and lead * lead >= 4 * r * r * dot(b, b)
+
+  // This compares the cosine of the angle between them with that of their half-widths together.
+  // `to_a` and `to_b` are the squared distances to where a line from the eye grazes each.
+  (to_a, to_b) = (dot(a, a) - r * r, dot(b, b) - s * s)
+  overlap = dot(a, b) + r * s
+  is_aside = to_a >= 0 and to_b >= 0 and (overlap <= 0 or overlap * overlap <= to_a * to_b)
+
+  is_farther or is_aside
 }
 
 // The cosine and sine are in ten-thousandths, and are rounded so that an angle is never wider than
@@ -159,3 +181,33 @@ proof fn cancel(a: Int, b: Int, factor: Int) {
   require factor > 0, a * factor >= b * factor
   claim a >= b
 }
+
+// What `is_all_clear` is for: no point between the eye and the near half of the target is inside
+// the disc. Such a point is (x, y) / n from the eye. It's in the target as shrunk toward the eye by
+// k / n, and is no farther off than the target's middle.
+pub proof fn a_view_of_all_misses_the_disc(
+  eye: Point,
+  target: Disc,
+  obstacle: Disc,
+  x: Int,
+  y: Int,
+  k: Int,
+  n: Int,
+) {
+  spec a = eye.toward(obstacle.center)
+  spec b = eye.toward(target.center)
+  spec r = obstacle.radius
+  spec s = target.radius
+
+  require is_all_clear(eye, target, obstacle), 0 <= k <= n
+  require squared(x - k * b.x, y - k * b.y) <= (k * s) * (k * s)
+  require squared(x, y) <= n * n * dot(b, b)
+
+  claim squared(x - n * a.x, y - n * a.y) >= (n * r) * (n * r)
+
+  if squared(x - n * a.x, y - n * a.y) >= (n * r) * (n * r) { return }
+  it_is_not_farther(a, r, dot(b, b), x, y, n)
+  it_is_not_aside(a, r, b, s, x, y, k, n)
+}
+
+spec fn squared(x: Int, y: Int) -> Int { x * x + y * y }

@@ -42,6 +42,32 @@ test "a view is clear just when the disc is its radius away" (a: Spot, b: Spot, 
   }
 }
 
+test "all of a round target is in view until a disc crosses a line to its edge" {
+  // Halfway there, that line is 10.01 cm to the side, and the disc reaches it from 20.03 cm beyond.
+  target = Disc { center: at(500, 500), radius: 20 }
+  for (x, y, is_seen) in [
+    (300, 500, false), (300, 530, false), (300, 531, true), (300, 470, false), (300, 469, true),
+    (518, 535, false), (519, 535, true), (40, 500, true), (105, 500, false),
+  ] {
+    expect is_all_clear(eye, target, Disc { center: at(x, y), radius: 20 }) == is_seen
+  }
+}
+
+test "a round target is all in view just when trigonometry says so" (e: Spot, t: Spot, p: Spot) {
+  (to_target, to_disc) = (distance_to_segment(t, e, e), distance_to_segment(p, e, e))
+  turn = (F64(t.y - e.y).atan2(F64(t.x - e.x)) - F64(p.y - e.y).atan2(F64(p.x - e.x))).abs()
+  apart = min(turn.to_degrees(), 360.0 - turn.to_degrees())
+  for size in 0..to_target.ceil().to_int_clamped() {
+    for radius in 0..to_disc.ceil().to_int_clamped() {
+      widths = ((F64(size) / to_target).asin() + (F64(radius) / to_disc).asin()).to_degrees()
+      slack = max(apart - widths, to_disc - F64(radius) - to_target)
+      target = Disc { center: at(t.x, t.y), radius: size }
+      expect is_all_clear(at(e.x, e.y), target, Disc { center: at(p.x, p.y), radius })
+        == (slack >= -1e-9)
+    }
+  }
+}
+
 test "each angle is as wide as its name, or a hundredth of a degree less" {
   for angle in Angle.all {
     actual = F64(angle.sin).atan2(F64(angle.cos)).to_degrees()
