@@ -1,5 +1,5 @@
 // A seating in words: who sits where, and why it works.
-import ./measures { farthest_face, hides_a_hand, spread }
+import ./measures { farthest_face, spread }
 import ./room { Chair }
 import ./seating { Role, Seating }
 import ./sight { Scene }
@@ -40,9 +40,9 @@ fn in_order(chairs: [Chair]) -> List<Text> {
 }
 
 // The things that have to fit in her viewing angle.
-pub fn focal_things(scene: Scene, interpreter: Str = "the interpreter") -> List<Text> {
+pub fn focal_things(scene: Scene) -> List<Text> {
   var things = List<Text>()
-  if scene.meeting.needs.has_interpreter { things.push(interpreter) }
+  if scene.meeting.needs.has_interpreter { things.push("the interpreter") }
   if scene.meeting.has_presentation { things.push("the presentation") }
   if scene.meeting.needs.has_captions { things.push("the captions") }
   things
@@ -54,25 +54,19 @@ table every_speaker(count: Int) -> Text {
   else => "all {count} speakers"
 }
 
-fn what_is_in_view(it: Suggestion) -> Text {
-  speakers = every_speaker(it.seating.speakers.size)
-  if not hides_a_hand(it.scene, it.seating) {
-    return "You have a clear view of {listed([speakers] + focal_things(it.scene))}."
-  }
-
-  seen = [speakers] + focal_things(it.scene, interpreter: "the interpreter's face")
-  "You have a clear view of {listed(seen)}. One of the interpreter's hands may be hidden."
-}
-
 // This takes a Suggestion, so it can't be said of a seating that hasn't been checked.
 pub fn assurances(it: Suggestion) -> List<Assurance> {
   needs = it.scene.meeting.needs
+  speakers = every_speaker(it.seating.speakers.size)
   focal = focal_things(it.scene)
   angle = words.degrees(spread(it.scene, it.seating))
   farthest = meters(farthest_face(it.seating))
 
   var lines = List<Assurance>()
-  lines.push(Assurance { topic: :sightlines, text: what_is_in_view(it) })
+  lines.push(Assurance {
+    topic: :sightlines,
+    text: "You have a clear view of {listed([speakers] + focal)}.",
+  })
 
   if it.scene.focal_points(it.seating.interpreter).size > 1 {
     lines.push(Assurance {

@@ -1,5 +1,5 @@
 // Decides whether a room will do for a meeting, and draws up the shortlist.
-import ./measures { effort, hides_a_hand }
+import ./measures { effort }
 import ./meeting { Meeting }
 import ./near_miss { near_miss }
 import ./room { Room, Wall }
@@ -119,7 +119,7 @@ fn easiest_seating(scene: Scene) -> Seating? {
 
   scene.room.chairs
     .filter_map(viewer => seating_from(scene, viewer))
-    .min_by(it => (hides_a_hand(scene, it), effort(scene, it)))
+    .min_by(it => effort(scene, it))
 }
 
 // It's proved that the search misses nothing, but not that what it finds is right. So each of its

@@ -193,6 +193,7 @@ fn expect_sound(it: Suggestion) {
     }
   }
 
+  expect sees_to_either_side(plan, it.seating, 20.0)
   expect narrowest_fan(eye, focal) <= F64(asked.needs.angle.degrees) + 1e-9
   expect plan.chairs.count(chair => it.seating.role_in(chair) is not none) == asked.chairs_needed()
 }

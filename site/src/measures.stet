@@ -1,9 +1,8 @@
 // Distances and angles as a person would quote them. They rank and describe seatings, and never
 // decide whether one is allowed.
-import ./geometry { Arrow, Disc, Point, dot }
-import ./room { Chair }
+import ./geometry { Arrow, Point, dot }
 import ./seating { Seating }
-import ./sight { Scene, body }
+import ./sight { Scene }
 
 pub fn distance(a: Point, b: Point) -> F64 { F64(a.x - b.x).hypot(F64(a.y - b.y)) }
 
@@ -26,24 +25,6 @@ pub fn farthest_face(seating: Seating) -> F64 {
 // spread.
 pub fn effort(scene: Scene, seating: Seating) -> F64 {
   farthest_face(seating) / 10.0 + spread(scene, seating)
-}
-
-// Whether an obstacle covers any of the interpreter's width, which is where their hands are.
-pub fn covers_a_hand(obstacle: Disc, eye: Point, interpreter: Chair) -> Bool {
-  apart = turn(eye.toward(obstacle.center), eye.toward(interpreter.at)).abs()
-  distance(eye, obstacle.center) - F64(obstacle.radius) < distance(eye, interpreter.at)
-    and apart < half_width(eye, obstacle) + half_width(eye, body(interpreter))
-}
-
-// Degrees from the middle of a disc to its edge.
-fn half_width(eye: Point, disc: Disc) -> F64 {
-  min(F64(disc.radius) / distance(eye, disc.center), 1.0).asin().to_degrees()
-}
-
-pub fn hides_a_hand(scene: Scene, seating: Seating) -> Bool {
-  interpreter = seating.interpreter else return false
-  obstacles = scene.room.pillars + (seating.speakers + seating.listeners).map(body)
-  obstacles.any(obstacle => covers_a_hand(obstacle, seating.viewer.at, interpreter))
 }
 
 // Degrees clockwise from north.

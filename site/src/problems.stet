@@ -52,25 +52,28 @@ fn named(subjects: [Subject]) -> Text {
 }
 
 table heading(trouble: Trouble) -> Text {
-  :behind_pillar => "Behind a pillar"
-  :behind_person => "Behind someone"
-  :behind_viewer => "Behind you"
-  :turned_away   => "Facing away from you"
-  :too_far       => "Too far away"
-  :too_close     => "Too close for signing"
-  :side_on       => "Too side-on to read"
-  :backlit(wall) => "Against the bright {wall.name} window"
-  :in_shadow     => "In shadow"
+  :behind_pillar      => "Behind a pillar"
+  :behind_person      => "Behind someone"
+  :hand_behind_pillar => "A hand is hidden by a pillar"
+  :hand_behind_person => "A hand is hidden by someone"
+  :behind_viewer      => "Behind you"
+  :turned_away        => "Facing away from you"
+  :too_far            => "Too far away"
+  :too_close          => "Too close for signing"
+  :side_on            => "Too side-on to read"
+  :backlit(wall)      => "Against the bright {wall.name} window"
+  :in_shadow          => "In shadow"
 }
 
 table obstacle(trouble: Trouble) -> Text {
-  :behind_pillar => "a pillar gets in the way"
-  :behind_person => "people get in the way"
-  :behind_viewer => "you'd have to look behind you"
-  :turned_away   => "speakers face away from you"
-  :too_far       => "the distances are too long"
-  :too_close     => "the interpreter is too close"
-  :side_on       => "a screen is too side-on"
-  :backlit(wall) => "the {wall.name} window has no blind"
-  :in_shadow     => "a corner is too dark"
+  :behind_pillar or :hand_behind_pillar => "a pillar gets in the way"
+  :behind_person                        => "people get in the way"
+  :hand_behind_person                   => "an interpreter's hand is hidden"
+  :behind_viewer                        => "you'd have to look behind you"
+  :turned_away                          => "speakers face away from you"
+  :too_far                              => "the distances are too long"
+  :too_close                            => "the interpreter is too close"
+  :side_on                              => "a screen is too side-on"
+  :backlit(wall)                        => "the {wall.name} window has no blind"
+  :in_shadow                            => "a corner is too dark"
 }

@@ -1,4 +1,4 @@
-import ./meeting { Needs }
+import ./meeting { Meeting, Needs }
 import ./room { Room }
 import ./samples { disc, discussion, east_window, facing_north, facing_south, hall, signing }
 
@@ -63,4 +63,23 @@ test "so do an interpreter who's too close, and a screen that's too side-on" {
   aside = Seating { ..close, viewer: facing_north(700, 100), interpreter: none }
   expect problems(scene, aside).map(it => it.heading) == ["Too side-on to read"]
   expect main_obstacle(scene, aside) == "a screen is too side-on"
+}
+
+test "a hidden hand is named, and the shortlist still blames a pillar for what it hides" {
+  talk = Meeting { ..discussion(2), has_presentation: false }
+  seated = Seating {
+    viewer: facing_north(400, 500),
+    interpreter: facing_south(400, 100),
+    speakers: [],
+    listeners: [],
+  }
+
+  pillared = Scene { room: Room { ..hall([]), pillars: [disc(432, 200, 20)] }, meeting: talk }
+  expect problems(pillared, seated).map(it => it.heading) == ["A hand is hidden by a pillar"]
+  expect main_obstacle(pillared, seated) == "a pillar gets in the way"
+
+  bare = Scene { room: hall([]), meeting: talk }
+  crowded = Seating { ..seated, speakers: [facing_south(432, 200)] }
+  expect problems(bare, crowded).map(it => it.heading) == ["A hand is hidden by someone"]
+  expect main_obstacle(bare, crowded) == "an interpreter's hand is hidden"
 }

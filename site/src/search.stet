@@ -1,10 +1,11 @@
 // Looks for a seating in which she can see everything. It backtracks through every possibility, so
 // if it finds none, there is none.
-import ./measures { covers_a_hand, distance, hides_a_hand }
+import ./geometry { Point }
+import ./measures { distance }
 import ./meeting { Meeting }
 import ./room { Chair }
 import ./seating { Seating }
-import ./sight { Scene, body }
+import ./sight { Scene, body, covers_a_hand }
 import ./suggestion {
   faces, interpreters, keeps_every_rule, nothing_is_troubled, screens, the_angle_fits,
 }
@@ -33,7 +34,7 @@ pub fn seating_from(scene: Scene, viewer: Chair) -> Seating? {
   usable = spots.filter(spot => not spot.hides_screen)
   prove every goal: Seating {
     if goal.viewer == viewer and keeps_every_rule(scene, goal) {
-      has_a_start(goal, scene.meeting, usable)
+      has_a_start(goal, scene.meeting, viewer.at, usable)
     }
   } by {
     the_survey_has_the_goal(scene, goal, spots, usable)
@@ -47,30 +48,24 @@ pub fn seating_from(scene: Scene, viewer: Chair) -> Seating? {
 
   for i, choice in choices {
     invariant every goal: Seating {
-      every tried in choices[..i] { not can_complete(goal, scene.meeting, tried, usable) }
+      every tried in choices[..i] {
+        not can_complete(goal, scene.meeting, tried, clear_of_hands(usable, viewer.at, tried))
+      }
     }
 
-    if seat_others(scene, viewer, choice, usable) is some(found) {
-      if not hides_a_hand(scene, found) { return found }
-      return with_hands_in_view(scene, viewer, choices[i..], usable) else found
-    }
-  }
-
-  prove every goal: Seating { not has_a_start(goal, scene.meeting, usable) }
-  none
-}
-
-// The rules ask only for the interpreter's face, but signing takes both hands too.
-fn with_hands_in_view(scene: Scene, viewer: Chair, choices: [Spot], usable: [Spot]) -> Seating? {
-  claim if result is some(found) { found.viewer == viewer }
-
-  for choice in choices {
-    if scene.room.pillars.any(it => covers_a_hand(it, viewer.at, choice.chair)) { continue }
-    aside = usable.filter(it => not covers_a_hand(body(it.chair), viewer.at, choice.chair))
+    aside = clear_of_hands(usable, viewer.at, choice)
     if seat_others(scene, viewer, choice, aside) is some(found) { return found }
   }
 
+  prove every goal: Seating { not has_a_start(goal, scene.meeting, viewer.at, usable) }
   none
+}
+
+// The interpreter's own spot, and those where someone would cover none of them.
+fn clear_of_hands(spots: [Spot], eye: Point, interpreter: Spot) -> List<Spot> {
+  spots.filter(
+    it => it.chair == interpreter.chair or not covers_a_hand(body(it.chair), eye, interpreter.chair)
+  )
 }
 
 fn seat_others(

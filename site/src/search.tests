@@ -1,6 +1,7 @@
 import random
 import ./geometry { Angle }
 import ./meeting { Meeting, Needs }
+import ./near_miss { near_miss_from }
 import ./room { Room }
 import ./samples {
   disc, discussion, east_window, facing_north, facing_south, hall, sees_to_either_side, signing,
@@ -44,12 +45,9 @@ test "a lone speaker sits ahead of her, and not at her elbow" {
   expect numbers(found.speakers) == [3]
 }
 
-// Tries every way to give out the chairs from `next` on. `hands` is how far she has to see to
-// either side of the interpreter's face.
-fn can_be_completed(scene: Scene, partial: Seating, next: Int, hands: F64 = 0.0) -> Bool {
-  chair = scene.room.chairs.get(next)
-    else return Suggestion.of(scene, partial) is not none
-      and sees_to_either_side(scene.room, partial, hands)
+// Tries every way to give out the chairs from `next` on.
+fn can_be_completed(scene: Scene, partial: Seating, next: Int) -> Bool {
+  chair = scene.room.chairs.get(next) else return Suggestion.of(scene, partial) is not none
 
   var ways: List<Seating> = [partial]
   if partial.speakers.size < scene.meeting.speakers {
@@ -61,7 +59,7 @@ fn can_be_completed(scene: Scene, partial: Seating, next: Int, hands: F64 = 0.0)
   }
 
   if partial.interpreter is none { ways.push(Seating { ..partial, interpreter: chair }) }
-  ways.any(way => can_be_completed(scene, way, next + 1, hands: hands))
+  ways.any(way => can_be_completed(scene, way, next + 1))
 }
 
 // Seven chairs face her from a small grid, so they're often in each other's way.
@@ -109,20 +107,25 @@ test "the search finds a seating just when trying everything does" {
   expect 80 < successes < 320
 }
 
-test "an interpreter's hand is hidden only if every seating from that chair would hide one" {
+test "no seating that's found hides a hand, and the search gives up only if it has to" {
   set_time_limit(120s)
-  var dice = random.new(2), hidden = 0
+  var dice = random.new(2), close_calls = 0
   for _ in 0..12000 {
     scene = crowded_scene(edit dice)
+    if not scene.meeting.needs.has_interpreter { continue }
     viewer = scene.room.chairs[0]
-    found = seating_from(scene, viewer) else continue
+    if seating_from(scene, viewer) is some(found) {
+      expect sees_to_either_side(scene.room, found, 19.5)
+      continue
+    }
 
-    // A person is 20 cm to either side, and a view that just grazes them may go either way.
-    if sees_to_either_side(scene.room, found, 19.5) { continue }
+    // Trying everything is slow, so it's kept for where an attempt hides a hand.
+    faults = near_miss_from(scene, viewer).faults(scene)
+    if not faults.any(it => it.trouble is :hand_behind_person | :hand_behind_pillar) { continue }
     empty = Seating { viewer, interpreter: none, speakers: [], listeners: [] }
-    expect not can_be_completed(scene, empty, 1, hands: 21.0)
-    hidden += 1
+    expect not can_be_completed(scene, empty, 1)
+    close_calls += 1
   }
 
-  expect hidden > 5
+  expect close_calls > 5
 }

@@ -1,7 +1,7 @@
 // Who sits where, and what's wrong with that.
 import ./geometry { Span }
 import ./room { Chair }
-import ./sight { Scene, Trouble, blocks, body, face }
+import ./sight { Scene, Trouble, blocks, body, covers_a_hand, face }
 
 pub data Seating {
   viewer: Chair,
@@ -74,10 +74,15 @@ pub fn Seating.trouble_with(self, scene: Scene, subject: Subject) -> Trouble? {
   if is_hidden { return :behind_person }
 
   match subject {
+    :interpreter(chair) if @hides_a_hand_of(chair) => :hand_behind_person
     :interpreter(chair) => scene.interpreter_trouble(@viewer, chair)
     :speaker(chair) => scene.speaker_trouble(@viewer, chair)
     :presentation | :captions => scene.screen_trouble(@viewer, target)
   }
+}
+
+fn Seating.hides_a_hand_of(self, interpreter: Chair) -> Bool {
+  (@speakers + @listeners).any(other => covers_a_hand(body(other), @viewer.at, interpreter))
 }
 
 pub fn Seating.faults(self, scene: Scene) -> List<Fault> {

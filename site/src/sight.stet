@@ -1,5 +1,5 @@
 // What can spoil the view of one face or one screen, from one chair.
-import ./geometry { Angle, Disc, Point, Span, dot, is_clear, longest_wall }
+import ./geometry { Angle, Disc, Point, Span, dot, is_all_clear, is_clear, longest_wall }
 import ./meeting { Meeting }
 import ./room { Chair, Room, Wall, Window }
 
@@ -25,6 +25,8 @@ pub data Scene { room: Room, meeting: Meeting, closed_blinds: List<Wall> = [] }
 pub type Trouble =
   | behind_pillar
   | behind_person
+  | hand_behind_pillar
+  | hand_behind_person
   | behind_viewer
   | turned_away
   | too_far
@@ -64,6 +66,11 @@ pub fn blocks(obstacle: Disc, eye: Point, target: Span) -> Bool {
   not is_clear(eye, target, obstacle.center, obstacle.radius + face_radius)
 }
 
+// Signing takes both hands, so an obstacle mustn't cover any of the interpreter's width.
+pub fn covers_a_hand(obstacle: Disc, eye: Point, interpreter: Chair) -> Bool {
+  not is_all_clear(eye, body(interpreter), obstacle)
+}
+
 // Someone is in front of a window if they would hide any part of it.
 pub fn is_in_front_of(window: Window, eye: Point, chair: Chair) -> Bool {
   blocks(body(chair), eye, window.span)
@@ -73,7 +80,7 @@ pub fn can_turn_to(chair: Chair, point: Point) -> Bool {
   widest_turn.covers(chair.facing, chair.at.toward(point))
 }
 
-// The next three functions find what's wrong whoever else is seated, so none gives :behind_person.
+// The next three functions find what's wrong whoever else is seated, so none blames a person.
 
 pub fn Scene.speaker_trouble(self, viewer: Chair, speaker: Chair) -> Trouble? {
   if not can_turn_to(speaker, viewer.at) { return :turned_away }
@@ -83,6 +90,11 @@ pub fn Scene.speaker_trouble(self, viewer: Chair, speaker: Chair) -> Trouble? {
 // An interpreter turns their chair to face her, so it doesn't matter which way it stood.
 pub fn Scene.interpreter_trouble(self, viewer: Chair, interpreter: Chair) -> Trouble? {
   if viewer.at.is_near(interpreter.at, signing_distance) { return :too_close }
+  if @is_behind_pillar(viewer.at, face(interpreter)) { return :behind_pillar }
+  if @room.pillars.any(it => covers_a_hand(it, viewer.at, interpreter)) {
+    return :hand_behind_pillar
+  }
+
   @face_trouble(viewer, interpreter)
 }
 

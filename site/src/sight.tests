@@ -16,6 +16,16 @@ test "a pillar that would hide just the edge of a face is in the way" {
   expect aside.screen_trouble(viewer, aside.room.screen) == :behind_pillar
 }
 
+test "a pillar that covers any of the interpreter is in the way, with no margin to spare" {
+  // Halfway there, the line to their side is 10.01 cm out, and the pillar reaches 30.04 cm.
+  signer = facing_south(400, 100)
+  for (x, trouble) in [(440, some(Trouble.hand_behind_pillar)), (441, none)] {
+    scene = scene_in(Room { ..hall([]), pillars: [disc(x, 300, 30)] })
+    expect scene.interpreter_trouble(viewer, signer) == trouble
+    expect scene.speaker_trouble(viewer, signer) is none
+  }
+}
+
 test "a face has to be within reach, in front of her and turned her way" {
   scene = scene_in(hall([]))
   expect scene.speaker_trouble(viewer, facing_south(700, 100)) is none

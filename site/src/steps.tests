@@ -8,6 +8,13 @@ pub fn open_finder() -> BrowserTab {
   tab
 }
 
+// The same on a Tuesday, when Cedar is free.
+pub fn open_on_tuesday() -> BrowserTab {
+  tab = open_tab("/")
+  tab.type("Day", "2027-03-02")
+  tab
+}
+
 pub fn names_in(tab: BrowserTab, group: Str) -> List<Text> { tab.texts(css(".{group} strong")) }
 
 pub fn choose_room(tab: BrowserTab, name: Str) { tab.click(css("nav strong", text: name)) }
@@ -15,4 +22,9 @@ pub fn choose_room(tab: BrowserTab, name: Str) { tab.click(css("nav strong", tex
 // The numbers on the large sketch's chairs that have this role.
 pub fn drawn_as(tab: BrowserTab, role: Str) -> List<Text> {
   tab.texts(css("article .seat[data-role={role}] text"))
+}
+
+pub fn card_of(tab: BrowserTab, name: Str) -> Text {
+  place = tab.texts(css("nav strong")).find(name) else panic("every room has a card")
+  tab.texts(css("nav .summary"))[place]
 }

@@ -1,6 +1,6 @@
 // The page's promises. Only this file can make a Suggestion, and it's proved that each one keeps
 // them, however the search came by its seating.
-import ./geometry { Angle, Arrow, Point, Span, is_clear, longest_wall }
+import ./geometry { Angle, Arrow, Disc, Point, Span, is_all_clear, is_clear, longest_wall }
 import ./room { Chair, Wall, Window }
 import ./schedule { clash, is_free }
 import ./seating { Seating, Subject }
@@ -12,6 +12,7 @@ pub type Suggestion { pub readonly scene: Scene, pub readonly seating: Seating }
   claim is_free(@scene.room.diary, @scene.meeting.day, @scene.meeting.period)
   claim has_one_seat_each(@scene, @seating)
   claim has_clear_sightlines(@scene, @seating)
+  claim shows_all_of_the_interpreter(@scene, @seating)
   claim is_within_her_angle(@scene, @seating)
   claim has_readable_faces(@scene, @seating)
   claim is_usable(@scene, @seating)
@@ -37,6 +38,7 @@ pub spec fn keeps_every_rule(scene: Scene, seating: Seating) -> Bool {
   is_free(scene.room.diary, scene.meeting.day, scene.meeting.period)
     and has_one_seat_each(scene, seating)
     and has_clear_sightlines(scene, seating)
+    and shows_all_of_the_interpreter(scene, seating)
     and is_within_her_angle(scene, seating)
     and has_readable_faces(scene, seating)
     and is_usable(scene, seating)
@@ -82,6 +84,20 @@ spec fn is_in_plain_view(scene: Scene, seating: Seating, target: Span, owner: Ch
     and every sitter in faces(seating) + seating.listeners {
       owner == sitter or is_clear(eye, target, sitter.at, 28)
     }
+}
+
+// No pillar or occupied seat covers any of the interpreter's 40 cm. There's no margin here.
+spec fn shows_all_of_the_interpreter(scene: Scene, seating: Seating) -> Bool {
+  eye = seating.viewer.at
+
+  every chair in interpreters(seating) {
+    whole = Disc { center: chair.at, radius: 20 }
+
+    (every pillar in scene.room.pillars { is_all_clear(eye, whole, pillar) })
+      and every sitter in seating.speakers + seating.listeners {
+        is_all_clear(eye, whole, Disc { center: sitter.at, radius: 20 })
+      }
+  }
 }
 
 // The corners of a 40 cm square round the interpreter, and both edges of each screen, all fall

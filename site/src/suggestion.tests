@@ -37,6 +37,23 @@ test "someone who only listens can still hide a speaker or the screen" {
   }
 }
 
+test "a speaker or a listener who covers just the interpreter's hand spoils the seating" {
+  // They're 32 cm from the line to the interpreter's face, which leaves that in view.
+  beside = hall([chair(1), facing_south(400, 100), facing_south(432, 200), chair(3)])
+  [viewer, signer, near, far] = beside.chairs else panic("there are four")
+  talk = Scene { room: beside, meeting: Meeting { ..scene.meeting, has_presentation: false } }
+  for (speaker, listener) in [(near, far), (far, near)] {
+    seated = Seating { viewer, interpreter: signer, speakers: [speaker], listeners: [listener] }
+    expect seated.faults(talk)
+      == [Fault { subject: :interpreter(signer), trouble: :hand_behind_person }]
+    expect Suggestion.of(talk, seated) is none
+  }
+
+  // A speaker's hands needn't be seen.
+  swapped = Seating { viewer, interpreter: far, speakers: [signer], listeners: [near] }
+  expect Suggestion.of(talk, swapped) is not none
+}
+
 test "a listener needn't be seen" {
   pillared = Scene { ..scene, room: Room { ..six_chairs, pillars: [disc(550, 475, 25)] } }
   expect Suggestion.of(pillared, sound) is not none

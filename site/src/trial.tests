@@ -1,7 +1,12 @@
+import random
+import ./building { rooms }
 import ./finder { judge }
 import ./meeting { Meeting, Needs }
 import ./room { Room }
-import ./samples { discussion, east_window, facing_north, facing_south, hall, signing }
+import ./samples {
+  any_meeting, discussion, east_window, facing_north, facing_south, hall, sees_to_either_side,
+  signing,
+}
 
 const unaided = discussion(2, needs: Needs { ..signing, has_interpreter: false })
 
@@ -39,4 +44,33 @@ test "moving one blind leaves her chair and the other blinds as they were" {
   expect shown.with_blind(:south, true) == Trial { viewer, closed_blinds: [:east, :south] }
   expect shown.with_blind(:south, false) == Trial { viewer, closed_blinds: [:east] }
   expect shown.with_blind(:east, false) == Trial { viewer, closed_blinds: [] }
+}
+
+test "no chair that works hides a hand, and an attempt owns up to one just when it does" {
+  set_time_limit(120s)
+  var dice = random.new(1), hidden = 0
+  for _ in 0..300 {
+    asked = any_meeting(edit dice)
+    if not asked.needs.has_interpreter { continue }
+    for plan in rooms {
+      finding = judge(plan, asked)
+      for chair in plan.chairs {
+        shown = trying(finding, chair.number, closed_blinds: finding.scene.closed_blinds)
+        seated = shown.seating() else continue
+        if shown.outcome is :clear(_) { expect sees_to_either_side(plan, seated, 20.0) }
+
+        // A hidden face is reported as that. A view that just grazes someone may go either way.
+        troubles = seated.faults(shown.scene)
+          .filter(it => it.subject is :interpreter(_))
+          .map(it => it.trouble)
+        if troubles is [:behind_person | :behind_pillar] { continue }
+        is_told = troubles is [:hand_behind_person | :hand_behind_pillar]
+        if not sees_to_either_side(plan, seated, 20.0) { expect is_told }
+        if sees_to_either_side(plan, seated, 21.0) { expect not is_told }
+        if is_told { hidden += 1 }
+      }
+    }
+  }
+
+  expect hidden > 5
 }

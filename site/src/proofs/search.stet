@@ -207,10 +207,11 @@ proof fn the_goal_is_left(
 }
 
 // One of the calls that `seating_from` makes of `seat_others` has all of the goal's chairs.
-spec fn has_a_start(goal: Seating, meeting: Meeting, usable: [Spot]) -> Bool {
+spec fn has_a_start(goal: Seating, meeting: Meeting, eye: Point, usable: [Spot]) -> Bool {
   if meeting.needs.has_interpreter {
     any spot in usable {
-      spot.suits_interpreter and can_complete(goal, meeting, spot, usable)
+      spot.suits_interpreter
+        and can_complete(goal, meeting, spot, clear_of_hands(usable, eye, spot))
     }
   } else {
     can_complete(goal, meeting, none, usable)
@@ -222,7 +223,7 @@ proof fn the_survey_has_the_goal(scene: Scene, goal: Seating, spots: [Spot], usa
   require every chair in scene.room.chairs { chair == goal.viewer or offers(spots, chair) }
   require every spot in spots { is_true_to(scene, goal.viewer, spot) }
   require usable == spots.filter(spot => not spot.hides_screen)
-  claim has_a_start(goal, scene.meeting, usable)
+  claim has_a_start(goal, scene.meeting, goal.viewer.at, usable)
 
   nothing_is_troubled(scene, goal)
   the_angle_fits(scene, goal)
@@ -243,6 +244,28 @@ proof fn the_survey_has_the_goal(scene: Scene, goal: Seating, spots: [Spot], usa
       spot.suits_interpreter and can_complete(goal, scene.meeting, spot, usable)
     }
   }
+
+  prove every spot in usable {
+    if goal.interpreter == spot.chair {
+      can_complete(goal, scene.meeting, spot, clear_of_hands(usable, goal.viewer.at, spot))
+    }
+  } by {
+    the_goal_is_clear_of_hands(scene, goal, spot, usable)
+  }
+}
+
+// None of the goal's chairs is lost by keeping its interpreter's hands in view.
+proof fn the_goal_is_clear_of_hands(scene: Scene, goal: Seating, taken: Spot, usable: [Spot]) {
+  require keeps_every_rule(scene, goal), can_complete(goal, scene.meeting, taken, usable)
+
+  spec aside = clear_of_hands(usable, goal.viewer.at, taken)
+  claim can_complete(goal, scene.meeting, taken, aside)
+
+  prove every chair in goal.speakers + goal.listeners {
+    not covers_a_hand(body(chair), goal.viewer.at, taken.chair)
+  }
+
+  prove is_surveyed_from(goal.viewer.at, aside)
 }
 
 proof fn the_goal_is_open(scene: Scene, goal: Seating) {

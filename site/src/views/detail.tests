@@ -1,5 +1,5 @@
 import test_tabs { BrowserTab, css }
-import ../steps { choose_room, drawn_as, open_finder }
+import ../steps { card_of, choose_room, drawn_as, open_finder, open_on_tuesday }
 
 with test_tabs
 
@@ -86,4 +86,31 @@ test "the best room stays open once she has tried a chair in it" {
   tab.click("Try chair 5")
   tab.type("People, with you", "3")
   expect tab.texts(css("article h2")) == ["Fern"] and drawn_as(tab, "viewer") == ["5"]
+}
+
+fn ringed(tab: BrowserTab) -> List<Int> {
+  List
+    .filled_by(tab.count(css(".chair")), i => i + 1)
+    .filter(number => tab.count(css(".chair.clear[aria-label=\"Try chair {number}\"]")) == 1)
+}
+
+test "a room where a hand has to be hidden is ruled out, at every time of the day" {
+  tab = open_on_tuesday()
+  tab.type("Viewing angle", "50")
+  tab.type("Faces within", "400")
+  expect card_of(tab, "Birch") == "It's free, but your viewing angle is too narrow."
+  choose_room(tab, "Birch")
+  expect tab.count(css(".slots [data-standing=unsuitable]")) == 20
+  expect ringed(tab).is_empty()
+}
+
+test "a chair from which a hand has to be hidden isn't ringed, and doesn't work" {
+  tab = open_on_tuesday()
+  tab.type("People, with you", "8")
+  tab.type("Start", "13:30")
+  tab.type("Viewing angle", "50")
+  choose_room(tab, "Birch")
+  expect verdict(tab).starts_with("Take chair") and ringed(tab) == [6, 7, 8]
+  tab.click("Try chair 5")
+  expect verdict(tab) == "Chair 5 doesn't work, however the others sit."
 }

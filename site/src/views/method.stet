@@ -8,7 +8,7 @@ pub view Method() {
     <summary>"How the seats are tested"</summary>
     <ul>
       <li>
-        "You need a straight line to the whole of each face and screen. Pillars and people block it, and you can't see over anyone. A person is {2 * body_radius} cm wide."
+        "You need a straight line to the whole of each face and screen, and to all of the interpreter. Pillars and people block it, and you can't see over anyone. A person is {2 * body_radius} cm wide."
       </li>
       <li>
         "The interpreter and the screens have to fit in your viewing angle together. You can turn to look at a speaker, but not behind you."

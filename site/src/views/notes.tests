@@ -1,5 +1,5 @@
 import test_tabs { css }
-import ../steps { choose_room, open_finder }
+import ../steps { choose_room, open_finder, open_on_tuesday }
 
 with test_tabs
 
@@ -69,4 +69,15 @@ test "the distances aren't blamed where only a wider angle would help" {
   expect tab.texts(css(".verdict")) == ["It's free, but your viewing angle is too narrow."]
   tab.type("Viewing angle", "110")
   expect tab.texts(css(".verdict"))[0].starts_with("Take chair")
+}
+
+test "an attempt that hides one of the interpreter's hands says so" {
+  tab = open_on_tuesday()
+  tab.type("People, with you", "3")
+  tab.type("Start", "13:30")
+  tab.type("Viewing angle", "90")
+  choose_room(tab, "Hazel")
+  tab.click("Try chair 12")
+  expect tab.texts(css(".problems li"))[0] == "A hand is hidden by someone: the interpreter."
+  expect tab.count(css("article .spoiled[data-to=interpreter]")) == 1
 }
