@@ -1,7 +1,7 @@
 // Projects the room onto a cylinder round her head, and unrolls that into a wide picture. Across
 // the picture, equal distances are equal angles, so it hides just what the plan says is hidden.
 import ./geometry { Point, Span }
-import ./measures { bearing }
+import ./measures { bearing, wrapped }
 import ./room { Table }
 import ./seating { Seating }
 import ./sight { Scene }
@@ -34,9 +34,6 @@ pub fn Camera.framing(scene: Scene, seated: Seating) -> Camera {
   field = (right - left + 2.0 * spare_degrees).clamp(narrowest_field, 360.0)
   Camera { eye, heading: ahead + (left + right) / 2.0, field }
 }
-
-// The same direction, from -180° to 180°.
-fn wrapped(degrees: F64) -> F64 { (degrees + 180.0).floor_mod(360.0) - 180.0 }
 
 pub fn Camera.width_of(self, degrees: F64) -> F64 { degrees * picture_width / @field }
 

@@ -1,8 +1,12 @@
 // Distances and angles as a person would quote them. They rank and describe seatings, and never
 // decide whether one is allowed.
 import ./geometry { Arrow, Point, dot }
+import ./room { Chair }
 import ./seating { Seating }
 import ./sight { Scene }
+
+// She's spared a turn of more degrees than this where she can be, and is told where she can't.
+const longest_easy_turn = 60.0
 
 pub fn distance(a: Point, b: Point) -> F64 { F64(a.x - b.x).hypot(F64(a.y - b.y)) }
 
@@ -30,10 +34,23 @@ pub fn effort(scene: Scene, seating: Seating) -> F64 {
 // Degrees clockwise from north.
 pub fn bearing(arrow: Arrow) -> F64 { turn(Arrow { x: 0, y: -1 }, arrow) }
 
+// The same direction, from -180° to 180°.
+pub fn wrapped(degrees: F64) -> F64 { (degrees + 180.0).floor_mod(360.0) - 180.0 }
+
 // The bearing to look along, so as to have the interpreter and the screens evenly on either side.
-pub fn gaze(scene: Scene, seating: Seating) -> F64? {
-  arrows = scene.focal_points(seating.interpreter).map(point => seating.viewer.at.toward(point))
+pub fn gaze(scene: Scene, eye: Point, interpreter: Chair?) -> F64? {
+  arrows = scene.focal_points(interpreter).map(point => eye.toward(point))
   first = try arrows.first()
   turns = arrows.map(arrow => turn(first, arrow))
   bearing(first) + ((try turns.min()) + (try turns.max())) / 2.0
+}
+
+// How far her gaze is from the way her chair faces, if that's a long turn.
+pub fn long_turn(scene: Scene, viewer: Chair, interpreter: Chair?) -> F64? {
+  degrees = wrapped((try gaze(scene, viewer.at, interpreter)) - bearing(viewer.facing)).abs()
+  if degrees > longest_easy_turn { degrees } else { none }
+}
+
+pub fn has_long_turn(scene: Scene, seating: Seating) -> Bool {
+  long_turn(scene, seating.viewer, seating.interpreter) is not none
 }

@@ -34,3 +34,28 @@ test "a caption display widens the spread only if she uses captions" {
   expect spread(Scene { ..talk, room: plan }, seated).to_fixed(2) == "22.62"
   expect spread(Scene { room: plan, meeting: captioned }, seated).to_fixed(2) == "56.31"
 }
+
+test "a turn is long past 60°, to either side, and whichever way her chair faces" {
+  // She looks due north at the screen. These chairs face 59.98°, 60.01° and 135° from that.
+  for side in [1, -1] {
+    turns = [(1731, -1000), (1733, -1000), (100, 100)].map(((x, y)) => {
+      viewer = Chair { ..seated.viewer, facing: Arrow { x: side * x, y } }
+      long_turn(talk, viewer, none).map(it => it.to_fixed(2))
+    })
+
+    expect turns == [none, some("60.01"), some("135.00")]
+  }
+
+  // Her chair and her gaze are 45° to either side of due south, where bearings start over.
+  no_slides = Scene { ..talk, meeting: Meeting { ..talk.meeting, has_presentation: false } }
+  viewer = Chair { ..seated.viewer, facing: Arrow { x: 100, y: 100 } }
+  expect long_turn(no_slides, viewer, facing_north(200, 700))?.to_fixed(2) == "90.00"
+  expect long_turn(no_slides, viewer, facing_north(380, 700)) is none
+  expect long_turn(no_slides, viewer, none) is none
+}
+
+test "her turn is to the middle of the whole fan" {
+  // The fan runs from 11.31° left of north to 55.78° right of it, and her chair faces west.
+  viewer = Chair { ..seated.viewer, facing: Arrow { x: -100, y: 0 } }
+  expect long_turn(talk, viewer, facing_south(880, 140))?.to_fixed(2) == "112.24"
+}

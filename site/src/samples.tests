@@ -5,6 +5,7 @@ import ./meeting { HeadCount, Meeting, Needs }
 import ./room { Chair, Room, Window }
 import ./schedule { Period }
 import ./seating { Seating }
+import ./sight { Scene }
 
 pub fn at(x: Cm, y: Cm) -> Point { Point { x, y } }
 
@@ -92,6 +93,29 @@ pub fn any_meeting(edit dice: random.Rng) -> Meeting {
       reach: 200 + 50 * dice.below(9),
     },
   }
+}
+
+// Her turn in degrees, or 0 if she has nothing to watch. It uses none of the page's own geometry.
+pub fn turn_in(scene: Scene, seated: Seating) -> F64 {
+  (plan, viewer) = (scene.room, seated.viewer)
+  var screens = List<Span>()
+  if scene.meeting.has_presentation { screens.push(plan.screen) }
+  if scene.meeting.needs.has_captions { screens.push(plan.caption_display else plan.screen) }
+  var points = screens.flat_map(it => [(it.from.x, it.from.y), (it.to.x, it.to.y)])
+  if seated.interpreter is some(chair) {
+    for x in [-20, 20] {
+      for y in [-20, 20] { points.push((chair.at.x + x, chair.at.y + y)) }
+    }
+  }
+
+  // In a seating that works, none of them is straight behind her, where these angles would jump.
+  (ahead_x, ahead_y) = (F64(viewer.facing.x), F64(viewer.facing.y))
+  angles = points.map(point => {
+    (x, y) = (F64(point.0 - viewer.at.x), F64(point.1 - viewer.at.y))
+    (ahead_x * y - ahead_y * x).atan2(ahead_x * x + ahead_y * y).to_degrees()
+  })
+
+  ((angles.min() else 0.0) + (angles.max() else 0.0)).abs() / 2.0
 }
 
 // Whether she can see the interpreter for `width` cm to either side of their face, which is where

@@ -1,8 +1,9 @@
 // The page's sentences about rooms and seatings.
 import ./finder { Finding }
-import ./measures { farthest_face }
+import ./measures { farthest_face, long_turn }
 import ./problems { main_obstacle }
 import ./room { Wall }
+import ./suggestion { Suggestion }
 import ./trial { Showing }
 
 // Figures are rounded up, so that nothing sounds easier to see than it is.
@@ -34,13 +35,18 @@ pub fn blinds(walls: [Wall]) -> Text {
   "the {listed(walls.map(wall => "{wall.name}"))} {if walls.size == 1 { "blind" } else { "blinds" }}"
 }
 
+// A sentence to end with, if she'd have a long turn.
+fn turn_warning(found: Suggestion) -> Text {
+  turn = long_turn(found.scene, found.seating.viewer, found.seating.interpreter) else return ""
+  " You'd sit turned {degrees(turn)}."
+}
+
 // What the shortlist says under a room's name.
 pub fn summary(finding: Finding) -> Text {
   scene = finding.scene
   match finding.verdict {
-    :works(found) if scene.closed_blinds.is_empty() => "Take chair {found.seating.viewer.number}. Every speaker is within {meters(farthest_face(found.seating))}."
-    :works(found) =>
-      "Close {blinds(scene.closed_blinds)}, then take chair {found.seating.viewer.number}."
+    :works(found) if scene.closed_blinds.is_empty() => "Take chair {found.seating.viewer.number}. Every speaker is within {meters(farthest_face(found.seating))}.{turn_warning(found)}"
+    :works(found) => "Close {blinds(scene.closed_blinds)}, then take chair {found.seating.viewer.number}.{turn_warning(found)}"
     :too_small =>
       "It has {scene.room.chairs.size} chairs, and you need {scene.meeting.chairs_needed()}."
     :booked(booking) => "Booked {booking.period.label()}: {booking.title}."
@@ -52,7 +58,7 @@ pub fn trial_verdict(shown: Showing) -> Text {
   closed = shown.scene.closed_blinds
   condition = if closed.is_empty() { "" } else { ", with {blinds(closed)} closed" }
   match shown.outcome {
-    :clear(found) => "Chair {found.seating.viewer.number} works{condition}."
+    :clear(found) => "Chair {found.seating.viewer.number} works{condition}.{turn_warning(found)}"
     :flawed(tried) => "Chair {tried.viewer.number} doesn't work, however the others sit."
     :unused => ""
   }

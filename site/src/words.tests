@@ -3,7 +3,8 @@ import ./building { rooms }
 import ./finder { judge }
 import ./meeting { Meeting, Needs }
 import ./room { Room, Window }
-import ./samples { all_day, any_meeting, corner_room }
+import ./samples { all_day, any_meeting, corner_room, turn_in }
+import ./suggestion { Suggestion }
 import ./trial { Trial, show }
 
 test "the verdicts name the blinds that are closed, and not all that have the sun" {
@@ -65,4 +66,43 @@ test "if mending one thing would make a room work, the reason that she's given i
 
   // The angle, the distances, a pillar and each of Fern's three windows all come up.
   expect given.size >= 6
+}
+
+// Returns whether the turn is long.
+fn expect_turn_is_told(text: Str, found: Suggestion) -> Bool {
+  turn = turn_in(found.scene, found.seating)
+  if turn > 60.0 {
+    expect text.ends_with(". You'd sit turned {(turn - 1e-9).ceil().to_fixed(0)}°.")
+  } else {
+    expect not text.contains("turn")
+  }
+
+  turn > 60.0
+}
+
+test "she's told of each long turn, rounded up, and of no other" {
+  set_time_limit(120s)
+  var dice = random.new(1), told = Set<Text>()
+  for _ in 0..200 {
+    asked = any_meeting(edit dice)
+    for plan in rooms {
+      finding = judge(plan, asked)
+      best = finding.suggestion() else continue
+      closed_blinds = finding.scene.closed_blinds
+      if expect_turn_is_told(summary(finding), best) {
+        told.add(if closed_blinds.is_empty() { "ready" } else { "with a blind" })
+      }
+
+      for viewer in plan.chairs {
+        shown = show(finding, Trial { viewer, closed_blinds })
+        if shown.outcome is :clear(found) {
+          if expect_turn_is_told(trial_verdict(shown), found) { told.add("tried") }
+        } else {
+          expect not trial_verdict(shown).contains("turn")
+        }
+      }
+    }
+  }
+
+  expect told.size == 3
 }

@@ -106,7 +106,7 @@ view Screens(scene: Scene, lens: Camera) {
 }
 
 view AngleMarks(scene: Scene, seated: Seating, lens: Camera) {
-  direction = gaze(scene, seated) else return
+  direction = gaze(scene, seated.viewer.at, seated.interpreter) else return
   degrees = scene.meeting.needs.angle.degrees
   half = (lens.width_of(F64(degrees)) / 2.0).round()
 

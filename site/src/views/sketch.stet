@@ -54,7 +54,7 @@ fn as_seated(chair: Chair, seated: Seating) -> Chair {
 
 // Her viewing angle.
 view Wedge(scene: Scene, seated: Seating) {
-  direction = gaze(scene, seated) else return
+  direction = gaze(scene, seated.viewer.at, seated.interpreter) else return
   half = (F64(scene.meeting.needs.angle.degrees) / 2.0).to_radians()
   reach = geometry.longest_wall
   side = (F64(reach) * half.tan()).to_fixed(0)
