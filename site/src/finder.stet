@@ -1,10 +1,10 @@
 // Decides whether a room will do for a meeting, and draws up the shortlist.
-import ./measures { effort }
+import ./measures { effort, has_long_turn }
 import ./meeting { Meeting }
 import ./near_miss { near_miss }
 import ./room { Room, Wall }
 import ./schedule { Booking, clash, is_free }
-import ./search { seating_from, works_from }
+import ./search { best_seating_from, spares_her_from, works_from }
 import ./seating { Seating }
 import ./sight { Scene }
 import ./suggestion { Suggestion, has_enough_chairs, keeps_every_rule, only_sunny_blinds_matter }
@@ -27,6 +27,8 @@ pub type Finding { pub readonly scene: Scene, pub readonly verdict: Verdict }
       @verdict is :works(_) and @scene.closed_blinds.size <= blinds.size
     }
   }
+  // She has a long turn only if every seating that works with these blinds has one.
+  claim if @verdict is :works(found) { turns_her_only_if_needed(@scene, found.seating) }
   claim is_a_true_reason(@verdict, @scene.room, @scene.meeting)
 
 pub data Shortlist { ready: List<Finding>, with_blinds: List<Finding>, ruled_out: List<Finding> }
@@ -41,6 +43,14 @@ pub fn Finding.suggestion(self) -> Suggestion? {
 pub spec fn works_with(room: Room, meeting: Meeting, closed_blinds: List<Wall>) -> Bool {
   any seating: Seating {
     keeps_every_rule(Scene { room, meeting, closed_blinds }, seating)
+  }
+}
+
+spec fn turns_her_only_if_needed(scene: Scene, seating: Seating) -> Bool {
+  opaque
+
+  not has_long_turn(scene, seating) or every other: Seating {
+    if keeps_every_rule(scene, other) { has_long_turn(scene, other) }
   }
 }
 
@@ -117,9 +127,21 @@ fn easiest_seating(scene: Scene) -> Seating? {
     every seating: Seating { not keeps_every_rule(scene, seating) }
   }
 
-  scene.room.chairs
-    .filter_map(viewer => seating_from(scene, viewer))
-    .min_by(it => effort(scene, it))
+  claim if result is some(found) { turns_her_only_if_needed(scene, found) }
+
+  seatings = scene.room.chairs.filter_map(viewer => best_seating_from(scene, viewer))
+  sparing = seatings.filter(it => not has_long_turn(scene, it))
+  prove every viewer in scene.room.chairs {
+    if spares_her_from(scene, viewer) { not sparing.is_empty() }
+  }
+
+  prove every other: Seating {
+    if keeps_every_rule(scene, other) and not has_long_turn(scene, other) {
+      scene.room.chairs.has(other.viewer) and spares_her_from(scene, other.viewer)
+    }
+  }
+
+  sparing.min_by(it => effort(scene, it)) else seatings.min_by(it => effort(scene, it))
 }
 
 // It's proved that the search misses nothing, but not that what it finds is right. So each of its
@@ -128,7 +150,7 @@ pub fn checked(scene: Scene, found: Seating) -> Suggestion {
   Suggestion.of(scene, found) else panic("the search proposed a seating that breaks a rule")
 }
 
-// The rooms that work come with the least tiring first.
+// The rooms that work come with the least tiring first, and those with a long turn last.
 pub fn shortlist(rooms: [Room], meeting: Meeting) -> Shortlist {
   // Each room is listed once, as it was judged for this meeting, and under the right heading.
   spec listed = result.ready + result.with_blinds + result.ruled_out
@@ -143,14 +165,21 @@ pub fn shortlist(rooms: [Room], meeting: Meeting) -> Shortlist {
   }
 
   claim every it in result.ruled_out { it.verdict is not :works(_) }
+  claim has_long_turns_last(result.ready) and has_long_turns_last(result.with_blinds)
 
   var list = Shortlist { ready: [], with_blinds: [], ruled_out: [] }
   findings = rooms.map(room => judge(room, meeting))
   prove findings.map(finding => finding.scene.room) == rooms
-  ranked = findings.sorted_by(rank)
+  ranked = in_order(findings)
   spec all = ranked
   for i, finding in take ranked {
     invariant is_permutation(list.ready + list.with_blinds + list.ruled_out, all[..i])
+    invariant has_long_turns_last(list.ready) and has_long_turns_last(list.with_blinds)
+    invariant every it in list.ready + list.with_blinds {
+      if it.turns_her() {
+        every later in all[i..] { later.turns_her() }
+      }
+    }
 
     match finding.verdict {
       :works(_) if finding.scene.closed_blinds.is_empty() => list.ready.push(finding)
@@ -160,6 +189,24 @@ pub fn shortlist(rooms: [Room], meeting: Meeting) -> Shortlist {
   }
 
   list
+}
+
+fn in_order(take findings: List<Finding>) -> List<Finding> {
+  claim is_permutation(result, findings) and has_long_turns_last(result)
+
+  findings.sorted_by(rank).sorted_by(it => it.turns_her())
+}
+
+spec fn has_long_turns_last(findings: [Finding]) -> Bool {
+  every later in 0..findings.size {
+    every earlier in 0..later {
+      findings[later].turns_her() or not findings[earlier].turns_her()
+    }
+  }
+}
+
+fn Finding.turns_her(self) -> Bool {
+  @verdict is :works(found) and has_long_turn(@scene, found.seating)
 }
 
 fn rank(finding: Finding) -> F64 {

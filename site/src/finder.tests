@@ -1,5 +1,5 @@
 import ./building { rooms }
-import ./geometry { Angle, Point, Span }
+import ./geometry { Angle, Arrow, Point, Span }
 import ./meeting { HeadCount, Needs, Reach }
 import ./room { Chair, Window }
 import ./samples {
@@ -115,6 +115,25 @@ test "a room's chairs are ranked in the same way" {
     plan = hall([facing_north(400, 400), facing_north(400, 500), speaker])
     expect judge(plan, pair).suggestion()?.seating.viewer.number == best
   }
+}
+
+test "in both groups that work, a long turn puts a room after those without one" {
+  // With her chair facing east, she turns 87° to the screen.
+  var turned = booth("Turned", 200, 100)
+  turned.chairs[0].facing = Arrow { x: 100, y: 0 }
+  turned.screen = Span { from: at(350, 0), to: at(500, 0) }
+  booths = [turned, booth("Far", 200, 309), booth("Near", 200, 307)]
+  expect rank(judge(turned, pair)) < rank(judge(booths[2], pair))
+  expect names(shortlist(booths, pair).ready) == ["Near", "Far", "Turned"]
+
+  glare = Window {
+    wall: :east,
+    span: Span { from: at(800, 400), to: at(800, 600) },
+    has_blind: true,
+  }
+
+  glazed = booths.map(plan => Room { ..plan, windows: [glare] })
+  expect names(shortlist(glazed, pair).with_blinds) == ["Near", "Far", "Turned"]
 }
 
 test "in Hazel, with chairs to spare, nobody is seated in front of the interpreter's hand" {

@@ -1,7 +1,7 @@
 // Looks for a seating in which she can see everything. It backtracks through every possibility, so
 // if it finds none, there is none.
 import ./geometry { Point }
-import ./measures { distance }
+import ./measures { distance, has_long_turn, long_turn }
 import ./meeting { Meeting }
 import ./room { Chair }
 import ./seating { Seating }
@@ -22,9 +22,36 @@ pub spec fn works_from(scene: Scene, viewer: Chair) -> Bool {
   }
 }
 
-pub fn seating_from(scene: Scene, viewer: Chair) -> Seating? {
+// Some seating with her in this chair keeps every rule, and has no long turn.
+pub spec fn spares_her_from(scene: Scene, viewer: Chair) -> Bool {
+  any seating: Seating {
+    seating.viewer == viewer
+      and keeps_every_rule(scene, seating)
+      and not has_long_turn(scene, seating)
+  }
+}
+
+// The seating to offer from a chair, which has a long turn only if they all do.
+pub fn best_seating_from(scene: Scene, viewer: Chair) -> Seating? {
   claim if result is some(found) { found.viewer == viewer }
+  claim if result is some(found) and has_long_turn(scene, found) {
+    not spares_her_from(scene, viewer)
+  }
+
   claim if result is none { not works_from(scene, viewer) }
+
+  found = try seating_from(scene, viewer)
+  if not has_long_turn(scene, found) { return found }
+  seating_from(scene, viewer, must_spare_her: true) else found
+}
+
+// The interpreter sits as near the screen as they can. With `must_spare_her`, a long turn won't do.
+pub fn seating_from(scene: Scene, viewer: Chair, must_spare_her: Bool = false) -> Seating? {
+  claim if result is some(found) { found.viewer == viewer }
+  claim if result is some(found) and must_spare_her { not has_long_turn(scene, found) }
+  claim if result is none {
+    if must_spare_her { not spares_her_from(scene, viewer) } else { not works_from(scene, viewer) }
+  }
 
   proof her_chair_suits(scene, viewer)
   if screens_in_use(scene).any(it => scene.screen_trouble(viewer, it) is not none) { return none }
@@ -40,10 +67,14 @@ pub fn seating_from(scene: Scene, viewer: Chair) -> Seating? {
     the_survey_has_the_goal(scene, goal, spots, usable)
   }
 
-  if not scene.meeting.needs.has_interpreter { return seat_others(scene, viewer, none, usable) }
+  if not scene.meeting.needs.has_interpreter {
+    if must_spare_her and long_turn(scene, viewer, none) is not none { return none }
+    return seat_others(scene, viewer, none, usable)
+  }
 
   choices = usable
     .filter(spot => spot.suits_interpreter)
+    .filter(spot => not must_spare_her or long_turn(scene, viewer, spot.chair) is none)
     .sorted_by(spot => glance(scene, viewer, spot.chair))
 
   for i, choice in choices {
@@ -57,7 +88,12 @@ pub fn seating_from(scene: Scene, viewer: Chair) -> Seating? {
     if seat_others(scene, viewer, choice, aside) is some(found) { return found }
   }
 
-  prove every goal: Seating { not has_a_start(goal, scene.meeting, viewer.at, usable) }
+  prove every goal: Seating {
+    if goal.viewer == viewer and has_a_start(goal, scene.meeting, viewer.at, usable) {
+      must_spare_her and has_long_turn(scene, goal)
+    }
+  }
+
   none
 }
 
@@ -74,7 +110,10 @@ fn seat_others(
   interpreter: read Spot?,
   usable: List<Spot>,
 ) -> Seating? {
-  claim if result is some(found) { found.viewer == viewer }
+  claim if result is some(found) {
+    found.viewer == viewer and found.interpreter == interpreter?.chair
+  }
+
   claim if result is none {
     every goal: Seating { not can_complete(goal, scene.meeting, interpreter, usable) }
   }

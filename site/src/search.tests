@@ -1,10 +1,11 @@
 import random
-import ./geometry { Angle }
+import ./geometry { Angle, Arrow }
 import ./meeting { Meeting, Needs }
 import ./near_miss { near_miss_from }
 import ./room { Room }
 import ./samples {
   disc, discussion, east_window, facing_north, facing_south, hall, sees_to_either_side, signing,
+  turn_in,
 }
 import ./suggestion { Suggestion }
 
@@ -45,9 +46,10 @@ test "a lone speaker sits ahead of her, and not at her elbow" {
   expect numbers(found.speakers) == [3]
 }
 
-// Tries every way to give out the chairs from `next` on.
-fn can_be_completed(scene: Scene, partial: Seating, next: Int) -> Bool {
-  chair = scene.room.chairs.get(next) else return Suggestion.of(scene, partial) is not none
+// Tries every way to give out the chairs from `next` on, with a turn of no more than `turn`.
+fn can_be_completed(scene: Scene, partial: Seating, next: Int, turn: F64 = 180.0) -> Bool {
+  chair = scene.room.chairs.get(next)
+    else return Suggestion.of(scene, partial) is not none and turn_in(scene, partial) <= turn
 
   var ways: List<Seating> = [partial]
   if partial.speakers.size < scene.meeting.speakers {
@@ -59,7 +61,7 @@ fn can_be_completed(scene: Scene, partial: Seating, next: Int) -> Bool {
   }
 
   if partial.interpreter is none { ways.push(Seating { ..partial, interpreter: chair }) }
-  ways.any(way => can_be_completed(scene, way, next + 1))
+  ways.any(way => can_be_completed(scene, way, next + 1, turn: turn))
 }
 
 // Seven chairs face her from a small grid, so they're often in each other's way.
@@ -128,4 +130,35 @@ test "no seating that's found hides a hand, and the search gives up only if it h
   }
 
   expect close_calls > 5
+}
+
+test "the best seating from a chair has a long turn only if trying everything finds no other" {
+  set_time_limit(120s)
+  var dice = random.new(3), spared = 0, turned = 0
+  for _ in 0..1500 {
+    var scene = crowded_scene(edit dice)
+
+    // Her chair faces from 45° to 72° east of the screen.
+    scene.room.chairs[0].facing = Arrow { x: 100 + dice.below(200), y: -100 }
+    viewer = scene.room.chairs[0]
+    best = best_seating_from(scene, viewer)
+    usual = seating_from(scene, viewer)
+    expect (best is none) == (usual is none)
+    (some(found), some(first)) = (best, usual) else continue
+    expect Suggestion.of(scene, found) is not none
+    if turn_in(scene, found) > 60.0 {
+      empty = Seating { viewer, interpreter: none, speakers: [], listeners: [] }
+      expect not can_be_completed(scene, empty, 1, turn: 60.0)
+      turned += 1
+    }
+
+    // The seating changes for no other reason.
+    if turn_in(scene, first) > 60.0 and turn_in(scene, found) <= 60.0 {
+      spared += 1
+    } else {
+      expect found == first
+    }
+  }
+
+  expect spared > 10 and turned > 10
 }

@@ -1,8 +1,9 @@
 // What a room looks like as it's suggested, or with a chair and blinds of her own choosing.
 import ./finder { Finding, checked }
+import ./measures { has_long_turn }
 import ./near_miss { near_miss_from }
 import ./room { Chair, Wall }
-import ./search { seating_from, works_from }
+import ./search { best_seating_from, spares_her_from, works_from }
 import ./seating { Seating }
 import ./sight { Scene }
 import ./suggestion { Suggestion, keeps_every_rule }
@@ -18,6 +19,10 @@ pub type Showing {
   pub readonly is_trial: Bool = false,
 }
   claim if @outcome is :clear(found) { found.scene == @scene }
+  // She has a long turn only if every seating from that chair has one.
+  claim if @outcome is :clear(found) and has_long_turn(@scene, found.seating) {
+    not spares_her_from(@scene, found.seating.viewer)
+  }
   // The page says that such a chair doesn't work, however the others sit.
   claim if @outcome is :flawed(tried) { not works_from(@scene, tried.viewer) }
   claim if @outcome is :unused {
@@ -100,6 +105,9 @@ pub fn Showing.clear_chairs(self) -> List<Chair> {
 fn suggest_from(scene: Scene, viewer: Chair) -> Suggestion? {
   claim (result is not none) == works_from(scene, viewer)
   claim if result is some(found) { found.scene == scene and found.seating.viewer == viewer }
+  claim if result is some(found) and has_long_turn(scene, found.seating) {
+    not spares_her_from(scene, viewer)
+  }
 
-  checked(scene, try seating_from(scene, viewer))
+  checked(scene, try best_seating_from(scene, viewer))
 }

@@ -1,5 +1,5 @@
 import test_tabs { BrowserTab, css }
-import ../steps { card_of, choose_room, drawn_as, open_finder, open_on_tuesday }
+import ../steps { card_of, choose_room, drawn_as, names_in, open_finder, open_on_tuesday }
 
 with test_tabs
 
@@ -113,4 +113,62 @@ test "a chair from which a hand has to be hidden isn't ringed, and doesn't work"
   expect verdict(tab).starts_with("Take chair") and ringed(tab) == [6, 7, 8]
   tab.click("Try chair 5")
   expect verdict(tab) == "Chair 5 doesn't work, however the others sit."
+}
+
+test "on an ordinary morning, no card speaks of a turn" {
+  tab = open_on_tuesday()
+  expect names_in(tab, "ready") == ["Cedar", "Fern", "Hazel"]
+  expect tab.texts(css(".ready .summary")).map(it => it.cut('.').0)
+    == ["Take chair 7", "Take chair 4", "Take chair 10"]
+  expect tab.texts(css(".with-blinds .summary")) == ["Close the east blind, then take chair 6."]
+  expect not tab.has_text(css("nav"), "turn")
+}
+
+test "a room where every seating has a long turn comes later, and its card and banner say so" {
+  tab = open_on_tuesday()
+  tab.type("Viewing angle", "50")
+  tab.type("Faces within", "400")
+  expect names_in(tab, "ready")[..2] == ["Fern", "Cedar"]
+  choose_room(tab, "Cedar")
+
+  // From chair 5, the fan runs from the interpreter at 51.3° to the screen's far edge at 87.8°.
+  expect drawn_as(tab, "viewer") == ["5"] and drawn_as(tab, "interpreter") == ["13"]
+  expect verdict(tab) == "Take chair 5. Every speaker is within 3.9 m. You'd sit turned 70°."
+  expect verdict(tab) == card_of(tab, "Cedar")
+
+  tab.type("Faces within", "500")
+  tab.type("People, with you", "8")
+  tab.type("Start", "13:30")
+  expect names_in(tab, "ready").size == 3 and names_in(tab, "ready")[2] == "Cedar"
+}
+
+test "a chair with a long turn isn't suggested over one without, but she may still take it" {
+  tab = open_on_tuesday()
+  tab.click("Interpreter")
+  choose_room(tab, "Cedar")
+  expect verdict(tab).starts_with("Take chair 7.") and not card_of(tab, "Cedar").contains("turn")
+  expect ringed(tab).size == 13
+  tab.click("Try chair 4")
+  expect verdict(tab) == "Chair 4 works. You'd sit turned 77°."
+}
+
+test "in a chair that she tries, the interpreter sits where they spare her a long turn" {
+  tab = open_on_tuesday()
+  choose_room(tab, "Cedar")
+  tab.click("Try chair 4")
+  expect drawn_as(tab, "interpreter") == ["12"] and verdict(tab) == "Chair 4 works."
+}
+
+test "no blind is closed just to spare her a turn" {
+  tab = open_on_tuesday()
+  tab.type("People, with you", "6")
+  tab.type("Start", "13:00")
+  tab.click("Captions")
+  tab.type("Viewing angle", "50")
+  expect names_in(tab, "ready").size == 5 and names_in(tab, "ready")[4] == "Cedar"
+  expect card_of(tab, "Cedar").contains("You'd sit turned")
+  choose_room(tab, "Cedar")
+  tab.click("Close the south blind")
+  tab.click("Try chair 7")
+  expect verdict(tab) == "Chair 7 works, with the south blind closed."
 }

@@ -121,6 +121,7 @@ test "the interpreter's name isn't cut off at the end of Hazel's crescent" {
   tab.type("Faces within", "400")
   for switch in ["Captions", "There's a presentation"] { tab.click(switch) }
   choose_room(tab, "Hazel")
+  tab.press_in("Try chair 3", "enter")
   expect drawn_as(tab, "interpreter") == ["7"]
   expect_names_to_fit(tab)
 }
