@@ -1,5 +1,5 @@
 // A seating in words: who sits where, and why it works.
-import ./measures { farthest_face, spread }
+import ./measures { farthest_face, speakers_in_profile, spread }
 import ./room { Chair }
 import ./seating { Role, Seating }
 import ./sight { Scene }
@@ -9,7 +9,7 @@ import ./words { listed, meters }
 // The chairs that go to one role, where none means that they stay empty.
 pub data Allocation { role: Role?, who: Text, chairs: Text }
 
-pub type Topic = sightlines | angle | distance | light
+pub type Topic = sightlines | angle | distance | light | profile
 pub data Assurance { topic: Topic, text: Text }
 
 pub fn allocations(scene: Scene, seated: Seating) -> List<Allocation> {
@@ -30,6 +30,11 @@ pub fn allocations(scene: Scene, seated: Seating) -> List<Allocation> {
 // As in "chairs 1, 2 and 5".
 pub fn numbers(chairs: [Chair]) -> Text {
   "{if chairs.size == 1 { "chair" } else { "chairs" }} {listed(in_order(chairs))}"
+}
+
+// As in "the speakers in chairs 1, 2 and 5".
+pub fn speakers_in(chairs: [Chair]) -> Text {
+  "the {if chairs.size == 1 { "speaker" } else { "speakers" }} in {numbers(chairs)}"
 }
 
 // As in "chair 1, 2 or 5".
@@ -84,6 +89,14 @@ pub fn assurances(it: Suggestion) -> List<Assurance> {
     topic: :light,
     text: "No face that you need is in shadow or against a bright window.",
   })
+
+  in_profile = speakers_in_profile(it.seating)
+  if not in_profile.is_empty() {
+    lines.push(Assurance {
+      topic: :profile,
+      text: "You'd see {speakers_in(in_profile)} from the side.",
+    })
+  }
 
   lines
 }

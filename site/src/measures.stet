@@ -8,6 +8,9 @@ import ./sight { Scene }
 // She's spared a turn of more degrees than this where she can be, and is told where she can't.
 const longest_easy_turn = 60.0
 
+// A speaker whose chair faces more degrees than this away from her is seen in profile.
+const widest_full_face = 80.0
+
 pub fn distance(a: Point, b: Point) -> F64 { F64(a.x - b.x).hypot(F64(a.y - b.y)) }
 
 // Degrees from one direction to another. It's negative if the second is to the left.
@@ -29,6 +32,11 @@ pub fn farthest_face(seating: Seating) -> F64 {
 // spread.
 pub fn effort(scene: Scene, seating: Seating) -> F64 {
   farthest_face(seating) / 10.0 + spread(scene, seating)
+}
+
+pub fn speakers_in_profile(seating: Seating) -> List<Chair> {
+  eye = seating.viewer.at
+  seating.speakers.filter(it => turn(it.facing, it.at.toward(eye)).abs() > widest_full_face)
 }
 
 // Degrees clockwise from north.

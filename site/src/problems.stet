@@ -1,5 +1,5 @@
 // What's wrong with a seating, in words.
-import ./briefing { focal_things, numbers }
+import ./briefing { focal_things, speakers_in }
 import ./measures { spread }
 import ./seating { Fault, Seating, Subject }
 import ./sight { Scene, Trouble }
@@ -42,12 +42,7 @@ fn troubles(faults: [Fault]) -> List<Trouble> {
 fn named(subjects: [Subject]) -> Text {
   var names = subjects.filter(it => it is not :speaker(_)).map(it => "the {it.kind()}")
   speakers = subjects.filter(it => it is :speaker(_)).filter_map(it => it.chair())
-  if not speakers.is_empty() {
-    names.push(
-      "the {if speakers.size == 1 { "speaker" } else { "speakers" }} in {numbers(speakers)}"
-    )
-  }
-
+  if not speakers.is_empty() { names.push(speakers_in(speakers)) }
   listed(names)
 }
 

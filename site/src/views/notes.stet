@@ -49,5 +49,6 @@ fn icon_for(topic: Topic) -> icons.Drawing {
     :angle => icons.drafting_compass
     :distance => icons.ruler
     :light => icons.sun
+    :profile => icons.user_round
   }
 }

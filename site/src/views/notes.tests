@@ -1,5 +1,5 @@
 import test_tabs { css }
-import ../steps { choose_room, open_finder, open_on_tuesday }
+import ../steps { choose_room, drawn_as, open_finder, open_on_tuesday }
 
 with test_tabs
 
@@ -26,7 +26,8 @@ test "the notes leave out what she isn't using" {
   tab.type("Who speaks", "1 other")
   expect tab.texts(css("dt")) == ["You", "Speakers", "Listeners", "Leave empty"]
   lines = tab.texts(css(".assurances li"))
-  expect lines.size == 3 and lines[0] == "You have a clear view of the speaker."
+  expect lines.size == 4 and lines[0] == "You have a clear view of the speaker."
+  expect lines[3] == "You'd see the speaker in chair 12 from the side."
   expect tab.count(css("article .wedge")) == 0
 }
 
@@ -80,4 +81,18 @@ test "an attempt that hides one of the interpreter's hands says so" {
   tab.click("Try chair 12")
   expect tab.texts(css(".problems li"))[0] == "A hand is hidden by someone: the interpreter."
   expect tab.count(css("article .spoiled[data-to=interpreter]")) == 1
+}
+
+test "the notes say which speakers she'd see from the side, if any" {
+  tab = open_on_tuesday()
+  choose_room(tab, "Cedar")
+  expect tab.count(css(".assurances li")) == 4 and not tab.has_text(css(".notes"), "from the side")
+
+  tab.type("People, with you", "11")
+  tab.type("Start", "13:30")
+  tab.click("Interpreter")
+  choose_room(tab, "Birch")
+  expect drawn_as(tab, "viewer") == ["6"]
+  expect tab.texts(css(".assurances li"))[4..]
+    == ["You'd see the speakers in chairs 5 and 7 from the side."]
 }
