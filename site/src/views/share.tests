@@ -55,6 +55,23 @@ test "the message places listeners, and leaves out what she isn't using" {
   ]
 }
 
+// Whether Ask for this room, Print and the prompt for a day are each showing.
+fn on_offer(tab: BrowserTab) -> List<Bool> {
+  ["Ask for this room", "Print", "Choose a day."].map(label => tab.is_visible(label))
+}
+
+test "while Day is empty, she's asked for one, and can't ask for the room or print it" {
+  tab = open_finder()
+  tab.type("Day", "2027-02-03")
+  expect on_offer(tab) == [true, true, false]
+  tab.type("Day", "")
+  expect on_offer(tab) == [false, false, true]
+  tab.type("Day", "2027-03-03")
+  expect on_offer(tab) == [true, true, false]
+  tab.click("Ask for this room")
+  expect tab.has_text(css(".message"), "Could we meet in Fern on Wednesday, March 3, 2027,")
+}
+
 test "the sketch is printed whole, though she has zoomed in on it" {
   tab = open_finder()
   tab.click("Zoom in")
