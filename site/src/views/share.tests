@@ -1,4 +1,6 @@
+import random
 import test_tabs { BrowserTab, css, role, wait }
+import time
 import ../building { rooms }
 import ../steps { choose_room, open_finder }
 
@@ -70,6 +72,57 @@ test "while Day is empty, she's asked for one, and can't ask for the room or pri
   expect on_offer(tab) == [true, true, false]
   tab.click("Ask for this room")
   expect tab.has_text(css(".message"), "Could we meet in Fern on Wednesday, March 3, 2027,")
+}
+
+const month_names: List<Text> = [
+  "January", "February", "March", "April", "May", "June", "July", "August", "September", "October",
+  "November", "December",
+]
+
+// The day that the form shows, as the message should give it. Its year has to have four digits.
+fn day_on_form(tab: BrowserTab) -> Text? {
+  day = try time.Date.parse(tab.value("Day"))
+  if not (1000 <= day.year <= 9999) { return none }
+  "{month_names[day.month - 1]} {day.day}, {day.year},"
+}
+
+const date_keys: List<Text> = ["left", "right", "up", "down", "backspace", "0", "1", "2", "3", "9"]
+
+test "whatever she does to Day, a message is offered just for the day that the form shows" {
+  set_time_limit(120s)
+  tab = open_finder()
+
+  // Birch works at this hour on any day. A date takes single keys only in a real browser.
+  tab.type("Start", "16:30")
+  choose_room(tab, "Birch")
+  expect tab.bounding_box("Day").width > 0.0
+
+  var dice = random.new(1), with_day = 0, without_day = 0
+  for _ in 0..120 {
+    match dice.below(10) {
+      // One key from either of these can give a day that the month doesn't have.
+      0 => tab.type("Day", "2027-01-31")
+      1 => tab.type("Day", "2028-02-29")
+      2 => tab.click("Captions")
+      else => tab.press_in("Day", date_keys[dice.below(date_keys.size)])
+    }
+
+    day = day_on_form(tab) else {
+      expect on_offer(tab) == [false, false, true]
+      without_day += 1
+      continue
+    }
+
+    expect on_offer(tab) == [true, true, false] and tab.has_text(css(".when"), day)
+    with_day += 1
+    if dice.below(4) == 0 {
+      tab.click("Ask for this room")
+      expect tab.has_text(css(".message"), day)
+      tab.click("Close")
+    }
+  }
+
+  expect with_day > 20 and without_day > 20
 }
 
 test "the sketch is printed whole, though she has zoomed in on it" {
