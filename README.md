@@ -14,7 +14,7 @@ It's written in Stet, whose pages are experimental and have been tried mostly in
 1. Give the head count, who speaks and the time. Say whether you use an interpreter or captions, how wide an angle you take in, and how far off you can read a face. Those four are remembered in the browser.
 2. The shortlist has the rooms that work, then those that would with a blind closed, then the rest with a reason for each.
 3. Open a room for its seating sketch and the view from your chair. Choose any chair to try it, open or close the blinds, or pick another start time from the strip. A seating that doesn't work is shown in red, as an attempt, with what goes wrong.
-4. **Ask for this room** writes a message for the organizer, and **Print** gives them the sketch.
+4. **Ask for this room** writes a message for the organizer, and **Print** gives them the sketch. While Day is empty or isn't a real date with a four-digit year, the page says "Choose a day." in their place, and the last results stay in view.
 
 ## The rules
 

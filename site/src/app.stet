@@ -15,6 +15,9 @@ import ./views/rooms { Rooms }
 
 var asked = Request { day: next_working_day(today()) }
 
+// This is none while Day is empty or isn't a real date, and `asked` then keeps the last one.
+var day_on_form: time.Date? = @asked.day
+
 // Until she chooses a room or tries something in one, the page shows whichever is best.
 var chosen_room: Text? = none
 
@@ -45,7 +48,7 @@ view Page() {
       </p>
     </header>
     <div class="questions">
-      <MeetingFields asked={edit @asked}/>
+      <MeetingFields asked={edit @asked} day={edit @day_on_form}/>
       <NeedsFields needs={@needs.value} on.adjust={@needs.change(it => it.adjust(value))}/>
     </div>
     <main class="results">
@@ -55,6 +58,7 @@ view Page() {
           key={finding.name()}
           finding={finding}
           day={locale.date(@asked.day, :full)}
+          is_day_on_form={@day_on_form == @asked.day}
           on.use={@chosen_room = finding.name()}
           on.move={@asked.start = value}
         />

@@ -15,6 +15,7 @@ header { display: flex; flex-wrap: wrap; gap: 0.5rem 1rem; align-items: center; 
 header p { font-size: 0.875rem; line-height: 1.35; }
 h2 { font-size: 1.9rem; }
 h2, p { margin: 0; }
+header .no-day { margin-inline-start: auto; color: var(--warning); font-size: 1rem; font-weight: 600; }
 
 .banner {
   display: flex;

@@ -12,7 +12,7 @@ import ./panorama { Panorama }
 import ./share { Share }
 import ./sketch { Sketch }
 
-pub view Detail(finding: Finding, day: Str, on.use, on.move: Start) {
+pub view Detail(finding: Finding, day: Str, is_day_on_form: Bool, on.use, on.move: Start) {
   var tried: Trial? = none
   live shown = show(finding, @tried)
   live clear = @shown.clear_chairs()
@@ -39,7 +39,11 @@ pub view Detail(finding: Finding, day: Str, on.use, on.move: Start) {
         <p>"{@plan.layout} · {@plan.place} · {@plan.chairs.size} chairs"</p>
         <p class="when">"{day}, {finding.scene.meeting.period.label()}"</p>
       </div>
-      if @shown.outcome is :clear(found) { <Share offered={found} day={day}/> }
+      if not is_day_on_form {
+        <p class="no-day" role="status">"Choose a day."</p>
+      } else if @shown.outcome is :clear(found) {
+        <Share offered={found} day={day}/>
+      }
     </header>
     <Banner finding={finding} shown={@shown} on.undo={@tried = none}/>
     if @shown.seating() is some(seated) { <Panorama scene={@shown.scene} seated={seated}/> }

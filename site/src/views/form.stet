@@ -1,11 +1,12 @@
 // The questions. Every answer takes effect at once, so there's nothing to submit.
+import time { Date }
 import ../geometry { Angle }
 import ../meeting { Adjustment, Needs, most_people }
 import ../request { Request, lengths, starts }
 import ../schedule { clock_time }
 import ../words
 
-pub view MeetingFields(edit asked: Request) {
+pub view MeetingFields(edit asked: Request, edit day: Date?) {
   <fieldset class="meeting">
     <legend>"The meeting"</legend>
     <label>
@@ -24,7 +25,7 @@ pub view MeetingFields(edit asked: Request) {
       </select>
     </label>
     <label class="day">
-      "Day" <input type="date" value={@asked.day} on.input={@asked.day = value}/>
+      "Day" <input type="date" value={edit @day} on.input={@asked.day = @day else @asked.day}/>
     </label>
     <label>
       "Start"

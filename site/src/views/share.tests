@@ -74,6 +74,22 @@ test "while Day is empty, she's asked for one, and can't ask for the room or pri
   expect tab.has_text(css(".message"), "Could we meet in Fern on Wednesday, March 3, 2027,")
 }
 
+test "31 February isn't taken for the last real date that she typed" {
+  tab = open_finder()
+
+  // A date takes single keys only in a real browser. These are in month, day and year order.
+  expect tab.bounding_box("Day").width > 0.0
+  tab.focus("Day")
+  for key in ["left", "left", "0", "2", "3"] { tab.press(key) }
+  expect tab.value("Day") == "2027-02-03" and on_offer(tab) == [true, true, false]
+  tab.press("1")
+  expect on_offer(tab) == [false, false, true]
+
+  // A room that doesn't work has no buttons to replace, but its results are just as stale.
+  choose_room(tab, "Elder")
+  expect on_offer(tab) == [false, false, true]
+}
+
 const month_names: List<Text> = [
   "January", "February", "March", "April", "May", "June", "July", "August", "September", "October",
   "November", "December",
