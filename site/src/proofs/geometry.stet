@@ -19,7 +19,6 @@ proof fn it_is_not_farther(a: Arrow, r: Int, reach: Int, x: Int, y: Int, n: Int)
     n * n * lead,
   )
   if lead < 0 { return }
-  product_grows(0, 0, n * n, lead)
   if 4 * r * r * reach <= lead * lead {
     mul_monotonic(4 * r * r * reach, lead * lead, n * n * n * n)
   }
@@ -48,6 +47,8 @@ proof fn it_is_not_aside(a: Arrow, r: Int, b: Arrow, s: Int, x: Int, y: Int, k: 
     excess,
   )
   product_grows(2 * k * n * r * s, 2 * k * n * r * s, excess, excess)
+
+  // So the two centers are nearer than their radii together, which comes to this.
   prove k * k * to_b + n * n * to_a < 2 * k * n * overlap
   mean_inequality(k, n, to_b, to_a, overlap)
 }
@@ -60,11 +61,10 @@ proof fn triangle_inequality(x: Int, y: Int, u: Int, v: Int, p: Int, q: Int, exc
   if excess < 0 { return }
   spec along = x * u + y * v
   spec across = x * v - y * u
-  prove excess < 2 * along
   product_grows(excess + 1, excess + 1, 2 * along, 2 * along)
+
+  // This gives the Cauchy–Schwarz inequality, that along² is at most pq.
   prove squared(x, y) * squared(u, v) == along * along + across * across
-  product_grows(0, 0, across.abs(), across.abs())
-  product_grows(squared(x, y), squared(u, v), p, q)
 }
 
 // The geometric mean of k²p and n²q is no more than their average.

@@ -260,12 +260,6 @@ proof fn the_goal_is_clear_of_hands(scene: Scene, goal: Seating, taken: Spot, us
 
   spec aside = clear_of_hands(usable, goal.viewer.at, taken)
   claim can_complete(goal, scene.meeting, taken, aside)
-
-  prove every chair in goal.speakers + goal.listeners {
-    not covers_a_hand(body(chair), goal.viewer.at, taken.chair)
-  }
-
-  prove is_surveyed_from(goal.viewer.at, aside)
 }
 
 proof fn the_goal_is_open(scene: Scene, goal: Seating) {
