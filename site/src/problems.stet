@@ -49,8 +49,8 @@ fn named(subjects: [Subject]) -> Text {
 table heading(trouble: Trouble) -> Text {
   :behind_pillar      => "Behind a pillar"
   :behind_person      => "Behind someone"
-  :hand_behind_pillar => "A hand is hidden by a pillar"
-  :hand_behind_person => "A hand is hidden by someone"
+  :hand_behind_pillar => "Partly behind a pillar, so a hand is hidden"
+  :hand_behind_person => "Partly behind someone, so a hand is hidden"
   :behind_viewer      => "Behind you"
   :turned_away        => "Facing away from you"
   :too_far            => "Too far away"

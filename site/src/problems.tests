@@ -75,11 +75,13 @@ test "a hidden hand is named, and the shortlist still blames a pillar for what i
   }
 
   pillared = Scene { room: Room { ..hall([]), pillars: [disc(432, 200, 20)] }, meeting: talk }
-  expect problems(pillared, seated).map(it => it.heading) == ["A hand is hidden by a pillar"]
+  expect problems(pillared, seated).map(it => it.heading)
+    == ["Partly behind a pillar, so a hand is hidden"]
   expect main_obstacle(pillared, seated) == "a pillar gets in the way"
 
   bare = Scene { room: hall([]), meeting: talk }
   crowded = Seating { ..seated, speakers: [facing_south(432, 200)] }
-  expect problems(bare, crowded).map(it => it.heading) == ["A hand is hidden by someone"]
+  expect problems(bare, crowded).map(it => it.heading)
+    == ["Partly behind someone, so a hand is hidden"]
   expect main_obstacle(bare, crowded) == "an interpreter's hand is hidden"
 }

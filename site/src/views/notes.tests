@@ -79,7 +79,8 @@ test "an attempt that hides one of the interpreter's hands says so" {
   tab.type("Viewing angle", "90")
   choose_room(tab, "Hazel")
   tab.click("Try chair 12")
-  expect tab.texts(css(".problems li"))[0] == "A hand is hidden by someone: the interpreter."
+  expect tab.texts(css(".problems li"))[0]
+    == "Partly behind someone, so a hand is hidden: the interpreter."
   expect tab.count(css("article .spoiled[data-to=interpreter]")) == 1
 }
 
