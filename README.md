@@ -30,7 +30,7 @@ In every suggested seating:
 She may have to turn, or to watch a speaker in profile. Neither rules a seating out, but she's told.
 
 - Her viewing angle needn't be centered on her chair. Her *turn* is the angle from the way her chair faces to the middle of the narrowest fan that holds the interpreter and the screens in use, as rule 2 measures them. With none of those, there's no turn. A turn is *long* if it's more than 60°.
-- A room's suggestion has a long turn only if every seating that works there, with the same blinds, has one. The same goes for a chair that she tries, among the seatings from that chair. Closing the fewest blinds comes first.
+- A room's suggestion has a long turn only if every seating that works there, with the same blinds, has one. The same goes for a chair that she tries, among the seatings from that chair. Closing the fewest blinds comes first. An attempt takes no account of her turn.
 - In each of the shortlist's two groups that work, rooms with a long turn come after those without.
 - With a long turn, the room's card, its banner and the verdict on a chair that she tries end with a sentence such as "You'd sit turned 77°." The figure is rounded up.
 - Where a speaker's chair faces more than 80° away from her, the notes of a seating that works add "You'd see the speaker in chair 5 from the side." That's never said of the interpreter or a listener.
@@ -50,9 +50,10 @@ Where the brief is silent, the page decides as follows.
 
 **Proved.**
 
-- **What's suggested keeps all six rules.** They're claims on the `Suggestion` type, in [suggestion.stet](site/src/suggestion.stet), so no code can make one that breaks them. The claims spell out the measurements and the sun's hours for themselves. For rule 1, it's also proved that a view which counts as clear has no point inside the obstacle ([geometry.stet](site/src/geometry.stet)).
+- **What's suggested keeps all six rules.** They're claims on the `Suggestion` type, in [suggestion.stet](site/src/suggestion.stet), so no code can make one that breaks them. The claims spell out the measurements and the sun's hours for themselves. For rule 1, it's also proved that a view which counts as clear has no point inside the obstacle. That holds for a face, a screen, and the interpreter's whole width as far back as their middle ([geometry.stet](site/src/geometry.stet)).
 - **No room is turned down wrongly.** A room is ruled out only if no seating keeps the rules, whichever blinds are closed. One that's called too small or booked really is, and one that's called free really is ([finder.stet](site/src/finder.stet), [search.stet](site/src/search.stet)).
 - **As few walls have their blinds closed as will do.**
+- **She has a long turn only where she has to.** A room's suggestion has one only if every seating that keeps the rules with those blinds does, and a chair that she tries only if every such seating from that chair does. Rooms with one come last in their group. Measuring the turn, and telling her of it, are only tested.
 - **The meeting that's judged is the one in the form's answers,** with its whole length ([request.stet](site/src/request.stet)). The shortlist has each room once, judged for that meeting, and in the right group.
 - **A chair that she tries is judged for the same room and meeting,** with the blinds that she chose. It's said to work, and is ringed, just if some seating from it keeps the rules. Until she tries one, the open room has the seating that the shortlist speaks of ([trial.stet](site/src/trial.stet)).
 - **Each mark on the strip of other times** is true of the same meeting, moved to that time ([availability.stet](site/src/availability.stet)).
@@ -65,11 +66,13 @@ These hold for any floor plan, and not just the eight. They're about the values 
 
 - Whether two directions fit in an angle. The claims for rules 2 and 6 share that helper with the code, and it's compared with trigonometry.
 - Rule 2 is proved for each pair among the screens' edges and the corners of a square round the interpreter. That they then all fit in one fan is tested. Rule 6's 110° is proved for a screen's edges, and tested for what's between them.
-- That a view counts as blocked only if the obstacle really reaches it. The proof that no room is turned down wrongly takes the page's own test of a clear view as given.
+- That a view counts as blocked only if the obstacle really reaches it. The proof that no room is turned down wrongly takes the page's own tests of a clear view as given, and they're compared with trigonometry.
 - Which day of the week a date falls on.
-- The ranking, which room opens first, and the nearest time that works.
-- That the interpreter's hands are kept in view where they can be, and that she's warned where they aren't. Rule 1 is proved only for their face.
-- The attempt that's shown when no seating works, and what it's blamed on. For random meetings, the reason is compared with the changes that would make the room work.
+- The rest of the ranking, which room opens first, and the nearest time that works.
+- How many degrees a turn is, and so whether it's long. The claims share that measure with the code. For random meetings, the sentence on each card and each chair's verdict is compared with a turn that's worked out separately.
+- Which speakers she's told that she'd see from the side.
+- That the message is only offered for the day that the form shows. Random keys are pressed in Day, in Chromium.
+- The attempt that's shown when no seating works, and what it's blamed on, including a hidden hand. For random meetings, the reason is compared with the changes that would make the room work.
 - That changing one of her needs leaves the others as they were last saved, by any tab.
 - The floor plans, the form's controls, the passing of values between the views, and the page's words and drawings. The message and the notes are read back and compared with the seating. Suggestions in the eight rooms are also checked by walking along their sightlines, with none of the page's own geometry.
 
@@ -85,7 +88,7 @@ The files in site/src have no vars or views, apart from app.stet and those in vi
 | sight, seating, suggestion | The rules |
 | survey, search, near_miss, measures, finder | Finding and ranking seatings |
 | request, trial, availability | What she has asked for, and what she's trying out |
-| proofs/ | The lemmas behind the claims in suggestion, search and finder |
+| proofs/ | The lemmas behind the claims in geometry, suggestion, search and finder |
 | building, furniture | The eight rooms |
 | words, briefing, problems, message, camera | Sentences, and the projection for the view from her chair |
 
