@@ -11,25 +11,30 @@ It's written in Stet, whose pages are experimental and have been tried mostly in
 
 ## Using it
 
-1. Give the head count, who speaks and the time. Say whether you use an interpreter or captions, how wide an angle you take in, and how far off you can read a face. Those four are remembered in the browser.
+1. Give the head count, who speaks and the time. Say whether you use an interpreter or captions, whether you sign, how wide an angle you take in, and how far off you can read a face. Those five are remembered in the browser. **Two interpreters** belongs to the meeting, so it isn't, and the form recommends it while a meeting of over an hour has one. While Interpreter is off, that switch and **I sign** are hidden and have no effect.
 2. The shortlist has the rooms that work, then those that would with a blind closed, then the rest with a reason for each.
 3. Open a room for its seating sketch and the view from your chair. Choose any chair to try it, open or close the blinds, or pick another start time from the strip. A seating that doesn't work is shown in red, as an attempt, with what goes wrong.
 4. **Ask for this room** writes a message for the organizer, and **Print** gives them the sketch. While Day is empty or isn't a real date with a four-digit year, the page says "Choose a day." in their place, and the last results stay in view.
 
 ## The rules
 
-In every suggested seating:
+In every suggested seating, and for each interpreter if there are two:
 
 1. **Nothing is in the way.** No pillar or occupied seat blocks her view of a speaker's face, any of the interpreter's 40 cm, or any part of a screen that's in use. An attempt that covers the interpreter, but not their face, says that a hand is hidden.
-2. **One look takes it in.** All of the interpreter, the presentation and the captions fall within her viewing angle together.
+2. **One look takes it in.** All of the interpreter, the presentation and the captions fall within her viewing angle together. With two interpreters, both do, so that she can't miss a handover.
 3. **Each attendee has exactly one seat,** including the interpreter.
 4. **Faces can be read.** None that she needs is beyond her distance, in a dark patch, or in front of a sunny window whose blind is open or missing.
 5. **The room is free** for every minute of the meeting.
 6. **The seating is usable.** Nothing that she needs is more than 110° from the way her chair faces, and no speaker's chair faces more than 110° away from her. A screen is within five times its width and 60° of square on, measured from its middle. The interpreter is more than 1.2 m away.
+7. **She can be seen,** while I sign is on. From the interpreter's chair, no pillar or occupied seat covers any of her 40 cm, which is measured as it is for an interpreter. She isn't in a dark patch, or in front of a sunny window whose blind is open or missing. An attempt that breaks this rule says that she can't be seen, and why, and marks her in the sketch.
+
+Two interpreters each have a chair for the whole meeting, and needn't sit side by side. Either can be in the way of anything, including the other. An attempt's problem with one of them gives that one's chair.
+
+A room's suggestion is the *easiest* of all the seatings that work there with its blinds, and a chair that she tries gets the easiest from that chair. The measure is the distance to the farthest face, an interpreter's included, plus the width of the fan that holds the interpreters and the screens in use. Ten centimeters count the same as a degree. Closing the fewest blinds comes first, and then sparing her a long turn. An attempt needn't be the easiest.
 
 She may have to turn, or to watch a speaker in profile. Neither rules a seating out, but she's told.
 
-- Her viewing angle needn't be centered on her chair. Her *turn* is the angle from the way her chair faces to the middle of the narrowest fan that holds the interpreter and the screens in use, as rule 2 measures them. With none of those, there's no turn. A turn is *long* if it's more than 60°.
+- Her viewing angle needn't be centered on her chair. Her *turn* is the angle from the way her chair faces to the middle of the narrowest fan that holds the interpreters and the screens in use, as rule 2 measures them. With none of those, there's no turn. A turn is *long* if it's more than 60°.
 - A room's suggestion has a long turn only if every seating that works there, with the same blinds, has one. The same goes for a chair that she tries, among the seatings from that chair. Closing the fewest blinds comes first. An attempt takes no account of her turn.
 - In each of the shortlist's two groups that work, rooms with a long turn come after those without.
 - With a long turn, the room's card, its banner and the verdict on a chair that she tries end with a sentence such as "You'd sit turned 77°." The figure is rounded up.
@@ -37,14 +42,14 @@ She may have to turn, or to watch a speaker in profile. Neither rules a seating 
 
 Where the brief is silent, the page decides as follows.
 
-- The head count includes her, but not the interpreter. Everyone else may speak, unless she says that fewer will. If the head count shrinks to fit that number, the form shows "Everyone", and the number comes back if it grows again. Listeners needn't be seen, but can be in the way.
+- The head count includes her, but not the interpreters. Everyone else may speak, unless she says that fewer will. If the head count shrinks to fit that number, the form shows "Everyone", and the number comes back if it grows again. Listeners needn't be seen, but can be in the way.
 - Plans are flat, so nobody is seen over. A person is 40 cm wide, and every line of sight to a face or a screen passes an obstacle by 8 cm, which is half a face. The rest of the interpreter has no such margin: an obstacle covers them if the two overlap as she sees them, and any of it is nearer than their middle. Tables and empty chairs hide nothing.
 - A window is bright if the sun is on it for any of the meeting. That's 7:00–11:00 in the east, 10:30–15:00 in the south and 14:00–19:00 in the west, all year. Bookings repeat weekly.
 - An interpreter turns their chair to face her, so it doesn't matter which way it stood.
 - A room with no caption display shows the captions on its main screen.
-- As few blinds are closed as will do. All those on one wall close together, and count as one.
-- Apart from long turns, chairs and rooms are ranked by how near the farthest face is, and how close together the interpreter and the screens are. Ten centimeters count the same as a degree.
-- A free room that's ruled out is blamed on the first of these that would be enough to mend: a bright window, the pillars, a dark patch, her angle or her distance. Otherwise it's the commonest fault in an attempt, and there may be others.
+- As few blinds are closed as will do. All those on one wall close together, and count as one. One may be closed just so that she can be seen.
+- Apart from long turns, rooms are ranked by how easy their suggestions are.
+- A free room that's ruled out is blamed on the first of these that would be enough to mend: a bright window, the pillars, a dark patch, her angle, her distance or someone who hides her from an interpreter. Otherwise it's the commonest fault in an attempt, and there may be others.
 
 ## What's proved, and what's only tested
 
