@@ -1,11 +1,9 @@
 // How one room would suit the same meeting at each other time of the day.
-import ./finder { judge, works_with }
+import ./finder { fewest_blinds, works_with }
 import ./meeting { Meeting }
 import ./request { Start, starts }
 import ./room { Room, Wall }
-import ./schedule { Period, is_free }
-import ./sight { Scene }
-import ./suggestion { keeps_every_rule }
+import ./schedule { Period, clash, is_free }
 
 pub table Standing | label: Str {
   ready            | "works"
@@ -51,20 +49,10 @@ pub fn day_in(room: Room, meeting: Meeting) -> List<Slot> {
 fn standing_of(room: Room, meeting: Meeting) -> Standing {
   claim is_true_of(result, room, meeting)
 
-  finding = judge(room, meeting)
-  prove if finding.verdict is :works(found) {
-    keeps_every_rule(
-      Scene { room, meeting, closed_blinds: finding.scene.closed_blinds },
-      found.seating,
-    ) and works_with(room, meeting, finding.scene.closed_blinds)
-  }
-
-  match finding.verdict {
-    :works(_) if finding.scene.closed_blinds.is_empty() => :ready
-    :works(_) => :with_blinds
-    :booked(_) => :booked
-    :too_small | :no_clear_seat(_) => :unsuitable
-  }
+  if room.chairs.size < meeting.chairs_needed() { return :unsuitable }
+  if clash(room.diary, meeting.day, meeting.period) is not none { return :booked }
+  blinds = fewest_blinds(room, meeting) else return :unsuitable
+  if blinds.is_empty() { :ready } else { :with_blinds }
 }
 
 // The closest start at which the room works. Of two that are as close, it's the later.

@@ -2,9 +2,9 @@
 import ./measures { effort, has_long_turn }
 import ./meeting { Meeting }
 import ./near_miss { near_miss }
-import ./room { Room, Wall }
+import ./room { Chair, Room, Wall }
 import ./schedule { Booking, clash, is_free }
-import ./search { best_seating_from, spares_her_from, works_from }
+import ./search { best_seating_from, seating_from, spares_her_from, works_from }
 import ./seating { Seating }
 import ./sight { Scene }
 import ./suggestion { Suggestion, has_enough_chairs, keeps_every_rule, only_sunny_blinds_matter }
@@ -82,6 +82,28 @@ pub fn judge(room: Room, meeting: Meeting) -> Finding {
     return Finding { scene, verdict: :booked(booking) }
   }
 
+  if fewest_blinds(room, meeting) is some(blinds) {
+    scene.closed_blinds = blinds
+    found = easiest_seating(scene) else panic("the room works with these blinds")
+    verdict = Verdict.works(checked(scene, found))
+    return Finding { scene, verdict }
+  }
+
+  // Every useful blind is closed, so that the near miss isn't blamed on one that could be.
+  scene.closed_blinds = scene.useful_blinds()
+  verdict = Verdict.no_clear_seat(near_miss(scene))
+  Finding { scene, verdict }
+}
+
+// The blinds to close for the room to work, if any will do. This stops at the first seating that it
+// finds, so it's much quicker than `judge`.
+pub fn fewest_blinds(room: Room, meeting: Meeting) -> List<Wall>? {
+  claim if result is some(closed) { works_with(room, meeting, closed) }
+  claim every blinds: List<Wall> {
+    if works_with(room, meeting, blinds) { result is some(closed) and closed.size <= blinds.size }
+  }
+
+  var scene = Scene { room, meeting }
   useful = scene.useful_blinds()
   ways = ways_to_close(useful)
   prove every blinds: List<Wall> {
@@ -96,15 +118,19 @@ pub fn judge(room: Room, meeting: Meeting) -> Finding {
     invariant every tried in ways[..i] { not works_with(room, meeting, tried) }
 
     scene.closed_blinds = blinds
-    if easiest_seating(scene) is some(found) {
-      verdict = Verdict.works(checked(scene, found))
-      return Finding { scene, verdict }
-    }
+    if room.chairs.any(viewer => can_sit_in(scene, viewer)) { return blinds }
   }
 
-  // Every useful blind is closed by now, so the near miss isn't blamed on one that could be.
-  verdict = Verdict.no_clear_seat(near_miss(scene))
-  Finding { scene, verdict }
+  none
+}
+
+// Whether the others can be seated so that this chair works for her.
+pub fn can_sit_in(scene: Scene, viewer: Chair) -> Bool {
+  claim result == works_from(scene, viewer)
+
+  found = seating_from(scene, viewer) else return false
+  _ = checked(scene, found)
+  true
 }
 
 // Every choice of blinds, with the fewest first, so that none is closed for nothing.

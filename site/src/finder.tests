@@ -1,7 +1,7 @@
 import ./building { rooms }
 import ./geometry { Angle, Arrow, Point, Span }
 import ./meeting { HeadCount, Needs, Reach }
-import ./room { Chair, Window }
+import ./room { Window }
 import ./samples {
   all_day, at, corner_room, discussion, east_window, facing_north, facing_south, hall,
   sees_to_either_side, signing,

@@ -1,5 +1,5 @@
 // What a room looks like as it's suggested, or with a chair and blinds of her own choosing.
-import ./finder { Finding, checked }
+import ./finder { Finding, can_sit_in, checked }
 import ./measures { has_long_turn }
 import ./near_miss { near_miss_from }
 import ./room { Chair, Wall }
@@ -99,7 +99,7 @@ pub fn Showing.clear_chairs(self) -> List<Chair> {
   claim every chair in @scene.room.chairs { result.has(chair) == works_from(@scene, chair) }
 
   if @outcome is :unused { return [] }
-  @scene.room.chairs.filter(chair => suggest_from(@scene, chair) is not none)
+  @scene.room.chairs.filter(chair => can_sit_in(@scene, chair))
 }
 
 fn suggest_from(scene: Scene, viewer: Chair) -> Suggestion? {
