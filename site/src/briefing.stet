@@ -73,7 +73,7 @@ pub fn assurances(it: Suggestion) -> List<Assurance> {
     text: "You have a clear view of {listed([speakers] + focal)}.",
   })
 
-  if it.scene.focal_points(it.seating.interpreter).size > 1 {
+  if it.scene.focal_points(it.seating.interpreters).size > 1 {
     lines.push(Assurance {
       topic: :angle,
       text: "It takes {angle} of your {needs.angle.degrees}° to see {listed(focal)}.",

@@ -16,7 +16,7 @@ fn extra_lines(
 
   seated = Seating {
     viewer: plan.chairs[0],
-    interpreter: plan.chairs[1],
+    interpreters: [plan.chairs[1]],
     speakers: plan.chairs[2..2 + speakers.size],
     listeners: plan.chairs[2 + speakers.size..],
   }

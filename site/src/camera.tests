@@ -22,7 +22,7 @@ test "a wall that's just behind her shows at both edges of a wide picture" {
 test "the picture takes in all that she needs" {
   seated = Seating {
     viewer: facing_north(400, 500),
-    interpreter: facing_south(600, 300),
+    interpreters: [facing_south(600, 300)],
     speakers: [facing_north(300, 500)],
     listeners: [],
   }

@@ -181,7 +181,7 @@ fn expect_sound(it: Suggestion) {
   (plan, asked, eye) = (it.scene.room, it.scene.meeting, it.seating.viewer.at)
   var targets = it.seating.faces().map(chair => Span.at(chair.at))
   var focal = List<Point>()
-  if it.seating.interpreter is some(chair) {
+  for chair in it.seating.interpreters {
     for (dx, dy) in [
       (20, 0), (14, 14), (0, 20), (-14, 14), (-20, 0), (-14, -14), (0, -20), (14, -14),
     ] {

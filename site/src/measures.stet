@@ -20,7 +20,7 @@ pub fn turn(from: Arrow, to: Arrow) -> F64 {
 
 // The widest angle between any two of the things that she has to take in together.
 pub fn spread(scene: Scene, seating: Seating) -> F64 {
-  arrows = scene.focal_points(seating.interpreter).map(point => seating.viewer.at.toward(point))
+  arrows = scene.focal_points(seating.interpreters).map(point => seating.viewer.at.toward(point))
   arrows.flat_map(a => arrows.map(b => turn(a, b).abs())).max() else 0.0
 }
 
@@ -45,20 +45,20 @@ pub fn bearing(arrow: Arrow) -> F64 { turn(Arrow { x: 0, y: -1 }, arrow) }
 // The same direction, from -180° to 180°.
 pub fn wrapped(degrees: F64) -> F64 { (degrees + 180.0).floor_mod(360.0) - 180.0 }
 
-// The bearing to look along, so as to have the interpreter and the screens evenly on either side.
-pub fn gaze(scene: Scene, eye: Point, interpreter: Chair?) -> F64? {
-  arrows = scene.focal_points(interpreter).map(point => eye.toward(point))
+// The bearing to look along, so as to have the interpreters and the screens evenly on either side.
+pub fn gaze(scene: Scene, eye: Point, interpreters: [Chair]) -> F64? {
+  arrows = scene.focal_points(interpreters).map(point => eye.toward(point))
   first = try arrows.first()
   turns = arrows.map(arrow => turn(first, arrow))
   bearing(first) + ((try turns.min()) + (try turns.max())) / 2.0
 }
 
 // How far her gaze is from the way her chair faces, if that's a long turn.
-pub fn long_turn(scene: Scene, viewer: Chair, interpreter: Chair?) -> F64? {
-  degrees = wrapped((try gaze(scene, viewer.at, interpreter)) - bearing(viewer.facing)).abs()
+pub fn long_turn(scene: Scene, viewer: Chair, interpreters: [Chair]) -> F64? {
+  degrees = wrapped((try gaze(scene, viewer.at, interpreters)) - bearing(viewer.facing)).abs()
   if degrees > longest_easy_turn { degrees } else { none }
 }
 
 pub fn has_long_turn(scene: Scene, seating: Seating) -> Bool {
-  long_turn(scene, seating.viewer, seating.interpreter) is not none
+  long_turn(scene, seating.viewer, seating.interpreters) is not none
 }

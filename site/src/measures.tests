@@ -6,7 +6,7 @@ import ./samples { at, discussion, facing_north, facing_south, hall, signing }
 // The speakers are 500 cm and 200 cm away, and the screen reaches 11.31° to each side.
 const seated = Seating {
   viewer: facing_north(400, 500),
-  interpreter: none,
+  interpreters: [],
   speakers: [facing_south(100, 100), facing_south(600, 500)],
   listeners: [facing_north(800, 800), facing_north(1400, 800)],
 }
@@ -21,7 +21,7 @@ test "effort is a point for each 10 cm to the farthest face, and one for each de
 
 test "the interpreter counts toward both the distance and the spread" {
   // They're 600 cm away, and their near shoulder is atan(500 / 340), or 55.78°, to her right.
-  interpreted = Seating { ..seated, interpreter: facing_south(880, 140) }
+  interpreted = Seating { ..seated, interpreters: [facing_south(880, 140)] }
   expect farthest_face(interpreted) == 600.0
   expect spread(talk, interpreted).to_fixed(2) == "67.09"
   expect effort(talk, interpreted).to_fixed(2) == "127.09"
@@ -40,7 +40,7 @@ test "a turn is long past 60°, to either side, and whichever way her chair face
   for side in [1, -1] {
     turns = [(1731, -1000), (1733, -1000), (100, 100)].map(((x, y)) => {
       viewer = Chair { ..seated.viewer, facing: Arrow { x: side * x, y } }
-      long_turn(talk, viewer, none).map(it => it.to_fixed(2))
+      long_turn(talk, viewer, []).map(it => it.to_fixed(2))
     })
 
     expect turns == [none, some("60.01"), some("135.00")]
@@ -49,13 +49,13 @@ test "a turn is long past 60°, to either side, and whichever way her chair face
   // Her chair and her gaze are 45° to either side of due south, where bearings start over.
   no_slides = Scene { ..talk, meeting: Meeting { ..talk.meeting, has_presentation: false } }
   viewer = Chair { ..seated.viewer, facing: Arrow { x: 100, y: 100 } }
-  expect long_turn(no_slides, viewer, facing_north(200, 700))?.to_fixed(2) == "90.00"
-  expect long_turn(no_slides, viewer, facing_north(380, 700)) is none
-  expect long_turn(no_slides, viewer, none) is none
+  expect long_turn(no_slides, viewer, [facing_north(200, 700)])?.to_fixed(2) == "90.00"
+  expect long_turn(no_slides, viewer, [facing_north(380, 700)]) is none
+  expect long_turn(no_slides, viewer, []) is none
 }
 
 test "her turn is to the middle of the whole fan" {
   // The fan runs from 11.31° left of north to 55.78° right of it, and her chair faces west.
   viewer = Chair { ..seated.viewer, facing: Arrow { x: -100, y: 0 } }
-  expect long_turn(talk, viewer, facing_south(880, 140))?.to_fixed(2) == "112.24"
+  expect long_turn(talk, viewer, [facing_south(880, 140)])?.to_fixed(2) == "112.24"
 }

@@ -40,6 +40,8 @@ pub data Meeting {
 
 pub fn Meeting.listeners(self) -> Int { @head_count - 1 - @speakers }
 
-pub fn Meeting.chairs_needed(self) -> Int {
-  @head_count + if @needs.has_interpreter { 1 } else { 0 }
+pub fn Meeting.interpreters(self) -> Int {
+  if @needs.has_interpreter { 1 } else { 0 }
 }
+
+pub fn Meeting.chairs_needed(self) -> Int { @head_count + @interpreters() }

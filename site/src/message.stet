@@ -8,7 +8,10 @@ pub fn message(it: Suggestion, day: Str) -> Text {
   empty = plan.chairs.filter(chair => seated.role_in(chair) is none)
 
   var points: List<Text> = ["I'll sit in {numbers([seated.viewer])}."]
-  if seated.interpreter is some(chair) { points.push("The interpreter needs {numbers([chair])}.") }
+  if not seated.interpreters.is_empty() {
+    points.push("The interpreter needs {numbers(seated.interpreters)}.")
+  }
+
   points.push("Anyone who will speak should take {any_of(seated.speakers)}.")
   if not seated.listeners.is_empty() {
     points.push("Anyone else should take {any_of(seated.listeners)}.")

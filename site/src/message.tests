@@ -23,14 +23,13 @@ fn sorted_numbers(chairs: [Chair]) -> List<Int> { chairs.map(chair => chair.numb
 // Whoever follows the message or the notes has to end up in the seating that was checked.
 fn expect_it_reads_back(found: Suggestion) {
   seated = found.seating
-  interpreters: List<Chair> = if seated.interpreter is some(chair) { [chair] } else { [] }
-  taken = [seated.viewer] + interpreters + seated.speakers + seated.listeners
+  taken = [seated.viewer] + seated.interpreters + seated.speakers + seated.listeners
   lines = message(found, "Monday").lines()
   notes = allocations(found.scene, seated)
 
   parts: List<(Text, Text, List<Chair>)> = [
     ("- I'll sit", "You", [seated.viewer]),
-    ("- The interpreter", "Interpreter", interpreters),
+    ("- The interpreter", "Interpreter", seated.interpreters),
     ("- Anyone who will speak", "Speakers", seated.speakers),
     ("- Anyone else", "Listeners", seated.listeners),
     (

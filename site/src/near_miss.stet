@@ -65,12 +65,12 @@ fn attempt(scene: Scene, viewer: Chair) -> Seating {
   require scene.room.chairs.size >= scene.meeting.chairs_needed()
 
   var draft = Draft { free: spots_around(scene, viewer) }
-  var seated = Seating { viewer, interpreter: none, speakers: [], listeners: [] }
-  if scene.meeting.needs.has_interpreter {
+  var seated = Seating { viewer, interpreters: [], speakers: [], listeners: [] }
+  for _ in 0..scene.meeting.interpreters() {
     spot = copy draft.free.min_by(
       it => (draft.harm_to_face(it, it.suits_interpreter), glance(scene, viewer, it.chair))
     )
-    seated.interpreter = draft.seat(spot, is_watched: true)
+    seated.interpreters.push(draft.seat(spot, is_watched: true))
   }
 
   for _ in 0..scene.meeting.speakers {

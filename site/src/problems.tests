@@ -14,7 +14,7 @@ test "problems are grouped by kind, with the commonest first" {
   scene = Scene { room: plan, meeting: discussion(4) }
   seated = Seating {
     viewer: plan.chairs[0],
-    interpreter: plan.chairs[1],
+    interpreters: [plan.chairs[1]],
     speakers: [plan.chairs[4], plan.chairs[2], plan.chairs[3]],
     listeners: [],
   }
@@ -41,7 +41,7 @@ test "each kind of trouble has its own heading, and its own reason on the shortl
     (facing_south(100, 300), "In shadow", "a corner is too dark"),
     (facing_south(600, 400), "Against the bright east window", "the east window has no blind"),
   ] {
-    seated = Seating { viewer, interpreter: none, speakers: [speaker], listeners: [] }
+    seated = Seating { viewer, interpreters: [], speakers: [speaker], listeners: [] }
     expect problems(scene, seated).map(it => it.heading) == [title]
     expect main_obstacle(scene, seated) == reason
   }
@@ -52,7 +52,7 @@ test "so do an interpreter who's too close, and a screen that's too side-on" {
   scene = Scene { room: hall([]), meeting: discussion(2, needs: wide) }
   close = Seating {
     viewer: facing_north(400, 500),
-    interpreter: facing_south(470, 430),
+    interpreters: [facing_south(470, 430)],
     speakers: [],
     listeners: [],
   }
@@ -60,7 +60,7 @@ test "so do an interpreter who's too close, and a screen that's too side-on" {
   expect problems(scene, close).map(it => it.heading) == ["Too close for signing"]
   expect main_obstacle(scene, close) == "the interpreter is too close"
 
-  aside = Seating { ..close, viewer: facing_north(700, 100), interpreter: none }
+  aside = Seating { ..close, viewer: facing_north(700, 100), interpreters: [] }
   expect problems(scene, aside).map(it => it.heading) == ["Too side-on to read"]
   expect main_obstacle(scene, aside) == "a screen is too side-on"
 }
@@ -69,7 +69,7 @@ test "a hidden hand is named, and the shortlist still blames a pillar for what i
   talk = Meeting { ..discussion(2), has_presentation: false }
   seated = Seating {
     viewer: facing_north(400, 500),
-    interpreter: facing_south(400, 100),
+    interpreters: [facing_south(400, 100)],
     speakers: [],
     listeners: [],
   }

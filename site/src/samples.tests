@@ -102,7 +102,7 @@ pub fn turn_in(scene: Scene, seated: Seating) -> F64 {
   if scene.meeting.has_presentation { screens.push(plan.screen) }
   if scene.meeting.needs.has_captions { screens.push(plan.caption_display else plan.screen) }
   var points = screens.flat_map(it => [(it.from.x, it.from.y), (it.to.x, it.to.y)])
-  if seated.interpreter is some(chair) {
+  for chair in seated.interpreters {
     for x in [-20, 20] {
       for y in [-20, 20] { points.push((chair.at.x + x, chair.at.y + y)) }
     }
@@ -118,13 +118,25 @@ pub fn turn_in(scene: Scene, seated: Seating) -> F64 {
   ((angles.min() else 0.0) + (angles.max() else 0.0)).abs() / 2.0
 }
 
-// Whether she can see the interpreter for `width` cm to either side of their face, which is where
-// their hands are. It uses none of the page's own geometry.
+// Whether she can see each interpreter for `width` cm to either side of their face, which is where
+// their hands are.
 pub fn sees_to_either_side(plan: Room, seated: Seating, width: F64) -> Bool {
-  signer = seated.interpreter else return true
-  eye = seated.viewer.at
+  seated.interpreters.all(signer => is_seen_across(plan, seated, seated.viewer, signer, width))
+}
+
+// The same for any two people in a seating. It uses none of the page's own geometry.
+pub fn is_seen_across(
+  plan: Room,
+  seated: Seating,
+  watcher: Chair,
+  signer: Chair,
+  width: F64,
+) -> Bool {
+  eye = watcher.at
   (x, y) = (F64(signer.at.x - eye.x), F64(signer.at.y - eye.y))
-  people = (seated.speakers + seated.listeners).map(chair => disc(chair.at.x, chair.at.y, 20))
+  people = (seated.speakers + seated.listeners + seated.interpreters)
+    .filter(chair => chair != watcher and chair != signer)
+    .map(chair => disc(chair.at.x, chair.at.y, 20))
 
   [width, -width].all(side => {
     (to_x, to_y) = (x - side * y / x.hypot(y), y + side * x / x.hypot(y))

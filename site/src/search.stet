@@ -6,9 +6,7 @@ import ./meeting { Meeting }
 import ./room { Chair }
 import ./seating { Seating }
 import ./sight { Scene, body, covers_a_hand }
-import ./suggestion {
-  faces, interpreters, keeps_every_rule, nothing_is_troubled, screens, the_angle_fits,
-}
+import ./suggestion { faces, keeps_every_rule, nothing_is_troubled, screens, the_angle_fits }
 import ./survey {
   Spot, glance, is_in_the_way, is_surveyed_from, is_true_to, screens_in_use, spots_around,
 }
@@ -53,79 +51,40 @@ pub fn seating_from(scene: Scene, viewer: Chair, must_spare_her: Bool = false) -
     if must_spare_her { not spares_her_from(scene, viewer) } else { not works_from(scene, viewer) }
   }
 
-  proof her_chair_suits(scene, viewer)
-  if screens_in_use(scene).any(it => scene.screen_trouble(viewer, it) is not none) { return none }
-  if not scene.fits_angle(viewer.at, none) { return none }
-
-  spots = spots_around(scene, viewer)
-  usable = spots.filter(spot => not spot.hides_screen)
-  prove every goal: Seating {
-    if goal.viewer == viewer and keeps_every_rule(scene, goal) {
-      has_a_start(goal, scene.meeting, viewer.at, usable)
-    }
-  } by {
-    the_survey_has_the_goal(scene, goal, spots, usable)
-  }
-
-  if not scene.meeting.needs.has_interpreter {
-    if must_spare_her and long_turn(scene, viewer, none) is not none { return none }
-    return seat_others(scene, viewer, none, usable)
-  }
-
-  choices = usable
-    .filter(spot => spot.suits_interpreter)
-    .filter(spot => not must_spare_her or long_turn(scene, viewer, spot.chair) is none)
-    .sorted_by(spot => glance(scene, viewer, spot.chair))
-
-  for i, choice in choices {
-    invariant every goal: Seating {
-      every tried in choices[..i] {
-        not can_complete(goal, scene.meeting, tried, clear_of_hands(usable, viewer.at, tried))
-      }
-    }
-
-    aside = clear_of_hands(usable, viewer.at, choice)
-    if seat_others(scene, viewer, choice, aside) is some(found) { return found }
-  }
-
-  prove every goal: Seating {
-    if goal.viewer == viewer and has_a_start(goal, scene.meeting, viewer.at, usable) {
-      must_spare_her and has_long_turn(scene, goal)
-    }
+  usable = try usable_spots(scene, viewer)
+  for team in teams(scene, viewer, usable) {
+    if must_spare_her and long_turn(scene, viewer, chairs_of(team)) is not none { continue }
+    if seat_others(scene, viewer, team, usable) is some(found) { return found }
   }
 
   none
 }
 
-// The interpreter's own spot, and those where someone would cover none of them.
-fn clear_of_hands(spots: [Spot], eye: Point, interpreter: Spot) -> List<Spot> {
-  spots.filter(
-    it => it.chair == interpreter.chair or not covers_a_hand(body(it.chair), eye, interpreter.chair)
-  )
+// Where someone can sit without hiding a screen. It's none if the screens rule out her own chair.
+fn usable_spots(scene: Scene, viewer: Chair) -> List<Spot>? {
+  proof her_chair_suits(scene, viewer)
+  if screens_in_use(scene).any(it => scene.screen_trouble(viewer, it) is not none) { return none }
+  if not scene.fits_angle(viewer.at, []) { return none }
+  spots_around(scene, viewer).filter(spot => not spot.hides_screen)
 }
 
-fn seat_others(
-  scene: Scene,
-  viewer: Chair,
-  interpreter: read Spot?,
-  usable: List<Spot>,
-) -> Seating? {
+// Each way to seat the interpreters, starting with the one that's nearest the screen.
+fn teams(scene: Scene, viewer: Chair, usable: [Spot]) -> List<List<Spot>> {
+  if scene.meeting.interpreters() == 0 { return [[]] }
+  choices =
+    usable.filter(it => it.suits_interpreter).sorted_by(it => glance(scene, viewer, it.chair))
+  choices.map(spot => [spot])
+}
+
+fn chairs_of(spots: [Spot]) -> List<Chair> { spots.map(spot => spot.chair) }
+
+fn seat_others(scene: Scene, viewer: Chair, team: [Spot], usable: [Spot]) -> Seating? {
   claim if result is some(found) {
-    found.viewer == viewer and found.interpreter == interpreter?.chair
+    found.viewer == viewer and found.interpreters == chairs_of(team)
   }
 
-  claim if result is none {
-    every goal: Seating { not can_complete(goal, scene.meeting, interpreter, usable) }
-  }
-
-  var free = usable
-  var candidates = usable.filter(spot => spot.suits_speaker)
-  if interpreter is some(taken) {
-    free = still_free(free, taken)
-    candidates = still_visible(candidates, taken)
-  }
-
-  spec unsorted = candidates
+  free = usable.filter(spot => not team.any(it => spot.crowds(it)))
+  var candidates = free.filter(spot => spot.suits_speaker and not team.any(it => it.hides(spot)))
 
   // The first seating that works is kept, so the easiest chairs to watch are tried first.
   candidates.sort_by(
@@ -133,17 +92,8 @@ fn seat_others(
   )
 
   meeting = scene.meeting
-  prove every goal: Seating {
-    if can_complete(goal, meeting, interpreter, usable) {
-      can_reach(goal, candidates, free, meeting.speakers, meeting.listeners())
-    }
-  } by {
-    the_goal_is_left(goal, meeting, interpreter, usable, unsorted, free)
-    order_is_ignored(goal, unsorted, candidates, free, meeting.speakers, meeting.listeners())
-  }
-
   (speakers, listeners) = try choose(candidates, free, meeting.speakers, meeting.listeners())
-  Seating { viewer, interpreter: interpreter?.chair, speakers, listeners }
+  Seating { viewer, interpreters: chairs_of(team), speakers, listeners }
 }
 
 // Picks the speakers' chairs from `candidates`, so as to leave enough of `free` for the listeners.

@@ -36,7 +36,7 @@ test "the interpreter gets the chair that's closest to the screen without hiding
   ])
   found = seating_from(Scene { room: layout, meeting: discussion(2) }, layout.chairs[0])
     else panic("there is one")
-  expect found.interpreter?.number == 4 and numbers(found.speakers) == [3]
+  expect numbers(found.interpreters) == [4] and numbers(found.speakers) == [3]
 }
 
 test "a lone speaker sits ahead of her, and not at her elbow" {
@@ -60,7 +60,10 @@ fn can_be_completed(scene: Scene, partial: Seating, next: Int, turn: F64 = 180.0
     ways.push(Seating { ..partial, listeners: partial.listeners + [chair] })
   }
 
-  if partial.interpreter is none { ways.push(Seating { ..partial, interpreter: chair }) }
+  if partial.interpreters.size < scene.meeting.interpreters() {
+    ways.push(Seating { ..partial, interpreters: partial.interpreters + [chair] })
+  }
+
   ways.any(way => can_be_completed(scene, way, next + 1, turn: turn))
 }
 
@@ -97,7 +100,7 @@ test "the search finds a seating just when trying everything does" {
     scene = crowded_scene(edit dice)
     viewer = scene.room.chairs[0]
     found = seating_from(scene, viewer)
-    empty = Seating { viewer, interpreter: none, speakers: [], listeners: [] }
+    empty = Seating { viewer, interpreters: [], speakers: [], listeners: [] }
     expect (found is not none) == can_be_completed(scene, empty, 1)
     if found is some(answer) {
       expect Suggestion.of(scene, answer) is not none
@@ -124,7 +127,7 @@ test "no seating that's found hides a hand, and the search gives up only if it h
     // Trying everything is slow, so it's kept for where an attempt hides a hand.
     faults = near_miss_from(scene, viewer).faults(scene)
     if not faults.any(it => it.trouble is :hand_behind_person | :hand_behind_pillar) { continue }
-    empty = Seating { viewer, interpreter: none, speakers: [], listeners: [] }
+    empty = Seating { viewer, interpreters: [], speakers: [], listeners: [] }
     expect not can_be_completed(scene, empty, 1)
     close_calls += 1
   }
@@ -147,7 +150,7 @@ test "the best seating from a chair has a long turn only if trying everything fi
     (some(found), some(first)) = (best, usual) else continue
     expect Suggestion.of(scene, found) is not none
     if turn_in(scene, found) > 60.0 {
-      empty = Seating { viewer, interpreter: none, speakers: [], listeners: [] }
+      empty = Seating { viewer, interpreters: [], speakers: [], listeners: [] }
       expect not can_be_completed(scene, empty, 1, turn: 60.0)
       turned += 1
     }

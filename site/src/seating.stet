@@ -5,7 +5,7 @@ import ./sight { Scene, Trouble, blocks, body, covers_a_hand, face }
 
 pub data Seating {
   viewer: Chair,
-  interpreter: Chair?,
+  interpreters: List<Chair>,
   speakers: List<Chair>,
   listeners: List<Chair>,
 }
@@ -18,20 +18,14 @@ pub type Subject = interpreter(Chair) | speaker(Chair) | presentation | captions
 pub data Fault { subject: Subject, trouble: Trouble }
 
 // The chairs of the people whose faces she has to see.
-pub fn Seating.faces(self) -> List<Chair> {
-  if @interpreter is some(chair) { @speakers + [chair] } else { @speakers }
-}
+pub fn Seating.faces(self) -> List<Chair> { @speakers + @interpreters }
 
 // A chair for each attendee but the viewer.
-pub fn Seating.others(self) -> List<Chair> {
-  var chairs = @speakers + @listeners
-  if @interpreter is some(chair) { chairs.push(chair) }
-  chairs
-}
+pub fn Seating.others(self) -> List<Chair> { @speakers + @listeners + @interpreters }
 
 pub fn Seating.role_in(self, chair: Chair) -> Role? {
   if chair == @viewer { return :viewer }
-  if @interpreter == chair { return :interpreter }
+  if @interpreters.has(chair) { return :interpreter }
   if @speakers.has(chair) { return :speaker }
   if @listeners.has(chair) { return :listener }
   none
@@ -39,7 +33,7 @@ pub fn Seating.role_in(self, chair: Chair) -> Role? {
 
 pub fn Seating.subjects(self, scene: Scene) -> List<Subject> {
   var subjects = @speakers.map(chair => Subject.speaker(chair))
-  if @interpreter is some(chair) { subjects.push(:interpreter(chair)) }
+  subjects += @interpreters.map(chair => Subject.interpreter(chair))
   if scene.meeting.has_presentation { subjects.push(:presentation) }
   if scene.meeting.needs.has_captions { subjects.push(:captions) }
   subjects
@@ -90,7 +84,9 @@ pub fn Seating.faults(self, scene: Scene) -> List<Fault> {
     .filter_map(subject => @trouble_with(scene, subject).map(trouble => Fault { subject, trouble }))
 }
 
-pub fn Seating.fits_angle(self, scene: Scene) -> Bool { scene.fits_angle(@viewer.at, @interpreter) }
+pub fn Seating.fits_angle(self, scene: Scene) -> Bool {
+  scene.fits_angle(@viewer.at, @interpreters)
+}
 
 // Whether there's one of the room's chairs for each attendee, and none is shared.
 pub fn Seating.seats_everyone(self, scene: Scene) -> Bool {
@@ -98,7 +94,7 @@ pub fn Seating.seats_everyone(self, scene: Scene) -> Bool {
 
   @speakers.size == scene.meeting.speakers
     and @listeners.size == scene.meeting.listeners()
-    and (@interpreter is not none) == scene.meeting.needs.has_interpreter
+    and @interpreters.size == scene.meeting.interpreters()
     and chairs.all(chair => scene.room.chairs.has(chair))
     and are_apart(chairs)
 }

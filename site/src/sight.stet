@@ -141,11 +141,10 @@ pub fn Scene.glare_behind(self, eye: Point, chair: Chair) -> Wall? {
   none
 }
 
-// What she has to take in together, without turning her head: all of the interpreter, and both
+// What she has to take in together, without turning her head: all of each interpreter, and both
 // edges of each screen that's in use.
-pub fn Scene.focal_points(self, interpreter: Chair?) -> List<Point> {
-  var points = List<Point>()
-  if interpreter is some(chair) { points += corners_around(chair.at) }
+pub fn Scene.focal_points(self, interpreters: [Chair]) -> List<Point> {
+  var points = interpreters.flat_map(chair => corners_around(chair.at))
   if @meeting.has_presentation { points += [@room.screen.from, @room.screen.to] }
   if @meeting.needs.has_captions {
     points += [@room.caption_screen().from, @room.caption_screen().to]
@@ -168,7 +167,7 @@ fn corners_around(center: Point) -> List<Point> {
 }
 
 // No Angle reaches a third of a circle, so if every two points fit in one, they all fit together.
-pub fn Scene.fits_angle(self, eye: Point, interpreter: Chair?) -> Bool {
-  points = @focal_points(interpreter)
+pub fn Scene.fits_angle(self, eye: Point, interpreters: [Chair]) -> Bool {
+  points = @focal_points(interpreters)
   points.all(a => points.all(b => @meeting.needs.angle.covers(eye.toward(a), eye.toward(b))))
 }

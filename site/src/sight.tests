@@ -99,14 +99,14 @@ test "the viewing angle has to hold the interpreter and the far edge of each scr
   // The screen's west edge is 11.3° to her left, so the interpreter can reach 48.7° to her right.
   // That's 204.8 cm across at 180 cm ahead, where their near shoulder is.
   scene = scene_in(hall([]))
-  expect scene.fits_angle(viewer.at, facing_south(584, 300))
-  expect not scene.fits_angle(viewer.at, facing_south(585, 300))
+  expect scene.fits_angle(viewer.at, [facing_south(584, 300)])
+  expect not scene.fits_angle(viewer.at, [facing_south(585, 300)])
 
   no_slides = Scene { ..scene, meeting: Meeting { ..scene.meeting, has_presentation: false } }
-  expect no_slides.fits_angle(viewer.at, facing_south(700, 500))
+  expect no_slides.fits_angle(viewer.at, [facing_south(700, 500)])
 
   room = Room { ..hall([]), caption_display: Span { from: at(100, 0), to: at(200, 0) } }
   captioned = Scene { room, meeting: discussion(2, needs: Needs { ..signing, has_captions: true }) }
-  expect not captioned.fits_angle(viewer.at, facing_south(584, 300))
-  expect captioned.fits_angle(viewer.at, facing_south(479, 300))
+  expect not captioned.fits_angle(viewer.at, [facing_south(584, 300)])
+  expect captioned.fits_angle(viewer.at, [facing_south(479, 300)])
 }

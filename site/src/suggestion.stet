@@ -44,11 +44,7 @@ pub spec fn keeps_every_rule(scene: Scene, seating: Seating) -> Bool {
     and is_usable(scene, seating)
 }
 
-pub spec fn interpreters(seating: Seating) -> [Chair] {
-  if seating.interpreter is some(chair) { [chair] } else { [] }
-}
-
-pub spec fn faces(seating: Seating) -> [Chair] { seating.speakers + interpreters(seating) }
+pub spec fn faces(seating: Seating) -> [Chair] { seating.speakers + seating.interpreters }
 
 pub spec fn screens(scene: Scene) -> [Span] {
   slides = if scene.meeting.has_presentation { [scene.room.screen] } else { [] }
@@ -58,11 +54,11 @@ pub spec fn screens(scene: Scene) -> [Span] {
 
 // Each attendee has exactly one of the room's chairs, including the interpreter.
 spec fn has_one_seat_each(scene: Scene, seating: Seating) -> Bool {
-  chairs = [seating.viewer] + seating.speakers + seating.listeners + interpreters(seating)
+  chairs = [seating.viewer] + seating.speakers + seating.listeners + seating.interpreters
 
   1 + seating.speakers.size + seating.listeners.size == scene.meeting.head_count
     and seating.speakers.size == scene.meeting.speakers
-    and interpreters(seating).size == (if scene.meeting.needs.has_interpreter { 1 } else { 0 })
+    and seating.interpreters.size == (if scene.meeting.needs.has_interpreter { 1 } else { 0 })
     and (every chair in chairs { scene.room.chairs.has(chair) })
     and every i in 0..chairs.size {
       every j in 0..i { chairs[i].at != chairs[j].at }
@@ -90,7 +86,7 @@ spec fn is_in_plain_view(scene: Scene, seating: Seating, target: Span, owner: Ch
 spec fn shows_all_of_the_interpreter(scene: Scene, seating: Seating) -> Bool {
   eye = seating.viewer.at
 
-  every chair in interpreters(seating) {
+  every chair in seating.interpreters {
     whole = Disc { center: chair.at, radius: 20 }
 
     (every pillar in scene.room.pillars { is_all_clear(eye, whole, pillar) })
@@ -115,7 +111,7 @@ spec fn is_within_her_angle(scene: Scene, seating: Seating) -> Bool {
 }
 
 spec fn is_focal(scene: Scene, seating: Seating, point: Point) -> Bool {
-  (any chair in interpreters(seating) {
+  (any chair in seating.interpreters {
     is_at_a_side(point.x, chair.at.x) and is_at_a_side(point.y, chair.at.y)
   }) or any screen in screens(scene) { screen.from == point or screen.to == point }
 }
@@ -159,7 +155,7 @@ spec fn is_usable(scene: Scene, seating: Seating) -> Bool {
 
   (every chair in faces(seating) { is_ahead_of(viewer, chair.at) })
     and (every chair in seating.speakers { is_ahead_of(chair, viewer.at) })
-    and (every chair in interpreters(seating) { not viewer.at.is_near(chair.at, 120) })
+    and (every chair in seating.interpreters { not viewer.at.is_near(chair.at, 120) })
     and every screen in screens(scene) {
       is_ahead_of(viewer, screen.from)
         and is_ahead_of(viewer, screen.to)

@@ -19,7 +19,7 @@ fn chair(number: Int) -> Chair { six_chairs.chairs[number - 1] }
 
 const sound = Seating {
   viewer: chair(1),
-  interpreter: chair(2),
+  interpreters: [chair(2)],
   speakers: [chair(3)],
   listeners: [chair(6)],
 }
@@ -43,14 +43,14 @@ test "a speaker or a listener who covers just the interpreter's hand spoils the 
   [viewer, signer, near, far] = beside.chairs else panic("there are four")
   talk = Scene { room: beside, meeting: Meeting { ..scene.meeting, has_presentation: false } }
   for (speaker, listener) in [(near, far), (far, near)] {
-    seated = Seating { viewer, interpreter: signer, speakers: [speaker], listeners: [listener] }
+    seated = Seating { viewer, interpreters: [signer], speakers: [speaker], listeners: [listener] }
     expect seated.faults(talk)
       == [Fault { subject: :interpreter(signer), trouble: :hand_behind_person }]
     expect Suggestion.of(talk, seated) is none
   }
 
   // A speaker's hands needn't be seen.
-  swapped = Seating { viewer, interpreter: far, speakers: [signer], listeners: [near] }
+  swapped = Seating { viewer, interpreters: [far], speakers: [signer], listeners: [near] }
   expect Suggestion.of(talk, swapped) is not none
 }
 
@@ -62,14 +62,14 @@ test "a listener needn't be seen" {
 }
 
 test "an interpreter who's in plain view, but far from the screen, isn't enough" {
-  wide = Seating { ..sound, interpreter: chair(6), listeners: [chair(2)] }
+  wide = Seating { ..sound, interpreters: [chair(6)], listeners: [chair(2)] }
   expect wide.faults(scene).is_empty()
   expect Suggestion.of(scene, wide) is none
 }
 
 test "nobody is left standing, shares a chair or brings their own" {
   for broken in [
-    Seating { ..sound, interpreter: none },
+    Seating { ..sound, interpreters: [] },
     Seating { ..sound, listeners: [] },
     Seating { ..sound, listeners: [chair(3)] },
     Seating { ..sound, listeners: [chair(2)] },

@@ -2,7 +2,7 @@
 import ./geometry { Point, Span }
 import ./measures { distance, turn }
 import ./room { Chair }
-import ./sight { Scene, blocks, body, face }
+import ./sight { Scene, blocks, body, covers_a_hand, face }
 import ./suggestion
 
 // Another chair, as she would see it.
@@ -15,9 +15,20 @@ pub data Spot {
   hides_screen: Bool,
   // Whether someone in each spot of the survey would hide this one.
   hidden_by: List<Bool>,
+  // Whether someone in each spot would rule out an interpreter here. It's empty unless one suits.
+  crowded_by: List<Bool>,
 }
 
 pub fn Spot.hides(self, other: Spot) -> Bool { other.hidden_by[@index] }
+
+pub fn Spot.crowds(self, interpreter: Spot) -> Bool { interpreter.crowded_by[@index] }
+
+// Whether the rules forbid someone in `other` while an interpreter has their chair.
+pub fn would_crowd(viewer: Chair, other: Chair, interpreter: Chair) -> Bool {
+  other == interpreter
+    or blocks(body(other), viewer.at, face(interpreter))
+    or covers_a_hand(body(other), viewer.at, interpreter)
+}
 
 pub fn screens_in_use(scene: Scene) -> List<Span> {
   claim result == suggestion.screens(scene)
@@ -42,11 +53,23 @@ pub spec fn is_surveyed_from(eye: Point, spots: [Spot]) -> Bool {
   }
 }
 
+// They're right about which crowds which, too.
+pub spec fn knows_who_crowds(viewer: Chair, spots: [Spot]) -> Bool {
+  every a in spots {
+    every b in spots {
+      if b.suits_interpreter {
+        b.crowded_by.get(a.index) == would_crowd(viewer, a.chair, b.chair)
+      }
+    }
+  }
+}
+
 pub spec fn is_true_to(scene: Scene, viewer: Chair, spot: Spot) -> Bool {
   spot.suits_speaker == (scene.speaker_trouble(viewer, spot.chair) is none)
     and spot.suits_interpreter
-      == (scene.interpreter_trouble(viewer, spot.chair) is none
-        and scene.fits_angle(viewer.at, spot.chair))
+      == (scene.meeting.needs.has_interpreter
+        and scene.interpreter_trouble(viewer, spot.chair) is none
+        and scene.fits_angle(viewer.at, [spot.chair]))
     and spot.hides_screen
       == any screen in suggestion.screens(scene) { blocks(body(spot.chair), viewer.at, screen) }
 }
@@ -59,6 +82,7 @@ pub fn spots_around(scene: Scene, viewer: Chair) -> List<Spot> {
 
   claim every spot in result { is_true_to(scene, viewer, spot) }
   claim is_surveyed_from(viewer.at, result)
+  claim knows_who_crowds(viewer, result)
 
   eye = viewer.at
   screens = screens_in_use(scene)
@@ -66,14 +90,22 @@ pub fn spots_around(scene: Scene, viewer: Chair) -> List<Spot> {
 
   List.filled_by(chairs.size, index => {
     chair = chairs[index]
+    suits_interpreter = scene.meeting.needs.has_interpreter
+      and scene.interpreter_trouble(viewer, chair) is none
+      and scene.fits_angle(eye, [chair])
+
     Spot {
       chair,
       index,
       suits_speaker: scene.speaker_trouble(viewer, chair) is none,
-      suits_interpreter: scene.interpreter_trouble(viewer, chair) is none
-        and scene.fits_angle(eye, chair),
+      suits_interpreter,
       hides_screen: screens.any(screen => blocks(body(chair), eye, screen)),
       hidden_by: chairs.map(other => other != chair and blocks(body(other), eye, face(chair))),
+      crowded_by: if suits_interpreter {
+        chairs.map(other => would_crowd(viewer, other, chair))
+      } else {
+        []
+      },
     }
   })
 }

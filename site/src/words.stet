@@ -37,7 +37,7 @@ pub fn blinds(walls: [Wall]) -> Text {
 
 // A sentence to end with, if she'd have a long turn.
 fn turn_warning(found: Suggestion) -> Text {
-  turn = long_turn(found.scene, found.seating.viewer, found.seating.interpreter) else return ""
+  turn = long_turn(found.scene, found.seating.viewer, found.seating.interpreters) else return ""
   " You'd sit turned {degrees(turn)}."
 }
 

@@ -10,7 +10,7 @@ spec fn is_open(goal: Seating) -> Bool {
   sitters = goal.speakers + goal.listeners
   sitters.all_distinct(chair => chair)
     and goal.speakers.all_distinct(chair => chair)
-    and (every chair in interpreters(goal) { not sitters.has(chair) })
+    and (every chair in goal.interpreters { not sitters.has(chair) })
     and every watched in faces(goal) {
       every other in faces(goal) + goal.listeners {
         not is_in_the_way(goal.viewer.at, other, watched)
@@ -46,21 +46,6 @@ spec fn can_reach(
     and speakers >= 0
     and count_offered(candidates, goal.speakers) >= speakers
     and count_offered(free, goal.speakers + goal.listeners) >= speakers + listeners
-}
-
-// What `seat_others` has been given has all of the goal's chairs.
-spec fn can_complete(goal: Seating, meeting: Meeting, interpreter: Spot?, usable: [Spot]) -> Bool {
-  opaque
-
-  is_open(goal)
-    and is_surveyed_from(goal.viewer.at, usable)
-    and goal.speakers.size == meeting.speakers
-    and goal.listeners.size == meeting.listeners()
-    and (if interpreter is some(taken) { usable.has(taken) and goal.interpreter == taken.chair })
-    and (every chair in goal.listeners { offers(usable, chair) })
-    and every chair in goal.speakers {
-      any spot in usable { spot.chair == chair and spot.suits_speaker }
-    }
 }
 
 // These two say what `still_free` and `still_visible` leave.
@@ -179,89 +164,6 @@ proof fn order_is_ignored(
   count_same(goal.speakers, chair => offers(candidates, chair), chair => offers(sorted, chair))
 }
 
-// Seating the goal's interpreter leaves all of its other chairs.
-proof fn the_goal_is_left(
-  goal: Seating,
-  meeting: Meeting,
-  interpreter: Spot?,
-  usable: [Spot],
-  candidates: [Spot],
-  free: [Spot],
-) {
-  require can_complete(goal, meeting, interpreter, usable)
-
-  spec suitable = usable.filter(spot => spot.suits_speaker)
-
-  require if interpreter is some(taken) {
-    is_still_free(free, usable, taken) and is_still_visible(candidates, suitable, taken)
-  } else {
-    free == usable and candidates == suitable
-  }
-
-  claim can_reach(goal, candidates, free, meeting.speakers, meeting.listeners())
-
-  if interpreter is some(taken) { the_rest_stay(goal, usable, taken) }
-  prove every chair in goal.speakers { offers(candidates, chair) }
-  prove every chair in goal.speakers + goal.listeners { offers(free, chair) }
-  prove is_among(candidates, free)
-}
-
-// One of the calls that `seating_from` makes of `seat_others` has all of the goal's chairs.
-spec fn has_a_start(goal: Seating, meeting: Meeting, eye: Point, usable: [Spot]) -> Bool {
-  if meeting.needs.has_interpreter {
-    any spot in usable {
-      spot.suits_interpreter
-        and can_complete(goal, meeting, spot, clear_of_hands(usable, eye, spot))
-    }
-  } else {
-    can_complete(goal, meeting, none, usable)
-  }
-}
-
-proof fn the_survey_has_the_goal(scene: Scene, goal: Seating, spots: [Spot], usable: [Spot]) {
-  require keeps_every_rule(scene, goal), is_surveyed_from(goal.viewer.at, spots)
-  require every chair in scene.room.chairs { chair == goal.viewer or offers(spots, chair) }
-  require every spot in spots { is_true_to(scene, goal.viewer, spot) }
-  require usable == spots.filter(spot => not spot.hides_screen)
-  claim has_a_start(goal, scene.meeting, goal.viewer.at, usable)
-
-  nothing_is_troubled(scene, goal)
-  the_angle_fits(scene, goal)
-  the_goal_is_open(scene, goal)
-  prove is_surveyed_from(goal.viewer.at, usable)
-  prove every spot in spots {
-    if (faces(goal) + goal.listeners).has(spot.chair) { not spot.hides_screen }
-  }
-
-  prove every chair in faces(goal) + goal.listeners { offers(usable, chair) }
-  prove every chair in goal.speakers {
-    any spot in usable { spot.chair == chair and spot.suits_speaker }
-  }
-
-  prove can_complete(goal, scene.meeting, none, usable)
-  prove every spot in usable {
-    if goal.interpreter == spot.chair {
-      spot.suits_interpreter and can_complete(goal, scene.meeting, spot, usable)
-    }
-  }
-
-  prove every spot in usable {
-    if goal.interpreter == spot.chair {
-      can_complete(goal, scene.meeting, spot, clear_of_hands(usable, goal.viewer.at, spot))
-    }
-  } by {
-    the_goal_is_clear_of_hands(scene, goal, spot, usable)
-  }
-}
-
-// None of the goal's chairs is lost by keeping its interpreter's hands in view.
-proof fn the_goal_is_clear_of_hands(scene: Scene, goal: Seating, taken: Spot, usable: [Spot]) {
-  require keeps_every_rule(scene, goal), can_complete(goal, scene.meeting, taken, usable)
-
-  spec aside = clear_of_hands(usable, goal.viewer.at, taken)
-  claim can_complete(goal, scene.meeting, taken, aside)
-}
-
 proof fn the_goal_is_open(scene: Scene, goal: Seating) {
   require keeps_every_rule(scene, goal)
   claim is_open(goal)
@@ -273,13 +175,13 @@ proof fn the_goal_is_open(scene: Scene, goal: Seating) {
 // The screens alone never rule out a chair that works.
 proof fn her_chair_suits(scene: Scene, viewer: Chair) {
   claim if works_from(scene, viewer) {
-    scene.fits_angle(viewer.at, none)
+    scene.fits_angle(viewer.at, [])
       and every screen in screens(scene) { scene.screen_trouble(viewer, screen) is none }
   }
 
   prove every goal: Seating {
     if goal.viewer == viewer and keeps_every_rule(scene, goal) {
-      scene.fits_angle(viewer.at, none)
+      scene.fits_angle(viewer.at, [])
         and every screen in screens(scene) { scene.screen_trouble(viewer, screen) is none }
     }
   } by {

@@ -8,7 +8,7 @@ proof fn the_angle_is_checked(scene: Scene, seating: Seating) {
   claim is_within_her_angle(scene, seating)
 
   prove every point: Point {
-    if is_focal(scene, seating, point) { scene.focal_points(seating.interpreter).has(point) }
+    if is_focal(scene, seating, point) { scene.focal_points(seating.interpreters).has(point) }
   }
 }
 
@@ -27,7 +27,7 @@ proof fn each_subject_is_checked(scene: Scene, seating: Seating) {
 
   prove every chair in seating.speakers { is_unspoiled(scene, seating, :speaker(chair)) }
 
-  prove every chair in interpreters(seating) { is_unspoiled(scene, seating, :interpreter(chair)) }
+  prove every chair in seating.interpreters { is_unspoiled(scene, seating, :interpreter(chair)) }
 
   prove if scene.meeting.has_presentation { is_unspoiled(scene, seating, :presentation) }
 
@@ -40,7 +40,7 @@ proof fn each_subject_is_checked(scene: Scene, seating: Seating) {
 pub proof fn nothing_is_troubled(scene: Scene, seating: Seating) {
   require keeps_every_rule(scene, seating)
   claim every chair in seating.speakers { scene.speaker_trouble(seating.viewer, chair) is none }
-  claim if seating.interpreter is some(chair) {
+  claim every chair in seating.interpreters {
     scene.interpreter_trouble(seating.viewer, chair) is none
   }
 
@@ -52,11 +52,11 @@ pub proof fn nothing_is_troubled(scene: Scene, seating: Seating) {
 
 pub proof fn the_angle_fits(scene: Scene, seating: Seating) {
   require is_within_her_angle(scene, seating)
-  claim scene.fits_angle(seating.viewer.at, seating.interpreter)
-  claim scene.fits_angle(seating.viewer.at, none)
+  claim scene.fits_angle(seating.viewer.at, seating.interpreters)
+  claim scene.fits_angle(seating.viewer.at, [])
 
-  prove every point in scene.focal_points(seating.interpreter) { is_focal(scene, seating, point) }
-  prove every point in scene.focal_points(none) { is_focal(scene, seating, point) }
+  prove every point in scene.focal_points(seating.interpreters) { is_focal(scene, seating, point) }
+  prove every point in scene.focal_points([]) { is_focal(scene, seating, point) }
 }
 
 proof fn no_subject_is_spoiled(scene: Scene, seating: Seating, subject: Subject) {
@@ -90,7 +90,7 @@ pub proof fn has_enough_chairs(scene: Scene, seating: Seating) {
   require keeps_every_rule(scene, seating)
   claim scene.room.chairs.size >= scene.meeting.chairs_needed()
 
-  spec chairs = [seating.viewer] + seating.speakers + seating.listeners + interpreters(seating)
+  spec chairs = [seating.viewer] + seating.speakers + seating.listeners + seating.interpreters
   pigeonhole(chairs, chair => chair, scene.room.chairs)
 }
 

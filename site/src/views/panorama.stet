@@ -106,7 +106,7 @@ view Screens(scene: Scene, lens: Camera) {
 }
 
 view AngleMarks(scene: Scene, seated: Seating, lens: Camera) {
-  direction = gaze(scene, seated.viewer.at, seated.interpreter) else return
+  direction = gaze(scene, seated.viewer.at, seated.interpreters) else return
   degrees = scene.meeting.needs.angle.degrees
   half = (lens.width_of(F64(degrees)) / 2.0).round()
 
@@ -140,5 +140,5 @@ fn standing(lens: Camera, point: Point) -> Text {
 fn aspect_of(scene: Scene, seated: Seating, chair: Chair) -> Aspect {
   eye = seated.viewer.at
   if scene.glare_behind(eye, chair) is not none or scene.is_in_shadow(chair) { return :silhouette }
-  if seated.interpreter == chair or can_turn_to(chair, eye) { :lit } else { :back }
+  if seated.interpreters.has(chair) or can_turn_to(chair, eye) { :lit } else { :back }
 }

@@ -37,7 +37,7 @@ pub view Sketch(scene: Scene, seated: Seating?, children: view(), ...svg) {
     }
     if seated is some(chosen) {
       <Tag chair={chosen.viewer} role={:viewer} text="You"/>
-      if chosen.interpreter is some(chair) {
+      for chair in chosen.interpreters key chair.number {
         <Tag chair={as_seated(chair, chosen)} role={:interpreter} text="Interpreter"/>
       }
     }
@@ -48,13 +48,13 @@ pub view Sketch(scene: Scene, seated: Seating?, children: view(), ...svg) {
 // An interpreter whose chair has its back to her turns it round.
 fn as_seated(chair: Chair, seated: Seating) -> Chair {
   eye = seated.viewer.at
-  if seated.interpreter != chair or can_turn_to(chair, eye) { return chair }
+  if not seated.interpreters.has(chair) or can_turn_to(chair, eye) { return chair }
   Chair { ..chair, facing: chair.at.toward(eye) }
 }
 
 // Her viewing angle.
 view Wedge(scene: Scene, seated: Seating) {
-  direction = gaze(scene, seated.viewer.at, seated.interpreter) else return
+  direction = gaze(scene, seated.viewer.at, seated.interpreters) else return
   half = (F64(scene.meeting.needs.angle.degrees) / 2.0).to_radians()
   reach = geometry.longest_wall
   side = (F64(reach) * half.tan()).to_fixed(0)
