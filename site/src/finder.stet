@@ -7,7 +7,9 @@ import ./schedule { Booking, clash, is_free }
 import ./search { best_seating_from, seating_from, spares_her_from, works_from }
 import ./seating { Seating }
 import ./sight { Scene }
-import ./suggestion { Suggestion, has_enough_chairs, keeps_every_rule, only_sunny_blinds_matter }
+import ./suggestion {
+  Suggestion, has_enough_chairs, interpreters_wanted, keeps_every_rule, only_sunny_blinds_matter,
+}
 
 part proofs/finder
 
@@ -55,7 +57,7 @@ spec fn turns_her_only_if_needed(scene: Scene, seating: Seating) -> Bool {
 }
 
 spec fn is_a_true_reason(verdict: Verdict, room: Room, meeting: Meeting) -> Bool {
-  attendees = meeting.head_count + if meeting.needs.has_interpreter { 1 } else { 0 }
+  attendees = meeting.head_count + interpreters_wanted(meeting)
 
   match verdict {
     :works(_) => true

@@ -55,6 +55,13 @@ test "the interpreter needs a chair too" {
   expect judge(sunlit, discussion(2)).verdict == :too_small
 }
 
+test "two interpreters need two chairs, but only if she uses an interpreter" {
+  three = hall([facing_north(400, 500), facing_south(550, 250), facing_south(200, 300)])
+  expect judge(three, discussion(2)).verdict is :works(_)
+  expect judge(three, Meeting { ..discussion(2), has_two_interpreters: true }).verdict == :too_small
+  expect blinds_for(sunlit, Meeting { ..pair, has_two_interpreters: true }) == [Wall.east]
+}
+
 test "until she chooses, a room that needs a blind is opened before one that's ruled out" {
   list = shortlist([Room { ..sunlit, name: "Bare", windows: [east_window(false)] }, sunlit], pair)
   expect list.pick(none)?.name() == "Hall"
@@ -223,6 +230,7 @@ test "suggestions stand up to a walk along their sightlines" (
   head_count: HeadCount,
   quiet: u8,
   has_presentation: Bool,
+  has_two_interpreters: Bool,
   day: Weekday,
   start: HalfHour,
   needs: Needs,
@@ -230,7 +238,16 @@ test "suggestions stand up to a walk along their sightlines" (
   set_time_limit(120s)
   speakers = head_count - 1 - Int(quiet) % (head_count - 1)
   period = Period { start: start * 30, end: start * 30 + 90 }
-  asked = Meeting { head_count, speakers, has_presentation, day, period, needs }
+  asked = Meeting {
+    head_count,
+    speakers,
+    has_presentation,
+    has_two_interpreters,
+    day,
+    period,
+    needs,
+  }
+
   for finding in shortlist(rooms, asked).all() {
     if finding.suggestion() is some(found) { expect_sound(found) }
 

@@ -5,7 +5,7 @@ import ./schedule { Period, Weekday }
 
 pub const most_people = 16
 
-// This counts the viewer, but not the interpreter.
+// This counts the viewer, but not the interpreters.
 pub type HeadCount = Int where 2 <= it <= most_people
 
 // The farthest that she can read a face or follow signing, in centimeters.
@@ -33,6 +33,8 @@ pub data Meeting {
   // How many of the others will speak. The rest only listen, but can still be in the way.
   speakers: Int,
   has_presentation: Bool,
+  // This has no effect unless she uses an interpreter.
+  has_two_interpreters: Bool = false,
   day: Weekday,
   period: Period,
   needs: Needs,
@@ -41,7 +43,8 @@ pub data Meeting {
 pub fn Meeting.listeners(self) -> Int { @head_count - 1 - @speakers }
 
 pub fn Meeting.interpreters(self) -> Int {
-  if @needs.has_interpreter { 1 } else { 0 }
+  if not @needs.has_interpreter { return 0 }
+  if @has_two_interpreters { 2 } else { 1 }
 }
 
 pub fn Meeting.chairs_needed(self) -> Int { @head_count + @interpreters() }

@@ -4,10 +4,12 @@ import ./problems { problems }
 import ./samples { discussion, signing }
 
 test "an attempt seats everyone, even in a full room" {
+  interpreters = each(1, 2)
   for plan in rooms {
-    head_count = min(plan.chairs.size - 1, meeting.most_people)
+    head_count = min(plan.chairs.size - interpreters, meeting.most_people)
+    asked = Meeting { ..discussion(head_count), has_two_interpreters: interpreters == 2 }
     for speakers in [1, head_count - 1] {
-      scene = Scene { room: plan, meeting: Meeting { ..discussion(head_count), speakers } }
+      scene = Scene { room: plan, meeting: Meeting { ..asked, speakers } }
       expect near_miss(scene).seats_everyone(scene)
       for viewer in plan.chairs {
         tried = near_miss_from(scene, viewer)

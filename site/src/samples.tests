@@ -84,6 +84,7 @@ pub fn any_meeting(edit dice: random.Rng) -> Meeting {
     head_count,
     speakers: 1 + dice.below(head_count - 1),
     has_presentation: dice.below(2) == 0,
+    has_two_interpreters: dice.below(3) == 0,
     day: :sunday,
     period: Period { start, end: start + 120 },
     needs: Needs {

@@ -43,7 +43,7 @@ pub fn best_seating_from(scene: Scene, viewer: Chair) -> Seating? {
   seating_from(scene, viewer, must_spare_her: true) else found
 }
 
-// The interpreter sits as near the screen as they can. With `must_spare_her`, a long turn won't do.
+// The interpreters sit as near the screen as they can. With `must_spare_her`, a long turn won't do.
 pub fn seating_from(scene: Scene, viewer: Chair, must_spare_her: Bool = false) -> Seating? {
   claim if result is some(found) { found.viewer == viewer }
   claim if result is some(found) and must_spare_her { not has_long_turn(scene, found) }
@@ -68,12 +68,18 @@ fn usable_spots(scene: Scene, viewer: Chair) -> List<Spot>? {
   spots_around(scene, viewer).filter(spot => not spot.hides_screen)
 }
 
-// Each way to seat the interpreters, starting with the one that's nearest the screen.
+// Each way to seat the interpreters, starting nearest the screen.
 fn teams(scene: Scene, viewer: Chair, usable: [Spot]) -> List<List<Spot>> {
   if scene.meeting.interpreters() == 0 { return [[]] }
   choices =
     usable.filter(it => it.suits_interpreter).sorted_by(it => glance(scene, viewer, it.chair))
-  choices.map(spot => [spot])
+  if scene.meeting.interpreters() == 1 { return choices.map(spot => [spot]) }
+  choices.flat_map(first => {
+    choices
+      .filter(second => not first.crowds(second) and not second.crowds(first))
+      .filter(second => scene.fits_angle(viewer.at, [first.chair, second.chair]))
+      .map(second => [first, second])
+  })
 }
 
 fn chairs_of(spots: [Spot]) -> List<Chair> { spots.map(spot => spot.chair) }

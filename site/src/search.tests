@@ -67,11 +67,15 @@ fn can_be_completed(scene: Scene, partial: Seating, next: Int, turn: F64 = 180.0
   ways.any(way => can_be_completed(scene, way, next + 1, turn: turn))
 }
 
-// Seven chairs face her from a small grid, so they're often in each other's way.
+// Seven chairs face her from a small grid, so they're often in each other's way. A second
+// interpreter brings an eighth, so that there are always enough.
 fn crowded_scene(edit dice: random.Rng) -> Scene {
   var cells = List.filled_by(28, i => i)
   dice.shuffle(edit cells)
-  chairs = cells[..7].map(cell => facing_south(190 + cell % 7 * 70, 200 + cell / 7 * 70))
+  has_two_interpreters = dice.below(3) == 0
+  chairs = cells[..if has_two_interpreters { 8 } else { 7 }].map(
+    cell => facing_south(190 + cell % 7 * 70, 200 + cell / 7 * 70)
+  )
   speakers = 1 + dice.below(4)
   needs = Needs {
     has_interpreter: dice.below(2) == 0,
@@ -90,13 +94,15 @@ fn crowded_scene(edit dice: random.Rng) -> Scene {
       ..discussion(1 + speakers + dice.below(3), needs: needs),
       speakers,
       has_presentation: dice.below(2) == 0,
+      has_two_interpreters,
     },
   }
 }
 
 test "the search finds a seating just when trying everything does" {
-  var dice = random.new(1), successes = 0
-  for _ in 0..400 {
+  set_time_limit(120s)
+  var dice = random.new(1), successes = 0, pairs = 0
+  for _ in 0..800 {
     scene = crowded_scene(edit dice)
     viewer = scene.room.chairs[0]
     found = seating_from(scene, viewer)
@@ -105,11 +111,12 @@ test "the search finds a seating just when trying everything does" {
     if found is some(answer) {
       expect Suggestion.of(scene, answer) is not none
       successes += 1
+      if answer.interpreters.size == 2 { pairs += 1 }
     }
   }
 
   // Both answers have to be common for the comparison to mean much.
-  expect 80 < successes < 320
+  expect 160 < successes < 640 and pairs > 10
 }
 
 test "no seating that's found hides a hand, and the search gives up only if it has to" {

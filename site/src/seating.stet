@@ -76,7 +76,7 @@ pub fn Seating.trouble_with(self, scene: Scene, subject: Subject) -> Trouble? {
 }
 
 fn Seating.hides_a_hand_of(self, interpreter: Chair) -> Bool {
-  (@speakers + @listeners).any(other => covers_a_hand(body(other), @viewer.at, interpreter))
+  @others().any(it => it != interpreter and covers_a_hand(body(it), @viewer.at, interpreter))
 }
 
 pub fn Seating.faults(self, scene: Scene) -> List<Fault> {

@@ -1,6 +1,7 @@
 // The page's promises. Only this file can make a Suggestion, and it's proved that each one keeps
 // them, however the search came by its seating.
 import ./geometry { Angle, Arrow, Disc, Point, Span, is_all_clear, is_clear, longest_wall }
+import ./meeting { Meeting }
 import ./room { Chair, Wall, Window }
 import ./schedule { clash, is_free }
 import ./seating { Seating, Subject }
@@ -12,7 +13,7 @@ pub type Suggestion { pub readonly scene: Scene, pub readonly seating: Seating }
   claim is_free(@scene.room.diary, @scene.meeting.day, @scene.meeting.period)
   claim has_one_seat_each(@scene, @seating)
   claim has_clear_sightlines(@scene, @seating)
-  claim shows_all_of_the_interpreter(@scene, @seating)
+  claim shows_all_of_each_interpreter(@scene, @seating)
   claim is_within_her_angle(@scene, @seating)
   claim has_readable_faces(@scene, @seating)
   claim is_usable(@scene, @seating)
@@ -38,7 +39,7 @@ pub spec fn keeps_every_rule(scene: Scene, seating: Seating) -> Bool {
   is_free(scene.room.diary, scene.meeting.day, scene.meeting.period)
     and has_one_seat_each(scene, seating)
     and has_clear_sightlines(scene, seating)
-    and shows_all_of_the_interpreter(scene, seating)
+    and shows_all_of_each_interpreter(scene, seating)
     and is_within_her_angle(scene, seating)
     and has_readable_faces(scene, seating)
     and is_usable(scene, seating)
@@ -52,13 +53,21 @@ pub spec fn screens(scene: Scene) -> [Span] {
   if scene.meeting.needs.has_captions { slides + [captions] } else { slides }
 }
 
-// Each attendee has exactly one of the room's chairs, including the interpreter.
+pub spec fn interpreters_wanted(meeting: Meeting) -> Int {
+  if meeting.needs.has_interpreter {
+    if meeting.has_two_interpreters { 2 } else { 1 }
+  } else {
+    0
+  }
+}
+
+// Each attendee has exactly one of the room's chairs, including the interpreters.
 spec fn has_one_seat_each(scene: Scene, seating: Seating) -> Bool {
   chairs = [seating.viewer] + seating.speakers + seating.listeners + seating.interpreters
 
   1 + seating.speakers.size + seating.listeners.size == scene.meeting.head_count
     and seating.speakers.size == scene.meeting.speakers
-    and seating.interpreters.size == (if scene.meeting.needs.has_interpreter { 1 } else { 0 })
+    and seating.interpreters.size == interpreters_wanted(scene.meeting)
     and (every chair in chairs { scene.room.chairs.has(chair) })
     and every i in 0..chairs.size {
       every j in 0..i { chairs[i].at != chairs[j].at }
@@ -82,21 +91,21 @@ spec fn is_in_plain_view(scene: Scene, seating: Seating, target: Span, owner: Ch
     }
 }
 
-// No pillar or occupied seat covers any of the interpreter's 40 cm. There's no margin here.
-spec fn shows_all_of_the_interpreter(scene: Scene, seating: Seating) -> Bool {
+// No pillar or occupied seat covers any of an interpreter's 40 cm. There's no margin here.
+spec fn shows_all_of_each_interpreter(scene: Scene, seating: Seating) -> Bool {
   eye = seating.viewer.at
 
   every chair in seating.interpreters {
     whole = Disc { center: chair.at, radius: 20 }
 
     (every pillar in scene.room.pillars { is_all_clear(eye, whole, pillar) })
-      and every sitter in seating.speakers + seating.listeners {
-        is_all_clear(eye, whole, Disc { center: sitter.at, radius: 20 })
+      and every sitter in faces(seating) + seating.listeners {
+        sitter == chair or is_all_clear(eye, whole, Disc { center: sitter.at, radius: 20 })
       }
   }
 }
 
-// The corners of a 40 cm square round the interpreter, and both edges of each screen, all fall
+// The corners of a 40 cm square round each interpreter, and both edges of each screen, all fall
 // within her chosen viewing angle. The square stops at the edge of the plan.
 spec fn is_within_her_angle(scene: Scene, seating: Seating) -> Bool {
   eye = seating.viewer.at
@@ -148,7 +157,7 @@ spec fn gets_sun(scene: Scene, window: Window) -> Bool {
   }
 }
 
-// She needn't look behind her, no speaker has their back to her, the interpreter has room to sign,
+// She needn't look behind her, no speaker has their back to her, each interpreter has room to sign,
 // and each screen can be read.
 spec fn is_usable(scene: Scene, seating: Seating) -> Bool {
   viewer = seating.viewer

@@ -85,3 +85,41 @@ test "a booked room is never suggested" {
   expect Suggestion.of(Scene { ..scene, room: Room { ..six_chairs, diary: [booking] } }, sound)
     is none
 }
+
+// What's wrong with seating two interpreters in these chairs, when there are no screens.
+fn with_two(first: Chair, second: Chair) -> (List<Fault>, Bool) {
+  plan = hall([chair(1), chair(6), first, second])
+  meeting = Meeting { ..discussion(2), has_presentation: false, has_two_interpreters: true }
+  talk = Scene { room: plan, meeting }
+  seated = Seating {
+    viewer: plan.chairs[0],
+    interpreters: plan.chairs[2..],
+    speakers: [plan.chairs[1]],
+    listeners: [],
+  }
+
+  (seated.faults(talk), Suggestion.of(talk, seated) is not none)
+}
+
+test "either interpreter can hide the other's face or hand" {
+  far = facing_south(400, 100)
+  expect with_two(far, facing_south(436, 200)) == ([], true)
+  for (x, trouble) in [(410, sight.Trouble.behind_person), (432, :hand_behind_person)] {
+    near = facing_south(x, 200)
+    expect with_two(far, near)
+      == ([Fault { subject: :interpreter(Chair { ..far, number: 3 }), trouble }], false)
+    expect with_two(near, far)
+      == ([Fault { subject: :interpreter(Chair { ..far, number: 4 }), trouble }], false)
+  }
+}
+
+test "both interpreters have to fit in her angle together, and each has a chair of their own" {
+  // At 280 cm ahead, where their near shoulders are, 30° is 161.7 cm across.
+  expect with_two(facing_south(259, 200), facing_south(541, 200)) == ([], true)
+  expect with_two(facing_south(258, 200), facing_south(542, 200)) == ([], false)
+  expect not with_two(facing_south(400, 200), facing_south(400, 200)).1
+
+  two = Scene { ..scene, meeting: Meeting { ..scene.meeting, has_two_interpreters: true } }
+  expect Suggestion.of(two, sound) is none
+  expect Suggestion.of(two, Seating { ..sound, interpreters: [chair(2), chair(2)] }) is none
+}

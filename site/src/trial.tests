@@ -4,8 +4,8 @@ import ./finder { judge }
 import ./meeting { Meeting, Needs }
 import ./room { Room }
 import ./samples {
-  any_meeting, discussion, east_window, facing_north, facing_south, hall, sees_to_either_side,
-  signing,
+  any_meeting, discussion, east_window, facing_north, facing_south, hall, is_seen_across,
+  sees_to_either_side, signing,
 }
 
 const unaided = discussion(2, needs: Needs { ..signing, has_interpreter: false })
@@ -60,14 +60,16 @@ test "no chair that works hides a hand, and an attempt owns up to one just when 
         if shown.outcome is :clear(_) { expect sees_to_either_side(plan, seated, 20.0) }
 
         // A hidden face is reported as that. A view that just grazes someone may go either way.
-        troubles = seated.faults(shown.scene)
-          .filter(it => it.subject is :interpreter(_))
-          .map(it => it.trouble)
-        if troubles is [:behind_person | :behind_pillar] { continue }
-        is_told = troubles is [:hand_behind_person | :hand_behind_pillar]
-        if not sees_to_either_side(plan, seated, 20.0) { expect is_told }
-        if sees_to_either_side(plan, seated, 21.0) { expect not is_told }
-        if is_told { hidden += 1 }
+        for signer in seated.interpreters {
+          troubles = seated.faults(shown.scene)
+            .filter(it => it.subject == :interpreter(signer))
+            .map(it => it.trouble)
+          if troubles is [:behind_person | :behind_pillar] { continue }
+          is_told = troubles is [:hand_behind_person | :hand_behind_pillar]
+          if not is_seen_across(plan, seated, chair, signer, 20.0) { expect is_told }
+          if is_seen_across(plan, seated, chair, signer, 21.0) { expect not is_told }
+          if is_told { hidden += 1 }
+        }
       }
     }
   }

@@ -21,7 +21,7 @@ proof fn each_subject_is_checked(scene: Scene, seating: Seating) {
   require every subject in seating.subjects(scene) { is_unspoiled(scene, seating, subject) }
 
   claim has_clear_sightlines(scene, seating)
-  claim shows_all_of_the_interpreter(scene, seating)
+  claim shows_all_of_each_interpreter(scene, seating)
   claim has_readable_faces(scene, seating)
   claim is_usable(scene, seating)
 
