@@ -48,7 +48,11 @@ view Page() {
       </p>
     </header>
     <div class="questions">
-      <MeetingFields asked={edit @asked} day={edit @day_on_form}/>
+      <MeetingFields
+        asked={edit @asked}
+        day={edit @day_on_form}
+        has_interpreter={@needs.value.has_interpreter}
+      />
       <NeedsFields needs={@needs.value} on.adjust={@needs.change(it => it.adjust(value))}/>
     </div>
     <main class="results">

@@ -15,7 +15,7 @@ pub data Assurance { topic: Topic, text: Text }
 pub fn allocations(scene: Scene, seated: Seating) -> List<Allocation> {
   roles: List<(Role?, Text)> = [
     (:viewer, "You"),
-    (:interpreter, "Interpreter"),
+    (:interpreter, if seated.interpreters.size == 2 { "Interpreters" } else { "Interpreter" }),
     (:speaker, "Speakers"),
     (:listener, "Listeners"),
     (none, "Leave empty"),
@@ -33,8 +33,8 @@ pub fn numbers(chairs: [Chair]) -> Text {
 }
 
 // As in "the speakers in chairs 1, 2 and 5".
-pub fn speakers_in(chairs: [Chair]) -> Text {
-  "the {if chairs.size == 1 { "speaker" } else { "speakers" }} in {numbers(chairs)}"
+pub fn those_in(role: Role, chairs: [Chair]) -> Text {
+  "the {role.name}{if chairs.size == 1 { "" } else { "s" }} in {numbers(chairs)}"
 }
 
 // As in "chair 1, 2 or 5".
@@ -47,7 +47,8 @@ fn in_order(chairs: [Chair]) -> List<Text> {
 // The things that have to fit in her viewing angle.
 pub fn focal_things(scene: Scene) -> List<Text> {
   var things = List<Text>()
-  if scene.meeting.needs.has_interpreter { things.push("the interpreter") }
+  if scene.meeting.interpreters() == 1 { things.push("the interpreter") }
+  if scene.meeting.interpreters() == 2 { things.push("both interpreters") }
   if scene.meeting.has_presentation { things.push("the presentation") }
   if scene.meeting.needs.has_captions { things.push("the captions") }
   things
@@ -94,7 +95,7 @@ pub fn assurances(it: Suggestion) -> List<Assurance> {
   if not in_profile.is_empty() {
     lines.push(Assurance {
       topic: :profile,
-      text: "You'd see {speakers_in(in_profile)} from the side.",
+      text: "You'd see {those_in(:speaker, in_profile)} from the side.",
     })
   }
 

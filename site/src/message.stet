@@ -9,7 +9,8 @@ pub fn message(it: Suggestion, day: Str) -> Text {
 
   var points: List<Text> = ["I'll sit in {numbers([seated.viewer])}."]
   if not seated.interpreters.is_empty() {
-    points.push("The interpreter needs {numbers(seated.interpreters)}.")
+    who = if seated.interpreters.size == 1 { "interpreter needs" } else { "interpreters need" }
+    points.push("The {who} {numbers(seated.interpreters)}.")
   }
 
   points.push("Anyone who will speak should take {any_of(seated.speakers)}.")

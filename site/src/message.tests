@@ -29,7 +29,11 @@ fn expect_it_reads_back(found: Suggestion) {
 
   parts: List<(Text, Text, List<Chair>)> = [
     ("- I'll sit", "You", [seated.viewer]),
-    ("- The interpreter", "Interpreter", seated.interpreters),
+    (
+      "- The interpreter",
+      if seated.interpreters.size == 2 { "Interpreters" } else { "Interpreter" },
+      seated.interpreters,
+    ),
     ("- Anyone who will speak", "Speakers", seated.speakers),
     ("- Anyone else", "Listeners", seated.listeners),
     (
@@ -49,11 +53,11 @@ fn expect_it_reads_back(found: Suggestion) {
 
 test "the message and the notes give every chair its part, for meetings of each size" {
   var read_back = 0
-  for has_interpreter in [false, true] {
+  for (has_interpreter, has_two_interpreters) in [(false, false), (true, false), (true, true)] {
     for head_count in 2..=10 {
       for speakers in [1, max(head_count - 2, 1), head_count - 1] {
         needs = Needs { ..signing, has_interpreter, angle: :deg_110 }
-        asked = Meeting { ..discussion(head_count, needs: needs), speakers }
+        asked = Meeting { ..discussion(head_count, needs: needs), speakers, has_two_interpreters }
         for plan in rooms.filter(it => it.name is "Birch" | "Elder") {
           found = judge(plan, asked).suggestion() else continue
           expect_it_reads_back(found)

@@ -1,6 +1,7 @@
 // What's wrong with a seating, in words.
-import ./briefing { focal_things, speakers_in }
+import ./briefing { focal_things, those_in }
 import ./measures { spread }
+import ./room { Chair }
 import ./seating { Fault, Seating, Subject }
 import ./sight { Scene, Trouble }
 import ./words { listed }
@@ -12,7 +13,7 @@ pub fn problems(scene: Scene, seated: Seating) -> List<Problem> {
   faults = seated.faults(scene)
   var found = troubles(faults).map(trouble => {
     subjects = faults.filter(fault => fault.trouble == trouble).map(fault => fault.subject)
-    Problem { heading: heading(trouble), detail: named(subjects) }
+    Problem { heading: heading(trouble), detail: named(seated, subjects) }
   })
 
   if not seated.fits_angle(scene) {
@@ -39,11 +40,20 @@ fn troubles(faults: [Fault]) -> List<Trouble> {
   kinds.sorted_by(kind => -faults.count(fault => fault.trouble == kind))
 }
 
-fn named(subjects: [Subject]) -> Text {
-  var names = subjects.filter(it => it is not :speaker(_)).map(it => "the {it.kind()}")
+fn named(seated: Seating, subjects: [Subject]) -> Text {
+  interpreters = subjects.filter(it => it is :interpreter(_)).filter_map(it => it.chair())
   speakers = subjects.filter(it => it is :speaker(_)).filter_map(it => it.chair())
-  if not speakers.is_empty() { names.push(speakers_in(speakers)) }
+
+  var names = List<Text>()
+  if not interpreters.is_empty() { names.push(interpreters_in(seated, interpreters)) }
+  names += subjects.filter(it => it.chair() is none).map(it => "the {it.kind()}")
+  if not speakers.is_empty() { names.push(those_in(:speaker, speakers)) }
   listed(names)
+}
+
+// Where there are two, their chairs tell them apart.
+fn interpreters_in(seated: Seating, chairs: [Chair]) -> Text {
+  if seated.interpreters.size == 1 { "the interpreter" } else { those_in(:interpreter, chairs) }
 }
 
 table heading(trouble: Trouble) -> Text {

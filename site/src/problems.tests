@@ -85,3 +85,27 @@ test "a hidden hand is named, and the shortlist still blames a pillar for what i
     == ["Partly behind someone, so a hand is hidden"]
   expect main_obstacle(bare, crowded) == "an interpreter's hand is hidden"
 }
+
+test "a problem with one of two interpreters gives that one's chair" {
+  plan = hall([facing_north(400, 500), facing_south(550, 250), facing_south(150, 250)])
+  scene = Scene {
+    room: Room { ..plan, shadows: [disc(150, 250, 50)] },
+    meeting: Meeting { ..discussion(2), has_two_interpreters: true },
+  }
+
+  seated = Seating {
+    viewer: plan.chairs[0],
+    interpreters: plan.chairs[1..],
+    speakers: [],
+    listeners: [],
+  }
+
+  // They reach 49.6° to her left and 36.5° to her right.
+  expect problems(scene, seated).map(it => "{it.heading}: {it.detail}") == [
+    "In shadow: the interpreter in chair 3",
+    "Wider than your 60°: it takes 87° to see both interpreters and the presentation",
+  ]
+
+  dark = Scene { ..scene, room: Room { ..plan, shadows: [disc(350, 250, 200)] } }
+  expect problems(dark, seated)[0].detail == "the interpreters in chairs 2 and 3"
+}

@@ -28,6 +28,7 @@ pub data Request {
   // This is none if everyone may speak.
   speakers: SpeakerCount? = none,
   has_presentation: Bool = true,
+  has_two_interpreters: Bool = false,
 }
 
 // A number of speakers that was chosen for a larger meeting may now be everyone.
@@ -41,6 +42,7 @@ pub fn Request.meeting(self, needs: Needs) -> Meeting {
   claim result.period.start == @start and result.period.end == @start + @length
   claim result.day == weekday_of(@day)
   claim result.head_count == @head_count and result.has_presentation == @has_presentation
+  claim result.has_two_interpreters == @has_two_interpreters
   claim result.speakers == min(@speakers else @head_count, @head_count - 1)
   claim result.needs == needs
   claim never panics
@@ -49,6 +51,7 @@ pub fn Request.meeting(self, needs: Needs) -> Meeting {
     head_count: @head_count,
     speakers: @few_speakers() else @head_count - 1,
     has_presentation: @has_presentation,
+    has_two_interpreters: @has_two_interpreters,
     day: weekday_of(@day),
     period: Period { start: @start, end: @start + @length },
     needs,

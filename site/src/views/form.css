@@ -16,7 +16,11 @@ legend {
 
 .meeting { grid-template-columns: repeat(auto-fit, minmax(8.25rem, 1fr)); }
 .needs { grid-template-columns: 1fr 1fr; column-gap: 1.25rem; }
-.meeting .tick { grid-column: 1 / -1; }
+.ticks { display: flex; flex-wrap: wrap; grid-column: 1 / -1; gap: 0.6rem 1.5rem; align-items: center; }
+.ticks small { color: var(--warning); }
+
+/* It stays in the page while it's empty, so that a screen reader hears it fill. */
+.ticks small:empty { position: absolute; }
 
 label { font-weight: 400; }
 label b { color: var(--primary-text); font-variant-numeric: tabular-nums; }

@@ -6,7 +6,7 @@ import ../request { Request, lengths, starts }
 import ../schedule { clock_time }
 import ../words
 
-pub view MeetingFields(edit asked: Request, edit day: Date?) {
+pub view MeetingFields(edit asked: Request, edit day: Date?, has_interpreter: Bool) {
   <fieldset class="meeting">
     <legend>"The meeting"</legend>
     <label>
@@ -39,10 +39,23 @@ pub view MeetingFields(edit asked: Request, edit day: Date?) {
         for length in lengths { <option value={length}>{words.duration(length)}</option> }
       </select>
     </label>
-    <label class="tick">
-      <input type="checkbox" role="switch" checked={edit @asked.has_presentation}/>
-      "There's a presentation"
-    </label>
+    <div class="ticks">
+      <label>
+        <input type="checkbox" role="switch" checked={edit @asked.has_presentation}/>
+        "There's a presentation"
+      </label>
+      if has_interpreter {
+        <label>
+          <input type="checkbox" role="switch" checked={edit @asked.has_two_interpreters}/>
+          "Two interpreters"
+        </label>
+        <small role="status">
+          if @asked.length > 60 and not @asked.has_two_interpreters {
+            "Meetings over an hour usually need two interpreters."
+          }
+        </small>
+      }
+    </div>
   </fieldset>
 }
 

@@ -78,3 +78,17 @@ test "her needs still add up when the browser can't save them" {
   tab.click("Interpreter")
   expect answers(tab) == (["40°", "3.5 m"], false, true)
 }
+
+test "the form recommends a second interpreter while a meeting of over an hour has one" {
+  tab = open_finder()
+  advice = "Meetings over an hour usually need two interpreters."
+  expect not tab.is_checked("Two interpreters") and not tab.is_visible(advice)
+  tab.type("Length", "1½ hours")
+  expect tab.is_visible(advice)
+  tab.click("Interpreter")
+  expect not tab.is_visible(advice) and not tab.is_visible("Two interpreters")
+  tab.click("Interpreter")
+  expect tab.is_visible(advice)
+  tab.click("Two interpreters")
+  expect not tab.is_visible(advice)
+}

@@ -16,6 +16,9 @@ pub view Method() {
       <li>
         "The interpreter sits more than {words.meters(F64(signing_distance))} from you, to leave room for signing."
       </li>
+      <li>
+        "With two interpreters, all of that goes for each, and both fit in your viewing angle together, so that you can't miss a handover."
+      </li>
       <li class="sun">
         "A window is too bright to sit against if the sun is on it for any of the meeting. That's {sunny_hours()}."
       </li>

@@ -12,6 +12,10 @@ const margin = 50
 // How far to one side of its chair the longest name ends, with some to spare for a wider font.
 const tag_reach = 175
 
+// The space that "Interpreter" takes, with some to spare too.
+const tag_width = 135.0
+const tag_height = 30.0
+
 // `children` are drawn on top, in the room's own centimeters.
 pub view Sketch(scene: Scene, seated: Seating?, children: view(), ...svg) {
   (width, depth) = (scene.room.width, scene.room.depth)
@@ -36,10 +40,8 @@ pub view Sketch(scene: Scene, seated: Seating?, children: view(), ...svg) {
       }
     }
     if seated is some(chosen) {
-      <Tag chair={chosen.viewer} role={:viewer} text="You"/>
-      for chair in chosen.interpreters key chair.number {
-        <Tag chair={as_seated(chair, chosen)} role={:interpreter} text="Interpreter"/>
-      }
+      <Tag spot={behind(chosen.viewer)} role={:viewer} text="You"/>
+      <InterpreterTags seated={chosen}/>
     }
     children()
   </svg>
@@ -91,12 +93,41 @@ view Seat(chair: Chair, role: Role?) {
   </g>
 }
 
-// A name behind a chair, where it covers no line of sight.
-view Tag(chair: Chair, role: Role, text: Str) {
+// Where a name goes. It runs to the right of x by `lean` times its width, and the rest to the left.
+data TagSpot { x: F64, y: F64, lean: F64 }
+
+// A name behind a chair covers no line of sight.
+fn behind(chair: Chair) -> TagSpot {
   facing = bearing(chair.facing).to_radians()
-  anchor: Literal = if facing.sin() > 0.3 {
+  TagSpot {
+    x: F64(chair.at.x) - 44.0 * facing.sin(),
+    y: F64(chair.at.y) + 52.0 * facing.cos(),
+    lean: if facing.sin() > 0.3 { 0.0 } else if facing.sin() < -0.3 { 1.0 } else { 0.5 },
+  }
+}
+
+fn TagSpot.middle(self) -> F64 { @x + (@lean - 0.5) * tag_width }
+
+// Two names that would run into each other become one, between them.
+view InterpreterTags(seated: Seating) {
+  spots = seated.interpreters.map(chair => behind(as_seated(chair, seated)))
+
+  if spots is [a, b]
+      and (a.middle() - b.middle()).abs() < tag_width
+      and (a.y - b.y).abs() < tag_height {
+    shared = TagSpot { x: (a.middle() + b.middle()) / 2.0, y: (a.y + b.y) / 2.0, lean: 0.5 }
+    <Tag spot={shared} role={:interpreter} text="Interpreters"/>
+  } else {
+    for i, spot in spots key i {
+      <Tag spot={spot} role={:interpreter} text="Interpreter"/>
+    }
+  }
+}
+
+view Tag(spot: TagSpot, role: Role, text: Str) {
+  anchor: Literal = if spot.lean < 0.5 {
     "end"
-  } else if facing.sin() < -0.3 {
+  } else if spot.lean > 0.5 {
     "start"
   } else {
     "middle"
@@ -106,8 +137,8 @@ view Tag(chair: Chair, role: Role, text: Str) {
     class="tag"
     data-role={role.name}
     text-anchor={anchor}
-    x={(F64(chair.at.x) - 44.0 * facing.sin()).round()}
-    y={(F64(chair.at.y) + 52.0 * facing.cos()).round()}
+    x={spot.x.round()}
+    y={spot.y.round()}
   >
     {text}
   </text>

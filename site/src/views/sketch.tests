@@ -137,3 +137,23 @@ test "on a phone, every name fits in the sketch, whichever chair she tries" {
   tab.type("Faces within", each("300", "500"))
   try_every_chair(tab, (_, _) => expect_names_to_fit(tab))
 }
+
+test "two interpreters are both named, and their names never run into each other" {
+  set_time_limit(120s)
+  tab = open_finder()
+  tab.resize(390, 800)
+  tab.type("People, with you", "2")
+  tab.type("Start", "11:00")
+  tab.click("Two interpreters")
+  try_every_chair(tab, (_, _) => {
+    names = css("article .tag[data-role=interpreter]")
+    expect drawn_as(tab, "interpreter").size == 2
+    expect_names_to_fit(tab)
+    if tab.bounding_boxes(names) is [a, b] {
+      expect max(a.x, b.x) >= min(a.x + a.width, b.x + b.width)
+        or max(a.y, b.y) >= min(a.y + a.height, b.y + b.height)
+    } else {
+      expect tab.texts(names) == ["Interpreters"]
+    }
+  })
+}
