@@ -4,7 +4,7 @@ import ./meeting { Meeting }
 import ./near_miss { near_miss }
 import ./room { Chair, Room, Wall }
 import ./schedule { Booking, clash, is_free }
-import ./search { best_seating_from, seating_from, spares_her_from, works_from }
+import ./search { best_seating, is_easiest_from, seating_from, spares_her_from, works_from }
 import ./seating { Seating }
 import ./sight { Scene }
 import ./suggestion {
@@ -31,6 +31,8 @@ pub type Finding { pub readonly scene: Scene, pub readonly verdict: Verdict }
   }
   // She has a long turn only if every seating that works with these blinds has one.
   claim if @verdict is :works(found) { turns_her_only_if_needed(@scene, found.seating) }
+  // No seating that works with these blinds is easier, unless it would bring a long turn.
+  claim if @verdict is :works(found) { is_the_easiest(@scene, found.seating) }
   claim is_a_true_reason(@verdict, @scene.room, @scene.meeting)
 
 pub data Shortlist { ready: List<Finding>, with_blinds: List<Finding>, ruled_out: List<Finding> }
@@ -53,6 +55,17 @@ spec fn turns_her_only_if_needed(scene: Scene, seating: Seating) -> Bool {
 
   not has_long_turn(scene, seating) or every other: Seating {
     if keeps_every_rule(scene, other) { has_long_turn(scene, other) }
+  }
+}
+
+spec fn is_the_easiest(scene: Scene, seating: Seating) -> Bool {
+  opaque
+
+  every other: Seating {
+    if keeps_every_rule(scene, other)
+        and (has_long_turn(scene, seating) or not has_long_turn(scene, other)) {
+      not (effort(scene, other) < effort(scene, seating))
+    }
   }
 }
 
@@ -156,12 +169,7 @@ fn easiest_seating(scene: Scene) -> Seating? {
   }
 
   claim if result is some(found) { turns_her_only_if_needed(scene, found) }
-
-  seatings = scene.room.chairs.filter_map(viewer => best_seating_from(scene, viewer))
-  sparing = seatings.filter(it => not has_long_turn(scene, it))
-  prove every viewer in scene.room.chairs {
-    if spares_her_from(scene, viewer) { not sparing.is_empty() }
-  }
+  claim if result is some(found) { is_the_easiest(scene, found) }
 
   prove every other: Seating {
     if keeps_every_rule(scene, other) and not has_long_turn(scene, other) {
@@ -169,7 +177,7 @@ fn easiest_seating(scene: Scene) -> Seating? {
     }
   }
 
-  sparing.min_by(it => effort(scene, it)) else seatings.min_by(it => effort(scene, it))
+  best_seating(scene, scene.room.chairs)
 }
 
 // It's proved that the search misses nothing, but not that what it finds is right. So each of its

@@ -1,10 +1,11 @@
+import random
 import ./building { rooms }
 import ./geometry { Angle, Arrow, Point, Span }
 import ./meeting { HeadCount, Needs, Reach }
 import ./room { Window }
 import ./samples {
-  all_day, at, corner_room, discussion, east_window, facing_north, facing_south, hall,
-  sees_to_either_side, signing,
+  all_day, all_that_work, any_meeting, expect_best_of, at, corner_room, discussion, east_window,
+  facing_north, facing_south, hall, sees_to_either_side, signing,
 }
 import ./schedule { Period, Weekday }
 
@@ -147,6 +148,32 @@ test "in Hazel, with chairs to spare, nobody is seated in front of the interpret
   hazel = rooms.first_where(it => it.name == "Hazel") else panic("it's one of the rooms")
   found = judge(hazel, discussion(5)).suggestion() else panic("the room works")
   expect sees_to_either_side(hazel, found.seating, 19.5)
+}
+
+test "in the real rooms, a small meeting gets the easiest of all the seatings that work" {
+  set_time_limit(120s)
+  var dice = random.new(1), compared = 0
+  for _ in 0..24 {
+    head_count = 2 + dice.below(2)
+    asked = Meeting {
+      ..any_meeting(edit dice),
+      head_count,
+      speakers: 1 + dice.below(head_count - 1),
+    }
+
+    // Trying everything takes too long in the two largest rooms, unless the meeting is tiny.
+    for plan in rooms.filter(it => it.chairs.size < 16 or asked.chairs_needed() <= 3) {
+      found = judge(plan, asked).suggestion() else continue
+      expect_best_of(
+        found.scene,
+        found.seating,
+        plan.chairs.flat_map(it => all_that_work(found.scene, it)),
+      )
+      compared += 1
+    }
+  }
+
+  expect compared > 50
 }
 
 // The rest checks suggestions in the real rooms by walking along each line of sight, with none of

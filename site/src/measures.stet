@@ -20,7 +20,11 @@ pub fn turn(from: Arrow, to: Arrow) -> F64 {
 
 // The widest angle between any two of the things that she has to take in together.
 pub fn spread(scene: Scene, seating: Seating) -> F64 {
-  arrows = scene.focal_points(seating.interpreters).map(point => seating.viewer.at.toward(point))
+  spread_from(scene, seating.viewer.at, seating.interpreters)
+}
+
+pub fn spread_from(scene: Scene, eye: Point, interpreters: [Chair]) -> F64 {
+  arrows = scene.focal_points(interpreters).map(point => eye.toward(point))
   arrows.flat_map(a => arrows.map(b => turn(a, b).abs())).max() else 0.0
 }
 
@@ -31,7 +35,21 @@ pub fn farthest_face(seating: Seating) -> F64 {
 // How tiring a seating is. Ten centimeters to the farthest face count the same as a degree of
 // spread.
 pub fn effort(scene: Scene, seating: Seating) -> F64 {
-  farthest_face(seating) / 10.0 + spread(scene, seating)
+  effort_of(farthest_face(seating), spread(scene, seating))
+}
+
+pub fn effort_of(centimeters: F64, degrees: F64) -> F64 { centimeters / 10.0 + degrees }
+
+// What a seating asks of her.
+pub data Burden { has_long_turn: Bool, effort: F64 }
+
+pub fn burden(scene: Scene, seating: Seating) -> Burden {
+  Burden { has_long_turn: has_long_turn(scene, seating), effort: effort(scene, seating) }
+}
+
+// Sparing her a long turn comes before any saving of effort.
+pub fn Burden.is_less_than(self, other: Burden) -> Bool {
+  if @has_long_turn == other.has_long_turn { @effort < other.effort } else { other.has_long_turn }
 }
 
 pub fn speakers_in_profile(seating: Seating) -> List<Chair> {

@@ -6,6 +6,7 @@ import ./room { Chair, Room, Window }
 import ./schedule { Period }
 import ./seating { Seating }
 import ./sight { Scene }
+import ./suggestion { Suggestion }
 
 pub fn at(x: Cm, y: Cm) -> Point { Point { x, y } }
 
@@ -96,8 +97,25 @@ pub fn any_meeting(edit dice: random.Rng) -> Meeting {
   }
 }
 
-// Her turn in degrees, or 0 if she has nothing to watch. It uses none of the page's own geometry.
+// Her turn in degrees, or 0 if she has nothing to watch.
 pub fn turn_in(scene: Scene, seated: Seating) -> F64 {
+  (left, right) = fan_in(scene, seated)
+  (left + right).abs() / 2.0
+}
+
+// A point for each 10 cm to the farthest face, and one for each degree of the fan.
+pub fn effort_in(scene: Scene, seated: Seating) -> F64 {
+  (left, right) = fan_in(scene, seated)
+  eye = seated.viewer.at
+  squares = (seated.speakers + seated.interpreters).map(
+    it => (it.at.x - eye.x).pow(2) + (it.at.y - eye.y).pow(2)
+  )
+  F64(squares.max() else 0).sqrt() / 10.0 + right - left
+}
+
+// The edges of the fan, in degrees from the way her chair faces. It uses none of the page's own
+// geometry.
+fn fan_in(scene: Scene, seated: Seating) -> (F64, F64) {
   (plan, viewer) = (scene.room, seated.viewer)
   var screens = List<Span>()
   if scene.meeting.has_presentation { screens.push(plan.screen) }
@@ -116,7 +134,7 @@ pub fn turn_in(scene: Scene, seated: Seating) -> F64 {
     (ahead_x * y - ahead_y * x).atan2(ahead_x * x + ahead_y * y).to_degrees()
   })
 
-  ((angles.min() else 0.0) + (angles.max() else 0.0)).abs() / 2.0
+  (angles.min() else 0.0, angles.max() else 0.0)
 }
 
 // Whether she can see each interpreter for `width` cm to either side of their face, which is where
@@ -147,4 +165,39 @@ pub fn is_seen_across(
       (at_x - along * to_x).hypot(at_y - along * to_y) >= F64(it.radius)
     })
   })
+}
+
+// Every seating that works with her in this chair, found by trying all the ways to give out the
+// others.
+pub fn all_that_work(scene: Scene, viewer: Chair) -> List<Seating> {
+  asked = scene.meeting
+  var ways: List<Seating> = [Seating { viewer, interpreters: [], speakers: [], listeners: [] }]
+  for chair in scene.room.chairs.filter(it => it != viewer) {
+    var longer = List<Seating>()
+    for way in ways {
+      if way.interpreters.size < asked.interpreters() {
+        longer.push(Seating { ..way, interpreters: way.interpreters + [chair] })
+      }
+
+      if way.speakers.size < asked.speakers {
+        longer.push(Seating { ..way, speakers: way.speakers + [chair] })
+      }
+
+      if way.listeners.size < asked.listeners() {
+        longer.push(Seating { ..way, listeners: way.listeners + [chair] })
+      }
+    }
+
+    ways.append(longer)
+  }
+
+  ways.filter(way => Suggestion.of(scene, way) is not none)
+}
+
+// The seating has a long turn only if they all do, and is as easy as any that's left.
+pub fn expect_best_of(scene: Scene, found: Seating, rivals: [Seating]) {
+  sparing = rivals.filter(it => turn_in(scene, it) <= 60.0)
+  expect (turn_in(scene, found) > 60.0) == sparing.is_empty()
+  least = (if sparing.is_empty() { rivals } else { sparing }).map(it => effort_in(scene, it)).min()
+  expect effort_in(scene, found).is_near(least else panic("a seating works"), 1e-9)
 }

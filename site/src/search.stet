@@ -1,7 +1,9 @@
 // Looks for a seating in which she can see everything. It backtracks through every possibility, so
 // if it finds none, there is none.
 import ./geometry { Point }
-import ./measures { distance, has_long_turn, long_turn }
+import ./measures {
+  Burden, burden, distance, effort, effort_of, has_long_turn, long_turn, spread_from,
+}
 import ./meeting { Meeting }
 import ./room { Chair }
 import ./seating { Seating }
@@ -29,32 +31,53 @@ pub spec fn spares_her_from(scene: Scene, viewer: Chair) -> Bool {
   }
 }
 
-// The seating to offer from a chair, which has a long turn only if they all do.
-pub fn best_seating_from(scene: Scene, viewer: Chair) -> Seating? {
-  claim if result is some(found) { found.viewer == viewer }
-  claim if result is some(found) and has_long_turn(scene, found) {
-    not spares_her_from(scene, viewer)
+// No seating with her in this chair keeps every rule, and is easier than this one. One with a long
+// turn counts only if this has one too.
+pub spec fn is_easiest_from(scene: Scene, viewer: Chair, seating: Seating) -> Bool {
+  every other: Seating {
+    if other.viewer == viewer
+        and keeps_every_rule(scene, other)
+        and (has_long_turn(scene, seating) or not has_long_turn(scene, other)) {
+      not (effort(scene, other) < effort(scene, seating))
+    }
   }
-
-  claim if result is none { not works_from(scene, viewer) }
-
-  found = try seating_from(scene, viewer)
-  if not has_long_turn(scene, found) { return found }
-  seating_from(scene, viewer, must_spare_her: true) else found
 }
 
-// The interpreters sit as near the screen as they can. With `must_spare_her`, a long turn won't do.
-pub fn seating_from(scene: Scene, viewer: Chair, must_spare_her: Bool = false) -> Seating? {
-  claim if result is some(found) { found.viewer == viewer }
-  claim if result is some(found) and must_spare_her { not has_long_turn(scene, found) }
-  claim if result is none {
-    if must_spare_her { not spares_her_from(scene, viewer) } else { not works_from(scene, viewer) }
+// The seating to offer, with her in one of these chairs. It's the easiest, and has a long turn only
+// if they all do.
+pub fn best_seating(scene: Scene, viewers: [Chair]) -> Seating? {
+  claim if result is some(found) { viewers.has(found.viewer) }
+  claim if result is some(found) and has_long_turn(scene, found) {
+    every viewer in viewers { not spares_her_from(scene, viewer) }
   }
+
+  claim if result is some(found) {
+    every viewer in viewers { is_easiest_from(scene, viewer, found) }
+  }
+
+  claim if result is none {
+    every viewer in viewers { not works_from(scene, viewer) }
+  }
+
+  var best: Rated? = none
+  for viewer in viewers {
+    usable = usable_spots(scene, viewer) else continue
+    for team in teams(scene, viewer, usable) {
+      best = improve(scene, opening(scene, viewer, team, usable), best)
+    }
+  }
+
+  best?.seating
+}
+
+// The first seating that works. The interpreters sit as near the screen as they can.
+pub fn seating_from(scene: Scene, viewer: Chair) -> Seating? {
+  claim if result is some(found) { found.viewer == viewer }
+  claim if result is none { not works_from(scene, viewer) }
 
   usable = try usable_spots(scene, viewer)
   for team in teams(scene, viewer, usable) {
-    if must_spare_her and long_turn(scene, viewer, chairs_of(team)) is not none { continue }
-    if seat_others(scene, viewer, team, usable) is some(found) { return found }
+    if opening(scene, viewer, team, usable).completed(scene.meeting) is some(found) { return found }
   }
 
   none
@@ -82,13 +105,11 @@ fn teams(scene: Scene, viewer: Chair, usable: [Spot]) -> List<List<Spot>> {
   })
 }
 
-fn chairs_of(spots: [Spot]) -> List<Chair> { spots.map(spot => spot.chair) }
+// She and the interpreters are seated. Anyone may have a `free` spot, and the `candidates` are
+// those that suit a speaker.
+data Opening { viewer: Chair, interpreters: List<Chair>, candidates: List<Spot>, free: List<Spot> }
 
-fn seat_others(scene: Scene, viewer: Chair, team: [Spot], usable: [Spot]) -> Seating? {
-  claim if result is some(found) {
-    found.viewer == viewer and found.interpreters == chairs_of(team)
-  }
-
+fn opening(scene: Scene, viewer: Chair, team: [Spot], usable: [Spot]) -> Opening {
   free = usable.filter(spot => not team.any(it => spot.crowds(it)))
   var candidates = free.filter(spot => spot.suits_speaker and not team.any(it => it.hides(spot)))
 
@@ -97,9 +118,45 @@ fn seat_others(scene: Scene, viewer: Chair, team: [Spot], usable: [Spot]) -> Sea
     spot => glance(scene, viewer, spot.chair) + distance(viewer.at, spot.chair.at) / 10.0
   )
 
-  meeting = scene.meeting
-  (speakers, listeners) = try choose(candidates, free, meeting.speakers, meeting.listeners())
-  Seating { viewer, interpreters: chairs_of(team), speakers, listeners }
+  Opening { viewer, interpreters: team.map(spot => spot.chair), candidates, free }
+}
+
+fn Opening.completed(self, meeting: Meeting) -> Seating? {
+  (speakers, listeners) = try choose(@candidates, @free, meeting.speakers, meeting.listeners())
+  Seating { viewer: @viewer, interpreters: @interpreters, speakers, listeners }
+}
+
+data Rated { seating: Seating, burden: Burden }
+
+// The best of a rival and the seatings that complete an opening. Those all have the same fan, so
+// each one that's found just rules out the faces that are too far off to beat it.
+fn improve(scene: Scene, take start: Opening, take rival: Rated?) -> Rated? {
+  var best = rival, left = start
+  eye = left.viewer.at
+  fan = Fan {
+    has_long_turn: long_turn(scene, left.viewer, left.interpreters) is not none,
+    spread: spread_from(scene, eye, left.interpreters),
+  }
+
+  loop {
+    if best is some(it) {
+      if not left.interpreters.all(chair => fan.burden(eye, chair).is_less_than(it.burden)) {
+        return best
+      }
+
+      left.candidates.retain(spot => fan.burden(eye, spot.chair).is_less_than(it.burden))
+    }
+
+    found = left.completed(scene.meeting) else return best
+    best = Rated { burden: burden(scene, found), seating: found }
+  }
+}
+
+data Fan { has_long_turn: Bool, spread: F64 }
+
+// What a seating with this fan asks of her, if the farthest face is in this chair.
+fn Fan.burden(self, eye: Point, chair: Chair) -> Burden {
+  Burden { has_long_turn: @has_long_turn, effort: effort_of(distance(eye, chair.at), @spread) }
 }
 
 // Picks the speakers' chairs from `candidates`, so as to leave enough of `free` for the listeners.

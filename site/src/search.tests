@@ -4,8 +4,8 @@ import ./meeting { Meeting, Needs }
 import ./near_miss { near_miss_from }
 import ./room { Room }
 import ./samples {
-  disc, discussion, east_window, facing_north, facing_south, hall, sees_to_either_side, signing,
-  turn_in,
+  all_that_work, disc, discussion, east_window, effort_in, expect_best_of, facing_north,
+  facing_south, hall, sees_to_either_side, signing, turn_in,
 }
 import ./suggestion { Suggestion }
 
@@ -151,7 +151,7 @@ test "the best seating from a chair has a long turn only if trying everything fi
     // Her chair faces from 45° to 72° east of the screen.
     scene.room.chairs[0].facing = Arrow { x: 100 + dice.below(200), y: -100 }
     viewer = scene.room.chairs[0]
-    best = best_seating_from(scene, viewer)
+    best = best_seating(scene, [viewer])
     usual = seating_from(scene, viewer)
     expect (best is none) == (usual is none)
     (some(found), some(first)) = (best, usual) else continue
@@ -162,13 +162,29 @@ test "the best seating from a chair has a long turn only if trying everything fi
       turned += 1
     }
 
-    // The seating changes for no other reason.
+    // The seating changes for no other reason, unless it's to be easier.
     if turn_in(scene, first) > 60.0 and turn_in(scene, found) <= 60.0 {
       spared += 1
     } else {
-      expect found == first
+      expect found == first or effort_in(scene, found) < effort_in(scene, first)
     }
   }
 
   expect spared > 10 and turned > 10
+}
+
+test "the best seating from a chair is the easiest that trying everything finds" {
+  set_time_limit(120s)
+  var dice = random.new(4), eased = Set<Int>()
+  for _ in 0..600 {
+    var scene = crowded_scene(edit dice)
+    scene.room.chairs[0].facing = Arrow { x: dice.below(250), y: -100 }
+    viewer = scene.room.chairs[0]
+    found = best_seating(scene, [viewer]) else continue
+    expect_best_of(scene, found, all_that_work(scene, viewer))
+    if seating_from(scene, viewer) != found { eased.add(found.interpreters.size) }
+  }
+
+  // With each number of interpreters, the first seating that works isn't always the easiest.
+  expect eased.size == 3
 }

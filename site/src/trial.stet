@@ -3,7 +3,7 @@ import ./finder { Finding, can_sit_in, checked }
 import ./measures { has_long_turn }
 import ./near_miss { near_miss_from }
 import ./room { Chair, Wall }
-import ./search { best_seating_from, spares_her_from, works_from }
+import ./search { best_seating, is_easiest_from, spares_her_from, works_from }
 import ./seating { Seating }
 import ./sight { Scene }
 import ./suggestion { Suggestion, keeps_every_rule }
@@ -22,6 +22,10 @@ pub type Showing {
   // She has a long turn only if every seating from that chair has one.
   claim if @outcome is :clear(found) and has_long_turn(@scene, found.seating) {
     not spares_her_from(@scene, found.seating.viewer)
+  }
+  // Of the rest, none from that chair is easier.
+  claim if @outcome is :clear(found) {
+    is_easiest_from(@scene, found.seating.viewer, found.seating)
   }
   // The page says that such a chair doesn't work, however the others sit.
   claim if @outcome is :flawed(tried) { not works_from(@scene, tried.viewer) }
@@ -109,5 +113,7 @@ fn suggest_from(scene: Scene, viewer: Chair) -> Suggestion? {
     not spares_her_from(scene, viewer)
   }
 
-  checked(scene, try best_seating_from(scene, viewer))
+  claim if result is some(found) { is_easiest_from(scene, viewer, found.seating) }
+
+  checked(scene, try best_seating(scene, [viewer]))
 }

@@ -27,7 +27,7 @@ test "the notes leave out what she isn't using" {
   expect tab.texts(css("dt")) == ["You", "Speakers", "Listeners", "Leave empty"]
   lines = tab.texts(css(".assurances li"))
   expect lines.size == 4 and lines[0] == "You have a clear view of the speaker."
-  expect lines[3] == "You'd see the speaker in chair 12 from the side."
+  expect lines[3] == "You'd see the speaker in chair 2 from the side."
   expect tab.count(css("article .wedge")) == 0
 }
 

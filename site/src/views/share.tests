@@ -52,8 +52,8 @@ test "the message places listeners, and leaves out what she isn't using" {
   tab.click("Copy the message")
   expect (tab.copied() else "").lines()[2..] == [
     "- I'll sit in chair 3.",
-    "- Anyone who will speak should take chair 1 or 5.",
-    "- Anyone else should take chair 2 or 4.",
+    "- Anyone who will speak should take chair 2 or 4.",
+    "- Anyone else should take chair 1 or 5.",
   ]
 }
 

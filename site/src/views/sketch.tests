@@ -118,10 +118,10 @@ test "the interpreter's name isn't cut off at the end of Hazel's crescent" {
   tab.resize(390, 800)
   tab.type("People, with you", "2")
   tab.type("Start", "11:00")
-  tab.type("Faces within", "400")
+  tab.type("Faces within", "350")
   for switch in ["Captions", "There's a presentation"] { tab.click(switch) }
   choose_room(tab, "Hazel")
-  tab.press_in("Try chair 3", "enter")
+  tab.press_in("Try chair 8", "enter")
   expect drawn_as(tab, "interpreter") == ["7"]
   expect_names_to_fit(tab)
 }
