@@ -5,7 +5,7 @@ import ./meeting { HeadCount, Needs, Reach }
 import ./room { Window }
 import ./samples {
   all_day, all_that_work, any_meeting, expect_best_of, at, corner_room, discussion, east_window,
-  facing_north, facing_south, hall, sees_to_either_side, signing,
+  facing_north, facing_south, hall, is_seen_across, sees_to_either_side, signing,
 }
 import ./schedule { Period, Weekday }
 
@@ -40,6 +40,24 @@ test "a sunny window behind her stays open" {
   late_morning = Meeting { ..pair, period: Period { start: 600, end: 720 } }
   expect Scene { room: both, meeting: late_morning }.useful_blinds() == [Wall.east, :south]
   expect blinds_for(both, late_morning) == [Wall.east]
+}
+
+test "a chair can need a blind just so that she's seen, but not if there's no interpreter" {
+  // She has her back to the window, and the others face her.
+  viewer = Chair { number: 0, at: at(600, 300), facing: Arrow { x: -100, y: 0 } }
+  others = [200, 400].map(y => Chair { number: 0, at: at(300, y), facing: Arrow { x: 100, y: 0 } })
+  plan = Room { ..hall([viewer] + others), windows: [east_window(true)] }
+  for (has_interpreter, signs) in [(true, true), (true, false), (false, true)] {
+    asked = Meeting {
+      ..discussion(2, needs: Needs { ..signing, has_interpreter, signs }),
+      has_presentation: false,
+    }
+
+    scene = Scene { room: plan, meeting: asked }
+    needs_blind = has_interpreter and signs
+    expect can_sit_in(scene, plan.chairs[0]) == not needs_blind
+    expect can_sit_in(Scene { ..scene, closed_blinds: [:east] }, plan.chairs[0])
+  }
 }
 
 test "two blinds are closed if it takes two, and the third stays open" {
@@ -211,6 +229,21 @@ fn is_within_a_turn(chair: Chair, point: (F64, F64)) -> Bool {
   min(apart, 360.0 - apart) <= 110.0
 }
 
+fn expect_she_is_seen(it: Suggestion, interpreter: Chair) {
+  (plan, her) = (it.scene.room, it.seating.viewer)
+  for width in [0.0, 10.0, 20.0] {
+    expect is_seen_across(plan, it.seating, interpreter, her, width)
+  }
+
+  expect plan.shadows.all(dark => passes(her.at, Span.at(her.at), dark.center, dark.radius))
+  for window in plan.windows {
+    is_shaded = window.has_blind and it.scene.closed_blinds.has(window.wall)
+    if window.is_sunny(it.scene.meeting.period) and not is_shaded {
+      expect passes(interpreter.at, window.span, her.at, 20)
+    }
+  }
+}
+
 fn expect_sound(it: Suggestion) {
   (plan, asked, eye) = (it.scene.room, it.scene.meeting, it.seating.viewer.at)
   var targets = it.seating.faces().map(chair => Span.at(chair.at))
@@ -247,6 +280,10 @@ fn expect_sound(it: Suggestion) {
   }
 
   expect sees_to_either_side(plan, it.seating, 20.0)
+  if asked.needs.signs {
+    for chair in it.seating.interpreters { expect_she_is_seen(it, chair) }
+  }
+
   expect narrowest_fan(eye, focal) <= F64(asked.needs.angle.degrees) + 1e-9
   expect plan.chairs.count(chair => it.seating.role_in(chair) is not none) == asked.chairs_needed()
 }

@@ -13,7 +13,15 @@ pub type Reach = Int where 200 <= it <= 800
 pub const longest_reach: Reach = 800
 
 // How she follows a meeting, which changes little from one to the next.
-pub data Needs { has_interpreter: Bool, has_captions: Bool, angle: Angle, reach: Reach }
+pub data Needs {
+  has_interpreter: Bool,
+  has_captions: Bool,
+  angle: Angle,
+  reach: Reach,
+  // Whether she signs, so that any interpreter has to see her. Older saved needs don't say.
+  signs: Bool = false,
+}
+
 pub Needs is Json
 
 // A change to one of her needs. It says nothing of the rest, which another tab may have changed.

@@ -33,7 +33,9 @@ pub fn near_miss_from(scene: Scene, viewer: Chair) -> Seating {
 }
 
 fn flaws(scene: Scene, seated: Seating) -> Int {
-  seated.faults(scene).size + if seated.fits_angle(scene) { 0 } else { 1 }
+  seated.faults(scene).size
+    + seated.unseen(scene).size
+    + if seated.fits_angle(scene) { 0 } else { 1 }
 }
 
 // The scene without each of its obstacles in turn, and then without any of them.
@@ -47,11 +49,15 @@ fn eased(scene: Scene) -> List<Scene> {
   if not plan.shadows.is_empty() { rooms.push(Room { ..plan, shadows: [] }) }
   bare = Scene { ..scene, room: Room { ..plan, windows: [], pillars: [], shadows: [] } }
 
-  rooms.map(room => Scene { ..scene, room }) + [
-    with_needs(scene, Needs { ..needs, angle: :deg_110 }),
-    with_needs(scene, Needs { ..needs, reach: longest_reach }),
-    with_needs(bare, Needs { ..needs, angle: :deg_110, reach: longest_reach }),
+  var lesser: List<Needs> = [
+    Needs { ..needs, angle: :deg_110 },
+    Needs { ..needs, reach: longest_reach },
   ]
+  if needs.has_interpreter and needs.signs { lesser.push(Needs { ..needs, signs: false }) }
+
+  rooms.map(room => Scene { ..scene, room })
+    + lesser.map(it => with_needs(scene, it))
+    + [with_needs(bare, Needs { ..needs, angle: :deg_110, reach: longest_reach })]
 }
 
 fn with_needs(scene: Scene, needs: Needs) -> Scene {

@@ -2,19 +2,29 @@
 import ./briefing { focal_things, those_in }
 import ./measures { spread }
 import ./room { Chair }
-import ./seating { Fault, Seating, Subject }
-import ./sight { Scene, Trouble }
-import ./words { listed }
+import ./seating { Seating, Subject }
+import ./sight { Hindrance, Scene, Trouble }
+import ./words { capitalized, listed }
 
 pub data Problem { heading: Text, detail: Text }
 
-// There's one for each kind of trouble, and the one that spoils the most comes first.
+// There's one for each kind of trouble, and the one that spoils the most comes first. Then there's
+// one for each reason why she can't be seen.
 pub fn problems(scene: Scene, seated: Seating) -> List<Problem> {
   faults = seated.faults(scene)
-  var found = troubles(faults).map(trouble => {
+  var found = commonest_first(faults.map(fault => fault.trouble)).map(trouble => {
     subjects = faults.filter(fault => fault.trouble == trouble).map(fault => fault.subject)
     Problem { heading: heading(trouble), detail: named(seated, subjects) }
   })
+
+  unseen = seated.unseen(scene)
+  for hindrance in commonest_first(unseen.map(it => it.hindrance)) {
+    chairs = unseen.filter(it => it.hindrance == hindrance).map(it => it.interpreter)
+    found.push(Problem {
+      heading: "{capitalized(interpreters_in(seated, chairs))} can't see you",
+      detail: why_unseen(hindrance),
+    })
+  }
 
   if not seated.fits_angle(scene) {
     found.push(Problem {
@@ -28,16 +38,18 @@ pub fn problems(scene: Scene, seated: Seating) -> List<Problem> {
 
 // The chief problem with a near miss, briefly enough for the shortlist.
 pub fn main_obstacle(scene: Scene, seated: Seating) -> Text {
-  troubles(seated.faults(scene)).first().map(obstacle) else "your viewing angle is too narrow"
+  reasons = seated.faults(scene).map(fault => obstacle(fault.trouble))
+    + seated.unseen(scene).map(it => obstacle_to_signing(it.hindrance))
+  commonest_first(reasons).first() else "your viewing angle is too narrow"
 }
 
-fn troubles(faults: [Fault]) -> List<Trouble> {
-  var kinds = List<Trouble>()
-  for fault in faults {
-    if not kinds.has(fault.trouble) { kinds.push(fault.trouble) }
+fn commonest_first<T: Equal + Copy>(items: [T]) -> List<T> {
+  var kinds = List<T>()
+  for item in items {
+    if not kinds.has(item) { kinds.push(item) }
   }
 
-  kinds.sorted_by(kind => -faults.count(fault => fault.trouble == kind))
+  kinds.sorted_by(kind => -items.count(item => item == kind))
 }
 
 fn named(seated: Seating, subjects: [Subject]) -> Text {
@@ -81,4 +93,18 @@ table obstacle(trouble: Trouble) -> Text {
   :side_on                              => "a screen is too side-on"
   :backlit(wall)                        => "the {wall.name} window has no blind"
   :in_shadow                            => "a corner is too dark"
+}
+
+table why_unseen(hindrance: Hindrance) -> Text {
+  :person       => "someone would cover part of you"
+  :pillar       => "a pillar would cover part of you"
+  :shadow       => "you'd be in shadow"
+  :window(wall) => "you'd be seen against the bright {wall.name} window"
+}
+
+table obstacle_to_signing(hindrance: Hindrance) -> Text {
+  :person       => "the interpreter can't see you"
+  :pillar       => obstacle(:behind_pillar)
+  :shadow       => obstacle(:in_shadow)
+  :window(wall) => obstacle(:backlit(wall))
 }

@@ -1,6 +1,7 @@
+import ./geometry { Span }
 import ./meeting { Meeting, Needs }
-import ./room { Room }
-import ./samples { disc, discussion, east_window, facing_north, facing_south, hall, signing }
+import ./room { Room, Window }
+import ./samples { at, disc, discussion, east_window, facing_north, facing_south, hall, signing }
 
 test "problems are grouped by kind, with the commonest first" {
   chairs = [
@@ -108,4 +109,63 @@ test "a problem with one of two interpreters gives that one's chair" {
 
   dark = Scene { ..scene, room: Room { ..plan, shadows: [disc(350, 250, 200)] } }
   expect problems(dark, seated)[0].detail == "the interpreters in chairs 2 and 3"
+}
+
+test "each reason why she can't be seen is put to her, and has its words on the shortlist" {
+  plan = hall([
+    facing_north(400, 500), facing_south(200, 500), facing_south(300, 200), facing_south(350, 533),
+  ])
+  [viewer, interpreter, speaker, between] = plan.chairs else panic("there are four")
+  meeting = Meeting {
+    ..discussion(2, needs: Needs { ..signing, signs: true }),
+    has_presentation: false,
+  }
+
+  seated = Seating { viewer, interpreters: [interpreter], speakers: [speaker], listeners: [] }
+  window = Window { ..east_window(false), span: Span { from: at(800, 400), to: at(800, 600) } }
+  expect problems(Scene { room: plan, meeting }, seated).is_empty()
+
+  cases: List<(Room, List<Chair>, Text, Text)> = [
+    (plan, [between], "someone would cover part of you", "the interpreter can't see you"),
+    (
+      Room { ..plan, pillars: [disc(350, 533, 20)] },
+      [],
+      "a pillar would cover part of you",
+      "a pillar gets in the way",
+    ),
+    (
+      Room { ..plan, shadows: [disc(400, 500, 50)] },
+      [],
+      "you'd be in shadow",
+      "a corner is too dark",
+    ),
+    (
+      Room { ..plan, windows: [window] },
+      [],
+      "you'd be seen against the bright east window",
+      "the east window has no blind",
+    ),
+  ]
+
+  for (room, listeners, detail, reason) in cases {
+    (scene, tried) = (Scene { room, meeting }, Seating { ..seated, listeners })
+    expect problems(scene, tried) == [Problem { heading: "The interpreter can't see you", detail }]
+    expect main_obstacle(scene, tried) == reason
+  }
+
+  // With two, it says which of them can't.
+  both = Seating { ..seated, interpreters: [interpreter, speaker], speakers: [] }
+  wide = Meeting {
+    ..meeting,
+    has_two_interpreters: true,
+    needs: Needs { ..meeting.needs, angle: :deg_110 },
+  }
+
+  expect [cases[2].0, cases[3].0]
+      .flat_map(room => problems(Scene { room, meeting: wide }, both))
+      .map(it => it.heading)
+    == [
+      "The interpreters in chairs 2 and 3 can't see you",
+      "The interpreter in chair 2 can't see you",
+    ]
 }

@@ -93,6 +93,7 @@ pub fn any_meeting(edit dice: random.Rng) -> Meeting {
       has_captions: dice.below(2) == 0,
       angle: Angle.all[dice.below(Angle.all.size)],
       reach: 200 + 50 * dice.below(9),
+      signs: dice.below(2) == 0,
     },
   }
 }

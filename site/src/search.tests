@@ -82,6 +82,7 @@ fn crowded_scene(edit dice: random.Rng) -> Scene {
     has_captions: dice.below(4) == 0,
     angle: Angle.all[dice.below(Angle.all.size)],
     reach: 300 + dice.below(200),
+    signs: dice.below(2) == 0,
   }
 
   Scene {

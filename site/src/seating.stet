@@ -1,7 +1,7 @@
 // Who sits where, and what's wrong with that.
 import ./geometry { Span }
 import ./room { Chair }
-import ./sight { Scene, Trouble, blocks, body, covers_a_hand, face }
+import ./sight { Hindrance, Scene, Trouble, blocks, body, covers_a_hand, covers_any_of, face }
 
 pub data Seating {
   viewer: Chair,
@@ -16,6 +16,9 @@ pub type Role = viewer | interpreter | speaker | listener
 pub type Subject = interpreter(Chair) | speaker(Chair) | presentation | captions
 
 pub data Fault { subject: Subject, trouble: Trouble }
+
+// An interpreter who can't see her sign, and why.
+pub data Unseen { interpreter: Chair, hindrance: Hindrance }
 
 // The chairs of the people whose faces she has to see.
 pub fn Seating.faces(self) -> List<Chair> { @speakers + @interpreters }
@@ -82,6 +85,19 @@ fn Seating.hides_a_hand_of(self, interpreter: Chair) -> Bool {
 pub fn Seating.faults(self, scene: Scene) -> List<Fault> {
   @subjects(scene)
     .filter_map(subject => @trouble_with(scene, subject).map(trouble => Fault { subject, trouble }))
+}
+
+pub fn Seating.hindrance_to(self, scene: Scene, interpreter: Chair) -> Hindrance? {
+  is_covered = scene.meeting.needs.signs
+    and @others().any(it => it != interpreter and covers_any_of(body(it), interpreter.at, @viewer))
+  if is_covered { :person } else { scene.hindrance(@viewer, interpreter) }
+}
+
+pub fn Seating.unseen(self, scene: Scene) -> List<Unseen> {
+  @interpreters.filter_map(
+    interpreter => @hindrance_to(scene, interpreter)
+      .map(hindrance => Unseen { interpreter, hindrance })
+  )
 }
 
 pub fn Seating.fits_angle(self, scene: Scene) -> Bool {

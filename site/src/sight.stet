@@ -35,6 +35,9 @@ pub type Trouble =
   | backlit(Wall)
   | in_shadow
 
+// What can keep an interpreter from seeing her.
+pub type Hindrance = person | pillar | shadow | window(Wall)
+
 pub fn Scene.is_shaded(self, window: Window) -> Bool {
   window.has_blind and @closed_blinds.has(window.wall)
 }
@@ -71,6 +74,11 @@ pub fn covers_a_hand(obstacle: Disc, eye: Point, interpreter: Chair) -> Bool {
   not is_all_clear(eye, body(interpreter), obstacle)
 }
 
+// Whether an obstacle spoils the view of someone who signs, at their face or at a hand.
+pub fn covers_any_of(obstacle: Disc, eye: Point, signer: Chair) -> Bool {
+  blocks(obstacle, eye, face(signer)) or covers_a_hand(obstacle, eye, signer)
+}
+
 // Someone is in front of a window if they would hide any part of it.
 pub fn is_in_front_of(window: Window, eye: Point, chair: Chair) -> Bool {
   blocks(body(chair), eye, window.span)
@@ -80,7 +88,7 @@ pub fn can_turn_to(chair: Chair, point: Point) -> Bool {
   widest_turn.covers(chair.facing, chair.at.toward(point))
 }
 
-// The next three functions find what's wrong whoever else is seated, so none blames a person.
+// The next four functions find what's wrong whoever else is seated, so none blames a person.
 
 pub fn Scene.speaker_trouble(self, viewer: Chair, speaker: Chair) -> Trouble? {
   if not can_turn_to(speaker, viewer.at) { return :turned_away }
@@ -96,6 +104,14 @@ pub fn Scene.interpreter_trouble(self, viewer: Chair, interpreter: Chair) -> Tro
   }
 
   @face_trouble(viewer, interpreter)
+}
+
+// This looks the other way, from the interpreter's chair to hers.
+pub fn Scene.hindrance(self, viewer: Chair, interpreter: Chair) -> Hindrance? {
+  if not @meeting.needs.signs { return none }
+  if @room.pillars.any(it => covers_any_of(it, interpreter.at, viewer)) { return :pillar }
+  if @is_in_shadow(viewer) { return :shadow }
+  @glare_behind(interpreter.at, viewer).map(wall => Hindrance.window(wall))
 }
 
 pub fn Scene.screen_trouble(self, viewer: Chair, screen: Span) -> Trouble? {

@@ -110,3 +110,30 @@ test "the viewing angle has to hold the interpreter and the far edge of each scr
   expect not captioned.fits_angle(viewer.at, [facing_south(584, 300)])
   expect captioned.fits_angle(viewer.at, [facing_south(479, 300)])
 }
+
+test "while she signs, a pillar is in the interpreter's way just as it would be in hers" {
+  // Halfway there it's her side that's covered. Close to the interpreter, it's the edge of her
+  // face.
+  interpreter = facing_south(400, 100)
+  meeting = discussion(2, needs: Needs { ..signing, signs: true })
+  for (x, y) in [(440, 300), (437, 160)] {
+    grazing = Room { ..hall([]), pillars: [disc(x, y, 30)] }
+    aside = Room { ..hall([]), pillars: [disc(x + 1, y, 30)] }
+    expect Scene { room: grazing, meeting }.hindrance(viewer, interpreter) == :pillar
+    expect Scene { room: aside, meeting }.hindrance(viewer, interpreter) is none
+    expect scene_in(grazing).hindrance(viewer, interpreter) is none
+  }
+}
+
+test "while she signs, she mustn't be in a dark patch or in front of a bright window" {
+  meeting = discussion(2, needs: Needs { ..signing, signs: true })
+  (her, west, north) = (facing_north(600, 400), facing_south(300, 450), facing_south(600, 100))
+  dark = Scene { room: Room { ..hall([]), shadows: [disc(600, 500, 100)] }, meeting }
+  expect dark.hindrance(her, north) == :shadow
+  expect dark.hindrance(facing_north(600, 399), north) is none
+
+  open = Scene { room: Room { ..hall([]), windows: [east_window(true)] }, meeting }
+  expect open.hindrance(her, west) == :window(:east)
+  expect open.hindrance(her, north) is none
+  expect Scene { ..open, closed_blinds: [:east] }.hindrance(her, west) is none
+}

@@ -17,6 +17,7 @@ pub type Suggestion { pub readonly scene: Scene, pub readonly seating: Seating }
   claim is_within_her_angle(@scene, @seating)
   claim has_readable_faces(@scene, @seating)
   claim is_usable(@scene, @seating)
+  claim lets_her_be_seen(@scene, @seating)
 
 pub fn Suggestion.of(scene: Scene, seating: Seating) -> Suggestion? {
   // The checks ask for no more than the rules do.
@@ -27,6 +28,7 @@ pub fn Suggestion.of(scene: Scene, seating: Seating) -> Suggestion? {
   if clash(scene.room.diary, scene.meeting.day, scene.meeting.period) is not none { return none }
   if not seating.seats_everyone(scene) or not seating.fits_angle(scene) { return none }
   if seating.subjects(scene).any(it => seating.trouble_with(scene, it) is not none) { return none }
+  if seating.interpreters.any(it => seating.hindrance_to(scene, it) is not none) { return none }
 
   proof the_angle_is_checked(scene, seating)
   proof each_subject_is_checked(scene, seating)
@@ -43,6 +45,7 @@ pub spec fn keeps_every_rule(scene: Scene, seating: Seating) -> Bool {
     and is_within_her_angle(scene, seating)
     and has_readable_faces(scene, seating)
     and is_usable(scene, seating)
+    and lets_her_be_seen(scene, seating)
 }
 
 pub spec fn faces(seating: Seating) -> [Chair] { seating.speakers + seating.interpreters }
@@ -129,21 +132,23 @@ spec fn is_at_a_side(place: Int, middle: Int) -> Bool {
   place == max(middle - 20, 0) or place == min(middle + 20, longest_wall)
 }
 
-// No required face is too far away, in the dark, or in front of a sunny window that isn't shaded.
+// No required face is too far away, or badly lit.
 spec fn has_readable_faces(scene: Scene, seating: Seating) -> Bool {
   eye = seating.viewer.at
 
   every chair in faces(seating) {
-    eye.is_near(chair.at, scene.meeting.needs.reach)
-      and (every shadow in scene.room.shadows {
-        not shadow.center.is_near(chair.at, shadow.radius)
-      })
-      and every window in scene.room.windows {
-        not gets_sun(scene, window)
-          or (window.has_blind and scene.closed_blinds.has(window.wall))
-          or is_clear(eye, window.span, chair.at, 28)
-      }
+    eye.is_near(chair.at, scene.meeting.needs.reach) and is_well_lit(scene, eye, chair)
   }
+}
+
+// Someone isn't in the dark, or in front of a sunny window that isn't shaded.
+spec fn is_well_lit(scene: Scene, eye: Point, chair: Chair) -> Bool {
+  (every shadow in scene.room.shadows { not shadow.center.is_near(chair.at, shadow.radius) })
+    and every window in scene.room.windows {
+      not gets_sun(scene, window)
+        or (window.has_blind and scene.closed_blinds.has(window.wall))
+        or is_clear(eye, window.span, chair.at, 28)
+    }
 }
 
 spec fn gets_sun(scene: Scene, window: Window) -> Bool {
@@ -184,4 +189,23 @@ spec fn is_legible(screen: Span, eye: Point) -> Bool {
 
   gap.x * gap.x + gap.y * gap.y <= 5 * 5 * (front.x * front.x + front.y * front.y)
     and Angle.deg_60.covers(front, gap)
+}
+
+// While she signs, each interpreter has a clear, well-lit view of all of her.
+spec fn lets_her_be_seen(scene: Scene, seating: Seating) -> Bool {
+  her = seating.viewer
+
+  not scene.meeting.needs.signs or every chair in seating.interpreters {
+    is_well_lit(scene, chair.at, her)
+      and (every pillar in scene.room.pillars { is_seen_past(pillar, chair.at, her) })
+      and every sitter in faces(seating) + seating.listeners {
+        sitter == chair or is_seen_past(Disc { center: sitter.at, radius: 20 }, chair.at, her)
+      }
+  }
+}
+
+// As with an interpreter, the view of her face has 8 cm to spare, and the rest of her has none.
+spec fn is_seen_past(obstacle: Disc, eye: Point, her: Chair) -> Bool {
+  is_clear(eye, Span { from: her.at, to: her.at }, obstacle.center, obstacle.radius + 8)
+    and is_all_clear(eye, Disc { center: her.at, radius: 20 }, obstacle)
 }

@@ -1,8 +1,8 @@
-import ./meeting { Meeting }
+import ./meeting { Meeting, Needs }
 import ./room { Room }
 import ./samples { disc, discussion, facing_north, facing_south, hall }
 import ./schedule { Booking }
-import ./seating { Fault }
+import ./seating { Fault, Unseen }
 
 const six_chairs = hall([
   facing_north(400, 500),
@@ -122,4 +122,30 @@ test "both interpreters have to fit in her angle together, and each has a chair 
   two = Scene { ..scene, meeting: Meeting { ..scene.meeting, has_two_interpreters: true } }
   expect Suggestion.of(two, sound) is none
   expect Suggestion.of(two, Seating { ..sound, interpreters: [chair(2), chair(2)] }) is none
+}
+
+test "while she signs, nobody may cover part of her, not even the other interpreter" {
+  // The near chair is clear of her view of the far one, but not of the view back.
+  plan = hall([chair(1), facing_south(400, 100), facing_south(433, 370), chair(3), chair(6)])
+  [viewer, far, near, left, right] = plan.chairs else panic("there are five")
+  one = Seating { viewer, interpreters: [far], speakers: [left], listeners: [right] }
+  for seated in [
+    Seating { ..one, speakers: [near] },
+    Seating { ..one, listeners: [near] },
+    Seating { ..one, interpreters: [far, near] },
+    Seating { ..one, interpreters: [near, far] },
+  ] {
+    has_two_interpreters = seated.interpreters.size == 2
+    silent = Meeting { ..scene.meeting, has_presentation: false, has_two_interpreters }
+    expect Suggestion.of(Scene { room: plan, meeting: silent }, seated) is not none
+
+    signed = Scene {
+      room: plan,
+      meeting: Meeting { ..silent, needs: Needs { ..silent.needs, signs: true } },
+    }
+
+    expect seated.unseen(signed) == [Unseen { interpreter: far, hindrance: :person }]
+    expect Suggestion.of(signed, seated) is none
+    expect has_two_interpreters or Suggestion.of(signed, one) is not none
+  }
 }

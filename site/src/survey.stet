@@ -2,7 +2,7 @@
 import ./geometry { Point, Span }
 import ./measures { distance, turn }
 import ./room { Chair }
-import ./sight { Scene, blocks, body, covers_a_hand, face }
+import ./sight { Scene, blocks, body, covers_any_of, face }
 import ./suggestion
 
 // Another chair, as she would see it.
@@ -24,10 +24,10 @@ pub fn Spot.hides(self, other: Spot) -> Bool { other.hidden_by[@index] }
 pub fn Spot.crowds(self, interpreter: Spot) -> Bool { interpreter.crowded_by[@index] }
 
 // Whether the rules forbid someone in `other` while an interpreter has their chair.
-pub fn would_crowd(viewer: Chair, other: Chair, interpreter: Chair) -> Bool {
+pub fn would_crowd(scene: Scene, viewer: Chair, other: Chair, interpreter: Chair) -> Bool {
   other == interpreter
-    or blocks(body(other), viewer.at, face(interpreter))
-    or covers_a_hand(body(other), viewer.at, interpreter)
+    or covers_any_of(body(other), viewer.at, interpreter)
+    or (scene.meeting.needs.signs and covers_any_of(body(other), interpreter.at, viewer))
 }
 
 pub fn screens_in_use(scene: Scene) -> List<Span> {
@@ -54,11 +54,11 @@ pub spec fn is_surveyed_from(eye: Point, spots: [Spot]) -> Bool {
 }
 
 // They're right about which crowds which, too.
-pub spec fn knows_who_crowds(viewer: Chair, spots: [Spot]) -> Bool {
+pub spec fn knows_who_crowds(scene: Scene, viewer: Chair, spots: [Spot]) -> Bool {
   every a in spots {
     every b in spots {
       if b.suits_interpreter {
-        b.crowded_by.get(a.index) == would_crowd(viewer, a.chair, b.chair)
+        b.crowded_by.get(a.index) == would_crowd(scene, viewer, a.chair, b.chair)
       }
     }
   }
@@ -69,6 +69,7 @@ pub spec fn is_true_to(scene: Scene, viewer: Chair, spot: Spot) -> Bool {
     and spot.suits_interpreter
       == (scene.meeting.needs.has_interpreter
         and scene.interpreter_trouble(viewer, spot.chair) is none
+        and scene.hindrance(viewer, spot.chair) is none
         and scene.fits_angle(viewer.at, [spot.chair]))
     and spot.hides_screen
       == any screen in suggestion.screens(scene) { blocks(body(spot.chair), viewer.at, screen) }
@@ -82,7 +83,7 @@ pub fn spots_around(scene: Scene, viewer: Chair) -> List<Spot> {
 
   claim every spot in result { is_true_to(scene, viewer, spot) }
   claim is_surveyed_from(viewer.at, result)
-  claim knows_who_crowds(viewer, result)
+  claim knows_who_crowds(scene, viewer, result)
 
   eye = viewer.at
   screens = screens_in_use(scene)
@@ -92,6 +93,7 @@ pub fn spots_around(scene: Scene, viewer: Chair) -> List<Spot> {
     chair = chairs[index]
     suits_interpreter = scene.meeting.needs.has_interpreter
       and scene.interpreter_trouble(viewer, chair) is none
+      and scene.hindrance(viewer, chair) is none
       and scene.fits_angle(eye, [chair])
 
     Spot {
@@ -102,7 +104,7 @@ pub fn spots_around(scene: Scene, viewer: Chair) -> List<Spot> {
       hides_screen: screens.any(screen => blocks(body(chair), eye, screen)),
       hidden_by: chairs.map(other => other != chair and blocks(body(other), eye, face(chair))),
       crowded_by: if suits_interpreter {
-        chairs.map(other => would_crowd(viewer, other, chair))
+        chairs.map(other => would_crowd(scene, viewer, other, chair))
       } else {
         []
       },

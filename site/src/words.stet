@@ -24,6 +24,8 @@ pub fn duration(minutes: Int) -> Text {
   }
 }
 
+pub fn capitalized(text: Str) -> Text { text[..1].upper_ascii() + text[1..] }
+
 // As in "1, 2 and 5".
 pub fn listed(items: [Text], joiner: Str = "and") -> Text {
   last = items.last() else return ""

@@ -3,7 +3,9 @@ import ./building { rooms }
 import ./finder { judge }
 import ./meeting { Meeting, Needs }
 import ./room { Room, Window }
-import ./samples { all_day, any_meeting, corner_room, turn_in }
+import ./samples {
+  all_day, any_meeting, corner_room, discussion, facing_north, facing_south, hall, signing, turn_in,
+}
 import ./suggestion { Suggestion }
 import ./trial { Trial, show }
 
@@ -66,6 +68,15 @@ test "if mending one thing would make a room work, the reason that she's given i
 
   // The angle, the distances, a pillar and each of Fern's three windows all come up.
   expect given.size >= 6
+}
+
+test "a room is blamed on the interpreter's view where someone has to cover her" {
+  // Only the first chair faces the screen. The third is too near it for an interpreter, and is
+  // clear of her view of the second, but not of the view back.
+  plan = hall([facing_north(400, 500), facing_south(200, 200), facing_south(325, 445)])
+  asked = discussion(2, needs: Needs { ..signing, signs: true })
+  expect summary(judge(plan, asked)) == "It's free, but the interpreter can't see you."
+  expect works(plan, discussion(2))
 }
 
 // Returns whether the turn is long.
