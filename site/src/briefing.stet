@@ -9,7 +9,7 @@ import ./words { listed, meters }
 // The chairs that go to one role, where none means that they stay empty.
 pub data Allocation { role: Role?, who: Text, chairs: Text }
 
-pub type Topic = sightlines | angle | distance | light | profile
+pub type Topic = sightlines | angle | distance | light | signing | profile
 pub data Assurance { topic: Topic, text: Text }
 
 pub fn allocations(scene: Scene, seated: Seating) -> List<Allocation> {
@@ -90,6 +90,16 @@ pub fn assurances(it: Suggestion) -> List<Assurance> {
     topic: :light,
     text: "No face that you need is in shadow or against a bright window.",
   })
+
+  if needs.has_interpreter and needs.signs {
+    who = if it.seating.interpreters.size == 1 {
+      "The interpreter has"
+    } else {
+      "Both interpreters have"
+    }
+
+    lines.push(Assurance { topic: :signing, text: "{who} a clear, well-lit view of you." })
+  }
 
   in_profile = speakers_in_profile(it.seating)
   if not in_profile.is_empty() {

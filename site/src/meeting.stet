@@ -25,11 +25,17 @@ pub data Needs {
 pub Needs is Json
 
 // A change to one of her needs. It says nothing of the rest, which another tab may have changed.
-pub type Adjustment = interpreter(Bool) | captions(Bool) | angle(Angle) | reach(Reach)
+pub type Adjustment =
+  | interpreter(Bool)
+  | signing(Bool)
+  | captions(Bool)
+  | angle(Angle)
+  | reach(Reach)
 
 pub fn Needs.adjust(edit self, adjustment: Adjustment) {
   match adjustment {
     :interpreter(is_used) => @has_interpreter = is_used
+    :signing(signs) => @signs = signs
     :captions(is_used) => @has_captions = is_used
     :angle(angle) => @angle = angle
     :reach(reach) => @reach = reach

@@ -24,6 +24,18 @@ pub fn drawn_as(tab: BrowserTab, role: Str) -> List<Text> {
   tab.texts(css("article .seat[data-role={role}] text"))
 }
 
+// The numbers of the chairs that are ringed on it.
+pub fn ringed(tab: BrowserTab) -> List<Int> {
+  List
+    .filled_by(tab.count(css(".chair")), i => i + 1)
+    .filter(number => tab.count(css(".chair.clear[aria-label=\"Try chair {number}\"]")) == 1)
+}
+
+// The start times that the strip gives this mark.
+pub fn times(tab: BrowserTab, standing: Str) -> Text {
+  tab.texts(css(".slots [data-standing={standing}]")).join(" ")
+}
+
 pub fn card_of(tab: BrowserTab, name: Str) -> Text {
   place = tab.texts(css("nav strong")).find(name) else panic("every room has a card")
   tab.texts(css("nav .summary"))[place]

@@ -1,11 +1,7 @@
-import test_tabs { BrowserTab, css }
-import ../steps { choose_room, open_finder }
+import test_tabs { css }
+import ../steps { choose_room, open_finder, times }
 
 with test_tabs
-
-fn times(tab: BrowserTab, standing: Str) -> Text {
-  tab.texts(css(".slots [data-standing={standing}]")).join(" ")
-}
 
 test "the strip follows the sun and the diary, for the whole length of the meeting" {
   tab = open_finder()

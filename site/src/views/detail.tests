@@ -1,5 +1,5 @@
 import test_tabs { BrowserTab, css }
-import ../steps { card_of, choose_room, drawn_as, names_in, open_finder, open_on_tuesday }
+import ../steps { card_of, choose_room, drawn_as, names_in, open_finder, open_on_tuesday, ringed }
 
 with test_tabs
 
@@ -86,12 +86,6 @@ test "the best room stays open once she has tried a chair in it" {
   tab.click("Try chair 5")
   tab.type("People, with you", "3")
   expect tab.texts(css("article h2")) == ["Fern"] and drawn_as(tab, "viewer") == ["5"]
-}
-
-fn ringed(tab: BrowserTab) -> List<Int> {
-  List
-    .filled_by(tab.count(css(".chair")), i => i + 1)
-    .filter(number => tab.count(css(".chair.clear[aria-label=\"Try chair {number}\"]")) == 1)
 }
 
 test "a room where a hand has to be hidden is ruled out, at every time of the day" {

@@ -113,5 +113,16 @@ pub view NeedsFields(needs: Needs, on.adjust: Adjustment) {
       />
       "Captions"
     </label>
+    if needs.has_interpreter {
+      <label class="tick">
+        <input
+          type="checkbox"
+          role="switch"
+          checked={needs.signs}
+          on.change={on.adjust(:signing(checked))}
+        />
+        "I sign"
+      </label>
+    }
   </fieldset>
 }

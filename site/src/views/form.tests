@@ -55,12 +55,13 @@ test "a tab that has been asleep doesn't undo the angle and the distance that sh
 
 test "each control changes its own need alone, whatever another tab has saved" {
   (has_interpreter, has_captions) = (each(false, true), each(false, true))
-  theirs = Needs { has_interpreter, has_captions, angle: :deg_90, reach: 650 }
+  theirs = Needs { has_interpreter, has_captions, angle: :deg_90, reach: 650, signs: has_captions }
   tab = open_finder()
   for (label, typed, expected) in [
     ("Viewing angle", "40", Needs { ..theirs, angle: :deg_40 }),
     ("Faces within", "350", Needs { ..theirs, reach: 350 }),
     ("Interpreter", "", Needs { ..theirs, has_interpreter: false }),
+    ("I sign", "", Needs { ..theirs, signs: true }),
     ("Captions", "", Needs { ..theirs, has_captions: false }),
   ] {
     tab.store(:local, "needs", json.encode(usual_needs))

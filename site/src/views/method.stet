@@ -19,6 +19,9 @@ pub view Method() {
       <li>
         "With two interpreters, all of that goes for each, and both fit in your viewing angle together, so that you can't miss a handover."
       </li>
+      <li>
+        "If you sign, each interpreter needs a straight line to all of you, and you can't be in a dark patch or against a bright window."
+      </li>
       <li class="sun">
         "A window is too bright to sit against if the sun is on it for any of the meeting. That's {sunny_hours()}."
       </li>

@@ -49,6 +49,7 @@ fn icon_for(topic: Topic) -> icons.Drawing {
     :angle => icons.drafting_compass
     :distance => icons.ruler
     :light => icons.sun
+    :signing => icons.hand
     :profile => icons.user_round
   }
 }

@@ -26,4 +26,7 @@
   font-weight: 700;
 }
 
+.unseen circle { fill: var(--destructive); fill-opacity: 0.15; stroke: var(--destructive); stroke-width: 5; stroke-dasharray: 9 6; }
+.unseen .tag { fill: var(--destructive); }
+
 text { display: var(--labels); dominant-baseline: central; user-select: none; }

@@ -40,7 +40,14 @@ pub view Sketch(scene: Scene, seated: Seating?, children: view(), ...svg) {
       }
     }
     if seated is some(chosen) {
-      <Tag spot={behind(chosen.viewer)} role={:viewer} text="You"/>
+      if chosen.unseen(scene).is_empty() {
+        <Tag spot={behind(chosen.viewer)} role={:viewer} text="You"/>
+      } else {
+        <g class="unseen">
+          <circle cx={chosen.viewer.at.x} cy={chosen.viewer.at.y} r="29"/>
+          <Tag spot={behind(chosen.viewer)} role={:viewer} text="You, unseen"/>
+        </g>
+      }
       <InterpreterTags seated={chosen}/>
     }
     children()
