@@ -63,7 +63,7 @@ pub fn best_seating(scene: Scene, viewers: [Chair]) -> Seating? {
   for viewer in viewers {
     usable = usable_spots(scene, viewer) else continue
     for team in teams(scene, viewer, usable) {
-      best = improve(scene, opening(scene, viewer, team, usable), best)
+      best = improve(scene, opening(viewer, team, usable), best)
     }
   }
 
@@ -77,7 +77,7 @@ pub fn seating_from(scene: Scene, viewer: Chair) -> Seating? {
 
   usable = try usable_spots(scene, viewer)
   for team in teams(scene, viewer, usable) {
-    if opening(scene, viewer, team, usable).completed(scene.meeting) is some(found) { return found }
+    if opening(viewer, team, usable).completed(scene.meeting) is some(found) { return found }
   }
 
   none
@@ -100,7 +100,7 @@ fn teams(scene: Scene, viewer: Chair, usable: [Spot]) -> List<List<Spot>> {
   choices.flat_map(first => {
     choices
       .filter(second => not first.crowds(second) and not second.crowds(first))
-      .filter(second => scene.fits_angle(viewer.at, [first.chair, second.chair]))
+      .filter(second => scene.fits_both(viewer.at, first.chair, second.chair))
       .map(second => [first, second])
   })
 }
@@ -109,15 +109,12 @@ fn teams(scene: Scene, viewer: Chair, usable: [Spot]) -> List<List<Spot>> {
 // those that suit a speaker.
 data Opening { viewer: Chair, interpreters: List<Chair>, candidates: List<Spot>, free: List<Spot> }
 
-fn opening(scene: Scene, viewer: Chair, team: [Spot], usable: [Spot]) -> Opening {
+fn opening(viewer: Chair, team: [Spot], usable: [Spot]) -> Opening {
   free = usable.filter(spot => not team.any(it => spot.crowds(it)))
   var candidates = free.filter(spot => spot.suits_speaker and not team.any(it => it.hides(spot)))
 
   // The first seating that works is kept, so the easiest chairs to watch are tried first.
-  candidates.sort_by(
-    spot => glance(scene, viewer, spot.chair) + distance(viewer.at, spot.chair.at) / 10.0
-  )
-
+  candidates.sort_by(spot => spot.strain)
   Opening { viewer, interpreters: team.map(spot => spot.chair), candidates, free }
 }
 

@@ -187,3 +187,10 @@ pub fn Scene.fits_angle(self, eye: Point, interpreters: [Chair]) -> Bool {
   points = @focal_points(interpreters)
   points.all(a => points.all(b => @meeting.needs.angle.covers(eye.toward(a), eye.toward(b))))
 }
+
+// Two interpreters who each fit in her angle with the screens need only fit with each other.
+pub fn Scene.fits_both(self, eye: Point, first: Chair, second: Chair) -> Bool {
+  far = corners_around(second.at)
+  corners_around(first.at)
+    .all(a => far.all(b => @meeting.needs.angle.covers(eye.toward(a), eye.toward(b))))
+}

@@ -5,7 +5,7 @@ import ./room { Chair }
 import ./sight { Scene, blocks, body, covers_any_of, face }
 import ./suggestion
 
-// Another chair, as she would see it.
+// Another chair, as she would see it. The search copies spots often, so their lists are shared.
 pub data Spot {
   chair: Chair,
   // Where it comes in the survey.
@@ -13,10 +13,12 @@ pub data Spot {
   suits_speaker: Bool,
   suits_interpreter: Bool,
   hides_screen: Bool,
+  // How hard someone there is to watch, which decides the order in which speakers are tried.
+  strain: F64,
   // Whether someone in each spot of the survey would hide this one.
-  hidden_by: List<Bool>,
+  hidden_by: Frozen<List<Bool>>,
   // Whether someone in each spot would rule out an interpreter here. It's empty unless one suits.
-  crowded_by: List<Bool>,
+  crowded_by: Frozen<List<Bool>>,
 }
 
 pub fn Spot.hides(self, other: Spot) -> Bool { other.hidden_by[@index] }
@@ -102,12 +104,17 @@ pub fn spots_around(scene: Scene, viewer: Chair) -> List<Spot> {
       suits_speaker: scene.speaker_trouble(viewer, chair) is none,
       suits_interpreter,
       hides_screen: screens.any(screen => blocks(body(chair), eye, screen)),
-      hidden_by: chairs.map(other => other != chair and blocks(body(other), eye, face(chair))),
-      crowded_by: if suits_interpreter {
-        chairs.map(other => would_crowd(scene, viewer, other, chair))
-      } else {
-        []
-      },
+      strain: glance(scene, viewer, chair) + distance(eye, chair.at) / 10.0,
+      hidden_by: Frozen.of(
+        chairs.map(other => other != chair and blocks(body(other), eye, face(chair)))
+      ),
+      crowded_by: Frozen.of(
+        if suits_interpreter {
+          chairs.map(other => would_crowd(scene, viewer, other, chair))
+        } else {
+          []
+        }
+      ),
     }
   })
 }
