@@ -1,5 +1,5 @@
 // How one room would suit the same meeting at each other time of the day.
-import ./finder { fewest_blinds, works_with }
+import ./finder { fewest_blinds, it_is_large_enough, works_with }
 import ./meeting { Meeting }
 import ./request { Start, starts }
 import ./room { Room, Wall }
@@ -48,6 +48,12 @@ pub fn day_in(room: Room, meeting: Meeting) -> List<Slot> {
 
 fn standing_of(room: Room, meeting: Meeting) -> Standing {
   claim is_true_of(result, room, meeting)
+
+  prove every blinds: List<Wall> {
+    if works_with(room, meeting, blinds) { room.chairs.size >= meeting.chairs_needed() }
+  } by {
+    it_is_large_enough(room, meeting, blinds)
+  }
 
   if room.chairs.size < meeting.chairs_needed() { return :unsuitable }
   if clash(room.diary, meeting.day, meeting.period) is not none { return :booked }

@@ -133,10 +133,28 @@ pub fn fewest_blinds(room: Room, meeting: Meeting) -> List<Wall>? {
     invariant every tried in ways[..i] { not works_with(room, meeting, tried) }
 
     scene.closed_blinds = blinds
-    if room.chairs.any(viewer => can_sit_in(scene, viewer)) { return blinds }
+    if has_a_chair(scene) { return blinds }
   }
 
   none
+}
+
+fn has_a_chair(scene: Scene) -> Bool {
+  claim result == any seating: Seating { keeps_every_rule(scene, seating) }
+
+  prove every seating: Seating {
+    if keeps_every_rule(scene, seating) {
+      scene.room.chairs.has(seating.viewer) and works_from(scene, seating.viewer)
+    }
+  }
+
+  for i, viewer in scene.room.chairs {
+    invariant every tried in scene.room.chairs[..i] { not works_from(scene, tried) }
+
+    if can_sit_in(scene, viewer) { return true }
+  }
+
+  false
 }
 
 // Whether the others can be seated so that this chair works for her.

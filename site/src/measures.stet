@@ -3,7 +3,7 @@
 import ./geometry { Arrow, Point, dot }
 import ./room { Chair }
 import ./seating { Seating }
-import ./sight { Scene }
+import ./sight { Scene, Team }
 
 // She's spared a turn of more degrees than this where she can be, and is told where she can't.
 const longest_easy_turn = 60.0
@@ -23,9 +23,14 @@ pub fn spread(scene: Scene, seating: Seating) -> F64 {
   spread_from(scene, seating.viewer.at, seating.interpreters)
 }
 
-pub fn spread_from(scene: Scene, eye: Point, interpreters: [Chair]) -> F64 {
+pub fn spread_from(scene: Scene, eye: Point, interpreters: Team) -> F64 {
   arrows = scene.focal_points(interpreters).map(point => eye.toward(point))
-  arrows.flat_map(a => arrows.map(b => turn(a, b).abs())).max() else 0.0
+  var widest = 0.0
+  for a in arrows {
+    for b in arrows { widest = max(widest, turn(a, b).abs()) }
+  }
+
+  widest
 }
 
 pub fn farthest_face(seating: Seating) -> F64 {
@@ -64,7 +69,7 @@ pub fn bearing(arrow: Arrow) -> F64 { turn(Arrow { x: 0, y: -1 }, arrow) }
 pub fn wrapped(degrees: F64) -> F64 { (degrees + 180.0).floor_mod(360.0) - 180.0 }
 
 // The bearing to look along, so as to have the interpreters and the screens evenly on either side.
-pub fn gaze(scene: Scene, eye: Point, interpreters: [Chair]) -> F64? {
+pub fn gaze(scene: Scene, eye: Point, interpreters: Team) -> F64? {
   arrows = scene.focal_points(interpreters).map(point => eye.toward(point))
   first = try arrows.first()
   turns = arrows.map(arrow => turn(first, arrow))
@@ -72,7 +77,7 @@ pub fn gaze(scene: Scene, eye: Point, interpreters: [Chair]) -> F64? {
 }
 
 // How far her gaze is from the way her chair faces, if that's a long turn.
-pub fn long_turn(scene: Scene, viewer: Chair, interpreters: [Chair]) -> F64? {
+pub fn long_turn(scene: Scene, viewer: Chair, interpreters: Team) -> F64? {
   degrees = wrapped((try gaze(scene, viewer.at, interpreters)) - bearing(viewer.facing)).abs()
   if degrees > longest_easy_turn { degrees } else { none }
 }

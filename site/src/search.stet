@@ -4,13 +4,16 @@ import ./geometry { Point }
 import ./measures {
   Burden, burden, distance, effort, effort_of, has_long_turn, long_turn, spread_from,
 }
-import ./meeting { Meeting }
+import ./meeting { most_people }
 import ./room { Chair }
 import ./seating { Seating }
-import ./sight { Scene, body, covers_a_hand }
-import ./suggestion { faces, keeps_every_rule, nothing_is_troubled, screens, the_angle_fits }
+import ./sight { Scene, Team }
+import ./suggestion {
+  both_fit, faces, keeps_every_rule, nothing_is_troubled, screens, the_angle_fits,
+}
 import ./survey {
-  Spot, glance, is_in_the_way, is_surveyed_from, is_true_to, screens_in_use, spots_around,
+  Spot, glance, is_in_the_way, is_surveyed_from, is_true_to, knows_who_crowds, would_crowd,
+  screens_in_use, spots_around,
 }
 
 part proofs/search
@@ -60,14 +63,26 @@ pub fn best_seating(scene: Scene, viewers: [Chair]) -> Seating? {
   }
 
   var best: Rated? = none
-  for viewer in viewers {
-    usable = usable_spots(scene, viewer) else continue
-    for team in teams(scene, viewer, usable) {
-      best = improve(scene, opening(viewer, team, usable), best)
+  for i, viewer in viewers {
+    invariant if best is some(it) { is_rated_truly(scene, it) and viewers.has(it.seating.viewer) }
+    invariant every goal: Seating {
+      if viewers[..i].has(goal.viewer) and keeps_every_rule(scene, goal) {
+        not beats(scene, goal, best)
+      }
     }
+
+    best = improve_from(scene, viewer, best)
   }
 
-  best?.seating
+  found = try best
+  prove every viewer in viewers {
+    is_easiest_from(scene, viewer, found.seating)
+      and (not has_long_turn(scene, found.seating) or not spares_her_from(scene, viewer))
+  } by {
+    it_is_unbeaten(scene, viewer, found)
+  }
+
+  found.seating
 }
 
 // The first seating that works. The interpreters sit as near the screen as they can.
@@ -76,8 +91,15 @@ pub fn seating_from(scene: Scene, viewer: Chair) -> Seating? {
   claim if result is none { not works_from(scene, viewer) }
 
   usable = try usable_spots(scene, viewer)
-  for team in teams(scene, viewer, usable) {
-    if opening(viewer, team, usable).completed(scene.meeting) is some(found) { return found }
+  choices = teams(scene, viewer, usable)
+  for i, team in choices {
+    invariant every goal: Seating {
+      every tried in choices[..i] {
+        not (keeps_every_rule(scene, goal) and can_start(goal, viewer, tried, usable))
+      }
+    }
+
+    if opening(viewer, team, usable).completed(scene) is some(found) { return found }
   }
 
   none
@@ -85,49 +107,147 @@ pub fn seating_from(scene: Scene, viewer: Chair) -> Seating? {
 
 // Where someone can sit without hiding a screen. It's none if the screens rule out her own chair.
 fn usable_spots(scene: Scene, viewer: Chair) -> List<Spot>? {
+  claim if result is some(usable) {
+    is_whole(scene, viewer, usable)
+  } else {
+    not works_from(scene, viewer)
+  }
+
   proof her_chair_suits(scene, viewer)
   if screens_in_use(scene).any(it => scene.screen_trouble(viewer, it) is not none) { return none }
   if not scene.fits_angle(viewer.at, []) { return none }
-  spots_around(scene, viewer).filter(spot => not spot.hides_screen)
+  spots = spots_around(scene, viewer)
+  usable = spots.filter(spot => not spot.hides_screen)
+  prove every goal: Seating {
+    if goal.viewer == viewer and keeps_every_rule(scene, goal) { has_places(goal, usable) }
+  } by {
+    the_survey_has_the_goal(scene, goal, spots, usable)
+  }
+
+  usable
 }
 
 // Each way to seat the interpreters, starting nearest the screen.
 fn teams(scene: Scene, viewer: Chair, usable: [Spot]) -> List<List<Spot>> {
-  if scene.meeting.interpreters() == 0 { return [[]] }
+  proved require is_whole(scene, viewer, usable)
+  claim every goal: Seating {
+    if goal.viewer == viewer and keeps_every_rule(scene, goal) {
+      any team in result { can_start(goal, viewer, team, usable) }
+    }
+  }
+
   choices =
     usable.filter(it => it.suits_interpreter).sorted_by(it => glance(scene, viewer, it.chair))
-  if scene.meeting.interpreters() == 1 { return choices.map(spot => [spot]) }
-  choices.flat_map(first => {
-    choices
+  ways: List<List<Spot>> = match scene.meeting.interpreters() {
+    0 => [[]]
+    1 => choices.map(spot => [spot])
+    else => pairs(scene, viewer, choices)
+  }
+
+  prove every goal: Seating {
+    if goal.viewer == viewer and keeps_every_rule(scene, goal) {
+      any team in ways { can_start(goal, viewer, team, usable) }
+    }
+  } by {
+    some_team_is_the_goals(scene, goal, usable, choices, ways)
+  }
+
+  ways
+}
+
+// Each pair comes in both orders, since it isn't proved that the measures round alike for both.
+fn pairs(scene: Scene, viewer: Chair, choices: [Spot]) -> List<List<Spot>> {
+  claim has_each_pair(scene, viewer, choices, choices, result)
+
+  var ways = List<List<Spot>>()
+  for i, first in choices {
+    invariant has_each_pair(scene, viewer, choices[..i], choices, ways)
+
+    ways += choices
       .filter(second => not first.crowds(second) and not second.crowds(first))
       .filter(second => scene.fits_both(viewer.at, first.chair, second.chair))
       .map(second => [first, second])
-  })
+  }
+
+  ways
 }
 
 // She and the interpreters are seated. Anyone may have a `free` spot, and the `candidates` are
 // those that suit a speaker.
-data Opening { viewer: Chair, interpreters: List<Chair>, candidates: List<Spot>, free: List<Spot> }
+data Opening { viewer: Chair, interpreters: Team, candidates: List<Spot>, free: List<Spot> }
 
 fn opening(viewer: Chair, team: [Spot], usable: [Spot]) -> Opening {
+  require team.size <= 2
+  claim result.viewer == viewer
+  claim every goal: Seating {
+    if can_start(goal, viewer, team, usable) { can_complete(goal, result) }
+  }
+
   free = usable.filter(spot => not team.any(it => spot.crowds(it)))
   var candidates = free.filter(spot => spot.suits_speaker and not team.any(it => it.hides(spot)))
 
   // The first seating that works is kept, so the easiest chairs to watch are tried first.
-  candidates.sort_by(spot => spot.strain)
+  candidates.sort_by(spot => spot.rank)
   Opening { viewer, interpreters: team.map(spot => spot.chair), candidates, free }
 }
 
-fn Opening.completed(self, meeting: Meeting) -> Seating? {
+fn Opening.completed(self, scene: Scene) -> Seating? {
+  claim if result is some(found) { is_drawn_from(found, self) }
+  claim if result is none {
+    every goal: Seating {
+      not (keeps_every_rule(scene, goal) and can_complete(goal, self))
+    }
+  }
+
+  meeting = scene.meeting
+  prove every goal: Seating {
+    if keeps_every_rule(scene, goal) and can_complete(goal, self) {
+      can_reach(goal, @candidates, @free, meeting.speakers, meeting.listeners())
+    }
+  }
+
   (speakers, listeners) = try choose(@candidates, @free, meeting.speakers, meeting.listeners())
   Seating { viewer: @viewer, interpreters: @interpreters, speakers, listeners }
 }
 
 data Rated { seating: Seating, burden: Burden }
 
+// The best of a rival and the seatings with her in this chair.
+fn improve_from(scene: Scene, viewer: Chair, take rival: Rated?) -> Rated? {
+  claim is_no_worse(scene, viewer, result, old rival)
+  claim every goal: Seating {
+    if goal.viewer == viewer and keeps_every_rule(scene, goal) { not beats(scene, goal, result) }
+  }
+
+  usable = usable_spots(scene, viewer) else return rival
+  choices = teams(scene, viewer, usable)
+  var best = rival
+  for i, team in choices {
+    invariant is_no_worse(scene, viewer, best, old rival)
+    invariant every goal: Seating {
+      every tried in choices[..i] {
+        if keeps_every_rule(scene, goal) and can_start(goal, viewer, tried, usable) {
+          not beats(scene, goal, best)
+        }
+      }
+    }
+
+    best = improve(scene, opening(viewer, team, usable), best)
+  }
+
+  best
+}
+
 // The best of a rival and the seatings that complete an opening. Those all have the same fan, so
 // each one that's found just rules out the faces that are too far off to beat it.
 fn improve(scene: Scene, take start: Opening, take rival: Rated?) -> Rated? {
+  claim is_no_worse(scene, old start.viewer, result, old rival)
+  claim every goal: Seating {
+    if keeps_every_rule(scene, goal) and can_complete(goal, old start) {
+      not beats(scene, goal, result)
+    }
+  }
+
   var best = rival, left = start
   eye = left.viewer.at
   fan = Fan {
@@ -136,15 +256,46 @@ fn improve(scene: Scene, take start: Opening, take rival: Rated?) -> Rated? {
   }
 
   loop {
+    invariant left.viewer == old start.viewer and left.interpreters == old start.interpreters
+    invariant is_no_worse(scene, left.viewer, best, old rival)
+    invariant every goal: Seating {
+      if keeps_every_rule(scene, goal)
+          and can_complete(goal, old start)
+          and beats(scene, goal, best) {
+        can_complete(goal, left)
+      }
+    }
+
     if best is some(it) {
+      prove every goal: Seating {
+        if keeps_every_rule(scene, goal) and can_complete(goal, left) and beats(scene, goal, best) {
+          every chair in left.interpreters { fan.burden(eye, chair).is_less_than(it.burden) }
+        }
+      } by {
+        each_face_is_near_enough(scene, goal, fan, it.burden)
+      }
+
       if not left.interpreters.all(chair => fan.burden(eye, chair).is_less_than(it.burden)) {
         return best
       }
 
-      left.candidates.retain(spot => fan.burden(eye, spot.chair).is_less_than(it.burden))
+      near = left.candidates.filter(spot => fan.burden(eye, spot.chair).is_less_than(it.burden))
+      prove every goal: Seating {
+        if keeps_every_rule(scene, goal) and can_complete(goal, left) and beats(scene, goal, best) {
+          can_complete(goal, Opening { ..left, candidates: near })
+        }
+      } by {
+        each_face_is_near_enough(scene, goal, fan, it.burden)
+      }
+
+      left.candidates = near
     }
 
-    found = left.completed(scene.meeting) else return best
+    found = left.completed(scene) else return best
+    prove beats(scene, found, best) by {
+      if best is some(it) { near_faces_will_do(scene, found, fan, it.burden) }
+    }
+
     best = Rated { burden: burden(scene, found), seating: found }
   }
 }
@@ -163,6 +314,10 @@ fn choose(
   speakers: Int,
   listeners: Int,
 ) -> (List<Chair>, List<Chair>)? {
+  claim if result is some((chosen, _)) {
+    chosen.size == speakers and every chair in chosen { offers(candidates, chair) }
+  }
+
   claim if result is none {
     every goal: Seating { not can_reach(goal, candidates, free, speakers, listeners) }
   }

@@ -1,11 +1,11 @@
 // Who sits where, and what's wrong with that.
 import ./geometry { Span }
 import ./room { Chair }
-import ./sight { Hindrance, Scene, Trouble, blocks, body, covers_a_hand, covers_any_of, face }
+import ./sight { Hindrance, Scene, Team, Trouble, blocks, body, covers_a_hand, covers_any_of, face }
 
 pub data Seating {
   viewer: Chair,
-  interpreters: List<Chair>,
+  interpreters: Team,
   speakers: List<Chair>,
   listeners: List<Chair>,
 }

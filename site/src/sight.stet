@@ -19,6 +19,9 @@ const widest_turn = Angle.deg_110
 // How far from straight on a screen can be read.
 const widest_slant = Angle.deg_60
 
+// The chairs of the interpreters.
+pub type Team = List<Chair> where it.size <= 2
+
 // A meeting, set in a room.
 pub data Scene { room: Room, meeting: Meeting, closed_blinds: List<Wall> = [] }
 
@@ -159,8 +162,12 @@ pub fn Scene.glare_behind(self, eye: Point, chair: Chair) -> Wall? {
 
 // What she has to take in together, without turning her head: all of each interpreter, and both
 // edges of each screen that's in use.
-pub fn Scene.focal_points(self, interpreters: [Chair]) -> List<Point> {
-  var points = interpreters.flat_map(chair => corners_around(chair.at))
+pub fn Scene.focal_points(self, interpreters: Team) -> List<Point> {
+  claim result.size <= 12
+
+  var points = List<Point>()
+  if interpreters.get(0) is some(chair) { points += corners_around(chair.at) }
+  if interpreters.get(1) is some(chair) { points += corners_around(chair.at) }
   if @meeting.has_presentation { points += [@room.screen.from, @room.screen.to] }
   if @meeting.needs.has_captions {
     points += [@room.caption_screen().from, @room.caption_screen().to]
@@ -171,7 +178,7 @@ pub fn Scene.focal_points(self, interpreters: [Chair]) -> List<Point> {
 
 // Signing takes hands as well as a face, so this is a square that holds the whole person. It stops
 // at the edge of the plan, as they would.
-fn corners_around(center: Point) -> List<Point> {
+pub fn corners_around(center: Point) -> List<Point> {
   (left, right) = (max(center.x - body_radius, 0), min(center.x + body_radius, longest_wall))
   (top, bottom) = (max(center.y - body_radius, 0), min(center.y + body_radius, longest_wall))
   [
@@ -183,7 +190,7 @@ fn corners_around(center: Point) -> List<Point> {
 }
 
 // No Angle reaches a third of a circle, so if every two points fit in one, they all fit together.
-pub fn Scene.fits_angle(self, eye: Point, interpreters: [Chair]) -> Bool {
+pub fn Scene.fits_angle(self, eye: Point, interpreters: Team) -> Bool {
   points = @focal_points(interpreters)
   points.all(a => points.all(b => @meeting.needs.angle.covers(eye.toward(a), eye.toward(b))))
 }

@@ -5,7 +5,7 @@ import ./meeting { Meeting }
 import ./room { Chair, Wall, Window }
 import ./schedule { clash, is_free }
 import ./seating { Seating, Subject }
-import ./sight { Scene }
+import ./sight { Scene, Team }
 
 part proofs/suggestion
 

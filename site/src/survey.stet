@@ -13,8 +13,8 @@ pub data Spot {
   suits_speaker: Bool,
   suits_interpreter: Bool,
   hides_screen: Bool,
-  // How hard someone there is to watch, which decides the order in which speakers are tried.
-  strain: F64,
+  // How many of the other spots are easier to watch.
+  rank: Size,
   // Whether someone in each spot of the survey would hide this one.
   hidden_by: Frozen<List<Bool>>,
   // Whether someone in each spot would rule out an interpreter here. It's empty unless one suits.
@@ -90,6 +90,7 @@ pub fn spots_around(scene: Scene, viewer: Chair) -> List<Spot> {
   eye = viewer.at
   screens = screens_in_use(scene)
   chairs = scene.room.chairs.filter(it => it != viewer).sorted_by(it => distance(eye, it.at))
+  strains = chairs.map(it => glance(scene, viewer, it) + distance(eye, it.at) / 10.0)
 
   List.filled_by(chairs.size, index => {
     chair = chairs[index]
@@ -104,7 +105,7 @@ pub fn spots_around(scene: Scene, viewer: Chair) -> List<Spot> {
       suits_speaker: scene.speaker_trouble(viewer, chair) is none,
       suits_interpreter,
       hides_screen: screens.any(screen => blocks(body(chair), eye, screen)),
-      strain: glance(scene, viewer, chair) + distance(eye, chair.at) / 10.0,
+      rank: strains.count(it => it < strains[index]),
       hidden_by: Frozen.of(
         chairs.map(other => other != chair and blocks(body(other), eye, face(chair)))
       ),

@@ -1,7 +1,7 @@
 // The finder passes over no room that could work.
 part of finder
 
-proof fn it_is_large_enough(room: Room, meeting: Meeting, blinds: List<Wall>) {
+pub proof fn it_is_large_enough(room: Room, meeting: Meeting, blinds: List<Wall>) {
   require works_with(room, meeting, blinds)
   claim room.chairs.size >= meeting.chairs_needed()
 

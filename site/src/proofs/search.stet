@@ -48,6 +48,104 @@ spec fn can_reach(
     and count_offered(free, goal.speakers + goal.listeners) >= speakers + listeners
 }
 
+// The spots include all of the goal's chairs, and suit whoever the goal has in them.
+spec fn has_places(goal: Seating, usable: [Spot]) -> Bool {
+  opaque
+
+  (every chair in goal.listeners { offers(usable, chair) })
+    and (every chair in goal.speakers {
+      any spot in usable { spot.chair == chair and spot.suits_speaker }
+    })
+    and every chair in goal.interpreters {
+      any spot in usable { spot.chair == chair and spot.suits_interpreter }
+    }
+}
+
+// The spots are rightly surveyed, and have places for every goal from this chair.
+spec fn is_whole(scene: Scene, viewer: Chair, usable: [Spot]) -> Bool {
+  opaque
+
+  is_surveyed_from(viewer.at, usable)
+    and knows_who_crowds(scene, viewer, usable)
+    and every goal: Seating {
+      if goal.viewer == viewer and keeps_every_rule(scene, goal) { has_places(goal, usable) }
+    }
+}
+
+// What `opening` has been given has the goal's interpreters, who rule out none of its other chairs.
+spec fn can_start(goal: Seating, viewer: Chair, team: [Spot], usable: [Spot]) -> Bool {
+  opaque
+
+  goal.viewer == viewer
+    and goal.interpreters == team.map(spot => spot.chair)
+    and is_open(goal)
+    and is_surveyed_from(viewer.at, usable)
+    and has_places(goal, usable)
+    and every spot in usable {
+      every taken in team {
+        (if (goal.speakers + goal.listeners).has(spot.chair) {
+          taken.crowded_by.get(spot.index) == false
+        }) and if goal.speakers.has(spot.chair) { spot.hidden_by.get(taken.index) == false }
+      }
+    }
+}
+
+// The opening still has all of the goal's chairs.
+spec fn can_complete(goal: Seating, start: Opening) -> Bool {
+  opaque
+
+  goal.viewer == start.viewer
+    and goal.interpreters == start.interpreters
+    and is_open(goal)
+    and is_surveyed_from(goal.viewer.at, start.free)
+    and is_among(start.candidates, start.free)
+    and (every chair in goal.speakers { offers(start.candidates, chair) })
+    and every chair in goal.speakers + goal.listeners { offers(start.free, chair) }
+}
+
+spec fn is_drawn_from(found: Seating, start: Opening) -> Bool {
+  found.viewer == start.viewer
+    and found.interpreters == start.interpreters
+    and 0 < found.speakers.size < most_people
+    and every chair in found.speakers { offers(start.candidates, chair) }
+}
+
+spec fn has_each_pair(
+  scene: Scene,
+  viewer: Chair,
+  firsts: [Spot],
+  choices: [Spot],
+  ways: [List<Spot>],
+) -> Bool {
+  every first in firsts {
+    every second in choices {
+      if second.crowded_by.get(first.index) == false
+          and first.crowded_by.get(second.index) == false
+          and scene.fits_both(viewer.at, first.chair, second.chair) {
+        ways.has([first, second])
+      }
+    }
+  }
+}
+
+spec fn beats(scene: Scene, goal: Seating, best: Rated?) -> Bool {
+  if best is some(it) { burden(scene, goal).is_less_than(it.burden) } else { true }
+}
+
+spec fn is_rated_truly(scene: Scene, rated: Rated) -> Bool {
+  rated.seating.speakers.size < most_people
+    and identical(rated.burden, burden(scene, rated.seating))
+}
+
+// It's the rival, or else it's a seating from this chair that's better.
+spec fn is_no_worse(scene: Scene, viewer: Chair, best: Rated?, rival: Rated?) -> Bool {
+  identical(best, rival)
+    or (best is some(it)
+      and it.seating.viewer == viewer
+      and is_rated_truly(scene, it)
+      and beats(scene, it.seating, rival))
+}
+
 // These two say what `still_free` and `still_visible` leave.
 
 spec fn is_still_free(left: [Spot], spots: [Spot], taken: Spot) -> Bool {
@@ -150,23 +248,112 @@ proof fn take_or_skip(
   prove is_among(rest, left)
 }
 
-proof fn order_is_ignored(
-  goal: Seating,
-  candidates: [Spot],
-  sorted: [Spot],
-  free: [Spot],
-  speakers: Int,
-  listeners: Int,
-) {
-  require can_reach(goal, candidates, free, speakers, listeners), is_permutation(sorted, candidates)
-  claim can_reach(goal, sorted, free, speakers, listeners)
+proof fn the_survey_has_the_goal(scene: Scene, goal: Seating, spots: [Spot], usable: [Spot]) {
+  require keeps_every_rule(scene, goal)
+  require every chair in scene.room.chairs { chair == goal.viewer or offers(spots, chair) }
+  require every spot in spots { is_true_to(scene, goal.viewer, spot) }
+  require usable == spots.filter(spot => not spot.hides_screen)
+  claim has_places(goal, usable)
 
-  count_same(goal.speakers, chair => offers(candidates, chair), chair => offers(sorted, chair))
+  nothing_is_troubled(scene, goal)
+  the_angle_fits(scene, goal)
+  the_goal_is_open(scene, goal)
+  prove every spot in spots {
+    if (faces(goal) + goal.listeners).has(spot.chair) { not spot.hides_screen }
+  }
+
+  prove every chair in faces(goal) + goal.listeners { offers(usable, chair) }
+  prove every chair in goal.speakers {
+    any spot in usable { spot.chair == chair and spot.suits_speaker }
+  }
+
+  prove every chair in goal.interpreters {
+    any spot in usable { spot.chair == chair and spot.suits_interpreter }
+  }
+}
+
+proof fn nobody_crowds(scene: Scene, goal: Seating, other: Chair, interpreter: Chair) {
+  require keeps_every_rule(scene, goal), goal.interpreters.has(interpreter)
+  require (faces(goal) + goal.listeners).has(other), other != interpreter
+  claim not would_crowd(scene, goal.viewer, other, interpreter)
+}
+
+proof fn the_team_can_start(scene: Scene, goal: Seating, team: [Spot], usable: [Spot]) {
+  require keeps_every_rule(scene, goal), is_whole(scene, goal.viewer, usable)
+  require goal.interpreters == team.map(spot => spot.chair)
+  require every taken in team { usable.has(taken) and taken.suits_interpreter }
+  claim can_start(goal, goal.viewer, team, usable)
+
+  the_goal_is_open(scene, goal)
+  prove every spot in usable {
+    every taken in team {
+      if (goal.speakers + goal.listeners).has(spot.chair) {
+        taken.crowded_by.get(spot.index) == false
+      }
+    }
+  } by {
+    nobody_crowds(scene, goal, spot.chair, taken.chair)
+  }
+
+  prove every spot in usable {
+    every taken in team {
+      if goal.speakers.has(spot.chair) { spot.hidden_by.get(taken.index) == false }
+    }
+  }
+}
+
+// The spot of one of the goal's interpreters.
+spec fn spot_of(choices: [Spot], chair: Chair) -> Spot? {
+  choices.first_where(it => it.chair == chair)
+}
+
+proof fn some_team_is_the_goals(
+  scene: Scene,
+  goal: Seating,
+  usable: [Spot],
+  choices: [Spot],
+  ways: [List<Spot>],
+) {
+  require keeps_every_rule(scene, goal), is_whole(scene, goal.viewer, usable)
+  require every spot in usable {
+    if spot.suits_interpreter { choices.has(spot) }
+  }
+
+  require every spot in choices { usable.has(spot) and spot.suits_interpreter }
+  require match scene.meeting.interpreters() {
+    0 => ways.has([])
+    1 => every spot in choices { ways.has([spot]) }
+    else => has_each_pair(scene, goal.viewer, choices, choices, ways)
+  }
+
+  claim any team in ways { can_start(goal, goal.viewer, team, usable) }
+
+  prove has_places(goal, usable)
+  prove every chair in goal.interpreters { offers(choices, chair) }
+  prove goal.interpreters.size == scene.meeting.interpreters()
+
+  if goal.interpreters.size == 0 {
+    the_team_can_start(scene, goal, [], usable)
+    return
+  }
+
+  first = spot_of(choices, goal.interpreters[0]) else return
+  if goal.interpreters.size == 1 {
+    the_team_can_start(scene, goal, [first], usable)
+    return
+  }
+
+  second = spot_of(choices, goal.interpreters[1]) else return
+  the_goal_is_open(scene, goal)
+  nobody_crowds(scene, goal, first.chair, second.chair)
+  nobody_crowds(scene, goal, second.chair, first.chair)
+  both_fit(scene, goal, first.chair, second.chair)
+  the_team_can_start(scene, goal, [first, second], usable)
 }
 
 proof fn the_goal_is_open(scene: Scene, goal: Seating) {
   require keeps_every_rule(scene, goal)
-  claim is_open(goal)
+  claim is_open(goal) and goal.interpreters.all_distinct(chair => chair)
   claim every chair in faces(goal) + goal.listeners {
     chair != goal.viewer and scene.room.chairs.has(chair)
   }
@@ -186,5 +373,59 @@ proof fn her_chair_suits(scene: Scene, viewer: Chair) {
     }
   } by {
     the_angle_fits(scene, goal)
+  }
+}
+
+spec fn is_fan_of(scene: Scene, seating: Seating, fan: Fan) -> Bool {
+  fan.has_long_turn == has_long_turn(scene, seating)
+    and identical(fan.spread, measures.spread(scene, seating))
+}
+
+// A seating is less of a burden than some bar just if each of its faces is near enough.
+
+proof fn each_face_is_near_enough(scene: Scene, goal: Seating, fan: Fan, bar: Burden) {
+  require keeps_every_rule(scene, goal),
+    is_fan_of(scene, goal, fan),
+    burden(scene, goal).is_less_than(bar)
+  claim every chair in faces(goal) { fan.burden(goal.viewer.at, chair).is_less_than(bar) }
+
+  if fan.has_long_turn != bar.has_long_turn { return }
+  spec farthest = measures.farthest_face(goal)
+  prove effort_of(farthest, fan.spread) < bar.effort
+  prove farthest == farthest
+  prove every chair in faces(goal) { distance(goal.viewer.at, chair.at) <= farthest }
+  prove every chair in faces(goal) {
+    effort_of(distance(goal.viewer.at, chair.at), fan.spread) < bar.effort
+  } by {
+    nearer_is_no_harder(distance(goal.viewer.at, chair.at), farthest, fan.spread, bar.effort)
+  }
+}
+
+proof fn near_faces_will_do(scene: Scene, found: Seating, fan: Fan, bar: Burden) {
+  require is_fan_of(scene, found, fan), 0 < found.speakers.size < most_people
+  require every chair in faces(found) { fan.burden(found.viewer.at, chair).is_less_than(bar) }
+  claim burden(scene, found).is_less_than(bar)
+}
+
+proof fn nearer_is_no_harder(near: F64, far: F64, degrees: F64, bar: F64) {
+  require near <= far, effort_of(far, degrees) < bar
+  claim effort_of(near, degrees) < bar
+}
+
+// What it means that no goal from a chair beats a seating.
+proof fn it_is_unbeaten(scene: Scene, viewer: Chair, best: Rated) {
+  require is_rated_truly(scene, best)
+  require every goal: Seating {
+    if goal.viewer == viewer and keeps_every_rule(scene, goal) { not beats(scene, goal, best) }
+  }
+
+  claim if has_long_turn(scene, best.seating) { not spares_her_from(scene, viewer) }
+  claim is_easiest_from(scene, viewer, best.seating)
+
+  prove burden(scene, best.seating) returns _
+  prove every goal: Seating {
+    if keeps_every_rule(scene, goal) {
+      goal.speakers.size < most_people and burden(scene, goal) returns _
+    }
   }
 }

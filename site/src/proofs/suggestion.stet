@@ -44,6 +44,8 @@ pub proof fn nothing_is_troubled(scene: Scene, seating: Seating) {
     scene.interpreter_trouble(seating.viewer, chair) is none
   }
 
+  claim every chair in seating.interpreters { scene.hindrance(seating.viewer, chair) is none }
+
   claim every screen in screens(scene) { scene.screen_trouble(seating.viewer, screen) is none }
 
   prove every chair in faces(seating) { scene.glare_behind(seating.viewer.at, chair) is none }
@@ -54,9 +56,31 @@ pub proof fn the_angle_fits(scene: Scene, seating: Seating) {
   require is_within_her_angle(scene, seating)
   claim scene.fits_angle(seating.viewer.at, seating.interpreters)
   claim scene.fits_angle(seating.viewer.at, [])
+  claim every chair in seating.interpreters { scene.fits_angle(seating.viewer.at, [chair]) }
 
-  prove every point in scene.focal_points(seating.interpreters) { is_focal(scene, seating, point) }
-  prove every point in scene.focal_points([]) { is_focal(scene, seating, point) }
+  some_of_them_fit(scene, seating, seating.interpreters)
+  some_of_them_fit(scene, seating, [])
+  prove every chair in seating.interpreters { scene.fits_angle(seating.viewer.at, [chair]) } by {
+    some_of_them_fit(scene, seating, [chair])
+  }
+}
+
+proof fn some_of_them_fit(scene: Scene, seating: Seating, chairs: Team) {
+  require is_within_her_angle(scene, seating)
+  require every chair in chairs { seating.interpreters.has(chair) }
+  claim scene.fits_angle(seating.viewer.at, chairs)
+
+  prove every point in scene.focal_points(chairs) { is_focal(scene, seating, point) }
+}
+
+pub proof fn both_fit(scene: Scene, seating: Seating, first: Chair, second: Chair) {
+  require is_within_her_angle(scene, seating),
+    seating.interpreters.has(first),
+    seating.interpreters.has(second)
+  claim scene.fits_both(seating.viewer.at, first, second)
+
+  prove every point in sight.corners_around(first.at) { is_focal(scene, seating, point) }
+  prove every point in sight.corners_around(second.at) { is_focal(scene, seating, point) }
 }
 
 proof fn no_subject_is_spoiled(scene: Scene, seating: Seating, subject: Subject) {
@@ -68,14 +92,27 @@ proof fn no_subject_is_spoiled(scene: Scene, seating: Seating, subject: Subject)
   prove every other in seating.others() { (faces(seating) + seating.listeners).has(other) }
 }
 
+proof fn nothing_hinders(scene: Scene, seating: Seating, interpreter: Chair) {
+  require keeps_every_rule(scene, seating), seating.interpreters.has(interpreter)
+  claim seating.hindrance_to(scene, interpreter) is none
+
+  nothing_is_troubled(scene, seating)
+  prove every other in seating.others() { (faces(seating) + seating.listeners).has(other) }
+}
+
 proof fn the_checks_pass(scene: Scene, seating: Seating) {
   claim if keeps_every_rule(scene, seating) {
     seating.seats_everyone(scene)
       and seating.fits_angle(scene)
+      and (every chair in seating.interpreters { seating.hindrance_to(scene, chair) is none })
       and every subject in seating.subjects(scene) { seating.trouble_with(scene, subject) is none }
   }
 
   if not keeps_every_rule(scene, seating) { return }
+  prove every chair in seating.interpreters { seating.hindrance_to(scene, chair) is none } by {
+    nothing_hinders(scene, seating, chair)
+  }
+
   the_angle_fits(scene, seating)
   prove every subject in seating.subjects(scene) {
     seating.trouble_with(scene, subject) is none
