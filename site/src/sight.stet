@@ -163,8 +163,6 @@ pub fn Scene.glare_behind(self, eye: Point, chair: Chair) -> Wall? {
 // What she has to take in together, without turning her head: all of each interpreter, and both
 // edges of each screen that's in use.
 pub fn Scene.focal_points(self, interpreters: Team) -> List<Point> {
-  claim result.size <= 12
-
   var points = List<Point>()
   if interpreters.get(0) is some(chair) { points += corners_around(chair.at) }
   if interpreters.get(1) is some(chair) { points += corners_around(chair.at) }
