@@ -142,15 +142,7 @@ pub fn fewest_blinds(room: Room, meeting: Meeting) -> List<Wall>? {
 fn has_a_chair(scene: Scene) -> Bool {
   claim result == any seating: Seating { keeps_every_rule(scene, seating) }
 
-  prove every seating: Seating {
-    if keeps_every_rule(scene, seating) {
-      scene.room.chairs.has(seating.viewer) and works_from(scene, seating.viewer)
-    }
-  }
-
-  for i, viewer in scene.room.chairs {
-    invariant every tried in scene.room.chairs[..i] { not works_from(scene, tried) }
-
+  for viewer in scene.room.chairs {
     if can_sit_in(scene, viewer) { return true }
   }
 

@@ -1,5 +1,5 @@
-// Looks for a seating in which she can see everything. It backtracks through every possibility, so
-// if it finds none, there is none.
+// Looks for a seating in which she can see everything, or for the easiest. It backtracks through
+// every possibility, so if it finds none, there is none.
 import ./geometry { Point }
 import ./measures {
   Burden, burden, distance, effort, effort_of, has_long_turn, long_turn, spread_from,
@@ -200,12 +200,6 @@ fn Opening.completed(self, scene: Scene) -> Seating? {
   }
 
   meeting = scene.meeting
-  prove every goal: Seating {
-    if keeps_every_rule(scene, goal) and can_complete(goal, self) {
-      can_reach(goal, @candidates, @free, meeting.speakers, meeting.listeners())
-    }
-  }
-
   (speakers, listeners) = try choose(@candidates, @free, meeting.speakers, meeting.listeners())
   Seating { viewer: @viewer, interpreters: @interpreters, speakers, listeners }
 }
@@ -223,7 +217,6 @@ fn improve_from(scene: Scene, viewer: Chair, take rival: Rated?) -> Rated? {
   choices = teams(scene, viewer, usable)
   var best = rival
   for i, team in choices {
-    invariant is_no_worse(scene, viewer, best, old rival)
     invariant every goal: Seating {
       every tried in choices[..i] {
         if keeps_every_rule(scene, goal) and can_start(goal, viewer, tried, usable) {
@@ -256,8 +249,6 @@ fn improve(scene: Scene, take start: Opening, take rival: Rated?) -> Rated? {
   }
 
   loop {
-    invariant left.viewer == old start.viewer and left.interpreters == old start.interpreters
-    invariant is_no_worse(scene, left.viewer, best, old rival)
     invariant every goal: Seating {
       if keeps_every_rule(scene, goal)
           and can_complete(goal, old start)

@@ -262,7 +262,6 @@ proof fn the_survey_has_the_goal(scene: Scene, goal: Seating, spots: [Spot], usa
     if (faces(goal) + goal.listeners).has(spot.chair) { not spot.hides_screen }
   }
 
-  prove every chair in faces(goal) + goal.listeners { offers(usable, chair) }
   prove every chair in goal.speakers {
     any spot in usable { spot.chair == chair and spot.suits_speaker }
   }
@@ -294,12 +293,6 @@ proof fn the_team_can_start(scene: Scene, goal: Seating, team: [Spot], usable: [
   } by {
     nobody_crowds(scene, goal, spot.chair, taken.chair)
   }
-
-  prove every spot in usable {
-    every taken in team {
-      if goal.speakers.has(spot.chair) { spot.hidden_by.get(taken.index) == false }
-    }
-  }
 }
 
 // The spot of one of the goal's interpreters.
@@ -329,22 +322,22 @@ proof fn some_team_is_the_goals(
   claim any team in ways { can_start(goal, goal.viewer, team, usable) }
 
   prove has_places(goal, usable)
-  prove every chair in goal.interpreters { offers(choices, chair) }
   prove goal.interpreters.size == scene.meeting.interpreters()
 
   if goal.interpreters.size == 0 {
+    // With no interpreter, the one team is empty.
     the_team_can_start(scene, goal, [], usable)
     return
   }
 
   first = spot_of(choices, goal.interpreters[0]) else return
   if goal.interpreters.size == 1 {
+    // Each spot that suits an interpreter is a team by itself.
     the_team_can_start(scene, goal, [first], usable)
     return
   }
 
   second = spot_of(choices, goal.interpreters[1]) else return
-  the_goal_is_open(scene, goal)
   nobody_crowds(scene, goal, first.chair, second.chair)
   nobody_crowds(scene, goal, second.chair, first.chair)
   both_fit(scene, goal, first.chair, second.chair)
@@ -392,8 +385,9 @@ proof fn each_face_is_near_enough(scene: Scene, goal: Seating, fan: Fan, bar: Bu
   if fan.has_long_turn != bar.has_long_turn { return }
   spec farthest = measures.farthest_face(goal)
   prove effort_of(farthest, fan.spread) < bar.effort
+
+  // It isn't NaN, so no face's distance is.
   prove farthest == farthest
-  prove every chair in faces(goal) { distance(goal.viewer.at, chair.at) <= farthest }
   prove every chair in faces(goal) {
     effort_of(distance(goal.viewer.at, chair.at), fan.spread) < bar.effort
   } by {
@@ -421,11 +415,4 @@ proof fn it_is_unbeaten(scene: Scene, viewer: Chair, best: Rated) {
 
   claim if has_long_turn(scene, best.seating) { not spares_her_from(scene, viewer) }
   claim is_easiest_from(scene, viewer, best.seating)
-
-  prove burden(scene, best.seating) returns _
-  prove every goal: Seating {
-    if keeps_every_rule(scene, goal) {
-      goal.speakers.size < most_people and burden(scene, goal) returns _
-    }
-  }
 }

@@ -59,10 +59,6 @@ pub proof fn the_angle_fits(scene: Scene, seating: Seating) {
   claim every chair in seating.interpreters { scene.fits_angle(seating.viewer.at, [chair]) }
 
   some_of_them_fit(scene, seating, seating.interpreters)
-  some_of_them_fit(scene, seating, [])
-  prove every chair in seating.interpreters { scene.fits_angle(seating.viewer.at, [chair]) } by {
-    some_of_them_fit(scene, seating, [chair])
-  }
 }
 
 proof fn some_of_them_fit(scene: Scene, seating: Seating, chairs: Team) {
