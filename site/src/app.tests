@@ -147,6 +147,24 @@ test "the largest room can be searched for the largest meetings" {
   expect names_in(tab, "ruled-out").size == 7
 }
 
+test "the largest room can be searched for two interpreters who have to see her" {
+  set_time_limit(120s)
+  tab = open_finder()
+  choose_room(tab, "Hazel")
+  tab.type("Viewing angle", "110")
+  tab.type("Faces within", "800")
+  for switch in ["Two interpreters", "I sign", "Captions", "There's a presentation"] {
+    tab.click(switch)
+  }
+
+  tab.type("People, with you", "12")
+  expect not names_in(tab, "ruled-out").has("Hazel")
+  tab.type("People, with you", "15")
+  expect names_in(tab, "ruled-out").size == 8
+  tab.type("People, with you", "16")
+  expect tab.texts(css(".verdict")) == ["It has 17 chairs, and you need 18."]
+}
+
 test "the page says when each side has the sun" {
   tab = open_finder()
   tab.click("How the seats are tested")

@@ -76,3 +76,28 @@ test "no chair that works hides a hand, and an attempt owns up to one just when 
 
   expect hidden > 5
 }
+
+test "while she signs, no chair that works has her covered, and an attempt owns up to it" {
+  set_time_limit(120s)
+  var dice = random.new(2), covered = 0
+  for _ in 0..100 {
+    var asked = any_meeting(edit dice)
+    asked.needs = Needs { ..asked.needs, has_interpreter: true, signs: true }
+    for plan in rooms {
+      finding = judge(plan, asked)
+      for her in plan.chairs {
+        shown = trying(finding, her.number, closed_blinds: finding.scene.closed_blinds)
+        seated = shown.seating() else continue
+        for watcher in seated.interpreters {
+          is_told = seated.hindrance_to(shown.scene, watcher) is some(:person | :pillar)
+          if not [0.0, 10.0, 20.0].all(it => is_seen_across(plan, seated, watcher, her, it)) {
+            expect is_told and shown.outcome is :flawed(_)
+            covered += 1
+          }
+        }
+      }
+    }
+  }
+
+  expect covered > 50
+}

@@ -157,3 +157,14 @@ test "two interpreters are both named, and their names never run into each other
     }
   })
 }
+
+test "the mark that she can't be seen isn't cut off at the end of Hazel's crescent" {
+  tab = open_finder()
+  tab.resize(390, 800)
+  tab.type("People, with you", "10")
+  tab.click("I sign")
+  choose_room(tab, "Hazel")
+  tab.press_in("Try chair 7", "enter")
+  expect tab.texts(css("article .unseen")) == ["You, unseen"]
+  expect_names_to_fit(tab)
+}
