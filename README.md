@@ -45,6 +45,8 @@ Where the brief is silent, the page decides as follows.
 - The head count includes her, but not the interpreters. Everyone else may speak, unless she says that fewer will. If the head count shrinks to fit that number, the form shows "Everyone", and the number comes back if it grows again. Listeners needn't be seen, but can be in the way.
 - Plans are flat, so nobody is seen over. A person is 40 cm wide, and every line of sight to a face or a screen passes an obstacle by 8 cm, which is half a face. The rest of the interpreter has no such margin: an obstacle covers them if the two overlap as she sees them, and any of it is nearer than their middle. Tables and empty chairs hide nothing.
 - A window is bright if the sun is on it for any of the meeting. That's 7:00–11:00 in the east, 10:30–15:00 in the south and 14:00–19:00 in the west, all year. Bookings repeat weekly.
+- In rule 7, the line to her face passes an obstacle by 8 cm too, as the line to an interpreter's does. An attempt gives one reason for each interpreter who can't see her.
+- Two interpreters' names on the sketch become one where they'd run into each other.
 - An interpreter turns their chair to face her, so it doesn't matter which way it stood.
 - A room with no caption display shows the captions on its main screen.
 - As few blinds are closed as will do. All those on one wall close together, and count as one. One may be closed just so that she can be seen.
@@ -55,29 +57,31 @@ Where the brief is silent, the page decides as follows.
 
 **Proved.**
 
-- **What's suggested keeps all six rules.** They're claims on the `Suggestion` type, in [suggestion.stet](site/src/suggestion.stet), so no code can make one that breaks them. The claims spell out the measurements and the sun's hours for themselves. For rule 1, it's also proved that a view which counts as clear has no point inside the obstacle. That holds for a face, a screen, and the interpreter's whole width as far back as their middle ([geometry.stet](site/src/geometry.stet)).
+- **What's suggested keeps all seven rules,** for each interpreter. They're claims on the `Suggestion` type, in [suggestion.stet](site/src/suggestion.stet), so no code can make one that breaks them. The claims spell out the measurements and the sun's hours for themselves. For rule 1, it's also proved that a view which counts as clear has no point inside the obstacle. That holds for a face, a screen, and the interpreter's whole width as far back as their middle, and so for hers in rule 7 ([geometry.stet](site/src/geometry.stet)).
 - **No room is turned down wrongly.** A room is ruled out only if no seating keeps the rules, whichever blinds are closed. One that's called too small or booked really is, and one that's called free really is ([finder.stet](site/src/finder.stet), [search.stet](site/src/search.stet)).
 - **As few walls have their blinds closed as will do.**
 - **She has a long turn only where she has to.** A room's suggestion has one only if every seating that keeps the rules with those blinds does, and a chair that she tries only if every such seating from that chair does. Rooms with one come last in their group. Measuring the turn, and telling her of it, are only tested.
+- **She's never offered a seating when an easier one works.** No seating that keeps the rules with the same blinds is easier than a room's suggestion, unless it has a long turn that the suggestion spares her. The same goes for a chair that she tries, among the seatings from that chair. The measure itself is only tested.
 - **The meeting that's judged is the one in the form's answers,** with its whole length ([request.stet](site/src/request.stet)). The shortlist has each room once, judged for that meeting, and in the right group.
 - **A chair that she tries is judged for the same room and meeting,** with the blinds that she chose. It's said to work, and is ringed, just if some seating from it keeps the rules. Until she tries one, the open room has the seating that the shortlist speaks of ([trial.stet](site/src/trial.stet)).
 - **Each mark on the strip of other times** is true of the same meeting, moved to that time ([availability.stet](site/src/availability.stet)).
 
 These hold for any floor plan, and not just the eight. They're about the values that the page draws from, and about calls that finish without an error.
 
-**Checked on every call.** It isn't proved that a seating which the search finds is a good one. Each is checked against the rules before it's said to work, and the page would report an error sooner than suggest one that failed. Tests also compare the search with trying every seating, in 400 small random rooms.
+**Checked on every call.** It isn't proved that a seating which the search finds is a good one. Each is checked against the rules before it's said to work, and the page would report an error sooner than suggest one that failed. Tests also compare the search with trying every seating, in 800 small random rooms.
 
 **Only tested.**
 
 - Whether two directions fit in an angle. The claims for rules 2 and 6 share that helper with the code, and it's compared with trigonometry.
-- Rule 2 is proved for each pair among the screens' edges and the corners of a square round the interpreter. That they then all fit in one fan is tested. Rule 6's 110° is proved for a screen's edges, and tested for what's between them.
+- Rule 2 is proved for each pair among the screens' edges and the corners of a square round each interpreter. That they then all fit in one fan is tested. Rule 6's 110° is proved for a screen's edges, and tested for what's between them.
 - That a view counts as blocked only if the obstacle really reaches it. The proof that no room is turned down wrongly takes the page's own tests of a clear view as given, and they're compared with trigonometry.
 - Which day of the week a date falls on.
-- The rest of the ranking, which room opens first, and the nearest time that works.
+- How easy a seating is. The claims share that measure with the code. Suggestions are compared with the easiest that trying everything finds, by a measure that's worked out separately, in small random rooms and for small meetings in the real ones.
+- The rest of the rooms' order, which room opens first, and the nearest time that works.
 - How many degrees a turn is, and so whether it's long. The claims share that measure with the code. For random meetings, the sentence on each card and each chair's verdict is compared with a turn that's worked out separately.
 - Which speakers she's told that she'd see from the side.
 - That the message is only offered for the day that the form shows. Random keys are pressed in Day, in Chromium.
-- The attempt that's shown when no seating works, and what it's blamed on, including a hidden hand. For random meetings, the reason is compared with the changes that would make the room work.
+- The attempt that's shown when no seating works, and what it's blamed on, including a hidden hand and an interpreter who can't see her. For random meetings, the reason is compared with the changes that would make the room work.
 - That changing one of her needs leaves the others as they were last saved, by any tab.
 - The floor plans, the form's controls, the passing of values between the views, and the page's words and drawings. The message and the notes are read back and compared with the seating. Suggestions in the eight rooms are also checked by walking along their sightlines, with none of the page's own geometry.
 
