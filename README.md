@@ -40,6 +40,14 @@ She may have to turn, or to watch a speaker in profile. Neither rules a seating 
 - With a long turn, the room's card, its banner and the verdict on a chair that she tries end with a sentence such as "You'd sit turned 77°." The figure is rounded up.
 - Where a speaker's chair faces more than 80° away from her, the notes of a seating that works add "You'd see the speaker in chair 5 from the side." That's never said of the interpreter or a listener.
 
+A seating that works names one *spare* chair, for someone who wasn't counted and comes just to listen. An attempt doesn't.
+
+- It's one of the chairs that the seating leaves empty, and the rules still hold with a listener in it. So a chair is passed over if a guest there would be in her way (rule 1), or would hide her from an interpreter (rule 7).
+- Of those, it's the farthest from the middle of the main screen, whether or not that's in use. Of two that are as far, it's the one with the lower number.
+- Who sits where, the open room's sketch, the printout and the message all name it, and don't list it among the chairs to leave empty. If that leaves none to list, the row and the line are dropped.
+- If no chair can be spared, nothing speaks of a spare, though some chairs may be empty.
+- The guest isn't in the head count, and nobody moves for them. They have no part in the shortlist, the rings, the strip or the view from her chair.
+
 Where the brief is silent, the page decides as follows.
 
 - The head count includes her, but not the interpreters. Everyone else may speak, unless she says that fewer will. If the head count shrinks to fit that number, the form shows "Everyone", and the number comes back if it grows again. Listeners needn't be seen, but can be in the way.
