@@ -22,12 +22,14 @@
   --interpreter: light-dark(#8a3ab9, #d3a0f2);
   --speaker: light-dark(#434a5e, #c7cddd);
   --listener: light-dark(#d3cdc1, #55524d);
+  --spare: light-dark(#a8326e, #f29ac6);
 }
 
 [data-role="viewer"] { --role: var(--viewer); }
 [data-role="interpreter"] { --role: var(--interpreter); }
 [data-role="speaker"] { --role: var(--speaker); }
 [data-role="listener"] { --role: var(--listener); }
+[data-role="spare"] { --role: var(--spare); }
 
 body { background: var(--paper); }
 h1, h2, h3 { font-family: var(--font-heading); }

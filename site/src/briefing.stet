@@ -1,8 +1,9 @@
 // A seating in words: who sits where, and why it works.
 import ./measures { farthest_face, speakers_in_profile, spread }
 import ./room { Chair }
-import ./seating { Role, Seating }
+import ./seating { Role }
 import ./sight { Scene }
+import ./spare { spare_chair }
 import ./suggestion { Suggestion }
 import ./words { listed, meters }
 
@@ -12,17 +13,19 @@ pub data Allocation { role: Role?, who: Text, chairs: Text }
 pub type Topic = sightlines | angle | distance | light | signing | profile
 pub data Assurance { topic: Topic, text: Text }
 
-pub fn allocations(scene: Scene, seated: Seating) -> List<Allocation> {
+pub fn allocations(it: Suggestion) -> List<Allocation> {
+  (seated, spare) = (it.seating, spare_chair(it))
   roles: List<(Role?, Text)> = [
     (:viewer, "You"),
     (:interpreter, if seated.interpreters.size == 2 { "Interpreters" } else { "Interpreter" }),
     (:speaker, "Speakers"),
     (:listener, "Listeners"),
+    (:spare, "Spare"),
     (none, "Leave empty"),
   ]
 
   roles.filter_map(((role, who)) => {
-    chairs = scene.room.chairs.filter(chair => seated.role_in(chair) == role)
+    chairs = it.scene.room.chairs.filter(chair => seated.role_with(spare, chair) == role)
     if chairs.is_empty() { none } else { Allocation { role, who, chairs: numbers(chairs) } }
   })
 }

@@ -1,5 +1,6 @@
 import ./meeting { Meeting }
 import ./samples { discussion, facing_north, facing_south, hall }
+import ./seating { Seating }
 
 // What the notes add to their usual four lines. She sits at (400, 500), facing north.
 fn extra_lines(

@@ -1,11 +1,12 @@
 // A message for whoever organizes the meeting, so that she needn't explain it all again.
 import ./briefing { any_of, numbers }
+import ./spare { spare_chair }
 import ./suggestion { Suggestion }
 import ./words
 
 pub fn message(it: Suggestion, day: Str) -> Text {
-  (plan, seated) = (it.scene.room, it.seating)
-  empty = plan.chairs.filter(chair => seated.role_in(chair) is none)
+  (plan, seated, spare) = (it.scene.room, it.seating, spare_chair(it))
+  empty = plan.chairs.filter(chair => seated.role_with(spare, chair) is none)
 
   var points: List<Text> = ["I'll sit in {numbers([seated.viewer])}."]
   if not seated.interpreters.is_empty() {
@@ -16,6 +17,10 @@ pub fn message(it: Suggestion, day: Str) -> Text {
   points.push("Anyone who will speak should take {any_of(seated.speakers)}.")
   if not seated.listeners.is_empty() {
     points.push("Anyone else should take {any_of(seated.listeners)}.")
+  }
+
+  if spare is some(chair) {
+    points.push("If one more person comes to listen, they can take {numbers([chair])}.")
   }
 
   if not empty.is_empty() { points.push("Please leave {numbers(empty)} empty.") }

@@ -23,9 +23,10 @@ fn sorted_numbers(chairs: [Chair]) -> List<Int> { chairs.map(chair => chair.numb
 // Whoever follows the message or the notes has to end up in the seating that was checked.
 fn expect_it_reads_back(found: Suggestion) {
   seated = found.seating
-  taken = [seated.viewer] + seated.interpreters + seated.speakers + seated.listeners
+  spare = found.scene.room.chairs.filter(chair => spare_chair(found) == chair)
+  taken = [seated.viewer] + seated.interpreters + seated.speakers + seated.listeners + spare
   lines = message(found, "Monday").lines()
-  notes = allocations(found.scene, seated)
+  notes = allocations(found)
 
   parts: List<(Text, Text, List<Chair>)> = [
     ("- I'll sit", "You", [seated.viewer]),
@@ -36,6 +37,7 @@ fn expect_it_reads_back(found: Suggestion) {
     ),
     ("- Anyone who will speak", "Speakers", seated.speakers),
     ("- Anyone else", "Listeners", seated.listeners),
+    ("- If one more person", "Spare", spare),
     (
       "- Please leave",
       "Leave empty",

@@ -10,7 +10,8 @@ pub data Seating {
   listeners: List<Chair>,
 }
 
-pub type Role = viewer | interpreter | speaker | listener
+// What a chair is for. The spare one is no part of a Seating, and is chosen afterward.
+pub type Role = viewer | interpreter | speaker | listener | spare
 
 // Something that she has to see.
 pub type Subject = interpreter(Chair) | speaker(Chair) | presentation | captions
@@ -32,6 +33,10 @@ pub fn Seating.role_in(self, chair: Chair) -> Role? {
   if @speakers.has(chair) { return :speaker }
   if @listeners.has(chair) { return :listener }
   none
+}
+
+pub fn Seating.role_with(self, spare: Chair?, chair: Chair) -> Role? {
+  if spare == chair { :spare } else { @role_in(chair) }
 }
 
 pub fn Seating.subjects(self, scene: Scene) -> List<Subject> {

@@ -69,7 +69,7 @@ pub view Detail(finding: Finding, day: Str, is_day_on_form: Bool, on.use, on.mov
         <Blinds shown={@shown} on.change={try_out(value)}/>
         match @shown.outcome {
           :clear(found) => {
-            <WhoSitsWhere scene={found.scene} seated={found.seating}/>
+            <WhoSitsWhere offered={found}/>
             <WhyItWorks offered={found}/>
           }
           :flawed(attempt) => <WhatGoesWrong scene={@shown.scene} seated={attempt}/>

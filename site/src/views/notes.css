@@ -22,3 +22,5 @@ dt::before {
   vertical-align: -0.05em;
   print-color-adjust: exact;
 }
+
+[data-role="spare"] dt::before { border-style: dashed; background: none; }

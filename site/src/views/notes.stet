@@ -6,11 +6,11 @@ import ../seating { Seating }
 import ../sight { Scene }
 import ../suggestion { Suggestion }
 
-pub view WhoSitsWhere(scene: Scene, seated: Seating) {
+pub view WhoSitsWhere(offered: Suggestion) {
   <section>
     <h3>"Who sits where"</h3>
     <dl class="allocations">
-      for line in allocations(scene, seated) key line.who {
+      for line in allocations(offered) key line.who {
         <div data-role={line.role?.name else "empty"}>
           <dt>{line.who}</dt><dd>{line.chairs}</dd>
         </div>

@@ -6,9 +6,9 @@ with test_tabs
 test "the notes give each chair's part, and the figures behind the verdict" {
   tab = open_finder()
   choose_room(tab, "Birch")
-  expect tab.texts(css("dt")) == ["You", "Interpreter", "Speakers", "Leave empty"]
+  expect tab.texts(css("dt")) == ["You", "Interpreter", "Speakers", "Spare", "Leave empty"]
   expect tab.texts(css("dd"))
-    == ["chair 6", "chair 1", "chairs 2, 3, 4, 9, 10 and 11", "chairs 5, 7 and 8"]
+    == ["chair 6", "chair 1", "chairs 2, 3, 4, 9, 10 and 11", "chair 5", "chairs 7 and 8"]
 
   // The interpreter is 200 cm across and 350 cm ahead, which is 403 cm, and reaches 44.4° from
   // the screen's far edge. Both figures are rounded up.
@@ -24,7 +24,7 @@ test "the notes leave out what she isn't using" {
   tab = open_finder()
   for switch in ["Interpreter", "Captions", "There's a presentation"] { tab.click(switch) }
   tab.type("Who speaks", "1 other")
-  expect tab.texts(css("dt")) == ["You", "Speakers", "Listeners", "Leave empty"]
+  expect tab.texts(css("dt")) == ["You", "Speakers", "Listeners", "Spare", "Leave empty"]
   lines = tab.texts(css(".assurances li"))
   expect lines.size == 4 and lines[0] == "You have a clear view of the speaker."
   expect lines[3] == "You'd see the speaker in chair 2 from the side."

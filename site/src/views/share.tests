@@ -17,7 +17,8 @@ test "the message that's copied has the whole arrangement" {
     - I'll sit in chair 6.
     - The interpreter needs chair 1.
     - Anyone who will speak should take chair 2, 3, 4, 9, 10 or 11.
-    - Please leave chairs 5, 7 and 8 empty.
+    - If one more person comes to listen, they can take chair 5.
+    - Please leave chairs 7 and 8 empty.
     - Please close the east blind.
     - Please show captions on the caption display.
     """
@@ -194,6 +195,7 @@ test "the printout has what the organizer needs, and not the form, the list or t
     "chair 6",
     "chair 1",
     "chairs 2, 3, 4, 9, 10 and 11",
-    "chairs 5, 7 and 8",
+    "chair 5",
+    "chairs 7 and 8",
   ]
 }
