@@ -1,5 +1,6 @@
 // The fixed parts of a room, seen from above. A unit of the drawing is a centimeter.
 import ../geometry { Disc, Point, Span }
+import ../labels { Label, slide_past, wall_gap }
 import ../measures
 import ../room { Window }
 import ../sight { Scene }
@@ -41,7 +42,8 @@ view Sunlight(window: Window) {
   </g>
 }
 
-pub view Fixtures(scene: Scene) {
+// `names` are those by the chairs, which the ones on the walls keep clear of.
+pub view Fixtures(scene: Scene, names: List<Label>) {
   plan = scene.room
   has_captions = scene.meeting.needs.has_captions
   is_shared = plan.caption_display is none
@@ -52,6 +54,7 @@ pub view Fixtures(scene: Scene) {
       span={window.span}
       kind={light_in(scene, window).name}
       label={light_in(scene, window).label}
+      names={names}
     />
   }
   <Fitting
@@ -60,9 +63,10 @@ pub view Fixtures(scene: Scene) {
       if scene.meeting.has_presentation or (is_shared and has_captions) { "screen" } else { "off" }
     }
     label={if is_shared and has_captions { "Screen and captions" } else { "Screen" }}
+    names={names}
   />
   if plan.caption_display is some(display) {
-    <Fitting span={display} kind={if has_captions { "captions" } else { "off" }} label="Captions"/>
+    <Fitting span={display} kind={if has_captions { "captions" } else { "off" }} label="Captions" names={names}/>
   }
   for i, pillar in plan.pillars key i {
     <circle class="pillar" cx={pillar.center.x} cy={pillar.center.y} r={pillar.radius}/>
@@ -91,12 +95,13 @@ pub fn light_in(scene: Scene, window: Window) -> Light {
 }
 
 // A window or a screen, with its name outside the wall.
-view Fitting(span: Span, kind: Str, label: Str) {
-  is_upside_down = span.to.x < span.from.x
+view Fitting(span: Span, kind: Str, label: Str, names: List<Label>) {
+  turn = if span.to.x < span.from.x { 180 } else { 0 }
+  slide = slide_past(names, span, label)
 
   <g class="fitting" data-kind={kind} transform={along(span)}>
     <rect x={-length(span) / 2.0} y="-11" width={length(span)} height="16" rx="3"/>
-    <text transform="translate(0 -30) rotate({if is_upside_down { 180 } else { 0 }})">{label}</text>
+    <text transform="translate({slide} {-wall_gap}) rotate({turn})">{label}</text>
   </g>
 }
 

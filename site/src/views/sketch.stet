@@ -1,9 +1,10 @@
 // A seating sketch: the room from above, with who sits where and each line of sight.
 import ../geometry { Span }
+import ../labels { Label, as_seated, chair_labels }
 import ../measures { bearing, gaze }
 import ../room { Chair }
 import ../seating { Role, Seating, Subject }
-import ../sight { Scene, body_radius, can_turn_to }
+import ../sight { Scene, body_radius }
 import ./plan { Fixtures, Floor, placed }
 
 // Room outside the walls, for the names of the windows and screens.
@@ -12,15 +13,12 @@ const margin = 50
 // How far to one side of its chair the longest name ends, with some to spare for a wider font.
 const tag_reach = 175
 
-// The space that "Interpreter" takes, with some to spare too.
-const tag_width = 135.0
-const tag_height = 30.0
-
 // `children` are drawn on top, in the room's own centimeters.
 pub view Sketch(scene: Scene, seated: Seating?, children: view(), ...svg) {
   (width, depth) = (scene.room.width, scene.room.depth)
   to_wall = scene.room.chairs.map(chair => min(chair.at.x, width - chair.at.x)).min() else width
   side = max(margin, tag_reach - to_wall)
+  names = seated.map(chosen => chair_labels(scene, chosen)) else []
 
   <svg class="sketch" viewBox="{-side} {-margin} {width + 2 * side} {depth + 2 * margin}" ...>
     <Floor scene={scene}/>
@@ -31,7 +29,7 @@ pub view Sketch(scene: Scene, seated: Seating?, children: view(), ...svg) {
         <Sightline scene={scene} seated={chosen} subject={subject}/>
       }
     }
-    <Fixtures scene={scene}/>
+    <Fixtures scene={scene} names={names}/>
     for chair in scene.room.chairs key chair.number {
       if seated is some(chosen) {
         <Seat chair={as_seated(chair, chosen)} role={chosen.role_in(chair)}/>
@@ -39,26 +37,18 @@ pub view Sketch(scene: Scene, seated: Seating?, children: view(), ...svg) {
         <Seat chair={chair} role={none}/>
       }
     }
-    if seated is some(chosen) {
-      if chosen.unseen(scene).is_empty() {
-        <Tag spot={behind(chosen.viewer)} role={:viewer} text="You"/>
-      } else {
+    for i, name in names key i {
+      if name.role == :viewer and seated is some(chosen) and not chosen.unseen(scene).is_empty() {
         <g class="unseen">
           <circle cx={chosen.viewer.at.x} cy={chosen.viewer.at.y} r="29"/>
-          <Tag spot={behind(chosen.viewer)} role={:viewer} text="You, unseen"/>
+          <Tag name={name}/>
         </g>
+      } else {
+        <Tag name={name}/>
       }
-      <InterpreterTags seated={chosen}/>
     }
     children()
   </svg>
-}
-
-// An interpreter whose chair has its back to her turns it round.
-fn as_seated(chair: Chair, seated: Seating) -> Chair {
-  eye = seated.viewer.at
-  if not seated.interpreters.has(chair) or can_turn_to(chair, eye) { return chair }
-  Chair { ..chair, facing: chair.at.toward(eye) }
 }
 
 // Her viewing angle.
@@ -100,41 +90,10 @@ view Seat(chair: Chair, role: Role?) {
   </g>
 }
 
-// Where a name goes. It runs to the right of x by `lean` times its width, and the rest to the left.
-data TagSpot { x: F64, y: F64, lean: F64 }
-
-// A name behind a chair covers no line of sight.
-fn behind(chair: Chair) -> TagSpot {
-  facing = bearing(chair.facing).to_radians()
-  TagSpot {
-    x: F64(chair.at.x) - 44.0 * facing.sin(),
-    y: F64(chair.at.y) + 52.0 * facing.cos(),
-    lean: if facing.sin() > 0.3 { 0.0 } else if facing.sin() < -0.3 { 1.0 } else { 0.5 },
-  }
-}
-
-fn TagSpot.middle(self) -> F64 { @x + (@lean - 0.5) * tag_width }
-
-// Two names that would run into each other become one, between them.
-view InterpreterTags(seated: Seating) {
-  spots = seated.interpreters.map(chair => behind(as_seated(chair, seated)))
-
-  if spots is [a, b]
-      and (a.middle() - b.middle()).abs() < tag_width
-      and (a.y - b.y).abs() < tag_height {
-    shared = TagSpot { x: (a.middle() + b.middle()) / 2.0, y: (a.y + b.y) / 2.0, lean: 0.5 }
-    <Tag spot={shared} role={:interpreter} text="Interpreters"/>
-  } else {
-    for i, spot in spots key i {
-      <Tag spot={spot} role={:interpreter} text="Interpreter"/>
-    }
-  }
-}
-
-view Tag(spot: TagSpot, role: Role, text: Str) {
-  anchor: Literal = if spot.lean < 0.5 {
+view Tag(name: Label) {
+  anchor: Literal = if name.lean < 0.5 {
     "end"
-  } else if spot.lean > 0.5 {
+  } else if name.lean > 0.5 {
     "start"
   } else {
     "middle"
@@ -142,11 +101,11 @@ view Tag(spot: TagSpot, role: Role, text: Str) {
 
   <text
     class="tag"
-    data-role={role.name}
+    data-role={name.role.name}
     text-anchor={anchor}
-    x={spot.x.round()}
-    y={spot.y.round()}
+    x={name.x.round()}
+    y={name.y.round()}
   >
-    {text}
+    {name.text}
   </text>
 }

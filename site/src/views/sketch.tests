@@ -1,7 +1,7 @@
-import test_tabs { BrowserTab, css }
+import test_tabs { BoundingBox, BrowserTab, css }
 import ../building { rooms }
 import ../room { Room }
-import ../steps { choose_room, drawn_as, open_finder }
+import ../steps { choose_room, drawn_as, open_finder, open_on_tuesday }
 
 with test_tabs
 
@@ -167,4 +167,50 @@ test "the mark that she can't be seen isn't cut off at the end of Hazel's cresce
   tab.press_in("Try chair 7", "enter")
   expect tab.texts(css("article .unseen")) == ["You, unseen"]
   expect_names_to_fit(tab)
+}
+
+fn overlap(a: BoundingBox, b: BoundingBox) -> Bool {
+  max(a.x, b.x) < min(a.x + a.width, b.x + b.width)
+    and max(a.y, b.y) < min(a.y + a.height, b.y + b.height)
+}
+
+// Each of these overlaps no writing on the sketch but itself.
+fn expect_readable(tab: BrowserTab, selector: Str) {
+  writing = tab.bounding_boxes(css("article .sketch text"))
+  for name in tab.bounding_boxes(css("article {selector}")) {
+    expect writing.count(other => overlap(name, other)) == 1
+  }
+}
+
+test "the mark that she can't be seen is clear of the name of the window behind her" {
+  tab = open_on_tuesday()
+  tab.click("I sign")
+  choose_room(tab, "Fern")
+  tab.click("Try chair 3")
+  expect tab.texts(css("article .unseen")) == ["You, unseen"]
+  expect tab.texts(css("article [data-kind=bright] text")) == ["Bright window"]
+  expect_readable(tab, ".sketch text")
+  expect_names_to_fit(tab)
+
+  // The name is still alongside its window.
+  glass = tab.bounding_box(css("article [data-kind=bright] rect"))
+  name = tab.bounding_box(css("article [data-kind=bright] text"))
+  expect glass.y <= name.y and name.y + name.height <= glass.y + glass.height
+}
+
+test "no name on a wall is written over, whichever chair she tries while she signs" {
+  set_time_limit(120s)
+  tab = open_finder()
+  tab.type("Day", "2027-01-10")
+  tab.type("People, with you", "3")
+  tab.type("Start", each("9:30", "16:00"))
+  tab.click("I sign")
+  for plan in rooms.filter(it => it.name is "Alder" | "Birch" | "Fern" | "Hazel") {
+    choose_room(tab, plan.name)
+    for chair in plan.chairs {
+      tab.press_in("Try chair {chair.number}", "enter")
+      expect_readable(tab, ".fitting text")
+      expect_names_to_fit(tab)
+    }
+  }
 }
