@@ -17,6 +17,8 @@ fn message_lines(tab: BrowserTab) -> List<Text> {
 }
 
 fn expect_spare(tab: BrowserTab, number: Int) {
+  expect drawn_as(tab, "spare") == ["{number}"]
+  expect tab.texts(css("article .tag[data-role=spare]")) == ["Spare"]
   expect last_rows(tab)[..2] == ["Spare", "chair {number}"]
   expect message_lines(tab).filter(line => line.contains("one more"))
     == ["- If one more person comes to listen, they can take chair {number}."]
@@ -24,6 +26,7 @@ fn expect_spare(tab: BrowserTab, number: Int) {
 
 fn expect_no_spare(tab: BrowserTab) {
   expect not tab.screen().lower_ascii().contains("spare")
+  expect tab.count(css("[data-role=spare]")) == 0
   if tab.is_visible("Ask for this room") {
     expect not message_lines(tab).any(line => line.contains("one more"))
   }
@@ -39,6 +42,15 @@ test "Cedar's spare is chair 8, which is no longer to be left empty" {
     "- If one more person comes to listen, they can take chair 8.",
     "- Please leave chairs 1, 3, 11 and 13 empty.",
   ]
+}
+
+test "the printout has the mark and the row, and no other drawing shows the spare" {
+  tab = open_on_tuesday()
+  expect tab.count(css("nav [data-role=spare], .figure[data-chair='8']")) == 0
+  expect tab.count(css("[aria-current=true] .seat[data-role=empty]")) == 5
+  tab.set_printing(true)
+  expect tab.texts(css("article .tag")) == ["You", "Interpreter", "Spare"]
+  expect drawn_as(tab, "spare") == ["8"] and last_rows(tab)[..2] == ["Spare", "chair 8"]
 }
 
 test "Hazel's spare is chair 7, and Birch's is the lower of two that are as far" {

@@ -95,7 +95,7 @@ test "both interpreters are in each drawing, and on the printout" {
   expect tab.attribute(css("article .wedge"), "transform") == "translate(685 240) rotate(-90.0)"
 
   tab.set_printing(true)
-  expect tab.texts(css("article .tag")) == ["You", "Interpreter", "Interpreter"]
+  expect tab.texts(css("article .tag")) == ["You", "Interpreter", "Interpreter", "Spare"]
   expect tab.texts(css("dt, dd"))[..4] == ["You", "chair 7", "Interpreters", "chairs 2 and 12"]
 }
 

@@ -3,7 +3,7 @@ import ./geometry { Span }
 import ./measures { bearing }
 import ./room { Chair }
 import ./seating { Role, Seating }
-import ./sight { Scene, can_turn_to }
+import ./sight { Scene, body_radius, can_turn_to }
 
 // How far outside its wall the name of a window or a screen is written.
 pub const wall_gap = 30.0
@@ -48,9 +48,11 @@ fn behind(chair: Chair, role: Role, text: Str) -> Label {
   }
 }
 
-pub fn chair_labels(scene: Scene, seated: Seating) -> List<Label> {
+pub fn chair_labels(scene: Scene, seated: Seating, spare: Chair?) -> List<Label> {
   hers = if seated.unseen(scene).is_empty() { "You" } else { "You, unseen" }
-  [behind(seated.viewer, :viewer, hers)] + interpreter_labels(seated)
+  var names = [behind(seated.viewer, :viewer, hers)] + interpreter_labels(seated)
+  if spare is some(chair) { names.push(spare_label(scene.room.chairs, chair, names)) }
+  names
 }
 
 // Two names that would run into each other become one, between them.
@@ -62,6 +64,29 @@ fn interpreter_labels(seated: Seating) -> List<Label> {
   }
 
   names
+}
+
+// Moves of up to a meter each way, in steps of 10 cm, with the shortest first.
+const nudges: List<(F64, F64)> = List
+  .filled_by(21 * 21, i => (F64(i % 21 * 10 - 100), F64(i / 21 * 10 - 100)))
+  .sorted_by(((x, y)) => x.hypot(y))
+
+// This name gives way to the others, and moves no more than it has to.
+fn spare_label(chairs: [Chair], spare: Chair, names: [Label]) -> Label {
+  usual = behind(spare, :spare, "Spare")
+  start = usual.area()
+  taken = names.map(name => name.area()) + chairs.map(seat_area)
+  (x, y) = nudges.first_where(((east, south)) => {
+    area = Area { ..start, x: start.x + east, y: start.y + south }
+    not taken.any(other => other.overlaps(area))
+  }) else return usual
+
+  Label { ..usual, x: usual.x + x, y: usual.y + y }
+}
+
+fn seat_area(chair: Chair) -> Area {
+  across = F64(2 * body_radius)
+  Area { x: F64(chair.at.x), y: F64(chair.at.y), width: across, height: across }
 }
 
 // 0, 10, -10, 20 and so on, for the whole of the longest wall.

@@ -6,6 +6,7 @@ import ./room { Chair, Wall }
 import ./search { best_seating, is_easiest_from, spares_her_from, works_from }
 import ./seating { Seating }
 import ./sight { Scene }
+import ./spare { spare_chair }
 import ./suggestion { Suggestion, keeps_every_rule }
 
 pub data Trial { viewer: Chair, closed_blinds: List<Wall> }
@@ -39,6 +40,10 @@ pub fn Showing.seating(self) -> Seating? {
     :flawed(tried) => tried
     :unused => none
   }
+}
+
+pub fn Showing.spare(self) -> Chair? {
+  if @outcome is :clear(found) { spare_chair(found) } else { none }
 }
 
 // A trial outlasts changes to the meeting, so that she can watch their effect on one chair.

@@ -50,7 +50,12 @@ pub view Detail(finding: Finding, day: Str, is_day_on_form: Bool, on.use, on.mov
     <div class="layout" class.unused={@shown.outcome is :unused}>
       <div class="drawing">
         <Zoomable label="Seating sketch">
-          <Sketch class="large" scene={@shown.scene} seated={@shown.seating()}>
+          <Sketch
+            class="large"
+            scene={@shown.scene}
+            seated={@shown.seating()}
+            spare={@shown.spare()}
+          >
             <ChairButtons
               shown={@shown}
               clear={@clear}

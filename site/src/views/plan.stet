@@ -66,7 +66,12 @@ pub view Fixtures(scene: Scene, names: List<Label>) {
     names={names}
   />
   if plan.caption_display is some(display) {
-    <Fitting span={display} kind={if has_captions { "captions" } else { "off" }} label="Captions" names={names}/>
+    <Fitting
+      span={display}
+      kind={if has_captions { "captions" } else { "off" }}
+      label="Captions"
+      names={names}
+    />
   }
   for i, pillar in plan.pillars key i {
     <circle class="pillar" cx={pillar.center.x} cy={pillar.center.y} r={pillar.radius}/>

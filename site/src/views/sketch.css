@@ -15,6 +15,8 @@
 .seat[data-role="listener"] text { fill: var(--foreground); }
 .seat[data-role="empty"] circle { fill: transparent; stroke: var(--empty); stroke-width: 2; }
 .seat[data-role="empty"] text { fill: var(--muted-foreground); font-weight: 400; }
+.seat[data-role="spare"] circle { fill: transparent; stroke: var(--role); stroke-width: 3; stroke-dasharray: 8 4.5; }
+.seat[data-role="spare"] text { fill: var(--role); }
 
 .tag {
   fill: var(--role);

@@ -14,11 +14,11 @@ const margin = 50
 const tag_reach = 175
 
 // `children` are drawn on top, in the room's own centimeters.
-pub view Sketch(scene: Scene, seated: Seating?, children: view(), ...svg) {
+pub view Sketch(scene: Scene, seated: Seating?, spare: Chair? = none, children: view(), ...svg) {
   (width, depth) = (scene.room.width, scene.room.depth)
   to_wall = scene.room.chairs.map(chair => min(chair.at.x, width - chair.at.x)).min() else width
   side = max(margin, tag_reach - to_wall)
-  names = seated.map(chosen => chair_labels(scene, chosen)) else []
+  names = seated.map(chosen => chair_labels(scene, chosen, spare)) else []
 
   <svg class="sketch" viewBox="{-side} {-margin} {width + 2 * side} {depth + 2 * margin}" ...>
     <Floor scene={scene}/>
@@ -32,7 +32,7 @@ pub view Sketch(scene: Scene, seated: Seating?, children: view(), ...svg) {
     <Fixtures scene={scene} names={names}/>
     for chair in scene.room.chairs key chair.number {
       if seated is some(chosen) {
-        <Seat chair={as_seated(chair, chosen)} role={chosen.role_in(chair)}/>
+        <Seat chair={as_seated(chair, chosen)} role={chosen.role_with(spare, chair)}/>
       } else {
         <Seat chair={chair} role={none}/>
       }

@@ -1,7 +1,7 @@
 import test_tabs { BoundingBox, BrowserTab, css }
 import ../building { rooms }
 import ../room { Room }
-import ../steps { choose_room, drawn_as, open_finder, open_on_tuesday }
+import ../steps { choose_room, drawn_as, open_finder, open_on_tuesday, ringed }
 
 with test_tabs
 
@@ -11,7 +11,7 @@ test "the sketch seats everyone, and draws a line to all that she has to see" {
   expect drawn_as(tab, "viewer") == ["6"]
   expect drawn_as(tab, "interpreter") == ["1"]
   expect drawn_as(tab, "speaker") == ["2", "3", "4", "9", "10", "11"]
-  expect drawn_as(tab, "empty") == ["5", "7", "8"]
+  expect drawn_as(tab, "spare") == ["5"] and drawn_as(tab, "empty") == ["7", "8"]
   expect tab.count(css("article [data-to=speaker]")) == 6
   expect tab.attribute(css("article [data-to=interpreter]"), "points") == "360,530 560,180 560,180"
   expect tab.attribute(css("article [data-to=presentation]"), "points") == "360,530 260,0 460,0"
@@ -213,4 +213,30 @@ test "no name on a wall is written over, whichever chair she tries while she sig
       expect_names_to_fit(tab)
     }
   }
+}
+
+test "the spare's name is whole and clear of all other writing, whichever chair she tries" {
+  set_time_limit(120s)
+  tab = open_finder()
+  tab.resize(390, 800)
+  tab.type("People, with you", "4")
+  tab.type("Start", "11:00")
+  tab.click("Two interpreters")
+  tab.type("Day", "2027-01-10")
+  for switch in ["Captions", "There's a presentation"] { tab.click(switch) }
+
+  var marked = 0
+  for plan in rooms {
+    choose_room(tab, plan.name)
+    for number in ringed(tab) {
+      tab.press_in("Try chair {number}", "enter")
+      if drawn_as(tab, "spare").is_empty() { continue }
+      expect tab.texts(css("article .tag[data-role=spare]")) == ["Spare"]
+      expect_readable(tab, ".tag[data-role=spare]")
+      expect_names_to_fit(tab)
+      marked += 1
+    }
+  }
+
+  expect marked > 30
 }
