@@ -78,7 +78,7 @@ spec fn has_one_seat_each(scene: Scene, seating: Seating) -> Bool {
 }
 
 // No pillar or occupied seat blocks her view of a required face or screen.
-spec fn has_clear_sightlines(scene: Scene, seating: Seating) -> Bool {
+pub spec fn has_clear_sightlines(scene: Scene, seating: Seating) -> Bool {
   (every chair in faces(seating) {
     is_in_plain_view(scene, seating, Span { from: chair.at, to: chair.at }, chair)
   }) and every screen in screens(scene) { is_in_plain_view(scene, seating, screen, none) }
@@ -95,7 +95,7 @@ spec fn is_in_plain_view(scene: Scene, seating: Seating, target: Span, owner: Ch
 }
 
 // No pillar or occupied seat covers any of an interpreter's 40 cm. There's no margin here.
-spec fn shows_all_of_each_interpreter(scene: Scene, seating: Seating) -> Bool {
+pub spec fn shows_all_of_each_interpreter(scene: Scene, seating: Seating) -> Bool {
   eye = seating.viewer.at
 
   every chair in seating.interpreters {
@@ -192,7 +192,7 @@ spec fn is_legible(screen: Span, eye: Point) -> Bool {
 }
 
 // While she signs, each interpreter has a clear, well-lit view of all of her.
-spec fn lets_her_be_seen(scene: Scene, seating: Seating) -> Bool {
+pub spec fn lets_her_be_seen(scene: Scene, seating: Seating) -> Bool {
   her = seating.viewer
 
   not scene.meeting.needs.signs or every chair in seating.interpreters {

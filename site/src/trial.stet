@@ -43,6 +43,9 @@ pub fn Showing.seating(self) -> Seating? {
 }
 
 pub fn Showing.spare(self) -> Chair? {
+  // The sketch is given the chair that the notes and the message name, and none for an attempt.
+  claim if @outcome is :clear(found) { result == spare_chair(found) } else { result is none }
+
   if @outcome is :clear(found) { spare_chair(found) } else { none }
 }
 
