@@ -14,7 +14,7 @@ It's written in Stet, whose pages are experimental and have been tried mostly in
 1. Give the head count, who speaks and the time. Say whether you use an interpreter or captions, whether you sign, how wide an angle you take in, and how far off you can read a face. Those five are remembered in the browser. **Two interpreters** belongs to the meeting, so it isn't, and the form recommends it while a meeting of over an hour has one. While Interpreter is off, that switch and **I sign** are hidden and have no effect.
 2. The shortlist has the rooms that work, then those that would with a blind closed, then the rest with a reason for each.
 3. Open a room for its seating sketch and the view from your chair. Choose any chair to try it, open or close the blinds, or pick another start time from the strip. A seating that doesn't work is shown in red, as an attempt, with what goes wrong.
-4. **Ask for this room** writes a message for the organizer, and **Print** gives them the sketch. While Day is empty or isn't a real date with a four-digit year, the page says "Choose a day." in their place, and the last results stay in view.
+4. **Ask for this room** writes a message for the organizer, and **Print** gives them the sketch. Both name a spare chair for an unexpected guest, if one can be spared. While Day is empty or isn't a real date with a four-digit year, the page says "Choose a day." in their place, and the last results stay in view.
 
 ## The rules
 
@@ -54,7 +54,7 @@ Where the brief is silent, the page decides as follows.
 - Plans are flat, so nobody is seen over. A person is 40 cm wide, and every line of sight to a face or a screen passes an obstacle by 8 cm, which is half a face. The rest of the interpreter has no such margin: an obstacle covers them if the two overlap as she sees them, and any of it is nearer than their middle. Tables and empty chairs hide nothing.
 - A window is bright if the sun is on it for any of the meeting. That's 7:00–11:00 in the east, 10:30–15:00 in the south and 14:00–19:00 in the west, all year. Bookings repeat weekly.
 - In rule 7, the line to her face passes an obstacle by 8 cm too, as the line to an interpreter's does. An attempt gives one reason for each interpreter who can't see her.
-- Two interpreters' names on the sketch become one where they'd run into each other.
+- Two interpreters' names on the sketch become one where they'd run into each other. "Spare" moves just clear of the other names and the chairs, and the name of a window or a screen slides along its wall to clear them all.
 - An interpreter turns their chair to face her, so it doesn't matter which way it stood.
 - A room with no caption display shows the captions on its main screen.
 - As few blinds are closed as will do. All those on one wall close together, and count as one. One may be closed just so that she can be seen.
@@ -72,6 +72,7 @@ Where the brief is silent, the page decides as follows.
 - **She's never offered a seating when an easier one works.** No seating that keeps the rules with the same blinds is easier than a room's suggestion, unless it has a long turn that the suggestion spares her. The same goes for a chair that she tries, among the seatings from that chair. The measure itself is only tested.
 - **The meeting that's judged is the one in the form's answers,** with its whole length ([request.stet](site/src/request.stet)). The shortlist has each room once, judged for that meeting, and in the right group.
 - **A chair that she tries is judged for the same room and meeting,** with the blinds that she chose. It's said to work, and is ringed, just if some seating from it keeps the rules. Until she tries one, the open room has the seating that the shortlist speaks of ([trial.stet](site/src/trial.stet)).
+- **The spare chair is never an attendee's, and a guest in it spoils no view.** With one more listener there, and everyone else where they were, rules 1 and 7 still hold. So do the rest, up to the largest head count. There's a spare whenever some chair would do, and no such chair is farther from the screen's middle, or as far with a lower number ([spare.stet](site/src/spare.stet)). An attempt has none.
 - **Each mark on the strip of other times** is true of the same meeting, moved to that time ([availability.stet](site/src/availability.stet)).
 
 These hold for any floor plan, and not just the eight. They're about the values that the page draws from, and about calls that finish without an error.
@@ -88,6 +89,8 @@ These hold for any floor plan, and not just the eight. They're about the values 
 - The rest of the rooms' order, which room opens first, and the nearest time that works.
 - How many degrees a turn is, and so whether it's long. The claims share that measure with the code. For random meetings, the sentence on each card and each chair's verdict is compared with a turn that's worked out separately.
 - Which speakers she's told that she'd see from the side.
+- That the sketch, Who sits where and the message name the same spare chair, and leave it out of the empty ones. They all ask one function for it, and are read back.
+- That the names on the sketch can be read. "Spare" is tried for every way to seat her and the interpreters in the eight rooms, with estimated widths. It and the walls' names are also measured in Chromium, for some meetings.
 - That the message is only offered for the day that the form shows. Random keys are pressed in Day, in Chromium.
 - The attempt that's shown when no seating works, and what it's blamed on, including a hidden hand and an interpreter who can't see her. For random meetings, the reason is compared with the changes that would make the room work.
 - That changing one of her needs leaves the others as they were last saved, by any tab.
@@ -103,10 +106,11 @@ The files in site/src have no vars or views, apart from app.stet and those in vi
 |-|-|
 | geometry, schedule, room, meeting | The plain types, and exact arithmetic on them |
 | sight, seating, suggestion | The rules |
+| spare | The chair for an unexpected guest |
 | survey, search, near_miss, measures, finder | Finding and ranking seatings |
 | request, trial, availability | What she has asked for, and what she's trying out |
-| proofs/ | The lemmas behind the claims in geometry, suggestion, search and finder |
+| proofs/ | The lemmas behind the claims in geometry, suggestion, search, finder and spare |
 | building, furniture | The eight rooms |
-| words, briefing, problems, message, camera | Sentences, and the projection for the view from her chair |
+| words, briefing, problems, message, labels, camera | Sentences, where the sketch's names go, and the projection for the view from her chair |
 
 From Stet's parts, it uses the look, icons, dialog, toasts and extra/zoomable. It leaves extra/data_table, since the shortlist is eight sketches in a fixed order with no columns to sort, and tabs, since the rooms are in three groups that change. It leaves tooltips too, as each hint is written out where a touch screen can show it.
