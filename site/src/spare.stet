@@ -1,6 +1,7 @@
 // A chair for someone who wasn't counted, and comes just to listen. It's chosen from a finished
 // Suggestion, so nobody moves for it.
 import ./geometry { Span }
+import ./meeting { Meeting }
 import ./room { Chair }
 import ./seating { Seating }
 import ./sight { Scene, blocks, body, covers_a_hand, covers_any_of }
@@ -8,7 +9,6 @@ import ./suggestion {
   Suggestion, has_clear_sightlines, keeps_every_rule, lets_her_be_seen,
   shows_all_of_each_interpreter,
 }
-import ./meeting
 
 part proofs/spare
 
@@ -107,7 +107,7 @@ spec fn adds_a_guest(found: Suggestion, chair: Chair, larger: Scene, joined: Sea
   (scene, seated, heads) = (found.scene, found.seating, larger.meeting.head_count)
 
   heads == scene.meeting.head_count + 1
-    and larger == Scene { ..scene, meeting: meeting.Meeting { ..scene.meeting, head_count: heads } }
+    and larger == Scene { ..scene, meeting: Meeting { ..scene.meeting, head_count: heads } }
     and joined == Seating { ..seated, listeners: joined.listeners }
     and joined.listeners == seated.listeners + [chair]
 }
