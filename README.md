@@ -63,34 +63,32 @@ Where the brief is silent, the page decides as follows.
 
 ## What's proved, and what's only tested
 
-**Proved.**
+**Proved,** for any floor plan and not just the eight. The proofs cover the answers that the page works out, and not how it shows them. They also rely on a few measurements that are only tested, which are listed next.
 
-- **What's suggested keeps all seven rules,** for each interpreter. They're claims on the `Suggestion` type, in [suggestion.stet](site/src/suggestion.stet), so no code can make one that breaks them. The claims spell out the measurements and the sun's hours for themselves. For rule 1, it's also proved that a view which counts as clear has no point inside the obstacle. That holds for a face, a screen, and the interpreter's whole width as far back as their middle, and so for hers in rule 7 ([geometry.stet](site/src/geometry.stet)).
-- **No room is turned down wrongly.** A room is ruled out only if no seating keeps the rules, whichever blinds are closed. One that's called too small or booked really is, and one that's called free really is ([finder.stet](site/src/finder.stet), [search.stet](site/src/search.stet)).
-- **As few walls have their blinds closed as will do.**
-- **She has a long turn only where she has to.** A room's suggestion has one only if every seating that keeps the rules with those blinds does, and a chair that she tries only if every such seating from that chair does. Rooms with one come last in their group. Measuring the turn, and telling her of it, are only tested.
-- **She's never offered a seating when an easier one works.** No seating that keeps the rules with the same blinds is easier than a room's suggestion, unless it has a long turn that the suggestion spares her. The same goes for a chair that she tries, among the seatings from that chair. The measure itself is only tested.
-- **The meeting that's judged is the one in the form's answers,** with its whole length ([request.stet](site/src/request.stet)). The shortlist has each room once, judged for that meeting, and in the right group.
-- **A chair that she tries is judged for the same room and meeting,** with the blinds that she chose. It's said to work, and is ringed, just if some seating from it keeps the rules. Until she tries one, the open room has the seating that the shortlist speaks of ([trial.stet](site/src/trial.stet)).
-- **The spare chair is never an attendee's, and a guest in it spoils no view.** With one more listener there, and everyone else where they were, rules 1 and 7 still hold. So do the rest, up to the largest head count. There's a spare whenever some chair would do, and no such chair is farther from the screen's middle, or as far with a lower number ([spare.stet](site/src/spare.stet)). An attempt has none.
+- **A seating that's said to work keeps all seven rules,** for each interpreter. That's checked on every call: the search proposes a seating, and a proved check accepts it, or else the page reports an error ([suggestion.stet](site/src/suggestion.stet)). A view that counts as clear really does miss the obstacle ([geometry.stet](site/src/geometry.stet)).
+- **A room is ruled out only if no seating keeps the rules,** whichever blinds are closed. One that's called too small, booked or free really is ([finder.stet](site/src/finder.stet), [search.stet](site/src/search.stet)). Two rules are measured cautiously, so a room that would only just do can be ruled out. Rule 2 fits a 40 cm square round each interpreter into her angle. In rules 4 and 7, a person has to clear a bright window by 8 cm.
+- **A room's suggestion closes the blinds on as few walls as will do.**
+- **With those blinds, she has a long turn only if every seating that works has one.** Rooms with a long turn come last in their group.
+- **Once the blinds and the turn are settled, she gets the easiest seating that works.**
+- **The shortlist has each room once, in the right group,** judged for the whole of the meeting that she asked about ([request.stet](site/src/request.stet)).
+- **A chair is ringed, and works when she tries it, exactly when some seating from it keeps the rules.** It's judged for the same room and meeting, with the blinds that she chose. She gets the easiest seating from that chair, with a long turn only if they all have one. Until she tries a chair, the open room has the shortlist's seating ([trial.stet](site/src/trial.stet)).
+- **The spare chair is never an attendee's, and a guest in it spoils no view** under rules 1 and 7. Of the empty chairs that would do, it's the farthest from the screen, with a tie going to the lower number. There's none only in an attempt, or if no chair would do with everyone staying put. Another seating might still have room for a guest ([spare.stet](site/src/spare.stet)).
 - **Each mark on the strip of other times** is true of the same meeting, moved to that time ([availability.stet](site/src/availability.stet)).
 
-These hold for any floor plan, and not just the eight. They're about the values that the page draws from, and about calls that finish without an error.
+**Measurements that the proofs rely on, and that are only tested.** A mistake in one of these could make a sentence above false.
 
-**Checked on every call.** It isn't proved that a seating which the search finds is a good one. Each is checked against the rules before it's said to work, and the page would report an error sooner than suggest one that failed. Tests also compare the search with trying every seating, in 800 small random rooms.
+- The angles in rules 2 and 6. The proofs ask only whether two directions fit in an angle, such as those to a screen's two edges. That test is compared with trigonometry. That everything then fits in one fan, and that all of a screen is within 110°, is also only tested.
+- That a view counts as blocked only if the obstacle really reaches it. This is compared with trigonometry too.
+- How easy a seating is, and how many degrees she turns. Both are compared with figures that are worked out separately.
+- Which day of the week a date falls on, and so which bookings apply.
 
-**Only tested.**
+**Also only tested.**
 
-- Whether two directions fit in an angle. The claims for rules 2 and 6 share that helper with the code, and it's compared with trigonometry.
-- Rule 2 is proved for each pair among the screens' edges and the corners of a square round each interpreter. That they then all fit in one fan is tested. Rule 6's 110° is proved for a screen's edges, and tested for what's between them.
-- That a view counts as blocked only if the obstacle really reaches it. The proof that no room is turned down wrongly takes the page's own tests of a clear view as given, and they're compared with trigonometry.
-- Which day of the week a date falls on.
-- How easy a seating is. The claims share that measure with the code. Suggestions are compared with the easiest that trying everything finds, by a measure that's worked out separately, in small random rooms and for small meetings in the real ones.
+- That the search never proposes a bad seating, which would show as an error. It's compared with trying every seating, in 800 small random rooms, and for small meetings in the real ones.
 - The rest of the rooms' order, which room opens first, and the nearest time that works.
-- How many degrees a turn is, and so whether it's long. The claims share that measure with the code. For random meetings, the sentence on each card and each chair's verdict is compared with a turn that's worked out separately.
-- Which speakers she's told that she'd see from the side.
+- That she's told of a long turn, and of the speakers that she'd see from the side.
 - That the sketch, Who sits where and the message name the same spare chair, and leave it out of the empty ones. They all ask one function for it, and are read back.
-- That the names on the sketch can be read. "Spare" is tried for every way to seat her and the interpreters in the eight rooms, with estimated widths. It and the walls' names are also measured in Chromium, for some meetings.
+- That the names on the sketch can be read. "Spare" is tried for every way to seat her and the interpreters in the eight rooms, with estimated widths. It and the walls' names are also measured in Chromium, for some meetings. In Gorse, "Interpreter" can land over the next chair, or on "You, unseen" ([REVIEWS.md](REVIEWS.md)).
 - That the message is only offered for the day that the form shows. Random keys are pressed in Day, in Chromium.
 - The attempt that's shown when no seating works, and what it's blamed on, including a hidden hand and an interpreter who can't see her. For random meetings, the reason is compared with the changes that would make the room work.
 - That changing one of her needs leaves the others as they were last saved, by any tab.
