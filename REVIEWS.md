@@ -38,3 +38,42 @@ All of it was on the built page, in Chromium.
 - Empty, leap and far-off days, five time zones and languages, and printing to PDF, in dark mode too.
 
 I didn't try a screen reader or another browser.
+
+## 9 January 2027, at 9935c40
+
+A second review of the same code, which looked where the first didn't. It found three small bugs, all in what's shown. No wrong verdict or seating was found. The two bugs above are still open.
+
+Each input starts from the same meeting as above, at 13:00.
+
+### Bugs
+
+1. **In high contrast, the open room's card loses its words.**
+   - *Input:* turn on forced colors, as a Windows contrast theme does, and load the page. I used Chromium's emulation of it.
+   - *Right answer:* the card has its name and summary, as the other seven do. The first to be open is the best room, and someone who turns this on needs it to read.
+   - *What it did:* the words are white on white in the light theme, and black on nearly black (#1a1714) in the dark one. It happens to whichever room is open, though one that's ruled out loses only its name. The open room itself can still be read.
+2. **An attempt understates the angle that it needs, once that's over 180°.**
+   - *Input:* 4 people and Two interpreters. Open Alder, and try chair 1.
+   - *Right answer:* 254°. The interpreters are on either side of her, in chairs 2 and 8, and the screen is behind her. No narrower fan holds all three.
+   - *What it did:* "it takes 160° to see both interpreters, the presentation and the captions". A fan of 160° holds the interpreters, and none of the screen. In Cedar and Gorse I saw "180°" for fans of 196° and 194°. The figure was wrong in 40 of 11,060 attempts, and the chair was rightly refused in each.
+3. **"Your 60°" is cut off in the view from her chair, when the screen is behind her.**
+   - *Input:* 5 people, with Interpreter off. Open Alder, and try chair 1.
+   - *Right answer:* the label can be read, and the marks show both edges of her angle.
+   - *What it did:* only the "°" and one edge show, at the far left. The screen's other half, at the far right, has no mark. It can happen without trying a chair: open Gorse with 10 people, no presentation and Interpreter off. The label was cut in 98 of the 11,060 attempts, and never in a seating that works.
+
+### For the owner to decide
+
+1. **Should a tried chair keep a blind open that she never chose to open?** Open Birch and click chair 6, which is already hers, so nothing seems to change. Set Start to 9:30. The card says "Close the east blind, then take chair 6.", and the banner beside it says "Chair 6 doesn't work, however the others sit." There was no blind's switch at 13:00. The attempt does name the window, but the banner doesn't say that the blind would mend it, and clicking the card changes nothing.
+2. **Should "Everyone" turn back into a number without a word?** Choose 3 others to speak, and then 4 people, so that the form shows "Everyone". With 8 people it's "3 others" again, and four faces aren't checked. README.md says so, but she last saw "Everyone", and may trust the room for them all.
+3. **Should a zoomed sketch follow the keyboard?** In Cedar, press Zoom in twice, and Tab through the chairs. The sketch doesn't move, so the focus goes to chairs that are out of sight.
+4. **Should a phone's layout allow for large text?** At 375 px, with the browser's font at 24 px, the Captions switch covers the end of "Interpreter", and the page scrolls sideways. At 16 px, nothing overflowed from 320 to 1920 px.
+
+### What I tried
+
+All of it was on the released build, in Chromium.
+
+- 884 random meetings, with 7,216 seatings that work and 11,060 attempts, against a new model that uses trigonometry. It checked each line of "What goes wrong", both that it's true and that nobody with a fault is left out. It also checked the figures and notes in "Why it works", and "Move to". Only bug 2 disagreed.
+- The view from her chair, for all of those: where each face is drawn, and the marks of her angle. In the seatings that work, nothing was drawn over a face that she needs, an interpreter's hands, the chart or the captions. From close by, as in Fern's chair 2, the top of the screen is cropped.
+- Copying the message, with the clipboard allowed and refused. Changing her needs in another tab while the message is open. Printing with it open, which prints the message alone, and with a toast showing, which is left off.
+- Where the focus goes after the dialog, "Back to the suggestion", "Move to" and "All rooms". The names in the accessibility tree. Quick key presses on the sliders, and the wheel and a double click on the sketch.
+
+I didn't try a screen reader, another browser or a real contrast theme.
