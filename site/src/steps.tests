@@ -15,6 +15,13 @@ pub fn open_on_tuesday() -> BrowserTab {
   tab
 }
 
+// The same at 13:00, which the owner's cases about blinds, angles and names start from.
+pub fn open_after_lunch() -> BrowserTab {
+  tab = open_on_tuesday()
+  tab.type("Start", "13:00")
+  tab
+}
+
 pub fn names_in(tab: BrowserTab, group: Str) -> List<Text> { tab.texts(css(".{group} strong")) }
 
 pub fn choose_room(tab: BrowserTab, name: Str) { tab.click(css("nav strong", text: name)) }

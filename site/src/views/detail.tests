@@ -1,5 +1,7 @@
 import test_tabs { BrowserTab, css }
-import ../steps { card_of, choose_room, drawn_as, names_in, open_finder, open_on_tuesday, ringed }
+import ../steps {
+  card_of, choose_room, drawn_as, names_in, open_after_lunch, open_finder, open_on_tuesday, ringed,
+}
 
 with test_tabs
 
@@ -164,5 +166,44 @@ test "no blind is closed just to spare her a turn" {
   choose_room(tab, "Cedar")
   tab.click("Close the south blind")
   tab.click("Try chair 7")
+  expect verdict(tab) == "Chair 7 works, with the south blind closed."
+}
+
+test "trying a chair doesn't keep a blind open once the sun is on it" {
+  for (chair, answer) in [
+    (6, "Close the east blind, then take chair 6."),
+    (5, "Chair 5 works, with the east blind closed."),
+  ] {
+    tab = open_after_lunch()
+    choose_room(tab, "Birch")
+    tab.click("Try chair {chair}")
+    tab.type("Start", "9:30")
+    expect card_of(tab, "Birch") == "Close the east blind, then take chair 6."
+    expect verdict(tab) == answer and tab.is_checked("Close the east blind")
+    expect tab.is_visible("Ask for this room") and tab.is_visible("Print")
+  }
+}
+
+test "a blind that she opened waits while the sun is off it, and leaves the other wall's alone" {
+  tab = open_on_tuesday()
+  tab.type("People, with you", "11")
+  choose_room(tab, "Hazel")
+  tab.click("Close the east blind")
+  expect verdict(tab) == "Chair 9 doesn't work, however the others sit."
+  tab.type("Start", "15:00")
+  expect verdict(tab) == "Close the west blind, then take chair 9."
+  tab.type("Start", "9:30")
+  expect not tab.is_checked("Close the east blind")
+  expect verdict(tab) == "Chair 9 doesn't work, however the others sit."
+  tab.click("Back to the suggestion")
+  expect verdict(tab) == "Close the east blind, then take chair 9."
+}
+
+test "a blind that she closed stays closed, though the room doesn't need it" {
+  tab = open_after_lunch()
+  choose_room(tab, "Cedar")
+  tab.click("Close the south blind")
+  tab.click("Try chair 7")
+  tab.type("Start", "13:30")
   expect verdict(tab) == "Chair 7 works, with the south blind closed."
 }
