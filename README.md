@@ -40,6 +40,12 @@ She may have to turn, or to watch a speaker in profile. Neither rules a seating 
 - With a long turn, the room's card, its banner and the verdict on a chair that she tries end with a sentence such as "You'd sit turned 77°." The figure is rounded up.
 - Where a speaker's chair faces more than 80° away from her, the notes of a seating that works add "You'd see the speaker in chair 5 from the side." That's never said of the interpreter or a listener.
 
+A chair that she tries stays hers while she changes the meeting, and gets the same answer as if she had chosen it afterward.
+
+- Until she switches a blind herself, it's as it would be if she had just opened the room for the meeting on the form. Trying a chair doesn't switch one.
+- A blind that she has switched stays as she left it, also after a time when the sun is off it. Each wall's is separate. Switching one keeps her in the chair that's shown.
+- Back to the suggestion, Start over, a time from the strip and another room each end the trial, and forget her blinds.
+
 A seating that works names one *spare* chair, for someone who wasn't counted and comes just to listen. An attempt doesn't.
 
 - It's one of the chairs that the seating leaves empty, and the rules still hold with a listener in it. So a chair is passed over if a guest there would be in her way (rule 1), or would hide her from an interpreter (rule 7).
@@ -71,7 +77,7 @@ Where the brief is silent, the page decides as follows.
 - **With those blinds, she has a long turn only if every seating that works has one.** Rooms with a long turn come last in their group.
 - **Once the blinds and the turn are settled, she gets the easiest seating that works.**
 - **The shortlist has each room once, in the right group,** judged for the whole of the meeting that she asked about ([request.stet](site/src/request.stet)).
-- **A chair is ringed, and works when she tries it, exactly when some seating from it keeps the rules.** It's judged for the same room and meeting, with the blinds that she chose. She gets the easiest seating from that chair, with a long turn only if they all have one. Until she tries a chair, the open room has the shortlist's seating ([trial.stet](site/src/trial.stet)).
+- **A chair is ringed, and works when she tries it, exactly when some seating from it keeps the rules.** It's judged for the same room and meeting. The blinds that she switched are as she left them, and the rest are as the shortlist has them. Trying a chair switches none, and switching one leaves the others alone. She gets the easiest seating from that chair, with a long turn only if they all have one. Until she tries a chair, the open room has the shortlist's seating ([trial.stet](site/src/trial.stet)).
 - **The spare chair is never an attendee's, and a guest in it spoils no view** under rules 1 and 7. Of the empty chairs that would do, it's the farthest from the screen, with a tie going to the lower number. There's none only in an attempt, or if no chair would do with everyone staying put. Another seating might still have room for a guest ([spare.stet](site/src/spare.stet)).
 - **Each mark on the strip of other times** is true of the same meeting, moved to that time ([availability.stet](site/src/availability.stet)).
 
@@ -85,6 +91,7 @@ Where the brief is silent, the page decides as follows.
 **Also only tested.**
 
 - That the search never proposes a bad seating, which would show as an error. It's compared with trying every seating, in 800 small random rooms, and for small meetings in the real ones.
+- That the page keeps a trial while the meeting changes, and forgets it when it ends. Random choices are compared with making them afresh.
 - The rest of the rooms' order, which room opens first, and the nearest time that works.
 - That she's told of a long turn, and of the speakers that she'd see from the side.
 - That the sketch, Who sits where and the message name the same spare chair, and leave it out of the empty ones. They all ask one function for it, and are read back.

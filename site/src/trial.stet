@@ -9,7 +9,10 @@ import ./sight { Scene }
 import ./spare { spare_chair }
 import ./suggestion { Suggestion, keeps_every_rule }
 
-pub data Trial { viewer: Chair, closed_blinds: List<Wall> }
+// Whether she left each blind closed. It has only the walls whose blinds she has switched herself.
+pub type Switches = Map<Wall, Bool>
+
+pub data Trial { viewer: Chair, switches: Switches = Map() }
 
 // A room that's booked or too small is shown with nobody in it.
 pub type Outcome = clear(Suggestion) | flawed(Seating) | unused
@@ -18,6 +21,8 @@ pub type Showing {
   pub readonly scene: Scene,
   pub readonly outcome: Outcome,
   pub readonly is_trial: Bool = false,
+  // These are kept even where they make no difference to this meeting.
+  switches: Switches,
 }
   claim if @outcome is :clear(found) { found.scene == @scene }
   // She has a long turn only if every seating from that chair has one.
@@ -62,18 +67,28 @@ pub fn show(finding: Finding, trial: Trial?) -> Showing {
     result.outcome == Outcome.clear(found)
   }
 
-  // She's shown the chair that she chose, and of the blinds that matter, just hers are closed.
+  // She's shown the chair that she chose. Each blind that matters is as she left it, or else as it
+  // is when she opens the room.
   claim if trial is some(wanted) and result.seating() is some(seated) {
     seated.viewer == wanted.viewer and every wall in finding.scene.useful_blinds() {
-      result.scene.closed_blinds.has(wall) == wanted.closed_blinds.has(wall)
+      result.scene.closed_blinds.has(wall)
+        == (wanted.switches.get(wall) else finding.scene.closed_blinds.has(wall))
     }
   }
 
-  usual = Showing { scene: finding.scene, outcome: usual_outcome(finding) }
+  claim if trial is some(wanted) {
+    result.switches == wanted.switches
+  } else {
+    result.switches.is_empty()
+  }
+
+  switches = trial?.switches else Switches()
+  usual = Showing { scene: finding.scene, outcome: usual_outcome(finding), switches }
   wanted = trial else return usual
   seated = usual.seating() else return usual
 
-  closed_blinds = finding.scene.useful_blinds().filter(wall => wanted.closed_blinds.has(wall))
+  closed_blinds = finding.scene.useful_blinds()
+    .filter(wall => switches.get(wall) else finding.scene.closed_blinds.has(wall))
   if wanted.viewer == seated.viewer and closed_blinds == finding.scene.closed_blinds {
     return usual
   }
@@ -85,7 +100,7 @@ pub fn show(finding: Finding, trial: Trial?) -> Showing {
     Outcome.flawed(near_miss_from(scene, wanted.viewer))
   }
 
-  Showing { scene, outcome, is_trial: true }
+  Showing { scene, outcome, is_trial: true, switches }
 }
 
 fn usual_outcome(finding: Finding) -> Outcome {
@@ -97,13 +112,24 @@ fn usual_outcome(finding: Finding) -> Outcome {
 }
 
 pub fn Showing.moved_to(self, viewer: Chair) -> Trial {
-  Trial { viewer, closed_blinds: @scene.closed_blinds }
+  // Trying a chair switches no blind, and forgets none.
+  claim result.viewer == viewer and result.switches == @switches
+
+  Trial { viewer, switches: @switches }
 }
 
 pub fn Showing.with_blind(self, wall: Wall, is_closed: Bool) -> Trial? {
-  var closed_blinds = @scene.closed_blinds.filter(other => other != wall)
-  if is_closed { closed_blinds.push(wall) }
-  Trial { viewer: (try @seating()).viewer, closed_blinds }
+  // She stays in her chair, and each wall's blind is separate.
+  claim result?.viewer == @seating()?.viewer
+  claim if result is some(next) {
+    next.switches.get(wall) == is_closed and every other: Wall {
+      other == wall or next.switches.get(other) == @switches.get(other)
+    }
+  }
+
+  var next = @moved_to((try @seating()).viewer)
+  next.switches[wall] = is_closed
+  next
 }
 
 // The chairs that would work for her, with the blinds as they are.

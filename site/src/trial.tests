@@ -4,8 +4,8 @@ import ./finder { judge }
 import ./meeting { Meeting, Needs }
 import ./room { Room }
 import ./samples {
-  any_meeting, discussion, east_window, facing_north, facing_south, hall, is_seen_across,
-  sees_to_either_side, signing,
+  all_day, any_meeting, corner_room, discussion, east_window, facing_north, facing_south, hall,
+  is_seen_across, sees_to_either_side, signing,
 }
 
 const unaided = discussion(2, needs: Needs { ..signing, has_interpreter: false })
@@ -16,8 +16,9 @@ const sunlit = Room {
   windows: [east_window(true)],
 }
 
-fn trying(finding: Finding, number: Int, closed_blinds: List<Wall> = []) -> Showing {
-  show(finding, Trial { viewer: finding.scene.room.chairs[number - 1], closed_blinds })
+fn trying(finding: Finding, number: Int, switched: List<(Wall, Bool)> = []) -> Showing {
+  viewer = finding.scene.room.chairs[number - 1]
+  show(finding, Trial { viewer, switches: Map.of_pairs(switched) })
 }
 
 test "a chair with its back to the screen works just when the screen isn't in use" {
@@ -34,16 +35,25 @@ test "a chair with its back to the screen works just when the screen isn't in us
 
 test "a blind that she closed is left open once the sun is off it" {
   finding = judge(sunlit, unaided)
-  expect trying(finding, 1, closed_blinds: [:west, :east]).scene.closed_blinds == [Wall.east]
-  expect trying(finding, 1, closed_blinds: [:west]).outcome is :flawed(_)
+  expect trying(finding, 1, switched: [(:west, true), (:east, true)]).scene.closed_blinds
+    == [Wall.east]
+  expect trying(finding, 1, switched: [(:west, true), (:east, false)]).outcome is :flawed(_)
 }
 
 test "moving one blind leaves her chair and the other blinds as they were" {
-  viewer = sunlit.chairs[0]
-  shown = show(judge(sunlit, unaided), none)
-  expect shown.with_blind(:south, true) == Trial { viewer, closed_blinds: [:east, :south] }
-  expect shown.with_blind(:south, false) == Trial { viewer, closed_blinds: [:east] }
-  expect shown.with_blind(:east, false) == Trial { viewer, closed_blinds: [] }
+  finding = judge(corner_room(true), all_day)
+  var shown = show(finding, none)
+  steps: List<(Wall, Bool, List<Wall>)> = [
+    (:west, true, [:east, :south, :west]),
+    (:east, false, [:south, :west]),
+    (:west, false, [:south]),
+    (:east, true, [:east, :south]),
+  ]
+
+  for (wall, is_closed, closed_blinds) in steps {
+    shown = show(finding, shown.with_blind(wall, is_closed))
+    expect shown.scene.closed_blinds == closed_blinds and shown.seating()?.viewer.number == 1
+  }
 }
 
 test "no chair that works hides a hand, and an attempt owns up to one just when it does" {
@@ -55,7 +65,7 @@ test "no chair that works hides a hand, and an attempt owns up to one just when 
     for plan in rooms {
       finding = judge(plan, asked)
       for chair in plan.chairs {
-        shown = trying(finding, chair.number, closed_blinds: finding.scene.closed_blinds)
+        shown = trying(finding, chair.number)
         seated = shown.seating() else continue
         if shown.outcome is :clear(_) { expect sees_to_either_side(plan, seated, 20.0) }
 
@@ -86,7 +96,7 @@ test "while she signs, no chair that works has her covered, and an attempt owns 
     for plan in rooms {
       finding = judge(plan, asked)
       for her in plan.chairs {
-        shown = trying(finding, her.number, closed_blinds: finding.scene.closed_blinds)
+        shown = trying(finding, her.number)
         seated = shown.seating() else continue
         for watcher in seated.interpreters {
           is_told = seated.hindrance_to(shown.scene, watcher) is some(:person | :pillar)

@@ -15,12 +15,13 @@ test "the verdicts name the blinds that are closed, and not all that have the su
 
   viewer = finding.scene.room.chairs[0]
   tried: List<List<Wall>> = [[:south, :east], [:west, :south, :east], [:east]]
-  expect tried.map(closed_blinds => trial_verdict(show(finding, Trial { viewer, closed_blinds })))
-    == [
-      "Chair 1 works, with the east and south blinds closed.",
-      "Chair 1 works, with the east, south and west blinds closed.",
-      "Chair 1 doesn't work, however the others sit.",
-    ]
+  trials =
+    tried.map(closed => Trial { viewer, switches: Map.of(Wall.all, it => (it, closed.has(it))) })
+  expect trials.map(it => trial_verdict(show(finding, it))) == [
+    "Chair 1 works, with the east and south blinds closed.",
+    "Chair 1 works, with the east, south and west blinds closed.",
+    "Chair 1 doesn't work, however the others sit.",
+  ]
 }
 
 fn works(plan: Room, asked: Meeting) -> Bool { judge(plan, asked).verdict is :works(_) }
@@ -99,13 +100,12 @@ test "she's told of each long turn, rounded up, and of no other" {
     for plan in rooms {
       finding = judge(plan, asked)
       best = finding.suggestion() else continue
-      closed_blinds = finding.scene.closed_blinds
       if expect_turn_is_told(summary(finding), best) {
-        told.add(if closed_blinds.is_empty() { "ready" } else { "with a blind" })
+        told.add(if best.scene.closed_blinds.is_empty() { "ready" } else { "with a blind" })
       }
 
       for viewer in plan.chairs {
-        shown = show(finding, Trial { viewer, closed_blinds })
+        shown = show(finding, Trial { viewer })
         if shown.outcome is :clear(found) {
           if expect_turn_is_told(trial_verdict(shown), found) { told.add("tried") }
         } else {
