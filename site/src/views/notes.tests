@@ -1,5 +1,5 @@
 import test_tabs { css }
-import ../steps { choose_room, drawn_as, open_finder, open_on_tuesday }
+import ../steps { card_of, choose_room, drawn_as, open_after_lunch, open_finder, open_on_tuesday }
 
 with test_tabs
 
@@ -96,4 +96,21 @@ test "the notes say which speakers she'd see from the side, if any" {
   expect drawn_as(tab, "viewer") == ["6"]
   expect tab.texts(css(".assurances li"))[4..]
     == ["You'd see the speakers in chairs 5 and 7 from the side."]
+}
+
+test "an attempt takes no wider an angle than the lowest step that would do" {
+  tab = open_after_lunch()
+  tab.click("Two interpreters")
+  tab.type("Viewing angle", "50")
+  choose_room(tab, "Birch")
+  expect card_of(tab, "Birch") == "It's free, but your viewing angle is too narrow."
+  expect drawn_as(tab, "interpreter") == ["1", "2"]
+
+  things = "both interpreters, the presentation and the captions"
+  expect tab.texts(css(".problems li")) == ["Wider than your 50°: it takes 53° to see {things}."]
+  for (chair, degrees) in [(7, 53), (5, 67)] {
+    tab.click("Try chair {chair}")
+    expect tab.texts(css(".problems li"))
+      == ["Wider than your 50°: it takes {degrees}° to see {things}."]
+  }
 }
