@@ -1,7 +1,13 @@
+import random
 import ./building { rooms }
+import ./finder { can_sit_in, judge }
+import ./geometry { Angle }
 import ./meeting { Meeting, Needs }
 import ./problems { problems }
-import ./samples { discussion, signing }
+import ./room { Wall }
+import ./samples { any_meeting, discussion, signing }
+import ./suggestion { Suggestion }
+import ./trial { Showing, Trial, show }
 
 test "an attempt seats everyone, even in a full room" {
   interpreters = each(1, 2)
@@ -45,4 +51,47 @@ test "a chair that a wider angle or a longer distance would mend has just one th
   }
 
   expect mended > 50
+}
+
+fn at_step(scene: Scene, angle: Angle) -> Scene {
+  Scene {
+    ..scene,
+    meeting: Meeting { ..scene.meeting, needs: Needs { ..scene.meeting.needs, angle } },
+  }
+}
+
+// The lowest step of the slider at which she could have one of these chairs, if what's shown is an
+// attempt with only her angle wrong. It has to work at that step.
+fn expect_lowest_step(shown: Showing, viewers: [Chair]) -> Angle? {
+  :flawed(tried) = shown.outcome else return none
+  [only] = problems(shown.scene, tried) else return none
+  if not only.heading.starts_with("Wider than") { return none }
+  lowest = try Angle.all.first_where(
+    angle => viewers.any(viewer => can_sit_in(at_step(shown.scene, angle), viewer))
+  )
+
+  expect Suggestion.of(at_step(shown.scene, lowest), tried) is not none
+  lowest
+}
+
+test "an attempt that's blamed on her angle alone works at the lowest step that would do" {
+  set_time_limit(120s)
+  var dice = random.new(1), in_rooms = Set<Angle>(), from_chairs = Set<Angle>()
+  for _ in 0..150 {
+    var asked = any_meeting(edit dice)
+    asked.needs.angle = Angle.all[dice.below(4)]
+    for plan in rooms {
+      finding = judge(plan, asked)
+      if expect_lowest_step(show(finding, none), plan.chairs) is some(step) { in_rooms.add(step) }
+
+      switches = Map.of(Wall.all, wall => (wall, dice.below(2) == 0))
+      for viewer in plan.chairs {
+        shown = show(finding, Trial { viewer, switches })
+        if expect_lowest_step(shown, [viewer]) is some(step) { from_chairs.add(step) }
+      }
+    }
+  }
+
+  // Every step but the first comes up from some chair.
+  expect in_rooms.size >= 5 and from_chairs.size == Angle.all.size - 1
 }
