@@ -32,6 +32,8 @@ Two interpreters each have a chair for the whole meeting, and needn't sit side b
 
 A room's suggestion is the *easiest* of all the seatings that work there with its blinds, and a chair that she tries gets the easiest from that chair. The measure is the distance to the farthest face, an interpreter's included, plus the width of the fan that holds the interpreters and the screens in use. Ten centimeters count the same as a degree. Closing the fewest blinds comes first, and then sparing her a long turn. An attempt needn't be the easiest.
 
+Where her angle is an attempt's only problem, and some step of the slider would do, the attempt is a seating that works at the lowest such step, with the blinds as shown. That goes for a room that's ruled out, and for a chair that she tries, among the seatings from that chair.
+
 She may have to turn, or to watch a speaker in profile. Neither rules a seating out, but she's told.
 
 - Her viewing angle needn't be centered on her chair. Her *turn* is the angle from the way her chair faces to the middle of the narrowest fan that holds the interpreters and the screens in use, as rule 2 measures them. With none of those, there's no turn. A turn is *long* if it's more than 60°.
@@ -97,7 +99,7 @@ Where the brief is silent, the page decides as follows.
 - That the sketch, Who sits where and the message name the same spare chair, and leave it out of the empty ones. They all ask one function for it, and are read back.
 - That the names on the sketch can be read. "Spare" is tried for every way to seat her and the interpreters in the eight rooms, with estimated widths. It and the walls' names are also measured in Chromium, for some meetings. In Gorse, "Interpreter" can land over the next chair, or on "You, unseen" ([REVIEWS.md](REVIEWS.md)).
 - That the message is only offered for the day that the form shows. Random keys are pressed in Day, in Chromium.
-- The attempt that's shown when no seating works, and what it's blamed on, including a hidden hand and an interpreter who can't see her. For random meetings, the reason is compared with the changes that would make the room work.
+- The attempt that's shown when no seating works, and what it's blamed on, including a hidden hand and an interpreter who can't see her. For random meetings, the reason is compared with the changes that would make the room work, and an attempt that's blamed on her angle alone is checked at the lowest step that would do.
 - That changing one of her needs leaves the others as they were last saved, by any tab.
 - The floor plans, the form's controls, the passing of values between the views, and the page's words and drawings. The message and the notes are read back and compared with the seating. Suggestions in the eight rooms are also checked by walking along their sightlines, with none of the page's own geometry.
 

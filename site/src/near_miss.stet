@@ -1,5 +1,6 @@
 // When no seating works, a fair attempt shows why. It may not be the best there is, and it's never
 // offered as a suggestion.
+import ./geometry { Angle }
 import ./measures { effort }
 import ./meeting { Meeting, Needs, longest_reach }
 import ./room { Chair, Room }
@@ -12,8 +13,9 @@ import ./survey { Spot, glance, spots_around }
 // will be wrong, so she's told of something that's worth mending.
 pub fn near_miss(scene: Scene) -> Seating {
   for easier in eased(scene) {
-    seatings = scene.room.chairs.filter_map(viewer => seating_from(easier, viewer))
-    if seatings.min_by(it => (flaws(scene, it), effort(scene, it))) is some(found) { return found }
+    if fairest(scene, easier, scene.room.chairs) is some(found) {
+      return at_lowest_step(scene, scene.room.chairs, found)
+    }
   }
 
   attempts = scene.room.chairs.map(viewer => attempt(scene, viewer))
@@ -26,10 +28,35 @@ pub fn near_miss_from(scene: Scene, viewer: Chair) -> Seating {
 
   shaded = Scene { ..scene, closed_blinds: scene.useful_blinds() }
   for easier in [shaded] + eased(scene) {
-    if seating_from(easier, viewer) is some(found) { return found }
+    if seating_from(easier, viewer) is some(found) { return at_lowest_step(scene, [viewer], found) }
   }
 
   attempt(scene, viewer)
+}
+
+// A seating that works in an easier scene, from whichever chair has the least wrong in the real
+// one.
+fn fairest(scene: Scene, easier: Scene, viewers: [Chair]) -> Seating? {
+  claim if result is some(found) { viewers.has(found.viewer) }
+
+  seatings = viewers.filter_map(viewer => seating_from(easier, viewer))
+  seatings.min_by(it => (flaws(scene, it), effort(scene, it)))
+}
+
+// If her angle is an attempt's only problem, she's shown one that works at the lowest step of the
+// slider that would do. A wider one would make the room seem further out of reach than it is.
+fn at_lowest_step(scene: Scene, viewers: [Chair], tried: Seating) -> Seating {
+  claim result == tried or viewers.has(result.viewer)
+
+  if tried.fits_angle(scene) or flaws(scene, tried) > 1 { return tried }
+  needs = scene.meeting.needs
+  for angle in Angle.all.filter(it => it.degrees > needs.angle.degrees) {
+    wider = with_needs(scene, Needs { ..needs, angle })
+    if tried.fits_angle(wider) { break }
+    if fairest(scene, wider, viewers) is some(found) { return found }
+  }
+
+  tried
 }
 
 fn flaws(scene: Scene, seated: Seating) -> Int {
