@@ -5,7 +5,8 @@
 import assert from "node:assert/strict";
 import { spawn, spawnSync } from "node:child_process";
 import { once } from "node:events";
-import { mkdtempSync, readFileSync, rmSync, writeFileSync } from "node:fs";
+import { mkdtempSync, readFileSync, writeFileSync } from "node:fs";
+import { rm } from "node:fs/promises";
 import { createServer } from "node:http";
 import { tmpdir } from "node:os";
 import { extname, join } from "node:path";
@@ -35,7 +36,7 @@ const profile = mkdtempSync(join(tmpdir(), "high-contrast-"));
 const browser = spawn(
   chromium,
   ["--headless", "--remote-debugging-pipe", `--user-data-dir=${profile}`, ...sandbox],
-  { stdio: ["ignore", "ignore", "ignore", "pipe", "pipe"], timeout: 180_000 },
+  { stdio: ["ignore", "ignore", "ignore", "pipe", "pipe"], timeout: 540_000 },
 );
 
 const waiting = new Map();
@@ -97,12 +98,12 @@ async function open(theme) {
 async function click(selector, text) {
   await inPage((selector, text) => {
     const matches = [...document.querySelectorAll(selector)];
-    const target = matches.find((it) => (it.ariaLabel ?? it.textContent) === text);
+    const target = matches.find((it) => [it.ariaLabel, it.textContent].includes(text));
     target.dispatchEvent(new MouseEvent("click", { bubbles: true }));
   }, selector, text);
 }
 
-// Each piece of text in these elements, and its contrast with what's behind it.
+// The contrast of each word in these elements with what's behind it, and the text that it's from.
 async function contrasts(selector) {
   const { data } = await send("Page.captureScreenshot");
   return inPage(async (selector, png) => {
@@ -113,8 +114,8 @@ async function contrasts(selector) {
 
     const linear = (byte) => (byte <= 10 ? byte / 3294.6 : ((byte / 255 + 0.055) / 1.055) ** 2.4);
     const contrastIn = ({ x, y, width, height }) => {
-      // The edges are left out, so that nothing beside the text counts as its ink.
-      const box = [x + 1, y + height / 4, width - 2, height / 2].map((it) => it * devicePixelRatio);
+      // The top and bottom are left out, so that nothing near the text counts as its ink.
+      const box = [x, y + height / 4, width, height / 2].map((it) => it * devicePixelRatio);
       const { data } = canvas.getImageData(...box);
       let darkest = 1, lightest = 0;
       for (let i = 0; i < data.length; i += 4) {
@@ -130,23 +131,44 @@ async function contrasts(selector) {
     return [...document.querySelectorAll(`:is(${selector}), :is(${selector}) *`)]
       .filter((element) => element.checkVisibility() && !element.closest("svg"))
       .flatMap((element) => [...element.childNodes])
-      .filter((node) => node instanceof Text && /\w/.test(node.data))
-      .flatMap((node) => {
-        const range = new Range();
-        range.selectNode(node);
-        const lines = [...range.getClientRects()];
-        return lines.map((line) => ({ text: node.data, contrast: contrastIn(line) }));
-      });
+      .filter((node) => node instanceof Text)
+      .flatMap((node) =>
+        [...node.data.matchAll(/\w+/g)].map((word) => {
+          const range = new Range();
+          range.setStart(node, word.index);
+          range.setEnd(node, word.index + word[0].length);
+          return { text: node.data, contrast: contrastIn(range.getBoundingClientRect()) };
+        }),
+      );
   }, selector, data);
 }
 
 const failures = new Set();
 
 async function expectReadable(theme, selector) {
-  const pieces = await contrasts(selector);
-  assert(pieces.length >= 2, `there's no text in ${selector}`);
-  for (const { text, contrast } of pieces.filter((it) => it.contrast < leastContrast)) {
+  const words = await contrasts(selector);
+  assert(words.length >= 2, `there's no text in ${selector}`);
+  for (const { text, contrast } of words.filter((it) => it.contrast < leastContrast)) {
     failures.add(`${theme}: "${text}" has a contrast of ${contrast.toFixed(1)}`);
+  }
+}
+
+// The whole page can be read with each room open, and that room's card is unlike all the others.
+async function expectEachRoomReadable(theme) {
+  const rooms = await inPage(() =>
+    [...document.querySelectorAll("nav strong")].map((name) => name.textContent),
+  );
+  assert.equal(rooms.length, 8);
+  for (const room of rooms) {
+    await click("nav strong", room);
+    await expectReadable(theme, "body");
+    const [opened, ...closed] = await inPage(() =>
+      [...document.querySelectorAll("nav button")]
+        .sort((a, b) => (b.ariaCurrent === "true") - (a.ariaCurrent === "true"))
+        .map((card) => getComputedStyle(card))
+        .map((style) => `${style.border} ${style.boxShadow} ${style.color}`),
+    );
+    if (closed.includes(opened)) failures.add(`${theme}: ${room} doesn't stand out when it's open`);
   }
 }
 
@@ -162,12 +184,24 @@ try {
       await click("nav strong", room);
       await expectReadable(theme, "nav [aria-current=true]");
     }
+
+    // At 10:00, some rooms are booked, and some need a blind.
+    await click(".slots button", "10:00");
+    await expectEachRoomReadable(theme);
+
+    await click("nav strong", "Birch");
+    await click(".chair", "Try chair 5");
+    await expectReadable(theme, "body");
+    await click("button", "Ask for this room");
+    await expectReadable(theme, "dialog");
   }
 } finally {
   browser.kill();
   await hasExited;
   server.close();
-  rmSync(profile, { recursive: true, force: true, maxRetries: 10 });
+
+  // Chromium's helpers may still be writing there for a moment.
+  await rm(profile, { recursive: true, force: true, maxRetries: 10 });
 }
 
 for (const failure of failures) console.error(failure);
