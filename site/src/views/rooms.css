@@ -38,3 +38,9 @@ strong { font: 600 1.1rem var(--font-heading); }
 .ruled-out .thumbnail { width: 3.75rem; height: 3.25rem; opacity: 0.6; }
 .ruled-out .room:not([aria-current="true"]) { background: transparent; }
 .ruled-out .summary { color: var(--muted-foreground); }
+
+/* The look takes the open card out of forced colors, so here it needs both of the theme's own. */
+@media (forced-colors: active) {
+  .room[aria-current="true"] { border-color: Highlight; background: Highlight; box-shadow: none; color: HighlightText; }
+  .ruled-out .summary { color: inherit; }
+}
