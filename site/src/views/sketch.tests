@@ -1,7 +1,7 @@
 import test_tabs { BoundingBox, BrowserTab, css }
 import ../building { rooms }
 import ../room { Room }
-import ../steps { choose_room, drawn_as, open_finder, open_on_tuesday, ringed }
+import ../steps { choose_room, drawn_as, open_after_lunch, open_finder, open_on_tuesday, ringed }
 
 with test_tabs
 
@@ -239,4 +239,62 @@ test "the spare's name is whole and clear of all other writing, whichever chair 
   }
 
   expect marked > 30
+}
+
+fn middle_of(box: BoundingBox) -> BoundingBox {
+  BoundingBox { x: box.x + box.width / 2.0, y: box.y + box.height / 2.0, width: 0.0, height: 0.0 }
+}
+
+// From the nearest edge of a name to the middle of a chair.
+fn gap(name: BoundingBox, chair: BoundingBox) -> F64 {
+  BoundingBox { x, y, .. } = middle_of(chair)
+  (x - x.clamp(name.x, name.x + name.width)).hypot(y - y.clamp(name.y, name.y + name.height))
+}
+
+// As they're drawn, the names for this role are nearest its chairs, both at their middles and at
+// their edges, and no ring or other writing runs through them.
+fn expect_by_their_chairs(tab: BrowserTab, role: Str) {
+  chairs = tab.bounding_boxes(css("article .seat circle"))
+  own = tab.bounding_boxes(css("article .seat[data-role={role}] circle"))
+  names = tab.bounding_boxes(css("article .tag[data-role={role}]"))
+
+  // Her chair is 40 cm across, and the outside of a ring is 35.5 cm from the middle of one.
+  ring = tab.bounding_box(css("article .seat[data-role=viewer] circle")).width * 35.5 / 40.0
+  expect names.all(name => chairs.all(chair => gap(name, chair) >= ring))
+  expect_readable(tab, ".tag[data-role={role}]")
+
+  for marks in [names, names.map(middle_of)] {
+    nearest = marks.flat_map(mark => chairs.sorted_by(it => gap(mark, it))[..own.size / names.size])
+    expect own.all(chair => nearest.has(chair))
+  }
+}
+
+test "in Gorse's front row, the interpreter's name is by their own chair, on paper too" {
+  tab = open_after_lunch()
+  tab.type("People, with you", "6")
+  tab.click("Captions")
+  choose_room(tab, "Gorse")
+  expect drawn_as(tab, "interpreter") == ["9"]
+  expect_by_their_chairs(tab, "interpreter")
+  tab.set_printing(true)
+  expect_by_their_chairs(tab, "interpreter")
+}
+
+test "so it is for a chair that she tries, and no ring runs through it" {
+  tab = open_after_lunch()
+  tab.type("People, with you", "4")
+  tab.click("Captions")
+  choose_room(tab, "Gorse")
+  tab.click("Try chair 15")
+  expect tab.has_text(css(".verdict"), "Chair 15 works.") and drawn_as(tab, "interpreter") == ["7"]
+  expect_by_their_chairs(tab, "interpreter")
+}
+
+test "an interpreter's name is clear of the mark that she can't be seen" {
+  tab = open_after_lunch()
+  for switch in ["There's a presentation", "Two interpreters", "I sign"] { tab.click(switch) }
+  choose_room(tab, "Gorse")
+  tab.click("Try chair 1")
+  expect tab.texts(css("article .unseen")) == ["You, unseen"]
+  for role in ["viewer", "interpreter"] { expect_by_their_chairs(tab, role) }
 }
