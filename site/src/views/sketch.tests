@@ -298,3 +298,27 @@ test "an interpreter's name is clear of the mark that she can't be seen" {
   expect tab.texts(css("article .unseen")) == ["You, unseen"]
   for role in ["viewer", "interpreter"] { expect_by_their_chairs(tab, role) }
 }
+
+test "each name is drawn clear of the rest and by its own chair, whichever chair she tries" {
+  set_time_limit(120s)
+
+  // These rooms have their chairs closest together.
+  name = each("Cedar", "Gorse", "Hazel")
+  plan = rooms.first_where(it => it.name == name) else panic("it's one of the rooms")
+  tab = open_finder()
+  tab.type("Day", "2027-01-10")
+  tab.type("People, with you", "3")
+  for switch in ["There's a presentation", "Captions", "Two interpreters", "I sign"] {
+    tab.click(switch)
+  }
+
+  choose_room(tab, plan.name)
+  for chair in plan.chairs {
+    tab.press_in("Try chair {chair.number}", "enter")
+    for role in ["viewer", "interpreter", "spare"] {
+      if not drawn_as(tab, role).is_empty() { expect_by_their_chairs(tab, role) }
+    }
+
+    expect_names_to_fit(tab)
+  }
+}
