@@ -62,7 +62,7 @@ Where the brief is silent, the page decides as follows.
 - Plans are flat, so nobody is seen over. A person is 40 cm wide, and every line of sight to a face or a screen passes an obstacle by 8 cm, which is half a face. The rest of the interpreter has no such margin: an obstacle covers them if the two overlap as she sees them, and any of it is nearer than their middle. Tables and empty chairs hide nothing.
 - A window is bright if the sun is on it for any of the meeting. That's 7:00–11:00 in the east, 10:30–15:00 in the south and 14:00–19:00 in the west, all year. Bookings repeat weekly.
 - In rule 7, the line to her face passes an obstacle by 8 cm too, as the line to an interpreter's does. An attempt gives one reason for each interpreter who can't see her.
-- Two interpreters' names on the sketch become one where they'd run into each other. "Spare" moves just clear of the other names and the chairs, and the name of a window or a screen slides along its wall to clear them all.
+- A person's name on the sketch is nearer to their own chair than to any other, and clear of the chairs, their rings and the other names. So is "Spare". A name goes behind its chair, or as near there as it can. Two interpreters' names become one where they'd run into each other, if that one can be nearer to both their chairs than to any other. The name of a window or a screen slides along its wall to clear them all.
 - An interpreter turns their chair to face her, so it doesn't matter which way it stood.
 - A room with no caption display shows the captions on its main screen.
 - As few blinds are closed as will do. All those on one wall close together, and count as one. One may be closed just so that she can be seen.
@@ -97,7 +97,7 @@ Where the brief is silent, the page decides as follows.
 - The rest of the rooms' order, which room opens first, and the nearest time that works.
 - That she's told of a long turn, and of the speakers that she'd see from the side.
 - That the sketch, Who sits where and the message name the same spare chair, and leave it out of the empty ones. They all ask one function for it, and are read back.
-- That the names on the sketch can be read. "Spare" is tried for every way to seat her and the interpreters in the eight rooms, with estimated widths. It and the walls' names are also measured in Chromium, for some meetings. In Gorse, "Interpreter" can land over the next chair, or on "You, unseen" ([REVIEWS.md](REVIEWS.md)).
+- That the names on the sketch can be read, and are by the right chairs. They're tried for every way to seat her and the interpreters in the eight rooms, with estimated widths. They and the walls' names are also measured in Chromium, for some meetings.
 - That with forced colors on, every word outside the drawings can be read, and the open room's card stands out. Its pixels are measured in Chromium's light and dark emulation, and not in a real contrast theme ([high_contrast.mjs](test/high_contrast.mjs)).
 - That the message is only offered for the day that the form shows. Random keys are pressed in Day, in Chromium.
 - The attempt that's shown when no seating works, and what it's blamed on, including a hidden hand and an interpreter who can't see her. For random meetings, the reason is compared with the changes that would make the room work, and an attempt that's blamed on her angle alone is checked at the lowest step that would do.

@@ -1,12 +1,19 @@
 // Where the names go on a sketch, so that each can be read. A unit is a centimeter of the room.
-import ./geometry { Span }
+import ./geometry { Disc, Point, Span }
 import ./measures { bearing }
-import ./room { Chair }
+import ./room { Chair, Room }
 import ./seating { Role, Seating }
-import ./sight { Scene, body_radius, can_turn_to }
+import ./sight { Scene, can_turn_to }
 
 // How far outside its wall the name of a window or a screen is written.
 pub const wall_gap = 30.0
+
+// The ring round a chair that would work. Names keep clear of it, whether or not it's drawn.
+pub const ring_radius = 34
+const ring_clearance = F64(ring_radius + 2)
+
+// How much nearer a name is to its own chair than to the next, at the least.
+const lead = 1.0
 
 const line_height = 30.0
 
@@ -19,6 +26,13 @@ data Area { x: F64, y: F64, width: F64, height: F64 }
 fn Area.overlaps(self, other: Area) -> Bool {
   2.0 * (@x - other.x).abs() < @width + other.width
     and 2.0 * (@y - other.y).abs() < @height + other.height
+}
+
+// From its nearest edge.
+fn Area.gap_to(self, point: Point) -> F64 {
+  across = (@x - F64(point.x)).abs() - @width / 2.0
+  down = (@y - F64(point.y)).abs() - @height / 2.0
+  max(across, 0.0).hypot(max(down, 0.0))
 }
 
 // A name by a chair. It runs to the right of x by `lean` times its width, and the rest to the left.
@@ -48,22 +62,38 @@ fn behind(chair: Chair, role: Role, text: Str) -> Label {
   }
 }
 
+// Each name gives way to those before it.
 pub fn chair_labels(scene: Scene, seated: Seating, spare: Chair?) -> List<Label> {
+  plan = scene.room
   hers = if seated.unseen(scene).is_empty() { "You" } else { "You, unseen" }
-  var names = [behind(seated.viewer, :viewer, hers)] + interpreter_labels(seated)
-  if spare is some(chair) { names.push(spare_label(scene.room.chairs, chair, names)) }
+  var names: List<Label> = [name_by(plan, seated.viewer, :viewer, hers, [])]
+
+  interpreters = seated.interpreters.map(it => as_seated(it, seated))
+  if shared_name(plan, interpreters, names) is some(both) {
+    names.push(both)
+  } else {
+    for chair in interpreters {
+      names.push(name_by(plan, chair, :interpreter, "Interpreter", names))
+    }
+  }
+
+  if spare is some(chair) { names.push(name_by(plan, chair, :spare, "Spare", names)) }
   names
 }
 
-// Two names that would run into each other become one, between them.
-fn interpreter_labels(seated: Seating) -> List<Label> {
-  names = seated.interpreters.map(it => behind(as_seated(it, seated), :interpreter, "Interpreter"))
-  if names.map(name => name.area()) is [a, b] and a.overlaps(b) {
-    (x, y) = ((a.x + b.x) / 2.0, (a.y + b.y) / 2.0)
-    return [Label { role: :interpreter, text: "Interpreters", x, y, lean: 0.5 }]
-  }
+// In a room that's too crowded to have a clear place for it, a name stays behind its chair.
+fn name_by(plan: Room, chair: Chair, role: Role, text: Str, names: [Label]) -> Label {
+  usual = behind(chair, role, text)
+  settled(plan, usual, [chair.at], names) else usual
+}
 
-  names
+// Two names that would run into each other become one, if there's a place for it by both chairs.
+fn shared_name(plan: Room, interpreters: [Chair], names: [Label]) -> Label? {
+  [a, b] = interpreters.map(it => behind(it, :interpreter, "Interpreter").area()) else return none
+  if not a.overlaps(b) { return none }
+  (x, y) = ((a.x + b.x) / 2.0, (a.y + b.y) / 2.0)
+  between = Label { role: :interpreter, text: "Interpreters", x, y, lean: 0.5 }
+  settled(plan, between, interpreters.map(it => it.at), names)
 }
 
 // Moves of up to a meter each way, in steps of 10 cm, with the shortest first.
@@ -71,22 +101,56 @@ const nudges: List<(F64, F64)> = List
   .filled_by(21 * 21, i => (F64(i % 21 * 10 - 100), F64(i / 21 * 10 - 100)))
   .sorted_by(((x, y)) => x.hypot(y))
 
-// This name gives way to the others, and moves no more than it has to.
-fn spare_label(chairs: [Chair], spare: Chair, names: [Label]) -> Label {
-  usual = behind(spare, :spare, "Spare")
-  start = usual.area()
-  taken = names.map(name => name.area()) + chairs.map(seat_area)
-  (x, y) = nudges.first_where(((east, south)) => {
-    area = Area { ..start, x: start.x + east, y: start.y + south }
-    not taken.any(other => other.overlaps(area))
-  }) else return usual
+// The name in its usual place, or else centered as near there as it can be. It has to be clear of
+// the rings and the other writing, and plainly nearest the chairs at `own`.
+fn settled(plan: Room, usual: Label, own: [Point], names: [Label]) -> Label? {
+  taken = names.map(name => name.area()) + caption_areas(plan)
+  others = plan.chairs.map(chair => chair.at).filter(at => not own.has(at))
+  if usual.area().will_do(own, others, taken) { return usual }
 
-  Label { ..usual, x: usual.x + x, y: usual.y + y }
+  centered = Area { ..usual.area(), x: usual.x }
+  for (east, south) in nudges {
+    area = Area { ..centered, x: centered.x + east, y: centered.y + south }
+    if area.will_do(own, others, taken) {
+      return Label { ..usual, x: area.x, y: area.y, lean: 0.5 }
+    }
+  }
+
+  none
 }
 
-fn seat_area(chair: Chair) -> Area {
-  across = F64(2 * body_radius)
-  Area { x: F64(chair.at.x), y: F64(chair.at.y), width: across, height: across }
+fn Area.will_do(self, own: [Point], others: [Point], taken: [Area]) -> Bool {
+  own.all(at => @gap_to(at) >= ring_clearance)
+    and not taken.any(other => @overlaps(other))
+    and @is_nearest(own, others)
+    and Area { ..self, width: 0.0, height: 0.0 }.is_nearest(own, others)
+}
+
+fn Area.is_nearest(self, own: [Point], others: [Point]) -> Bool {
+  own.all(at => {
+    least = @gap_to(at) + lead
+    others.all(other => @gap_to(other) >= least)
+  })
+}
+
+// The name of a pillar or a dark patch, which is written just below it.
+pub data Caption { text: Text, x: Int, y: Int }
+
+pub fn shadow_caption(shadow: Disc) -> Caption { below(shadow, "Poorly lit") }
+
+pub fn pillar_caption(pillar: Disc) -> Caption { below(pillar, "Pillar") }
+
+fn below(disc: Disc, text: Str) -> Caption {
+  Caption { text, x: disc.center.x, y: disc.center.y + disc.radius + 16 }
+}
+
+fn caption_areas(plan: Room) -> List<Area> {
+  (plan.shadows.map(shadow_caption) + plan.pillars.map(pillar_caption)).map(it => Area {
+    x: F64(it.x),
+    y: F64(it.y),
+    width: width_of(it.text),
+    height: line_height,
+  })
 }
 
 // 0, 10, -10, 20 and so on, for the whole of the longest wall.

@@ -4,12 +4,12 @@ import ./room { Room }
 import ./samples { discussion, signing }
 import ./sight { Team }
 
-// No interpreter, each one, and each pair, from these chairs.
+// No interpreter, each one, and each pair in either order, from these chairs.
 fn teams_from(chairs: [Chair]) -> List<Team> {
   var teams: List<Team> = [[]]
-  for i, first in chairs {
+  for first in chairs {
     teams.push([first])
-    for second in chairs[..i] { teams.push([first, second]) }
+    for second in chairs.filter(it => it != first) { teams.push([first, second]) }
   }
 
   teams

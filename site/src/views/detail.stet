@@ -2,6 +2,7 @@
 import icons { Icon }
 import extra/zoomable { Zoomable }
 import ../finder { Finding }
+import ../labels { ring_radius }
 import ../request { Start }
 import ../room { Chair }
 import ../trial { Showing, Trial, show }
@@ -121,7 +122,7 @@ view ChairButtons(shown: Showing, clear: List<Chair>, on.choose: Chair) {
       class.clear={clear.has(chair)}
       cx={chair.at.x}
       cy={chair.at.y}
-      r="34"
+      r={ring_radius}
       role="button"
       tabindex="0"
       aria-label="Try chair {chair.number}"

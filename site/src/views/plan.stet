@@ -1,6 +1,6 @@
 // The fixed parts of a room, seen from above. A unit of the drawing is a centimeter.
-import ../geometry { Disc, Point, Span }
-import ../labels { Label, slide_past, wall_gap }
+import ../geometry { Point, Span }
+import ../labels { Caption, Label, pillar_caption, shadow_caption, slide_past, wall_gap }
 import ../measures
 import ../room { Window }
 import ../sight { Scene }
@@ -15,7 +15,7 @@ pub view Floor(scene: Scene) {
   }
   for i, shadow in scene.room.shadows key i {
     <circle class="shadow" cx={shadow.center.x} cy={shadow.center.y} r={shadow.radius}/>
-    <Caption disc={shadow} text="Poorly lit"/>
+    <Writing caption={shadow_caption(shadow)}/>
   }
   for i, desk in scene.room.tables key i {
     <rect
@@ -75,12 +75,12 @@ pub view Fixtures(scene: Scene, names: List<Label>) {
   }
   for i, pillar in plan.pillars key i {
     <circle class="pillar" cx={pillar.center.x} cy={pillar.center.y} r={pillar.radius}/>
-    <Caption disc={pillar} text="Pillar"/>
+    <Writing caption={pillar_caption(pillar)}/>
   }
 }
 
-view Caption(disc: Disc, text: Str) {
-  <text x={disc.center.x} y={disc.center.y + disc.radius + 16}>{text}</text>
+view Writing(caption: Caption) {
+  <text x={caption.x} y={caption.y}>{caption.text}</text>
 }
 
 pub table Light | label: Str {
