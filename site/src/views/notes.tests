@@ -114,3 +114,14 @@ test "an attempt takes no wider an angle than the lowest step that would do" {
       == ["Wider than your 50°: it takes {degrees}° to see {things}."]
   }
 }
+
+test "an attempt gives the whole of an angle that's over 180°" {
+  tab = open_after_lunch()
+  tab.type("People, with you", "4")
+  tab.click("Two interpreters")
+  choose_room(tab, "Alder")
+  tab.click("Try chair 1")
+  expect drawn_as(tab, "interpreter") == ["2", "8"]
+  expect tab.texts(css(".problems li")).last()
+    == "Wider than your 60°: it takes 254° to see both interpreters, the presentation and the captions."
+}
