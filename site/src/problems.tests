@@ -1,7 +1,14 @@
+import random
+import ./briefing { assurances }
+import ./building { rooms }
+import ./finder { judge }
 import ./geometry { Span }
 import ./meeting { Meeting, Needs }
 import ./room { Room, Window }
-import ./samples { at, disc, discussion, east_window, facing_north, facing_south, hall, signing }
+import ./samples {
+  any_meeting, at, disc, discussion, east_window, facing_north, facing_south, hall, signing,
+}
+import ./trial { Trial, show }
 
 test "problems are grouped by kind, with the commonest first" {
   chairs = [
@@ -168,4 +175,77 @@ test "each reason why she can't be seen is put to her, and has its words on the 
       "The interpreters in chairs 2 and 3 can't see you",
       "The interpreter in chair 2 can't see you",
     ]
+}
+
+// The narrowest fan that holds the screens in use and a 40 cm square round each interpreter, in
+// whole degrees. It's a circle less the largest gap between points all along those, and uses none
+// of the page's own geometry.
+fn fan_needed(scene: Scene, seated: Seating) -> Int {
+  (plan, eye) = (scene.room, seated.viewer.at)
+  var lines = List<Span>()
+  if scene.meeting.has_presentation { lines.push(plan.screen) }
+  if scene.meeting.needs.has_captions { lines.push(plan.caption_display else plan.screen) }
+  for chair in seated.interpreters {
+    (x, y) = (chair.at.x, chair.at.y)
+    for side in [-20, 20] {
+      lines.push(Span { from: at(x - 20, y - side), to: at(x + 20, y + side) })
+    }
+  }
+
+  var bearings = List<F64>()
+  for line in lines {
+    for step in 0..=20 {
+      east = (line.from.x - eye.x) * (20 - step) + (line.to.x - eye.x) * step
+      south = (line.from.y - eye.y) * (20 - step) + (line.to.y - eye.y) * step
+      bearings.push(F64(south).atan2(F64(east)).to_degrees())
+    }
+  }
+
+  bearings.sort()
+  var gap = bearings[0] + 360.0 - bearings[bearings.size - 1]
+  for i in 1..bearings.size { gap = max(gap, bearings[i] - bearings[i - 1]) }
+  (360.0 - gap - 1e-9).ceil().to_int() else panic("it's an angle")
+}
+
+test "each angle that's quoted is that of the narrowest fan, in an attempt or a seating that works" {
+  set_time_limit(120s)
+  var dice = random.new(1), assured = 0, over_half = 0
+  for _ in 0..150 {
+    asked = any_meeting(edit dice)
+    for plan in rooms {
+      finding = judge(plan, asked)
+      for viewer in plan.chairs {
+        shown = show(finding, Trial { viewer })
+        if shown.outcome is :clear(found) {
+          line = assurances(found).first_where(it => it.topic == :angle) else continue
+          expect line.text.starts_with("It takes {fan_needed(found.scene, found.seating)}° of")
+          assured += 1
+        } else if shown.outcome is :flawed(tried) {
+          found = problems(shown.scene, tried)
+          wide = found.first_where(it => it.heading.starts_with("Wider than")) else continue
+          degrees = fan_needed(shown.scene, tried)
+          expect wide.detail.starts_with("it takes {degrees}° to")
+          if degrees > 180 { over_half += 1 }
+        }
+      }
+    }
+  }
+
+  expect assured > 100 and over_half > 10
+}
+
+test "a fan holds all of a screen, even where that's wider than any gap" {
+  // The screen reaches 63.4° to each side, and the interpreters from 125.8° to 144.2°. So the
+  // widest gap is the 71.6° behind her, and the screen takes 126.9°.
+  scene = Scene { room: hall([]), meeting: Meeting { ..discussion(2), has_two_interpreters: true } }
+
+  seated = Seating {
+    viewer: facing_north(400, 50),
+    interpreters: [facing_north(276, 174), facing_north(524, 174)],
+    speakers: [],
+    listeners: [],
+  }
+
+  expect problems(scene, seated).last()?.detail
+    == "it takes 289° to see both interpreters and the presentation"
 }
