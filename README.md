@@ -34,6 +34,8 @@ A room's suggestion is the *easiest* of all the seatings that work there with it
 
 Where her angle is an attempt's only problem, and some step of the slider would do, the attempt is a seating that works at the lowest such step, with the blinds as shown. That goes for a room that's ruled out, and for a chair that she tries, among the seatings from that chair.
 
+The angle that a seating or an attempt is said to take is its own. It's the width of the narrowest fan that holds all of each interpreter's square and of each screen in use, rounded up, even past 180°.
+
 She may have to turn, or to watch a speaker in profile. Neither rules a seating out, but she's told.
 
 - Her viewing angle needn't be centered on her chair. Her *turn* is the angle from the way her chair faces to the middle of the narrowest fan that holds the interpreters and the screens in use, as rule 2 measures them. With none of those, there's no turn. A turn is *long* if it's more than 60°.
@@ -95,6 +97,7 @@ Where the brief is silent, the page decides as follows.
 - That the search never proposes a bad seating, which would show as an error. It's compared with trying every seating, in 800 small random rooms, and for small meetings in the real ones.
 - That the page keeps a trial while the meeting changes, and forgets it when it ends. Random choices are compared with making them afresh.
 - The rest of the rooms' order, which room opens first, and the nearest time that works.
+- The angle that a seating or an attempt is said to take. For random meetings, it's compared with a fan that's worked out separately, from every chair.
 - That she's told of a long turn, and of the speakers that she'd see from the side.
 - That the sketch, Who sits where and the message name the same spare chair, and leave it out of the empty ones. They all ask one function for it, and are read back.
 - That the names on the sketch can be read, and are by the right chairs. They're tried for every way to seat her and the interpreters in the eight rooms, with estimated widths. They and the walls' names are also measured in Chromium, for some meetings.

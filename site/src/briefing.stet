@@ -1,5 +1,5 @@
 // A seating in words: who sits where, and why it works.
-import ./measures { farthest_face, speakers_in_profile, spread }
+import ./measures { fan_width, farthest_face, speakers_in_profile }
 import ./room { Chair }
 import ./seating { Role }
 import ./sight { Scene }
@@ -68,7 +68,7 @@ pub fn assurances(it: Suggestion) -> List<Assurance> {
   needs = it.scene.meeting.needs
   speakers = every_speaker(it.seating.speakers.size)
   focal = focal_things(it.scene)
-  angle = words.degrees(spread(it.scene, it.seating))
+  angle = words.degrees(fan_width(it.scene, it.seating))
   farthest = meters(farthest_face(it.seating))
 
   var lines = List<Assurance>()

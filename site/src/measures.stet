@@ -3,7 +3,8 @@
 import ./geometry { Arrow, Point, dot }
 import ./room { Chair }
 import ./seating { Seating }
-import ./sight { Scene, Team }
+import ./sight { Scene, Team, corners_around }
+import ./survey { screens_in_use }
 
 // She's spared a turn of more degrees than this where she can be, and is told where she can't.
 const longest_easy_turn = 60.0
@@ -18,7 +19,38 @@ pub fn turn(from: Arrow, to: Arrow) -> F64 {
   F64(dot(from.turned(), to)).atan2(F64(dot(from, to))).to_degrees()
 }
 
-// The widest angle between any two of the things that she has to take in together.
+// The directions that something takes up, clockwise from the bearing `start`.
+data Arc { start: F64, width: F64 }
+
+fn arc_of(eye: Point, outline: [Point]) -> Arc {
+  first = eye.toward(outline[0])
+  var left = 0.0, right = 0.0
+  for point in outline {
+    degrees = turn(first, eye.toward(point))
+    left = min(left, degrees)
+    right = max(right, degrees)
+  }
+
+  Arc { start: bearing(first) + left, width: right - left }
+}
+
+// The width of the narrowest fan that holds all of each interpreter and each screen in use. In an
+// attempt they may be all round her.
+pub fn fan_width(scene: Scene, seating: Seating) -> F64 {
+  eye = seating.viewer.at
+  arcs = seating.interpreters.map(chair => arc_of(eye, corners_around(chair.at)))
+    + screens_in_use(scene).map(screen => arc_of(eye, [screen.from, screen.to]))
+
+  // It starts where one of them does, and runs on until the last has ended.
+  widths = arcs.filter_map(
+    first => arcs.map(arc => (arc.start - first.start).floor_mod(360.0) + arc.width).max()
+  )
+
+  min(widths.min() else 0.0, 360.0)
+}
+
+// The widest angle between any two of the things that she has to take in together. It ranks
+// seatings, and isn't one to quote, since it's the fan's width only while that's under 180°.
 pub fn spread(scene: Scene, seating: Seating) -> F64 {
   spread_from(scene, seating.viewer.at, seating.interpreters)
 }

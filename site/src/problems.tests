@@ -210,7 +210,7 @@ fn fan_needed(scene: Scene, seated: Seating) -> Int {
 test "each angle that's quoted is that of the narrowest fan, in an attempt or a seating that works" {
   set_time_limit(120s)
   var dice = random.new(1), assured = 0, over_half = 0
-  for _ in 0..150 {
+  for _ in 0..300 {
     asked = any_meeting(edit dice)
     for plan in rooms {
       finding = judge(plan, asked)
