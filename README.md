@@ -4,10 +4,10 @@ A meeting room finder for a deaf employee. A room with enough chairs may still b
 
 It's written in Stet, whose pages are experimental and have been tried mostly in Chromium. It has no server, and it doesn't book anything.
 
-    stet run --watch    # serves it at http://127.0.0.1:8080, and needs Node 22.15 or later
-    stet test --scripts # some page tests, and the script in test/, need Chromium
+    stet run --watch     # serves it at http://127.0.0.1:8080, and needs Node 22.15 or later
+    stet test --scripts  # some page tests, and the script in test/, need Chromium
     stet prove
-    stet release        # writes the site to site/dist
+    stet release         # writes the site to site/dist
 
 ## Using it
 
@@ -101,7 +101,7 @@ Where the brief is silent, the page decides as follows.
 - That she's told of a long turn, and of the speakers that she'd see from the side.
 - That the sketch, Who sits where and the message name the same spare chair, and leave it out of the empty ones. They all ask one function for it, and are read back.
 - That the names on the sketch can be read, and are by the right chairs. They're tried for every way to seat her and the interpreters in the eight rooms, with estimated widths. They and the walls' names are also measured in Chromium, for some meetings.
-- That with forced colors on, every word outside the drawings can be read, and the open room's card stands out. Its pixels are measured in Chromium's light and dark emulation, and not in a real contrast theme ([high_contrast.mjs](test/high_contrast.mjs)).
+- That with forced colors on, the cards, the open room and the message can be read, apart from the drawings, and the open room's card stands out. Their pixels are measured in Chromium's light and dark emulation, and not in a real contrast theme ([high_contrast.mjs](test/high_contrast.mjs)).
 - That the message is only offered for the day that the form shows. Random keys are pressed in Day, in Chromium.
 - The attempt that's shown when no seating works, and what it's blamed on, including a hidden hand and an interpreter who can't see her. For random meetings, the reason is compared with the changes that would make the room work, and an attempt that's blamed on her angle alone is checked at the lowest step that would do.
 - That changing one of her needs leaves the others as they were last saved, by any tab.

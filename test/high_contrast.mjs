@@ -175,7 +175,9 @@ async function expectEachRoomReadable(theme) {
 try {
   const { targetId } = await send("Target.createTarget", { url: "about:blank" });
   ({ sessionId } = await send("Target.attachToTarget", { targetId, flatten: true }));
-  const screen = { width: 1300, height: 1500, deviceScaleFactor: 2, mobile: false };
+
+  // This is tall enough for the whole page to be in each picture.
+  const screen = { width: 1300, height: 1900, deviceScaleFactor: 2, mobile: false };
   await send("Emulation.setDeviceMetricsOverride", screen);
 
   for (const theme of ["light", "dark"]) {
