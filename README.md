@@ -71,6 +71,15 @@ Where the brief is silent, the page decides as follows.
 - Apart from long turns, rooms are ranked by how easy their suggestions are.
 - A free room that's ruled out is blamed on the first of these that would be enough to mend: a bright window, the pillars, a dark patch, her angle, her distance or someone who hides her from an interpreter. Otherwise it's the commonest fault in an attempt, and there may be others.
 
+## Known limits
+
+- "Your 60°" can be cut off in the view from her chair, when the screen is behind her.
+- Where an attempt's fan is over 180°, the wedge on the sketch may not point at its middle.
+- With 24 px text, the page is wider than a 375 px phone.
+- A zoomed sketch doesn't follow the keyboard's focus.
+- A printout in landscape takes two sheets.
+- A day in the past gets no warning.
+
 ## What's proved, and what's only tested
 
 **Proved,** for any floor plan and not just the eight. The proofs cover the answers that the page works out, and not how it shows them. They also rely on a few measurements that are only tested, which are listed next.
