@@ -1,10 +1,10 @@
 import test_tabs { css, open_blank_tab, open_tab }
-import ./steps { choose_room, names_in, open_finder }
+import ./steps { choose_room, monday, names_in, open_on, verdict, why_it_works }
 
 with test_tabs
 
 test "the rooms are sorted into those that work, need a blind or are ruled out" {
-  tab = open_finder()
+  tab = open_on(monday)
   expect tab.texts(css("nav h2")) == ["2 rooms work", "1 with a blind closed", "5 ruled out"]
   expect names_in(tab, "ready") == ["Fern", "Hazel"]
   expect names_in(tab, "with-blinds") == ["Birch"]
@@ -14,7 +14,7 @@ test "the rooms are sorted into those that work, need a blind or are ruled out" 
 }
 
 test "the day, the start and the length all decide whether a room is free" {
-  tab = open_finder()
+  tab = open_on(monday)
   tab.type("Start", "8:30")
   expect names_in(tab, "ready").has("Cedar")
   tab.type("Length", "1½ hours")
@@ -24,7 +24,7 @@ test "the day, the start and the length all decide whether a room is free" {
 }
 
 test "each length on the form is judged to its last minute" {
-  tab = open_finder()
+  tab = open_on(monday)
   choose_room(tab, "Birch")
 
   // Birch is booked from 14:00. Each meeting ends just then, and is moved half an hour later.
@@ -40,29 +40,29 @@ test "each length on the form is judged to its last minute" {
     expect tab.texts(css(".when")) == ["Monday, January 11, 2027, {start}–14:00"]
     expect names_in(tab, "ready").has("Birch")
     tab.type("Start", later)
-    expect tab.texts(css(".verdict")) == ["Booked 14:00–16:00: Sprint planning."]
+    expect verdict(tab) == "Booked 14:00–16:00: Sprint planning."
   }
 }
 
 test "the rooms are judged by the angle and the distance that she has set" {
-  tab = open_finder()
+  tab = open_on(monday)
   for (angle, reach, limit) in [("110", "800", "8.0"), ("70", "450", "4.5")] {
     tab.type("Viewing angle", angle)
     tab.type("Faces within", reach)
-    lines = tab.texts(css(".assurances li"))
+    lines = why_it_works(tab)
     expect lines[1].contains("of your {angle}° to see")
     expect lines[2].ends_with("your limit is {limit} m.")
   }
 }
 
 test "a blind isn't needed once the sun has moved on" {
-  tab = open_finder()
+  tab = open_on(monday)
   tab.type("Start", "11:00")
   expect names_in(tab, "ready").has("Birch")
 }
 
 test "without a presentation or captions, pillars in front of the screen don't matter" {
-  tab = open_finder()
+  tab = open_on(monday)
   tab.click("There's a presentation")
   expect names_in(tab, "ruled-out").has("Damson")
   tab.click("Captions")
@@ -70,7 +70,7 @@ test "without a presentation or captions, pillars in front of the screen don't m
 }
 
 test "the interpreter's chair is counted only if there is one" {
-  tab = open_finder()
+  tab = open_on(monday)
   tab.type("People, with you", "5")
   expect tab.is_visible("It has 5 chairs, and you need 6.")
   tab.click("Interpreter")
@@ -78,7 +78,7 @@ test "the interpreter's chair is counted only if there is one" {
 }
 
 test "a classroom suits a talk, but not a discussion" {
-  tab = open_finder()
+  tab = open_on(monday)
   tab.type("People, with you", "12")
   expect names_in(tab, "ruled-out").has("Gorse")
   tab.type("Who speaks", "1 other")
@@ -86,7 +86,7 @@ test "a classroom suits a talk, but not a discussion" {
 }
 
 test "a meeting that shrinks can't have more speakers than people" {
-  tab = open_finder()
+  tab = open_on(monday)
   tab.type("Who speaks", "5 others")
   tab.type("People, with you", "3")
   expect tab.value("Who speaks") == ""
@@ -94,7 +94,7 @@ test "a meeting that shrinks can't have more speakers than people" {
 }
 
 test "when nothing works, the page says what to try" {
-  tab = open_finder()
+  tab = open_on(monday)
   advice = "Try another time, fewer speakers, a wider angle or a longer distance."
   expect not tab.is_visible(advice)
   tab.type("Faces within", "200")
@@ -103,13 +103,13 @@ test "when nothing works, the page says what to try" {
 }
 
 test "clearing the day leaves the last results in place" {
-  tab = open_finder()
+  tab = open_on(monday)
   tab.type("Day", "")
   expect names_in(tab, "ready") == ["Fern", "Hazel"]
 }
 
 test "her needs are remembered, and reach her other tabs" {
-  tab = open_finder()
+  tab = open_on(monday)
   other = open_tab("/")
   tab.click("Captions")
   tab.type("Viewing angle", "80")
@@ -122,7 +122,7 @@ test "her needs are remembered, and reach her other tabs" {
 }
 
 test "saved needs that make no sense are set aside" {
-  tab = open_finder()
+  tab = open_on(monday)
   tab.store(
     :local,
     "needs",
@@ -133,7 +133,7 @@ test "saved needs that make no sense are set aside" {
 }
 
 test "the largest room can be searched for the largest meetings" {
-  tab = open_finder()
+  tab = open_on(monday)
   choose_room(tab, "Hazel")
   tab.type("Viewing angle", "110")
   expect names_in(tab, "ready").has("Hazel")
@@ -149,7 +149,7 @@ test "the largest room can be searched for the largest meetings" {
 
 test "the largest room can be searched for two interpreters who have to see her" {
   set_time_limit(120s)
-  tab = open_finder()
+  tab = open_on(monday)
   choose_room(tab, "Hazel")
   tab.type("Viewing angle", "110")
   tab.type("Faces within", "800")
@@ -162,11 +162,11 @@ test "the largest room can be searched for two interpreters who have to see her"
   tab.type("People, with you", "15")
   expect names_in(tab, "ruled-out").size == 8
   tab.type("People, with you", "16")
-  expect tab.texts(css(".verdict")) == ["It has 17 chairs, and you need 18."]
+  expect verdict(tab) == "It has 17 chairs, and you need 18."
 }
 
 test "the page says when each side has the sun" {
-  tab = open_finder()
+  tab = open_on(monday)
   tab.click("How the seats are tested")
   hours =
     "7:00–11:00 on the east side, 10:30–15:00 on the south side and 14:00–19:00 on the west side"
@@ -178,7 +178,7 @@ test "on a phone, it fits the screen, and goes from the list to a room and back"
   tab.add_touch_screen()
   tab.resize(360, 740)
   tab.visit("/")
-  tab.type("Day", "2027-01-11")
+  tab.type("Day", monday)
   choose_room(tab, "Birch")
   expect tab.is_focused(css("article"))
   expect not tab.overflows_horizontally(css("html"))
@@ -190,11 +190,11 @@ test "on a phone, it fits the screen, and goes from the list to a room and back"
 
 test "nothing that she clicks or types makes it panic" {
   set_time_limit(120s)
-  open_finder().run_random_steps(60)
+  open_on(monday).run_random_steps(60)
 }
 
 test "a room that works has its chair, its distance and its sketch on the shortlist" {
-  tab = open_finder()
+  tab = open_on(monday)
 
   // Chairs 4 and 10 are opposite each other, 330 cm across and 190 cm along, which is 381 cm.
   expect tab.texts(css(".ready .summary"))[0] == "Take chair 4. Every speaker is within 3.9 m."

@@ -3,7 +3,7 @@ import random
 import test_tabs { BrowserTab, css }
 import ./building { rooms }
 import ./room { Wall }
-import ./steps { choose_room, drawn_as, open_on_tuesday }
+import ./steps { choose_room, drawn_as, open_on, tuesday }
 
 with test_tabs
 
@@ -36,7 +36,7 @@ test "a chair and blinds that she chose for one meeting are judged as if chosen 
   // In the sun, each room needs a blind for this many people while she signs, and none for two.
   (name, crowd) = each(("Birch", "7"), ("Cedar", "8"), ("Hazel", "11"))
   plan = rooms.first_where(it => it.name == name) else panic("it's one of the rooms")
-  (tab, fresh) = (open_on_tuesday(), open_on_tuesday())
+  (tab, fresh) = (open_on(tuesday), open_on(tuesday))
   tab.click("I sign")
   choose_room(tab, name)
 

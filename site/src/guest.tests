@@ -1,6 +1,6 @@
 // The owner's cases for the spare chair, from the form to the page.
 import test_tabs { BrowserTab, css }
-import ./steps { choose_room, drawn_as, open_on_tuesday }
+import ./steps { choose_room, drawn_as, open_on, tuesday, verdict }
 
 with test_tabs
 
@@ -33,7 +33,7 @@ fn expect_no_spare(tab: BrowserTab) {
 }
 
 test "Cedar's spare is chair 8, which is no longer to be left empty" {
-  tab = open_on_tuesday()
+  tab = open_on(tuesday)
   choose_room(tab, "Cedar")
   expect drawn_as(tab, "viewer") == ["7"] and drawn_as(tab, "interpreter") == ["2"]
   expect_spare(tab, 8)
@@ -45,7 +45,7 @@ test "Cedar's spare is chair 8, which is no longer to be left empty" {
 }
 
 test "the printout has the mark and the row, and no other drawing shows the spare" {
-  tab = open_on_tuesday()
+  tab = open_on(tuesday)
   expect tab.count(css("nav [data-role=spare], .figure[data-chair='8']")) == 0
   expect tab.count(css("[aria-current=true] .seat[data-role=empty]")) == 5
   tab.set_printing(true)
@@ -54,7 +54,7 @@ test "the printout has the mark and the row, and no other drawing shows the spar
 }
 
 test "Hazel's spare is chair 7, and Birch's is the lower of two that are as far" {
-  tab = open_on_tuesday()
+  tab = open_on(tuesday)
   choose_room(tab, "Hazel")
   expect_spare(tab, 7)
   choose_room(tab, "Birch")
@@ -64,17 +64,17 @@ test "Hazel's spare is chair 7, and Birch's is the lower of two that are as far"
 }
 
 test "a chair that she tries has a spare of its own" {
-  tab = open_on_tuesday()
+  tab = open_on(tuesday)
   choose_room(tab, "Cedar")
   tab.click("Try chair 4")
-  expect tab.texts(css(".verdict"))[0].starts_with("Chair 4 works.")
+  expect verdict(tab).starts_with("Chair 4 works.")
   expect_spare(tab, 6)
   tab.click("Back to the suggestion")
   expect_spare(tab, 8)
 }
 
 test "the last empty chair is the spare, and a full room works without one" {
-  tab = open_on_tuesday()
+  tab = open_on(tuesday)
   tab.type("People, with you", "9")
   tab.type("Start", "13:00")
   choose_room(tab, "Birch")
@@ -83,13 +83,13 @@ test "the last empty chair is the spare, and a full room works without one" {
   expect not message_lines(tab).any(line => line.contains("Please leave"))
 
   tab.type("People, with you", "10")
-  expect tab.texts(css(".verdict"))[0].starts_with("Take chair")
+  expect verdict(tab).starts_with("Take chair")
   expect drawn_as(tab, "empty").is_empty() and last_rows(tab).is_empty()
   expect_no_spare(tab)
 }
 
 test "the message has the listeners, then the spare, and then what's left empty" {
-  tab = open_on_tuesday()
+  tab = open_on(tuesday)
   tab.type("People, with you", "8")
   tab.type("Who speaks", "2 others")
   choose_room(tab, "Fern")
@@ -102,8 +102,7 @@ test "the message has the listeners, then the spare, and then what's left empty"
 }
 
 test "the spare is farthest from the screen even when that's off" {
-  tab = open_on_tuesday()
-  tab.type("Start", "13:00")
+  tab = open_on(tuesday, start: "13:00")
   for switch in ["There's a presentation", "Captions"] { tab.click(switch) }
   choose_room(tab, "Gorse")
   expect_spare(tab, 11)
@@ -111,7 +110,7 @@ test "the spare is farthest from the screen even when that's off" {
 }
 
 test "an attempt has no spare" {
-  tab = open_on_tuesday()
+  tab = open_on(tuesday)
   choose_room(tab, "Damson")
   expect tab.is_visible("What goes wrong in this attempt")
   expect_no_spare(tab)
@@ -122,7 +121,7 @@ test "an attempt has no spare" {
 }
 
 test "a chair that's empty so that she can see isn't spared" {
-  tab = open_on_tuesday()
+  tab = open_on(tuesday)
 
   // From chair 5, the four chairs along her side are in front of the screen.
   choose_room(tab, "Cedar")

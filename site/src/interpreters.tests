@@ -1,16 +1,17 @@
 // The owner's cases for seating interpreters, from the form to the page.
 import test_tabs { BrowserTab, css }
-import ./steps { card_of, choose_room, drawn_as, names_in, open_on_tuesday, ringed, times }
+import ./steps {
+  card_of, choose_room, drawn_as, names_in, open_on, ringed, times, tuesday, verdict,
+  what_goes_wrong, why_it_works,
+}
 
 with test_tabs
 
 // Her chair, and then the interpreters'.
 fn placed(tab: BrowserTab) -> List<Text> { drawn_as(tab, "viewer") + drawn_as(tab, "interpreter") }
 
-fn notes(tab: BrowserTab) -> List<Text> { tab.texts(css(".assurances li")) }
-
 test "the interpreter sits no farther off than they need to, and nor do the speakers" {
-  tab = open_on_tuesday()
+  tab = open_on(tuesday)
   expect names_in(tab, "ready") == ["Cedar", "Fern", "Hazel"]
   expect names_in(tab, "with-blinds") == ["Birch"]
   expect card_of(tab, "Birch") == "Close the east blind, then take chair 6."
@@ -25,20 +26,20 @@ test "the interpreter sits no farther off than they need to, and nor do the spea
 }
 
 test "while she signs, a chair against a bright window doesn't work, and she's marked in it" {
-  tab = open_on_tuesday()
+  tab = open_on(tuesday)
   seen = "The interpreter has a clear, well-lit view of you."
   choose_room(tab, "Fern")
-  expect ringed(tab) == [2, 3, 4] and not notes(tab).has(seen)
+  expect ringed(tab) == [2, 3, 4] and not why_it_works(tab).has(seen)
 
   tab.click("I sign")
   expect names_in(tab, "ready") == ["Cedar", "Fern", "Hazel"]
   expect names_in(tab, "with-blinds") == ["Birch"]
   expect ringed(tab) == [4] and placed(tab) == ["4", "2"]
-  expect notes(tab).has(seen) and tab.count(css(".unseen")) == 0
+  expect why_it_works(tab).has(seen) and tab.count(css(".unseen")) == 0
 
   tab.click("Try chair 3")
-  expect tab.texts(css(".verdict")) == ["Chair 3 doesn't work, however the others sit."]
-  expect tab.texts(css(".problems li"))
+  expect verdict(tab) == "Chair 3 doesn't work, however the others sit."
+  expect what_goes_wrong(tab)
     == ["The interpreter can't see you: you'd be seen against the bright east window."]
   expect tab.texts(css("article .unseen")) == ["You, unseen"]
   expect tab.attribute(css("article .unseen circle"), "cx") == tab.attribute("Try chair 3", "cx")
@@ -46,7 +47,7 @@ test "while she signs, a chair against a bright window doesn't work, and she's m
 }
 
 test "a blind is closed just so that she can be seen, on the shortlist and on the strip" {
-  tab = open_on_tuesday()
+  tab = open_on(tuesday)
   tab.type("People, with you", "8")
   tab.type("Start", "13:00")
   expect names_in(tab, "ready") == ["Fern", "Hazel", "Birch", "Cedar"]
@@ -62,11 +63,11 @@ test "a blind is closed just so that she can be seen, on the shortlist and on th
 }
 
 test "two interpreters each have a chair, in every room that has a place for both" {
-  tab = open_on_tuesday()
+  tab = open_on(tuesday)
   tab.click("Two interpreters")
   expect names_in(tab, "ready")[..2] == ["Cedar", "Hazel"]
   expect placed(tab) == ["7", "2", "12"] and ringed(tab) == [4, 5, 7, 9, 10]
-  expect notes(tab)[..2] == [
+  expect why_it_works(tab)[..2] == [
     "You have a clear view of all 6 speakers, both interpreters, the presentation and the captions.",
     "It takes 38° of your 60° to see both interpreters, the presentation and the captions.",
   ]
@@ -85,7 +86,7 @@ test "two interpreters each have a chair, in every room that has a place for bot
 }
 
 test "both interpreters are in each drawing, and on the printout" {
-  tab = open_on_tuesday()
+  tab = open_on(tuesday)
   tab.click("Two interpreters")
   expect tab.count(css("[aria-current=true] .seat[data-role=interpreter]")) == 2
   expect tab.count(css("article [data-to=interpreter]")) == 2
@@ -100,7 +101,7 @@ test "both interpreters are in each drawing, and on the printout" {
 }
 
 test "a long meeting gets two interpreters, and both can see her sign" {
-  tab = open_on_tuesday()
+  tab = open_on(tuesday)
   advice = "Meetings over an hour usually need two interpreters."
   tab.type("Start", "13:00")
   expect not tab.is_visible(advice)
@@ -115,23 +116,22 @@ test "a long meeting gets two interpreters, and both can see her sign" {
   choose_room(tab, "Cedar")
   expect card_of(tab, "Cedar") == "Close the south blind, then take chair 7."
   expect placed(tab) == ["7", "2", "12"]
-  expect notes(tab).has("Both interpreters have a clear, well-lit view of you.")
+  expect why_it_works(tab).has("Both interpreters have a clear, well-lit view of you.")
 }
 
 test "while she signs, she can't sit in Gorse's dark corner" {
-  tab = open_on_tuesday()
-  tab.type("Start", "13:00")
+  tab = open_on(tuesday, start: "13:00")
   for switch in ["There's a presentation", "Captions"] { tab.click(switch) }
   choose_room(tab, "Gorse")
   expect ringed(tab) == [1, 2, 3, 4]
   tab.click("I sign")
   expect ringed(tab) == [1, 2, 3]
   tab.click("Try chair 4")
-  expect tab.texts(css(".problems li")) == ["The interpreter can't see you: you'd be in shadow."]
+  expect what_goes_wrong(tab) == ["The interpreter can't see you: you'd be in shadow."]
 }
 
 test "a chair is left empty where a speaker would cover part of her" {
-  tab = open_on_tuesday()
+  tab = open_on(tuesday)
   tab.type("People, with you", "3")
   tab.type("Start", "13:00")
   for switch in ["Captions", "I sign"] { tab.click(switch) }
@@ -140,14 +140,14 @@ test "a chair is left empty where a speaker would cover part of her" {
 }
 
 test "older saved needs are kept, and both switches wait unseen while Interpreter is off" {
-  tab = open_on_tuesday()
+  tab = open_on(tuesday)
   tab.store(
     :local,
     "needs",
     `{"has_interpreter":true,"has_captions":false,"angle":"deg_50","reach":400}`,
   )
   tab.reload()
-  tab.type("Day", "2027-03-02")
+  tab.type("Day", tuesday)
   expect tab.texts(css(".needs b")) == ["50°", "4.0 m"]
   expect not tab.is_checked("Captions") and not tab.is_checked("I sign")
 

@@ -1,30 +1,39 @@
 // Steps that the page tests share.
 import test_tabs { BrowserTab, css, open_tab }
 
-// The page as it opens, but on a known Monday.
-pub fn open_finder() -> BrowserTab {
-  tab = open_tab("/")
-  tab.type("Day", "2027-01-11")
-  tab
-}
+// Cedar is booked on a Monday morning, and is free on a Tuesday. Nothing is booked on a Sunday.
+pub const monday = "2027-01-11"
+pub const tuesday = "2027-03-02"
+pub const sunday = "2027-01-10"
 
-// The same on a Tuesday, when Cedar is free.
-pub fn open_on_tuesday() -> BrowserTab {
+// The page as it opens, but on a known day. The meeting is at 9:30 unless `start` says otherwise.
+pub fn open_on(day: Str, start: Str? = none) -> BrowserTab {
   tab = open_tab("/")
-  tab.type("Day", "2027-03-02")
-  tab
-}
-
-// The same at 13:00, which the owner's cases about blinds, angles and names start from.
-pub fn open_after_lunch() -> BrowserTab {
-  tab = open_on_tuesday()
-  tab.type("Start", "13:00")
+  tab.type("Day", day)
+  if start is some(time) { tab.type("Start", time) }
   tab
 }
 
 pub fn names_in(tab: BrowserTab, group: Str) -> List<Text> { tab.texts(css(".{group} strong")) }
 
+pub fn card_of(tab: BrowserTab, name: Str) -> Text {
+  place = tab.texts(css("nav strong")).find(name) else panic("every room has a card")
+  tab.texts(css("nav .summary"))[place]
+}
+
 pub fn choose_room(tab: BrowserTab, name: Str) { tab.click(css("nav strong", text: name)) }
+
+// What the open room's banner says.
+pub fn verdict(tab: BrowserTab) -> Text {
+  [only] = tab.texts(css(".verdict")) else panic("the page has one banner")
+  only
+}
+
+// The lines of Why it works.
+pub fn why_it_works(tab: BrowserTab) -> List<Text> { tab.texts(css(".assurances li")) }
+
+// The lines of What goes wrong in this attempt.
+pub fn what_goes_wrong(tab: BrowserTab) -> List<Text> { tab.texts(css(".problems li")) }
 
 // The numbers on the large sketch's chairs that have this role.
 pub fn drawn_as(tab: BrowserTab, role: Str) -> List<Text> {
@@ -41,9 +50,4 @@ pub fn ringed(tab: BrowserTab) -> List<Int> {
 // The start times that the strip gives this mark.
 pub fn times(tab: BrowserTab, standing: Str) -> Text {
   tab.texts(css(".slots [data-standing={standing}]")).join(" ")
-}
-
-pub fn card_of(tab: BrowserTab, name: Str) -> Text {
-  place = tab.texts(css("nav strong")).find(name) else panic("every room has a card")
-  tab.texts(css("nav .summary"))[place]
 }

@@ -1,10 +1,10 @@
 import test_tabs { css }
-import ../steps { choose_room, open_finder, times }
+import ../steps { choose_room, monday, open_on, times, verdict }
 
 with test_tabs
 
 test "the strip follows the sun and the diary, for the whole length of the meeting" {
-  tab = open_finder()
+  tab = open_on(monday)
   choose_room(tab, "Birch")
 
   // The sun leaves the east side at 11:00, and the room is booked from 14:00 to 16:00.
@@ -16,7 +16,7 @@ test "the strip follows the sun and the diary, for the whole length of the meeti
 }
 
 test "choosing a time moves the meeting, and keeps the room open" {
-  tab = open_finder()
+  tab = open_on(monday)
   tab.click("10:30, doesn't work")
   expect tab.texts(css("article h2")) == ["Fern"]
   expect tab.value("Start") == "630"
@@ -24,10 +24,10 @@ test "choosing a time moves the meeting, and keeps the room open" {
 }
 
 test "a booked room offers its nearest time that works" {
-  tab = open_finder()
+  tab = open_on(monday)
   choose_room(tab, "Cedar")
   tab.click("Move to 8:30")
-  expect tab.texts(css(".verdict"))[0].starts_with("Take chair")
+  expect verdict(tab).starts_with("Take chair")
 
   // 8:30 and 11:00 are both free, and the later is now the nearer.
   tab.type("Start", "10:00")
@@ -35,15 +35,15 @@ test "a booked room offers its nearest time that works" {
 }
 
 test "a room that never works says so" {
-  tab = open_finder()
+  tab = open_on(monday)
   choose_room(tab, "Elder")
   expect tab.is_visible("It doesn't work at any time that day.")
 }
 
 test "a time that works opens on a chair that works, and not on one that she was trying" {
-  tab = open_finder()
+  tab = open_on(monday)
   choose_room(tab, "Birch")
   tab.click("Try chair 1")
   tab.click("12:00, works")
-  expect tab.texts(css(".verdict"))[0].starts_with("Take chair")
+  expect verdict(tab).starts_with("Take chair")
 }

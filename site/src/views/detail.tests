@@ -1,14 +1,13 @@
 import test_tabs { BrowserTab, css }
 import ../steps {
-  card_of, choose_room, drawn_as, names_in, open_after_lunch, open_finder, open_on_tuesday, ringed,
+  card_of, choose_room, drawn_as, monday, names_in, open_on, ringed, tuesday, verdict,
+  what_goes_wrong,
 }
 
 with test_tabs
 
-fn verdict(tab: BrowserTab) -> Text { tab.texts(css(".verdict")).join("") }
-
 fn open_birch() -> BrowserTab {
-  tab = open_finder()
+  tab = open_on(monday)
   choose_room(tab, "Birch")
   tab
 }
@@ -18,7 +17,7 @@ test "opening the blind shows who would be backlit, and closing it again is the 
   expect verdict(tab) == "Close the east blind, then take chair 6."
   tab.click("Close the east blind")
   expect verdict(tab) == "Chair 6 doesn't work, however the others sit."
-  expect tab.texts(css(".problems li"))
+  expect what_goes_wrong(tab)
     == ["Against the bright east window: the speakers in chairs 2, 3 and 4."]
   tab.click("Close the east blind")
   expect verdict(tab) == "Close the east blind, then take chair 6."
@@ -37,9 +36,9 @@ test "she can try a chair by pointer or by keys, and go back" {
 }
 
 test "a chair is ringed just if trying it works" {
-  tab = open_finder()
+  tab = open_on(monday)
   for number in 1..=11 {
-    is_ringed = tab.count(css(".chair.clear[aria-label=\"Try chair {number}\"]")) == 1
+    is_ringed = ringed(tab).has(number)
     description = tab.attribute("Try chair {number}", "aria-description")
     expect description == if is_ringed { "It would work." } else { "It wouldn't work." }
     tab.click("Try chair {number}")
@@ -84,14 +83,14 @@ test "a trial follows changes to the meeting, but not to another room" {
 }
 
 test "the best room stays open once she has tried a chair in it" {
-  tab = open_finder()
+  tab = open_on(monday)
   tab.click("Try chair 5")
   tab.type("People, with you", "3")
   expect tab.texts(css("article h2")) == ["Fern"] and drawn_as(tab, "viewer") == ["5"]
 }
 
 test "a room where a hand has to be hidden is ruled out, at every time of the day" {
-  tab = open_on_tuesday()
+  tab = open_on(tuesday)
   tab.type("Viewing angle", "50")
   tab.type("Faces within", "400")
   expect card_of(tab, "Birch") == "It's free, but your viewing angle is too narrow."
@@ -101,7 +100,7 @@ test "a room where a hand has to be hidden is ruled out, at every time of the da
 }
 
 test "a chair from which a hand has to be hidden isn't ringed, and doesn't work" {
-  tab = open_on_tuesday()
+  tab = open_on(tuesday)
   tab.type("People, with you", "8")
   tab.type("Start", "13:30")
   tab.type("Viewing angle", "50")
@@ -112,7 +111,7 @@ test "a chair from which a hand has to be hidden isn't ringed, and doesn't work"
 }
 
 test "on an ordinary morning, no card speaks of a turn" {
-  tab = open_on_tuesday()
+  tab = open_on(tuesday)
   expect names_in(tab, "ready") == ["Cedar", "Fern", "Hazel"]
   expect tab.texts(css(".ready .summary")).map(it => it.cut('.').0)
     == ["Take chair 7", "Take chair 4", "Take chair 10"]
@@ -121,7 +120,7 @@ test "on an ordinary morning, no card speaks of a turn" {
 }
 
 test "a room where every seating has a long turn comes later, and its card and banner say so" {
-  tab = open_on_tuesday()
+  tab = open_on(tuesday)
   tab.type("Viewing angle", "50")
   tab.type("Faces within", "400")
   expect names_in(tab, "ready")[..2] == ["Fern", "Cedar"]
@@ -139,7 +138,7 @@ test "a room where every seating has a long turn comes later, and its card and b
 }
 
 test "a chair with a long turn isn't suggested over one without, but she may still take it" {
-  tab = open_on_tuesday()
+  tab = open_on(tuesday)
   tab.click("Interpreter")
   choose_room(tab, "Cedar")
   expect verdict(tab).starts_with("Take chair 7.") and not card_of(tab, "Cedar").contains("turn")
@@ -149,14 +148,14 @@ test "a chair with a long turn isn't suggested over one without, but she may sti
 }
 
 test "in a chair that she tries, the interpreter sits where they spare her a long turn" {
-  tab = open_on_tuesday()
+  tab = open_on(tuesday)
   choose_room(tab, "Cedar")
   tab.click("Try chair 4")
   expect drawn_as(tab, "interpreter") == ["12"] and verdict(tab) == "Chair 4 works."
 }
 
 test "no blind is closed just to spare her a turn" {
-  tab = open_on_tuesday()
+  tab = open_on(tuesday)
   tab.type("People, with you", "6")
   tab.type("Start", "13:00")
   tab.click("Captions")
@@ -174,7 +173,7 @@ test "trying a chair doesn't keep a blind open once the sun is on it" {
     (6, "Close the east blind, then take chair 6."),
     (5, "Chair 5 works, with the east blind closed."),
   ] {
-    tab = open_after_lunch()
+    tab = open_on(tuesday, start: "13:00")
     choose_room(tab, "Birch")
     tab.click("Try chair {chair}")
     tab.type("Start", "9:30")
@@ -185,7 +184,7 @@ test "trying a chair doesn't keep a blind open once the sun is on it" {
 }
 
 test "a blind that she opened waits while the sun is off it, and leaves the other wall's alone" {
-  tab = open_on_tuesday()
+  tab = open_on(tuesday)
   tab.type("People, with you", "11")
   choose_room(tab, "Hazel")
   tab.click("Close the east blind")
@@ -200,7 +199,7 @@ test "a blind that she opened waits while the sun is off it, and leaves the othe
 }
 
 test "a blind that she closed stays closed, though the room doesn't need it" {
-  tab = open_after_lunch()
+  tab = open_on(tuesday, start: "13:00")
   choose_room(tab, "Cedar")
   tab.click("Close the south blind")
   tab.click("Try chair 7")

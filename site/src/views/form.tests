@@ -1,7 +1,7 @@
 import json
 import test_tabs { BrowserTab, css }
 import ../request { usual_needs }
-import ../steps { open_finder }
+import ../steps { monday, open_on }
 
 with test_tabs
 
@@ -10,7 +10,7 @@ fn answers(tab: BrowserTab) -> (List<Text>, Bool, Bool) {
 }
 
 test "every angle can be chosen, and so can the shortest and longest distances" {
-  tab = open_finder()
+  tab = open_on(monday)
   for degrees in 30..=110 by 10 {
     tab.type("Viewing angle", "{degrees}")
     expect tab.texts(css(".needs b")) == ["{degrees}°", "5.0 m"]
@@ -23,7 +23,7 @@ test "every angle can be chosen, and so can the shortest and longest distances" 
 }
 
 test "changing one of her needs leaves the other three as they were" {
-  tab = open_finder()
+  tab = open_on(monday)
   tab.type("Viewing angle", "40")
   tab.type("Faces within", "350")
   tab.click("Interpreter")
@@ -46,7 +46,7 @@ fn save_unheard(tab: BrowserTab, needs: Needs) {
 }
 
 test "a tab that has been asleep doesn't undo the angle and the distance that she set in another" {
-  tab = open_finder()
+  tab = open_on(monday)
   save_unheard(tab, Needs { ..usual_needs, angle: :deg_40, reach: 300 })
   tab.click("Captions")
   tab.reload()
@@ -56,7 +56,7 @@ test "a tab that has been asleep doesn't undo the angle and the distance that sh
 test "each control changes its own need alone, whatever another tab has saved" {
   (has_interpreter, has_captions) = (each(false, true), each(false, true))
   theirs = Needs { has_interpreter, has_captions, angle: :deg_90, reach: 650, signs: has_captions }
-  tab = open_finder()
+  tab = open_on(monday)
   for (label, typed, expected) in [
     ("Viewing angle", "40", Needs { ..theirs, angle: :deg_40 }),
     ("Faces within", "350", Needs { ..theirs, reach: 350 }),
@@ -72,7 +72,7 @@ test "each control changes its own need alone, whatever another tab has saved" {
 }
 
 test "her needs still add up when the browser can't save them" {
-  tab = open_finder()
+  tab = open_on(monday)
   tab.type("Faces within", "350")
   tab.set_storage_full(true)
   tab.type("Viewing angle", "40")
@@ -81,7 +81,7 @@ test "her needs still add up when the browser can't save them" {
 }
 
 test "the form recommends a second interpreter while a meeting of over an hour has one" {
-  tab = open_finder()
+  tab = open_on(monday)
   advice = "Meetings over an hour usually need two interpreters."
   expect not tab.is_checked("Two interpreters") and not tab.is_visible(advice)
   tab.type("Length", "1½ hours")

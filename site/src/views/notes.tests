@@ -1,10 +1,12 @@
 import test_tabs { css }
-import ../steps { card_of, choose_room, drawn_as, open_after_lunch, open_finder, open_on_tuesday }
+import ../steps {
+  card_of, choose_room, drawn_as, monday, open_on, tuesday, verdict, what_goes_wrong, why_it_works,
+}
 
 with test_tabs
 
 test "the notes give each chair's part, and the figures behind the verdict" {
-  tab = open_finder()
+  tab = open_on(monday)
   choose_room(tab, "Birch")
   expect tab.texts(css("dt")) == ["You", "Interpreter", "Speakers", "Spare", "Leave empty"]
   expect tab.texts(css("dd"))
@@ -12,7 +14,7 @@ test "the notes give each chair's part, and the figures behind the verdict" {
 
   // The interpreter is 200 cm across and 350 cm ahead, which is 403 cm, and reaches 44.4° from
   // the screen's far edge. Both figures are rounded up.
-  expect tab.texts(css(".assurances li")) == [
+  expect why_it_works(tab) == [
     "You have a clear view of all 6 speakers, the interpreter, the presentation and the captions.",
     "It takes 45° of your 60° to see the interpreter, the presentation and the captions.",
     "The farthest face that you need is 4.1 m away, and your limit is 5.0 m.",
@@ -21,28 +23,28 @@ test "the notes give each chair's part, and the figures behind the verdict" {
 }
 
 test "the notes leave out what she isn't using" {
-  tab = open_finder()
+  tab = open_on(monday)
   for switch in ["Interpreter", "Captions", "There's a presentation"] { tab.click(switch) }
   tab.type("Who speaks", "1 other")
   expect tab.texts(css("dt")) == ["You", "Speakers", "Listeners", "Spare", "Leave empty"]
-  lines = tab.texts(css(".assurances li"))
+  lines = why_it_works(tab)
   expect lines.size == 4 and lines[0] == "You have a clear view of the speaker."
   expect lines[3] == "You'd see the speaker in chair 2 from the side."
   expect tab.count(css("article .wedge")) == 0
 }
 
 test "a room that's ruled out shows an attempt, and what's wrong with it" {
-  tab = open_finder()
+  tab = open_on(monday)
   choose_room(tab, "Damson")
   expect tab.texts(css("[aria-current=true] .summary"))
     == ["It's free, but a pillar gets in the way."]
-  expect tab.texts(css(".problems li")) == ["Behind a pillar: the presentation and the captions."]
+  expect what_goes_wrong(tab) == ["Behind a pillar: the presentation and the captions."]
   expect tab.count(css("article .sightline.spoiled")) == 2
   expect tab.count(css(".assurances")) == 0
 }
 
 test "an angle that's too narrow is named as the obstacle" {
-  tab = open_finder()
+  tab = open_on(monday)
   tab.type("People, with you", "2")
   tab.type("Viewing angle", "30")
   choose_room(tab, "Elder")
@@ -52,54 +54,51 @@ test "an angle that's too narrow is named as the obstacle" {
 }
 
 test "Damson's pillars aren't blamed on the people, who could all stay" {
-  tab = open_finder()
+  tab = open_on(monday)
   tab.type("Who speaks", "5 others")
   choose_room(tab, "Damson")
-  expect tab.texts(css(".verdict")) == ["It's free, but a pillar gets in the way."]
-  expect tab.texts(css(".problems li")) == ["Behind a pillar: the presentation and the captions."]
+  expect verdict(tab) == "It's free, but a pillar gets in the way."
+  expect what_goes_wrong(tab) == ["Behind a pillar: the presentation and the captions."]
 }
 
 test "the distances aren't blamed where only a wider angle would help" {
-  tab = open_finder()
-  tab.type("Start", "11:00")
+  tab = open_on(monday, start: "11:00")
   tab.type("Viewing angle", "40")
   tab.type("Faces within", "800")
   choose_room(tab, "Birch")
-  expect tab.texts(css(".verdict")) == ["It's free, but your viewing angle is too narrow."]
+  expect verdict(tab) == "It's free, but your viewing angle is too narrow."
   tab.type("Faces within", "350")
-  expect tab.texts(css(".verdict")) == ["It's free, but your viewing angle is too narrow."]
+  expect verdict(tab) == "It's free, but your viewing angle is too narrow."
   tab.type("Viewing angle", "110")
-  expect tab.texts(css(".verdict"))[0].starts_with("Take chair")
+  expect verdict(tab).starts_with("Take chair")
 }
 
 test "an attempt that hides one of the interpreter's hands says so" {
-  tab = open_on_tuesday()
+  tab = open_on(tuesday)
   tab.type("People, with you", "3")
   tab.type("Start", "13:30")
   tab.type("Viewing angle", "90")
   choose_room(tab, "Hazel")
   tab.click("Try chair 12")
-  expect tab.texts(css(".problems li"))[0]
-    == "Partly behind someone, so a hand is hidden: the interpreter."
+  expect what_goes_wrong(tab)[0] == "Partly behind someone, so a hand is hidden: the interpreter."
   expect tab.count(css("article .spoiled[data-to=interpreter]")) == 1
 }
 
 test "the notes say which speakers she'd see from the side, if any" {
-  tab = open_on_tuesday()
+  tab = open_on(tuesday)
   choose_room(tab, "Cedar")
-  expect tab.count(css(".assurances li")) == 4 and not tab.has_text(css(".notes"), "from the side")
+  expect why_it_works(tab).size == 4 and not tab.has_text(css(".notes"), "from the side")
 
   tab.type("People, with you", "11")
   tab.type("Start", "13:30")
   tab.click("Interpreter")
   choose_room(tab, "Birch")
   expect drawn_as(tab, "viewer") == ["6"]
-  expect tab.texts(css(".assurances li"))[4..]
-    == ["You'd see the speakers in chairs 5 and 7 from the side."]
+  expect why_it_works(tab)[4..] == ["You'd see the speakers in chairs 5 and 7 from the side."]
 }
 
 test "an attempt takes no wider an angle than the lowest step that would do" {
-  tab = open_after_lunch()
+  tab = open_on(tuesday, start: "13:00")
   tab.click("Two interpreters")
   tab.type("Viewing angle", "50")
   choose_room(tab, "Birch")
@@ -107,21 +106,20 @@ test "an attempt takes no wider an angle than the lowest step that would do" {
   expect drawn_as(tab, "interpreter") == ["1", "2"]
 
   things = "both interpreters, the presentation and the captions"
-  expect tab.texts(css(".problems li")) == ["Wider than your 50°: it takes 53° to see {things}."]
+  expect what_goes_wrong(tab) == ["Wider than your 50°: it takes 53° to see {things}."]
   for (chair, degrees) in [(7, 53), (5, 67)] {
     tab.click("Try chair {chair}")
-    expect tab.texts(css(".problems li"))
-      == ["Wider than your 50°: it takes {degrees}° to see {things}."]
+    expect what_goes_wrong(tab) == ["Wider than your 50°: it takes {degrees}° to see {things}."]
   }
 }
 
 test "an attempt gives the whole of an angle that's over 180°" {
-  tab = open_after_lunch()
+  tab = open_on(tuesday, start: "13:00")
   tab.type("People, with you", "4")
   tab.click("Two interpreters")
   choose_room(tab, "Alder")
   tab.click("Try chair 1")
   expect drawn_as(tab, "interpreter") == ["2", "8"]
-  expect tab.texts(css(".problems li")).last()
+  expect what_goes_wrong(tab).last()
     == "Wider than your 60°: it takes 254° to see both interpreters, the presentation and the captions."
 }

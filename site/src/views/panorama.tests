@@ -1,5 +1,5 @@
 import test_tabs { BrowserTab, css }
-import ../steps { choose_room, open_finder }
+import ../steps { choose_room, monday, open_on }
 
 with test_tabs
 
@@ -8,7 +8,7 @@ fn drawn(tab: BrowserTab, aspect: Str) -> List<Text> {
 }
 
 test "the faces against a bright window are silhouettes until its blind is closed" {
-  tab = open_finder()
+  tab = open_on(monday)
   choose_room(tab, "Birch")
   expect drawn(tab, "lit") == ["1", "2", "3", "4", "9", "10", "11"]
   tab.click("Close the east blind")
@@ -16,7 +16,7 @@ test "the faces against a bright window are silhouettes until its blind is close
 }
 
 test "each person is where the plan puts them, and the nearest are drawn last" {
-  tab = open_finder()
+  tab = open_on(monday)
   choose_room(tab, "Birch")
 
   // The speakers reach from 46.5° on her left to 61.2° on her right, so the picture spans 151.7°.
@@ -28,7 +28,7 @@ test "each person is where the plan puts them, and the nearest are drawn last" {
 }
 
 test "the marks are her viewing angle apart, on either side of her gaze" {
-  tab = open_finder()
+  tab = open_on(monday)
   choose_room(tab, "Birch")
 
   // A degree is 5.93 units, and she looks 4.1° to the right of the picture's middle.
@@ -37,7 +37,7 @@ test "the marks are her viewing angle apart, on either side of her gaze" {
 }
 
 test "from the back of a full classroom, she sees the backs of the front row" {
-  tab = open_finder()
+  tab = open_on(monday)
   tab.type("People, with you", "15")
   choose_room(tab, "Gorse")
   tab.click("Try chair 13")

@@ -2,12 +2,12 @@ import random
 import test_tabs { BrowserTab, css, role, wait }
 import time
 import ../building { rooms }
-import ../steps { choose_room, open_finder }
+import ../steps { choose_room, monday, open_on }
 
 with test_tabs
 
 test "the message that's copied has the whole arrangement" {
-  tab = open_finder()
+  tab = open_on(monday)
   choose_room(tab, "Birch")
   tab.click("Ask for this room")
   tab.click("Copy the message")
@@ -26,7 +26,7 @@ test "the message that's copied has the whole arrangement" {
 }
 
 test "the message is for the chair that she tried, and there's none for one that doesn't work" {
-  tab = open_finder()
+  tab = open_on(monday)
   choose_room(tab, "Birch")
   tab.click("Try chair 7")
   tab.click("Ask for this room")
@@ -37,13 +37,13 @@ test "the message is for the chair that she tried, and there's none for one that
 }
 
 test "a room with no caption display is asked for captions on its screen" {
-  tab = open_finder()
+  tab = open_on(monday)
   tab.click("Ask for this room")
   expect tab.has_text(css(".message"), "Please show captions on the main screen.")
 }
 
 test "the message places listeners, and leaves out what she isn't using" {
-  tab = open_finder()
+  tab = open_on(monday)
   for switch in ["Interpreter", "Captions"] { tab.click(switch) }
   tab.type("People, with you", "5")
   tab.type("Who speaks", "2 others")
@@ -64,7 +64,7 @@ fn on_offer(tab: BrowserTab) -> List<Bool> {
 }
 
 test "while Day is empty, she's asked for one, and can't ask for the room or print it" {
-  tab = open_finder()
+  tab = open_on(monday)
   tab.type("Day", "2027-02-03")
   expect on_offer(tab) == [true, true, false]
   tab.type("Day", "")
@@ -76,7 +76,7 @@ test "while Day is empty, she's asked for one, and can't ask for the room or pri
 }
 
 test "31 February isn't taken for the last real date that she typed" {
-  tab = open_finder()
+  tab = open_on(monday)
 
   // A date takes single keys only in a real browser. These are in month, day and year order.
   expect tab.bounding_box("Day").width > 0.0
@@ -107,7 +107,7 @@ const date_keys: List<Text> = ["left", "right", "up", "down", "backspace", "0", 
 
 test "whatever she does to Day, a message is offered just for the day that the form shows" {
   set_time_limit(120s)
-  tab = open_finder()
+  tab = open_on(monday)
 
   // Birch works at this hour on any day. A date takes single keys only in a real browser.
   tab.type("Start", "16:30")
@@ -143,7 +143,7 @@ test "whatever she does to Day, a message is offered just for the day that the f
 }
 
 test "the sketch is printed whole, though she has zoomed in on it" {
-  tab = open_finder()
+  tab = open_on(monday)
   tab.click("Zoom in")
   wait(1s)
   tab.set_printing(true)
@@ -166,7 +166,7 @@ fn printed_chairs(tab: BrowserTab) -> List<(F64, F64)> {
 
 test "every room prints all of its chairs, however she has moved its sketch" {
   set_time_limit(120s)
-  tab = open_finder()
+  tab = open_on(monday)
   tab.resize(720, 1000)
   for plan in rooms {
     choose_room(tab, plan.name)
@@ -181,7 +181,7 @@ test "every room prints all of its chairs, however she has moved its sketch" {
 }
 
 test "the printout has what the organizer needs, and not the form, the list or the buttons" {
-  tab = open_finder()
+  tab = open_on(monday)
   choose_room(tab, "Birch")
   left_out = [css(".questions"), css("nav"), css(".slots"), css(".hint"), css("button")]
   expect left_out.all(target => tab.is_visible(target))

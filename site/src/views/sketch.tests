@@ -1,12 +1,12 @@
 import test_tabs { BoundingBox, BrowserTab, css }
 import ../building { rooms }
 import ../room { Room }
-import ../steps { choose_room, drawn_as, open_after_lunch, open_finder, open_on_tuesday, ringed }
+import ../steps { choose_room, drawn_as, monday, open_on, ringed, sunday, tuesday, verdict }
 
 with test_tabs
 
 test "the sketch seats everyone, and draws a line to all that she has to see" {
-  tab = open_finder()
+  tab = open_on(monday)
   choose_room(tab, "Birch")
   expect drawn_as(tab, "viewer") == ["6"]
   expect drawn_as(tab, "interpreter") == ["1"]
@@ -19,7 +19,7 @@ test "the sketch seats everyone, and draws a line to all that she has to see" {
 }
 
 test "the wedge is as wide as her angle, and is centered on the screen and the interpreter" {
-  tab = open_finder()
+  tab = open_on(monday)
   choose_room(tab, "Birch")
 
   // The screen's west edge bears -10.7°, and the interpreter's far shoulder 33.7°.
@@ -28,7 +28,7 @@ test "the wedge is as wide as her angle, and is centered on the screen and the i
 }
 
 test "chairs and pillars are drawn where the plan has them" {
-  tab = open_finder()
+  tab = open_on(monday)
   choose_room(tab, "Birch")
   interpreter = css("article .seat[data-role=interpreter]")
   expect tab.attribute(interpreter, "transform") == "translate(560 180) rotate(0.0)"
@@ -41,7 +41,7 @@ test "chairs and pillars are drawn where the plan has them" {
 }
 
 test "each window is labeled as it will be during the meeting" {
-  tab = open_finder()
+  tab = open_on(monday)
   expect tab.texts(css("article .fitting text"))
     == ["Bright window", "Window", "Window", "Screen and captions"]
   choose_room(tab, "Birch")
@@ -49,7 +49,7 @@ test "each window is labeled as it will be during the meeting" {
 }
 
 test "a room that she has chosen stays open, with nobody in it, once it's booked" {
-  tab = open_finder()
+  tab = open_on(monday)
   choose_room(tab, "Birch")
   tab.type("Start", "14:00")
   expect tab.texts(css("article h2")) == ["Birch"]
@@ -57,7 +57,7 @@ test "a room that she has chosen stays open, with nobody in it, once it's booked
 }
 
 test "an interpreter in a classroom's front row is drawn facing her, and not the screen" {
-  tab = open_finder()
+  tab = open_on(monday)
   tab.type("People, with you", "6")
   tab.click("Captions")
   choose_room(tab, "Gorse")
@@ -70,13 +70,13 @@ test "an interpreter in a classroom's front row is drawn facing her, and not the
 
 // Opens each room for a meeting with no screens, and tries every chair that works there.
 fn try_every_chair(tab: BrowserTab, check: fn(Room, Chair)) {
-  tab.type("Day", "2027-01-10")
+  tab.type("Day", sunday)
   for switch in ["Captions", "There's a presentation"] { tab.click(switch) }
   for plan in rooms {
     choose_room(tab, plan.name)
-    expect tab.count(css(".chair.clear")) > 0
-    for chair in plan.chairs {
-      if tab.count(css(".chair.clear[aria-label=\"Try chair {chair.number}\"]")) == 0 { continue }
+    working = ringed(tab)
+    expect not working.is_empty()
+    for chair in plan.chairs.filter(it => working.has(it.number)) {
       tab.press_in("Try chair {chair.number}", "enter")
       check(plan, chair)
     }
@@ -91,7 +91,7 @@ fn drawn_facing(tab: BrowserTab, chair: Chair) -> F64? {
 
 test "in a seating that works, nobody she has to see is drawn with their back to her" {
   set_time_limit(120s)
-  tab = open_finder()
+  tab = open_on(monday)
   tab.type("People, with you", "3")
   try_every_chair(tab, (plan, viewer) => {
     watched = drawn_as(tab, "speaker") + drawn_as(tab, "interpreter")
@@ -114,7 +114,7 @@ fn expect_names_to_fit(tab: BrowserTab) {
 }
 
 test "the interpreter's name isn't cut off at the end of Hazel's crescent" {
-  tab = open_finder()
+  tab = open_on(monday)
   tab.resize(390, 800)
   tab.type("People, with you", "2")
   tab.type("Start", "11:00")
@@ -128,7 +128,7 @@ test "the interpreter's name isn't cut off at the end of Hazel's crescent" {
 
 test "on a phone, every name fits in the sketch, whichever chair she tries" {
   set_time_limit(120s)
-  tab = open_finder()
+  tab = open_on(monday)
   tab.resize(390, 800)
   tab.type("People, with you", "2")
   tab.type("Start", "11:00")
@@ -140,7 +140,7 @@ test "on a phone, every name fits in the sketch, whichever chair she tries" {
 
 test "two interpreters are both named, and their names never run into each other" {
   set_time_limit(120s)
-  tab = open_finder()
+  tab = open_on(monday)
   tab.resize(390, 800)
   tab.type("People, with you", "2")
   tab.type("Start", "11:00")
@@ -159,7 +159,7 @@ test "two interpreters are both named, and their names never run into each other
 }
 
 test "the mark that she can't be seen isn't cut off at the end of Hazel's crescent" {
-  tab = open_finder()
+  tab = open_on(monday)
   tab.resize(390, 800)
   tab.type("People, with you", "10")
   tab.click("I sign")
@@ -183,7 +183,7 @@ fn expect_readable(tab: BrowserTab, selector: Str) {
 }
 
 test "the mark that she can't be seen is clear of the name of the window behind her" {
-  tab = open_on_tuesday()
+  tab = open_on(tuesday)
   tab.click("I sign")
   choose_room(tab, "Fern")
   tab.click("Try chair 3")
@@ -200,8 +200,7 @@ test "the mark that she can't be seen is clear of the name of the window behind 
 
 test "no name on a wall is written over, whichever chair she tries while she signs" {
   set_time_limit(120s)
-  tab = open_finder()
-  tab.type("Day", "2027-01-10")
+  tab = open_on(sunday)
   tab.type("People, with you", "3")
   tab.type("Start", each("9:30", "16:00"))
   tab.click("I sign")
@@ -217,12 +216,12 @@ test "no name on a wall is written over, whichever chair she tries while she sig
 
 test "the spare's name is whole and clear of all other writing, whichever chair she tries" {
   set_time_limit(120s)
-  tab = open_finder()
+  tab = open_on(monday)
   tab.resize(390, 800)
   tab.type("People, with you", "4")
   tab.type("Start", "11:00")
   tab.click("Two interpreters")
-  tab.type("Day", "2027-01-10")
+  tab.type("Day", sunday)
   for switch in ["Captions", "There's a presentation"] { tab.click(switch) }
 
   var marked = 0
@@ -270,7 +269,7 @@ fn expect_by_their_chairs(tab: BrowserTab, role: Str) {
 }
 
 test "in Gorse's front row, the interpreter's name is by their own chair, on paper too" {
-  tab = open_after_lunch()
+  tab = open_on(tuesday, start: "13:00")
   tab.type("People, with you", "6")
   tab.click("Captions")
   choose_room(tab, "Gorse")
@@ -281,17 +280,17 @@ test "in Gorse's front row, the interpreter's name is by their own chair, on pap
 }
 
 test "so it is for a chair that she tries, and no ring runs through it" {
-  tab = open_after_lunch()
+  tab = open_on(tuesday, start: "13:00")
   tab.type("People, with you", "4")
   tab.click("Captions")
   choose_room(tab, "Gorse")
   tab.click("Try chair 15")
-  expect tab.has_text(css(".verdict"), "Chair 15 works.") and drawn_as(tab, "interpreter") == ["7"]
+  expect verdict(tab).starts_with("Chair 15 works.") and drawn_as(tab, "interpreter") == ["7"]
   expect_by_their_chairs(tab, "interpreter")
 }
 
 test "an interpreter's name is clear of the mark that she can't be seen" {
-  tab = open_after_lunch()
+  tab = open_on(tuesday, start: "13:00")
   for switch in ["There's a presentation", "Two interpreters", "I sign"] { tab.click(switch) }
   choose_room(tab, "Gorse")
   tab.click("Try chair 1")
@@ -305,8 +304,7 @@ test "each name is drawn clear of the rest and by its own chair, whichever chair
   // These rooms have their chairs closest together.
   name = each("Cedar", "Gorse", "Hazel")
   plan = rooms.first_where(it => it.name == name) else panic("it's one of the rooms")
-  tab = open_finder()
-  tab.type("Day", "2027-01-10")
+  tab = open_on(sunday)
   tab.type("People, with you", "3")
   for switch in ["There's a presentation", "Captions", "Two interpreters", "I sign"] {
     tab.click(switch)
