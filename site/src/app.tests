@@ -1,5 +1,8 @@
 import test_tabs { css, open_blank_tab, open_tab }
-import ./steps { choose_room, monday, names_in, open_on, verdict, why_it_works }
+import ./steps {
+  card_of, choose_room, drawn_as, her_and_interpreters, monday, names_in, open_on, ringed, tuesday,
+  verdict, why_it_works,
+}
 
 with test_tabs
 
@@ -75,6 +78,64 @@ test "the interpreter's chair is counted only if there is one" {
   expect tab.is_visible("It has 5 chairs, and you need 6.")
   tab.click("Interpreter")
   expect names_in(tab, "ready").has("Elder")
+}
+
+test "the interpreter sits no farther off than they need to, and nor do the speakers" {
+  tab = open_on(tuesday)
+  expect names_in(tab, "ready") == ["Cedar", "Fern", "Hazel"]
+  expect names_in(tab, "with-blinds") == ["Birch"]
+  expect card_of(tab, "Birch") == "Close the east blind, then take chair 6."
+  expect card_of(tab, "Cedar") == "Take chair 7. Every speaker is within 4.2 m."
+  expect her_and_interpreters(tab) is ["7", "2" | "12"]
+  choose_room(tab, "Fern")
+  expect her_and_interpreters(tab) == ["4", "11"]
+
+  tab.click("Interpreter")
+  expect names_in(tab, "ready")[0] == "Cedar"
+  expect card_of(tab, "Cedar") == "Take chair 7. Every speaker is within 2.7 m."
+}
+
+test "two interpreters each have a chair, in every room that has a place for both" {
+  tab = open_on(tuesday)
+  tab.click("Two interpreters")
+  expect names_in(tab, "ready")[..2] == ["Cedar", "Hazel"]
+  expect her_and_interpreters(tab) == ["7", "2", "12"] and ringed(tab) == [4, 5, 7, 9, 10]
+  expect why_it_works(tab)[..2] == [
+    "You have a clear view of all 6 speakers, both interpreters, the presentation and the captions.",
+    "It takes 38° of your 60° to see both interpreters, the presentation and the captions.",
+  ]
+
+  tab.click("Ask for this room")
+  expect tab.has_text(css(".message"), "The interpreters need chairs 2 and 12.")
+  tab.click("Close")
+
+  choose_room(tab, "Hazel")
+  expect her_and_interpreters(tab) == ["9", "1", "17"]
+  choose_room(tab, "Birch")
+  expect card_of(tab, "Birch") == "Close the east blind, then take chair 6."
+  expect her_and_interpreters(tab) == ["6", "1", "2"]
+  expect card_of(tab, "Fern") == "It's free, but the east window has no blind."
+  expect card_of(tab, "Alder") == "It has 8 chairs, and you need 9."
+}
+
+test "a long meeting gets two interpreters, and both can see her sign" {
+  tab = open_on(tuesday)
+  advice = "Meetings over an hour usually need two interpreters."
+  tab.type("Start", "13:00")
+  expect not tab.is_visible(advice)
+  tab.type("Length", "2 hours")
+  expect tab.is_visible(advice)
+  tab.click("Two interpreters")
+  expect not tab.is_visible(advice)
+  expect names_in(tab, "ready") == ["Cedar", "Birch", "Hazel"]
+    and her_and_interpreters(tab) == ["10", "1", "2"]
+
+  tab.click("I sign")
+  expect names_in(tab, "ready") == ["Birch", "Hazel"] and names_in(tab, "with-blinds") == ["Cedar"]
+  choose_room(tab, "Cedar")
+  expect card_of(tab, "Cedar") == "Close the south blind, then take chair 7."
+  expect her_and_interpreters(tab) == ["7", "2", "12"]
+  expect why_it_works(tab).has("Both interpreters have a clear, well-lit view of you.")
 }
 
 test "a classroom suits a talk, but not a discussion" {
@@ -200,6 +261,33 @@ test "a room that works has its chair, its distance and its sketch on the shortl
   expect tab.texts(css(".ready .summary"))[0] == "Take chair 4. Every speaker is within 3.9 m."
   expect tab.count(css("nav .seat[data-role=viewer]")) == 3
   expect tab.count(css("nav .seat[data-role=speaker]")) == 3 * 6
+}
+
+test "on an ordinary morning, no card speaks of a turn" {
+  tab = open_on(tuesday)
+  expect names_in(tab, "ready") == ["Cedar", "Fern", "Hazel"]
+  expect tab.texts(css(".ready .summary")).map(it => it.cut('.').0)
+    == ["Take chair 7", "Take chair 4", "Take chair 10"]
+  expect tab.texts(css(".with-blinds .summary")) == ["Close the east blind, then take chair 6."]
+  expect not tab.has_text(css("nav"), "turn")
+}
+
+test "a room where every seating has a long turn comes later, and its card and banner say so" {
+  tab = open_on(tuesday)
+  tab.type("Viewing angle", "50")
+  tab.type("Faces within", "400")
+  expect names_in(tab, "ready")[..2] == ["Fern", "Cedar"]
+  choose_room(tab, "Cedar")
+
+  // From chair 5, the fan runs from the interpreter at 51.3° to the screen's far edge at 87.8°.
+  expect drawn_as(tab, "viewer") == ["5"] and drawn_as(tab, "interpreter") == ["13"]
+  expect verdict(tab) == "Take chair 5. Every speaker is within 3.9 m. You'd sit turned 70°."
+  expect verdict(tab) == card_of(tab, "Cedar")
+
+  tab.type("Faces within", "500")
+  tab.type("People, with you", "8")
+  tab.type("Start", "13:30")
+  expect names_in(tab, "ready").size == 3 and names_in(tab, "ready")[2] == "Cedar"
 }
 
 test "the page opens on the next working day" {

@@ -35,9 +35,20 @@ pub fn why_it_works(tab: BrowserTab) -> List<Text> { tab.texts(css(".assurances 
 // The lines of What goes wrong in this attempt.
 pub fn what_goes_wrong(tab: BrowserTab) -> List<Text> { tab.texts(css(".problems li")) }
 
+// The rows of Who sits where that come after the attendees'.
+pub fn last_rows(tab: BrowserTab) -> List<Text> {
+  cells = tab.texts(css("dt, dd"))
+  cells[cells.find_where(it => it is "Spare" | "Leave empty") else cells.size..]
+}
+
 // The numbers on the large sketch's chairs that have this role.
 pub fn drawn_as(tab: BrowserTab, role: Str) -> List<Text> {
   tab.texts(css("article .seat[data-role={role}] text"))
+}
+
+// Her chair, and then the interpreters'.
+pub fn her_and_interpreters(tab: BrowserTab) -> List<Text> {
+  drawn_as(tab, "viewer") + drawn_as(tab, "interpreter")
 }
 
 // The numbers of the chairs that are ringed on it.
@@ -50,4 +61,28 @@ pub fn ringed(tab: BrowserTab) -> List<Int> {
 // The start times that the strip gives this mark.
 pub fn times(tab: BrowserTab, standing: Str) -> Text {
   tab.texts(css(".slots [data-standing={standing}]")).join(" ")
+}
+
+// Copies the message, and returns the points that follow its opening.
+pub fn message_lines(tab: BrowserTab) -> List<Text> {
+  tab.click("Ask for this room")
+  tab.click("Copy the message")
+  (tab.copied() else panic("it was copied")).lines()[2..].map(line => "{line}")
+}
+
+// The sketch, Who sits where and the message all name this chair as the spare.
+pub fn expect_spare(tab: BrowserTab, number: Int) {
+  expect drawn_as(tab, "spare") == ["{number}"]
+  expect tab.texts(css("article .tag[data-role=spare]")) == ["Spare"]
+  expect last_rows(tab)[..2] == ["Spare", "chair {number}"]
+  expect message_lines(tab).filter(line => line.contains("one more"))
+    == ["- If one more person comes to listen, they can take chair {number}."]
+}
+
+pub fn expect_no_spare(tab: BrowserTab) {
+  expect not tab.screen().lower_ascii().contains("spare")
+  expect tab.count(css("[data-role=spare]")) == 0
+  if tab.is_visible("Ask for this room") {
+    expect not message_lines(tab).any(line => line.contains("one more"))
+  }
 }

@@ -1,5 +1,5 @@
 import test_tabs { css }
-import ../steps { choose_room, monday, open_on, times, verdict }
+import ../steps { card_of, choose_room, monday, names_in, open_on, times, tuesday, verdict }
 
 with test_tabs
 
@@ -13,6 +13,22 @@ test "the strip follows the sun and the diary, for the whole length of the meeti
   expect times(tab, "ready") == "11:00 11:30 12:00 12:30 13:00 16:00 16:30 17:00 17:30"
   tab.type("Length", "2 hours")
   expect times(tab, "booked") == "12:30 13:00 13:30 14:00 14:30 15:00 15:30"
+}
+
+test "a blind is closed just so that she can be seen, on the shortlist and on the strip" {
+  tab = open_on(tuesday)
+  tab.type("People, with you", "8")
+  tab.type("Start", "13:00")
+  expect names_in(tab, "ready") == ["Fern", "Hazel", "Birch", "Cedar"]
+  choose_room(tab, "Cedar")
+  expect times(tab, "with_blinds") == ""
+
+  tab.click("I sign")
+  expect names_in(tab, "ready") == ["Hazel", "Birch"]
+  expect card_of(tab, "Cedar") == "Close the south blind, then take chair 7."
+  expect card_of(tab, "Fern") == "It's free, but the south window has no blind."
+  expect times(tab, "with_blinds") == "10:00 10:30 11:00 11:30 12:00 12:30 13:00 13:30 14:00 14:30"
+  expect times(tab, "ready") == "8:00 8:30 9:00 9:30 15:00 15:30 16:00 16:30 17:00 17:30"
 }
 
 test "choosing a time moves the meeting, and keeps the room open" {

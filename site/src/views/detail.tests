@@ -1,7 +1,10 @@
+import random
 import test_tabs { BrowserTab, css }
+import ../building { rooms }
+import ../room { Wall }
 import ../steps {
-  card_of, choose_room, drawn_as, monday, names_in, open_on, ringed, tuesday, verdict,
-  what_goes_wrong,
+  card_of, choose_room, drawn_as, expect_no_spare, expect_spare, her_and_interpreters, monday,
+  names_in, open_on, ringed, tuesday, verdict, what_goes_wrong, why_it_works,
 }
 
 with test_tabs
@@ -58,6 +61,27 @@ test "a blind that she has opened stays open as she tries other chairs" {
   expect tab.texts(css("article .fitting text"))[0] == "Bright window"
 }
 
+test "a chair that she tries has a spare of its own" {
+  tab = open_on(tuesday)
+  choose_room(tab, "Cedar")
+  tab.click("Try chair 4")
+  expect verdict(tab).starts_with("Chair 4 works.")
+  expect_spare(tab, 6)
+  tab.click("Back to the suggestion")
+  expect_spare(tab, 8)
+}
+
+test "an attempt has no spare" {
+  tab = open_on(tuesday)
+  choose_room(tab, "Damson")
+  expect tab.is_visible("What goes wrong in this attempt")
+  expect_no_spare(tab)
+  choose_room(tab, "Cedar")
+  tab.click("Try chair 1")
+  expect tab.is_visible("What goes wrong in this attempt")
+  expect_no_spare(tab)
+}
+
 test "the hint says whether any chair works" {
   tab = open_birch()
   expect tab.texts(css("article .hint")) == ["Choose any chair to try it. The ringed ones work."]
@@ -110,31 +134,45 @@ test "a chair from which a hand has to be hidden isn't ringed, and doesn't work"
   expect verdict(tab) == "Chair 5 doesn't work, however the others sit."
 }
 
-test "on an ordinary morning, no card speaks of a turn" {
+test "while she signs, a chair against a bright window doesn't work, and she's marked in it" {
   tab = open_on(tuesday)
+  seen = "The interpreter has a clear, well-lit view of you."
+  choose_room(tab, "Fern")
+  expect ringed(tab) == [2, 3, 4] and not why_it_works(tab).has(seen)
+
+  tab.click("I sign")
   expect names_in(tab, "ready") == ["Cedar", "Fern", "Hazel"]
-  expect tab.texts(css(".ready .summary")).map(it => it.cut('.').0)
-    == ["Take chair 7", "Take chair 4", "Take chair 10"]
-  expect tab.texts(css(".with-blinds .summary")) == ["Close the east blind, then take chair 6."]
-  expect not tab.has_text(css("nav"), "turn")
+  expect names_in(tab, "with-blinds") == ["Birch"]
+  expect ringed(tab) == [4] and her_and_interpreters(tab) == ["4", "2"]
+  expect why_it_works(tab).has(seen) and tab.count(css(".unseen")) == 0
+
+  tab.click("Try chair 3")
+  expect verdict(tab) == "Chair 3 doesn't work, however the others sit."
+  expect what_goes_wrong(tab)
+    == ["The interpreter can't see you: you'd be seen against the bright east window."]
+  expect tab.texts(css("article .unseen")) == ["You, unseen"]
+  expect tab.attribute(css("article .unseen circle"), "cx") == tab.attribute("Try chair 3", "cx")
+  expect tab.attribute(css("article .unseen circle"), "cy") == tab.attribute("Try chair 3", "cy")
 }
 
-test "a room where every seating has a long turn comes later, and its card and banner say so" {
+test "while she signs, she can't sit in Gorse's dark corner" {
+  tab = open_on(tuesday, start: "13:00")
+  for switch in ["There's a presentation", "Captions"] { tab.click(switch) }
+  choose_room(tab, "Gorse")
+  expect ringed(tab) == [1, 2, 3, 4]
+  tab.click("I sign")
+  expect ringed(tab) == [1, 2, 3]
+  tab.click("Try chair 4")
+  expect what_goes_wrong(tab) == ["The interpreter can't see you: you'd be in shadow."]
+}
+
+test "a chair is left empty where a speaker would cover part of her" {
   tab = open_on(tuesday)
-  tab.type("Viewing angle", "50")
-  tab.type("Faces within", "400")
-  expect names_in(tab, "ready")[..2] == ["Fern", "Cedar"]
-  choose_room(tab, "Cedar")
-
-  // From chair 5, the fan runs from the interpreter at 51.3° to the screen's far edge at 87.8°.
-  expect drawn_as(tab, "viewer") == ["5"] and drawn_as(tab, "interpreter") == ["13"]
-  expect verdict(tab) == "Take chair 5. Every speaker is within 3.9 m. You'd sit turned 70°."
-  expect verdict(tab) == card_of(tab, "Cedar")
-
-  tab.type("Faces within", "500")
-  tab.type("People, with you", "8")
-  tab.type("Start", "13:30")
-  expect names_in(tab, "ready").size == 3 and names_in(tab, "ready")[2] == "Cedar"
+  tab.type("People, with you", "3")
+  tab.type("Start", "13:00")
+  for switch in ["Captions", "I sign"] { tab.click(switch) }
+  choose_room(tab, "Hazel")
+  expect her_and_interpreters(tab) == ["7", "2"] and drawn_as(tab, "empty").has("6")
 }
 
 test "a chair with a long turn isn't suggested over one without, but she may still take it" {
@@ -205,4 +243,77 @@ test "a blind that she closed stays closed, though the room doesn't need it" {
   tab.click("Try chair 7")
   tab.type("Start", "13:30")
   expect verdict(tab) == "Chair 7 works, with the south blind closed."
+}
+
+// The rest checks that what she sees in a room depends on what she chose there, and not on the
+// order she chose it in.
+
+// What she has done in the open room. Switching a blind also keeps her in the chair that she had.
+data Choices { chair: Text? = none, is_closed: Map<Wall, Bool> = Map() }
+
+fn switch_for(wall: Wall) -> Text { "Close the {wall.name} blind" }
+
+// Each switch that's shown, and whether it's on.
+fn switches(tab: BrowserTab) -> List<(Wall, Bool)> {
+  Wall.all
+    .filter(wall => tab.texts(css(".notes label")).has(switch_for(wall)))
+    .map(wall => (wall, tab.is_checked(switch_for(wall))))
+}
+
+// Opens the room for the meeting that the form shows, and only then makes her choices.
+fn start_afresh(tab: BrowserTab, name: Str, choices: Choices) {
+  choose_room(tab, "Elder")
+  choose_room(tab, name)
+  for (wall, is_closed) in switches(tab) {
+    if choices.is_closed.get(wall) == not is_closed { tab.click(switch_for(wall)) }
+  }
+
+  if choices.chair is some(number) { tab.press_in("Try chair {number}", "enter") }
+}
+
+test "a chair and blinds that she chose for one meeting are judged as if chosen for the next" {
+  set_time_limit(120s)
+
+  // In the sun, each room needs a blind for this many people while she signs, and none for two.
+  (name, crowd) = each(("Birch", "7"), ("Cedar", "8"), ("Hazel", "11"))
+  plan = rooms.first_where(it => it.name == name) else panic("it's one of the rooms")
+  (tab, fresh) = (open_on(tuesday), open_on(tuesday))
+  tab.click("I sign")
+  choose_room(tab, name)
+
+  var dice = random.new(1), choices = Choices {}, switched = 0
+  for _ in 0..30 {
+    people = if dice.below(4) == 0 { "2" } else { crowd }
+    start = ["9:30", "13:00", "16:00"][dice.below(3)]
+    for it in [tab, fresh] {
+      it.type("People, with you", people)
+      it.type("Start", start)
+    }
+
+    start_afresh(fresh, name, choices)
+    expect switches(tab) == switches(fresh)
+    expect tab.texts(css("article")) == fresh.texts(css("article"))
+
+    match dice.below(5) {
+      0 | 1 => {
+        number = "{1 + dice.below(plan.chairs.size)}"
+        tab.press_in("Try chair {number}", "enter")
+        choices.chair = number
+      }
+      2 | 3 => {
+        (wall, is_closed) = switches(tab).first() else continue
+        choices.chair = drawn_as(tab, "viewer")[0]
+        choices.is_closed[wall] = not is_closed
+        tab.click(switch_for(wall))
+        switched += 1
+      }
+      else => {
+        // Choosing a time from the strip ends a trial.
+        tab.click(css(".slots [aria-current=true]"))
+        choices = Choices {}
+      }
+    }
+  }
+
+  expect switched > 1
 }

@@ -1,7 +1,7 @@
 import json
 import test_tabs { BrowserTab, css }
 import ../request { usual_needs }
-import ../steps { monday, open_on }
+import ../steps { card_of, monday, open_on, tuesday }
 
 with test_tabs
 
@@ -92,4 +92,30 @@ test "the form recommends a second interpreter while a meeting of over an hour h
   expect tab.is_visible(advice)
   tab.click("Two interpreters")
   expect not tab.is_visible(advice)
+}
+
+test "older saved needs are kept, and both switches wait unseen while Interpreter is off" {
+  tab = open_on(tuesday)
+  tab.store(
+    :local,
+    "needs",
+    `{"has_interpreter":true,"has_captions":false,"angle":"deg_50","reach":400}`,
+  )
+  tab.reload()
+  tab.type("Day", tuesday)
+  expect tab.texts(css(".needs b")) == ["50°", "4.0 m"]
+  expect not tab.is_checked("Captions") and not tab.is_checked("I sign")
+
+  tab.click("Interpreter")
+  unaided = tab.screen()
+  for switch in ["Interpreter", "I sign", "Two interpreters", "Interpreter"] { tab.click(switch) }
+  expect not tab.is_visible("I sign") and not tab.is_visible("Two interpreters")
+  expect card_of(tab, "Elder") == "It has 5 chairs, and you need 7."
+  expect tab.screen() == unaided
+
+  tab.click("Interpreter")
+  expect tab.is_checked("I sign") and tab.is_checked("Two interpreters")
+  expect card_of(tab, "Elder") == "It has 5 chairs, and you need 9."
+  tab.reload()
+  expect tab.is_checked("I sign") and not tab.is_checked("Two interpreters")
 }

@@ -1,6 +1,7 @@
 import test_tabs { css }
 import ../steps {
-  card_of, choose_room, drawn_as, monday, open_on, tuesday, verdict, what_goes_wrong, why_it_works,
+  card_of, choose_room, drawn_as, expect_no_spare, expect_spare, last_rows, message_lines, monday,
+  open_on, tuesday, verdict, what_goes_wrong, why_it_works,
 }
 
 with test_tabs
@@ -31,6 +32,66 @@ test "the notes leave out what she isn't using" {
   expect lines.size == 4 and lines[0] == "You have a clear view of the speaker."
   expect lines[3] == "You'd see the speaker in chair 2 from the side."
   expect tab.count(css("article .wedge")) == 0
+}
+
+test "Cedar's spare is chair 8, which is no longer to be left empty" {
+  tab = open_on(tuesday)
+  choose_room(tab, "Cedar")
+  expect drawn_as(tab, "viewer") == ["7"] and drawn_as(tab, "interpreter") == ["2"]
+  expect_spare(tab, 8)
+  expect last_rows(tab) == ["Spare", "chair 8", "Leave empty", "chairs 1, 3, 11 and 13"]
+  expect message_lines(tab)[3..5] == [
+    "- If one more person comes to listen, they can take chair 8.",
+    "- Please leave chairs 1, 3, 11 and 13 empty.",
+  ]
+}
+
+test "Hazel's spare is chair 7, and Birch's is the lower of two that are as far" {
+  tab = open_on(tuesday)
+  choose_room(tab, "Hazel")
+  expect_spare(tab, 7)
+  choose_room(tab, "Birch")
+  expect tab.is_checked("Close the east blind")
+  expect_spare(tab, 5)
+  expect last_rows(tab)[2..] == ["Leave empty", "chairs 7 and 8"]
+}
+
+test "the last empty chair is the spare, and a full room works without one" {
+  tab = open_on(tuesday)
+  tab.type("People, with you", "9")
+  tab.type("Start", "13:00")
+  choose_room(tab, "Birch")
+  expect_spare(tab, 7)
+  expect last_rows(tab) == ["Spare", "chair 7"]
+  expect not message_lines(tab).any(line => line.contains("Please leave"))
+
+  tab.type("People, with you", "10")
+  expect verdict(tab).starts_with("Take chair")
+  expect drawn_as(tab, "empty").is_empty() and last_rows(tab).is_empty()
+  expect_no_spare(tab)
+}
+
+test "the spare is farthest from the screen even when that's off" {
+  tab = open_on(tuesday, start: "13:00")
+  for switch in ["There's a presentation", "Captions"] { tab.click(switch) }
+  choose_room(tab, "Gorse")
+  expect_spare(tab, 11)
+  expect drawn_as(tab, "empty").has("16")
+}
+
+test "a chair that's empty so that she can see isn't spared" {
+  tab = open_on(tuesday)
+
+  // From chair 5, the four chairs along her side are in front of the screen.
+  choose_room(tab, "Cedar")
+  tab.click("Try chair 5")
+  expect_spare(tab, 13)
+  expect last_rows(tab)[2..] == ["Leave empty", "chairs 1, 2, 3 and 4"]
+
+  choose_room(tab, "Fern")
+  expect_no_spare(tab)
+  expect last_rows(tab) == ["Leave empty", "chairs 1, 3 and 5"]
+  expect message_lines(tab).has("- Please leave chairs 1, 3 and 5 empty.")
 }
 
 test "a room that's ruled out shows an attempt, and what's wrong with it" {

@@ -2,7 +2,9 @@ import random
 import test_tabs { BrowserTab, css, role, wait }
 import time
 import ../building { rooms }
-import ../steps { choose_room, monday, open_on }
+import ../steps {
+  choose_room, drawn_as, expect_spare, last_rows, message_lines, monday, open_on, tuesday,
+}
 
 with test_tabs
 
@@ -49,12 +51,23 @@ test "the message places listeners, and leaves out what she isn't using" {
   tab.type("Who speaks", "2 others")
   choose_room(tab, "Elder")
   tab.click("Try chair 3")
-  tab.click("Ask for this room")
-  tab.click("Copy the message")
-  expect (tab.copied() else "").lines()[2..] == [
+  expect message_lines(tab) == [
     "- I'll sit in chair 3.",
     "- Anyone who will speak should take chair 2 or 4.",
     "- Anyone else should take chair 1 or 5.",
+  ]
+}
+
+test "the message has the listeners, then the spare, and then what's left empty" {
+  tab = open_on(tuesday)
+  tab.type("People, with you", "8")
+  tab.type("Who speaks", "2 others")
+  choose_room(tab, "Fern")
+  expect_spare(tab, 9)
+  expect message_lines(tab)[3..6] == [
+    "- Anyone else should take chair 3, 4, 5, 7 or 8.",
+    "- If one more person comes to listen, they can take chair 9.",
+    "- Please leave chair 2 empty.",
   ]
 }
 
@@ -198,4 +211,13 @@ test "the printout has what the organizer needs, and not the form, the list or t
     "chair 5",
     "chairs 7 and 8",
   ]
+}
+
+test "the printout has the mark and the row, and no other drawing shows the spare" {
+  tab = open_on(tuesday)
+  expect tab.count(css("nav [data-role=spare], .figure[data-chair='8']")) == 0
+  expect tab.count(css("[aria-current=true] .seat[data-role=empty]")) == 5
+  tab.set_printing(true)
+  expect tab.texts(css("article .tag")) == ["You", "Interpreter", "Spare"]
+  expect drawn_as(tab, "spare") == ["8"] and last_rows(tab)[..2] == ["Spare", "chair 8"]
 }

@@ -27,6 +27,21 @@ test "the wedge is as wide as her angle, and is centered on the screen and the i
   expect tab.attribute(css("article .wedge"), "points") == "0,0 -1155,-2000 1155,-2000"
 }
 
+test "both interpreters are in each drawing, and on the printout" {
+  tab = open_on(tuesday)
+  tab.click("Two interpreters")
+  expect tab.count(css("[aria-current=true] .seat[data-role=interpreter]")) == 2
+  expect tab.count(css("article [data-to=interpreter]")) == 2
+  expect tab.texts(css(".figure[data-role=interpreter][data-aspect=lit]")).sorted() == ["12", "2"]
+
+  // They're evenly on either side of the screen, so she looks due west.
+  expect tab.attribute(css("article .wedge"), "transform") == "translate(685 240) rotate(-90.0)"
+
+  tab.set_printing(true)
+  expect tab.texts(css("article .tag")) == ["You", "Interpreter", "Interpreter", "Spare"]
+  expect tab.texts(css("dt, dd"))[..4] == ["You", "chair 7", "Interpreters", "chairs 2 and 12"]
+}
+
 test "chairs and pillars are drawn where the plan has them" {
   tab = open_on(monday)
   choose_room(tab, "Birch")
