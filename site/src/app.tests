@@ -154,6 +154,26 @@ test "a meeting that shrinks can't have more speakers than people" {
   expect names_in(tab, "ready").has("Elder")
 }
 
+test "the number of speakers comes back when the meeting grows again" {
+  tab = open_on(tuesday, start: "13:00")
+  tab.type("Who speaks", "3 others")
+  tab.type("People, with you", "4")
+
+  // "Everyone" is the option that has no value.
+  expect tab.value("Who speaks") == ""
+  tab.type("People, with you", "8")
+  expect tab.value("Who speaks") == "3"
+  expect tab.texts(css("article h2")) == ["Fern"] and drawn_as(tab, "viewer") == ["6"]
+  expect drawn_as(tab, "speaker").size == 3 and drawn_as(tab, "listener").size == 4
+}
+
+test "where just one room works, the heading says so" {
+  tab = open_on(tuesday, start: "13:00")
+  tab.type("People, with you", "11")
+  expect tab.texts(css("nav h2")) == ["1 room works", "7 ruled out"]
+  expect card_of(tab, "Hazel") == "Take chair 9. Every speaker is within 4.8 m."
+}
+
 test "when nothing works, the page says what to try" {
   tab = open_on(monday)
   advice = "Try another time, fewer speakers, a wider angle or a longer distance."

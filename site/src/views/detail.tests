@@ -38,6 +38,18 @@ test "she can try a chair by pointer or by keys, and go back" {
   expect drawn_as(tab, "viewer") == ["6"] and tab.count(css(".assurances")) == 1
 }
 
+test "in a room that's ruled out, Start over goes back to the first attempt" {
+  tab = open_on(tuesday, start: "13:00")
+  choose_room(tab, "Damson")
+  expect drawn_as(tab, "viewer") == ["5"] and tab.count(css(".banner button")) == 0
+  tab.click("Try chair 1")
+  expect verdict(tab) == "Chair 1 doesn't work, however the others sit."
+  expect tab.texts(css(".banner button")) == ["Start over"]
+  tab.click("Start over")
+  expect drawn_as(tab, "viewer") == ["5"]
+  expect verdict(tab) == "It's free, but a pillar gets in the way."
+}
+
 test "a chair is ringed just if trying it works" {
   tab = open_on(monday)
   for number in 1..=11 {
@@ -234,6 +246,17 @@ test "a blind that she opened waits while the sun is off it, and leaves the othe
   expect verdict(tab) == "Chair 9 doesn't work, however the others sit."
   tab.click("Back to the suggestion")
   expect verdict(tab) == "Close the east blind, then take chair 9."
+}
+
+test "a blind that she opened is still open after a time when the room is booked" {
+  tab = open_on("2027-03-01")
+  choose_room(tab, "Birch")
+  tab.click("Close the east blind")
+  tab.type("Start", "14:00")
+  expect verdict(tab) == "Booked 14:00–16:00: Sprint planning."
+  tab.type("Start", "9:30")
+  expect not tab.is_checked("Close the east blind")
+  expect verdict(tab) == "Chair 6 doesn't work, however the others sit."
 }
 
 test "a blind that she closed stays closed, though the room doesn't need it" {

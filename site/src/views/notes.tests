@@ -134,6 +134,18 @@ test "the distances aren't blamed where only a wider angle would help" {
   expect verdict(tab).starts_with("Take chair")
 }
 
+test "where it would take blinds on two walls, the card names one, and the attempt both" {
+  tab = open_on(tuesday, start: "10:30")
+  tab.type("People, with you", "8")
+  tab.click("I sign")
+  expect card_of(tab, "Fern") == "It's free, but the east window has no blind."
+  choose_room(tab, "Fern")
+  expect what_goes_wrong(tab) == [
+    "Against the bright east window: the speakers in chairs 2, 3 and 4.",
+    "The interpreter can't see you: you'd be seen against the bright south window.",
+  ]
+}
+
 test "an attempt that hides one of the interpreter's hands says so" {
   tab = open_on(tuesday)
   tab.type("People, with you", "3")
@@ -171,6 +183,21 @@ test "an attempt takes no wider an angle than the lowest step that would do" {
   for (chair, degrees) in [(7, 53), (5, 67)] {
     tab.click("Try chair {chair}")
     expect what_goes_wrong(tab) == ["Wider than your 50°: it takes {degrees}° to see {things}."]
+  }
+}
+
+test "where no step of the slider would do, the attempt gives the angle that it takes" {
+  tab = open_on(tuesday, start: "13:00")
+  tab.type("People, with you", "2")
+  tab.click("Two interpreters")
+  choose_room(tab, "Birch")
+  tab.click("Try chair 1")
+
+  things = "both interpreters, the presentation and the captions"
+  for angle in ["60", "110"] {
+    tab.type("Viewing angle", angle)
+    expect drawn_as(tab, "interpreter") == ["10", "11"]
+    expect what_goes_wrong(tab) == ["Wider than your {angle}°: it takes 116° to see {things}."]
   }
 }
 

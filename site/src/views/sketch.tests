@@ -42,6 +42,19 @@ test "both interpreters are in each drawing, and on the printout" {
   expect tab.texts(css("dt, dd"))[..4] == ["You", "chair 7", "Interpreters", "chairs 2 and 12"]
 }
 
+test "two interpreters each have a name, unless the two would run into each other" {
+  tab = open_on(tuesday, start: "13:00")
+  names = css("article .tag[data-role=interpreter]")
+  tab.click("Two interpreters")
+  choose_room(tab, "Birch")
+  expect drawn_as(tab, "interpreter") == ["1", "2"]
+  expect tab.texts(names) == ["Interpreter", "Interpreter"]
+
+  tab.type("Length", "2 hours")
+  choose_room(tab, "Cedar")
+  expect drawn_as(tab, "interpreter") == ["1", "2"] and tab.texts(names) == ["Interpreters"]
+}
+
 test "chairs and pillars are drawn where the plan has them" {
   tab = open_on(monday)
   choose_room(tab, "Birch")
