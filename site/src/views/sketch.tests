@@ -96,15 +96,23 @@ test "an interpreter in a classroom's front row is drawn facing her, and not the
     == "rotate(-135.0)"
 }
 
-// Opens each room for a meeting with no screens, and tries every chair that works there.
-fn try_every_chair(tab: BrowserTab, check: fn(Room, Chair)) {
-  tab.type("Day", sunday)
+fn turn_off_screens(tab: BrowserTab) {
   for switch in ["Captions", "There's a presentation"] { tab.click(switch) }
-  for plan in rooms {
+}
+
+// Opens each room, and tries every chair that works there, or with `attempts_too` every chair.
+fn try_every_chair(
+  tab: BrowserTab,
+  plans: [Room],
+  check: fn(Room, Chair),
+  attempts_too: Bool = false,
+) {
+  for plan in plans {
     choose_room(tab, plan.name)
     working = ringed(tab)
-    expect not working.is_empty()
-    for chair in plan.chairs.filter(it => working.has(it.number)) {
+    chairs = plan.chairs.filter(it => attempts_too or working.has(it.number))
+    expect not chairs.is_empty()
+    for chair in chairs {
       tab.press_in("Try chair {chair.number}", "enter")
       check(plan, chair)
     }
@@ -119,9 +127,10 @@ fn drawn_facing(tab: BrowserTab, chair: Chair) -> F64? {
 
 test "in a seating that works, nobody she has to see is drawn with their back to her" {
   set_time_limit(120s)
-  tab = open_on(monday)
+  tab = open_on(sunday)
   tab.type("People, with you", "3")
-  try_every_chair(tab, (plan, viewer) => {
+  turn_off_screens(tab)
+  try_every_chair(tab, rooms, (plan, viewer) => {
     watched = drawn_as(tab, "speaker") + drawn_as(tab, "interpreter")
     expect watched.size == 3
     for chair in plan.chairs.filter(it => watched.has("{it.number}")) {
@@ -133,139 +142,11 @@ test "in a seating that works, nobody she has to see is drawn with their back to
   })
 }
 
-fn expect_names_to_fit(tab: BrowserTab) {
-  frame = tab.bounding_box(css("article .sketch"))
-  for it in tab.bounding_boxes(css("article .sketch text")) {
-    expect frame.x <= it.x and it.x + it.width <= frame.x + frame.width
-    expect frame.y <= it.y and it.y + it.height <= frame.y + frame.height
-  }
-}
-
-test "the interpreter's name isn't cut off at the end of Hazel's crescent" {
-  tab = open_on(monday)
-  tab.resize(390, 800)
-  tab.type("People, with you", "2")
-  tab.type("Start", "11:00")
-  tab.type("Faces within", "350")
-  for switch in ["Captions", "There's a presentation"] { tab.click(switch) }
-  choose_room(tab, "Hazel")
-  tab.press_in("Try chair 8", "enter")
-  expect drawn_as(tab, "interpreter") == ["7"]
-  expect_names_to_fit(tab)
-}
-
-test "on a phone, every name fits in the sketch, whichever chair she tries" {
-  set_time_limit(120s)
-  tab = open_on(monday)
-  tab.resize(390, 800)
-  tab.type("People, with you", "2")
-  tab.type("Start", "11:00")
-
-  // A short reach keeps the interpreter on her own side of a large room, and so by a wall.
-  tab.type("Faces within", each("300", "500"))
-  try_every_chair(tab, (_, _) => expect_names_to_fit(tab))
-}
-
-test "two interpreters are both named, and their names never run into each other" {
-  set_time_limit(120s)
-  tab = open_on(monday)
-  tab.resize(390, 800)
-  tab.type("People, with you", "2")
-  tab.type("Start", "11:00")
-  tab.click("Two interpreters")
-  try_every_chair(tab, (_, _) => {
-    names = css("article .tag[data-role=interpreter]")
-    expect drawn_as(tab, "interpreter").size == 2
-    expect_names_to_fit(tab)
-    if tab.bounding_boxes(names) is [a, b] {
-      expect max(a.x, b.x) >= min(a.x + a.width, b.x + b.width)
-        or max(a.y, b.y) >= min(a.y + a.height, b.y + b.height)
-    } else {
-      expect tab.texts(names) == ["Interpreters"]
-    }
-  })
-}
-
-test "the mark that she can't be seen isn't cut off at the end of Hazel's crescent" {
-  tab = open_on(monday)
-  tab.resize(390, 800)
-  tab.type("People, with you", "10")
-  tab.click("I sign")
-  choose_room(tab, "Hazel")
-  tab.press_in("Try chair 7", "enter")
-  expect tab.texts(css("article .unseen")) == ["You, unseen"]
-  expect_names_to_fit(tab)
-}
+// The rest measures the names on the sketch, as Chromium draws them.
 
 fn overlap(a: BoundingBox, b: BoundingBox) -> Bool {
   max(a.x, b.x) < min(a.x + a.width, b.x + b.width)
     and max(a.y, b.y) < min(a.y + a.height, b.y + b.height)
-}
-
-// Each of these overlaps no writing on the sketch but itself.
-fn expect_readable(tab: BrowserTab, selector: Str) {
-  writing = tab.bounding_boxes(css("article .sketch text"))
-  for name in tab.bounding_boxes(css("article {selector}")) {
-    expect writing.count(other => overlap(name, other)) == 1
-  }
-}
-
-test "the mark that she can't be seen is clear of the name of the window behind her" {
-  tab = open_on(tuesday)
-  tab.click("I sign")
-  choose_room(tab, "Fern")
-  tab.click("Try chair 3")
-  expect tab.texts(css("article .unseen")) == ["You, unseen"]
-  expect tab.texts(css("article [data-kind=bright] text")) == ["Bright window"]
-  expect_readable(tab, ".sketch text")
-  expect_names_to_fit(tab)
-
-  // The name is still alongside its window.
-  glass = tab.bounding_box(css("article [data-kind=bright] rect"))
-  name = tab.bounding_box(css("article [data-kind=bright] text"))
-  expect glass.y <= name.y and name.y + name.height <= glass.y + glass.height
-}
-
-test "no name on a wall is written over, whichever chair she tries while she signs" {
-  set_time_limit(120s)
-  tab = open_on(sunday)
-  tab.type("People, with you", "3")
-  tab.type("Start", each("9:30", "16:00"))
-  tab.click("I sign")
-  for plan in rooms.filter(it => it.name is "Alder" | "Birch" | "Fern" | "Hazel") {
-    choose_room(tab, plan.name)
-    for chair in plan.chairs {
-      tab.press_in("Try chair {chair.number}", "enter")
-      expect_readable(tab, ".fitting text")
-      expect_names_to_fit(tab)
-    }
-  }
-}
-
-test "the spare's name is whole and clear of all other writing, whichever chair she tries" {
-  set_time_limit(120s)
-  tab = open_on(monday)
-  tab.resize(390, 800)
-  tab.type("People, with you", "4")
-  tab.type("Start", "11:00")
-  tab.click("Two interpreters")
-  tab.type("Day", sunday)
-  for switch in ["Captions", "There's a presentation"] { tab.click(switch) }
-
-  var marked = 0
-  for plan in rooms {
-    choose_room(tab, plan.name)
-    for number in ringed(tab) {
-      tab.press_in("Try chair {number}", "enter")
-      if drawn_as(tab, "spare").is_empty() { continue }
-      expect tab.texts(css("article .tag[data-role=spare]")) == ["Spare"]
-      expect_readable(tab, ".tag[data-role=spare]")
-      expect_names_to_fit(tab)
-      marked += 1
-    }
-  }
-
-  expect marked > 30
 }
 
 fn middle_of(box: BoundingBox) -> BoundingBox {
@@ -278,22 +159,78 @@ fn gap(name: BoundingBox, chair: BoundingBox) -> F64 {
   (x - x.clamp(name.x, name.x + name.width)).hypot(y - y.clamp(name.y, name.y + name.height))
 }
 
-// As they're drawn, the names for this role are nearest its chairs, both at their middles and at
-// their edges, and no ring or other writing runs through them.
-fn expect_by_their_chairs(tab: BrowserTab, role: Str) {
+// No writing on the sketch is cut off, or overlaps any but itself.
+fn expect_it_is_all_readable(tab: BrowserTab) {
+  frame = tab.bounding_box(css("article .sketch"))
+  writing = tab.bounding_boxes(css("article .sketch text"))
+  for it in writing {
+    expect frame.x <= it.x and it.x + it.width <= frame.x + frame.width
+    expect frame.y <= it.y and it.y + it.height <= frame.y + frame.height
+    expect writing.count(other => overlap(it, other)) == 1
+  }
+}
+
+// All of the writing can be read, and her chair, the interpreters' and the spare are named. A name
+// is nearest its own chairs, both at its middle and at its edges, and no ring runs through it.
+fn expect_clear_names(tab: BrowserTab) {
+  expect_it_is_all_readable(tab)
   chairs = tab.bounding_boxes(css("article .seat circle"))
-  own = tab.bounding_boxes(css("article .seat[data-role={role}] circle"))
-  names = tab.bounding_boxes(css("article .tag[data-role={role}]"))
 
   // Her chair is 40 cm across, and the outside of a ring is 35.5 cm from the middle of one.
   ring = tab.bounding_box(css("article .seat[data-role=viewer] circle")).width * 35.5 / 40.0
-  expect names.all(name => chairs.all(chair => gap(name, chair) >= ring))
-  expect_readable(tab, ".tag[data-role={role}]")
 
-  for marks in [names, names.map(middle_of)] {
-    nearest = marks.flat_map(mark => chairs.sorted_by(it => gap(mark, it))[..own.size / names.size])
-    expect own.all(chair => nearest.has(chair))
+  for role in ["viewer", "interpreter", "spare"] {
+    own = drawn_as(tab, role).map(it => chairs[(it.to_int() else panic("it's a number")) - 1])
+    if own.is_empty() { continue }
+    tags = css("article .tag[data-role={role}]")
+    names = tab.bounding_boxes(tags)
+    expect names.size == own.size or tab.texts(tags) == ["Interpreters"]
+    expect names.all(name => chairs.all(chair => gap(name, chair) >= ring))
+
+    share = own.size / names.size
+    for marks in [names, names.map(middle_of)] {
+      nearest = marks.flat_map(mark => chairs.sorted_by(it => gap(mark, it))[..share])
+      expect own.all(chair => nearest.has(chair))
+    }
   }
+}
+
+test "the interpreter's name isn't cut off at the end of Hazel's crescent" {
+  tab = open_on(monday, start: "11:00")
+  tab.resize(390, 800)
+  tab.type("People, with you", "2")
+  tab.type("Faces within", "350")
+  turn_off_screens(tab)
+  choose_room(tab, "Hazel")
+  tab.press_in("Try chair 8", "enter")
+  expect drawn_as(tab, "interpreter") == ["7"]
+  expect_clear_names(tab)
+}
+
+test "the mark that she can't be seen isn't cut off at the end of Hazel's crescent" {
+  tab = open_on(monday)
+  tab.resize(390, 800)
+  tab.type("People, with you", "10")
+  tab.click("I sign")
+  choose_room(tab, "Hazel")
+  tab.press_in("Try chair 7", "enter")
+  expect tab.texts(css("article .unseen")) == ["You, unseen"]
+  expect_clear_names(tab)
+}
+
+test "the mark that she can't be seen is clear of the name of the window behind her" {
+  tab = open_on(tuesday)
+  tab.click("I sign")
+  choose_room(tab, "Fern")
+  tab.click("Try chair 3")
+  expect tab.texts(css("article .unseen")) == ["You, unseen"]
+  expect tab.texts(css("article [data-kind=bright] text")) == ["Bright window"]
+  expect_clear_names(tab)
+
+  // The name is still alongside its window.
+  glass = tab.bounding_box(css("article [data-kind=bright] rect"))
+  name = tab.bounding_box(css("article [data-kind=bright] text"))
+  expect glass.y <= name.y and name.y + name.height <= glass.y + glass.height
 }
 
 test "in Gorse's front row, the interpreter's name is by their own chair, on paper too" {
@@ -302,9 +239,9 @@ test "in Gorse's front row, the interpreter's name is by their own chair, on pap
   tab.click("Captions")
   choose_room(tab, "Gorse")
   expect drawn_as(tab, "interpreter") == ["9"]
-  expect_by_their_chairs(tab, "interpreter")
+  expect_clear_names(tab)
   tab.set_printing(true)
-  expect_by_their_chairs(tab, "interpreter")
+  expect_clear_names(tab)
 }
 
 test "so it is for a chair that she tries, and no ring runs through it" {
@@ -314,7 +251,7 @@ test "so it is for a chair that she tries, and no ring runs through it" {
   choose_room(tab, "Gorse")
   tab.click("Try chair 15")
   expect verdict(tab).starts_with("Chair 15 works.") and drawn_as(tab, "interpreter") == ["7"]
-  expect_by_their_chairs(tab, "interpreter")
+  expect_clear_names(tab)
 }
 
 test "an interpreter's name is clear of the mark that she can't be seen" {
@@ -323,28 +260,63 @@ test "an interpreter's name is clear of the mark that she can't be seen" {
   choose_room(tab, "Gorse")
   tab.click("Try chair 1")
   expect tab.texts(css("article .unseen")) == ["You, unseen"]
-  for role in ["viewer", "interpreter"] { expect_by_their_chairs(tab, role) }
+  expect drawn_as(tab, "interpreter").size == 2
+  expect_clear_names(tab)
 }
 
-test "each name is drawn clear of the rest and by its own chair, whichever chair she tries" {
+test "on a phone, the names are clear from every chair that works" {
   set_time_limit(120s)
+  tab = open_on(sunday, start: "11:00")
+  tab.resize(390, 800)
+  tab.type("People, with you", "2")
+  turn_off_screens(tab)
 
-  // These rooms have their chairs closest together.
+  // A short reach keeps the interpreter on her own side of a large room, and so by a wall.
+  (reach, interpreters) = each(("300", 1), ("500", 1), ("500", 2))
+  tab.type("Faces within", reach)
+  if interpreters == 2 { tab.click("Two interpreters") }
+  try_every_chair(tab, rooms, (_, _) => {
+    expect drawn_as(tab, "interpreter").size == interpreters
+    expect_clear_names(tab)
+  })
+}
+
+test "so they are in a fuller room, with the spare's name among them" {
+  set_time_limit(120s)
+  tab = open_on(sunday, start: "11:00")
+  tab.resize(390, 800)
+  tab.type("People, with you", "4")
+  tab.click("Two interpreters")
+  turn_off_screens(tab)
+
+  var marked = 0
+  try_every_chair(tab, rooms.filter(it => it.chairs.size >= 6), (_, _) => {
+    expect_clear_names(tab)
+    if not drawn_as(tab, "spare").is_empty() {
+      expect tab.texts(css("article .tag[data-role=spare]")) == ["Spare"]
+      marked += 1
+    }
+  })
+
+  expect marked > 30
+}
+
+test "while she signs by a sunny wall, the names are clear from every chair" {
+  set_time_limit(120s)
+  tab = open_on(sunday, start: each("9:30", "16:00"))
+  tab.type("People, with you", "3")
+  tab.click("I sign")
+  sunny = rooms.filter(it => it.name is "Alder" | "Birch" | "Fern" | "Hazel")
+  try_every_chair(tab, sunny, (_, _) => expect_clear_names(tab), attempts_too: true)
+}
+
+test "where the chairs are closest together, the names are clear from every one" {
+  set_time_limit(120s)
   name = each("Cedar", "Gorse", "Hazel")
   plan = rooms.first_where(it => it.name == name) else panic("it's one of the rooms")
   tab = open_on(sunday)
   tab.type("People, with you", "3")
-  for switch in ["There's a presentation", "Captions", "Two interpreters", "I sign"] {
-    tab.click(switch)
-  }
-
-  choose_room(tab, plan.name)
-  for chair in plan.chairs {
-    tab.press_in("Try chair {chair.number}", "enter")
-    for role in ["viewer", "interpreter", "spare"] {
-      if not drawn_as(tab, role).is_empty() { expect_by_their_chairs(tab, role) }
-    }
-
-    expect_names_to_fit(tab)
-  }
+  turn_off_screens(tab)
+  for switch in ["Two interpreters", "I sign"] { tab.click(switch) }
+  try_every_chair(tab, [plan], (_, _) => expect_clear_names(tab), attempts_too: true)
 }
