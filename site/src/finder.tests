@@ -2,10 +2,11 @@ import random
 import ./building { rooms }
 import ./geometry { Angle, Arrow, Point, Span }
 import ./meeting { HeadCount, Needs, Reach }
+import ./models { all_that_work, expect_best_of, fan_width_in, is_seen_across, sees_to_either_side }
 import ./room { Window }
 import ./samples {
-  all_day, all_that_work, any_meeting, expect_best_of, at, corner_room, discussion, east_window,
-  facing_north, facing_south, hall, is_seen_across, sees_to_either_side, signing,
+  all_day, any_meeting, at, corner_room, discussion, east_window, facing_north, facing_south, hall,
+  signing,
 }
 import ./schedule { Period, Weekday }
 
@@ -214,15 +215,6 @@ fn passes(eye: Point, target: Span, center: Point, radius: Int) -> Bool {
   true
 }
 
-// The narrowest fan that holds all the points, which is a whole circle less the largest gap.
-fn narrowest_fan(eye: Point, points: [Point]) -> F64 {
-  bearings = points.map(it => F64(it.y - eye.y).atan2(F64(it.x - eye.x)).to_degrees()).sorted()
-  [first, ..] = bearings else return 0.0
-  var gap = first + 360.0 - bearings[bearings.size - 1]
-  for i in 1..bearings.size { gap = max(gap, bearings[i] - bearings[i - 1]) }
-  360.0 - gap
-}
-
 fn is_within_a_turn(chair: Chair, point: (F64, F64)) -> Bool {
   (x, y) = (point.0 - F64(chair.at.x), point.1 - F64(chair.at.y))
   apart = (y.atan2(x) - F64(chair.facing.y).atan2(F64(chair.facing.x))).to_degrees().abs()
@@ -247,23 +239,8 @@ fn expect_she_is_seen(it: Suggestion, interpreter: Chair) {
 fn expect_sound(it: Suggestion) {
   (plan, asked, eye) = (it.scene.room, it.scene.meeting, it.seating.viewer.at)
   var targets = it.seating.faces().map(chair => Span.at(chair.at))
-  var focal = List<Point>()
-  for chair in it.seating.interpreters {
-    for (dx, dy) in [
-      (20, 0), (14, 14), (0, 20), (-14, 14), (-20, 0), (-14, -14), (0, -20), (14, -14),
-    ] {
-      focal.push(at(chair.at.x + dx, chair.at.y + dy))
-    }
-  }
-
-  for (is_used, screen) in [
-    (asked.has_presentation, plan.screen),
-    (asked.needs.has_captions, plan.caption_screen()),
-  ] {
-    if not is_used { continue }
-    targets.push(screen)
-    focal += [screen.from, screen.to]
-  }
+  if asked.has_presentation { targets.push(plan.screen) }
+  if asked.needs.has_captions { targets.push(plan.caption_screen()) }
 
   for target in targets {
     expect plan.pillars.all(pillar => passes(eye, target, pillar.center, pillar.radius))
@@ -284,7 +261,7 @@ fn expect_sound(it: Suggestion) {
     for chair in it.seating.interpreters { expect_she_is_seen(it, chair) }
   }
 
-  expect narrowest_fan(eye, focal) <= F64(asked.needs.angle.degrees) + 1e-9
+  expect fan_width_in(it.scene, it.seating) <= F64(asked.needs.angle.degrees) + 1e-9
   expect plan.chairs.count(chair => it.seating.role_in(chair) is not none) == asked.chairs_needed()
 }
 

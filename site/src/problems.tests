@@ -4,6 +4,7 @@ import ./building { rooms }
 import ./finder { judge }
 import ./geometry { Span }
 import ./meeting { Meeting, Needs }
+import ./models { fan_width_in, quoted }
 import ./room { Room, Window }
 import ./samples {
   any_meeting, at, disc, discussion, east_window, facing_north, facing_south, hall, signing,
@@ -177,36 +178,6 @@ test "each reason why she can't be seen is put to her, and has its words on the 
     ]
 }
 
-// The narrowest fan that holds the screens in use and a 40 cm square round each interpreter, in
-// whole degrees. It's a circle less the largest gap between points all along those, and uses none
-// of the page's own geometry.
-fn fan_needed(scene: Scene, seated: Seating) -> Int {
-  (plan, eye) = (scene.room, seated.viewer.at)
-  var lines = List<Span>()
-  if scene.meeting.has_presentation { lines.push(plan.screen) }
-  if scene.meeting.needs.has_captions { lines.push(plan.caption_display else plan.screen) }
-  for chair in seated.interpreters {
-    (x, y) = (chair.at.x, chair.at.y)
-    for side in [-20, 20] {
-      lines.push(Span { from: at(x - 20, y - side), to: at(x + 20, y + side) })
-    }
-  }
-
-  var bearings = List<F64>()
-  for line in lines {
-    for step in 0..=20 {
-      east = (line.from.x - eye.x) * (20 - step) + (line.to.x - eye.x) * step
-      south = (line.from.y - eye.y) * (20 - step) + (line.to.y - eye.y) * step
-      bearings.push(F64(south).atan2(F64(east)).to_degrees())
-    }
-  }
-
-  bearings.sort()
-  var gap = bearings[0] + 360.0 - bearings[bearings.size - 1]
-  for i in 1..bearings.size { gap = max(gap, bearings[i] - bearings[i - 1]) }
-  (360.0 - gap - 1e-9).ceil().to_int() else panic("it's an angle")
-}
-
 test "each angle that's quoted is that of the narrowest fan, in an attempt or a seating that works" {
   set_time_limit(120s)
   var dice = random.new(1), assured = 0, over_half = 0
@@ -218,14 +189,15 @@ test "each angle that's quoted is that of the narrowest fan, in an attempt or a 
         shown = show(finding, Trial { viewer })
         if shown.outcome is :clear(found) {
           line = assurances(found).first_where(it => it.topic == :angle) else continue
-          expect line.text.starts_with("It takes {fan_needed(found.scene, found.seating)}° of")
+          degrees = fan_width_in(found.scene, found.seating)
+          expect line.text.starts_with("It takes {quoted(degrees)} of")
           assured += 1
         } else if shown.outcome is :flawed(tried) {
           found = problems(shown.scene, tried)
           wide = found.first_where(it => it.heading.starts_with("Wider than")) else continue
-          degrees = fan_needed(shown.scene, tried)
-          expect wide.detail.starts_with("it takes {degrees}° to")
-          if degrees > 180 { over_half += 1 }
+          degrees = fan_width_in(shown.scene, tried)
+          expect wide.detail.starts_with("it takes {quoted(degrees)} to")
+          if degrees > 180.0 { over_half += 1 }
         }
       }
     }

@@ -1,12 +1,10 @@
 import random
 import ./geometry { Angle, Arrow }
 import ./meeting { Meeting, Needs }
+import ./models { all_that_work, effort_in, expect_best_of, sees_to_either_side, turn_in }
 import ./near_miss { near_miss_from }
 import ./room { Room }
-import ./samples {
-  all_that_work, disc, discussion, east_window, effort_in, expect_best_of, facing_north,
-  facing_south, hall, sees_to_either_side, signing, turn_in,
-}
+import ./samples { disc, discussion, east_window, facing_north, facing_south, hall, signing }
 import ./suggestion { Suggestion }
 
 fn numbers(chairs: [Chair]) -> List<Int> { chairs.map(chair => chair.number) }
@@ -44,27 +42,6 @@ test "a lone speaker sits ahead of her, and not at her elbow" {
   meeting = discussion(2, needs: Needs { ..signing, has_interpreter: false })
   found = seating_from(Scene { room: layout, meeting }, layout.chairs[0]) else panic("there is one")
   expect numbers(found.speakers) == [3]
-}
-
-// Tries every way to give out the chairs from `next` on, with a turn of no more than `turn`.
-fn can_be_completed(scene: Scene, partial: Seating, next: Int, turn: F64 = 180.0) -> Bool {
-  chair = scene.room.chairs.get(next)
-    else return Suggestion.of(scene, partial) is not none and turn_in(scene, partial) <= turn
-
-  var ways: List<Seating> = [partial]
-  if partial.speakers.size < scene.meeting.speakers {
-    ways.push(Seating { ..partial, speakers: partial.speakers + [chair] })
-  }
-
-  if partial.listeners.size < scene.meeting.listeners() {
-    ways.push(Seating { ..partial, listeners: partial.listeners + [chair] })
-  }
-
-  if partial.interpreters.size < scene.meeting.interpreters() {
-    ways.push(Seating { ..partial, interpreters: partial.interpreters + [chair] })
-  }
-
-  ways.any(way => can_be_completed(scene, way, next + 1, turn: turn))
 }
 
 // Seven chairs face her from a small grid, so they're often in each other's way. A second
@@ -107,8 +84,7 @@ test "the search finds a seating just when trying everything does" {
     scene = crowded_scene(edit dice)
     viewer = scene.room.chairs[0]
     found = seating_from(scene, viewer)
-    empty = Seating { viewer, interpreters: [], speakers: [], listeners: [] }
-    expect (found is not none) == can_be_completed(scene, empty, 1)
+    expect (found is none) == all_that_work(scene, viewer).is_empty()
     if found is some(answer) {
       expect Suggestion.of(scene, answer) is not none
       successes += 1
@@ -135,8 +111,7 @@ test "no seating that's found hides a hand, and the search gives up only if it h
     // Trying everything is slow, so it's kept for where an attempt hides a hand.
     faults = near_miss_from(scene, viewer).faults(scene)
     if not faults.any(it => it.trouble is :hand_behind_person | :hand_behind_pillar) { continue }
-    empty = Seating { viewer, interpreters: [], speakers: [], listeners: [] }
-    expect not can_be_completed(scene, empty, 1)
+    expect all_that_work(scene, viewer).is_empty()
     close_calls += 1
   }
 
@@ -158,8 +133,7 @@ test "the best seating from a chair has a long turn only if trying everything fi
     (some(found), some(first)) = (best, usual) else continue
     expect Suggestion.of(scene, found) is not none
     if turn_in(scene, found) > 60.0 {
-      empty = Seating { viewer, interpreters: [], speakers: [], listeners: [] }
-      expect not can_be_completed(scene, empty, 1, turn: 60.0)
+      expect all_that_work(scene, viewer).all(it => turn_in(scene, it) > 60.0)
       turned += 1
     }
 

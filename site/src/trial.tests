@@ -2,10 +2,11 @@ import random
 import ./building { rooms }
 import ./finder { judge }
 import ./meeting { Meeting, Needs }
+import ./models { is_seen_across, sees_to_either_side }
 import ./room { Room }
 import ./samples {
   all_day, any_meeting, corner_room, discussion, east_window, facing_north, facing_south, hall,
-  is_seen_across, sees_to_either_side, signing,
+  signing,
 }
 
 const unaided = discussion(2, needs: Needs { ..signing, has_interpreter: false })

@@ -2,9 +2,10 @@ import random
 import ./building { rooms }
 import ./finder { judge }
 import ./meeting { Meeting, Needs }
+import ./models { quoted, turn_in }
 import ./room { Room, Window }
 import ./samples {
-  all_day, any_meeting, corner_room, discussion, facing_north, facing_south, hall, signing, turn_in,
+  all_day, any_meeting, corner_room, discussion, facing_north, facing_south, hall, signing,
 }
 import ./suggestion { Suggestion }
 import ./trial { Trial, show }
@@ -84,7 +85,7 @@ test "a room is blamed on the interpreter's view where someone has to cover her"
 fn expect_turn_is_told(text: Str, found: Suggestion) -> Bool {
   turn = turn_in(found.scene, found.seating)
   if turn > 60.0 {
-    expect text.ends_with(". You'd sit turned {(turn - 1e-9).ceil().to_fixed(0)}°.")
+    expect text.ends_with(". You'd sit turned {quoted(turn)}.")
   } else {
     expect not text.contains("turn")
   }
