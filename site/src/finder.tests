@@ -6,7 +6,7 @@ import ./models { all_that_work, expect_best_of, fan_width_in, is_seen_across, s
 import ./room { Window }
 import ./samples {
   all_day, any_meeting, at, corner_room, discussion, east_window, facing_north, facing_south, hall,
-  signing,
+  interpreted, pair, room_named, sunlit,
 }
 import ./schedule { Period, Weekday }
 
@@ -15,14 +15,6 @@ fn names(findings: [Finding]) -> List<Text> { findings.map(it => it.name()) }
 fn blinds_for(plan: Room, asked: Meeting) -> List<Wall>? {
   judge(plan, asked).suggestion()?.scene.closed_blinds
 }
-
-// The only speaker she can have sits in front of the east window.
-const sunlit = Room {
-  ..hall([facing_north(400, 500), facing_south(600, 400)]),
-  windows: [east_window(true)],
-}
-
-const pair = discussion(2, needs: Needs { ..signing, has_interpreter: false })
 
 test "a blind is closed only when that's what makes the room work" {
   expect blinds_for(sunlit, pair) == [Wall.east]
@@ -50,7 +42,7 @@ test "a chair can need a blind just so that she's seen, but not if there's no in
   plan = Room { ..hall([viewer] + others), windows: [east_window(true)] }
   for (has_interpreter, signs) in [(true, true), (true, false), (false, true)] {
     asked = Meeting {
-      ..discussion(2, needs: Needs { ..signing, has_interpreter, signs }),
+      ..discussion(2, needs: Needs { ..interpreted, has_interpreter, signs }),
       has_presentation: false,
     }
 
@@ -90,7 +82,7 @@ test "until she chooses, a room that needs a blind is opened before one that's r
 
 test "Gorse works for six, though the interpreter can't have the two chairs nearest the screen" {
   asked = Meeting {
-    ..discussion(6, needs: Needs { ..signing, angle: :deg_100, reach: 650 }),
+    ..discussion(6, needs: Needs { ..interpreted, angle: :deg_100, reach: 650 }),
     day: :tuesday,
     period: Period { start: 960, end: 990 },
   }
@@ -99,7 +91,7 @@ test "Gorse works for six, though the interpreter can't have the two chairs near
 }
 
 test "each room lands in one part of the shortlist" {
-  needs = Needs { ..signing, has_captions: true }
+  needs = Needs { ..interpreted, has_captions: true }
   list = shortlist(rooms, Meeting {
     ..discussion(7, needs: needs),
     period: Period { start: 570, end: 630 },
@@ -120,19 +112,18 @@ fn booth(name: Str, screen_width: Int, to_speaker: Int) -> Room {
   }
 }
 
+// The same booth, with a sunny window behind the speaker.
+fn glazed(plan: Room) -> Room {
+  span = Span { from: at(800, 400), to: at(800, 600) }
+  Room { ..plan, windows: [Window { wall: :east, span, has_blind: true }] }
+}
+
 test "rooms are ranked with 10 cm of distance weighing as much as a degree" {
   // A 3 m screen takes 33.4° and a 2 m one 22.6°, and the difference is worth 108 cm.
   booths = [booth("Far", 200, 309), booth("Wide", 300, 200), booth("Near", 200, 307)]
   expect names(shortlist(booths, pair).ready) == ["Near", "Wide", "Far"]
 
-  glare = Window {
-    wall: :east,
-    span: Span { from: at(800, 400), to: at(800, 600) },
-    has_blind: true,
-  }
-
-  glazed = booths.map(plan => Room { ..plan, windows: [glare] })
-  expect names(shortlist(glazed, pair).with_blinds) == ["Near", "Wide", "Far"]
+  expect names(shortlist(booths.map(glazed), pair).with_blinds) == ["Near", "Wide", "Far"]
 }
 
 test "a room's chairs are ranked in the same way" {
@@ -153,18 +144,11 @@ test "in both groups that work, a long turn puts a room after those without one"
   expect rank(judge(turned, pair)) < rank(judge(booths[2], pair))
   expect names(shortlist(booths, pair).ready) == ["Near", "Far", "Turned"]
 
-  glare = Window {
-    wall: :east,
-    span: Span { from: at(800, 400), to: at(800, 600) },
-    has_blind: true,
-  }
-
-  glazed = booths.map(plan => Room { ..plan, windows: [glare] })
-  expect names(shortlist(glazed, pair).with_blinds) == ["Near", "Far", "Turned"]
+  expect names(shortlist(booths.map(glazed), pair).with_blinds) == ["Near", "Far", "Turned"]
 }
 
 test "in Hazel, with chairs to spare, nobody is seated in front of the interpreter's hand" {
-  hazel = rooms.first_where(it => it.name == "Hazel") else panic("it's one of the rooms")
+  hazel = room_named("Hazel")
   found = judge(hazel, discussion(5)).suggestion() else panic("the room works")
   expect sees_to_either_side(hazel, found.seating, 19.5)
 }

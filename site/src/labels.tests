@@ -1,5 +1,4 @@
 import ./building { rooms }
-import ./meeting { Needs }
 import ./room { Room }
 import ./samples { discussion, signing }
 import ./sight { Team }
@@ -81,7 +80,7 @@ fn expect_a_clear_mark(scene: Scene, seated: Seating, spare: Chair) {
 test "wherever she and the interpreters sit, their names are clear, and nearest their own chairs" {
   set_time_limit(120s)
   plan = rooms[each(0..rooms.size)]
-  signed = Scene { room: plan, meeting: discussion(2, needs: Needs { ..signing, signs: true }) }
+  signed = Scene { room: plan, meeting: discussion(2, needs: signing) }
   for viewer in plan.chairs {
     for interpreters in teams_from(plan.chairs.filter(it => it != viewer)) {
       seated = Seating { viewer, interpreters, speakers: [], listeners: [] }

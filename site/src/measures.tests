@@ -1,7 +1,7 @@
 import ./meeting { Meeting, Needs }
 import ./room { Room }
 import ./geometry { Span }
-import ./samples { at, discussion, facing_north, facing_south, hall, signing }
+import ./samples { at, discussion, facing_north, facing_south, hall, interpreted }
 
 // The speakers are 500 cm and 200 cm away, and the screen reaches 11.31° to each side.
 const seated = Seating {
@@ -21,16 +21,16 @@ test "effort is a point for each 10 cm to the farthest face, and one for each de
 
 test "the interpreter counts toward both the distance and the spread" {
   // They're 600 cm away, and their near shoulder is atan(500 / 340), or 55.78°, to her right.
-  interpreted = Seating { ..seated, interpreters: [facing_south(880, 140)] }
-  expect farthest_face(interpreted) == 600.0
-  expect spread(talk, interpreted).to_fixed(2) == "67.09"
-  expect effort(talk, interpreted).to_fixed(2) == "127.09"
+  with_interpreter = Seating { ..seated, interpreters: [facing_south(880, 140)] }
+  expect farthest_face(with_interpreter) == 600.0
+  expect spread(talk, with_interpreter).to_fixed(2) == "67.09"
+  expect effort(talk, with_interpreter).to_fixed(2) == "127.09"
 }
 
 test "a caption display widens the spread only if she uses captions" {
   // Its far edge is 45° to her right.
   plan = Room { ..talk.room, caption_display: Span { from: at(700, 0), to: at(900, 0) } }
-  captioned = discussion(3, needs: Needs { ..signing, has_captions: true })
+  captioned = discussion(3, needs: Needs { ..interpreted, has_captions: true })
   expect spread(Scene { ..talk, room: plan }, seated).to_fixed(2) == "22.62"
   expect spread(Scene { room: plan, meeting: captioned }, seated).to_fixed(2) == "56.31"
 }

@@ -3,7 +3,7 @@ import ./building { rooms }
 import ./finder { judge }
 import ./meeting { Meeting, Needs }
 import ./room { Chair }
-import ./samples { all_day, corner_room, discussion, signing }
+import ./samples { all_day, corner_room, discussion, interpreted }
 
 test "the message asks for each blind that has to be closed, and no other" {
   found = judge(corner_room(true), all_day).suggestion() else panic("the room works")
@@ -58,7 +58,7 @@ test "the message and the notes give every chair its part, for meetings of each 
   for (has_interpreter, has_two_interpreters) in [(false, false), (true, false), (true, true)] {
     for head_count in 2..=10 {
       for speakers in [1, max(head_count - 2, 1), head_count - 1] {
-        needs = Needs { ..signing, has_interpreter, angle: :deg_110 }
+        needs = Needs { ..interpreted, has_interpreter, angle: :deg_110 }
         asked = Meeting { ..discussion(head_count, needs: needs), speakers, has_two_interpreters }
         for plan in rooms.filter(it => it.name is "Birch" | "Elder") {
           found = judge(plan, asked).suggestion() else continue

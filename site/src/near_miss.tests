@@ -5,7 +5,7 @@ import ./geometry { Angle }
 import ./meeting { Meeting, Needs }
 import ./problems { problems }
 import ./room { Wall }
-import ./samples { any_meeting, discussion, signing }
+import ./samples { any_meeting, discussion, interpreted, room_named }
 import ./suggestion { Suggestion }
 import ./trial { Showing, Trial, show }
 
@@ -26,7 +26,7 @@ test "an attempt seats everyone, even in a full room" {
 }
 
 test "a chair that only needs a blind is blamed for nothing but the window" {
-  birch = rooms[1]
+  birch = room_named("Birch")
   scene = Scene { room: birch, meeting: discussion(10) }
   faults = near_miss_from(scene, birch.chairs[5]).faults(scene)
   expect not faults.is_empty() and faults.all(fault => fault.trouble == :backlit(:east))
@@ -36,7 +36,7 @@ test "a chair that a wider angle or a longer distance would mend has just one th
   var mended = 0
   for plan in rooms {
     for head_count in 2..min(plan.chairs.size, 9) {
-      tight = Needs { ..signing, angle: :deg_40, reach: 350 }
+      tight = Needs { ..interpreted, angle: :deg_40, reach: 350 }
       scene = Scene { room: plan, meeting: discussion(head_count, needs: tight) }
       for needs in [Needs { ..tight, angle: :deg_110 }, Needs { ..tight, reach: 800 }] {
         easier = Scene { room: plan, meeting: discussion(head_count, needs: needs) }

@@ -7,7 +7,8 @@ import ./meeting { Meeting, Needs }
 import ./models { fan_width_in, quoted }
 import ./room { Room, Window }
 import ./samples {
-  any_meeting, at, disc, discussion, east_window, facing_north, facing_south, hall, signing,
+  any_meeting, at, disc, discussion, east_window, facing_north, facing_south, hall, interpreted,
+  pair, signing,
 }
 import ./trial { Trial, show }
 
@@ -40,9 +41,8 @@ test "problems are grouped by kind, with the commonest first" {
 
 test "each kind of trouble has its own heading, and its own reason on the shortlist" {
   viewer = facing_north(400, 500)
-  unaided = discussion(2, needs: Needs { ..signing, has_interpreter: false })
   plan = Room { ..hall([]), windows: [east_window(false)], shadows: [disc(100, 300, 50)] }
-  scene = Scene { room: plan, meeting: unaided }
+  scene = Scene { room: plan, meeting: pair }
   for (speaker, title, reason) in [
     (facing_south(20, 20), "Too far away", "the distances are too long"),
     (facing_north(400, 700), "Behind you", "you'd have to look behind you"),
@@ -57,7 +57,7 @@ test "each kind of trouble has its own heading, and its own reason on the shortl
 }
 
 test "so do an interpreter who's too close, and a screen that's too side-on" {
-  wide = Needs { ..signing, angle: :deg_110 }
+  wide = Needs { ..interpreted, angle: :deg_110 }
   scene = Scene { room: hall([]), meeting: discussion(2, needs: wide) }
   close = Seating {
     viewer: facing_north(400, 500),
@@ -124,10 +124,7 @@ test "each reason why she can't be seen is put to her, and has its words on the 
     facing_north(400, 500), facing_south(200, 500), facing_south(300, 200), facing_south(350, 533),
   ])
   [viewer, interpreter, speaker, between] = plan.chairs else panic("there are four")
-  meeting = Meeting {
-    ..discussion(2, needs: Needs { ..signing, signs: true }),
-    has_presentation: false,
-  }
+  meeting = Meeting { ..discussion(2, needs: signing), has_presentation: false }
 
   seated = Seating { viewer, interpreters: [interpreter], speakers: [speaker], listeners: [] }
   window = Window { ..east_window(false), span: Span { from: at(800, 400), to: at(800, 600) } }

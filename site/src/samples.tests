@@ -1,5 +1,6 @@
 // Rooms and meetings for the tests to build on.
 import random
+import ./building { rooms }
 import ./geometry { Angle, Arrow, Cm, Disc, Point, Span }
 import ./meeting { HeadCount, Meeting, Needs }
 import ./room { Chair, Room, Window }
@@ -15,6 +16,11 @@ pub fn facing_north(x: Cm, y: Cm) -> Chair {
 
 pub fn facing_south(x: Cm, y: Cm) -> Chair {
   Chair { number: 0, at: at(x, y), facing: Arrow { x: 0, y: 100 } }
+}
+
+// One of the page's own eight.
+pub fn room_named(name: Str) -> Room {
+  rooms.first_where(it => it.name == name) else panic("there's no room called {name}")
 }
 
 // Eight meters square, with a two-meter screen in the middle of the north wall.
@@ -34,10 +40,19 @@ pub fn east_window(has_blind: Bool) -> Window {
   Window { wall: :east, span: Span { from: at(800, 100), to: at(800, 400) }, has_blind }
 }
 
-pub const signing = Needs { has_interpreter: true, has_captions: false, angle: :deg_60, reach: 500 }
+// She follows an interpreter, but doesn't sign herself.
+pub const interpreted = Needs {
+  has_interpreter: true,
+  has_captions: false,
+  angle: :deg_60,
+  reach: 500,
+}
+
+pub const signing = Needs { ..interpreted, signs: true }
+pub const unaided = Needs { ..interpreted, has_interpreter: false }
 
 // A Monday meeting from 9 to 10, with a presentation, at which everyone speaks.
-pub fn discussion(head_count: HeadCount, needs: Needs = signing) -> Meeting {
+pub fn discussion(head_count: HeadCount, needs: Needs = interpreted) -> Meeting {
   Meeting {
     head_count,
     speakers: head_count - 1,
@@ -46,6 +61,16 @@ pub fn discussion(head_count: HeadCount, needs: Needs = signing) -> Meeting {
     period: Period { start: 540, end: 600 },
     needs,
   }
+}
+
+// She and one speaker, with no interpreter.
+pub const pair = discussion(2, needs: unaided)
+
+// The only speaker that she can have sits in front of the east window. So the pair's meeting works
+// from the first chair, with that blind closed.
+pub const sunlit = Room {
+  ..hall([facing_north(400, 500), facing_south(600, 400)]),
+  windows: [east_window(true)],
 }
 
 // A pillar between the other two chairs leaves her just the first. From there, one speaker is in
@@ -69,7 +94,7 @@ pub fn corner_room(south_has_blind: Bool) -> Room {
 
 // Three people talk for long enough that every window gets the sun.
 pub const all_day = Meeting {
-  ..discussion(3, needs: Needs { ..signing, has_interpreter: false }),
+  ..discussion(3, needs: unaided),
   has_presentation: false,
   period: Period { start: 600, end: 900 },
 }

@@ -4,7 +4,7 @@ import ./meeting { Meeting, Needs }
 import ./models { all_that_work, effort_in, expect_best_of, sees_to_either_side, turn_in }
 import ./near_miss { near_miss_from }
 import ./room { Room }
-import ./samples { disc, discussion, east_window, facing_north, facing_south, hall, signing }
+import ./samples { disc, discussion, east_window, facing_north, facing_south, hall, pair, unaided }
 import ./suggestion { Suggestion }
 
 fn numbers(chairs: [Chair]) -> List<Int> { chairs.map(chair => chair.number) }
@@ -16,10 +16,7 @@ test "the nearest chair is left empty if it would hide two others" {
     facing_south(350, 200),
     facing_south(450, 200),
   ])
-  meeting = Meeting {
-    ..discussion(3, needs: Needs { ..signing, has_interpreter: false }),
-    has_presentation: false,
-  }
+  meeting = Meeting { ..discussion(3, needs: unaided), has_presentation: false }
 
   found = seating_from(Scene { room: layout, meeting }, layout.chairs[0]) else panic("there is one")
   expect numbers(found.speakers) == [3, 4]
@@ -39,8 +36,8 @@ test "the interpreter gets the chair that's closest to the screen without hiding
 
 test "a lone speaker sits ahead of her, and not at her elbow" {
   layout = hall([facing_north(400, 500), facing_north(480, 500), facing_south(250, 200)])
-  meeting = discussion(2, needs: Needs { ..signing, has_interpreter: false })
-  found = seating_from(Scene { room: layout, meeting }, layout.chairs[0]) else panic("there is one")
+  found =
+    seating_from(Scene { room: layout, meeting: pair }, layout.chairs[0]) else panic("there is one")
   expect numbers(found.speakers) == [3]
 }
 

@@ -1,5 +1,7 @@
 import ./meeting { Needs }
-import ./samples { at, disc, discussion, east_window, facing_north, facing_south, hall, signing }
+import ./samples {
+  at, disc, discussion, east_window, facing_north, facing_south, hall, interpreted, signing,
+}
 import ./schedule { Period }
 
 const viewer = facing_north(400, 500)
@@ -106,7 +108,11 @@ test "the viewing angle has to hold the interpreter and the far edge of each scr
   expect no_slides.fits_angle(viewer.at, [facing_south(700, 500)])
 
   room = Room { ..hall([]), caption_display: Span { from: at(100, 0), to: at(200, 0) } }
-  captioned = Scene { room, meeting: discussion(2, needs: Needs { ..signing, has_captions: true }) }
+  captioned = Scene {
+    room,
+    meeting: discussion(2, needs: Needs { ..interpreted, has_captions: true }),
+  }
+
   expect not captioned.fits_angle(viewer.at, [facing_south(584, 300)])
   expect captioned.fits_angle(viewer.at, [facing_south(479, 300)])
 }
@@ -115,7 +121,7 @@ test "while she signs, a pillar is in the interpreter's way just as it would be 
   // Halfway there it's her side that's covered. Close to the interpreter, it's the edge of her
   // face.
   interpreter = facing_south(400, 100)
-  meeting = discussion(2, needs: Needs { ..signing, signs: true })
+  meeting = discussion(2, needs: signing)
   for (x, y) in [(440, 300), (437, 160)] {
     grazing = Room { ..hall([]), pillars: [disc(x, y, 30)] }
     aside = Room { ..hall([]), pillars: [disc(x + 1, y, 30)] }
@@ -126,7 +132,7 @@ test "while she signs, a pillar is in the interpreter's way just as it would be 
 }
 
 test "while she signs, she mustn't be in a dark patch or in front of a bright window" {
-  meeting = discussion(2, needs: Needs { ..signing, signs: true })
+  meeting = discussion(2, needs: signing)
   (her, west, north) = (facing_north(600, 400), facing_south(300, 450), facing_south(600, 100))
   dark = Scene { room: Room { ..hall([]), shadows: [disc(600, 500, 100)] }, meeting }
   expect dark.hindrance(her, north) == :shadow

@@ -3,7 +3,10 @@ import ./building { rooms }
 import ./finder { judge }
 import ./meeting { Meeting, Needs }
 import ./room { Room }
-import ./samples { any_meeting, at, discussion, facing_north, facing_south, hall, signing }
+import ./samples {
+  any_meeting, at, discussion, facing_north, facing_south, hall, interpreted, room_named, signing,
+  unaided,
+}
 import ./search { best_seating }
 
 const her = facing_north(400, 500)
@@ -56,7 +59,7 @@ test "a chair is passed over if a guest in it would hide a speaker, a hand or th
 test "a guest may sit in front of a screen that isn't in use" {
   plan = with_empty([facing_south(400, 300)])
   talk = Meeting { ..discussion(2), has_presentation: false }
-  captioned = Meeting { ..talk, needs: Needs { ..signing, has_captions: true } }
+  captioned = Meeting { ..talk, needs: Needs { ..interpreted, has_captions: true } }
   expect spare_in(plan, asked: talk) == 4 and spare_in(plan, asked: captioned) is none
 }
 
@@ -64,15 +67,14 @@ test "while she signs, a guest mustn't cover part of her" {
   // The last chair is clear of her view of the interpreter, but not of the view back.
   plan = hall([her, facing_south(400, 100), speaker, facing_south(433, 370)])
   silent = Meeting { ..discussion(2), has_presentation: false }
-  signed = Meeting { ..silent, needs: Needs { ..signing, signs: true } }
+  signed = Meeting { ..silent, needs: signing }
   expect spare_in(plan, asked: silent) == 4 and spare_in(plan, asked: signed) is none
 }
 
 test "the largest meeting has a spare, since the guest isn't in the head count" {
-  needs = Needs { ..signing, has_interpreter: false, reach: 800 }
+  needs = Needs { ..unaided, reach: 800 }
   asked = Meeting { ..discussion(16, needs: needs), speakers: 1, has_presentation: false }
-  hazel = rooms.first_where(it => it.name == "Hazel") else panic("there's a Hazel")
-  found = judge(hazel, asked).suggestion() else panic("the room works")
+  found = judge(room_named("Hazel"), asked).suggestion() else panic("the room works")
   expect spare_chair(found) is not none
 }
 

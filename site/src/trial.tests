@@ -5,16 +5,7 @@ import ./meeting { Meeting, Needs }
 import ./models { is_seen_across, sees_to_either_side }
 import ./room { Room }
 import ./samples {
-  all_day, any_meeting, corner_room, discussion, east_window, facing_north, facing_south, hall,
-  signing,
-}
-
-const unaided = discussion(2, needs: Needs { ..signing, has_interpreter: false })
-
-// This works from the first chair, with the east blind closed.
-const sunlit = Room {
-  ..hall([facing_north(400, 500), facing_south(600, 400)]),
-  windows: [east_window(true)],
+  all_day, any_meeting, corner_room, facing_north, facing_south, hall, pair, sunlit,
 }
 
 fn trying(finding: Finding, number: Int, switched: List<(Wall, Bool)> = []) -> Showing {
@@ -25,7 +16,7 @@ fn trying(finding: Finding, number: Int, switched: List<(Wall, Bool)> = []) -> S
 test "a chair with its back to the screen works just when the screen isn't in use" {
   plan = hall([facing_north(400, 500), facing_south(250, 200)])
   for (has_presentation, has_captions) in [(false, false), (true, false), (false, true)] {
-    asked = Meeting { ..unaided, has_presentation, needs: Needs { ..unaided.needs, has_captions } }
+    asked = Meeting { ..pair, has_presentation, needs: Needs { ..pair.needs, has_captions } }
     shown = trying(judge(plan, asked), 2)
     works = not has_presentation and not has_captions
     expect shown.is_trial and shown.scene.meeting == asked
@@ -35,7 +26,7 @@ test "a chair with its back to the screen works just when the screen isn't in us
 }
 
 test "a blind that she closed is left open once the sun is off it" {
-  finding = judge(sunlit, unaided)
+  finding = judge(sunlit, pair)
   expect trying(finding, 1, switched: [(:west, true), (:east, true)]).scene.closed_blinds
     == [Wall.east]
   expect trying(finding, 1, switched: [(:west, true), (:east, false)]).outcome is :flawed(_)

@@ -76,7 +76,7 @@ test "a room is blamed on the interpreter's view where someone has to cover her"
   // Only the first chair faces the screen. The third is too near it for an interpreter, and is
   // clear of her view of the second, but not of the view back.
   plan = hall([facing_north(400, 500), facing_south(200, 200), facing_south(325, 445)])
-  asked = discussion(2, needs: Needs { ..signing, signs: true })
+  asked = discussion(2, needs: signing)
   expect summary(judge(plan, asked)) == "It's free, but the interpreter can't see you."
   expect works(plan, discussion(2))
 }

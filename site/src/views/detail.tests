@@ -1,7 +1,7 @@
 import random
 import test_tabs { BrowserTab, css }
-import ../building { rooms }
 import ../room { Wall }
+import ../samples { room_named }
 import ../steps {
   card_of, choose_room, drawn_as, expect_no_spare, expect_spare, her_and_interpreters, monday,
   names_in, open_on, ringed, tuesday, verdict, what_goes_wrong, why_it_works,
@@ -299,7 +299,7 @@ test "a chair and blinds that she chose for one meeting are judged as if chosen 
 
   // In the sun, each room needs a blind for this many people while she signs, and none for two.
   (name, crowd) = each(("Birch", "7"), ("Cedar", "8"), ("Hazel", "11"))
-  plan = rooms.first_where(it => it.name == name) else panic("it's one of the rooms")
+  plan = room_named(name)
   (tab, fresh) = (open_on(tuesday), open_on(tuesday))
   tab.click("I sign")
   choose_room(tab, name)

@@ -1,6 +1,7 @@
 import test_tabs { BoundingBox, BrowserTab, css }
 import ../building { rooms }
 import ../room { Room }
+import ../samples { room_named }
 import ../steps { choose_room, drawn_as, monday, open_on, ringed, sunday, tuesday, verdict }
 
 with test_tabs
@@ -312,8 +313,7 @@ test "while she signs by a sunny wall, the names are clear from every chair" {
 
 test "where the chairs are closest together, the names are clear from every one" {
   set_time_limit(120s)
-  name = each("Cedar", "Gorse", "Hazel")
-  plan = rooms.first_where(it => it.name == name) else panic("it's one of the rooms")
+  plan = room_named(each("Cedar", "Gorse", "Hazel"))
   tab = open_on(sunday)
   tab.type("People, with you", "3")
   turn_off_screens(tab)
