@@ -52,9 +52,7 @@ pub fn focal_things(scene: Scene) -> List<Text> {
   var things = List<Text>()
   if scene.meeting.interpreters() == 1 { things.push("the interpreter") }
   if scene.meeting.interpreters() == 2 { things.push("both interpreters") }
-  if scene.meeting.has_presentation { things.push("the presentation") }
-  if scene.meeting.needs.has_captions { things.push("the captions") }
-  things
+  things + scene.meeting.on_screen().map(content => "the {content.name}")
 }
 
 table every_speaker(count: Int) -> Text {

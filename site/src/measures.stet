@@ -4,7 +4,6 @@ import ./geometry { Arrow, Point, dot }
 import ./room { Chair }
 import ./seating { Seating }
 import ./sight { Scene, Team, corners_around }
-import ./survey { screens_in_use }
 
 // She's spared a turn of more degrees than this where she can be, and is told where she can't.
 const longest_easy_turn = 60.0
@@ -39,7 +38,7 @@ fn arc_of(eye: Point, outline: [Point]) -> Arc {
 pub fn fan_width(scene: Scene, seating: Seating) -> F64 {
   eye = seating.viewer.at
   arcs = seating.interpreters.map(chair => arc_of(eye, corners_around(chair.at)))
-    + screens_in_use(scene).map(screen => arc_of(eye, [screen.from, screen.to]))
+    + scene.screens_in_use().map(screen => arc_of(eye, [screen.from, screen.to]))
 
   // It starts where one of them does, and runs on until the last has ended.
   widths = arcs.filter_map(

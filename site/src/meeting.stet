@@ -62,3 +62,13 @@ pub fn Meeting.interpreters(self) -> Int {
 }
 
 pub fn Meeting.chairs_needed(self) -> Int { @head_count + @interpreters() }
+
+// What she may have to watch on a screen.
+pub type Content = presentation | captions
+
+pub fn Meeting.on_screen(self) -> List<Content> {
+  var shown = List<Content>()
+  if @has_presentation { shown.push(:presentation) }
+  if @needs.has_captions { shown.push(:captions) }
+  shown
+}

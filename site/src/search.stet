@@ -13,7 +13,7 @@ import ./suggestion {
 }
 import ./survey {
   Spot, glance, is_in_the_way, is_surveyed_from, is_true_to, knows_who_crowds, would_crowd,
-  screens_in_use, spots_around,
+  spots_around,
 }
 
 part proofs/search
@@ -114,7 +114,7 @@ fn usable_spots(scene: Scene, viewer: Chair) -> List<Spot>? {
   }
 
   proof her_chair_suits(scene, viewer)
-  if screens_in_use(scene).any(it => scene.screen_trouble(viewer, it) is not none) { return none }
+  if scene.screens_in_use().any(it => scene.screen_trouble(viewer, it) is not none) { return none }
   if not scene.fits_angle(viewer.at, []) { return none }
   spots = spots_around(scene, viewer)
   usable = spots.filter(spot => not spot.hides_screen)

@@ -1,5 +1,6 @@
 // Who sits where, and what's wrong with that.
 import ./geometry { Span }
+import ./meeting { Content }
 import ./room { Chair }
 import ./sight { Hindrance, Scene, Team, Trouble, blocks, body, covers_a_hand, covers_any_of, face }
 
@@ -14,7 +15,7 @@ pub data Seating {
 pub type Role = viewer | interpreter | speaker | listener | spare
 
 // Something that she has to see.
-pub type Subject = interpreter(Chair) | speaker(Chair) | presentation | captions
+pub type Subject = interpreter(Chair) | speaker(Chair) | screen(Content)
 
 pub data Fault { subject: Subject, trouble: Trouble }
 
@@ -42,30 +43,26 @@ pub fn Seating.role_with(self, spare: Chair?, chair: Chair) -> Role? {
 pub fn Seating.subjects(self, scene: Scene) -> List<Subject> {
   var subjects = @speakers.map(chair => Subject.speaker(chair))
   subjects += @interpreters.map(chair => Subject.interpreter(chair))
-  if scene.meeting.has_presentation { subjects.push(:presentation) }
-  if scene.meeting.needs.has_captions { subjects.push(:captions) }
-  subjects
+  subjects + scene.meeting.on_screen().map(content => Subject.screen(content))
 }
 
 pub table Subject.kind(self) -> Str {
   :interpreter(_) => "interpreter"
   :speaker(_)     => "speaker"
-  :presentation   => "presentation"
-  :captions       => "captions"
+  :screen(content) => content.name
 }
 
 pub fn Subject.span(self, scene: Scene) -> Span {
   match self {
     :interpreter(chair) | :speaker(chair) => face(chair)
-    :presentation => scene.room.screen
-    :captions => scene.room.caption_screen()
+    :screen(content) => scene.screen_for(content)
   }
 }
 
 pub fn Subject.chair(self) -> Chair? {
   match self {
     :interpreter(chair) | :speaker(chair) => chair
-    :presentation | :captions => none
+    :screen(_) => none
   }
 }
 
@@ -79,7 +76,7 @@ pub fn Seating.trouble_with(self, scene: Scene, subject: Subject) -> Trouble? {
     :interpreter(chair) if @hides_a_hand_of(chair) => :hand_behind_person
     :interpreter(chair) => scene.interpreter_trouble(@viewer, chair)
     :speaker(chair) => scene.speaker_trouble(@viewer, chair)
-    :presentation | :captions => scene.screen_trouble(@viewer, target)
+    :screen(_) => scene.screen_trouble(@viewer, target)
   }
 }
 

@@ -1,6 +1,6 @@
 // What can spoil the view of one face or one screen, from one chair.
 import ./geometry { Angle, Disc, Point, Span, dot, is_all_clear, is_clear, longest_wall }
-import ./meeting { Meeting }
+import ./meeting { Content, Meeting }
 import ./room { Chair, Room, Wall, Window }
 
 // A seated person is 40 cm across the shoulders, and a face is 16 cm wide.
@@ -40,6 +40,17 @@ pub type Trouble =
 
 // What can keep an interpreter from seeing her.
 pub type Hindrance = person | pillar | shadow | window(Wall)
+
+pub fn Scene.screen_for(self, content: Content) -> Span {
+  match content {
+    :presentation => @room.screen
+    :captions => @room.caption_screen()
+  }
+}
+
+pub fn Scene.screens_in_use(self) -> List<Span> {
+  @meeting.on_screen().map(content => @screen_for(content))
+}
 
 pub fn Scene.is_shaded(self, window: Window) -> Bool {
   window.has_blind and @closed_blinds.has(window.wall)
@@ -166,12 +177,7 @@ pub fn Scene.focal_points(self, interpreters: Team) -> List<Point> {
   var points = List<Point>()
   if interpreters.get(0) is some(chair) { points += corners_around(chair.at) }
   if interpreters.get(1) is some(chair) { points += corners_around(chair.at) }
-  if @meeting.has_presentation { points += [@room.screen.from, @room.screen.to] }
-  if @meeting.needs.has_captions {
-    points += [@room.caption_screen().from, @room.caption_screen().to]
-  }
-
-  points
+  points + @screens_in_use().flat_map(screen => [screen.from, screen.to])
 }
 
 // Signing takes hands as well as a face, so this is a square that holds the whole person. It stops

@@ -30,7 +30,7 @@ test "empty chairs are in nobody's way" {
 }
 
 test "someone who only listens can still hide a speaker or the screen" {
-  for (number, subject) in [(4, seating.Subject.speaker(chair(3))), (5, :presentation)] {
+  for (number, subject) in [(4, seating.Subject.speaker(chair(3))), (5, :screen(:presentation))] {
     crowded = Seating { ..sound, listeners: [chair(number)] }
     expect crowded.faults(scene) == [Fault { subject, trouble: :behind_person }]
     expect Suggestion.of(scene, crowded) is none

@@ -1,5 +1,5 @@
 // Everything that the search asks about one viewer's chair, worked out once.
-import ./geometry { Point, Span }
+import ./geometry { Point }
 import ./measures { distance, turn }
 import ./room { Chair }
 import ./sight { Scene, blocks, body, covers_any_of, face }
@@ -30,15 +30,6 @@ pub fn would_crowd(scene: Scene, viewer: Chair, other: Chair, interpreter: Chair
   other == interpreter
     or covers_any_of(body(other), viewer.at, interpreter)
     or (scene.meeting.needs.signs and covers_any_of(body(other), interpreter.at, viewer))
-}
-
-pub fn screens_in_use(scene: Scene) -> List<Span> {
-  claim result == suggestion.screens(scene)
-
-  var screens = List<Span>()
-  if scene.meeting.has_presentation { screens.push(scene.room.screen) }
-  if scene.meeting.needs.has_captions { screens.push(scene.room.caption_screen()) }
-  screens
 }
 
 pub spec fn is_in_the_way(eye: Point, other: Chair, watched: Chair) -> Bool {
@@ -88,7 +79,7 @@ pub fn spots_around(scene: Scene, viewer: Chair) -> List<Spot> {
   claim knows_who_crowds(scene, viewer, result)
 
   eye = viewer.at
-  screens = screens_in_use(scene)
+  screens = scene.screens_in_use()
   chairs = scene.room.chairs.filter(it => it != viewer).sorted_by(it => distance(eye, it.at))
   strains = chairs.map(it => glance(scene, viewer, it) + distance(eye, it.at) / 10.0)
 
@@ -122,6 +113,6 @@ pub fn spots_around(scene: Scene, viewer: Chair) -> List<Spot> {
 
 // How far she turns to look at a chair from the screen, or from straight ahead if there's none.
 pub fn glance(scene: Scene, viewer: Chair, other: Chair) -> F64 {
-  ahead = screens_in_use(scene).first().map(it => viewer.at.toward(it.middle())) else viewer.facing
+  ahead = scene.screens_in_use().first().map(it => viewer.at.toward(it.middle())) else viewer.facing
   turn(ahead, viewer.at.toward(other.at)).abs()
 }

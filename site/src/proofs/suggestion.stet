@@ -1,6 +1,8 @@
 // The checks in sight.stet and seating.stet ask for just what the rules do.
 part of suggestion
 
+pub proof fn the_screens_are_listed(scene: Scene) { claim scene.screens_in_use() == screens(scene) }
+
 // First, whatever passes the checks keeps the rules.
 
 proof fn the_angle_is_checked(scene: Scene, seating: Seating) {
@@ -29,9 +31,9 @@ proof fn each_subject_is_checked(scene: Scene, seating: Seating) {
 
   prove every chair in seating.interpreters { is_unspoiled(scene, seating, :interpreter(chair)) }
 
-  prove if scene.meeting.has_presentation { is_unspoiled(scene, seating, :presentation) }
+  prove if scene.meeting.has_presentation { is_unspoiled(scene, seating, :screen(:presentation)) }
 
-  prove if scene.meeting.needs.has_captions { is_unspoiled(scene, seating, :captions) }
+  prove if scene.meeting.needs.has_captions { is_unspoiled(scene, seating, :screen(:captions)) }
   prove every chair in faces(seating) { scene.glare_behind(seating.viewer.at, chair) is none }
 }
 
