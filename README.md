@@ -125,9 +125,10 @@ The files in site/src have no vars or views, apart from app.stet and those in vi
 | Files | What they do |
 |-|-|
 | geometry, schedule, room, meeting | The plain types, and exact arithmetic on them |
+| measures, fan | Distances and angles, and what she takes in at one look |
 | sight, seating, suggestion | The rules |
 | spare | The chair for an unexpected guest |
-| survey, search, near_miss, measures, finder | Finding and ranking seatings |
+| survey, search, near_miss, burden, finder | Finding and ranking seatings |
 | request, trial, availability | What she has asked for, and what she's trying out |
 | proofs/ | The lemmas behind the claims in geometry, suggestion, search, finder and spare |
 | building, furniture | The eight rooms |

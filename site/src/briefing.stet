@@ -1,5 +1,5 @@
 // A seating in words: who sits where, and why it works.
-import ./measures { fan_width, farthest_face, speakers_in_profile }
+import ./burden { farthest_face, speakers_in_profile }
 import ./room { Chair }
 import ./seating { Role }
 import ./sight { Scene }
@@ -66,7 +66,7 @@ pub fn assurances(it: Suggestion) -> List<Assurance> {
   needs = it.scene.meeting.needs
   speakers = every_speaker(it.seating.speakers.size)
   focal = focal_things(it.scene)
-  angle = words.degrees(fan_width(it.scene, it.seating))
+  angle = words.degrees(it.seating.fan(it.scene).width())
   farthest = meters(farthest_face(it.seating))
 
   var lines = List<Assurance>()
@@ -75,7 +75,7 @@ pub fn assurances(it: Suggestion) -> List<Assurance> {
     text: "You have a clear view of {listed([speakers] + focal)}.",
   })
 
-  if it.scene.focal_points(it.seating.interpreters).size > 1 {
+  if not focal.is_empty() {
     lines.push(Assurance {
       topic: :angle,
       text: "It takes {angle} of your {needs.angle.degrees}° to see {listed(focal)}.",

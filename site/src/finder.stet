@@ -1,5 +1,5 @@
 // Decides whether a room will do for a meeting, and draws up the shortlist.
-import ./measures { effort, has_long_turn }
+import ./burden { effort, has_long_turn }
 import ./meeting { Meeting }
 import ./near_miss { near_miss }
 import ./room { Chair, Room, Wall }

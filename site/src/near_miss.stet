@@ -1,7 +1,7 @@
 // When no seating works, a fair attempt shows why. It may not be the best there is, and it's never
 // offered as a suggestion.
+import ./burden { effort }
 import ./geometry { Angle }
-import ./measures { effort }
 import ./meeting { Meeting, Needs, longest_reach }
 import ./room { Chair, Room }
 import ./search { seating_from }

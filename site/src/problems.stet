@@ -1,6 +1,5 @@
 // What's wrong with a seating, in words.
 import ./briefing { focal_things, those_in }
-import ./measures { fan_width }
 import ./room { Chair }
 import ./seating { Seating, Subject }
 import ./sight { Hindrance, Scene, Trouble }
@@ -29,7 +28,7 @@ pub fn problems(scene: Scene, seated: Seating) -> List<Problem> {
   if not seated.fits_angle(scene) {
     found.push(Problem {
       heading: "Wider than your {scene.meeting.needs.angle.degrees}°",
-      detail: "it takes {words.degrees(fan_width(scene, seated))} to see {listed(focal_things(scene))}",
+      detail: "it takes {words.degrees(seated.fan(scene).width())} to see {listed(focal_things(scene))}",
     })
   }
 

@@ -1,9 +1,8 @@
 // Looks for a seating in which she can see everything, or for the easiest. It backtracks through
 // every possibility, so if it finds none, there is none.
+import ./burden { Burden, burden, burden_of_fan, effort, effort_of, farthest_face, has_long_turn }
 import ./geometry { Point }
-import ./measures {
-  Burden, burden, distance, effort, effort_of, has_long_turn, long_turn, spread_from,
-}
+import ./measures { distance }
 import ./meeting { most_people }
 import ./room { Chair }
 import ./seating { Seating }
@@ -243,10 +242,7 @@ fn improve(scene: Scene, take start: Opening, take rival: Rated?) -> Rated? {
 
   var best = rival, left = start
   eye = left.viewer.at
-  fan = Fan {
-    has_long_turn: long_turn(scene, left.viewer, left.interpreters) is not none,
-    spread: spread_from(scene, eye, left.interpreters),
-  }
+  base = burden_of_fan(left.viewer, scene.fan(eye, left.interpreters))
 
   loop {
     invariant every goal: Seating {
@@ -260,23 +256,23 @@ fn improve(scene: Scene, take start: Opening, take rival: Rated?) -> Rated? {
     if best is some(it) {
       prove every goal: Seating {
         if keeps_every_rule(scene, goal) and can_complete(goal, left) and beats(scene, goal, best) {
-          every chair in left.interpreters { fan.burden(eye, chair).is_less_than(it.burden) }
+          every chair in left.interpreters { is_near_enough(eye, chair, base, it.burden) }
         }
       } by {
-        each_face_is_near_enough(scene, goal, fan, it.burden)
+        each_face_is_near_enough(scene, goal, base, it.burden)
       }
 
-      if not left.interpreters.all(chair => fan.burden(eye, chair).is_less_than(it.burden)) {
+      if not left.interpreters.all(chair => is_near_enough(eye, chair, base, it.burden)) {
         return best
       }
 
-      near = left.candidates.filter(spot => fan.burden(eye, spot.chair).is_less_than(it.burden))
+      near = left.candidates.filter(spot => is_near_enough(eye, spot.chair, base, it.burden))
       prove every goal: Seating {
         if keeps_every_rule(scene, goal) and can_complete(goal, left) and beats(scene, goal, best) {
           can_complete(goal, Opening { ..left, candidates: near })
         }
       } by {
-        each_face_is_near_enough(scene, goal, fan, it.burden)
+        each_face_is_near_enough(scene, goal, base, it.burden)
       }
 
       left.candidates = near
@@ -284,18 +280,17 @@ fn improve(scene: Scene, take start: Opening, take rival: Rated?) -> Rated? {
 
     found = left.completed(scene) else return best
     prove beats(scene, found, best) by {
-      if best is some(it) { near_faces_will_do(scene, found, fan, it.burden) }
+      if best is some(it) { near_faces_will_do(scene, found, base, it.burden) }
     }
 
     best = Rated { burden: burden(scene, found), seating: found }
   }
 }
 
-data Fan { has_long_turn: Bool, spread: F64 }
-
-// What a seating with this fan asks of her, if the farthest face is in this chair.
-fn Fan.burden(self, eye: Point, chair: Chair) -> Burden {
-  Burden { has_long_turn: @has_long_turn, effort: effort_of(distance(eye, chair.at), @spread) }
+// Whether a seating could ask less of her than `bar`, with a face in this chair. `base` is the
+// burden of its fan.
+fn is_near_enough(eye: Point, chair: Chair, base: Burden, bar: Burden) -> Bool {
+  base.with_face_at(distance(eye, chair.at)).is_less_than(bar)
 }
 
 // Picks the speakers' chairs from `candidates`, so as to leave enough of `free` for the listeners.

@@ -1,4 +1,5 @@
 // Who sits where, and what's wrong with that.
+import ./fan { Fan }
 import ./geometry { Span }
 import ./meeting { Content }
 import ./room { Chair }
@@ -47,8 +48,8 @@ pub fn Seating.subjects(self, scene: Scene) -> List<Subject> {
 }
 
 pub table Subject.kind(self) -> Str {
-  :interpreter(_) => "interpreter"
-  :speaker(_)     => "speaker"
+  :interpreter(_)  => "interpreter"
+  :speaker(_)      => "speaker"
   :screen(content) => content.name
 }
 
@@ -101,6 +102,8 @@ pub fn Seating.unseen(self, scene: Scene) -> List<Unseen> {
       .map(hindrance => Unseen { interpreter, hindrance })
   )
 }
+
+pub fn Seating.fan(self, scene: Scene) -> Fan { scene.fan(@viewer.at, @interpreters) }
 
 pub fn Seating.fits_angle(self, scene: Scene) -> Bool {
   scene.fits_angle(@viewer.at, @interpreters)

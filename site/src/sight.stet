@@ -1,4 +1,5 @@
 // What can spoil the view of one face or one screen, from one chair.
+import ./fan { Fan, each_pair_fits }
 import ./geometry { Angle, Disc, Point, Span, dot, is_all_clear, is_clear, longest_wall }
 import ./meeting { Content, Meeting }
 import ./room { Chair, Room, Wall, Window }
@@ -171,13 +172,10 @@ pub fn Scene.glare_behind(self, eye: Point, chair: Chair) -> Wall? {
   none
 }
 
-// What she has to take in together, without turning her head: all of each interpreter, and both
-// edges of each screen that's in use.
-pub fn Scene.focal_points(self, interpreters: Team) -> List<Point> {
-  var points = List<Point>()
-  if interpreters.get(0) is some(chair) { points += corners_around(chair.at) }
-  if interpreters.get(1) is some(chair) { points += corners_around(chair.at) }
-  points + @screens_in_use().flat_map(screen => [screen.from, screen.to])
+pub fn Scene.fan(self, eye: Point, interpreters: Team) -> Fan {
+  people = interpreters.map(chair => corners_around(chair.at))
+  screens: List<List<Point>> = @screens_in_use().map(screen => [screen.from, screen.to])
+  Fan { eye, outlines: people + screens }
 }
 
 // Signing takes hands as well as a face, so this is a square that holds the whole person. It stops
@@ -193,15 +191,11 @@ pub fn corners_around(center: Point) -> List<Point> {
   ]
 }
 
-// No Angle reaches a third of a circle, so if every two points fit in one, they all fit together.
 pub fn Scene.fits_angle(self, eye: Point, interpreters: Team) -> Bool {
-  points = @focal_points(interpreters)
-  points.all(a => points.all(b => @meeting.needs.angle.covers(eye.toward(a), eye.toward(b))))
+  @fan(eye, interpreters).fits(@meeting.needs.angle)
 }
 
 // Two interpreters who each fit in her angle with the screens need only fit with each other.
 pub fn Scene.fits_both(self, eye: Point, first: Chair, second: Chair) -> Bool {
-  far = corners_around(second.at)
-  corners_around(first.at)
-    .all(a => far.all(b => @meeting.needs.angle.covers(eye.toward(a), eye.toward(b))))
+  each_pair_fits(@meeting.needs.angle, eye, corners_around(first.at), corners_around(second.at))
 }

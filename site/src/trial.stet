@@ -1,6 +1,6 @@
 // What a room looks like as it's suggested, or with a chair and blinds of her own choosing.
+import ./burden { has_long_turn }
 import ./finder { Finding, can_sit_in, checked }
-import ./measures { has_long_turn }
 import ./near_miss { near_miss_from }
 import ./room { Chair, Wall }
 import ./search { best_seating, is_easiest_from, spares_her_from, works_from }

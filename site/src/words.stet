@@ -1,6 +1,6 @@
 // The page's sentences about rooms and seatings.
+import ./burden { farthest_face, long_turn }
 import ./finder { Finding }
-import ./measures { farthest_face, long_turn }
 import ./problems { main_obstacle }
 import ./room { Wall }
 import ./suggestion { Suggestion }
@@ -39,7 +39,7 @@ pub fn blinds(walls: [Wall]) -> Text {
 
 // A sentence to end with, if she'd have a long turn.
 fn turn_warning(found: Suggestion) -> Text {
-  turn = long_turn(found.scene, found.seating.viewer, found.seating.interpreters) else return ""
+  turn = long_turn(found.seating.viewer, found.seating.fan(found.scene)) else return ""
   " You'd sit turned {degrees(turn)}."
 }
 

@@ -369,35 +369,34 @@ proof fn her_chair_suits(scene: Scene, viewer: Chair) {
   }
 }
 
-spec fn is_fan_of(scene: Scene, seating: Seating, fan: Fan) -> Bool {
-  fan.has_long_turn == has_long_turn(scene, seating)
-    and identical(fan.spread, measures.spread(scene, seating))
+spec fn is_base_of(scene: Scene, seating: Seating, base: Burden) -> Bool {
+  identical(base, burden_of_fan(seating.viewer, seating.fan(scene)))
 }
 
 // A seating is less of a burden than some bar just if each of its faces is near enough.
 
-proof fn each_face_is_near_enough(scene: Scene, goal: Seating, fan: Fan, bar: Burden) {
+proof fn each_face_is_near_enough(scene: Scene, goal: Seating, base: Burden, bar: Burden) {
   require keeps_every_rule(scene, goal),
-    is_fan_of(scene, goal, fan),
+    is_base_of(scene, goal, base),
     burden(scene, goal).is_less_than(bar)
-  claim every chair in faces(goal) { fan.burden(goal.viewer.at, chair).is_less_than(bar) }
+  claim every chair in faces(goal) { is_near_enough(goal.viewer.at, chair, base, bar) }
 
-  if fan.has_long_turn != bar.has_long_turn { return }
-  spec farthest = measures.farthest_face(goal)
-  prove effort_of(farthest, fan.spread) < bar.effort
+  if base.has_long_turn != bar.has_long_turn { return }
+  spec farthest = farthest_face(goal)
+  prove effort_of(farthest, base.effort) < bar.effort
 
   // It isn't NaN, so no face's distance is.
   prove farthest == farthest
   prove every chair in faces(goal) {
-    effort_of(distance(goal.viewer.at, chair.at), fan.spread) < bar.effort
+    effort_of(distance(goal.viewer.at, chair.at), base.effort) < bar.effort
   } by {
-    nearer_is_no_harder(distance(goal.viewer.at, chair.at), farthest, fan.spread, bar.effort)
+    nearer_is_no_harder(distance(goal.viewer.at, chair.at), farthest, base.effort, bar.effort)
   }
 }
 
-proof fn near_faces_will_do(scene: Scene, found: Seating, fan: Fan, bar: Burden) {
-  require is_fan_of(scene, found, fan), 0 < found.speakers.size < most_people
-  require every chair in faces(found) { fan.burden(found.viewer.at, chair).is_less_than(bar) }
+proof fn near_faces_will_do(scene: Scene, found: Seating, base: Burden, bar: Burden) {
+  require is_base_of(scene, found, base), 0 < found.speakers.size < most_people
+  require every chair in faces(found) { is_near_enough(found.viewer.at, chair, base, bar) }
   claim burden(scene, found).is_less_than(bar)
 }
 

@@ -10,7 +10,7 @@ proof fn the_angle_is_checked(scene: Scene, seating: Seating) {
   claim is_within_her_angle(scene, seating)
 
   prove every point: Point {
-    if is_focal(scene, seating, point) { scene.focal_points(seating.interpreters).has(point) }
+    if is_focal(scene, seating, point) { seating.fan(scene).points().has(point) }
   }
 }
 
@@ -68,7 +68,9 @@ proof fn some_of_them_fit(scene: Scene, seating: Seating, chairs: Team) {
   require every chair in chairs { seating.interpreters.has(chair) }
   claim scene.fits_angle(seating.viewer.at, chairs)
 
-  prove every point in scene.focal_points(chairs) { is_focal(scene, seating, point) }
+  prove every point in scene.fan(seating.viewer.at, chairs).points() {
+    is_focal(scene, seating, point)
+  }
 }
 
 pub proof fn both_fit(scene: Scene, seating: Seating, first: Chair, second: Chair) {

@@ -1,7 +1,7 @@
 // The room as she would see it from her chair.
 import ../camera { Camera, ceiling_height, eye_level, horizon, picture_height, picture_width }
 import ../geometry { Disc, Point, Span }
-import ../measures { bearing, distance, gaze }
+import ../measures { bearing, distance }
 import ../room { Chair, Room }
 import ../seating { Seating }
 import ../sight { Scene, can_turn_to }
@@ -106,7 +106,7 @@ view Screens(scene: Scene, lens: Camera) {
 }
 
 view AngleMarks(scene: Scene, seated: Seating, lens: Camera) {
-  direction = gaze(scene, seated.viewer.at, seated.interpreters) else return
+  direction = seated.fan(scene).middle() else return
   degrees = scene.meeting.needs.angle.degrees
   half = (lens.width_of(F64(degrees)) / 2.0).round()
 

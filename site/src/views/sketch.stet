@@ -1,7 +1,7 @@
 // A seating sketch: the room from above, with who sits where and each line of sight.
 import ../geometry { Span }
 import ../labels { Label, as_seated, chair_labels }
-import ../measures { bearing, gaze }
+import ../measures { bearing }
 import ../room { Chair }
 import ../seating { Role, Seating, Subject }
 import ../sight { Scene, body_radius }
@@ -53,7 +53,7 @@ pub view Sketch(scene: Scene, seated: Seating?, spare: Chair? = none, children: 
 
 // Her viewing angle.
 view Wedge(scene: Scene, seated: Seating) {
-  direction = gaze(scene, seated.viewer.at, seated.interpreters) else return
+  direction = seated.fan(scene).middle() else return
   half = (F64(scene.meeting.needs.angle.degrees) / 2.0).to_radians()
   reach = geometry.longest_wall
   side = (F64(reach) * half.tan()).to_fixed(0)

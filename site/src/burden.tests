@@ -1,7 +1,8 @@
 import ./meeting { Meeting, Needs }
 import ./room { Room }
-import ./geometry { Span }
+import ./geometry { Arrow, Span }
 import ./samples { at, discussion, facing_north, facing_south, hall, interpreted }
+import ./sight { Team }
 
 // The speakers are 500 cm and 200 cm away, and the screen reaches 11.31° to each side.
 const seated = Seating {
@@ -23,7 +24,7 @@ test "the interpreter counts toward both the distance and the spread" {
   // They're 600 cm away, and their near shoulder is atan(500 / 340), or 55.78°, to her right.
   with_interpreter = Seating { ..seated, interpreters: [facing_south(880, 140)] }
   expect farthest_face(with_interpreter) == 600.0
-  expect spread(talk, with_interpreter).to_fixed(2) == "67.09"
+  expect with_interpreter.fan(talk).spread().to_fixed(2) == "67.09"
   expect effort(talk, with_interpreter).to_fixed(2) == "127.09"
 }
 
@@ -31,8 +32,12 @@ test "a caption display widens the spread only if she uses captions" {
   // Its far edge is 45° to her right.
   plan = Room { ..talk.room, caption_display: Span { from: at(700, 0), to: at(900, 0) } }
   captioned = discussion(3, needs: Needs { ..interpreted, has_captions: true })
-  expect spread(Scene { ..talk, room: plan }, seated).to_fixed(2) == "22.62"
-  expect spread(Scene { room: plan, meeting: captioned }, seated).to_fixed(2) == "56.31"
+  expect seated.fan(Scene { ..talk, room: plan }).spread().to_fixed(2) == "22.62"
+  expect seated.fan(Scene { room: plan, meeting: captioned }).spread().to_fixed(2) == "56.31"
+}
+
+fn long_turn_in(scene: Scene, viewer: Chair, interpreters: Team) -> F64? {
+  long_turn(viewer, scene.fan(viewer.at, interpreters))
 }
 
 test "a turn is long past 60°, to either side, and whichever way her chair faces" {
@@ -40,7 +45,7 @@ test "a turn is long past 60°, to either side, and whichever way her chair face
   for side in [1, -1] {
     turns = [(1731, -1000), (1733, -1000), (100, 100)].map(((x, y)) => {
       viewer = Chair { ..seated.viewer, facing: Arrow { x: side * x, y } }
-      long_turn(talk, viewer, []).map(it => it.to_fixed(2))
+      long_turn_in(talk, viewer, []).map(it => it.to_fixed(2))
     })
 
     expect turns == [none, some("60.01"), some("135.00")]
@@ -49,13 +54,13 @@ test "a turn is long past 60°, to either side, and whichever way her chair face
   // Her chair and her gaze are 45° to either side of due south, where bearings start over.
   no_slides = Scene { ..talk, meeting: Meeting { ..talk.meeting, has_presentation: false } }
   viewer = Chair { ..seated.viewer, facing: Arrow { x: 100, y: 100 } }
-  expect long_turn(no_slides, viewer, [facing_north(200, 700)])?.to_fixed(2) == "90.00"
-  expect long_turn(no_slides, viewer, [facing_north(380, 700)]) is none
-  expect long_turn(no_slides, viewer, []) is none
+  expect long_turn_in(no_slides, viewer, [facing_north(200, 700)])?.to_fixed(2) == "90.00"
+  expect long_turn_in(no_slides, viewer, [facing_north(380, 700)]) is none
+  expect long_turn_in(no_slides, viewer, []) is none
 }
 
 test "her turn is to the middle of the whole fan" {
   // The fan runs from 11.31° left of north to 55.78° right of it, and her chair faces west.
   viewer = Chair { ..seated.viewer, facing: Arrow { x: -100, y: 0 } }
-  expect long_turn(talk, viewer, [facing_south(880, 140)])?.to_fixed(2) == "112.24"
+  expect long_turn_in(talk, viewer, [facing_south(880, 140)])?.to_fixed(2) == "112.24"
 }
