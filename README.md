@@ -128,7 +128,7 @@ The files in site/src have no vars or views, apart from app.stet and those in vi
 | measures, fan | Distances and angles, and what she takes in at one look |
 | sight, seating, suggestion | The rules |
 | spare | The chair for an unexpected guest |
-| survey, search, near_miss, burden, finder | Finding and ranking seatings |
+| survey, search, attempt, burden, finder | Finding and ranking seatings |
 | request, trial, availability | What she has asked for, and what she's trying out |
 | proofs/ | The lemmas behind the claims in geometry, suggestion, search, finder and spare |
 | building, furniture | The eight rooms |

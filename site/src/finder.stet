@@ -1,7 +1,7 @@
 // Decides whether a room will do for a meeting, and draws up the shortlist.
+import ./attempt { attempt }
 import ./burden { effort, has_long_turn }
 import ./meeting { Meeting }
-import ./near_miss { near_miss }
 import ./room { Chair, Room, Wall }
 import ./schedule { Booking, clash, is_free }
 import ./search { best_seating, is_easiest_from, seating_from, spares_her_from, works_from }
@@ -13,11 +13,7 @@ import ./suggestion {
 
 part proofs/finder
 
-pub type Verdict =
-  | works(Suggestion)
-  | too_small
-  | booked(Booking)
-  | no_clear_seat(near_miss: Seating)
+pub type Verdict = works(Suggestion) | too_small | booked(Booking) | no_clear_seat(attempt: Seating)
 
 // The scene has the blinds closed that the verdict counts on.
 pub type Finding { pub readonly scene: Scene, pub readonly verdict: Verdict }
@@ -104,9 +100,9 @@ pub fn judge(room: Room, meeting: Meeting) -> Finding {
     return Finding { scene, verdict }
   }
 
-  // Every useful blind is closed, so that the near miss isn't blamed on one that could be.
+  // Every useful blind is closed, so that the attempt isn't blamed on one that could be.
   scene.closed_blinds = scene.useful_blinds()
-  verdict = Verdict.no_clear_seat(near_miss(scene))
+  verdict = Verdict.no_clear_seat(attempt(scene, room.chairs))
   Finding { scene, verdict }
 }
 

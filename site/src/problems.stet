@@ -35,7 +35,7 @@ pub fn problems(scene: Scene, seated: Seating) -> List<Problem> {
   found
 }
 
-// The chief problem with a near miss, briefly enough for the shortlist.
+// The chief problem with an attempt, briefly enough for the shortlist.
 pub fn main_obstacle(scene: Scene, seated: Seating) -> Text {
   reasons = seated.faults(scene).map(fault => obstacle(fault.trouble))
     + seated.unseen(scene).map(it => obstacle_to_signing(it.hindrance))

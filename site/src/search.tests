@@ -1,8 +1,8 @@
 import random
+import ./attempt { attempt }
 import ./geometry { Angle, Arrow }
 import ./meeting { Meeting, Needs }
 import ./models { all_that_work, effort_in, expect_best_of, sees_to_either_side, turn_in }
-import ./near_miss { near_miss_from }
 import ./room { Room }
 import ./samples { disc, discussion, east_window, facing_north, facing_south, hall, pair, unaided }
 import ./suggestion { Suggestion }
@@ -106,7 +106,7 @@ test "no seating that's found hides a hand, and the search gives up only if it h
     }
 
     // Trying everything is slow, so it's kept for where an attempt hides a hand.
-    faults = near_miss_from(scene, viewer).faults(scene)
+    faults = attempt(scene, [viewer]).faults(scene)
     if not faults.any(it => it.trouble is :hand_behind_person | :hand_behind_pillar) { continue }
     expect all_that_work(scene, viewer).is_empty()
     close_calls += 1

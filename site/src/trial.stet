@@ -1,7 +1,7 @@
 // What a room looks like as it's suggested, or with a chair and blinds of her own choosing.
+import ./attempt { attempt }
 import ./burden { has_long_turn }
 import ./finder { Finding, can_sit_in, checked }
-import ./near_miss { near_miss_from }
 import ./room { Chair, Wall }
 import ./search { best_seating, is_easiest_from, spares_her_from, works_from }
 import ./seating { Seating }
@@ -97,7 +97,7 @@ pub fn show(finding: Finding, trial: Trial?) -> Showing {
   outcome = if suggest_from(scene, wanted.viewer) is some(found) {
     Outcome.clear(found)
   } else {
-    Outcome.flawed(near_miss_from(scene, wanted.viewer))
+    Outcome.flawed(attempt(scene, [wanted.viewer]))
   }
 
   Showing { scene, outcome, is_trial: true, switches }

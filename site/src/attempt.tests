@@ -3,9 +3,12 @@ import ./building { rooms }
 import ./finder { can_sit_in, judge }
 import ./geometry { Angle }
 import ./meeting { Meeting, Needs }
-import ./problems { problems }
+import ./problems { main_obstacle, problems }
 import ./room { Wall }
-import ./samples { any_meeting, discussion, interpreted, room_named }
+import ./samples {
+  any_meeting, disc, discussion, east_window, facing_north, facing_south, hall, interpreted, pair,
+  room_named,
+}
 import ./suggestion { Suggestion }
 import ./trial { Showing, Trial, show }
 
@@ -16,9 +19,9 @@ test "an attempt seats everyone, even in a full room" {
     asked = Meeting { ..discussion(head_count), has_two_interpreters: interpreters == 2 }
     for speakers in [1, head_count - 1] {
       scene = Scene { room: plan, meeting: Meeting { ..asked, speakers } }
-      expect near_miss(scene).seats_everyone(scene)
+      expect attempt(scene, plan.chairs).seats_everyone(scene)
       for viewer in plan.chairs {
-        tried = near_miss_from(scene, viewer)
+        tried = attempt(scene, [viewer])
         expect tried.viewer == viewer and tried.seats_everyone(scene)
       }
     }
@@ -28,7 +31,7 @@ test "an attempt seats everyone, even in a full room" {
 test "a chair that only needs a blind is blamed for nothing but the window" {
   birch = room_named("Birch")
   scene = Scene { room: birch, meeting: discussion(10) }
-  faults = near_miss_from(scene, birch.chairs[5]).faults(scene)
+  faults = attempt(scene, [birch.chairs[5]]).faults(scene)
   expect not faults.is_empty() and faults.all(fault => fault.trouble == :backlit(:east))
 }
 
@@ -43,7 +46,7 @@ test "a chair that a wider angle or a longer distance would mend has just one th
         for viewer in plan.chairs {
           if seating_from(scene, viewer) is not none { continue }
           if seating_from(easier, viewer) is none { continue }
-          expect problems(scene, near_miss_from(scene, viewer)).size == 1
+          expect problems(scene, attempt(scene, [viewer])).size == 1
           mended += 1
         }
       }
@@ -51,6 +54,29 @@ test "a chair that a wider angle or a longer distance would mend has just one th
   }
 
   expect mended > 50
+}
+
+test "of several obstacles that would each be enough to mend, the first in order is blamed" {
+  // She needs one speaker. One chair is too far off, one is in the dark, one is behind a pillar and
+  // one is in front of the window. They're offered in turn, so each has to displace those before.
+  plan = Room {
+    ..hall([]),
+    windows: [east_window(false)],
+    pillars: [disc(300, 500, 20)],
+    shadows: [disc(200, 300, 50)],
+  }
+
+  var chairs: List<Chair> = [facing_north(400, 500)]
+  for (chair, reason) in [
+    (facing_south(700, 20), "the distances are too long"),
+    (facing_south(200, 300), "a corner is too dark"),
+    (facing_south(200, 500), "a pillar gets in the way"),
+    (facing_south(600, 400), "the east window has no blind"),
+  ] {
+    chairs.push(chair)
+    scene = Scene { room: Room { ..plan, chairs: hall(chairs).chairs }, meeting: pair }
+    expect main_obstacle(scene, attempt(scene, scene.room.chairs[..1])) == reason
+  }
 }
 
 fn at_step(scene: Scene, angle: Angle) -> Scene {
