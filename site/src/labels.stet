@@ -35,12 +35,27 @@ fn Area.gap_to(self, point: Point) -> F64 {
   max(across, 0.0).hypot(max(down, 0.0))
 }
 
-// A name by a chair. It runs to the right of x by `lean` times its width, and the rest to the left.
-pub data Label { role: Role, text: Text, x: F64, y: F64, lean: F64 }
+// Which part of a name is at its x, in SVG's words, and how much of it then lies to the right.
+pub table Anchor | share_to_right: F64 {
+  start          | 1.0
+  middle         | 0.5
+  end            | 0.0
+}
+
+// A name by a chair.
+pub data Label {
+  role: Role,
+  text: Text,
+  x: F64,
+  y: F64,
+  anchor: Anchor,
+  // Where to mark her, if this is her name and an interpreter can't see her.
+  unseen_at: Point? = none,
+}
 
 fn Label.area(self) -> Area {
   width = width_of(@text)
-  Area { x: @x + (@lean - 0.5) * width, y: @y, width, height: line_height }
+  Area { x: @x + (@anchor.share_to_right - 0.5) * width, y: @y, width, height: line_height }
 }
 
 // An interpreter whose chair has its back to her turns it round.
@@ -58,15 +73,14 @@ fn behind(chair: Chair, role: Role, text: Str) -> Label {
     text,
     x: F64(chair.at.x) - 44.0 * facing.sin(),
     y: F64(chair.at.y) + 52.0 * facing.cos(),
-    lean: if facing.sin() > 0.3 { 0.0 } else if facing.sin() < -0.3 { 1.0 } else { 0.5 },
+    anchor: if facing.sin() > 0.3 { :end } else if facing.sin() < -0.3 { :start } else { :middle },
   }
 }
 
 // Each name gives way to those before it.
 pub fn chair_labels(scene: Scene, seated: Seating, spare: Chair?) -> List<Label> {
   plan = scene.room
-  hers = if seated.unseen(scene).is_empty() { "You" } else { "You, unseen" }
-  var names: List<Label> = [name_by(plan, seated.viewer, :viewer, hers, [])]
+  var names: List<Label> = [her_name(scene, seated)]
 
   interpreters = seated.interpreters.map(it => as_seated(it, seated))
   if shared_name(plan, interpreters, names) is some(both) {
@@ -81,6 +95,12 @@ pub fn chair_labels(scene: Scene, seated: Seating, spare: Chair?) -> List<Label>
   names
 }
 
+fn her_name(scene: Scene, seated: Seating) -> Label {
+  (plan, her) = (scene.room, seated.viewer)
+  if seated.unseen(scene).is_empty() { return name_by(plan, her, :viewer, "You", []) }
+  Label { ..name_by(plan, her, :viewer, "You, unseen", []), unseen_at: her.at }
+}
+
 // In a room that's too crowded to have a clear place for it, a name stays behind its chair.
 fn name_by(plan: Room, chair: Chair, role: Role, text: Str, names: [Label]) -> Label {
   usual = behind(chair, role, text)
@@ -92,7 +112,7 @@ fn shared_name(plan: Room, interpreters: [Chair], names: [Label]) -> Label? {
   [a, b] = interpreters.map(it => behind(it, :interpreter, "Interpreter").area()) else return none
   if not a.overlaps(b) { return none }
   (x, y) = ((a.x + b.x) / 2.0, (a.y + b.y) / 2.0)
-  between = Label { role: :interpreter, text: "Interpreters", x, y, lean: 0.5 }
+  between = Label { role: :interpreter, text: "Interpreters", x, y, anchor: :middle }
   settled(plan, between, interpreters.map(it => it.at), names)
 }
 
@@ -112,7 +132,7 @@ fn settled(plan: Room, usual: Label, own: [Point], names: [Label]) -> Label? {
   for (east, south) in nudges {
     area = Area { ..centered, x: centered.x + east, y: centered.y + south }
     if area.will_do(own, others, taken) {
-      return Label { ..usual, x: area.x, y: area.y, lean: 0.5 }
+      return Label { ..usual, x: area.x, y: area.y, anchor: :middle }
     }
   }
 

@@ -24,7 +24,7 @@ fn gap(area: Area, chair: Chair) -> F64 {
 // The space that a name takes in a font that's this much of the widest.
 fn in_font(name: Label, share: F64) -> Area {
   width = share * name.area().width
-  Area { ..name.area(), x: name.x + (name.lean - 0.5) * width, width }
+  Area { ..name.area(), x: name.x + (name.anchor.share_to_right - 0.5) * width, width }
 }
 
 // Each of these chairs is nearer to the name than any other is, to its edge and to its middle.

@@ -3,7 +3,7 @@ import ./fan { Fan }
 import ./geometry { Span }
 import ./meeting { Content }
 import ./room { Chair }
-import ./sight { Hindrance, Scene, Team, Trouble, blocks, body, covers_a_hand, covers_any_of, face }
+import ./sight { Hindrance, Scene, Team, Trouble, blocks, body, covers_a_hand, face }
 
 pub data Seating {
   viewer: Chair,
@@ -91,8 +91,7 @@ pub fn Seating.faults(self, scene: Scene) -> List<Fault> {
 }
 
 pub fn Seating.hindrance_to(self, scene: Scene, interpreter: Chair) -> Hindrance? {
-  is_covered = scene.meeting.needs.signs
-    and @others().any(it => it != interpreter and covers_any_of(body(it), interpreter.at, @viewer))
+  is_covered = @others().any(it => it != interpreter and scene.hides_her(it, @viewer, interpreter))
   if is_covered { :person } else { scene.hindrance(@viewer, interpreter) }
 }
 

@@ -99,6 +99,11 @@ pub fn is_in_front_of(window: Window, eye: Point, chair: Chair) -> Bool {
   blocks(body(chair), eye, window.span)
 }
 
+// Whether someone in the `other` chair would break rule 7, by covering part of her while she signs.
+pub fn Scene.hides_her(self, other: Chair, viewer: Chair, interpreter: Chair) -> Bool {
+  @meeting.needs.signs and covers_any_of(body(other), interpreter.at, viewer)
+}
+
 pub fn can_turn_to(chair: Chair, point: Point) -> Bool {
   widest_turn.covers(chair.facing, chair.at.toward(point))
 }

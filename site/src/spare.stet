@@ -64,8 +64,7 @@ fn is_out_of_the_way(found: Suggestion, chair: Chair) -> Bool {
   if chair.at == her.at or seated.others().any(it => it.at == chair.at) { return false }
   if seated.subjects(scene).any(it => blocks(guest, her.at, it.span(scene))) { return false }
   if seated.interpreters.any(it => covers_a_hand(guest, her.at, it)) { return false }
-  not (scene.meeting.needs.signs
-    and seated.interpreters.any(it => covers_any_of(guest, it.at, her)))
+  not seated.interpreters.any(it => scene.hides_her(chair, her, it))
 }
 
 // The square of the distance from the screen's middle. That can fall between two centimeters, so

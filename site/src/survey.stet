@@ -29,7 +29,7 @@ pub fn Spot.crowds(self, interpreter: Spot) -> Bool { interpreter.crowded_by[@in
 pub fn would_crowd(scene: Scene, viewer: Chair, other: Chair, interpreter: Chair) -> Bool {
   other == interpreter
     or covers_any_of(body(other), viewer.at, interpreter)
-    or (scene.meeting.needs.signs and covers_any_of(body(other), interpreter.at, viewer))
+    or scene.hides_her(other, viewer, interpreter)
 }
 
 pub spec fn is_in_the_way(eye: Point, other: Chair, watched: Chair) -> Bool {

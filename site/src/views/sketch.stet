@@ -38,9 +38,9 @@ pub view Sketch(scene: Scene, seated: Seating?, spare: Chair? = none, children: 
       }
     }
     for i, name in names key i {
-      if name.role == :viewer and seated is some(chosen) and not chosen.unseen(scene).is_empty() {
+      if name.unseen_at is some(her) {
         <g class="unseen">
-          <circle cx={chosen.viewer.at.x} cy={chosen.viewer.at.y} r="29"/>
+          <circle cx={her.x} cy={her.y} r="29"/>
           <Tag name={name}/>
         </g>
       } else {
@@ -91,18 +91,10 @@ view Seat(chair: Chair, role: Role?) {
 }
 
 view Tag(name: Label) {
-  anchor: Literal = if name.lean < 0.5 {
-    "end"
-  } else if name.lean > 0.5 {
-    "start"
-  } else {
-    "middle"
-  }
-
   <text
     class="tag"
     data-role={name.role.name}
-    text-anchor={anchor}
+    text-anchor={name.anchor.name}
     x={name.x.round()}
     y={name.y.round()}
   >
