@@ -132,6 +132,6 @@ The files in site/src have no vars or views, apart from app.stet and those in vi
 | request, trial, availability | What she has asked for, and what she's trying out |
 | proofs/ | The lemmas behind the claims in geometry, suggestion, search, finder and spare |
 | building, furniture | The eight rooms |
-| words, briefing, problems, message, labels, camera | Sentences, where the sketch's names go, and the projection for the view from her chair |
+| words, verdicts, briefing, problems, message, labels, camera | Sentences, where the sketch's names go, and the projection for the view from her chair |
 
 From Stet's parts, it uses the look, icons, dialog, toasts and extra/zoomable. It leaves extra/data_table, since the shortlist is eight sketches in a fixed order with no columns to sort, and tabs, since the rooms are in three groups that change. It leaves tooltips too, as each hint is written out where a touch screen can show it.

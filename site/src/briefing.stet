@@ -1,11 +1,9 @@
 // A seating in words: who sits where, and why it works.
 import ./burden { farthest_face, speakers_in_profile }
-import ./room { Chair }
 import ./seating { Role }
-import ./sight { Scene }
 import ./spare { spare_chair }
 import ./suggestion { Suggestion }
-import ./words { listed, meters }
+import ./words { degrees, listed, meters, numbers, things_in_fan, those_in }
 
 // The chairs that go to one role, where none means that they stay empty.
 pub data Allocation { role: Role?, who: Text, chairs: Text }
@@ -30,31 +28,6 @@ pub fn allocations(it: Suggestion) -> List<Allocation> {
   })
 }
 
-// As in "chairs 1, 2 and 5".
-pub fn numbers(chairs: [Chair]) -> Text {
-  "{if chairs.size == 1 { "chair" } else { "chairs" }} {listed(in_order(chairs))}"
-}
-
-// As in "the speakers in chairs 1, 2 and 5".
-pub fn those_in(role: Role, chairs: [Chair]) -> Text {
-  "the {role.name}{if chairs.size == 1 { "" } else { "s" }} in {numbers(chairs)}"
-}
-
-// As in "chair 1, 2 or 5".
-pub fn any_of(chairs: [Chair]) -> Text { "chair {listed(in_order(chairs), joiner: "or")}" }
-
-fn in_order(chairs: [Chair]) -> List<Text> {
-  chairs.map(chair => chair.number).sorted().map(number => "{number}")
-}
-
-// The things that have to fit in her viewing angle.
-pub fn focal_things(scene: Scene) -> List<Text> {
-  var things = List<Text>()
-  if scene.meeting.interpreters() == 1 { things.push("the interpreter") }
-  if scene.meeting.interpreters() == 2 { things.push("both interpreters") }
-  things + scene.meeting.on_screen().map(content => "the {content.name}")
-}
-
 table every_speaker(count: Int) -> Text {
   1    => "the speaker"
   2    => "both speakers"
@@ -65,20 +38,20 @@ table every_speaker(count: Int) -> Text {
 pub fn assurances(it: Suggestion) -> List<Assurance> {
   needs = it.scene.meeting.needs
   speakers = every_speaker(it.seating.speakers.size)
-  focal = focal_things(it.scene)
-  angle = words.degrees(it.seating.fan(it.scene).width())
+  watched = things_in_fan(it.scene.meeting)
+  angle = degrees(it.seating.fan(it.scene).width())
   farthest = meters(farthest_face(it.seating))
 
   var lines = List<Assurance>()
   lines.push(Assurance {
     topic: :sightlines,
-    text: "You have a clear view of {listed([speakers] + focal)}.",
+    text: "You have a clear view of {listed([speakers] + watched)}.",
   })
 
-  if not focal.is_empty() {
+  if not watched.is_empty() {
     lines.push(Assurance {
       topic: :angle,
-      text: "It takes {angle} of your {needs.angle.degrees}° to see {listed(focal)}.",
+      text: "It takes {angle} of your {needs.angle.degrees}° to see {listed(watched)}.",
     })
   }
 

@@ -1,6 +1,8 @@
 import ./meeting { Meeting }
 import ./samples { discussion, facing_north, facing_south, hall }
 import ./seating { Seating }
+import ./room { Chair }
+import ./sight { Scene }
 
 // What the notes add to their usual four lines. She sits at (400, 500), facing north.
 fn extra_lines(

@@ -1,8 +1,7 @@
 // A message for whoever organizes the meeting, so that she needn't explain it all again.
-import ./briefing { any_of, numbers }
 import ./spare { spare_chair }
 import ./suggestion { Suggestion }
-import ./words
+import ./words { any_of, blinds, numbers }
 
 pub fn message(it: Suggestion, day: Str) -> Text {
   (plan, seated, spare) = (it.scene.room, it.seating, spare_chair(it))
@@ -25,7 +24,7 @@ pub fn message(it: Suggestion, day: Str) -> Text {
 
   if not empty.is_empty() { points.push("Please leave {numbers(empty)} empty.") }
   if not it.scene.closed_blinds.is_empty() {
-    points.push("Please close {words.blinds(it.scene.closed_blinds)}.")
+    points.push("Please close {blinds(it.scene.closed_blinds)}.")
   }
 
   if it.scene.meeting.needs.has_captions {

@@ -1,9 +1,8 @@
 // What's wrong with a seating, in words.
-import ./briefing { focal_things, those_in }
 import ./room { Chair }
 import ./seating { Seating, Subject }
 import ./sight { Hindrance, Scene, Trouble }
-import ./words { capitalized, listed }
+import ./words { capitalized, degrees, listed, things_in_fan, those_in }
 
 pub data Problem { heading: Text, detail: Text }
 
@@ -28,7 +27,7 @@ pub fn problems(scene: Scene, seated: Seating) -> List<Problem> {
   if not seated.fits_angle(scene) {
     found.push(Problem {
       heading: "Wider than your {scene.meeting.needs.angle.degrees}°",
-      detail: "it takes {words.degrees(seated.fan(scene).width())} to see {listed(focal_things(scene))}",
+      detail: "it takes {degrees(seated.fan(scene).width())} to see {listed(things_in_fan(scene.meeting))}",
     })
   }
 

@@ -1,10 +1,7 @@
-// The page's sentences about rooms and seatings.
-import ./burden { farthest_face, long_turn }
-import ./finder { Finding }
-import ./problems { main_obstacle }
-import ./room { Wall }
-import ./suggestion { Suggestion }
-import ./trial { Showing }
+// The figures, lists and phrases that the page's sentences are made of.
+import ./meeting { Meeting }
+import ./room { Chair, Wall }
+import ./seating { Role }
 
 // Figures are rounded up, so that nothing sounds easier to see than it is.
 fn rounded_up(figure: F64) -> F64 { figure.round_to(6).ceil() }
@@ -37,33 +34,29 @@ pub fn blinds(walls: [Wall]) -> Text {
   "the {listed(walls.map(wall => "{wall.name}"))} {if walls.size == 1 { "blind" } else { "blinds" }}"
 }
 
-// A sentence to end with, if she'd have a long turn.
-fn turn_warning(found: Suggestion) -> Text {
-  turn = long_turn(found.seating.viewer, found.seating.fan(found.scene)) else return ""
-  " You'd sit turned {degrees(turn)}."
+// As in "chairs 1, 2 and 5".
+pub fn numbers(chairs: [Chair]) -> Text {
+  "{if chairs.size == 1 { "chair" } else { "chairs" }} {listed(in_order(chairs))}"
 }
 
-// What the shortlist says under a room's name.
-pub fn summary(finding: Finding) -> Text {
-  scene = finding.scene
-  match finding.verdict {
-    :works(found) if scene.closed_blinds.is_empty() => "Take chair {found.seating.viewer.number}. Every speaker is within {meters(farthest_face(found.seating))}.{turn_warning(found)}"
-    :works(found) => "Close {blinds(scene.closed_blinds)}, then take chair {found.seating.viewer.number}.{turn_warning(found)}"
-    :too_small =>
-      "It has {scene.room.chairs.size} chairs, and you need {scene.meeting.chairs_needed()}."
-    :booked(booking) => "Booked {booking.period.label()}: {booking.title}."
-    :no_clear_seat(tried) => "It's free, but {main_obstacle(scene, tried)}."
-  }
+// As in "the speakers in chairs 1, 2 and 5".
+pub fn those_in(role: Role, chairs: [Chair]) -> Text {
+  "the {role.name}{if chairs.size == 1 { "" } else { "s" }} in {numbers(chairs)}"
 }
 
-pub fn trial_verdict(shown: Showing) -> Text {
-  closed = shown.scene.closed_blinds
-  condition = if closed.is_empty() { "" } else { ", with {blinds(closed)} closed" }
-  match shown.outcome {
-    :clear(found) => "Chair {found.seating.viewer.number} works{condition}.{turn_warning(found)}"
-    :flawed(tried) => "Chair {tried.viewer.number} doesn't work, however the others sit."
-    :unused => ""
-  }
+// As in "chair 1, 2 or 5".
+pub fn any_of(chairs: [Chair]) -> Text { "chair {listed(in_order(chairs), joiner: "or")}" }
+
+fn in_order(chairs: [Chair]) -> List<Text> {
+  chairs.map(chair => chair.number).sorted().map(number => "{number}")
+}
+
+// The things that have to fit in her viewing angle.
+pub fn things_in_fan(meeting: Meeting) -> List<Text> {
+  var things = List<Text>()
+  if meeting.interpreters() == 1 { things.push("the interpreter") }
+  if meeting.interpreters() == 2 { things.push("both interpreters") }
+  things + meeting.on_screen().map(content => "the {content.name}")
 }
 
 expect [30, 60, 90, 120].map(duration) == ["30 minutes", "1 hour", "1½ hours", "2 hours"]

@@ -6,6 +6,7 @@ import ../labels { ring_radius }
 import ../request { Start }
 import ../room { Chair }
 import ../trial { Showing, Trial, show }
+import ../verdicts { summary, trial_verdict }
 import ../words
 import ./day { Day }
 import ./notes { WhatGoesWrong, WhoSitsWhere, WhyItWorks }
@@ -103,7 +104,7 @@ view Banner(finding: Finding, shown: Showing, on.undo) {
   <div class="banner" data-tone={tone}>
     <Icon name={icon}/>
     <p class="verdict" role="status">
-      {if shown.is_trial { words.trial_verdict(shown) } else { words.summary(finding) }}
+      {if shown.is_trial { trial_verdict(shown) } else { summary(finding) }}
     </p>
     if shown.is_trial {
       <button class="small" on.click={on.undo()}>

@@ -1,7 +1,7 @@
 // The shortlist, and the rooms that didn't make it.
 import icons { Icon }
 import ../finder { Finding, Shortlist }
-import ../words
+import ../verdicts { summary }
 import ./sketch { Sketch }
 
 pub view Rooms(list: Shortlist, shown: Str, on.choose: Text) {
@@ -57,7 +57,7 @@ view Card(finding: Finding, ...button) {
     ></Sketch>
     <span>
       <strong>{finding.name()}</strong>
-      <span class="summary">{words.summary(finding)}</span>
+      <span class="summary">{summary(finding)}</span>
     </span>
   </button>
 }

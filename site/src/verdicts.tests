@@ -3,7 +3,7 @@ import ./building { rooms }
 import ./finder { judge }
 import ./meeting { Meeting, Needs }
 import ./models { quoted, turn_in }
-import ./room { Room, Window }
+import ./room { Room, Wall, Window }
 import ./samples {
   all_day, any_meeting, corner_room, discussion, facing_north, facing_south, hall, signing,
 }
