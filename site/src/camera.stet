@@ -15,9 +15,9 @@ pub const eye_level = 120.0
 pub const table_height = 72.0
 pub const ceiling_height = 270.0
 
-// The picture shows at least this many degrees, and some spare ones beside all that she needs.
+// The picture shows at least this many degrees, and a margin beside all that she needs.
 const narrowest_field = 120.0
-const spare_degrees = 22.0
+const margin_degrees = 22.0
 
 // `heading` is the bearing in the middle of the picture, and `field` is its width in degrees.
 pub data Camera { eye: Point, heading: F64, field: F64 }
@@ -31,7 +31,7 @@ pub fn Camera.framing(scene: Scene, seated: Seating) -> Camera {
   ends = seated.subjects(scene).flat_map(it => [it.span(scene).from, it.span(scene).to])
   turns = ends.map(point => wrapped(bearing(eye.toward(point)) - ahead))
   (left, right) = (turns.min() else 0.0, turns.max() else 0.0)
-  field = (right - left + 2.0 * spare_degrees).clamp(narrowest_field, 360.0)
+  field = (right - left + 2.0 * margin_degrees).clamp(narrowest_field, 360.0)
   Camera { eye, heading: ahead + (left + right) / 2.0, field }
 }
 

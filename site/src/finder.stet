@@ -4,7 +4,7 @@ import ./burden { effort, has_long_turn }
 import ./meeting { Meeting }
 import ./room { Chair, Room, Wall }
 import ./schedule { Booking, clash, is_free }
-import ./search { best_seating, is_easiest_from, seating_from, spares_her_from, works_from }
+import ./search { best_seating, is_easiest_from, seating_from, avoids_long_turn_from, works_from }
 import ./seating { Seating }
 import ./sight { Scene }
 import ./suggestion {
@@ -179,7 +179,7 @@ fn easiest_seating(scene: Scene) -> Seating? {
 
   prove every other: Seating {
     if keeps_every_rule(scene, other) and not has_long_turn(scene, other) {
-      scene.room.chairs.has(other.viewer) and spares_her_from(scene, other.viewer)
+      scene.room.chairs.has(other.viewer) and avoids_long_turn_from(scene, other.viewer)
     }
   }
 

@@ -124,7 +124,7 @@ const nudges: List<(F64, F64)> = List
 // The name in its usual place, or else centered as near there as it can be. It has to be clear of
 // the rings and the other writing, and plainly nearest the chairs at `own`.
 fn settled(plan: Room, usual: Label, own: [Point], names: [Label]) -> Label? {
-  taken = names.map(name => name.area()) + caption_areas(plan)
+  taken = names.map(name => name.area()) + floor_name_areas(plan)
   others = plan.chairs.map(chair => chair.at).filter(at => not own.has(at))
   if usual.area().will_do(own, others, taken) { return usual }
 
@@ -154,18 +154,18 @@ fn Area.is_nearest(self, own: [Point], others: [Point]) -> Bool {
 }
 
 // The name of a pillar or a dark patch, which is written just below it.
-pub data Caption { text: Text, x: Int, y: Int }
+pub data FloorName { text: Text, x: Int, y: Int }
 
-pub fn shadow_caption(shadow: Disc) -> Caption { below(shadow, "Poorly lit") }
+pub fn shadow_name(shadow: Disc) -> FloorName { below(shadow, "Poorly lit") }
 
-pub fn pillar_caption(pillar: Disc) -> Caption { below(pillar, "Pillar") }
+pub fn pillar_name(pillar: Disc) -> FloorName { below(pillar, "Pillar") }
 
-fn below(disc: Disc, text: Str) -> Caption {
-  Caption { text, x: disc.center.x, y: disc.center.y + disc.radius + 16 }
+fn below(disc: Disc, text: Str) -> FloorName {
+  FloorName { text, x: disc.center.x, y: disc.center.y + disc.radius + 16 }
 }
 
-fn caption_areas(plan: Room) -> List<Area> {
-  (plan.shadows.map(shadow_caption) + plan.pillars.map(pillar_caption)).map(it => Area {
+fn floor_name_areas(plan: Room) -> List<Area> {
+  (plan.shadows.map(shadow_name) + plan.pillars.map(pillar_name)).map(it => Area {
     x: F64(it.x),
     y: F64(it.y),
     width: width_of(it.text),
@@ -174,25 +174,25 @@ fn caption_areas(plan: Room) -> List<Area> {
 }
 
 // 0, 10, -10, 20 and so on, for the whole of the longest wall.
-const slides: List<F64> = List.filled_by(
+const shifts: List<F64> = List.filled_by(
   geometry.longest_wall / 10 + 1,
   i => F64((i + 1) / 2 * if i % 2 == 1 { 10 } else { -10 }),
 )
 
 // How far clockwise the name of a window or a screen moves along its wall, to clear the others.
-pub fn slide_past(names: [Label], span: Span, text: Str) -> F64 {
-  slides.first_where(slide => {
-    area = wall_area(span, text, slide)
+pub fn shift_past(names: [Label], span: Span, text: Str) -> F64 {
+  shifts.first_where(shift => {
+    area = wall_area(span, text, shift)
     not names.any(name => name.area().overlaps(area))
   }) else 0.0
 }
 
-fn wall_area(span: Span, text: Str, slide: F64) -> Area {
+fn wall_area(span: Span, text: Str, shift: F64) -> Area {
   along = bearing(span.from.toward(span.to)).to_radians()
   (east, south) = (along.sin(), -along.cos())
   Area {
-    x: F64(span.middle().x) + slide * east + wall_gap * south,
-    y: F64(span.middle().y) + slide * south - wall_gap * east,
+    x: F64(span.middle().x) + shift * east + wall_gap * south,
+    y: F64(span.middle().y) + shift * south - wall_gap * east,
     width: width_of(text) * east.abs() + line_height * south.abs(),
     height: width_of(text) * south.abs() + line_height * east.abs(),
   }

@@ -123,8 +123,8 @@ pub fn all_that_work(scene: Scene, viewer: Chair) -> List<Seating> {
 
 // The seating has a long turn only if they all do, and is as easy as any that's left.
 pub fn expect_best_of(scene: Scene, found: Seating, rivals: [Seating]) {
-  sparing = rivals.filter(it => turn_in(scene, it) <= 60.0)
-  expect (turn_in(scene, found) > 60.0) == sparing.is_empty()
-  least = (if sparing.is_empty() { rivals } else { sparing }).map(it => effort_in(scene, it)).min()
+  unturned = rivals.filter(it => turn_in(scene, it) <= 60.0)
+  expect (turn_in(scene, found) > 60.0) == unturned.is_empty()
+  least = (if unturned.is_empty() { rivals } else { unturned }).map(it => effort_in(scene, it)).min()
   expect effort_in(scene, found).is_near(least else panic("a seating works"), 1e-9)
 }

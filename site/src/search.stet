@@ -25,7 +25,7 @@ pub spec fn works_from(scene: Scene, viewer: Chair) -> Bool {
 }
 
 // Some seating with her in this chair keeps every rule, and has no long turn.
-pub spec fn spares_her_from(scene: Scene, viewer: Chair) -> Bool {
+pub spec fn avoids_long_turn_from(scene: Scene, viewer: Chair) -> Bool {
   any seating: Seating {
     seating.viewer == viewer
       and keeps_every_rule(scene, seating)
@@ -50,7 +50,7 @@ pub spec fn is_easiest_from(scene: Scene, viewer: Chair, seating: Seating) -> Bo
 pub fn best_seating(scene: Scene, viewers: [Chair]) -> Seating? {
   claim if result is some(found) { viewers.has(found.viewer) }
   claim if result is some(found) and has_long_turn(scene, found) {
-    every viewer in viewers { not spares_her_from(scene, viewer) }
+    every viewer in viewers { not avoids_long_turn_from(scene, viewer) }
   }
 
   claim if result is some(found) {
@@ -76,7 +76,7 @@ pub fn best_seating(scene: Scene, viewers: [Chair]) -> Seating? {
   found = try best
   prove every viewer in viewers {
     is_easiest_from(scene, viewer, found.seating)
-      and (not has_long_turn(scene, found.seating) or not spares_her_from(scene, viewer))
+      and (not has_long_turn(scene, found.seating) or not avoids_long_turn_from(scene, viewer))
   } by {
     it_is_unbeaten(scene, viewer, found)
   }
@@ -90,15 +90,15 @@ pub fn seating_from(scene: Scene, viewer: Chair) -> Seating? {
   claim if result is none { not works_from(scene, viewer) }
 
   usable = try usable_spots(scene, viewer)
-  choices = teams(scene, viewer, usable)
-  for i, team in choices {
+  choices = placements(scene, viewer, usable)
+  for i, placement in choices {
     invariant every goal: Seating {
       every tried in choices[..i] {
         not (keeps_every_rule(scene, goal) and can_start(goal, viewer, tried, usable))
       }
     }
 
-    if opening(viewer, team, usable).completed(scene) is some(found) { return found }
+    if opening(viewer, placement, usable).completed(scene) is some(found) { return found }
   }
 
   none
@@ -126,12 +126,12 @@ fn usable_spots(scene: Scene, viewer: Chair) -> List<Spot>? {
   usable
 }
 
-// Each way to seat the interpreters, starting nearest the screen.
-fn teams(scene: Scene, viewer: Chair, usable: [Spot]) -> List<List<Spot>> {
+// A placement has a spot for each interpreter. These are all of them, starting nearest the screen.
+fn placements(scene: Scene, viewer: Chair, usable: [Spot]) -> List<List<Spot>> {
   proved require is_whole(scene, viewer, usable)
   claim every goal: Seating {
     if goal.viewer == viewer and keeps_every_rule(scene, goal) {
-      any team in result { can_start(goal, viewer, team, usable) }
+      any placement in result { can_start(goal, viewer, placement, usable) }
     }
   }
 
@@ -145,10 +145,10 @@ fn teams(scene: Scene, viewer: Chair, usable: [Spot]) -> List<List<Spot>> {
 
   prove every goal: Seating {
     if goal.viewer == viewer and keeps_every_rule(scene, goal) {
-      any team in ways { can_start(goal, viewer, team, usable) }
+      any placement in ways { can_start(goal, viewer, placement, usable) }
     }
   } by {
-    some_team_is_the_goals(scene, goal, usable, choices, ways)
+    some_placement_is_the_goals(scene, goal, usable, choices, ways)
   }
 
   ways
@@ -175,19 +175,20 @@ fn pairs(scene: Scene, viewer: Chair, choices: [Spot]) -> List<List<Spot>> {
 // those that suit a speaker.
 data Opening { viewer: Chair, interpreters: Team, candidates: List<Spot>, free: List<Spot> }
 
-fn opening(viewer: Chair, team: [Spot], usable: [Spot]) -> Opening {
-  require team.size <= 2
+fn opening(viewer: Chair, placement: [Spot], usable: [Spot]) -> Opening {
+  require placement.size <= 2
   claim result.viewer == viewer
   claim every goal: Seating {
-    if can_start(goal, viewer, team, usable) { can_complete(goal, result) }
+    if can_start(goal, viewer, placement, usable) { can_complete(goal, result) }
   }
 
-  free = usable.filter(spot => not team.any(it => spot.crowds(it)))
-  var candidates = free.filter(spot => spot.suits_speaker and not team.any(it => it.hides(spot)))
+  free = usable.filter(spot => not placement.any(it => spot.crowds(it)))
+  var candidates =
+    free.filter(spot => spot.suits_speaker and not placement.any(it => it.hides(spot)))
 
   // The first seating that works is kept, so the easiest chairs to watch are tried first.
   candidates.sort_by(spot => spot.rank)
-  Opening { viewer, interpreters: team.map(spot => spot.chair), candidates, free }
+  Opening { viewer, interpreters: placement.map(spot => spot.chair), candidates, free }
 }
 
 fn Opening.completed(self, scene: Scene) -> Seating? {
@@ -213,9 +214,9 @@ fn improve_from(scene: Scene, viewer: Chair, take rival: Rated?) -> Rated? {
   }
 
   usable = usable_spots(scene, viewer) else return rival
-  choices = teams(scene, viewer, usable)
+  choices = placements(scene, viewer, usable)
   var best = rival
-  for i, team in choices {
+  for i, placement in choices {
     invariant every goal: Seating {
       every tried in choices[..i] {
         if keeps_every_rule(scene, goal) and can_start(goal, viewer, tried, usable) {
@@ -224,7 +225,7 @@ fn improve_from(scene: Scene, viewer: Chair, take rival: Rated?) -> Rated? {
       }
     }
 
-    best = improve(scene, opening(viewer, team, usable), best)
+    best = improve(scene, opening(viewer, placement, usable), best)
   }
 
   best

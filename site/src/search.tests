@@ -117,7 +117,7 @@ test "no seating that's found hides a hand, and the search gives up only if it h
 
 test "the best seating from a chair has a long turn only if trying everything finds no other" {
   set_time_limit(120s)
-  var dice = random.new(3), spared = 0, turned = 0
+  var dice = random.new(3), avoided = 0, turned = 0
   for _ in 0..1500 {
     var scene = crowded_scene(edit dice)
 
@@ -136,13 +136,13 @@ test "the best seating from a chair has a long turn only if trying everything fi
 
     // The seating changes for no other reason, unless it's to be easier.
     if turn_in(scene, first) > 60.0 and turn_in(scene, found) <= 60.0 {
-      spared += 1
+      avoided += 1
     } else {
       expect found == first or effort_in(scene, found) < effort_in(scene, first)
     }
   }
 
-  expect spared > 10 and turned > 10
+  expect avoided > 10 and turned > 10
 }
 
 test "the best seating from a chair is the easiest that trying everything finds" {

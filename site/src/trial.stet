@@ -3,7 +3,7 @@ import ./attempt { attempt }
 import ./burden { has_long_turn }
 import ./finder { Finding, can_sit_in, checked }
 import ./room { Chair, Wall }
-import ./search { best_seating, is_easiest_from, spares_her_from, works_from }
+import ./search { best_seating, is_easiest_from, avoids_long_turn_from, works_from }
 import ./seating { Seating }
 import ./sight { Scene }
 import ./spare { spare_chair }
@@ -27,7 +27,7 @@ pub type Showing {
   claim if @outcome is :clear(found) { found.scene == @scene }
   // She has a long turn only if every seating from that chair has one.
   claim if @outcome is :clear(found) and has_long_turn(@scene, found.seating) {
-    not spares_her_from(@scene, found.seating.viewer)
+    not avoids_long_turn_from(@scene, found.seating.viewer)
   }
   // Of the rest, none from that chair is easier.
   claim if @outcome is :clear(found) {
@@ -144,7 +144,7 @@ fn suggest_from(scene: Scene, viewer: Chair) -> Suggestion? {
   claim (result is not none) == works_from(scene, viewer)
   claim if result is some(found) { found.scene == scene and found.seating.viewer == viewer }
   claim if result is some(found) and has_long_turn(scene, found.seating) {
-    not spares_her_from(scene, viewer)
+    not avoids_long_turn_from(scene, viewer)
   }
 
   claim if result is some(found) { is_easiest_from(scene, viewer, found.seating) }

@@ -73,16 +73,16 @@ spec fn is_whole(scene: Scene, viewer: Chair, usable: [Spot]) -> Bool {
 }
 
 // What `opening` has been given has the goal's interpreters, who rule out none of its other chairs.
-spec fn can_start(goal: Seating, viewer: Chair, team: [Spot], usable: [Spot]) -> Bool {
+spec fn can_start(goal: Seating, viewer: Chair, placement: [Spot], usable: [Spot]) -> Bool {
   opaque
 
   goal.viewer == viewer
-    and goal.interpreters == team.map(spot => spot.chair)
+    and goal.interpreters == placement.map(spot => spot.chair)
     and is_open(goal)
     and is_surveyed_from(viewer.at, usable)
     and has_places(goal, usable)
     and every spot in usable {
-      every taken in team {
+      every taken in placement {
         (if (goal.speakers + goal.listeners).has(spot.chair) {
           taken.crowded_by.get(spot.index) == false
         }) and if goal.speakers.has(spot.chair) { spot.hidden_by.get(taken.index) == false }
@@ -277,15 +277,15 @@ proof fn nobody_crowds(scene: Scene, goal: Seating, other: Chair, interpreter: C
   claim not would_crowd(scene, goal.viewer, other, interpreter)
 }
 
-proof fn the_team_can_start(scene: Scene, goal: Seating, team: [Spot], usable: [Spot]) {
+proof fn the_placement_can_start(scene: Scene, goal: Seating, placement: [Spot], usable: [Spot]) {
   require keeps_every_rule(scene, goal), is_whole(scene, goal.viewer, usable)
-  require goal.interpreters == team.map(spot => spot.chair)
-  require every taken in team { usable.has(taken) and taken.suits_interpreter }
-  claim can_start(goal, goal.viewer, team, usable)
+  require goal.interpreters == placement.map(spot => spot.chair)
+  require every taken in placement { usable.has(taken) and taken.suits_interpreter }
+  claim can_start(goal, goal.viewer, placement, usable)
 
   the_goal_is_open(scene, goal)
   prove every spot in usable {
-    every taken in team {
+    every taken in placement {
       if (goal.speakers + goal.listeners).has(spot.chair) {
         taken.crowded_by.get(spot.index) == false
       }
@@ -300,7 +300,7 @@ spec fn spot_of(choices: [Spot], chair: Chair) -> Spot? {
   choices.first_where(it => it.chair == chair)
 }
 
-proof fn some_team_is_the_goals(
+proof fn some_placement_is_the_goals(
   scene: Scene,
   goal: Seating,
   usable: [Spot],
@@ -319,21 +319,21 @@ proof fn some_team_is_the_goals(
     else => has_each_pair(scene, goal.viewer, choices, choices, ways)
   }
 
-  claim any team in ways { can_start(goal, goal.viewer, team, usable) }
+  claim any placement in ways { can_start(goal, goal.viewer, placement, usable) }
 
   prove has_places(goal, usable)
   prove goal.interpreters.size == scene.meeting.interpreters()
 
   if goal.interpreters.size == 0 {
-    // With no interpreter, the one team is empty.
-    the_team_can_start(scene, goal, [], usable)
+    // With no interpreter, the one placement is empty.
+    the_placement_can_start(scene, goal, [], usable)
     return
   }
 
   first = spot_of(choices, goal.interpreters[0]) else return
   if goal.interpreters.size == 1 {
-    // Each spot that suits an interpreter is a team by itself.
-    the_team_can_start(scene, goal, [first], usable)
+    // Each spot that suits an interpreter is a placement by itself.
+    the_placement_can_start(scene, goal, [first], usable)
     return
   }
 
@@ -341,7 +341,7 @@ proof fn some_team_is_the_goals(
   nobody_crowds(scene, goal, first.chair, second.chair)
   nobody_crowds(scene, goal, second.chair, first.chair)
   both_fit(scene, goal, first.chair, second.chair)
-  the_team_can_start(scene, goal, [first, second], usable)
+  the_placement_can_start(scene, goal, [first, second], usable)
 }
 
 proof fn the_goal_is_open(scene: Scene, goal: Seating) {
@@ -412,6 +412,6 @@ proof fn it_is_unbeaten(scene: Scene, viewer: Chair, best: Rated) {
     if goal.viewer == viewer and keeps_every_rule(scene, goal) { not beats(scene, goal, best) }
   }
 
-  claim if has_long_turn(scene, best.seating) { not spares_her_from(scene, viewer) }
+  claim if has_long_turn(scene, best.seating) { not avoids_long_turn_from(scene, viewer) }
   claim is_easiest_from(scene, viewer, best.seating)
 }

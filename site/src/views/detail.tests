@@ -197,14 +197,14 @@ test "a chair with a long turn isn't suggested over one without, but she may sti
   expect verdict(tab) == "Chair 4 works. You'd sit turned 77°."
 }
 
-test "in a chair that she tries, the interpreter sits where they spare her a long turn" {
+test "in a chair that she tries, the interpreter sits so as to avoid a long turn" {
   tab = open_on(tuesday)
   choose_room(tab, "Cedar")
   tab.click("Try chair 4")
   expect drawn_as(tab, "interpreter") == ["12"] and verdict(tab) == "Chair 4 works."
 }
 
-test "no blind is closed just to spare her a turn" {
+test "no blind is closed just to avoid a long turn" {
   tab = open_on(tuesday)
   tab.type("People, with you", "6")
   tab.type("Start", "13:00")

@@ -22,8 +22,9 @@ test "every angle can be chosen, and so can the shortest and longest distances" 
   }
 }
 
-test "changing one of her needs leaves the other three as they were" {
+test "changing one of her needs leaves the other four as they were" {
   tab = open_on(monday)
+  tab.click("I sign")
   tab.type("Viewing angle", "40")
   tab.type("Faces within", "350")
   tab.click("Interpreter")
@@ -35,7 +36,7 @@ test "changing one of her needs leaves the other three as they were" {
   tab.type("Faces within", "300")
   expect answers(tab) == (["50°", "3.0 m"], false, false)
   tab.click("Interpreter")
-  expect answers(tab) == (["50°", "3.0 m"], true, false)
+  expect answers(tab) == (["50°", "3.0 m"], true, false) and tab.is_checked("I sign")
 }
 
 // A tab that's frozen, or in the back/forward cache, doesn't hear what the others save.

@@ -1,6 +1,6 @@
 // The fixed parts of a room, seen from above. A unit of the drawing is a centimeter.
 import ../geometry { Point, Span }
-import ../labels { Caption, Label, pillar_caption, shadow_caption, slide_past, wall_gap }
+import ../labels { FloorName, Label, pillar_name, shadow_name, shift_past, wall_gap }
 import ../measures
 import ../room { Window }
 import ../sight { Scene }
@@ -15,7 +15,7 @@ pub view Floor(scene: Scene) {
   }
   for i, shadow in scene.room.shadows key i {
     <circle class="shadow" cx={shadow.center.x} cy={shadow.center.y} r={shadow.radius}/>
-    <Writing caption={shadow_caption(shadow)}/>
+    <Writing name={shadow_name(shadow)}/>
   }
   for i, desk in scene.room.tables key i {
     <rect
@@ -75,12 +75,12 @@ pub view Fixtures(scene: Scene, names: List<Label>) {
   }
   for i, pillar in plan.pillars key i {
     <circle class="pillar" cx={pillar.center.x} cy={pillar.center.y} r={pillar.radius}/>
-    <Writing caption={pillar_caption(pillar)}/>
+    <Writing name={pillar_name(pillar)}/>
   }
 }
 
-view Writing(caption: Caption) {
-  <text x={caption.x} y={caption.y}>{caption.text}</text>
+view Writing(name: FloorName) {
+  <text x={name.x} y={name.y}>{name.text}</text>
 }
 
 pub table Light | label: Str {
@@ -102,11 +102,11 @@ pub fn light_in(scene: Scene, window: Window) -> Light {
 // A window or a screen, with its name outside the wall.
 view Fitting(span: Span, kind: Str, label: Str, names: List<Label>) {
   turn = if span.to.x < span.from.x { 180 } else { 0 }
-  slide = slide_past(names, span, label)
+  shift = shift_past(names, span, label)
 
   <g class="fitting" data-kind={kind} transform={along(span)}>
     <rect x={-length(span) / 2.0} y="-11" width={length(span)} height="16" rx="3"/>
-    <text transform="translate({slide} {-wall_gap}) rotate({turn})">{label}</text>
+    <text transform="translate({shift} {-wall_gap}) rotate({turn})">{label}</text>
   </g>
 }
 
