@@ -14,7 +14,7 @@ const widest_full_face = 80.0
 pub data Burden { has_long_turn: Bool, effort: F64 }
 
 pub fn burden(scene: Scene, seating: Seating) -> Burden {
-  burden_of_fan(seating.viewer, seating.fan(scene)).with_face_at(farthest_face(seating))
+  Burden { has_long_turn: has_long_turn(scene, seating), effort: effort(scene, seating) }
 }
 
 // What the fan alone asks of her, before the distance to any face is counted.

@@ -4,10 +4,26 @@
 import ./geometry { Angle, Point }
 import ./measures { bearing, turn }
 
-// Each thing that it holds has an outline, which is the corners of a person or a screen's edges.
-pub data Fan { eye: Point, outlines: List<List<Point>> }
+// The four corners of the square round a person, or the two edges of a screen.
+pub type Outline = List<Point> where it.size <= 4
 
-pub fn Fan.points(self) -> List<Point> { @outlines.flat_map(outline => outline) }
+// It holds at most two interpreters and two screens.
+pub data Fan { eye: Point, outlines: List<Outline> } where outlines.size <= 4
+
+pub fn Fan.points(self) -> List<Point> {
+  claim every point: Point {
+    result.has(point) == any outline in @outlines { outline.has(point) }
+  }
+
+  var points = List<Point>()
+  for i, outline in @outlines {
+    invariant points.size <= 4 * i
+
+    points += outline
+  }
+
+  points
+}
 
 // This decides whether a seating is allowed, so it's exact, where the measures below are rounded.
 // No Angle reaches a third of a circle, so if every two points fit in one, they all fit together.
@@ -17,6 +33,10 @@ pub fn Fan.fits(self, angle: Angle) -> Bool {
 }
 
 pub fn each_pair_fits(angle: Angle, eye: Point, these: [Point], those: [Point]) -> Bool {
+  claim result == every a in these {
+    every b in those { angle.covers(eye.toward(a), eye.toward(b)) }
+  }
+
   these.all(a => {
     toward_a = eye.toward(a)
     those.all(b => angle.covers(toward_a, eye.toward(b)))

@@ -125,6 +125,7 @@ pub fn all_that_work(scene: Scene, viewer: Chair) -> List<Seating> {
 pub fn expect_best_of(scene: Scene, found: Seating, rivals: [Seating]) {
   unturned = rivals.filter(it => turn_in(scene, it) <= 60.0)
   expect (turn_in(scene, found) > 60.0) == unturned.is_empty()
-  least = (if unturned.is_empty() { rivals } else { unturned }).map(it => effort_in(scene, it)).min()
+  least =
+    (if unturned.is_empty() { rivals } else { unturned }).map(it => effort_in(scene, it)).min()
   expect effort_in(scene, found).is_near(least else panic("a seating works"), 1e-9)
 }

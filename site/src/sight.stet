@@ -1,5 +1,5 @@
 // What can spoil the view of one face or one screen, from one chair.
-import ./fan { Fan, each_pair_fits }
+import ./fan { Fan, Outline, each_pair_fits }
 import ./geometry { Angle, Disc, Point, Span, dot, is_all_clear, is_clear, longest_wall }
 import ./meeting { Content, Meeting }
 import ./room { Chair, Room, Wall, Window }
@@ -179,13 +179,13 @@ pub fn Scene.glare_behind(self, eye: Point, chair: Chair) -> Wall? {
 
 pub fn Scene.fan(self, eye: Point, interpreters: Team) -> Fan {
   people = interpreters.map(chair => corners_around(chair.at))
-  screens: List<List<Point>> = @screens_in_use().map(screen => [screen.from, screen.to])
+  screens: List<Outline> = @screens_in_use().map(screen => [screen.from, screen.to])
   Fan { eye, outlines: people + screens }
 }
 
 // Signing takes hands as well as a face, so this is a square that holds the whole person. It stops
 // at the edge of the plan, as they would.
-pub fn corners_around(center: Point) -> List<Point> {
+pub fn corners_around(center: Point) -> Outline {
   (left, right) = (max(center.x - body_radius, 0), min(center.x + body_radius, longest_wall))
   (top, bottom) = (max(center.y - body_radius, 0), min(center.y + body_radius, longest_wall))
   [

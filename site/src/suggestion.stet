@@ -32,6 +32,7 @@ pub fn Suggestion.of(scene: Scene, seating: Seating) -> Suggestion? {
 
   proof the_angle_is_checked(scene, seating)
   proof each_subject_is_checked(scene, seating)
+  prove keeps_every_rule(scene, seating)
   Suggestion { scene, seating }
 }
 

@@ -24,6 +24,11 @@ proof fn only_the_guest_matters(found: Suggestion, chair: Chair) {
       == (not scene.meeting.needs.signs
         or every it in seated.interpreters { not covers_any_of(body(chair), it.at, her) })
   }
+
+  prove every it in seated.speakers { seated.subjects(scene).has(:speaker(it)) }
+  prove every it in seated.interpreters { seated.subjects(scene).has(:interpreter(it)) }
+  prove if scene.meeting.has_presentation { seated.subjects(scene).has(:screen(:presentation)) }
+  prove if scene.meeting.needs.has_captions { seated.subjects(scene).has(:screen(:captions)) }
 }
 
 proof fn a_guest_breaks_no_rule(found: Suggestion, chair: Chair, larger: Scene, joined: Seating) {

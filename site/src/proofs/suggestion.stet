@@ -9,8 +9,15 @@ proof fn the_angle_is_checked(scene: Scene, seating: Seating) {
   require seating.fits_angle(scene)
   claim is_within_her_angle(scene, seating)
 
+  the_screens_are_listed(scene)
+  spec fan = seating.fan(scene)
+  prove every chair in seating.interpreters { fan.outlines.has(sight.corners_around(chair.at)) }
+  prove every screen in screens(scene) {
+    any outline in fan.outlines { outline.has(screen.from) and outline.has(screen.to) }
+  }
+
   prove every point: Point {
-    if is_focal(scene, seating, point) { seating.fan(scene).points().has(point) }
+    if is_focal(scene, seating, point) { fan.points().has(point) }
   }
 }
 
