@@ -32,7 +32,8 @@ pub fn Suggestion.of(scene: Scene, seating: Seating) -> Suggestion? {
 
   proof the_angle_is_checked(scene, seating)
   proof each_subject_is_checked(scene, seating)
-  prove keeps_every_rule(scene, seating)
+  prove has_one_seat_each(scene, seating)
+  prove lets_her_be_seen(scene, seating)
   Suggestion { scene, seating }
 }
 
