@@ -16,6 +16,34 @@ test "the rooms are sorted into those that work, need a blind or are ruled out" 
   expect tab.is_visible("It has 5 chairs, and you need 8.")
 }
 
+test "the example in README.md runs as shown" {
+  tab = open_on(tuesday)
+  expect tab.texts(css("nav h2")) == ["3 rooms work", "1 with a blind closed", "4 ruled out"]
+  expect tab.texts(css("nav strong")).map(name => "{name}: {card_of(tab, name)}") == [
+    "Cedar: Take chair 7. Every speaker is within 4.2 m.",
+    "Fern: Take chair 4. Every speaker is within 3.9 m.",
+    "Hazel: Take chair 10. Every speaker is within 4.5 m.",
+    "Birch: Close the east blind, then take chair 6.",
+    "Alder: Booked 10:00–12:00: Interviews.",
+    "Damson: It's free, but a pillar gets in the way.",
+    "Elder: It has 5 chairs, and you need 8.",
+    "Gorse: Booked 9:00–12:30: Induction.",
+  ]
+
+  tab.click("Ask for this room")
+  tab.click("Copy the message")
+  expect tab.copied() == """
+    Could we meet in Cedar on Tuesday, March 2, 2027, 9:30–10:30? I follow meetings by sight, and this seating lets me see everyone who speaks.
+
+    - I'll sit in chair 7.
+    - The interpreter needs chair 2.
+    - Anyone who will speak should take chair 4, 5, 6, 9, 10 or 12.
+    - If one more person comes to listen, they can take chair 8.
+    - Please leave chairs 1, 3, 11 and 13 empty.
+    - Please show captions on the main screen.
+    """
+}
+
 test "the day, the start and the length all decide whether a room is free" {
   tab = open_on(monday)
   tab.type("Start", "8:30")

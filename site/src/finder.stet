@@ -4,7 +4,7 @@ import ./burden { effort, has_long_turn }
 import ./meeting { Meeting }
 import ./room { Chair, Room, Wall }
 import ./schedule { Booking, clash, is_free }
-import ./search { best_seating, is_easiest_from, seating_from, avoids_long_turn_from, works_from }
+import ./search { avoids_long_turn_from, best_seating, is_easiest_from, seating_from, works_from }
 import ./seating { Seating }
 import ./sight { Scene }
 import ./suggestion {

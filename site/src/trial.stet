@@ -3,7 +3,7 @@ import ./attempt { attempt }
 import ./burden { has_long_turn }
 import ./finder { Finding, can_sit_in, checked }
 import ./room { Chair, Wall }
-import ./search { best_seating, is_easiest_from, avoids_long_turn_from, works_from }
+import ./search { avoids_long_turn_from, best_seating, is_easiest_from, works_from }
 import ./seating { Seating }
 import ./sight { Scene }
 import ./spare { spare_chair }
