@@ -84,7 +84,7 @@ Neither a long turn nor a speaker in profile rules a seating out, but she's told
 - With a long turn, the room's card, its banner and the verdict on a chair that she tries end with a sentence such as "You'd sit turned 77°." The figure is rounded up.
 - Where a speaker's chair faces more than 80° away from her, the notes of a seating that works add "You'd see the speaker in chair 5 from the side." That's never said of an interpreter or a listener.
 
-The shortlist has the rooms that work, then those that would with a blind closed, and then the rest with a reason for each. In each of the first two groups, the easiest suggestion comes first, except that rooms with a long turn come after those without.
+The shortlist has the rooms that work, then those that would with a blind closed, and then the rest with a reason for each. In each of the first two groups, rooms with a long turn come after those without. Apart from that, they are ranked by how easy their suggestions are.
 
 ### When no seating works
 
